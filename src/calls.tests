@@ -1,0 +1,48 @@
+import ./samples { Drawn, as_job, asked, logged, on, ran }
+
+test "a start is paired with its own finish, wherever that is in the log" {
+  entries = [
+    logged("b", "", :finish, "db", 9),
+    logged("a", "r", :start, "db", 1),
+    logged("b", "r", :start, "db", 2),
+  ]
+  expect pair(entries) == [
+    Call { id: "a", parent: "r", start: on("db", 1) },
+    Call { id: "b", parent: "r", start: on("db", 2), finish: on("db", 9) },
+  ]
+}
+
+test "a call that ran twice goes from its first start to its last finish" {
+  expect pair(ran("a", "r", "w2", 50, 60) + ran("a", "q", "w1", 10, 20)) == [
+    Call {
+      id: "a",
+      parent: "q",
+      start: on("w1", 10),
+      finish: on("w2", 60),
+      other_parents: ["r"],
+      other_readings: [(:start, on("w2", 50)), (:finish, on("w1", 20))],
+    },
+  ]
+}
+
+test "a job is in the background unless its answer was received" {
+  job = as_job(ran("j", "r", "worker", 5, 9))
+  expect pair(job)[0].is_background()
+  expect not pair(job + asked("j", "r", "web", 4, 10))[0].is_background()
+}
+
+test "order and repeats make no difference" (drawn: List<Drawn>) {
+  entries = drawn.map(it => it.entry())
+  expect pair(entries.reversed() + entries) == pair(entries)
+}
+
+test "no reading or parent is lost" (drawn: List<Drawn>) {
+  calls = pair(drawn.map(it => it.entry()))
+  for entry in drawn.map(it => it.entry()) {
+    [call] = calls.filter(call => call.id == entry.id) else panic("expected one call")
+    expect (call.readings() + call.other_readings).has((entry.event, entry.reading))
+    if entry.parent is some(parent) {
+      expect call.parent == parent or call.other_parents.has(parent)
+    }
+  }
+}

@@ -1,0 +1,36 @@
+// Short ways to write entries and calls in tests.
+import ./entries { Entry, Event, Id, Reading }
+
+// 2027-01-06 at 09:00 UTC, and then this many milliseconds.
+pub fn at(ms: Int) -> Moment { Moment.from_seconds(1_799_226_000) + 1ms * ms }
+
+pub fn on(host: Str, ms: Int) -> Reading { Reading { time: at(ms), host } }
+
+// A `parent` of "" stands for none.
+pub fn logged(id: Str, parent: Str, event: Event, host: Str, ms: Int) -> Entry {
+  Entry { id, event, reading: on(host, ms), parent: Id.of(parent) }
+}
+
+pub fn ran(id: Str, parent: Str, host: Str, start: Int, finish: Int) -> List<Entry> {
+  [logged(id, parent, :start, host, start), logged(id, parent, :finish, host, finish)]
+}
+
+// What the caller logs, on its own machine.
+pub fn asked(id: Str, parent: Str, host: Str, sent: Int, received: Int) -> List<Entry> {
+  [logged(id, parent, :sent, host, sent), logged(id, parent, :received, host, received)]
+}
+
+pub fn as_job(entries: [Entry]) -> List<Entry> {
+  entries.map(entry => Entry { ..entry, is_job: true })
+}
+
+// There are few identifiers and hosts, so that generated entries often name the same ones.
+pub type Name = r | a | b | c | d | e
+pub type Host = web | api | db
+
+pub data Drawn { id: Name, parent: Name?, event: Event, host: Host, ms: u8, is_job: Bool }
+
+pub fn Drawn.entry(self) -> Entry {
+  entry = logged(@id.name, @parent?.name else "", @event, @host.name, @ms)
+  Entry { ..entry, is_job: @is_job }
+}
