@@ -1,0 +1,231 @@
+// Nests calls under their parents, as rows in the order in which they're printed.
+import ./calls { Call }
+import ./entries { Id }
+
+pub type Subject =
+  | call(Size)      // a position in the list of calls
+  | missing_parent  // a gap: this identifier is named as a parent, but has no entries
+  | looping_parent  // a gap: the call with this identifier descends from its own child
+
+// `parent` is the position of the row that this one is shown under.
+pub data Row { id: Id, subject: Subject, depth: Size = 0, parent: Size? = none }
+
+// For each identifier, the calls that name it as their parent.
+type Children = Map<Id, List<Size>>
+
+// Every row after this one, up to `end`, is indented further.
+spec fn encloses(rows: [Row], at: Int, end: Int) -> Bool {
+  0 <= at < end <= rows.size and every later in at + 1..end { rows[later].depth > rows[at].depth }
+}
+
+// A reader who goes by the indentation sees each row under its `parent`.
+spec fn is_nested(rows: [Row]) -> Bool {
+  every at, row in rows {
+    match row.parent {
+      some(parent) => encloses(rows, parent, at) and row.depth == rows[parent].depth + 1
+      none => row.depth == 0
+    }
+  }
+}
+
+spec fn is_under(rows: [Row], parent_row: Size?, recorded_parent: Id?) -> Bool {
+  match parent_row {
+    some(at) => at < rows.size and recorded_parent == rows[at].id
+    none => recorded_parent is none
+  }
+}
+
+spec fn is_faithful(rows: [Row], calls: [Call]) -> Bool {
+  every row in rows {
+    match row.subject {
+      :call(at) =>
+        at < calls.size and row.id == calls[at].id and is_under(rows, row.parent, calls[at].parent)
+      :missing_parent => every call in calls { call.id != row.id }
+      :looping_parent => true
+    }
+  }
+}
+
+spec fn times_shown(rows: [Row], call: Int) -> Int {
+  rows.count(row => row.subject is :call(at) and at == call)
+}
+
+spec fn lists_children(children: Children, calls: [Call]) -> Bool {
+  every parent, positions in children {
+    every at in positions { at < calls.size and calls[at].parent == parent }
+  }
+}
+
+// Calls that have the same parent keep their order.
+pub fn nest(calls: [Call]) -> List<Row> {
+  claim every at in 0..calls.size { times_shown(result, at) == 1 }
+  claim is_faithful(result, calls) and is_nested(result)
+
+  children = children_by_parent(calls)
+  positions = positions_by_id(calls)
+  var outline = Outline { rows: [], is_shown: List.filled(calls.size, false) }
+
+  for at, call in calls {
+    invariant outline.is_sound(calls)
+
+    if call.parent is none { outline.add_subtree(calls, children, at, none) }
+  }
+
+  for parent, orphans in children {
+    invariant outline.is_sound(calls)
+
+    if positions.has(parent) { continue }
+    gap = outline.add_gap(calls, parent, :missing_parent)
+    for orphan in orphans {
+      invariant outline.is_sound(calls) and encloses(outline.rows, gap, outline.rows.size)
+      invariant outline.rows[gap].id == parent
+
+      outline.add_subtree(calls, children, orphan, gap)
+    }
+  }
+
+  // Whatever is left is in a loop of parents, or descends from one.
+  for at in 0..calls.size {
+    invariant outline.is_sound(calls) and every done in 0..at { outline.is_shown[done] }
+
+    while not outline.is_shown[at] {
+      invariant outline.is_sound(calls) and every done in 0..at { outline.is_shown[done] }
+
+      member = ancestor_in_loop(calls, positions, at)
+      parent = calls[member].parent else panic("a call in a loop has a parent")
+      gap = outline.add_gap(calls, parent, :looping_parent)
+      outline.add_subtree(calls, children, member, gap)
+    }
+  }
+
+  outline.rows
+}
+
+fn children_by_parent(calls: [Call]) -> Children {
+  claim lists_children(result, calls)
+
+  var children = Children()
+  for at, call in calls {
+    invariant lists_children(children, calls)
+
+    if call.parent is some(parent) { children.get_or_insert(parent, []).push(at) }
+  }
+
+  children
+}
+
+pub fn positions_by_id(calls: [Call]) -> Map<Id, Size> {
+  claim every call in calls { result.has(call.id) }
+
+  var positions = Map<Id, Size>()
+  for at, call in calls { positions[call.id] = at }
+  positions
+}
+
+fn ancestor_in_loop(calls: [Call], positions: Map<Id, Size>, from: Size) -> Size {
+  var seen = Set<Size>(), at = from
+  while seen.add(at) {
+    parent = calls[at].parent else panic("a call with no parent is already shown")
+    at = positions.get(parent) else panic("a call whose parent is missing is already shown")
+  }
+
+  at
+}
+
+type Outline { rows: List<Row>, is_shown: List<Bool> }
+
+spec fn Outline.is_sound(self, calls: [Call]) -> Bool {
+  @is_shown.size == calls.size
+    and is_faithful(@rows, calls)
+    and is_nested(@rows)
+    and every at, is_shown in @is_shown { times_shown(@rows, at) == Int(is_shown) }
+}
+
+// Returns the position of the gap's row.
+fn Outline.add_gap(edit self, calls: [Call], id: Id, subject: Subject) -> Size {
+  proved require @is_sound(calls)
+  proved require subject is :looping_parent
+    or (subject is :missing_parent and every call in calls { call.id != id })
+  claim @is_sound(calls) and @is_shown == old @is_shown
+  claim result == @rows.size - 1 and @rows[result].id == id
+
+  @rows.push(Row { id, subject })
+  @rows.size - 1
+}
+
+// Returns the position of the call's row.
+fn Outline.add_call(edit self, calls: [Call], at: Size, parent: Size?) -> Size {
+  proved require @is_sound(calls) and at < calls.size and not @is_shown[at]
+  proved require is_under(@rows, parent, calls[at].parent)
+  proved require if parent is some(row) { encloses(@rows, row, @rows.size) }
+  claim @is_sound(calls) and @is_shown == (old @is_shown).with_item_at(at, true)
+  claim result == (old @rows).size and @rows.size == result + 1
+  claim every before, row in old @rows { @rows[before] == row }
+  claim @rows[result].id == calls[at].id
+  claim if parent is some(row) { @rows[result].depth == @rows[row].depth + 1 }
+
+  depth = if parent is some(row) { @rows[row].depth + 1 } else { 0 }
+  @rows.push(Row { id: calls[at].id, subject: :call(at), depth, parent })
+  @is_shown[at] = true
+  @rows.size - 1
+}
+
+// A call that has yet to be added, and the row that it goes under.
+data Pending { call: Size, parent: Size? }
+
+spec fn Pending.fits(self, rows: [Row], calls: [Call]) -> Bool {
+  @call < calls.size
+    and is_under(rows, @parent, calls[@call].parent)
+    and if @parent is some(row) { encloses(rows, row, rows.size) }
+}
+
+spec fn Pending.level(self) -> Int {
+  if @parent is some(row) { row } else { -1 }
+}
+
+// The calls that come off the stack first go under the latest rows, and none goes above `floor`.
+spec fn is_ready(stack: [Pending], rows: [Row], calls: [Call], floor: Int) -> Bool {
+  every at, pending in stack {
+    pending.fits(rows, calls)
+      and pending.level() >= floor
+      and every below in 0..at { stack[below].level() <= pending.level() }
+  }
+}
+
+// This keeps its own stack, since a job that queues itself again can make a tree of any depth.
+fn Outline.add_subtree(edit self, calls: [Call], children: Children, top: Size, parent: Size?) {
+  proved require @is_sound(calls) and lists_children(children, calls)
+  proved require top < calls.size and is_under(@rows, parent, calls[top].parent)
+  proved require if parent is some(row) { encloses(@rows, row, @rows.size) }
+  claim @is_sound(calls)
+  claim every at, was_shown in old @is_shown {
+    if was_shown { @is_shown[at] }
+  }
+
+  claim if parent is some(row) {
+    encloses(@rows, row, @rows.size) and @rows[row] == (old @rows)[row]
+  }
+
+  var stack: List<Pending> = [Pending { call: top, parent }]
+  spec floor = stack[0].level()
+  while not stack.is_empty() {
+    invariant @is_sound(calls) and is_ready(stack, @rows, calls, floor)
+    invariant every at, was_shown in old @is_shown {
+      if was_shown { @is_shown[at] }
+    }
+
+    invariant if parent is some(row) {
+      encloses(@rows, row, @rows.size) and @rows[row] == (old @rows)[row]
+    }
+
+    next = stack.remove(stack.size - 1)
+    if @is_shown[next.call] { continue }
+    row = @add_call(calls, next.call, next.parent)
+    below = children.get(calls[next.call].id) else continue
+    for child in reverse below {
+      invariant is_ready(stack, @rows, calls, floor)
+
+      stack.push(Pending { call: child, parent: row })
+    }
+  }
+}
