@@ -1,5 +1,6 @@
 // Short ways to write entries and calls in tests.
 import ./entries { Entry, Event, Id, Reading }
+import ./spans { Span }
 
 // 2027-01-06 at 09:00 UTC, and then this many milliseconds.
 pub fn at(ms: Int) -> Moment { Moment.from_seconds(1_799_226_000) + 1ms * ms }
@@ -34,3 +35,5 @@ pub fn Drawn.entry(self) -> Entry {
   entry = logged(@id.name, @parent?.name else "", @event, @host.name, @ms)
   Entry { ..entry, is_job: @is_job }
 }
+
+pub fn span(begin: Int, end: Int) -> Span { Span { begin: at(begin), end: at(end) } }
