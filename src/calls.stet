@@ -29,6 +29,8 @@ pub fn Call.readings(self) -> List<(Event, Reading)> {
 // A parent doesn't wait for a job, unless it logged that it received the job's answer.
 pub fn Call.is_background(self) -> Bool { @is_job and @received is none }
 
+pub fn Call.is_unanswered(self) -> Bool { not @is_job and @sent is not none and @received is none }
+
 // Returns the calls in order of their identifiers. The order of the entries makes no difference,
 // and nor does an entry that's repeated.
 pub fn pair(entries: [Entry]) -> List<Call> {

@@ -1,0 +1,96 @@
+// Allows for machines whose clocks disagree. Each machine gets one adjustment, which is worked out
+// from events that must have happened in a certain order. The readings themselves never change.
+import ./calls { Call }
+import ./entries { Reading }
+import ./offsets { Offset, Rules }
+import ./tree
+
+pub data Adjustment {
+  offset: Offset,
+  // It would differ if calls were allowed to outlast their parents, as they do after a timeout.
+  is_assumed: Bool,
+}
+
+// `reference` is the machine whose clock the others are adjusted to.
+pub type Clocks { pub readonly reference: Text, pub readonly by_host: Map<Text, Adjustment> }
+
+// `earlier` happened no later than `later`, whatever their clocks said.
+data Order { earlier: Reading, later: Reading }
+
+fn Order.margin(self) -> Duration { @earlier.time - @later.time }
+
+pub fn reconcile(calls: [Call], reference: Str) -> Clocks {
+  hosts = number_hosts(calls, reference)
+  (certain, likely) = orders(calls)
+  var rules = Rules(hosts.size)
+  add_orders(edit rules, hosts, certain)
+  without_assumptions = rules.solve()
+  add_orders(edit rules, hosts, likely)
+  solved = rules.solve()
+
+  var by_host = Map<Text, Adjustment>()
+  for host, number in hosts {
+    offset = solved[number]
+    by_host[host] = Adjustment {
+      offset,
+      is_assumed: offset.chosen != without_assumptions[number].chosen,
+    }
+  }
+
+  Clocks { reference, by_host }
+}
+
+pub fn Clocks.adjustment(self, reading: Reading) -> Duration {
+  adjustment = @by_host.get(reading.host) else panic("the reading is from a reconciled call")
+  adjustment.offset.chosen
+}
+
+// When the reading was taken, by the reference clock.
+pub fn Clocks.adjusted(self, reading: Reading) -> Moment { reading.time + @adjustment(reading) }
+
+fn number_hosts(calls: [Call], reference: Str) -> Map<Text, Size> {
+  var hosts = Map<Text, Size>()
+  hosts[reference] = 0
+  for call in calls {
+    for (_, reading) in call.readings() {
+      if not hosts.has(reading.host) { hosts[reading.host] = hosts.size }
+    }
+  }
+
+  hosts
+}
+
+// Returns the orders that are certain, and those that hold unless a parent gave up waiting.
+fn orders(calls: [Call]) -> (List<Order>, List<Order>) {
+  positions = tree.positions_by_id(calls)
+  var certain = List<Order>(), likely = List<Order>()
+  for call in calls {
+    readings = call.readings().map(((_, reading)) => reading)
+    for at in 1..readings.size {
+      certain.push(Order { earlier: readings[at - 1], later: readings[at] })
+    }
+
+    parent = calls[positions.get(call.parent else continue) else continue]
+    if (parent.start else parent.sent) is some(parent_began) {
+      certain.push(Order { earlier: parent_began, later: readings[0] })
+    }
+
+    // A call that was sent and never answered is what a timeout looks like.
+    if call.is_background() or call.is_unanswered() { continue }
+    if (parent.finish else parent.received) is some(parent_ended) {
+      likely.push(Order { earlier: readings[readings.size - 1], later: parent_ended })
+    }
+  }
+
+  (certain, likely)
+}
+
+// Where two orders contradict each other, the one that needs the smaller adjustment wins. The
+// other is left broken, and the timeline points that out.
+fn add_orders(edit rules: Rules, hosts: Map<Text, Size>, orders: [Order]) {
+  for order in orders.sorted_by(order => order.margin()) {
+    low = hosts.get(order.earlier.host) else panic("every host is numbered")
+    high = hosts.get(order.later.host) else panic("every host is numbered")
+    rules.try_add(low, high, order.margin())
+  }
+}

@@ -1,0 +1,77 @@
+import ./calls
+import ./entries { Entry }
+import ./samples { Host, as_job, asked, logged, on, ran }
+
+// The request runs on web from 0 to 1000.
+fn clocks_with(entries: [Entry]) -> Clocks {
+  reconcile(calls.pair(ran("r", "", "web", 0, 1000) + entries), "web")
+}
+
+fn moved(entries: [Entry], host: Str) -> Duration { clocks_with(entries).adjustment(on(host, 0)) }
+
+test "a call that lies within its parent moves no clock" {
+  expect moved(ran("a", "r", "db", 0, 1000), "db") == 0s
+}
+
+test "a slow clock is set forward, and a fast one back, no further than needed" {
+  expect moved(ran("a", "r", "db", -30, 100), "db") == 30ms
+  expect moved(ran("a", "r", "db", 900, 1200), "db") == -200ms
+}
+
+test "the caller's own entries pin the adjustment down" {
+  clocks = clocks_with(asked("a", "r", "web", 100, 300) + ran("a", "r", "db", 5102, 5297))
+  expect clocks.by_host.get("db") == Adjustment {
+    offset: Offset { chosen: -4997ms, least: -5002ms, most: -4997ms },
+    is_assumed: false,
+  }
+}
+
+test "an adjustment that a timeout could also explain is marked as assumed" {
+  expect clocks_with(ran("a", "r", "db", 900, 1200)).by_host.get("db")?.is_assumed == true
+}
+
+test "a call that was never answered, or is longer than its parent, moves no clock" {
+  timed_out = ran("a", "r", "db", 802, 1500) + [logged("a", "r", :sent, "web", 100)]
+  expect moved(timed_out, "db") == 0s
+  expect moved(ran("a", "r", "db", 10, 3000), "db") == 0s
+}
+
+test "a job may finish after its parent, but can't start before it" {
+  expect moved(as_job(ran("j", "r", "worker", 5000, 6000)), "worker") == 0s
+  expect moved(as_job(ran("j", "r", "worker", -400, 6000)), "worker") == 400ms
+}
+
+test "a call back to the reference machine doesn't move it" {
+  entries = ran("a", "r", "api", 100, 500) + ran("b", "a", "web", 50, 300)
+  expect moved(entries, "web") == 0s and moved(entries, "api") == -50ms
+}
+
+data Hop { host: Host, delay: u8, logs_sending: Bool }
+
+test "however far off the clocks are, nested calls end up nested" (
+  hops: List<Hop>,
+  errors: [i32; 3],
+) {
+  var entries = List<Entry>(), caller = Host.web, begin = 0, end = 1_000_000
+  entries += ran("0", "", "web", begin + errors[0], end + errors[0])
+  for at, hop in hops {
+    (id, parent) = ("{at + 1}", "{at}")
+    error = Int(errors[Int(caller)])
+    if hop.logs_sending {
+      entries += asked(id, parent, caller.name, begin + error, end + error)
+    }
+
+    begin += hop.delay
+    end -= hop.delay / 2
+    caller = hop.host
+    own_error = Int(errors[Int(caller)])
+    entries += ran(id, parent, caller.name, begin + own_error, end + own_error)
+  }
+
+  // The entries were written from the outside in.
+  clocks = reconcile(calls.pair(entries), "web")
+  times = entries.map(entry => clocks.adjusted(entry.reading))
+  for at in 2..times.size by 2 {
+    expect times[at - 2] <= times[at] <= times[at + 1] <= times[at - 1]
+  }
+}
