@@ -1,0 +1,61 @@
+import ./samples { as_job, asked, logged, ran, span }
+
+fn told(entries: [Entry]) -> Story { assemble("r", entries) else panic("there are entries") }
+
+// The request runs on web from 0 to 1000.
+fn request_with(entries: [Entry]) -> Story { told(ran("r", "", "web", 0, 1000) + entries) }
+
+test "there's no story without entries" { expect assemble("r", []) is none }
+
+test "children are in order of their adjusted times" {
+  slow_clock = asked("a", "r", "web", 500, 600) + ran("a", "r", "db", -900, -800)
+  story =
+    request_with(slow_clock + ran("b", "r", "web", 100, 200) + ran("c", "a", "db", -890, -880))
+  expect story.lines.map(line => "{line.row.id}") == ["r", "b", "a", "c"]
+  expect story.lines[3].span == span(510, 520)
+}
+
+test "a call lasts as long as its caller waited" {
+  story = request_with(asked("a", "r", "web", 100, 400) + ran("a", "r", "db", 150, 350))
+  expect story.lines[1].span == span(100, 400)
+  expect story.own_time(0) == :exactly(700ms)
+}
+
+test "a background job isn't subtracted, and its time in the queue isn't its own" {
+  story = request_with(as_job([logged("j", "r", :sent, "web", 5)] + ran("j", "r", "w", 50, 300)))
+  expect story.lines[1].span == span(50, 300)
+  expect story.own_time(0) == :exactly(1s)
+}
+
+test "a job whose answer was received is subtracted" {
+  story = request_with(as_job(asked("j", "r", "web", 5, 305) + ran("j", "r", "w", 50, 300)))
+  expect story.own_time(0) == :exactly(700ms)
+}
+
+test "a call with no finish lasts at least as long as its children" {
+  story = request_with([logged("a", "r", :start, "api", 100)] + ran("b", "a", "db", 200, 700))
+  expect story.lines[1].span == span(100, 700) and not story.lines[1].is_exact
+  expect story.own_time(1) == :unknown
+  expect story.own_time(0) == :at_most(400ms)
+}
+
+test "a call that runs backwards on one clock has no times" {
+  story = request_with(ran("a", "r", "web", 300, 200))
+  expect story.lines[1].span is none and story.own_time(0) == :at_most(1s)
+}
+
+test "a request with no entries of its own is a gap that covers its children" {
+  story = told(ran("x", "", "db", 0, 5) + ran("a", "r", "db", 10, 20) + ran("b", "r", "db", 30, 40))
+  expect story.lines[story.root].row.subject == :missing_parent
+  expect story.lines[story.root].span == span(10, 40)
+}
+
+test "the request's machine is the reference, even if it has a parent" {
+  story = told(ran("edge", "", "proxy", 500, 900) + ran("r", "edge", "web", 0, 100))
+  expect story.root == 1 and story.clocks.reference == "web"
+}
+
+test "if the identifier only tags calls, the root is the one with no parent" {
+  story = told(ran("a", "top", "db", 10, 20) + ran("top", "", "web", 0, 100))
+  expect story.lines[story.root].row.id == "top" and story.clocks.reference == "web"
+}
