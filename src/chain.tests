@@ -1,0 +1,63 @@
+import ./entries { Entry }
+import ./samples { Drawn, as_job, logged, ran }
+import ./story
+
+// The request runs from 0 to 1000, and everything is on one machine.
+fn chain_of(entries: [Entry]) -> Text {
+  told = story.assemble("r", call("r", "", 0, 1000) + entries) else panic("there are entries")
+  find(told).map(link => "{told.lines[link.line].row.id} {link.share.ms()}").join(", ")
+}
+
+fn call(id: Str, parent: Str, start: Int, finish: Int) -> List<Entry> {
+  ran(id, parent, "web", start, finish)
+}
+
+test "calls in a series are all on the chain" {
+  expect chain_of(call("a", "r", 10, 300) + call("b", "r", 310, 990) + call("c", "b", 400, 900))
+    == "r 30, a 290, b 180, c 500"
+}
+
+test "of calls made together, only the last to finish is on the chain" {
+  expect chain_of(call("a", "r", 10, 300) + call("b", "r", 10, 990)) == "r 20, b 980"
+}
+
+test "a long call that ran alongside a series isn't blamed" {
+  expect chain_of(call("long", "r", 0, 990) + call("a", "r", 0, 499) + call("b", "r", 500, 1000))
+    == "r 1, a 499, b 500"
+}
+
+test "a call that overlaps the next one gets the time up to that one's start" {
+  expect chain_of(call("x", "r", 0, 10) + call("a", "r", 10, 600) + call("b", "r", 500, 1000))
+    == "r 0, x 10, a 490, b 500"
+}
+
+test "a call that outlasted its parent is only blamed for the parent's wait" {
+  expect chain_of(call("a", "r", 100, 5000) + call("b", "a", 2000, 4000)) == "r 100, a 900"
+}
+
+test "a background job is never on the chain" {
+  expect chain_of(as_job(call("j", "r", 10, 990))) == "r 1000"
+}
+
+test "the chain goes on through a call whose finish is missing" {
+  expect chain_of([logged("a", "r", :start, "web", 100)] + call("b", "a", 150, 950))
+    == "r 150, a 50, b 800"
+}
+
+test "a call is on the chain at most once, and only after a parent that waited for it" (
+  drawn: List<Drawn>,
+) {
+  told = story.assemble("r", drawn.map(it => it.entry())) else return
+  var seen = Set<Size>()
+  for link in find(told) {
+    line = told.lines[link.line]
+    if link.line != told.root {
+      expect line.row.parent is some(parent) and seen.has(parent)
+      expect line.call?.is_background() == false
+    } else if told.own_time(link.line) is :exactly(own) {
+      expect link.share >= own
+    }
+
+    expect seen.add(link.line)
+  }
+}
