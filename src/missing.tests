@@ -1,0 +1,32 @@
+import ./entries { Entry }
+import ./samples { asked, logged, ran }
+import ./story
+
+fn lacking(entries: [Entry]) -> Text {
+  told = story.assemble("r", entries) else panic("there are entries")
+  pieces(told).map(piece => "{told.lines[piece.line].row.id} {piece.lack.name}").join(", ")
+}
+
+fn request() -> List<Entry> { ran("r", "", "web", 0, 1000) }
+
+test "a whole story lacks nothing" {
+  expect lacking(request() + ran("a", "r", "db", 1, 2)) == ""
+  expect lacking(ran("edge", "", "web", 0, 9) + ran("r", "edge", "web", 1, 2)) == ""
+}
+
+test "a start or a finish that has no partner" {
+  expect lacking(request() + [logged("a", "r", :start, "db", 1)]) == "a finish"
+  expect lacking(request() + [logged("a", "r", :finish, "db", 1)]) == "a start"
+  expect lacking(request() + ran("a", "r", "db", 1, 2) + [logged("a", "r", :start, "db", 3)])
+    == "a finish"
+}
+
+test "a call that only its caller logged" {
+  expect lacking(request() + asked("a", "r", "web", 1, 2)) == "a start, a finish"
+}
+
+test "a parent that's missing, not recorded or in a loop" {
+  expect lacking(request() + ran("a", "x", "db", 1, 2)) == "x all_entries"
+  expect lacking(request() + ran("a", "", "db", 1, 2)) == "a parent"
+  expect lacking(request() + ran("a", "a", "db", 1, 2)) == "a true_parent"
+}
