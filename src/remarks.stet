@@ -1,0 +1,77 @@
+// What the timeline says below a call, about its clock readings and anything that's odd.
+import time
+import ./calls { Call }
+import ./clocks { Clocks }
+import ./entries { Event, Reading }
+import ./story { Story }
+import ./wording { milliseconds, safe, signed_milliseconds }
+
+pub fn about(told: Story, at: Size) -> List<Text> {
+  call = told.lines[at].call else return []
+  adjustments(call, told.clocks)
+    + delays(call, told.clocks)
+    + misfits(told, at, call)
+    + disagreements(call)
+}
+
+fn adjustments(call: Call, clocks: Clocks) -> List<Text> {
+  call.readings().filter_map(((event, reading)) => {
+    adjustment = clocks.adjustment(reading)
+    if adjustment == 0s { return none }
+    "clock: {original(event, reading)}, adjusted by {signed_milliseconds(adjustment)} ms"
+  })
+}
+
+fn original(event: Event, reading: Reading) -> Text {
+  "{event.name} read {time.format(reading.time)} on {safe(reading.host)}"
+}
+
+// Time that the call spent away from its own machine.
+fn delays(call: Call, clocks: Clocks) -> List<Text> {
+  sent = clocks.adjusted(call.sent else return [])
+  if call.is_unanswered() { return ["its caller logged no answer"] }
+
+  start = clocks.adjusted(call.start else return [])
+  if call.is_background() {
+    return if start > sent { ["it was queued for {milliseconds(start - sent)} ms"] } else { [] }
+  }
+
+  finish = clocks.adjusted(call.finish else return [])
+  received = clocks.adjusted(call.received else return [])
+  transit = (received - sent) - (finish - start)
+  if transit <= 0s or finish < start { return [] }
+  ["{milliseconds(transit)} ms of this was in transit or in a queue"]
+}
+
+// What's still out of order once the clocks have been adjusted.
+fn misfits(told: Story, at: Size, call: Call) -> List<Text> {
+  var found = List<Text>()
+  readings = call.readings().map(((event, reading)) => (event, told.clocks.adjusted(reading)))
+  for next in 1..readings.size {
+    ((first, first_time), (second, second_time)) = (readings[next - 1], readings[next])
+    if second_time < first_time {
+      difference = milliseconds(first_time - second_time)
+      found.push("out of order: {second.name} is {difference} ms before {first.name}")
+    }
+  }
+
+  span = told.lines[at].span else return found
+  parent = told.lines[told.lines[at].row.parent else return found]
+  outer = parent.span else return found
+  if parent.is_exact and span.begin < outer.begin {
+    found.push(
+      "out of order: it began {milliseconds(outer.begin - span.begin)} ms before its parent"
+    )
+  }
+
+  if span.end > outer.end and not call.is_background() {
+    found.push("it outlasted its parent by {milliseconds(span.end - outer.end)} ms")
+  }
+
+  found
+}
+
+fn disagreements(call: Call) -> List<Text> {
+  call.other_parents.map(parent => "also logged: its parent is {safe(parent)}")
+    + call.other_readings.map(((event, reading)) => "also logged: {original(event, reading)}")
+}

@@ -1,0 +1,40 @@
+import ./entries { Entry }
+import ./samples { as_job, asked, logged, ran }
+import ./story
+
+// The remarks on the call a, in a request that runs on web from 0 to 1000.
+fn remarks(entries: [Entry]) -> List<Text> {
+  told = story.assemble("r", ran("r", "", "web", 0, 1000) + entries) else panic("there are entries")
+  about(told, told.lines.find_where(line => line.row.id == "a") else panic("there's a call a"))
+}
+
+test "an ordinary call has no remarks" { expect remarks(ran("a", "r", "db", 1, 2)).is_empty() }
+
+test "each adjusted reading is shown as it was logged" {
+  expect remarks(asked("a", "r", "web", 100, 300) + ran("a", "r", "db", 5102, 5297)) == [
+    "clock: start read 2027-01-06T09:00:05.102Z on db, adjusted by -4997 ms",
+    "clock: finish read 2027-01-06T09:00:05.297Z on db, adjusted by -4997 ms",
+    "5 ms of this was in transit or in a queue",
+  ]
+}
+
+test "a job's time in its queue" {
+  expect remarks(as_job([logged("a", "r", :sent, "web", 5)] + ran("a", "r", "w", 50, 3000)))
+    == ["it was queued for 45 ms"]
+}
+
+test "a call that timed out" {
+  expect remarks([logged("a", "r", :sent, "web", 5)] + ran("a", "r", "db", 6, 1500))
+    == ["its caller logged no answer", "it outlasted its parent by 500 ms"]
+}
+
+test "times that no adjustment can put in order" {
+  expect remarks(ran("a", "r", "db", 30, 10)) == ["out of order: finish is 20 ms before start"]
+  expect remarks(ran("a", "r", "web", -30, 10))
+    == ["out of order: it began 30 ms before its parent"]
+}
+
+test "entries that disagree" {
+  expect remarks(ran("a", "r", "db", 1, 9) + [logged("a", "q", :start, "db", 5)])
+    == ["also logged: its parent is q", "also logged: start read 2027-01-06T09:00:00.005Z on db"]
+}
