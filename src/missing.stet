@@ -10,6 +10,14 @@ pub type Lack =
   | start
   | finish
 
+pub table describe(lack: Lack) -> Str {
+  :all_entries => "named as a parent, but has no entries"
+  :true_parent => "named as a parent, but that makes a loop"
+  :parent      => "no parent recorded"
+  :start       => "start missing"
+  :finish      => "finish missing"
+}
+
 pub data Piece { line: Size, lack: Lack }
 
 spec fn has_both_ends(line: Line) -> Bool {

@@ -58,7 +58,7 @@ fn misfits(told: Story, at: Size, call: Call) -> List<Text> {
   span = told.lines[at].span else return found
   parent = told.lines[told.lines[at].row.parent else return found]
   outer = parent.span else return found
-  if parent.is_exact and span.begin < outer.begin {
+  if parent.has_begin and span.begin < outer.begin {
     found.push(
       "out of order: it began {milliseconds(outer.begin - span.begin)} ms before its parent"
     )

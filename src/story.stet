@@ -12,11 +12,14 @@ pub data Line {
   // For a call that's waited for, this runs from `sent` to `received` where they were logged. It's
   // none if nothing shows when the call ran, or if it would run backwards.
   span: Span? = none,
-  // If this is false, an end of the call wasn't logged, and `span` is the least that it ran for.
-  is_exact: Bool = false,
+  // Whether each end was logged. If one wasn't, `span` is the least that the call ran for.
+  has_begin: Bool = false,
+  has_end: Bool = false,
   // The children that it waited for, which leaves out background jobs.
   awaited: List<Size> = [],
 }
+
+pub fn Line.is_exact(self) -> Bool { @has_begin and @has_end and @span is not none }
 
 // `root` is the line that stands for the request itself.
 pub data Story { request: Id, lines: List<Line>, root: Size, clocks: Clocks }
@@ -37,9 +40,8 @@ pub fn assemble(request: Id, entries: [Entry]) -> Story? {
 
   // Children come after their parents, so this times them first.
   for at in reverse 0..lines.size {
-    (span, is_exact) = timing(lines[at].call, awaited_spans(lines, at), reconciled)
-    lines[at].span = span
-    lines[at].is_exact = is_exact
+    children = awaited_spans(lines, at)
+    lines[at].set_times(children, reconciled)
   }
 
   // If no call has the request's own identifier, it only tags them, and the first one is the root.
@@ -58,13 +60,12 @@ fn awaited_spans(lines: [Line], at: Size) -> List<Span> {
   lines[at].awaited.filter_map(child => lines[child].span)
 }
 
-// Returns a line's `span` and `is_exact`. Where an end wasn't logged, the call is taken to cover
-// its other readings and the children that it waited for, so one lost entry doesn't hide all below
-// it.
-fn timing(call: Call?, children: [Span], reconciled: Clocks) -> (Span?, Bool) {
+// Where an end wasn't logged, the call is taken to cover its other readings and the children that
+// it waited for, so that one lost entry doesn't hide all that's below it.
+fn Line.set_times(edit self, children: [Span], reconciled: Clocks) {
   var begin: Moment? = none, end: Moment? = none
   var known = children.flat_map(child => [child.begin, child.end])
-  if call is some(logged) {
+  if @call is some(logged) {
     for (event, reading) in logged.readings() {
       if event == :sent and logged.is_background() { continue }  // Its time in the queue is apart.
       moment = reconciled.adjusted(reading)
@@ -76,10 +77,9 @@ fn timing(call: Call?, children: [Span], reconciled: Clocks) -> (Span?, Bool) {
     }
   }
 
-  first = begin else known.min() else return (none, false)
-  last = end else known.max() else return (none, false)
-  span = spans.between(first, last)
-  (span, begin is not none and end is not none and span is not none)
+  @has_begin = begin is not none
+  @has_end = end is not none
+  @span = spans.between(begin else known.min() else return, end else known.max() else return)
 }
 
 // `at_most` is for a call that also waited for a child whose times aren't all known.
@@ -89,8 +89,8 @@ pub type OwnTime = exactly(Duration) | at_most(Duration) | unknown
 pub fn Story.own_time(self, at: Size) -> OwnTime {
   line = @lines[at]
   span = line.span else return :unknown
-  if not line.is_exact { return :unknown }
+  if not line.is_exact() { return :unknown }
 
   own = spans.own_time(span, awaited_spans(@lines, at))
-  if line.awaited.all(child => @lines[child].is_exact) { :exactly(own) } else { :at_most(own) }
+  if line.awaited.all(child => @lines[child].is_exact()) { :exactly(own) } else { :at_most(own) }
 }

@@ -34,7 +34,7 @@ test "a job whose answer was received is subtracted" {
 
 test "a call with no finish lasts at least as long as its children" {
   story = request_with([logged("a", "r", :start, "api", 100)] + ran("b", "a", "db", 200, 700))
-  expect story.lines[1].span == span(100, 700) and not story.lines[1].is_exact
+  expect story.lines[1].span == span(100, 700) and not story.lines[1].is_exact()
   expect story.own_time(1) == :unknown
   expect story.own_time(0) == :at_most(400ms)
 }
