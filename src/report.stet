@@ -1,0 +1,88 @@
+// Writes the whole report: the timeline, the chain, the clocks, and what's missing.
+import ./chain { Link }
+import ./clocks { Adjustment, Clocks }
+import ./missing { Piece }
+import ./story { Story }
+import ./timeline
+import ./wording { milliseconds, safe, signed_milliseconds, title }
+
+// `doubts` are the reasons why the search may not have found everything.
+pub fn write(told: Story, doubts: [Text], print: fn(Str)) {
+  links = chain.find(told)
+  pieces = missing.pieces(told)
+  print(headline(told))
+  print("")
+  timeline.write(told, links, pieces, print)
+  write_chain(told, links, print)
+  write_clocks(told.clocks, print)
+  write_missing(told, pieces, doubts, print)
+}
+
+fn headline(told: Story) -> Text {
+  root = told.lines[told.root]
+  span = root.span else return "{title(root)} took an unknown time."
+  "{title(root)} took {if root.is_exact() { "" } else { "at least " }}{milliseconds(span.length())} ms."
+}
+
+fn write_chain(told: Story, links: [Link], print: fn(Str)) {
+  wait = told.lines[told.root].span?.length() else return
+  if wait == 0s { return }
+
+  width = links.map(link => milliseconds(link.share).size).max() else panic("the root is a link")
+  print("")
+  print("The chain that determined the wait (* above), and each call's share in ms")
+  for link in links {
+    line = told.lines[link.line]
+    percent = link.share.micros().mul_div(100, wait.micros(), :half_even)
+      else panic("a share is part of the wait")
+    figures = "{milliseconds(link.share).pad_start(width)}  {"{percent}%".pad_start(4)}"
+    indent = "│ ".repeat(line.row.depth - told.lines[told.root].row.depth)
+    print("  {figures}  {indent}{title(line)}{caution(told, link.line)}")
+  }
+}
+
+fn caution(told: Story, at: Size) -> Str {
+  match told.own_time(at) {
+    :exactly(_) => ""
+    :at_most(_) => " [may include waiting for a call whose times aren't all known]"
+    :unknown => " [its times aren't all known]"
+  }
+}
+
+fn write_clocks(clocks: Clocks, print: fn(Str)) {
+  moved = clocks.by_host.filter_map((host, adjustment) => {
+    if adjustment.offset.chosen == 0s { none } else { "  {safe(host)} {describe(adjustment)}" }
+  })
+
+  if moved.is_empty() { return }
+
+  print("")
+  print("Clocks adjusted to agree with {safe(clocks.reference)}")
+  for line in moved.sorted() { print(line) }
+}
+
+fn describe(adjustment: Adjustment) -> Text {
+  offset = adjustment.offset
+  var text = "by {signed_milliseconds(offset.chosen)} ms"
+  if (offset.least, offset.most) is (some(least), some(most)) and least < most {
+    text += " ({signed_milliseconds(least)} to {signed_milliseconds(most)} would fit)"
+  }
+
+  if adjustment.is_assumed { text += ", assuming that calls ended before their parents" }
+  text
+}
+
+fn write_missing(told: Story, pieces: [Piece], doubts: [Text], print: fn(Str)) {
+  print("")
+  if pieces.is_empty() and doubts.is_empty() { return print("No piece is known to be missing.") }
+
+  print("Missing")
+  for piece in pieces {
+    print("  {title(told.lines[piece.line])}: {missing.describe(piece.lack)}")
+  }
+
+  for doubt in doubts { print("  {safe(doubt)}") }
+  if told.lines.any(line => line.call is none) or pieces.any(piece => piece.lack == :parent) {
+    print("  Time in calls that are cut off from the request may be counted as another call's own.")
+  }
+}
