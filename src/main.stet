@@ -35,14 +35,14 @@ fn tell(request: Id, findings: Findings) -> Outcome {
     findings.failures.is_empty() and findings.unreadable.is_empty()
   }
 
-  doubts = findings.failures + findings.unreadable
+  doubts = findings.doubts()
   told = story.assemble(request, findings.entries) else {
     for doubt in doubts { warn(doubt) }
     warn("no entries were found for {request}")
     return if findings.failures.is_empty() { :not_found } else { :search_failed }
   }
 
-  report.write(told, doubts, line => Console.print(line))
+  report.write(told, findings, line => Console.print(line))
   if not findings.failures.is_empty() { return :search_failed }
   if doubts.is_empty() and missing.pieces(told).is_empty() { :whole } else { :pieces_missing }
 }

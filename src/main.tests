@@ -168,3 +168,36 @@ test "a wrong command line or setting" {
     expect run_command(each("", "''", "R --timeout 0s", "JOB_LOGS_URL=nowhere R")).exit_code == 2
   })
 }
+
+// ## Following identifiers
+
+test "it follows calls and jobs from one service to the other and back" {
+  with_services(() => {
+    log_request()
+    log("app", ran("K", "J", "api", 1000, 1500) + ran("K2", "Other", "api", 0, 5))
+    log("jobs", as_job(ran("L", "K", "worker", 3000, 3100)))
+    run = run_command("R")
+    expect run.exit_code == 0 and run.stdout.contains("│ │ │ job L on worker")
+    expect not run.stdout.contains("K2")
+  })
+}
+
+test "a tagged call whose parent is lost goes under a gap, without that parent's other children" {
+  with_services(() => {
+    log_request()
+    log("app", ran("B", "Lost", "db", 10, 20).map(entry => Entry { ..entry, request: "R" }))
+    log("app", ran("Theirs", "Lost", "db", 10, 20))
+    run = run_command("R")
+    expect run.exit_code == 1 and not run.stdout.contains("Theirs")
+    expect run.stdout.contains("[gap] Lost") and run.stdout.contains("1 other call under Lost")
+  })
+}
+
+test "more calls than fit in one search are all followed" {
+  with_services(() => {
+    log_request()
+    for n in 0..105 { log("app", ran("C{n}.", "R", "db", n, n + 1)) }
+    log("jobs", as_job(ran("Last", "C104.", "worker", 500, 600)))
+    expect run_command("R").stdout.contains("job Last")
+  })
+}

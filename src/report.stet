@@ -2,12 +2,12 @@
 import ./chain { Link }
 import ./clocks { Adjustment, Clocks }
 import ./missing { Piece }
+import ./search { Findings }
 import ./story { Story }
 import ./timeline
 import ./wording { milliseconds, safe, signed_milliseconds, title }
 
-// `doubts` are the reasons why the search may not have found everything.
-pub fn write(told: Story, doubts: [Text], print: fn(Str)) {
+pub fn write(told: Story, findings: Findings, print: fn(Str)) {
   links = chain.find(told)
   pieces = missing.pieces(told)
   print(headline(told))
@@ -15,7 +15,8 @@ pub fn write(told: Story, doubts: [Text], print: fn(Str)) {
   timeline.write(told, links, pieces, print)
   write_chain(told, links, print)
   write_clocks(told.clocks, print)
-  write_missing(told, pieces, doubts, print)
+  write_left_out(findings, print)
+  write_missing(told, pieces, findings.doubts(), print)
 }
 
 fn headline(told: Story) -> Text {
@@ -70,6 +71,16 @@ fn describe(adjustment: Adjustment) -> Text {
 
   if adjustment.is_assumed { text += ", assuming that calls ended before their parents" }
   text
+}
+
+fn write_left_out(findings: Findings, print: fn(Str)) {
+  if findings.left_out.is_empty() { return }
+
+  print("")
+  print("Left out, as nothing shows that they're part of this request")
+  for (parent, count) in findings.left_out {
+    print("  {count.with_noun("other call", "other calls")} under {safe(parent)}")
+  }
 }
 
 fn write_missing(told: Story, pieces: [Piece], doubts: [Text], print: fn(Str)) {

@@ -2,10 +2,10 @@ import ./entries { Entry, Reading }
 import ./samples { Drawn, asked, logged, ran }
 import ./story
 
-fn report_on(entries: [Entry], doubts: [Text] = []) -> Text {
+fn report_on(entries: [Entry], failures: [Text] = []) -> Text {
   told = story.assemble("r", entries) else return ""
   var lines = List<Text>()
-  write(told, doubts, line => lines.push(line))
+  write(told, Findings { failures }, line => lines.push(line))
   lines.join("\n")
 }
 

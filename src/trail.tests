@@ -1,0 +1,69 @@
+import ./samples { Drawn, Name, logged }
+
+fn start(id: Str, parent: Str, request: Str = "") -> Entry {
+  Entry { ..logged(id, parent, :start, "web", 0), request: Id.of(request) }
+}
+
+// Follows the request r to the end, in a log whose search finds exactly what mentions an
+// identifier.
+fn followed(log: [Entry], batch_size: Size = 2) -> Trail {
+  var trail = Trail("r")
+  loop {
+    ids = trail.next_batch(batch_size)
+    if ids.is_empty() { return trail }
+    for entry in log {
+      if ids.any(id => id == entry.id or id == entry.parent or id == entry.request) {
+        trail.add(entry)
+      }
+    }
+  }
+}
+
+fn ids_in(trail: Trail) -> Text {
+  trail.entries().map(entry => "{entry.id}").sorted().join(" ")
+}
+
+test "descendants are followed, even if they have a request of their own" {
+  log = [start("c", "b", "other"), start("b", "a"), start("a", "r"), start("z", "y")]
+  expect ids_in(followed(log)) == "a b c"
+}
+
+test "a shared parent is shown, but not the other requests below it" {
+  log = [
+    start("mine", "batch", "r"),
+    start("batch", "cron"),
+    start("theirs", "batch", "other"),
+    start("below theirs", "theirs"),
+  ]
+  expect ids_in(followed(log)) == "batch mine"
+  expect followed(log).left_out() == [("batch", 1)]
+}
+
+test "a parent that turns out to be inside the request has all of its children followed" {
+  log = [start("x", "b"), start("c", "b", "r"), start("b", "a"), start("a", "q"), start("q", "r")]
+  expect ids_in(followed(log)) == "a b c q x" and followed(log).left_out().is_empty()
+}
+
+test "it keeps exactly the request's calls, their descendants and their ancestors" (
+  drawn: List<(Drawn, Name?)>,
+  is_one_at_a_time: Bool,
+) {
+  log = drawn.map(((entry, tag)) => Entry { ..entry.entry(), request: Id.of(tag?.name else "") })
+
+  var members = Set<Text>()
+  members.add("r")
+  for _ in Name.all {
+    for entry in log {
+      if entry.request == "r" or members.has(entry.parent else "") { members.add(entry.id) }
+    }
+  }
+
+  for _ in Name.all {
+    for entry in log {
+      if members.has(entry.id) { members.add(entry.parent else continue) }
+    }
+  }
+
+  expect Set.of(followed(log, if is_one_at_a_time { 1 } else { 9 }).entries())
+    == Set.of(log.filter(entry => members.has(entry.id)))
+}
