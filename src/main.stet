@@ -15,11 +15,14 @@ import ./wording { safe }
 // Shows where one request's time went, and which pieces of its story are missing.
 data Options {
   request: Id,              // the request's identifier
+  wait: NotNegative = 15s,  // keep asking for missing pieces for this long
+  interval: Positive = 2s,  // pause for this long before asking again
   timeout: Positive = 20s,  // give up on one search after this long
 }
 
 Options is cli.Cli { request as "REQUEST" }
 
+type NotNegative = Duration where it >= 0s, "can't be negative"
 type Positive = Duration where it > 0s, "must be more than 0s"
 
 table Outcome    | exit_code: u8 {
@@ -61,6 +64,11 @@ fn main() -> u8 {
 
   // The report gives each failure once, so the client needn't log every attempt.
   with Http = client.new_pool(quiet: true) {
-    tell(options.request, search.gather(services, options.request)).exit_code
+    patience = search.Patience { wait: options.wait, interval: options.interval }
+    findings = search.gather(services, options.request, patience, reason => {
+      warn("asking again: {reason}")
+    })
+
+    tell(options.request, findings).exit_code
   }
 }

@@ -1,17 +1,18 @@
 // These tests run the real main against two fake log services, on a simulated network and clock.
 import json
+import tasks
 import server/scenarios {
   Behavior, CommandResult, FakeResponse, PeerRequest, Peers, peer_address, run_command, set_peer,
   set_peer_behavior,
 }
 import ./entries { Entry }
-import ./samples { as_job, ran }
+import ./samples { as_job, logged, ran }
 
 with scenarios
 
 // ## The fake services
 
-data Stored { peer: Text, line: Text }
+data Stored { peer: Text, line: Text, indexed: Moment }
 
 shared type Logs { stored: List<Stored> = [] }
 
@@ -29,7 +30,9 @@ Logs is Peers {
 
     // Like a search of the full text, this also finds an identifier inside a longer one.
     found = @stored.filter(it => {
-      it.peer == request.peer and query.ids.any(id => it.line.contains("\"{id}"))
+      it.peer == request.peer
+        and it.indexed <= request.at
+        and query.ids.any(id => it.line.contains("\"{id}"))
     })
 
     from = query.cursor.to_int() else panic("the cursor is one that was given")
@@ -41,11 +44,13 @@ Logs is Peers {
 
 data Asked is json.Json { ids: List<Text>, cursor: Text = "0" }
 
-fn Logs.store(edit self, peer: Str, line: Str) { @stored.push(Stored { peer, line }) }
+fn Logs.store(edit self, peer: Str, line: Str, indexed: Moment = Moment.epoch()) {
+  @stored.push(Stored { peer, line, indexed })
+}
 
 with Peers = Logs {}
 
-fn log(peer: Str, entries: [Entry]) {
+fn log(peer: Str, entries: [Entry], late_by: Duration = 0s) {
   for entry in entries {
     line = json.object()
       .text("id", entry.id)
@@ -56,7 +61,7 @@ fn log(peer: Str, entries: [Entry]) {
       .put("request", entry.request)
       .text("kind", if entry.is_job { "job" } else { "call" })
       .finish()
-    Peers.store(peer, line)
+    Peers.store(peer, line, Clock.now() + late_by)
   }
 }
 
@@ -165,7 +170,9 @@ test "a failed search isn't mistaken for an unknown request" {
 
 test "a wrong command line or setting" {
   with_services(() => {
-    expect run_command(each("", "''", "R --timeout 0s", "JOB_LOGS_URL=nowhere R")).exit_code == 2
+    expect run_command(
+      each("", "''", "R --timeout 0s", "R --interval 0s", "R --wait=-1s", "JOB_LOGS_URL=nowhere R")
+    ).exit_code == 2
   })
 }
 
@@ -199,5 +206,90 @@ test "more calls than fit in one search are all followed" {
     for n in 0..105 { log("app", ran("C{n}.", "R", "db", n, n + 1)) }
     log("jobs", as_job(ran("Last", "C104.", "worker", 500, 600)))
     expect run_command("R").stdout.contains("job Last")
+  })
+}
+
+// ## Asking again
+
+fn timed(arguments: Str) -> (CommandResult, Duration) {
+  began = Clock.now()
+  run = run_command(arguments)
+  (run, Clock.now() - began)
+}
+
+test "a whole story is confirmed by one more round" {
+  with_services(() => {
+    log_request()
+    (run, took) = timed("R")
+    expect run.exit_code == 0 and 2s <= took < 3s
+  })
+}
+
+test "it waits for a late finish, and says so" {
+  with_services(() => {
+    log("app", ran("R", "", "web", 0, 1000) + [logged("A", "R", :start, "db", 100)])
+    log("app", [logged("A", "", :finish, "db", 900)], late_by: 7s)
+    log("jobs", as_job(ran("J", "R", "worker", 950, 2000)))
+    (run, took) = timed("R")
+    expect run == CommandResult {
+      stdout: whole_report,
+      stderr: "request-story: asking again: 1 piece is missing\n",
+    }
+
+    expect 10s <= took < 11s
+  })
+}
+
+test "late jobs are found even if nothing showed that they were missing" {
+  with_services(() => {
+    log_request()
+    log("jobs", as_job(ran("K", "J", "worker", 2000, 2100)), late_by: 1s)
+    log("jobs", as_job(ran("L", "K", "worker", 2200, 2300)), late_by: 3s)
+    expect run_command("R").stdout.contains("job L")
+  })
+}
+
+test "a request that's indexed just before the wait ends is found" {
+  with_services(() => {
+    log("app", ran("R", "", "web", 0, 1000), late_by: 14.9s)
+    expect run_command("R").exit_code == 0
+  })
+}
+
+test "it gives up on a piece that never comes, and doesn't wait at all if told not to" {
+  with_services(() => {
+    log("app", [logged("R", "", :start, "web", 0)])
+    wait = each(0s, 5s, 1m)
+    (run, took) = timed("R --wait {wait}")
+    expect run.exit_code == 1 and run.stdout.ends_with("Missing\n  R: finish missing\n")
+    expect wait <= took < wait + 1s
+  })
+}
+
+test "a service that comes back in time leaves no doubt" {
+  with_services(() => {
+    log_request()
+    set_peer("jobs", :status(503))
+    (run, _) = tasks.all(
+      () => run_command("R"),
+      () => {
+        _ = tasks.sleep(5s)
+        set_peer("jobs", :ok)
+      },
+    )
+    expect run.exit_code == 0 and run.stdout == whole_report
+  })
+}
+
+test "whatever fails, it gives the whole story or says that a search failed" {
+  with_services(() => {
+    log_request()
+    set_peer("jobs", :flaky(40))
+    run = simulate(only: [], () => run_command("R --wait {each("0s", "5s")}"))
+    if run.stdout == whole_report {
+      expect run.exit_code == 0
+    } else {
+      expect run.exit_code == 3 and run.stdout.contains("couldn't search the job logs")
+    }
   })
 }

@@ -1,7 +1,9 @@
 // Searches both services for a request, and then for each identifier that turns up.
 import tasks
 import ./entries { Entry, Id }
+import ./missing
 import ./service { Service }
+import ./story
 import ./trail { Trail }
 
 const ids_per_search = 100
@@ -19,9 +21,45 @@ pub fn Findings.doubts(self) -> List<Text> { @failures + @unreadable }
 // `unreadable` is keyed by the line, since many searches may return the same one.
 type Search { trail: Trail, unreadable: Map<Text, Text> = Map() }
 
-pub fn gather(services: [Service], request: Id) -> Findings {
-  var search = Search { trail: Trail(request) }
-  search.run_round(services)
+// Late entries are waited for until `wait` has passed, with a pause of `interval` between rounds.
+pub data Patience { wait: Duration, interval: Duration }
+
+// Searches in rounds, since entries may be indexed late. A late call may leave no other trace, so
+// even a story that looks whole is only accepted early once a further round has added nothing.
+// `on_waiting` is told what the search is waiting for, whenever that changes.
+pub fn gather(
+  services: [Service],
+  request: Id,
+  patience: Patience,
+  on_waiting: fn(Str),
+) -> Findings {
+  deadline = Clock.monotonic() + patience.wait
+  var search = Search { trail: Trail(request) }, entry_count = 0, last_reason: Text? = none
+  loop {
+    // The last round begins after the deadline, so that it sees all that was indexed by then.
+    is_last = Clock.monotonic() >= deadline
+    findings = search.run_round(services)
+    if is_last { return findings }
+
+    reason = reason_to_wait(request, findings)
+    if reason is none and findings.entries.size == entry_count { return findings }
+    if reason is some(text) and reason != last_reason { on_waiting(text) }
+    last_reason = reason
+    entry_count = findings.entries.size
+
+    pause = min(patience.interval, deadline - Clock.monotonic())
+    if pause > 0s and tasks.sleep(pause) is not :woke { return findings }
+    search.trail.revisit_all()
+  }
+}
+
+// A line that can't be read is no reason, as it will never get better.
+fn reason_to_wait(request: Id, findings: Findings) -> Text? {
+  if not findings.failures.is_empty() { return findings.failures.join(", and ") }
+
+  told = story.assemble(request, findings.entries) else return "nothing has been found yet"
+  count = missing.pieces(told).size
+  if count == 0 { none } else { "{count.with_noun("piece is", "pieces are")} missing" }
 }
 
 // Searches until no identifier is due. A service that fails isn't asked again in this round, so

@@ -27,6 +27,12 @@ pub fn Trail.next_batch(edit self, count: Size) -> List<Id> {
   batch
 }
 
+// Makes every identifier due again, as any of them may have gained entries.
+pub fn Trail.revisit_all(edit self) {
+  @due.clear()
+  for id, _ in @standings { @due.push_back(id) }
+}
+
 // A search may return anything that mentions an identifier, so this drops what doesn't belong. If a
 // dropped entry turns out to belong after all, it's found again by the search that then falls due.
 pub fn Trail.add(edit self, entry: Entry) {
