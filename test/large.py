@@ -1,0 +1,68 @@
+#!/usr/bin/env python3
+# Runs the built program, $PROGRAM, on requests that are very large, very wide and very deep.
+import os
+import random
+import sys
+import time
+
+sys.path.insert(0, os.path.join(os.path.dirname(os.path.abspath(__file__)), "..", "demo"))
+from log_service import asked, ran, run
+
+rng = random.Random(1)
+WAIT = 1_000_000
+
+
+def check(title, entries, call_count):
+    began = time.monotonic()
+    command = [os.environ["PROGRAM"], "r", "--wait", "0s", "--timeout", "2m"]
+    result = run(command, entries[0::2], entries[1::2], capture_output=True, text=True, check=True)
+    print(f"{title}: {time.monotonic() - began:.1f} s")
+
+    headline, timeline, chain = result.stdout.split("\n\n")[:3]
+    assert headline == f"r took {WAIT} ms.", headline
+    assert sum("|" in line for line in timeline.splitlines()) == call_count
+    assert sum(int(line.split()[0]) for line in chain.splitlines()[1:]) == WAIT
+    assert "out of order" not in timeline and "outlasted" not in timeline
+
+
+def skewed_hosts(count):
+    return [(f"h{number}", rng.randint(-5000, 5000)) for number in range(count)]
+
+
+def random_tree(call_count, hosts, logs_sending):
+    entries = ran("r", "web", 0, WAIT)
+    calls = [("r", ("web", 0), 0, WAIT)]
+    for number in range(1, call_count):
+        parent, (caller, caller_error), begin, end = rng.choice(calls)
+        sent, received = sorted(rng.randint(begin, end) for _ in range(2))
+        start = min(sent + rng.randint(0, 3), received)
+        finish = max(received - rng.randint(0, 3), start)
+        id, (host, error) = f"c{number}", rng.choice(hosts)
+        if logs_sending:
+            entries += asked(id, caller, sent + caller_error, received + caller_error)
+        entries += ran(id, host, start + error, finish + error, parent=parent)
+        calls.append((id, (host, error), start, finish))
+    return entries
+
+
+def wide(call_count, hosts):
+    entries = ran("r", "web", 0, WAIT)
+    for number in range(1, call_count):
+        host, error = rng.choice(hosts)
+        start, finish = sorted(rng.randint(0, WAIT) + error for _ in range(2))
+        entries += ran(f"c{number}", host, start, finish, parent="r")
+    return entries
+
+
+def deep(call_count):
+    entries, parent = ran("r", "web", 0, WAIT), "r"
+    for number, (host, error) in enumerate(skewed_hosts(call_count - 1), 1):
+        entries += ran(f"c{number}", host, number + error, WAIT - number + error, parent=parent)
+        parent = f"c{number}"
+    return entries
+
+
+check("50,000 calls on 1,000 machines", random_tree(50_000, skewed_hosts(1000), True), 50_000)
+check("the same with only starts and finishes", random_tree(50_000, skewed_hosts(1000), False), 50_000)
+check("50,000 overlapping children", wide(50_000, skewed_hosts(5000)), 50_000)
+check("2,000 levels, each on its own machine", deep(2000), 2000)
