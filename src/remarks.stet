@@ -28,9 +28,13 @@ fn original(event: Event, reading: Reading) -> Text {
 
 // Time that the call spent away from its own machine.
 fn delays(call: Call, clocks: Clocks) -> List<Text> {
-  sent = clocks.adjusted(call.sent else return [])
+  sending = call.sent else return []
   if call.is_unanswered() { return ["its caller logged no answer"] }
+  if call.is_background() and call.start is none {
+    return ["it was queued: {original(:sent, sending)}"]
+  }
 
+  sent = clocks.adjusted(sending)
   start = clocks.adjusted(call.start else return [])
   if call.is_background() {
     return if start > sent { ["it was queued for {milliseconds(start - sent)} ms"] } else { [] }

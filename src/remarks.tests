@@ -23,6 +23,11 @@ test "a job's time in its queue" {
     == ["it was queued for 45 ms"]
 }
 
+test "a job that hasn't started shows when it was queued" {
+  expect remarks(as_job([logged("a", "r", :sent, "web", 5)]))
+    == ["it was queued: sent read 2027-01-06T09:00:00.005Z on web"]
+}
+
 test "a call that timed out" {
   expect remarks([logged("a", "r", :sent, "web", 5)] + ran("a", "r", "db", 6, 1500))
     == ["its caller logged no answer", "it outlasted its parent by 500 ms"]
