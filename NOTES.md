@@ -21,3 +21,22 @@
    running.
 5. I'm never told that a story is whole when a piece is known to be missing, or a search failed.
 6. Another request's calls are never mixed into mine.
+
+## Other rules
+- A request's calls are the one with its identifier, those tagged with it, and all that descend from
+  those. Their ancestors are shown too, but an ancestor's other children are only counted.
+- If no call has the request's identifier or names it as a parent, the earliest call with no parent
+  stands for the request. Any other call with no parent is shown at the top level, and marked.
+- A story that looks whole is accepted once a further round adds nothing. So a call that's indexed
+  later than that, and that nothing else mentions, isn't found. A longer `--interval` helps.
+- The last round begins once `--wait` has passed, so a run can take longer than that. A service that
+  fails isn't asked again until the next round, and only the last round's failures are reported.
+- An entry that's in both services counts once. If a call's entries name several parents, the one on
+  its earliest kind of event is used, and the others are noted.
+- An entry that can't be read counts as a missing piece, since it may be this request's, but isn't
+  waited for.
+- A job whose answer was `received` isn't in the background, and counts as any other call does.
+- A call's own time includes its time in transit, if its caller logged `sent` or `received`.
+- A call with no start or no finish is taken to last at least as long as the calls that it waited for.
+- Each machine has one adjustment for the whole story. Times that it can't put in order are noted.
+- Times are kept to the microsecond. Control characters from a log are shown as U+FFFD.
