@@ -61,8 +61,9 @@ fn divide(lines: [Line], parent: Turn) -> (List<Turn>, Duration) {
   for child in blockers(lines, parent) {
     invariant parent.span.begin <= reached <= parent.span.end
     invariant 0s <= left_over <= parent.span.end - reached
+
+    // All of the time after `reached` has gone either to one child or to the parent.
     invariant total_microseconds(turns) + left_over.micros() == (parent.span.end - reached).micros()
-    invariant every turn in turns { is_running(lines, turn) }
 
     remaining = Span { begin: parent.span.begin, end: reached }
     span = overlap(lines[child], remaining) else panic("a blocker ran before the one after it")

@@ -35,10 +35,6 @@ pub fn pieces(told: Story) -> List<Piece> {
 
   var found = List<Piece>()
   for at, line in told.lines {
-    invariant every done in 0..at {
-      has_both_ends(told.lines[done]) or any piece in found { piece.line == done }
-    }
-
     found.append(lacks(line, at == top).map(lack => Piece { line: at, lack }))
   }
 

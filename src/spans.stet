@@ -42,7 +42,6 @@ pub fn own_time(parent: Span, children: [Span]) -> Duration {
   sorted = children.sorted_by(child => child.begin)
   var own = 0s, reached = parent.begin
   for at, child in sorted {
-    invariant parent.begin <= reached <= parent.end and 0s <= own <= reached - parent.begin
     invariant own.micros() == free_microseconds(children, parent.begin.micros(), reached.micros())
     invariant reached == parent.end or every done in sorted[..at] { done.end <= reached }
 

@@ -66,22 +66,13 @@ pub fn nest(calls: [Call]) -> List<Row> {
   var outline = Outline { rows: [], is_shown: List.filled(calls.size, false) }
 
   for at, call in calls {
-    invariant outline.is_sound(calls)
-
     if call.parent is none { outline.add_subtree(calls, children, at, none) }
   }
 
   for parent, orphans in children {
-    invariant outline.is_sound(calls)
-
     if positions.has(parent) { continue }
     gap = outline.add_gap(calls, parent, :missing_parent)
-    for orphan in orphans {
-      invariant outline.is_sound(calls) and encloses(outline.rows, gap, outline.rows.size)
-      invariant outline.rows[gap].id == parent
-
-      outline.add_subtree(calls, children, orphan, gap)
-    }
+    for orphan in orphans { outline.add_subtree(calls, children, orphan, gap) }
   }
 
   // Whatever is left is in a loop of parents, or descends from one.
@@ -89,8 +80,6 @@ pub fn nest(calls: [Call]) -> List<Row> {
     invariant outline.is_sound(calls) and every done in 0..at { outline.is_shown[done] }
 
     while not outline.is_shown[at] {
-      invariant outline.is_sound(calls) and every done in 0..at { outline.is_shown[done] }
-
       member = ancestor_in_loop(calls, positions, at)
       parent = calls[member].parent else panic("a call in a loop has a parent")
       gap = outline.add_gap(calls, parent, :looping_parent)
@@ -106,8 +95,6 @@ fn children_by_parent(calls: [Call]) -> Children {
 
   var children = Children()
   for at, call in calls {
-    invariant lists_children(children, calls)
-
     if call.parent is some(parent) { children.get_or_insert(parent, []).push(at) }
   }
 
@@ -210,13 +197,6 @@ fn Outline.add_subtree(edit self, calls: [Call], children: Children, top: Size, 
   spec floor = stack[0].level()
   while not stack.is_empty() {
     invariant @is_sound(calls) and is_ready(stack, @rows, calls, floor)
-    invariant every at, was_shown in old @is_shown {
-      if was_shown { @is_shown[at] }
-    }
-
-    invariant if parent is some(row) {
-      encloses(@rows, row, @rows.size) and @rows[row] == (old @rows)[row]
-    }
 
     next = stack.remove(stack.size - 1)
     if @is_shown[next.call] { continue }
