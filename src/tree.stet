@@ -46,6 +46,23 @@ spec fn is_faithful(rows: [Row], calls: [Call]) -> Bool {
   }
 }
 
+// A call with this identifier is shown at `top`, or nested below it.
+spec fn subtree_has(rows: [Row], top: Int, id: Id) -> Bool {
+  any at in top..rows.size {
+    encloses(rows, top, at + 1) and rows[at].subject is :call(_) and rows[at].id == id
+  }
+}
+
+// A call is only put under a gap that's marked as a loop if its parent is the call itself, or is
+// shown below it. So the loop is real, the call is part of it, and it's cut in just one place.
+spec fn cuts_only_loops(rows: [Row]) -> Bool {
+  every at, row in rows {
+    if row.parent is some(gap) and gap < rows.size and rows[gap].subject is :looping_parent {
+      subtree_has(rows, at, rows[gap].id)
+    }
+  }
+}
+
 spec fn times_shown(rows: [Row], call: Int) -> Int {
   rows.count(row => row.subject is :call(at) and at == call)
 }
@@ -56,62 +73,112 @@ spec fn lists_children(children: Children, calls: [Call]) -> Bool {
   }
 }
 
+spec fn lists_every_child(children: Children, calls: [Call]) -> Bool {
+  every at, call in calls {
+    if call.parent is some(parent) { children.get(parent) is some(listed) and listed.has(at) }
+  }
+}
+
+// If a call is marked, so are its children.
+spec fn is_inherited(marks: [Bool], calls: [Call]) -> Bool {
+  marks.size == calls.size and every parent in 0..calls.size {
+    every child in 0..calls.size {
+      if marks[parent] and calls[child].parent == calls[parent].id { marks[child] }
+    }
+  }
+}
+
 // Calls that have the same parent keep their order.
 pub fn nest(calls: [Call]) -> List<Row> {
   claim every at in 0..calls.size { times_shown(result, at) == 1 }
   claim is_faithful(result, calls) and is_nested(result)
+  claim cuts_only_loops(result)
 
   children = children_by_parent(calls)
   positions = positions_by_id(calls)
   var outline = Outline { rows: [], is_shown: List.filled(calls.size, false) }
 
   for at, call in calls {
+    invariant is_inherited(outline.is_shown, calls)
+    invariant every row in outline.rows { row.subject is not :looping_parent }
+
     if call.parent is none { outline.add_subtree(calls, children, at, none) }
   }
 
   for parent, orphans in children {
+    invariant is_inherited(outline.is_shown, calls)
+    invariant every row in outline.rows { row.subject is not :looping_parent }
+
     if positions.has(parent) { continue }
     gap = outline.add_gap(calls, parent, :missing_parent)
-    for orphan in orphans { outline.add_subtree(calls, children, orphan, gap) }
+    for orphan in orphans {
+      invariant is_inherited(outline.is_shown, calls)
+      invariant every row in outline.rows { row.subject is not :looping_parent }
+
+      outline.add_subtree(calls, children, orphan, gap)
+    }
   }
 
   // Whatever is left is in a loop of parents, or descends from one.
   for at in 0..calls.size {
     invariant outline.is_sound(calls) and every done in 0..at { outline.is_shown[done] }
+    invariant is_inherited(outline.is_shown, calls) and cuts_only_loops(outline.rows)
 
-    while not outline.is_shown[at] {
-      member = ancestor_in_loop(calls, positions, at)
-      parent = calls[member].parent else panic("a call in a loop has a parent")
-      gap = outline.add_gap(calls, parent, :looping_parent)
-      outline.add_subtree(calls, children, member, gap)
-    }
+    if not outline.is_shown[at] { outline.add_loop(calls, children, positions, at) }
   }
 
   outline.rows
 }
 
 fn children_by_parent(calls: [Call]) -> Children {
-  claim lists_children(result, calls)
+  claim lists_children(result, calls) and lists_every_child(result, calls)
 
   var children = Children()
   for at, call in calls {
+    invariant lists_children(children, calls) and lists_every_child(children, calls[..at])
+
     if call.parent is some(parent) { children.get_or_insert(parent, []).push(at) }
   }
 
   children
 }
 
+spec fn locates_calls(positions: Map<Id, Size>, calls: [Call]) -> Bool {
+  every id, at in positions { at < calls.size and calls[at].id == id }
+}
+
 pub fn positions_by_id(calls: [Call]) -> Map<Id, Size> {
   claim every call in calls { result.has(call.id) }
+  claim locates_calls(result, calls)
 
   var positions = Map<Id, Size>()
   for at, call in calls { positions[call.id] = at }
   positions
 }
 
+// `below` is `above` or one of its descendants, since it has every mark that `above` passes down.
+spec fn descends(calls: [Call], below: Int, above: Int) -> Bool {
+  0 <= below < calls.size and 0 <= above < calls.size and every marks: List<Bool> {
+    if is_inherited(marks, calls) and marks[above] { marks[below] }
+  }
+}
+
+spec fn parent_of(calls: [Call], positions: Map<Id, Size>, at: Int) -> Size? {
+  if 0 <= at < calls.size and calls[at].parent is some(id) { positions.get(id) } else { none }
+}
+
 fn ancestor_in_loop(calls: [Call], positions: Map<Id, Size>, from: Size) -> Size {
+  proved require locates_calls(positions, calls) and from < calls.size
+  claim descends(calls, from, result)
+  claim parent_of(calls, positions, result) is some(parent) and descends(calls, parent, result)
+
   var seen = Set<Size>(), at = from
   while seen.add(at) {
+    invariant descends(calls, from, at)
+    invariant every visited in seen {
+      parent_of(calls, positions, visited) is some(parent) and descends(calls, parent, at)
+    }
+
     parent = calls[at].parent else panic("a call with no parent is already shown")
     at = positions.get(parent) else panic("a call whose parent is missing is already shown")
   }
@@ -134,10 +201,36 @@ fn Outline.add_gap(edit self, calls: [Call], id: Id, subject: Subject) -> Size {
   proved require subject is :looping_parent
     or (subject is :missing_parent and every call in calls { call.id != id })
   claim @is_sound(calls) and @is_shown == old @is_shown
-  claim result == @rows.size - 1 and @rows[result].id == id
+  claim result == @rows.size - 1 and @rows == old @rows + [Row { id, subject }]
 
   @rows.push(Row { id, subject })
   @rows.size - 1
+}
+
+// Adds the loop that this call descends from, and all that's below it.
+fn Outline.add_loop(
+  edit self,
+  calls: [Call],
+  children: Children,
+  positions: Map<Id, Size>,
+  from: Size,
+) {
+  proved require @is_sound(calls) and is_inherited(@is_shown, calls) and cuts_only_loops(@rows)
+  proved require lists_children(children, calls) and lists_every_child(children, calls)
+  proved require locates_calls(positions, calls) and from < calls.size and not @is_shown[from]
+  claim @is_sound(calls) and is_inherited(@is_shown, calls) and cuts_only_loops(@rows)
+  claim @is_shown[from] and every at, was_shown in old @is_shown {
+    if was_shown { @is_shown[at] }
+  }
+
+  member = ancestor_in_loop(calls, positions, from)
+  parent = calls[member].parent else panic("a call in a loop has a parent")
+  spec above = parent_of(calls, positions, member) else 0
+  prove not @is_shown[member] and not @is_shown[above]
+  gap = @add_gap(calls, parent, :looping_parent)
+  @add_subtree(calls, children, member, gap)
+  prove @is_shown[above]
+  prove subtree_has(@rows, gap + 1, parent)
 }
 
 // Returns the position of the call's row.
@@ -149,6 +242,7 @@ fn Outline.add_call(edit self, calls: [Call], at: Size, parent: Size?) -> Size {
   claim result == (old @rows).size and @rows.size == result + 1
   claim every before, row in old @rows { @rows[before] == row }
   claim @rows[result].id == calls[at].id
+  claim @rows[result].subject == :call(at) and @rows[result].parent == parent
   claim if parent is some(row) { @rows[result].depth == @rows[row].depth + 1 }
 
   depth = if parent is some(row) { @rows[row].depth + 1 } else { 0 }
@@ -179,31 +273,65 @@ spec fn is_ready(stack: [Pending], rows: [Row], calls: [Call], floor: Int) -> Bo
   }
 }
 
+// `now` has the rows that `was` had, and any more are one call and the calls nested below it.
+spec fn adds_one_subtree(was: [Row], now: [Row]) -> Bool {
+  was.is_prefix_of(now) and every at in was.size..now.size {
+    now[at].subject is :call(_)
+      and (at == was.size
+        or (now[at].depth > now[was.size].depth
+          and now[at].parent is some(row)
+          and row >= was.size))
+  }
+}
+
+// Each child of a call that's shown, other than `busy`, is either shown or on the stack.
+spec fn forgets_none(stack: [Pending], is_shown: [Bool], calls: [Call], busy: Int) -> Bool {
+  is_shown.size == calls.size and every parent in 0..calls.size {
+    every child in 0..calls.size {
+      if is_shown[parent] and parent != busy and calls[child].parent == calls[parent].id {
+        is_shown[child] or any pending in stack { pending.call == child }
+      }
+    }
+  }
+}
+
 // This keeps its own stack, since a job that queues itself again can make a tree of any depth.
 fn Outline.add_subtree(edit self, calls: [Call], children: Children, top: Size, parent: Size?) {
-  proved require @is_sound(calls) and lists_children(children, calls)
+  proved require @is_sound(calls) and is_inherited(@is_shown, calls)
+  proved require lists_children(children, calls) and lists_every_child(children, calls)
   proved require top < calls.size and is_under(@rows, parent, calls[top].parent)
   proved require if parent is some(row) { encloses(@rows, row, @rows.size) }
-  claim @is_sound(calls)
+  claim @is_sound(calls) and is_inherited(@is_shown, calls) and @is_shown[top]
   claim every at, was_shown in old @is_shown {
     if was_shown { @is_shown[at] }
   }
 
-  claim if parent is some(row) {
-    encloses(@rows, row, @rows.size) and @rows[row] == (old @rows)[row]
-  }
+  claim if parent is some(row) { encloses(@rows, row, @rows.size) }
+  claim adds_one_subtree(old @rows, @rows)
 
   var stack: List<Pending> = [Pending { call: top, parent }]
   spec floor = stack[0].level()
   while not stack.is_empty() {
     invariant @is_sound(calls) and is_ready(stack, @rows, calls, floor)
+    invariant forgets_none(stack, @is_shown, calls, -1)
+    invariant adds_one_subtree(old @rows, @rows)
+    invariant if @rows.size == (old @rows).size {
+      stack == [Pending { call: top, parent }] or (stack.is_empty() and @is_shown[top])
+    } else {
+      @is_shown[top] and every pending in stack { pending.level() >= (old @rows).size }
+    }
 
     next = stack.remove(stack.size - 1)
     if @is_shown[next.call] { continue }
     row = @add_call(calls, next.call, next.parent)
     below = children.get(calls[next.call].id) else continue
-    for child in reverse below {
+    for at, child in reverse below {
       invariant is_ready(stack, @rows, calls, floor)
+      invariant forgets_none(stack, @is_shown, calls, next.call)
+      invariant every pending in stack { pending.level() >= (old @rows).size }
+      invariant every done in at..below.size {
+        any pending in stack { pending.call == below[done] }
+      }
 
       stack.push(Pending { call: child, parent: row })
     }
