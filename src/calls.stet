@@ -16,8 +16,22 @@ pub data Call {
   other_readings: List<(Event, Reading)> = [],
 }
 
+pub spec fn Call.reading_of(self, event: Event) -> Reading? {
+  match event {
+    :sent => @sent
+    :start => @start
+    :finish => @finish
+    :received => @received
+  }
+}
+
 // The readings that it has, in the order in which they should have happened.
 pub fn Call.readings(self) -> List<(Event, Reading)> {
+  claim every (event, reading) in result { @reading_of(event) == reading }
+  claim every event: Event {
+    if @reading_of(event) is some(reading) { result.has((event, reading)) }
+  }
+
   var readings = List<(Event, Reading)>()
   if @sent is some(reading) { readings.push((:sent, reading)) }
   if @start is some(reading) { readings.push((:start, reading)) }
@@ -31,9 +45,83 @@ pub fn Call.is_background(self) -> Bool { @is_job and @received is none }
 
 pub fn Call.is_unanswered(self) -> Bool { not @is_job and @sent is not none and @received is none }
 
+// The reading is one that was logged for this event, and it's only none if none was.
+spec fn is_logged(entries: [Entry], id: Id, event: Event, reading: Reading?) -> Bool {
+  match reading {
+    some(kept) => any entry in entries {
+      entry.id == id and entry.event == event and entry.reading == kept
+    }
+    none => every entry in entries { entry.id != id or entry.event != event }
+  }
+}
+
+spec fn is_recorded_parent(entries: [Entry], id: Id, parent: Id?) -> Bool {
+  match parent {
+    some(named) => any entry in entries { entry.id == id and entry.parent == named }
+    none => every entry in entries { entry.id != id or entry.parent is none }
+  }
+}
+
+// The call says what its own entries say, and nothing that another call's do.
+pub spec fn Call.is_made_from(self, entries: [Entry]) -> Bool {
+  (any entry in entries { entry.id == @id })
+    and is_recorded_parent(entries, @id, @parent)
+    and @is_job == (any entry in entries { entry.id == @id and entry.is_job })
+    and is_logged(entries, @id, :sent, @sent)
+    and is_logged(entries, @id, :start, @start)
+    and is_logged(entries, @id, :finish, @finish)
+    and is_logged(entries, @id, :received, @received)
+}
+
+fn id_of(entry: Entry) -> Str { entry.id }
+
+// `run` is all of the entries that have one identifier.
+spec fn is_one_calls(run: [Entry], entries: [Entry]) -> Bool {
+  run.size > 0
+    and (every entry in run { entry.id == run[0].id and entries.has(entry) })
+    and every entry in entries { entry.id != run[0].id or run.has(entry) }
+}
+
+proof fn only_own_entries_matter(call: Call, run: [Entry], entries: [Entry]) {
+  require is_one_calls(run, entries), call.is_made_from(run)
+  claim call.is_made_from(entries)
+}
+
+proof fn runs_are_whole(sorted: [Entry]) {
+  require every later in 0..sorted.size {
+    every earlier in 0..later { sorted[earlier].id[..] <= sorted[later].id[..] }
+  }
+
+  spec runs = sorted.chunks_by(id_of)
+  claim every run in runs { is_one_calls(run, sorted) }
+  claim every entry in sorted {
+    any run in runs { run[0].id == entry.id }
+  }
+
+  claim runs.all_distinct(run => run[0].id)
+
+  decreases sorted.size
+
+  if sorted.size > 0 {
+    end = runs[0].size
+    prove runs == [sorted[..end]] + sorted[end..].chunks_by(id_of)
+    prove every at in 0..end { sorted[at].id == sorted[0].id }
+    prove end == sorted.size or sorted[end].id != sorted[0].id
+    prove every at in end..sorted.size { sorted[at].id != sorted[0].id }
+    runs_are_whole(sorted[end..])
+  }
+}
+
 // Returns the calls in order of their identifiers. The order of the entries makes no difference,
 // and nor does an entry that's repeated.
 pub fn pair(entries: [Entry]) -> List<Call> {
+  claim every entry in entries {
+    any call in result { call.id == entry.id }
+  }
+
+  claim result.all_distinct(call => call.id)
+  claim every call in result { call.is_made_from(entries) }
+
   sorted = entries.sorted_by(
     entry => (
       entry.id[..],
@@ -44,11 +132,23 @@ pub fn pair(entries: [Entry]) -> List<Call> {
       entry.name else "",
     )
   )
-  sorted.chunks_by(entry => entry.id[..]).map(own => call_of(own))
+  proof runs_are_whole(sorted)
+  runs = sorted.chunks_by(id_of)
+  calls = runs.map(own => call_of(own))
+  prove every run in runs { is_one_calls(run, entries) }
+  prove every at, run in runs { calls[at].id == run[0].id and calls[at].is_made_from(run) }
+  prove every at, run in runs { calls[at].is_made_from(entries) } by {
+    only_own_entries_matter(calls[at], run, entries)
+  }
+
+  calls
 }
 
 // `own` is one call's entries, in order of event and then of time.
 fn call_of(own: [Entry]) -> Call {
+  claim result.id == own[0].id
+  claim if every entry in own { entry.id == own[0].id } { result.is_made_from(own) }
+
   parents = Set.of(own.filter_map(entry => entry.parent)).keys()
   var call = Call {
     id: own[0].id,
