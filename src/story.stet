@@ -21,33 +21,169 @@ pub data Line {
 
 pub fn Line.is_exact(self) -> Bool { @has_begin and @has_end and @span is not none }
 
+// The line is a call, and it's either not a job, or a job whose answer was received.
+pub spec fn Line.is_waited_for(self) -> Bool {
+  @call is some(call) and (not call.is_job or call.received is not none)
+}
+
+// Each line's `awaited` has all of the children that it waited for, and no other line.
+pub spec fn awaits_its_children(lines: [Line]) -> Bool {
+  (every at, line in lines {
+    every child in line.awaited {
+      at < child < lines.size and lines[child].row.parent == at and lines[child].is_waited_for()
+    }
+  })
+    and every at, line in lines {
+      if line.row.parent is some(parent) and line.is_waited_for() {
+        parent < at and lines[parent].awaited.has(at)
+      }
+    }
+}
+
 // `root` is the line that stands for the request itself.
-pub data Story { request: Id, lines: List<Line>, root: Size, clocks: Clocks }
+pub type Story {
+  pub readonly request: Id,
+  pub readonly lines: List<Line>,
+  pub readonly root: Size,
+  pub readonly clocks: Clocks,
+}
+  claim awaits_its_children(@lines)
+
+// There's one line for each identifier in the entries. It's under its recorded parent, or under a
+// gap for a parent that has no entries or that makes a loop.
+spec fn shows_each_call(lines: [Line], entries: [Entry]) -> Bool {
+  rows = lines.map(line => line.row)
+  tree.is_nested(rows)
+    and tree.cuts_only_loops(rows)
+    and (every entry in entries {
+      any line in lines { line.call?.id == entry.id }
+    })
+    and (every at, line in lines {
+      every earlier in 0..at {
+        line.call is none or lines[earlier].call?.id != line.call?.id
+      }
+    })
+    and every line in lines {
+      match line.call {
+        some(call) => line.row.subject is :call(_)
+          and line.row.id == call.id
+          and call.is_made_from(entries)
+          and tree.is_under(rows, line.row.parent, call.parent)
+        none => line.row.subject is :looping_parent
+          or (line.row.subject is :missing_parent
+            and every entry in entries { entry.id != line.row.id })
+      }
+    }
+}
 
 // Returns none if there are no entries.
 pub fn assemble(request: Id, entries: [Entry]) -> Story? {
+  claim (result is none) == entries.is_empty()
+  claim if result is some(told) { shows_each_call(told.lines, entries) }
+
   var paired = calls.pair(entries)
   reconciled = clocks.reconcile(paired, try reference_host(request, paired))
   paired.sort_by(call => reconciled.adjusted(call.readings()[0].1))
 
-  var lines = tree.nest(paired)
-    .map(row => Line { row, call: if row.subject is :call(at) { paired[at] } else { none } })
-  for at, line in copy lines {
-    if line.row.parent is some(parent) and line.call?.is_background() == false {
-      lines[parent].awaited.push(at)
-    }
-  }
-
-  // Children come after their parents, so this times them first.
-  for at in reverse 0..lines.size {
-    children = awaited_spans(lines, at)
-    lines[at].set_times(children, reconciled)
-  }
+  var lines = nested_lines(paired)
+  spec nested = lines
+  proof nesting_shows_each_call(lines, paired, entries)
+  link_awaited(edit lines)
+  time_lines(edit lines, reconciled)
+  proof same_calls_are_shown(nested, lines, entries)
 
   // If no call has the request's own identifier, it only tags them, and the first one is the root.
   root =
     lines.find_where(line => line.row.id == request and line.row.subject is not :looping_parent)
   Story { request, lines, root: root else 0, clocks: reconciled }
+}
+
+// The lines are the rows that `tree.nest` promises, each with its call.
+spec fn is_nesting_of(lines: [Line], paired: [Call]) -> Bool {
+  rows = lines.map(line => line.row)
+  tree.is_nested(rows)
+    and tree.cuts_only_loops(rows)
+    and tree.is_faithful(rows, paired)
+    and (every at in 0..paired.size { tree.times_shown(rows, at) == 1 })
+    and every line in lines {
+      line.call == if line.row.subject is :call(at) { paired.get(at) } else { none }
+    }
+}
+
+fn nested_lines(paired: [Call]) -> List<Line> {
+  claim is_nesting_of(result, paired)
+  claim every at, line in result {
+    line.awaited.is_empty() and if line.row.parent is some(parent) { parent < at }
+  }
+
+  rows = tree.nest(paired)
+  lines =
+    rows.map(row => Line { row, call: if row.subject is :call(at) { paired[at] } else { none } })
+  prove lines.map(line => line.row) == rows
+  lines
+}
+
+proof fn nesting_shows_each_call(lines: [Line], paired: [Call], entries: [Entry]) {
+  require is_nesting_of(lines, paired), paired.all_distinct(call => call.id)
+  require every entry in entries {
+    any call in paired { call.id == entry.id }
+  }
+
+  require every call in paired { call.is_made_from(entries) }
+  claim shows_each_call(lines, entries)
+}
+
+spec fn has_same_calls(was: [Line], now: [Line]) -> Bool {
+  now.size == was.size
+    and every at, line in now { line.row == was[at].row and line.call == was[at].call }
+}
+
+proof fn same_calls_are_shown(was: [Line], now: [Line], entries: [Entry]) {
+  require shows_each_call(was, entries), has_same_calls(was, now)
+  claim shows_each_call(now, entries)
+
+  prove now.map(line => line.row) == was.map(line => line.row)
+}
+
+fn link_awaited(edit lines: List<Line>) {
+  proved require every at, line in lines {
+    line.awaited.is_empty() and if line.row.parent is some(parent) { parent < at }
+  }
+
+  claim has_same_calls(old lines, lines) and awaits_its_children(lines)
+
+  for at in 0..lines.size {
+    invariant has_same_calls(old lines, lines)
+    invariant every above, line in lines {
+      every child in line.awaited {
+        above < child < at and lines[child].row.parent == above and lines[child].is_waited_for()
+      }
+    }
+
+    invariant every done in 0..at {
+      if lines[done].row.parent is some(parent) and lines[done].is_waited_for() {
+        lines[parent].awaited.has(done)
+      }
+    }
+
+    if lines[at].row.parent is some(parent) and lines[at].call?.is_background() == false {
+      lines[parent].awaited.push(at)
+    }
+  }
+}
+
+// Children come after their parents, so this times them first.
+fn time_lines(edit lines: List<Line>, reconciled: Clocks) {
+  proved require awaits_its_children(lines)
+  claim has_same_calls(old lines, lines) and awaits_its_children(lines)
+
+  for at in reverse 0..lines.size {
+    invariant has_same_calls(old lines, lines)
+    invariant every position, line in lines { line.awaited == (old lines)[position].awaited }
+
+    children = awaited_spans(lines, at)
+    lines[at].set_times(children, reconciled)
+  }
 }
 
 // The machine that handled the request, or else the nearest to that which is known.
@@ -63,6 +199,8 @@ fn awaited_spans(lines: [Line], at: Size) -> List<Span> {
 // Where an end wasn't logged, the call is taken to cover its other readings and the children that
 // it waited for, so that one lost entry doesn't hide all that's below it.
 fn Line.set_times(edit self, children: [Span], reconciled: Clocks) {
+  claim @row == old @row and @call == old @call and @awaited == old @awaited
+
   var begin: Moment? = none, end: Moment? = none
   var known = children.flat_map(child => [child.begin, child.end])
   if @call is some(logged) {

@@ -19,7 +19,7 @@ spec fn encloses(rows: [Row], at: Int, end: Int) -> Bool {
 }
 
 // A reader who goes by the indentation sees each row under its `parent`.
-spec fn is_nested(rows: [Row]) -> Bool {
+pub spec fn is_nested(rows: [Row]) -> Bool {
   every at, row in rows {
     match row.parent {
       some(parent) => encloses(rows, parent, at) and row.depth == rows[parent].depth + 1
@@ -28,14 +28,14 @@ spec fn is_nested(rows: [Row]) -> Bool {
   }
 }
 
-spec fn is_under(rows: [Row], parent_row: Size?, recorded_parent: Id?) -> Bool {
+pub spec fn is_under(rows: [Row], parent_row: Size?, recorded_parent: Id?) -> Bool {
   match parent_row {
     some(at) => at < rows.size and recorded_parent == rows[at].id
     none => recorded_parent is none
   }
 }
 
-spec fn is_faithful(rows: [Row], calls: [Call]) -> Bool {
+pub spec fn is_faithful(rows: [Row], calls: [Call]) -> Bool {
   every row in rows {
     match row.subject {
       :call(at) =>
@@ -55,7 +55,7 @@ spec fn subtree_has(rows: [Row], top: Int, id: Id) -> Bool {
 
 // A call is only put under a gap that's marked as a loop if its parent is the call itself, or is
 // shown below it. So the loop is real, the call is part of it, and it's cut in just one place.
-spec fn cuts_only_loops(rows: [Row]) -> Bool {
+pub spec fn cuts_only_loops(rows: [Row]) -> Bool {
   every at, row in rows {
     if row.parent is some(gap) and gap < rows.size and rows[gap].subject is :looping_parent {
       subtree_has(rows, at, rows[gap].id)
@@ -63,7 +63,7 @@ spec fn cuts_only_loops(rows: [Row]) -> Bool {
   }
 }
 
-spec fn times_shown(rows: [Row], call: Int) -> Int {
+pub spec fn times_shown(rows: [Row], call: Int) -> Int {
   rows.count(row => row.subject is :call(at) and at == call)
 }
 
