@@ -32,6 +32,10 @@ pub fn Call.readings(self) -> List<(Event, Reading)> {
     if @reading_of(event) is some(reading) { result.has((event, reading)) }
   }
 
+  claim every later in 0..result.size {
+    every earlier in 0..later { Int(result[earlier].0) < Int(result[later].0) }
+  }
+
   var readings = List<(Event, Reading)>()
   if @sent is some(reading) { readings.push((:sent, reading)) }
   if @start is some(reading) { readings.push((:start, reading)) }

@@ -40,7 +40,14 @@ pub fn reconcile(calls: [Call], reference: Str) -> Clocks {
   Clocks { reference, by_host }
 }
 
+// How far this machine's readings are moved.
+pub spec fn Clocks.shift(self, host: Text) -> Duration {
+  if @by_host.get(host) is some(adjustment) { adjustment.offset.chosen } else { 0s }
+}
+
 pub fn Clocks.adjustment(self, reading: Reading) -> Duration {
+  claim result == @shift(reading.host)
+
   adjustment = @by_host.get(reading.host) else panic("the reading is from a reconciled call")
   adjustment.offset.chosen
 }

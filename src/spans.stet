@@ -13,11 +13,11 @@ pub spec fn Span.covers(self, microsecond: Int) -> Bool {
   @begin.micros() <= microsecond < @end.micros()
 }
 
-spec fn is_free(children: [Span], microsecond: Int) -> Bool {
+pub spec fn is_free(children: [Span], microsecond: Int) -> Bool {
   every child in children { not child.covers(microsecond) }
 }
 
-spec fn free_microseconds(children: [Span], from: Int, to: Int) -> Int {
+pub spec fn free_microseconds(children: [Span], from: Int, to: Int) -> Int {
   range_list(from, to).count(microsecond => is_free(children, microsecond))
 }
 

@@ -1,7 +1,7 @@
 // Puts a request's entries together: the tree of calls, with each one's times by a single clock.
 import ./calls { Call }
 import ./clocks { Clocks }
-import ./entries { Entry, Id }
+import ./entries { Entry, Event, Id, Reading }
 import ./spans { Span }
 import ./tree { Row }
 
@@ -40,6 +40,34 @@ pub spec fn awaits_its_children(lines: [Line]) -> Bool {
     }
 }
 
+spec fn Line.first_reading(self) -> Reading? {
+  call = try @call
+  if @is_waited_for() { call.sent else call.start } else { call.start }
+}
+
+spec fn Line.last_reading(self) -> Reading? {
+  call = try @call
+  call.received else call.finish
+}
+
+spec fn moved(reading: Reading, clocks: Clocks) -> Moment {
+  reading.time + clocks.shift(reading.host)
+}
+
+// Each end that was logged is its reading plus its machine's adjustment, and a call with both ends
+// only lacks a span if it would run backwards.
+pub spec fn Line.is_timed_by(self, clocks: Clocks) -> Bool {
+  @has_begin == (@first_reading() is not none)
+    and @has_end == (@last_reading() is not none)
+    and match @span {
+      some(span) => (if @first_reading() is some(first) { span.begin == moved(first, clocks) })
+        and if @last_reading() is some(last) { span.end == moved(last, clocks) }
+      none => if @first_reading() is some(first) and @last_reading() is some(last) {
+        moved(last, clocks) < moved(first, clocks)
+      }
+    }
+}
+
 // `root` is the line that stands for the request itself.
 pub type Story {
   pub readonly request: Id,
@@ -48,6 +76,7 @@ pub type Story {
   pub readonly clocks: Clocks,
 }
   claim awaits_its_children(@lines)
+  claim every line in @lines { line.is_timed_by(@clocks) }
 
 // There's one line for each identifier in the entries. It's under its recorded parent, or under a
 // gap for a parent that has no entries or that makes a loop.
@@ -176,8 +205,10 @@ fn link_awaited(edit lines: List<Line>) {
 fn time_lines(edit lines: List<Line>, reconciled: Clocks) {
   proved require awaits_its_children(lines)
   claim has_same_calls(old lines, lines) and awaits_its_children(lines)
+  claim every line in lines { line.is_timed_by(reconciled) }
 
   for at in reverse 0..lines.size {
+    invariant every done in at..lines.size { lines[done].is_timed_by(reconciled) }
     invariant has_same_calls(old lines, lines)
     invariant every position, line in lines { line.awaited == (old lines)[position].awaited }
 
@@ -193,6 +224,14 @@ fn reference_host(request: Id, paired: [Call]) -> Text? {
 }
 
 fn awaited_spans(lines: [Line], at: Size) -> List<Span> {
+  claim every span in result {
+    any child in lines[at].awaited { lines[child].span == span }
+  }
+
+  claim every child in lines[at].awaited {
+    if lines[child].span is some(span) { result.has(span) }
+  }
+
   lines[at].awaited.filter_map(child => lines[child].span)
 }
 
@@ -200,11 +239,23 @@ fn awaited_spans(lines: [Line], at: Size) -> List<Span> {
 // it waited for, so that one lost entry doesn't hide all that's below it.
 fn Line.set_times(edit self, children: [Span], reconciled: Clocks) {
   claim @row == old @row and @call == old @call and @awaited == old @awaited
+  claim @is_timed_by(reconciled)
 
   var begin: Moment? = none, end: Moment? = none
   var known = children.flat_map(child => [child.begin, child.end])
   if @call is some(logged) {
-    for (event, reading) in logged.readings() {
+    readings = logged.readings()
+    for at, (event, reading) in readings {
+      // The events before this one are done, whether or not they were logged.
+      spec done = if at < readings.size { Int(readings[at].0) } else { 4 }
+      spec sent = if done > Int(Event.sent) and @is_waited_for() { logged.sent } else { none }
+      spec start = if done > Int(Event.start) { logged.start } else { none }
+      spec finish = if done > Int(Event.finish) { logged.finish } else { none }
+      spec received = if done > Int(Event.received) { logged.received } else { none }
+
+      invariant begin == (sent else start).map(first => moved(first, reconciled))
+      invariant end == (received else finish).map(last => moved(last, reconciled))
+
       if event == :sent and logged.is_background() { continue }  // Its time in the queue is apart.
       moment = reconciled.adjusted(reading)
       known.push(moment)
@@ -217,18 +268,54 @@ fn Line.set_times(edit self, children: [Span], reconciled: Clocks) {
 
   @has_begin = begin is not none
   @has_end = end is not none
-  @span = spans.between(begin else known.min() else return, end else known.max() else return)
+  @span = match (begin else known.min(), end else known.max()) {
+    (some(first), some(last)) => spans.between(first, last)
+    else => none
+  }
 }
 
 // `at_most` is for a call that also waited for a child whose times aren't all known.
 pub type OwnTime = exactly(Duration) | at_most(Duration) | unknown
 
+// This goes by where the lines are shown, and not by `awaited`.
+pub spec fn Line.holds_up(self, parent: Int) -> Bool {
+  @row.parent is some(above) and above == parent and @is_waited_for()
+}
+
+spec fn Story.is_waiting(self, at: Int, microsecond: Int) -> Bool {
+  any child in @lines {
+    child.holds_up(at) and child.span is some(span) and span.covers(microsecond)
+  }
+}
+
+// Each microsecond counts once or not at all, however many children were running in it.
+spec fn Story.own_microseconds(self, at: Int, span: Span) -> Int {
+  range_list(span.begin.micros(), span.end.micros())
+    .count(microsecond => not @is_waiting(at, microsecond))
+}
+
 // The time in which this line's call wasn't waiting for any child.
 pub fn Story.own_time(self, at: Size) -> OwnTime {
+  claim (result is :unknown) == not @lines[at].is_exact()
+  claim if result is :exactly(own) | :at_most(own) {
+    @lines[at].span is some(span) and own.micros() == @own_microseconds(at, span)
+  }
+
+  claim if result is not :unknown {
+    (result is :exactly(_)) == every child in @lines {
+      if child.holds_up(at) { child.is_exact() }
+    }
+  }
+
   line = @lines[at]
   span = line.span else return :unknown
   if not line.is_exact() { return :unknown }
 
-  own = spans.own_time(span, awaited_spans(@lines, at))
+  children = awaited_spans(@lines, at)
+  prove every microsecond in span.begin.micros()..span.end.micros() {
+    spans.is_free(children, microsecond) == not @is_waiting(at, microsecond)
+  }
+
+  own = spans.own_time(span, children)
   if line.awaited.all(child => @lines[child].is_exact()) { :exactly(own) } else { :at_most(own) }
 }
