@@ -39,6 +39,20 @@ test "a background job is never on the chain" {
   expect chain_of(as_job(call("j", "r", 10, 990))) == "r 1000"
 }
 
+test "a job that's asked about by its own identifier heads its own chain" {
+  entries = call("web", "", 0, 5) + as_job(call("r", "web", 10, 90)) + call("a", "r", 20, 70)
+  told = story.assemble("r", entries) else panic("there are entries")
+  expect find(told).map(link => link.share) == [30ms, 50ms]
+}
+
+test "of calls that finish together, the one that began first is on the chain" {
+  expect chain_of(call("a", "r", 500, 900) + call("b", "r", 100, 900)) == "r 200, b 800"
+}
+
+test "a call that took no time is never on the chain" {
+  expect chain_of(call("a", "r", 100, 900) + call("b", "r", 950, 950)) == "r 200, a 800"
+}
+
 test "the chain goes on through a call whose finish is missing" {
   expect chain_of([logged("a", "r", :start, "web", 100)] + call("b", "a", 150, 950))
     == "r 150, a 50, b 800"
