@@ -35,8 +35,24 @@ table Outcome    | exit_code: u8 {
 
 fn tell(request: Id, findings: Findings) -> Outcome {
   claim if result == :whole {
-    findings.failures.is_empty() and findings.unreadable.is_empty()
+    findings.failures.is_empty()
+      and findings.unreadable.is_empty()
+      and not findings.entries.is_empty()
+      and missing.is_complete(findings.entries)
   }
+
+  claim result
+    == if not findings.failures.is_empty() {
+      :search_failed
+    } else if story.assemble(request, findings.entries) is some(told) {
+      if missing.lacks_nothing(told) and findings.unreadable.is_empty() {
+        :whole
+      } else {
+        :pieces_missing
+      }
+    } else {
+      :not_found
+    }
 
   doubts = findings.doubts()
   told = story.assemble(request, findings.entries) else {
@@ -47,7 +63,9 @@ fn tell(request: Id, findings: Findings) -> Outcome {
 
   report.write(told, findings, line => Console.print(line))
   if not findings.failures.is_empty() { return :search_failed }
-  if doubts.is_empty() and missing.pieces(told).is_empty() { :whole } else { :pieces_missing }
+  if not doubts.is_empty() or not missing.pieces(told).is_empty() { return :pieces_missing }
+  proof missing.whole_story_is_complete(told, findings.entries)
+  :whole
 }
 
 fn warn(message: Str) { io.print_error("request-story: {safe(message)}") }
@@ -57,6 +75,15 @@ fn connect(timeout: Duration) -> List<Service> {
 }
 
 fn main() -> u8 {
+  // Once it has searched, it only exits with 0 if all that the search found makes a whole story.
+  claim if result == 0 {
+    after search.gather(_, _, _, _) returned _ { last tell returned :whole }
+  }
+
+  claim before tell(_, told_of) {
+    last search.gather returned found and identical(found, told_of)
+  }
+
   options = cli.read<Options>("request-story") catch e { return cli.report(e) }
   services = connect(options.timeout) catch e {
     return io.report(Outcome.bad_setting.exit_code, "request-story: {e}")

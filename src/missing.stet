@@ -1,6 +1,6 @@
 // Lists the pieces that a story is known to lack.
 import ./calls { Call }
-import ./entries { Event }
+import ./entries { Entry, Event }
 import ./story { Line, Story }
 
 pub type Lack =
@@ -24,14 +24,91 @@ spec fn has_both_ends(line: Line) -> Bool {
   line.call is some(call) and call.start is not none and call.finish is not none
 }
 
+spec fn oldest_ancestor(lines: [Line], at: Int) -> Int {
+  decreases at
+
+  if 0 <= at < lines.size and lines[at].row.parent is some(parent) and parent < at {
+    oldest_ancestor(lines, parent)
+  } else {
+    at
+  }
+}
+
+spec fn times_logged(call: Call, event: Event) -> Int {
+  Int(call.reading_of(event) is not none)
+    + call.other_readings.count(((other, _)) => other == event)
+}
+
+spec fn is_lacking(line: Line, is_top: Bool, lack: Lack) -> Bool {
+  match lack {
+    :all_entries => line.call is none and line.row.subject is not :looping_parent
+    :true_parent => line.call is none and line.row.subject is :looping_parent
+    :parent => line.call is some(call) and call.parent is none and not is_top
+    :start => line.call is some(call) and lacks_one(call, :start, :finish)
+    :finish => line.call is some(call) and lacks_one(call, :finish, :start)
+  }
+}
+
+// The event was never logged, or was logged less often than its partner.
+spec fn lacks_one(call: Call, event: Event, partner: Event) -> Bool {
+  call.reading_of(event) is none or times_logged(call, event) < times_logged(call, partner)
+}
+
+pub spec fn is_missing(told: Story, at: Int, lack: Lack) -> Bool {
+  0 <= at < told.lines.size
+    and is_lacking(told.lines[at], at == oldest_ancestor(told.lines, told.root), lack)
+}
+
+pub spec fn lacks_nothing(told: Story) -> Bool {
+  every at in 0..told.lines.size {
+    every lack: Lack { not is_missing(told, at, lack) }
+  }
+}
+
+// This goes by the entries alone. Each call has a start and a finish, and if it names any parent,
+// one that it names was found.
+pub spec fn is_complete(entries: [Entry]) -> Bool {
+  every entry in entries {
+    (any start in entries { start.id == entry.id and start.event == :start })
+      and (any finish in entries { finish.id == entry.id and finish.event == :finish })
+      and (entry.parent is none or any naming in entries {
+        naming.id == entry.id and any parent in entries { naming.parent == parent.id }
+      })
+  }
+}
+
+pub proof fn whole_story_is_complete(told: Story, entries: [Entry]) {
+  require story.shows_each_call(told.lines, entries), lacks_nothing(told)
+  claim is_complete(entries)
+
+  prove every at, line in told.lines { has_both_ends(line) } by {
+    prove not is_missing(told, at, :all_entries) and not is_missing(told, at, :true_parent)
+    prove not is_missing(told, at, :start) and not is_missing(told, at, :finish)
+  }
+}
+
 pub fn pieces(told: Story) -> List<Piece> {
+  claim every piece in result { is_missing(told, piece.line, piece.lack) }
+  claim every at in 0..told.lines.size {
+    every lack: Lack {
+      if is_missing(told, at, lack) { result.has(Piece { line: at, lack }) }
+    }
+  }
+
+  claim result.is_empty() == lacks_nothing(told)
+
+  // A gap, or a call that lacks a start or a finish, never goes unmentioned.
   claim every at, line in told.lines {
     has_both_ends(line) or any piece in result { piece.line == at }
   }
 
   // The request, or its oldest ancestor, is the one call that needs no parent.
   var top = told.root
-  while told.lines[top].row.parent is some(parent) { top = parent }
+  while told.lines[top].row.parent is some(parent) {
+    invariant oldest_ancestor(told.lines, top) == oldest_ancestor(told.lines, told.root)
+
+    top = parent
+  }
 
   var found = List<Piece>()
   for at, line in told.lines {
@@ -43,16 +120,18 @@ pub fn pieces(told: Story) -> List<Piece> {
 
 fn lacks(line: Line, is_top: Bool) -> List<Lack> {
   claim has_both_ends(line) or result.size > 0
+  claim every lack: Lack { result.has(lack) == is_lacking(line, is_top, lack) }
 
   call = line.call
     else return [if line.row.subject is :looping_parent { :true_parent } else { :all_entries }]
 
   // A call that ran more than once should have as many finishes as starts.
-  surplus = repeats(call, :start) - repeats(call, :finish)
+  starts = Int(call.start is not none) + repeats(call, :start)
+  finishes = Int(call.finish is not none) + repeats(call, :finish)
   var found = List<Lack>()
   if call.parent is none and not is_top { found.push(:parent) }
-  if call.start is none or surplus < 0 { found.push(:start) }
-  if call.finish is none or surplus > 0 { found.push(:finish) }
+  if call.start is none or starts < finishes { found.push(:start) }
+  if call.finish is none or finishes < starts { found.push(:finish) }
   found
 }
 

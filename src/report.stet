@@ -1,7 +1,7 @@
 // Writes the whole report: the timeline, the chain, the clocks, and what's missing.
 import ./chain { Link }
 import ./clocks { Adjustment, Clocks }
-import ./missing { Piece }
+import ./missing { Lack }
 import ./search { Findings }
 import ./story { Story }
 import ./timeline
@@ -9,14 +9,14 @@ import ./wording { milliseconds, safe, signed_milliseconds, title }
 
 pub fn write(told: Story, findings: Findings, print: fn(Str)) {
   links = chain.find(told)
-  pieces = missing.pieces(told)
   print(headline(told))
   print("")
-  timeline.write(told, links, pieces, print)
+  timeline.write(told, links, missing.pieces(told), print)
   write_chain(told, links, print)
   write_clocks(told.clocks, print)
   write_left_out(findings, print)
-  write_missing(told, pieces, findings.doubts(), print)
+  print("")
+  for line in closing_lines(told, findings) { print(line) }
 }
 
 fn headline(told: Story) -> Text {
@@ -83,17 +83,38 @@ fn write_left_out(findings: Findings, print: fn(Str)) {
   }
 }
 
-fn write_missing(told: Story, pieces: [Piece], doubts: [Text], print: fn(Str)) {
-  print("")
-  if pieces.is_empty() and doubts.is_empty() { return print("No piece is known to be missing.") }
-
-  print("Missing")
-  for piece in pieces {
-    print("  {title(told.lines[piece.line])}: {missing.describe(piece.lack)}")
+// The last part of the report.
+fn closing_lines(told: Story, findings: Findings) -> List<Text> {
+  claim if missing.lacks_nothing(told)
+      and findings.failures.is_empty()
+      and findings.unreadable.is_empty() {
+    result == ["No piece is known to be missing."]
+  } else {
+    result.first() == "Missing" and not result.has("No piece is known to be missing.")
   }
 
-  for doubt in doubts { print("  {safe(doubt)}") }
+  claim every at, line in told.lines {
+    every lack: Lack {
+      if missing.is_missing(told, at, lack) {
+        result.has("  {title(line)}: {missing.describe(lack)}")
+      }
+    }
+  }
+
+  claim every doubt in findings.failures + findings.unreadable { result.has("  {safe(doubt)}") }
+
+  pieces = missing.pieces(told)
+  doubts = findings.doubts()
+  if pieces.is_empty() and doubts.is_empty() { return ["No piece is known to be missing."] }
+
+  var lines: List<Text> = ["Missing"]
+  lines += pieces.map(piece => "  {title(told.lines[piece.line])}: {missing.describe(piece.lack)}")
+  lines += doubts.map(doubt => "  {safe(doubt)}")
   if told.lines.any(line => line.call is none) or pieces.any(piece => piece.lack == :parent) {
-    print("  Time in calls that are cut off from the request may be counted as another call's own.")
+    lines.push(
+      "  Time in calls that are cut off from the request may be counted as another call's own."
+    )
   }
+
+  lines
 }

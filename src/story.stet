@@ -75,12 +75,15 @@ pub type Story {
   pub readonly root: Size,
   pub readonly clocks: Clocks,
 }
+  claim every at, line in @lines {
+    if line.row.parent is some(parent) { parent < at }
+  }
   claim awaits_its_children(@lines)
   claim every line in @lines { line.is_timed_by(@clocks) }
 
 // There's one line for each identifier in the entries. It's under its recorded parent, or under a
 // gap for a parent that has no entries or that makes a loop.
-spec fn shows_each_call(lines: [Line], entries: [Entry]) -> Bool {
+pub spec fn shows_each_call(lines: [Line], entries: [Entry]) -> Bool {
   rows = lines.map(line => line.row)
   tree.is_nested(rows)
     and tree.cuts_only_loops(rows)
