@@ -9,7 +9,7 @@ import ./missing
 import ./report
 import ./search { Findings }
 import ./service { Service }
-import ./story
+import ./story { Story }
 import ./wording { safe }
 
 // Shows where one request's time went, and which pieces of its story are missing.
@@ -33,6 +33,16 @@ table Outcome    | exit_code: u8 {
   not_found      | 4
 }
 
+spec fn outcome_of(assembled: Story?, findings: Findings) -> Outcome {
+  if not findings.failures.is_empty() { return :search_failed }
+  told = assembled else return :not_found
+  if missing.lacks_nothing(told) and findings.unreadable.is_empty() {
+    :whole
+  } else {
+    :pieces_missing
+  }
+}
+
 fn tell(request: Id, findings: Findings) -> Outcome {
   claim if result == :whole {
     findings.failures.is_empty()
@@ -41,18 +51,9 @@ fn tell(request: Id, findings: Findings) -> Outcome {
       and missing.is_complete(findings.entries)
   }
 
-  claim result
-    == if not findings.failures.is_empty() {
-      :search_failed
-    } else if story.assemble(request, findings.entries) is some(told) {
-      if missing.lacks_nothing(told) and findings.unreadable.is_empty() {
-        :whole
-      } else {
-        :pieces_missing
-      }
-    } else {
-      :not_found
-    }
+  claim if story.assemble(request, findings.entries) returns assembled {
+    result == outcome_of(assembled, findings)
+  }
 
   doubts = findings.doubts()
   told = story.assemble(request, findings.entries) else {

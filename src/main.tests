@@ -14,7 +14,7 @@ with scenarios
 
 data Stored { peer: Text, line: Text, indexed: Moment }
 
-shared type Logs { stored: List<Stored> = [] }
+shared type Logs { stored: List<Stored> = [], has_lost_cursors: Bool = false }
 
 const page_size = 3
 
@@ -36,6 +36,7 @@ Logs is Peers {
     })
 
     from = query.cursor.to_int() else panic("the cursor is one that was given")
+    if from > 0 and @has_lost_cursors { return FakeResponse { status: 410, body: "" } }
     page = found[from..].first_items(page_size).map(it => it.line)
     next: Text? = if from + page_size < found.size { "{from + page_size}" } else { none }
     FakeResponse { body: json.object().raw_list("entries", page).opt_text("next", next).finish() }
@@ -47,6 +48,8 @@ data Asked is json.Json { ids: List<Text>, cursor: Text = "0" }
 fn Logs.store(edit self, peer: Str, line: Str, indexed: Moment = Moment.epoch()) {
   @stored.push(Stored { peer, line, indexed })
 }
+
+fn Logs.lose_cursors(edit self) { @has_lost_cursors = true }
 
 with Peers = Logs {}
 
@@ -133,6 +136,9 @@ table Trouble  | reason: Str {
   overloaded   | "503"
   html         | "isn't a page of entries"
   other_json   | "isn't a page of entries"
+  cut_short    | "isn't a page of entries"
+  not_a_list   | "isn't a page of entries"
+  odd_cursor   | "isn't a page of entries"
   endless      | "it gave the same cursor twice"
 }
 
@@ -144,6 +150,9 @@ fn Trouble.behavior(self) -> Behavior {
     :overloaded => Behavior { response: :status(503) }
     :html => Behavior { body: "<html>" }
     :other_json => Behavior { body: `{"error":"no index"}` }
+    :cut_short => Behavior { body: `{"entries":[` }
+    :not_a_list => Behavior { body: `{"entries":{}}` }
+    :odd_cursor => Behavior { body: `{"entries":[],"next":7}` }
     :endless => Behavior { body: `{"entries":[],"next":"0"}` }
   }
 }
@@ -157,6 +166,18 @@ test "if one service fails, the report says why, and has what the other one know
     expect run.exit_code == 3 and run.stdout.contains("A on db")
     expect run.stdout.cut_text("Missing\n  couldn't search the job logs: ").1 is some(reason)
       and reason.contains(trouble.reason)
+  })
+}
+
+test "a failure on a later page counts, even if the first page looks like a whole story" {
+  with_services(() => {
+    log("app", ran("R", "", "web", 0, 1000))
+    Peers.store("app", `{"message":"R is slow"}`)
+    log("app", ran("A", "R", "db", 100, 900))
+    Peers.lose_cursors()
+    run = run_command("R")
+    expect run.exit_code == 3 and run.stdout.starts_with("R took 1000 ms.")
+    expect run.stdout.contains("Missing\n  couldn't search the app logs: ")
   })
 }
 
@@ -278,6 +299,20 @@ test "a service that comes back in time leaves no doubt" {
       },
     )
     expect run.exit_code == 0 and run.stdout == whole_report
+  })
+}
+
+test "a service that goes down after one good round leaves a doubt, and loses nothing" {
+  with_services(() => {
+    log_request()
+    (run, _) = tasks.all(
+      () => run_command("R"),
+      () => {
+        _ = tasks.sleep(1s)
+        set_peer("jobs", :down)
+      },
+    )
+    expect run.exit_code == 3 and run.stdout.contains("job J on worker")
   })
 }
 

@@ -33,6 +33,9 @@ pub fn gather(
   patience: Patience,
   on_waiting: fn(Str),
 ) -> Findings {
+  // What's reported is the last round, with all of its failures.
+  claim last Search.run_round returned findings and identical(findings, result)
+
   deadline = Clock.monotonic() + patience.wait
   var search = Search { trail: Trail(request) }, entry_count = 0, last_reason: Text? = none
   loop {
@@ -65,12 +68,27 @@ fn reason_to_wait(request: Id, findings: Findings) -> Text? {
 // Searches until no identifier is due. A service that fails isn't asked again in this round, so
 // that one which hangs costs just one timeout.
 fn Search.run_round(edit self, services: [Service]) -> Findings {
+  // A round only has no failure if every search was answered in full.
+  claim if result.failures.is_empty() {
+    every Service.search returned answer { answer.failure is none }
+  }
+
   var working = List.filled_by(services.size, at => at), failures = List<Text>()
   while not working.is_empty() {
+    invariant if failures.is_empty() {
+      every Service.search returned answer { answer.failure is none }
+    }
+
     ids = @trail.next_batch(ids_per_search)
     if ids.is_empty() { break }
 
-    for (at, answer) in tasks.map(working, at => (at, services[at].search(ids))) {
+    answers = tasks.map(working, at => (at, services[at].search(ids)))
+    for done, (at, answer) in answers {
+      invariant if failures.is_empty()
+          and every (_, left) in answers[done..] { left.failure is none } {
+        every Service.search returned given { given.failure is none }
+      }
+
       name = services[at].name
       for entry in answer.entries { @trail.add(entry) }
       for damaged in answer.unreadable {

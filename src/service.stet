@@ -50,6 +50,9 @@ data Query is Json { ids: List<Id>, cursor: Text? }
 
 // Asks for the lines that mention any of these identifiers.
 pub fn Service.search(self, ids: [Id]) -> Answer {
+  // An answer has no failure only if `read_pages` got to its end.
+  claim (result.failure is none) == (Service.read_pages returned _)
+
   var answer = Answer {}
   tasks.limit_waits(@timeout, () => @read_pages(ids, edit answer)) catch e {
     answer.failure = match e {
@@ -65,6 +68,9 @@ pub fn Service.search(self, ids: [Id]) -> Answer {
 type RepeatedCursor {}
 
 fn Service.read_pages(self, ids: [Id], edit answer: Answer) {
+  claim answer.failure == old answer.failure
+  claim if succeeds { Service.fetch never failed and add_lines never failed }
+
   var query = Query { ids, cursor: none }, cursors = Set<Text>()
   loop {
     page = @fetch(query)
@@ -95,6 +101,12 @@ fn Service.fetch(self, query: Query) -> json.Doc {
 }
 
 fn add_lines(page: json.Node, edit answer: Answer) {
+  claim answer.failure == old answer.failure
+
+  // A line that can't be read is never passed over in silence.
+  claim if entries.read failed _ { not answer.unreadable.is_empty() }
+  claim answer.unreadable.size >= (old answer.unreadable).size
+
   // Go writes an empty list as null. But with no such field at all, this is some other answer.
   if page.get("entries") is some(lines) and not lines.has_value() { return }
 
