@@ -1,7 +1,7 @@
 // Allows for machines whose clocks disagree. Each machine gets one adjustment, which is worked out
 // from events that must have happened in a certain order. The readings themselves never change.
 import ./calls { Call }
-import ./entries { Reading }
+import ./entries { Event, Reading }
 import ./offsets { Offset, Rules }
 import ./tree
 
@@ -19,7 +19,51 @@ data Order { earlier: Reading, later: Reading }
 
 fn Order.margin(self) -> Duration { @earlier.time - @later.time }
 
+// Its own readings are in the order sent, start, finish and received, as the clocks gave them.
+spec fn is_in_order(call: Call) -> Bool {
+  every earlier: Event {
+    every later: Event {
+      if Int(earlier) < Int(later)
+          and call.reading_of(earlier) is some(first)
+          and call.reading_of(later) is some(second) {
+        first.time <= second.time
+      }
+    }
+  }
+}
+
+// A background job may end after its parent, and so may a call that was never answered.
+spec fn lies_within(call: Call, parent: Call) -> Bool {
+  may_outlast = call.received is none and (call.is_job or call.sent is not none)
+  every event: Event {
+    if call.reading_of(event) is some(reading) {
+      (if (parent.start else parent.sent) is some(began) { began.time <= reading.time })
+        and if not may_outlast and (parent.finish else parent.received) is some(ended) {
+          reading.time <= ended.time
+        }
+    }
+  }
+}
+
+pub spec fn already_fit(calls: [Call]) -> Bool {
+  every call in calls {
+    is_in_order(call) and every parent in calls {
+      if call.parent == parent.id { lies_within(call, parent) }
+    }
+  }
+}
+
+spec fn already_hold(orders: [Order]) -> Bool {
+  every order in orders { order.earlier.time <= order.later.time }
+}
+
 pub fn reconcile(calls: [Call], reference: Str) -> Clocks {
+  claim if already_fit(calls) {
+    every _, adjustment in result.by_host { adjustment.offset.chosen == 0s }
+  }
+
+  claim result.reference == reference and result.shift(result.reference) == 0s
+
   hosts = number_hosts(calls, reference)
   (certain, likely) = orders(calls)
   var rules = Rules(hosts.size)
@@ -56,6 +100,8 @@ pub fn Clocks.adjustment(self, reading: Reading) -> Duration {
 pub fn Clocks.adjusted(self, reading: Reading) -> Moment { reading.time + @adjustment(reading) }
 
 fn number_hosts(calls: [Call], reference: Str) -> Map<Text, Size> {
+  claim result.get(reference) == 0
+
   var hosts = Map<Text, Size>()
   hosts[reference] = 0
   for call in calls {
@@ -69,6 +115,8 @@ fn number_hosts(calls: [Call], reference: Str) -> Map<Text, Size> {
 
 // Returns the orders that are certain, and those that hold unless a parent gave up waiting.
 fn orders(calls: [Call]) -> (List<Order>, List<Order>) {
+  claim if already_fit(calls) { already_hold(result.0) and already_hold(result.1) }
+
   positions = tree.positions_by_id(calls)
   var certain = List<Order>(), likely = List<Order>()
   for call in calls {
@@ -95,6 +143,8 @@ fn orders(calls: [Call]) -> (List<Order>, List<Order>) {
 // Where two orders contradict each other, the one that needs the smaller adjustment wins. The
 // other is left broken, and the timeline points that out.
 fn add_orders(edit rules: Rules, hosts: Map<Text, Size>, orders: [Order]) {
+  claim if (old rules).need_no_offsets() and already_hold(orders) { rules.need_no_offsets() }
+
   for order in orders.sorted_by(order => order.margin()) {
     low = hosts.get(order.earlier.host) else panic("every host is numbered")
     high = hosts.get(order.later.host) else panic("every host is numbered")

@@ -46,6 +46,11 @@ test "a call back to the reference machine doesn't move it" {
   expect moved(entries, "web") == 0s and moved(entries, "api") == -50ms
 }
 
+test "a call that doesn't fit moves only the clocks that have to move" {
+  entries = ran("a", "r", "db", -30, 100) + ran("b", "r", "api", 5, 100)
+  expect moved(entries, "db") == 30ms and moved(entries, "api") == 0s
+}
+
 data Hop { host: Host, delay: u8, logs_sending: Bool }
 
 test "however far off the clocks are, nested calls end up nested" (

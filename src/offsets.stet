@@ -15,8 +15,18 @@ pub type Rules { edges: Edges, witness: List<Duration> }
 // `least` and `most` are the limits that the rules put on this offset, if they put any.
 pub data Offset { chosen: Duration, least: Duration?, most: Duration? }
 
+// No rule asks for one offset to be above another, so offsets of zero meet them all.
+spec fn are_met_by_zeros(edges: Edges) -> Bool {
+  every margins in edges {
+    every _, margin in margins { margin <= 0s }
+  }
+}
+
+pub spec fn Rules.need_no_offsets(self) -> Bool { are_met_by_zeros(@edges) }
+
 pub fn Rules.new(clock_count: Size) -> Rules {
   require clock_count >= 1
+  claim result.need_no_offsets()
 
   Rules { edges: List.filled(clock_count, Map()), witness: List.filled(clock_count, 0s) }
 }
@@ -24,6 +34,8 @@ pub fn Rules.new(clock_count: Size) -> Rules {
 // Adds the rule that `high`'s offset is at least `margin` above `low`'s. Returns false, and changes
 // nothing, if that contradicts the rules so far.
 pub fn Rules.try_add(edit self, low: Size, high: Size, margin: Duration) -> ignorable Bool {
+  claim if (old self).need_no_offsets() and margin <= 0s { @need_no_offsets() }
+
   if low == high { return margin <= 0s }
 
   needed = @witness[low] + margin
@@ -41,6 +53,12 @@ pub fn Rules.try_add(edit self, low: Size, high: Size, margin: Duration) -> igno
 // Meets every rule. A clock is only set back as far as the reference forces it to be, and then
 // clocks are only set forward as far as they have to be.
 pub fn Rules.solve(self) -> List<Offset> {
+  claim if @need_no_offsets() {
+    every offset in result { offset.chosen == 0s }
+  }
+
+  claim if result.first() is some(reference) { reference.chosen == 0s }
+
   least = lowest_from(@edges, [(0, 0s)])
   below_reference = lowest_from(reversed(@edges), [(0, 0s)])
   most = List.filled_by(@edges.size, clock => below_reference.get(clock).map(margin => -margin))
@@ -55,6 +73,8 @@ pub fn Rules.solve(self) -> List<Offset> {
 }
 
 fn reversed(edges: Edges) -> Edges {
+  claim if are_met_by_zeros(edges) { are_met_by_zeros(result) }
+
   var result: Edges = List.filled(edges.size, Map())
   for low, margins in edges {
     for high, margin in margins { result[high][low] = margin }
@@ -63,7 +83,27 @@ fn reversed(edges: Edges) -> Edges {
   result
 }
 
+// Each clock that had a start has kept it or been raised, and `fixed` has kept it. Nothing is
+// raised above zero unless a rule or a start is above zero.
+spec fn is_raised_from(
+  raised: Map<Size, Duration>,
+  edges: Edges,
+  starts: [(Size, Duration)],
+  fixed: Size,
+) -> Bool {
+  (every (clock, _) in starts {
+    raised.get(clock) is some(offset)
+      and any (same, start) in starts { same == clock and start <= offset }
+  })
+    and (if raised.get(fixed) is some(offset) { starts.has((fixed, offset)) })
+    and if are_met_by_zeros(edges) and every (_, start) in starts { start <= 0s } {
+      every _, offset in raised { offset <= 0s }
+    }
+}
+
 fn lowest_from(edges: Edges, starts: [(Size, Duration)]) -> Map<Size, Duration> {
+  claim is_raised_from(result, edges, starts, 0)
+
   raise(edges, starts, 0, _ => none) else panic("the rules don't contradict each other")
 }
 
@@ -75,13 +115,21 @@ fn raise(
   fixed: Size,
   current: fn(Size) -> Duration?,
 ) -> Map<Size, Duration>? {
+  claim if result is some(offsets) { is_raised_from(offsets, edges, starts, fixed) }
+
   var raised = Map.of_pairs(starts)
   var changed = raised.keys()
   while not changed.is_empty() {
+    invariant is_raised_from(raised, edges, starts, fixed)
+
     var next = Set<Size>()
     for low in changed {
+      invariant is_raised_from(raised, edges, starts, fixed)
+
       offset = raised.get(low) else panic("a changed clock has a new offset")
       for high, margin in edges[low] {
+        invariant is_raised_from(raised, edges, starts, fixed)
+
         if (raised.get(high) else current(high)) is some(had) and had >= offset + margin {
           continue
         }
