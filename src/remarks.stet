@@ -6,7 +6,18 @@ import ./entries { Event, Reading }
 import ./story { Story }
 import ./wording { milliseconds, safe, signed_milliseconds }
 
+// Each of the call's readings that's adjusted has a remark, with that reading and its adjustment.
+spec fn show_adjustments(found: [Text], call: Call, clocks: Clocks) -> Bool {
+  every event: Event {
+    if call.reading_of(event) is some(reading) and clocks.shift(reading.host) != 0s {
+      found.has(clock_remark(event, reading, clocks.shift(reading.host)))
+    }
+  }
+}
+
 pub fn about(told: Story, at: Size) -> List<Text> {
+  claim if told.lines[at].call is some(call) { show_adjustments(result, call, told.clocks) }
+
   call = told.lines[at].call else return []
   adjustments(call, told.clocks)
     + delays(call, told.clocks)
@@ -15,11 +26,20 @@ pub fn about(told: Story, at: Size) -> List<Text> {
 }
 
 fn adjustments(call: Call, clocks: Clocks) -> List<Text> {
+  claim show_adjustments(result, call, clocks)
+
   call.readings().filter_map(((event, reading)) => {
     adjustment = clocks.adjustment(reading)
     if adjustment == 0s { return none }
-    "clock: {original(event, reading)}, adjusted by {signed_milliseconds(adjustment)} ms"
+    clock_remark(event, reading, adjustment)
   })
+}
+
+fn clock_remark(event: Event, reading: Reading, adjustment: Duration) -> Text {
+  claim result
+    == "clock: {event.name} read {time.format(reading.time)} on {safe(reading.host)}, adjusted by {signed_milliseconds(adjustment)} ms"
+
+  "clock: {original(event, reading)}, adjusted by {signed_milliseconds(adjustment)} ms"
 }
 
 fn original(event: Event, reading: Reading) -> Text {

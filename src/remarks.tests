@@ -1,5 +1,5 @@
-import ./entries { Entry }
-import ./samples { as_job, asked, logged, ran }
+import ./entries { Entry, Reading }
+import ./samples { as_job, asked, at, logged, ran }
 import ./story
 
 // The remarks on the call a, in a request that runs on web from 0 to 1000.
@@ -15,6 +15,23 @@ test "each adjusted reading is shown as it was logged" {
     "clock: start read 2027-01-06T09:00:05.102Z on db, adjusted by -4997 ms",
     "clock: finish read 2027-01-06T09:00:05.297Z on db, adjusted by -4997 ms",
     "5 ms of this was in transit or in a queue",
+  ]
+}
+
+test "a reading and an adjustment of a microsecond aren't rounded away" {
+  early = Entry {
+    ..logged("a", "r", :start, "db", 0),
+    reading: Reading { time: at(0) - 1us, host: "db" },
+  }
+
+  expect remarks([early])
+    == ["clock: start read 2027-01-06T08:59:59.999999Z on db, adjusted by +0.001 ms"]
+}
+
+test "the caller's readings are shown too, if it's the caller's clock that's adjusted" {
+  expect remarks(asked("a", "r", "proxy", -40, 100) + ran("a", "r", "web", 0, 140)) == [
+    "clock: sent read 2027-01-06T08:59:59.960Z on proxy, adjusted by +40 ms",
+    "clock: received read 2027-01-06T09:00:00.100Z on proxy, adjusted by +40 ms",
   ]
 }
 

@@ -11,6 +11,14 @@ const bar_cells = 20
 const headings: List<Text> = ["start", "took", "own"]
 
 pub fn write(told: Story, links: [Link], pieces: [Piece], print: fn(Str)) {
+  claim every at in 0..told.lines.size {
+    if remarks.about(told, at) returns all {
+      every remark in all {
+        any write_remark(_, written, _) returned _ { written == remark }
+      }
+    }
+  }
+
   window = window_of(told)
   on_chain = Set.of(links.map(link => link.line))
   lacking = pieces.group_by(piece => piece.line)
@@ -28,10 +36,12 @@ pub fn write(told: Story, links: [Link], pieces: [Piece], print: fn(Str)) {
     indent = "│ ".repeat(line.row.depth)
     print("{columns}{indent}{label(line)}{lacks(lacking.get(at) else [])}")
     for remark in remarks.about(told, at) {
-      print("{" ".repeat(columns.char_count())}{indent}│ - {remark}")
+      write_remark("{" ".repeat(columns.char_count())}{indent}", remark, print)
     }
   }
 }
+
+fn write_remark(margin: Str, remark: Str, print: fn(Str)) { print("{margin}│ - {remark}") }
 
 // What the bars cover: the request, or all of the readings if it has no known length.
 fn window_of(told: Story) -> Span {
@@ -44,6 +54,12 @@ fn window_of(told: Story) -> Span {
 }
 
 fn figures_of(told: Story, at: Size, origin: Moment) -> List<Text> {
+  claim result.size == 3 and match told.own_time(at) {
+    :exactly(own) => result[2] == milliseconds(own)
+    :at_most(own) => result[2] == "≤{milliseconds(own)}"
+    :unknown => result[2] == "?"
+  }
+
   line = told.lines[at]
   span = line.span else return ["?", "?", "?"]
   [

@@ -23,3 +23,10 @@ pub fn title(line: Line) -> Text {
 
 expect milliseconds(1.5s) == "1500" and milliseconds(-50us) == "-0.050"
 expect signed_milliseconds(1001us) == "+1.001" and signed_milliseconds(0s) == "0"
+
+test "a figure reads back as the duration that it was made from" (micros: i32) {
+  duration = 1us * micros
+  expect milliseconds(duration).to_float().map(ms => (ms * 1000.0).round()) == F64(micros)
+  expect signed_milliseconds(duration).trim_prefix("+") == milliseconds(duration)
+  expect signed_milliseconds(duration).starts_with("+") == (micros > 0)
+}
