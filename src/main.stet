@@ -10,6 +10,7 @@ import ./report
 import ./search { Findings }
 import ./service { Service }
 import ./story { Story }
+import ./trail
 import ./wording { safe }
 
 // Shows where one request's time went, and which pieces of its story are missing.
@@ -81,6 +82,7 @@ fn main() -> u8 {
     after search.gather(_, _, _, _) returned _ { last tell returned :whole }
   }
 
+  claim before tell(request, told_of) { trail.all_belong(told_of.entries, request) }
   claim before tell(_, told_of) {
     last search.gather returned found and identical(found, told_of)
   }

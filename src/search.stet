@@ -35,6 +35,7 @@ pub fn gather(
 ) -> Findings {
   // What's reported is the last round, with all of its failures.
   claim last Search.run_round returned findings and identical(findings, result)
+  claim trail.all_belong(result.entries, request)
 
   deadline = Clock.monotonic() + patience.wait
   var search = Search { trail: Trail(request) }, entry_count = 0, last_reason: Text? = none
@@ -68,6 +69,8 @@ fn reason_to_wait(request: Id, findings: Findings) -> Text? {
 // Searches until no identifier is due. A service that fails isn't asked again in this round, so
 // that one which hangs costs just one timeout.
 fn Search.run_round(edit self, services: [Service]) -> Findings {
+  claim @trail.request == old @trail.request and trail.all_belong(result.entries, @trail.request)
+
   // A round only has no failure if every search was answered in full.
   claim if result.failures.is_empty() {
     every Service.search returned answer { answer.failure is none }
