@@ -7,6 +7,9 @@
   runs from its first start to its last finish. The other entries are reported.
 - **What if recorded parents form a loop?** Those calls can't all be under their parents, so one of
   them is shown under a gap that's marked as a loop.
+- **Is a call mine if I started it, but it's tagged with another request?** SPEC.md asks for the calls
+  and jobs that a request started, so it's taken to be mine, and is timed and blamed like any other.
+  A remark below it names the other request. Leaving it out would hide time that I waited for.
 - **A fast clock, or a timeout?** With only starts and finishes, a call that seems to end after its
   parent could be either. It's taken to be a fast clock if setting that back makes the call fit, and
   the report says that this was assumed. A call that was `sent` and never answered is left alone.
@@ -20,7 +23,8 @@
 4. The chain of calls adds up to the total wait, and never blames a call for time when it wasn't
    running.
 5. I'm never told that a story is whole when a piece is known to be missing, or a search failed.
-6. Another request's calls are never mixed into mine.
+6. Another request's calls are never mixed into mine. A call is only shown if it's one of my request's
+   calls, as defined below, or an ancestor of one. If it's tagged with another request, I'm told so.
 
 ## Other rules
 - A request's calls are the one with its identifier, those tagged with it, and all that descend from

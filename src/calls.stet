@@ -7,6 +7,7 @@ pub data Call {
   name: Text? = none,
   parent: Id? = none,
   is_job: Bool = false,
+  requests: List<Id> = [],  // those that its entries are tagged with
   sent: Reading? = none,
   start: Reading? = none,
   finish: Reading? = none,
@@ -66,11 +67,21 @@ spec fn is_recorded_parent(entries: [Entry], id: Id, parent: Id?) -> Bool {
   }
 }
 
+spec fn are_tags(entries: [Entry], id: Id, requests: [Id]) -> Bool {
+  (every request in requests {
+    any entry in entries { entry.id == id and entry.request == request }
+  })
+    and every entry in entries {
+      if entry.id == id and entry.request is some(request) { requests.has(request) }
+    }
+}
+
 // The call says what its own entries say, and nothing that another call's do.
 pub spec fn Call.is_made_from(self, entries: [Entry]) -> Bool {
   (any entry in entries { entry.id == @id })
     and is_recorded_parent(entries, @id, @parent)
     and @is_job == (any entry in entries { entry.id == @id and entry.is_job })
+    and are_tags(entries, @id, @requests)
     and is_logged(entries, @id, :sent, @sent)
     and is_logged(entries, @id, :start, @start)
     and is_logged(entries, @id, :finish, @finish)
@@ -159,6 +170,7 @@ fn call_of(own: [Entry]) -> Call {
     name: own.first_where(entry => entry.name is not none)?.name,
     parent: parents.first(),
     is_job: own.any(entry => entry.is_job),
+    requests: Set.of(own.filter_map(entry => entry.request)).keys().sorted(),
     sent: own.first_where(entry => entry.event == :sent)?.reading,
     start: own.first_where(entry => entry.event == :start)?.reading,
     finish: own.last_where(entry => entry.event == :finish)?.reading,

@@ -6,7 +6,7 @@ import server/scenarios {
   set_peer_behavior,
 }
 import ./entries { Entry }
-import ./samples { as_job, logged, ran }
+import ./samples { as_job, logged, ran, tagged }
 
 with scenarios
 
@@ -218,6 +218,20 @@ test "a tagged call whose parent is lost goes under a gap, without that parent's
     run = run_command("R")
     expect run.exit_code == 1 and not run.stdout.contains("Theirs")
     expect run.stdout.contains("[gap] Lost") and run.stdout.contains("1 other call under Lost")
+  })
+}
+
+test "another request's call is shown only if this request started it, and then it's marked" {
+  with_services(() => {
+    log_request()
+    log("jobs", tagged("Q", as_job(ran("Started", "J", "worker", 2000, 2100))))
+    log("app", tagged("R2", ran("R2", "", "web", 0, 9) + ran("Theirs", "R2", "db", 1, 2)))
+    run = run_command("R")
+    expect run.exit_code == 0
+      and not run.stdout.contains("R2")
+      and not run.stdout.contains("Theirs")
+    expect run.stdout.cut_text("job Started on worker\n").1 is some(rest)
+      and rest.lines()[0].ends_with("│ - logged as part of another request, Q")
   })
 }
 

@@ -2,7 +2,7 @@
 import time
 import ./calls { Call }
 import ./clocks { Clocks }
-import ./entries { Event, Reading }
+import ./entries { Event, Id, Reading }
 import ./story { Story }
 import ./wording { milliseconds, safe, signed_milliseconds }
 
@@ -18,11 +18,29 @@ spec fn show_adjustments(found: [Text], call: Call, clocks: Clocks) -> Bool {
 pub fn about(told: Story, at: Size) -> List<Text> {
   claim if told.lines[at].call is some(call) { show_adjustments(result, call, told.clocks) }
 
+  // A call that names another request is never passed off as simply this one's.
+  claim if told.lines[at].call is some(call) {
+    every request in call.requests {
+      request == told.request or result.has("logged as part of another request, {safe(request)}")
+    }
+  }
+
   call = told.lines[at].call else return []
   adjustments(call, told.clocks)
     + delays(call, told.clocks)
     + misfits(told, at, call)
     + disagreements(call)
+    + other_requests(call, told.request)
+}
+
+fn other_requests(call: Call, mine: Id) -> List<Text> {
+  claim every request in call.requests {
+    request == mine or result.has("logged as part of another request, {safe(request)}")
+  }
+
+  call.requests
+    .filter(request => request != mine)
+    .map(request => "logged as part of another request, {safe(request)}")
 }
 
 fn adjustments(call: Call, clocks: Clocks) -> List<Text> {

@@ -1,5 +1,5 @@
 import ./entries { Entry, Reading }
-import ./samples { as_job, asked, at, logged, ran }
+import ./samples { as_job, asked, at, logged, ran, tagged }
 import ./story
 
 // The remarks on the call a, in a request that runs on web from 0 to 1000.
@@ -59,4 +59,11 @@ test "times that no adjustment can put in order" {
 test "entries that disagree" {
   expect remarks(ran("a", "r", "db", 1, 9) + [logged("a", "q", :start, "db", 5)])
     == ["also logged: its parent is q", "also logged: start read 2027-01-06T09:00:00.005Z on db"]
+}
+
+test "a call that's tagged with another request says so, even if it's tagged with this one too" {
+  expect remarks(tagged("r", ran("a", "r", "db", 1, 2))).is_empty()
+  expect remarks(
+    tagged("q", ran("a", "r", "db", 1, 2)) + tagged(each("q", "r"), ran("a", "r", "db", 1, 2))
+  ) == ["logged as part of another request, q"]
 }

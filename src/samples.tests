@@ -25,15 +25,27 @@ pub fn as_job(entries: [Entry]) -> List<Entry> {
   entries.map(entry => Entry { ..entry, is_job: true })
 }
 
+pub fn tagged(request: Id, entries: [Entry]) -> List<Entry> {
+  entries.map(entry => Entry { ..entry, request })
+}
+
 // There are few identifiers and hosts, so that generated entries often name the same ones.
 pub type Name = r | a | b | c | d | e
 pub type Host = web | api | db
 
-pub data Drawn { id: Name, parent: Name?, event: Event, host: Host, ms: u8, is_job: Bool }
+pub data Drawn {
+  id: Name,
+  parent: Name?,
+  request: Name?,
+  event: Event,
+  host: Host,
+  ms: u8,
+  is_job: Bool,
+}
 
 pub fn Drawn.entry(self) -> Entry {
   entry = logged(@id.name, @parent?.name else "", @event, @host.name, @ms)
-  Entry { ..entry, is_job: @is_job }
+  Entry { ..entry, request: Id.of(@request?.name else ""), is_job: @is_job }
 }
 
 pub fn span(begin: Int, end: Int) -> Span { Span { begin: at(begin), end: at(end) } }

@@ -111,7 +111,10 @@ pub spec fn shows_each_call(lines: [Line], entries: [Entry]) -> Bool {
 // Returns none if there are no entries.
 pub fn assemble(request: Id, entries: [Entry]) -> Story? {
   claim (result is none) == entries.is_empty()
-  claim if result is some(told) { shows_each_call(told.lines, entries) }
+  claim if result is some(told) {
+    told.request == request and shows_each_call(told.lines, entries)
+  }
+
   claim if result is some(told) and clocks.already_fit(told.lines.filter_map(line => line.call)) {
     every _, adjustment in told.clocks.by_host { adjustment.offset.chosen == 0s }
   }

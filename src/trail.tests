@@ -45,10 +45,10 @@ test "a parent that turns out to be inside the request has all of its children f
 }
 
 test "it keeps exactly the request's calls, their descendants and their ancestors" (
-  drawn: List<(Drawn, Name?)>,
+  drawn: List<Drawn>,
   is_one_at_a_time: Bool,
 ) {
-  log = drawn.map(((entry, tag)) => Entry { ..entry.entry(), request: Id.of(tag?.name else "") })
+  log = drawn.map(it => it.entry())
 
   var members = Set<Text>()
   members.add("r")
