@@ -30,7 +30,8 @@
 - A request's calls are the one with its identifier, those tagged with it, and all that descend from
   those. Their ancestors are shown too, but an ancestor's other children are only counted.
 - If no call has the request's identifier or names it as a parent, the earliest call with no parent
-  stands for the request. Any other call with no parent is shown at the top level, and marked.
+  stands for the request. If that's only tagged with other requests, the first call that's tagged with
+  this one stands for it instead. Any other call with no parent is shown at the top level, and marked.
 - A story that looks whole is accepted once a further round adds nothing. So a call that's indexed
   later than that, and that nothing else mentions, isn't found. A longer `--interval` helps.
 - The last round begins once `--wait` has passed, so a run can take longer than that. A service that

@@ -78,6 +78,7 @@ pub type Story {
   claim every at, line in @lines {
     if line.row.parent is some(parent) { parent < at }
   }
+  claim stands_for(@lines, @root, @request)
   claim awaits_its_children(@lines)
   claim every line in @lines { line.is_timed_by(@clocks) }
 
@@ -130,10 +131,39 @@ pub fn assemble(request: Id, entries: [Entry]) -> Story? {
   time_lines(edit lines, reconciled)
   proof same_calls_are_shown(nested, lines, entries)
 
-  // If no call has the request's own identifier, it only tags them, and the first one is the root.
-  root =
-    lines.find_where(line => line.row.id == request and line.row.subject is not :looping_parent)
-  Story { request, lines, root: root else 0, clocks: reconciled }
+  Story { request, root: root_of(lines, request), lines, clocks: reconciled }
+}
+
+spec fn Line.is_named(self, request: Id) -> Bool {
+  @row.id == request and @row.subject is not :looping_parent
+}
+
+spec fn Line.is_tagged(self, request: Id) -> Bool {
+  @call is some(call) and call.requests.has(request)
+}
+
+// The request's own line stands for it. If it has none, a call that's only tagged with other
+// requests doesn't stand in, while there's one that's tagged with this request.
+spec fn stands_for(lines: [Line], root: Int, request: Id) -> Bool {
+  0 <= root < lines.size
+    and if any line in lines { line.is_named(request) } {
+      lines[root].is_named(request)
+    } else if lines[root].call is some(call) and not call.requests.is_empty() {
+      lines[root].is_tagged(request) or every line in lines { not line.is_tagged(request) }
+    } else {
+      root == 0
+    }
+}
+
+fn root_of(lines: [Line], request: Id) -> Size {
+  claim stands_for(lines, result, request)
+
+  own = lines.find_where(line => line.row.id == request and line.row.subject is not :looping_parent)
+  if own is some(at) { return at }
+
+  // The identifier only tags calls. The first line may be a parent that other requests share.
+  if lines[0].call?.requests.is_empty() != false { return 0 }
+  lines.find_where(line => line.call?.requests.has(request) == true) else 0
 }
 
 // The lines are the rows that `tree.nest` promises, each with its call.

@@ -1,4 +1,4 @@
-import ./samples { as_job, asked, logged, ran, span }
+import ./samples { as_job, asked, logged, ran, span, tagged }
 
 fn told(entries: [Entry]) -> Story { assemble("r", entries) else panic("there are entries") }
 
@@ -58,4 +58,12 @@ test "the request's machine is the reference, even if it has a parent" {
 test "if the identifier only tags calls, the root is the one with no parent" {
   story = told(ran("a", "top", "db", 10, 20) + ran("top", "", "web", 0, 100))
   expect story.lines[story.root].row.id == "top" and story.clocks.reference == "web"
+}
+
+test "a shared parent that's another request's doesn't stand for this one" {
+  batch = ran("batch", "", "web", 0, 9000)
+  mine = tagged("r", ran("mine", "batch", "web", 10, 20) + ran("a", "mine", "db", 12, 15))
+  story = told(tagged("q", batch) + mine)
+  expect story.lines[story.root].row.id == "mine"
+  expect told(tagged("q", batch) + tagged("r", batch) + mine).root == 0
 }
