@@ -218,6 +218,7 @@ test "a tagged call whose parent is lost goes under a gap, without that parent's
     run = run_command("R")
     expect run.exit_code == 1 and not run.stdout.contains("Theirs")
     expect run.stdout.contains("[gap] Lost") and run.stdout.contains("1 other call under Lost")
+    expect run.stdout.contains("Time in those calls may be counted as their parent's own.")
   })
 }
 

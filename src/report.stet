@@ -81,6 +81,8 @@ fn write_left_out(findings: Findings, print: fn(Str)) {
   for (parent, count) in findings.left_out {
     print("  {count.with_noun("other call", "other calls")} under {safe(parent)}")
   }
+
+  print("  Time in those calls may be counted as their parent's own.")
 }
 
 // The last part of the report.
