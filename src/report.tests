@@ -1,5 +1,5 @@
 import ./entries { Entry, Reading }
-import ./samples { Drawn, asked, logged, ran }
+import ./samples { Drawn, Host, as_job, asked, at, logged, ran }
 import ./story
 
 fn report_on(entries: [Entry], failures: [Text] = []) -> Text {
@@ -76,4 +76,102 @@ test "any entries can be reported, even from clocks that are millennia apart" (
   })
 
   expect report_on(entries).is_empty() == entries.is_empty()
+}
+
+// ## The printed figures, checked against the entries alone
+
+// `parent` picks one of the earlier calls.
+data Planned { parent: u8, host: Host, begin: u8, length: u8, is_job: Bool, logs_sending: Bool }
+type Plan = List<Planned> where it.size <= 12
+
+// A call as the timeline shows it. `adjustments` is keyed by the reading that's shown beside each.
+data Printed { start: Int, took: Int, own: Int, is_on_chain: Bool, adjustments: Map<Text, Int> }
+
+fn figure(text: Str) -> Int {
+  text.trim_prefix("+").to_int() else panic("it's a whole number")
+}
+
+fn read_timeline(section: Str) -> Map<Text, Printed> {
+  var printed = Map<Text, Printed>(), id = ""
+  for line in section.lines()[2..] {
+    if line.cut_text("│ - ").1 is some(remark) {
+      (reading, some(by)) = remark.trim_prefix("clock: ").cut_text(", adjusted by ") else continue
+      edit call = printed.get(id) else panic("a remark is below a call")
+      call.adjustments[reading] = figure(by.trim_suffix(" ms"))
+      continue
+    }
+
+    words = line[1..].words().list()
+    id = words[words.size - 3]  // The line ends with "ID on HOST".
+    printed[id] = Printed {
+      start: figure(words[0]),
+      took: figure(words[1]),
+      own: figure(words[2]),
+      is_on_chain: line.starts_with("*"),
+      adjustments: Map(),
+    }
+  }
+
+  printed
+}
+
+test "a reader can work out every figure from the entries and the adjustments shown" (plan: Plan) {
+  // `ends` has the two entries that each call should be timed by.
+  var entries = ran("r", "", "web", 0, 400), ids: List<Text> = ["r"], hosts: List<Text> = ["web"]
+  var ends = Map<Text, List<Entry>>(), awaited = Map<Text, List<Text>>()
+  ends["r"] = entries
+  for planned in plan {
+    (id, parent) = ("c{ids.size}", Int(planned.parent) % ids.size)
+    (begin, end) = (Int(planned.begin), Int(planned.begin) + planned.length)
+    own = ran(id, ids[parent], planned.host.name, begin, end)
+    callers = if planned.logs_sending {
+      asked(id, ids[parent], hosts[parent], begin - 1, end + 1)
+    } else {
+      []
+    }
+
+    entries += if planned.is_job { as_job(own + callers) } else { own + callers }
+    ends[id] = if planned.logs_sending { callers } else { own }
+    if planned.logs_sending or not planned.is_job {
+      awaited.get_or_insert(ids[parent], []).push(id)
+    }
+
+    ids.push(id)
+    hosts.push(planned.host.name)
+  }
+
+  sections = report_on(entries).split_text("\n\n").list()
+  expect sections[0] == "r took 400 ms." and sections.last() == "No piece is known to be missing."
+
+  printed = read_timeline(sections[1])
+  expect printed.keys().sorted() == ids.sorted()
+  for id, call in printed {
+    times = (ends.get(id) else []).map(entry => {
+      reading = "{entry.event.name} read {entry.reading.time} on {entry.reading.host}"
+      (entry.reading.time - at(0)).ms() + (call.adjustments.get(reading) else 0)
+    })
+
+    expect times == [call.start, call.start + call.took]
+
+    children = (awaited.get(id) else []).map(child => printed.get(child) else panic("it's printed"))
+    var own = 0
+    for ms in call.start..call.start + call.took {
+      if children.all(child => not (child.start <= ms < child.start + child.took)) { own += 1 }
+    }
+
+    expect call.own == own
+  }
+
+  var total = 0, on_chain = List<Text>()
+  for line in sections[2].lines()[1..] {
+    words = line.words().list()
+    (share, id) = (figure(words[0]), words[words.size - 1])
+    expect printed.get(id) is some(call) and 0 <= share <= call.took
+    expect (figure(words[1].trim_suffix("%")) * 4 - share).abs() <= 2
+    total += share
+    on_chain.push(id)
+  }
+
+  expect total == 400
+  expect on_chain.sorted() == ids.filter(id => printed.get(id)?.is_on_chain == true).sorted()
 }
