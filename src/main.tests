@@ -129,6 +129,17 @@ test "an entry that can't be read is reported, and the rest are used" {
   })
 }
 
+test "an entry that can't be read doesn't hide those after it, and nor does a failure hide it" {
+  with_services(() => {
+    Peers.store("app", `{"id":"K","parent":"R","event":"start","time":"noon","host":"worker"}`)
+    log("app", ran("R", "", "web", 0, 1000))
+    set_peer("jobs", :down)
+    run = run_command("R")
+    expect run.exit_code == 3 and run.stdout.starts_with("R took 1000 ms.")
+    expect run.stdout.contains("\n  an entry in the app logs can't be read: ")
+  })
+}
+
 table Trouble  | reason: Str {
   down         | "refused"
   stall        | "no response arrived in time"
@@ -236,6 +247,16 @@ test "another request's call is shown only if this request started it, and then 
   })
 }
 
+test "if one service fails, the other is still followed to the end" {
+  (working, broken) = each(("app", "jobs"), ("jobs", "app"))
+  with_services(() => {
+    log(working, ran("R", "", "web", 0, 9) + ran("A", "R", "db", 1, 8) + ran("B", "A", "db", 2, 7))
+    set_peer(broken, :down)
+    run = run_command("R")
+    expect run.exit_code == 3 and run.stdout.contains("│ │ B on db")
+  })
+}
+
 test "more calls than fit in one search are all followed" {
   with_services(() => {
     log_request()
@@ -273,6 +294,25 @@ test "it waits for a late finish, and says so" {
     }
 
     expect 10s <= took < 11s
+  })
+}
+
+test "it waits for a late ancestor" {
+  with_services(() => {
+    log("app", ran("R", "Edge", "web", 10, 20))
+    log("jobs", ran("Edge", "", "web", 0, 30), late_by: 5s)
+    run = run_command("R")
+    expect run.exit_code == 0 and run.stdout.contains("Edge on web")
+  })
+}
+
+test "a service that hangs costs one timeout in a round, however many searches that takes" {
+  broken = each("app", "jobs")
+  with_services(() => {
+    log(each("app", "jobs"), ran("R", "", "web", 0, 9) + ran("A", "R", "db", 1, 8))
+    set_peer(broken, :stall)
+    (run, took) = timed("R --wait 0s --timeout 3s")
+    expect run.exit_code == 3 and 3s <= took < 4s
   })
 }
 

@@ -71,7 +71,11 @@ fn reason_to_wait(request: Id, findings: Findings) -> Text? {
 fn Search.run_round(edit self, services: [Service]) -> Findings {
   claim @trail.request == old @trail.request and trail.all_belong(result.entries, @trail.request)
 
-  // A round only has no failure if every search was answered in full.
+  // A round only has no failure if every search was answered in full, and none is still due.
+  claim if result.failures.is_empty() and not services.is_empty() {
+    @trail.is_followed_to_its_end()
+  }
+
   claim if result.failures.is_empty() {
     every Service.search returned answer { answer.failure is none }
   }
@@ -82,6 +86,8 @@ fn Search.run_round(edit self, services: [Service]) -> Findings {
       every Service.search returned answer { answer.failure is none }
     }
 
+    invariant if failures.is_empty() { working.size == services.size }
+
     ids = @trail.next_batch(ids_per_search)
     if ids.is_empty() { break }
 
@@ -91,6 +97,8 @@ fn Search.run_round(edit self, services: [Service]) -> Findings {
           and every (_, left) in answers[done..] { left.failure is none } {
         every Service.search returned given { given.failure is none }
       }
+
+      invariant if failures.is_empty() { working.size == services.size }
 
       name = services[at].name
       for entry in answer.entries { @trail.add(entry) }

@@ -50,7 +50,7 @@ data Query is Json { ids: List<Id>, cursor: Text? }
 
 // Asks for the lines that mention any of these identifiers.
 pub fn Service.search(self, ids: [Id]) -> Answer {
-  // An answer has no failure only if `read_pages` got to its end.
+  // An answer has no failure only if every page was read.
   claim (result.failure is none) == (Service.read_pages returned _)
 
   var answer = Answer {}
@@ -70,6 +70,11 @@ type RepeatedCursor {}
 fn Service.read_pages(self, ids: [Id], edit answer: Answer) {
   claim answer.failure == old answer.failure
   claim if succeeds { Service.fetch never failed and add_lines never failed }
+  claim if succeeds {
+    last Service.fetch returned page
+      and page.at("next").opt_text() returns next
+      and (next else "").is_empty()
+  }
 
   var query = Query { ids, cursor: none }, cursors = Set<Text>()
   loop {

@@ -60,8 +60,13 @@ pub fn Trail.new(request: Id) -> Trail {
   Trail { request, standings, due }
 }
 
+pub spec fn Trail.is_followed_to_its_end(self) -> Bool { @due.size == 0 }
+
 // Takes up to `count` of the identifiers that are due to be searched for.
 pub fn Trail.next_batch(edit self, count: Size) -> List<Id> {
+  claim if count > 0 and result.is_empty() { @is_followed_to_its_end() }
+  claim every id in (old @due).items() { result.has(id) or @due.items().has(id) }
+
   var batch = List<Id>()
   while batch.size < count { batch.push_unique(@due.pop_front() else break) }
   batch
@@ -69,6 +74,8 @@ pub fn Trail.next_batch(edit self, count: Size) -> List<Id> {
 
 // Makes every identifier due again, as any of them may have gained entries.
 pub fn Trail.revisit_all(edit self) {
+  claim every id, _ in @standings { @due.items().has(id) }
+
   @due.clear()
   for id, _ in @standings { @due.push_back(id) }
 }
