@@ -25,6 +25,12 @@ test "a call that ran twice goes from its first start to its last finish" {
   ]
 }
 
+test "a call that was retried goes from its first sending to its last answer" {
+  [call] = pair(asked("a", "r", "web", 50, 60) + asked("a", "r", "web", 10, 20))
+    else panic("expected one call")
+  expect call.sent == on("web", 10) and call.received == on("web", 60)
+}
+
 test "a job is in the background unless its answer was received" {
   job = as_job(ran("j", "r", "worker", 5, 9))
   expect pair(job)[0].is_background()

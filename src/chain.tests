@@ -49,6 +49,11 @@ test "of calls that finish together, the one that began first is on the chain" {
   expect chain_of(call("a", "r", 500, 900) + call("b", "r", 100, 900)) == "r 200, b 800"
 }
 
+test "a call that had finished wins a tie with one that was still running" {
+  expect chain_of(call("a", "r", 0, 400) + call("b", "r", 0, 600) + call("c", "r", 500, 1000))
+    == "r 100, a 400, c 500"
+}
+
 test "a call that took no time is never on the chain" {
   expect chain_of(call("a", "r", 100, 900) + call("b", "r", 950, 950)) == "r 200, a 800"
 }

@@ -51,6 +51,17 @@ test "a call that doesn't fit moves only the clocks that have to move" {
   expect moved(entries, "db") == 30ms and moved(entries, "api") == 0s
 }
 
+test "a parent that only its caller logged still bounds its children" {
+  parent = asked("a", "r", "web", 100, 300)
+  expect moved(parent + ran("b", "a", "db", 50, 150), "db") == 50ms
+  expect moved(parent + ran("b", "a", "db", 250, 350), "db") == -50ms
+}
+
+test "of two orders that contradict each other, the one that needs less adjustment wins" {
+  entries = asked("a", "r", "web", 100, 200) + ran("a", "r", "db", 90, 500)
+  expect moved(entries, "db") == 10ms
+}
+
 data Hop { host: Host, delay: u8, logs_sending: Bool }
 
 test "however far off the clocks are, nested calls end up nested" (

@@ -1,4 +1,4 @@
-import ./entries { Entry, Reading }
+import ./entries { Entry, Id, Reading }
 import ./samples { Drawn, Host, as_job, asked, at, logged, ran }
 import ./story
 
@@ -46,6 +46,23 @@ test "a request isn't blamed outright for a child that never finished" {
 test "a request with no finish took at least as long as its children" {
   report = report_on([logged("r", "", :start, "web", 0)] + ran("a", "r", "db", 10, 70))
   expect report.starts_with("r took at least 70 ms.")
+  expect report.contains("10   14%  r [its times aren't all known]")
+}
+
+test "a request that runs backwards has no time and no chain" {
+  report = report_on(ran("r", "", "web", 9, 0))
+  expect report.starts_with("r took an unknown time.") and not report.contains("The chain")
+}
+
+test "the chain is indented from the request, and not from its ancestors" {
+  entries =
+    ran("edge", "", "web", 0, 20) + ran("r", "edge", "web", 0, 10) + ran("a", "r", "db", 0, 4)
+  expect report_on(entries).contains("  6   60%  r\n  4   40%  │ a\n")
+}
+
+test "a clock that's set forward is listed too" {
+  expect report_on(ran("r", "", "web", 0, 1000) + ran("a", "r", "db", -30, 100))
+    .contains("Clocks adjusted to agree with web\n  db by +30 ms (+30 to +900 would fit)\n")
 }
 
 test "an adjustment that rests on an assumption says so" {
@@ -77,6 +94,30 @@ test "any entries can be reported, even from clocks that are millennia apart" (
 
   expect report_on(entries).is_empty() == entries.is_empty()
 }
+
+test "no text from a log or a service can add a line or an escape" (drawn: List<Drawn>) {
+  entries = drawn.map(it => it.entry()).map(entry => Entry {
+    ..entry,
+    id: hostile(entry.id),
+    parent: entry.parent.map(id => hostile(id)),
+    request: entry.request.map(id => hostile(id)),
+    name: hostile("name"),
+    reading: Reading { ..entry.reading, host: hostile(entry.reading.host) },
+  })
+
+  told = story.assemble(hostile("r"), entries) else return
+  findings = Findings {
+    failures: [hostile("down")],
+    unreadable: [hostile("line")],
+    left_out: [(hostile("p"), 1)],
+  }
+
+  write(told, findings, line => {
+    expect not line.contains("\n") and not line.contains("\u{1b}")
+  })
+}
+
+fn hostile(text: Str) -> Id { "{text}\n\u{1b}[2J" }
 
 // ## The printed figures, checked against the entries alone
 
