@@ -252,7 +252,7 @@ test "if one service fails, the other is still followed to the end" {
   with_services(() => {
     log(working, ran("R", "", "web", 0, 9) + ran("A", "R", "db", 1, 8) + ran("B", "A", "db", 2, 7))
     set_peer(broken, :down)
-    run = run_command("R")
+    run = run_command("R --wait 0s")  // Further rounds would each get one level deeper anyway.
     expect run.exit_code == 3 and run.stdout.contains("│ │ B on db")
   })
 }
