@@ -121,7 +121,6 @@ proof fn runs_are_whole(sorted: [Entry]) {
     end = runs[0].size
     prove runs == [sorted[..end]] + sorted[end..].chunks_by(id_of)
     prove every at in 0..end { sorted[at].id == sorted[0].id }
-    prove end == sorted.size or sorted[end].id != sorted[0].id
     prove every at in end..sorted.size { sorted[at].id != sorted[0].id }
     runs_are_whole(sorted[end..])
   }

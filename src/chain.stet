@@ -98,7 +98,6 @@ pub fn find(told: Story) -> List<Link> {
   while not stack.is_empty() {
     invariant links.sum(link => link.share.micros()) + total_microseconds(stack)
       == wait.length().micros()
-    invariant every turn in stack { is_running(told.lines, turn.line, turn.span) }
     invariant every link in links {
       is_running(told.lines, link.line, link.span) and 0s <= link.share <= link.span.length()
     }
@@ -116,7 +115,6 @@ pub fn find(told: Story) -> List<Link> {
         and every turn in stack { hands_down(links, turn.line, turn.span) }
     }
 
-    invariant every at in 1..links.size { hands_down(links[..at], links[at].line, links[at].span) }
     invariant links.all_distinct(link => link.line) and stack.all_distinct(turn => turn.line)
     invariant every link in links {
       every turn in stack { link.line != turn.line }
@@ -234,8 +232,6 @@ fn blockers(lines: [Line], parent: Turn) -> List<Turn> {
         and reached <= turn.span.begin
     }
 
-    invariant are_apart(chosen) and reached <= parent.span.end
-
     // Each child that ended after `reached` did so in a turn that has been chosen.
     invariant every child in all {
       child.span.end <= reached
@@ -245,18 +241,13 @@ fn blockers(lines: [Line], parent: Turn) -> List<Turn> {
     invariant every at in ended.size..all.size { all[at].span.end > reached }
 
     while ended.last() is some(turn) and turn.span.end > reached {
-      invariant ended.is_prefix_of(all)
       invariant every late in running { all.has(late) and late.span.end > reached }
       invariant every at in ended.size..all.size { all[at].span.end > reached }
 
       running.push(ended.remove(ended.size - 1))
     }
 
-    while running.last() is some(turn) and turn.span.begin >= reached {
-      invariant every late in running { all.has(late) and late.span.end > reached }
-
-      _ = running.pop()
-    }
+    while running.last() is some(turn) and turn.span.begin >= reached { _ = running.pop() }
 
     is_running_nearer = match (running.last(), ended.last()) {
       (some(late), some(early)) => late.span.end - reached < reached - early.span.end

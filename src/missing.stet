@@ -82,7 +82,6 @@ pub proof fn whole_story_is_complete(told: Story, entries: [Entry]) {
   claim is_complete(entries)
 
   prove every at, line in told.lines { has_both_ends(line) } by {
-    prove not is_missing(told, at, :all_entries) and not is_missing(told, at, :true_parent)
     prove not is_missing(told, at, :start) and not is_missing(told, at, :finish)
   }
 }

@@ -124,12 +124,8 @@ fn raise(
 
     var next = Set<Size>()
     for low in changed {
-      invariant is_raised_from(raised, edges, starts, fixed)
-
       offset = raised.get(low) else panic("a changed clock has a new offset")
       for high, margin in edges[low] {
-        invariant is_raised_from(raised, edges, starts, fixed)
-
         if (raised.get(high) else current(high)) is some(had) and had >= offset + margin {
           continue
         }

@@ -82,12 +82,6 @@ fn Search.run_round(edit self, services: [Service]) -> Findings {
 
   var working = List.filled_by(services.size, at => at), failures = List<Text>()
   while not working.is_empty() {
-    invariant if failures.is_empty() {
-      every Service.search returned answer { answer.failure is none }
-    }
-
-    invariant if failures.is_empty() { working.size == services.size }
-
     ids = @trail.next_batch(ids_per_search)
     if ids.is_empty() { break }
 
@@ -97,8 +91,6 @@ fn Search.run_round(edit self, services: [Service]) -> Findings {
           and every (_, left) in answers[done..] { left.failure is none } {
         every Service.search returned given { given.failure is none }
       }
-
-      invariant if failures.is_empty() { working.size == services.size }
 
       name = services[at].name
       for entry in answer.entries { @trail.add(entry) }

@@ -121,6 +121,7 @@ pub fn assemble(request: Id, entries: [Entry]) -> Story? {
   }
 
   var paired = calls.pair(entries)
+  spec unsorted = paired
   reconciled = clocks.reconcile(paired, try reference_host(request, paired))
   paired.sort_by(call => reconciled.adjusted(call.readings()[0].1))
 
@@ -130,6 +131,10 @@ pub fn assemble(request: Id, entries: [Entry]) -> Story? {
   link_awaited(edit lines)
   time_lines(edit lines, reconciled)
   proof same_calls_are_shown(nested, lines, entries)
+
+  // The clocks were reconciled from the calls that are shown.
+  proof every_call_has_a_line(nested, lines, paired)
+  prove every call in unsorted { paired.has(call) }
 
   Story { request, root: root_of(lines, request), lines, clocks: reconciled }
 }
@@ -185,10 +190,7 @@ fn nested_lines(paired: [Call]) -> List<Line> {
   }
 
   rows = tree.nest(paired)
-  lines =
-    rows.map(row => Line { row, call: if row.subject is :call(at) { paired[at] } else { none } })
-  prove lines.map(line => line.row) == rows
-  lines
+  rows.map(row => Line { row, call: if row.subject is :call(at) { paired[at] } else { none } })
 }
 
 proof fn nesting_shows_each_call(lines: [Line], paired: [Call], entries: [Entry]) {
@@ -209,8 +211,11 @@ spec fn has_same_calls(was: [Line], now: [Line]) -> Bool {
 proof fn same_calls_are_shown(was: [Line], now: [Line], entries: [Entry]) {
   require shows_each_call(was, entries), has_same_calls(was, now)
   claim shows_each_call(now, entries)
+}
 
-  prove now.map(line => line.row) == was.map(line => line.row)
+proof fn every_call_has_a_line(nested: [Line], now: [Line], paired: [Call]) {
+  require is_nesting_of(nested, paired), has_same_calls(nested, now)
+  claim every call in paired { now.filter_map(line => line.call).has(call) }
 }
 
 fn link_awaited(edit lines: List<Line>) {
@@ -221,13 +226,6 @@ fn link_awaited(edit lines: List<Line>) {
   claim has_same_calls(old lines, lines) and awaits_its_children(lines)
 
   for at in 0..lines.size {
-    invariant has_same_calls(old lines, lines)
-    invariant every above, line in lines {
-      every child in line.awaited {
-        above < child < at and lines[child].row.parent == above and lines[child].is_waited_for()
-      }
-    }
-
     invariant every done in 0..at {
       if lines[done].row.parent is some(parent) and lines[done].is_waited_for() {
         lines[parent].awaited.has(done)
@@ -247,10 +245,6 @@ fn time_lines(edit lines: List<Line>, reconciled: Clocks) {
   claim every line in lines { line.is_timed_by(reconciled) }
 
   for at in reverse 0..lines.size {
-    invariant every done in at..lines.size { lines[done].is_timed_by(reconciled) }
-    invariant has_same_calls(old lines, lines)
-    invariant every position, line in lines { line.awaited == (old lines)[position].awaited }
-
     children = awaited_spans(lines, at)
     lines[at].set_times(children, reconciled)
   }

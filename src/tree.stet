@@ -99,20 +99,13 @@ pub fn nest(calls: [Call]) -> List<Row> {
   var outline = Outline { rows: [], is_shown: List.filled(calls.size, false) }
 
   for at, call in calls {
-    invariant is_inherited(outline.is_shown, calls)
-    invariant every row in outline.rows { row.subject is not :looping_parent }
-
     if call.parent is none { outline.add_subtree(calls, children, at, none) }
   }
 
   for parent, orphans in children {
-    invariant is_inherited(outline.is_shown, calls)
-    invariant every row in outline.rows { row.subject is not :looping_parent }
-
     if positions.has(parent) { continue }
     gap = outline.add_gap(calls, parent, :missing_parent)
     for orphan in orphans {
-      invariant is_inherited(outline.is_shown, calls)
       invariant every row in outline.rows { row.subject is not :looping_parent }
 
       outline.add_subtree(calls, children, orphan, gap)
@@ -122,7 +115,6 @@ pub fn nest(calls: [Call]) -> List<Row> {
   // Whatever is left is in a loop of parents, or descends from one.
   for at in 0..calls.size {
     invariant outline.is_sound(calls) and every done in 0..at { outline.is_shown[done] }
-    invariant is_inherited(outline.is_shown, calls) and cuts_only_loops(outline.rows)
 
     if not outline.is_shown[at] { outline.add_loop(calls, children, positions, at) }
   }
@@ -174,6 +166,7 @@ fn ancestor_in_loop(calls: [Call], positions: Map<Id, Size>, from: Size) -> Size
 
   var seen = Set<Size>(), at = from
   while seen.add(at) {
+    // The walk only goes up, so a call that it reaches twice is above its own parent.
     invariant descends(calls, from, at)
     invariant every visited in seen {
       parent_of(calls, positions, visited) is some(parent) and descends(calls, parent, at)
@@ -314,7 +307,6 @@ fn Outline.add_subtree(edit self, calls: [Call], children: Children, top: Size, 
   while not stack.is_empty() {
     invariant @is_sound(calls) and is_ready(stack, @rows, calls, floor)
     invariant forgets_none(stack, @is_shown, calls, -1)
-    invariant adds_one_subtree(old @rows, @rows)
     invariant if @rows.size == (old @rows).size {
       stack == [Pending { call: top, parent }] or (stack.is_empty() and @is_shown[top])
     } else {
@@ -328,7 +320,6 @@ fn Outline.add_subtree(edit self, calls: [Call], children: Children, top: Size, 
     for at, child in reverse below {
       invariant is_ready(stack, @rows, calls, floor)
       invariant forgets_none(stack, @is_shown, calls, next.call)
-      invariant every pending in stack { pending.level() >= (old @rows).size }
       invariant every done in at..below.size {
         any pending in stack { pending.call == below[done] }
       }
