@@ -40,6 +40,16 @@ spec fn are_apart(turns: [Turn]) -> Bool {
   }
 }
 
+// Each turn goes on until its call ends, unless the next turn or the window's end comes first.
+spec fn run_on(turns: [Turn], window: Span, lines: [Line]) -> Bool {
+  every at, turn in turns {
+    turn.line < lines.size
+      and lines[turn.line].span is some(span)
+      and turn.span.end
+        == min(span.end, if at == 0 { window.end } else { turns[at - 1].span.begin })
+  }
+}
+
 // If the child ran in the window, the last moment for which it did is in one of these turns.
 spec fn is_allowed_for(child: Line, window: Span, turns: [Turn]) -> Bool {
   if child.span is some(span) and max(span.begin, window.begin) < min(span.end, window.end) {
@@ -53,6 +63,7 @@ spec fn is_allowed_for(child: Line, window: Span, turns: [Turn]) -> Bool {
 spec fn Link.is_fair(self, lines: [Line]) -> Bool {
   (every turn in @handed_down { turn.is_part_of(@line, @span, lines) })
     and are_apart(@handed_down)
+    and run_on(@handed_down, @span, lines)
     and @share.micros() == @span.length().micros() - total_microseconds(@handed_down)
     and every child in lines {
       if child.holds_up(@line) { is_allowed_for(child, @span, @handed_down) }
@@ -147,7 +158,7 @@ fn divide(lines: [Line], parent: Turn) -> (List<Turn>, Duration) {
     turn.line > parent.line and turn.is_part_of(parent.line, parent.span, lines)
   }
 
-  claim are_apart(result.0)
+  claim are_apart(result.0) and run_on(result.0, parent.span, lines)
   claim every child in lines {
     if child.holds_up(parent.line) { is_allowed_for(child, parent.span, result.0) }
   }
@@ -191,6 +202,7 @@ fn candidates(lines: [Line], parent: Turn) -> List<Turn> {
     }
   }
 
+  claim every turn in result { overlap(lines[turn.line], parent.span) == turn.span }
   claim every later in 0..result.size {
     every earlier in 0..later { result[earlier].span.end <= result[later].span.end }
   }
@@ -212,7 +224,7 @@ fn blockers(lines: [Line], parent: Turn) -> List<Turn> {
     turn.line > parent.line and turn.is_part_of(parent.line, parent.span, lines)
   }
 
-  claim are_apart(result)
+  claim are_apart(result) and run_on(result, parent.span, lines)
   claim every child in lines {
     if child.holds_up(parent.line) { is_allowed_for(child, parent.span, result) }
   }
@@ -224,6 +236,8 @@ fn blockers(lines: [Line], parent: Turn) -> List<Turn> {
   // nearest that goes on past it.
   var chosen = List<Turn>(), running = List<Turn>(), reached = parent.span.end
   loop {
+    invariant run_on(chosen, parent.span, lines)
+    invariant reached == if chosen.last() is some(turn) { turn.span.begin } else { parent.span.end }
     invariant ended.is_prefix_of(all)
     invariant every turn in running { all.has(turn) and turn.span.end > reached }
     invariant every turn in chosen {
