@@ -28,7 +28,8 @@
 
 ## Other rules
 - A request's calls are the one with its identifier, those tagged with it, and all that descend from
-  those. Their ancestors are shown too, but an ancestor's other children are only counted.
+  those. Their ancestors are shown too, but an ancestor's other children are only counted. They
+  aren't subtracted from its time, and the report says so.
 - If no call has the request's identifier or names it as a parent, the earliest call with no parent
   stands for the request. If that's only tagged with other requests, the first call that's tagged with
   this one stands for it instead. Any other call with no parent is shown at the top level, and marked.
@@ -37,7 +38,8 @@
 - The last round begins once `--wait` has passed, so a run can take longer than that. A service that
   fails isn't asked again until the next round, and only the last round's failures are reported.
 - An entry that's in both services counts once. If a call's entries name several parents, the one on
-  its earliest kind of event is used, and the others are noted.
+  its earliest kind of event is used, and the others are noted. Only that one counts as a missing
+  piece if it has no entries. A `sent` or a `received` that wasn't logged is never a missing piece.
 - An entry that can't be read counts as a missing piece, since it may be this request's, but isn't
   waited for.
 - A job whose answer was `received` isn't in the background, and counts as any other call does.

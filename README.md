@@ -62,11 +62,12 @@ It exits with 0 if no piece is known to be missing, 1 if some are, 2 for a wrong
 ## Reading the report
 
 - `took` is how long the caller waited, and `own` is the part of that in which no child was running.
-  Background jobs (`░`) aren't subtracted, and are never on the chain.
+  Background jobs (`░`) aren't subtracted, and are never blamed for another call's wait.
 - `≥` and `≤` mark figures that are only bounds, because an entry is missing.
 - The bars cover the request. `<` or `>` means that a call went on outside it.
-- Times are by the clock of the request's own machine. Another machine's clock is adjusted only as
-  far as is needed to put events in a possible order, so the true error may be larger.
+- Times are by the clock of the machine that's named above the timeline, which is the request's own
+  if that's known. Another machine's clock is adjusted only as far as is needed to put events in a
+  possible order, so the true error may be larger.
 - The chain works back from the end of the request, each time taking the call that ended nearest to
   the moment reached. Logs don't say what waited for what, so this is a judgement from the times.
 
@@ -87,18 +88,46 @@ sent back as `cursor` for another page. An entry looks like this:
 
 ## What's proved and what's tested
 
-Proved, for every input:
-- In the tree, each call appears exactly once, nested under its recorded parent or under a gap that
-  has that parent's identifier. A gap is marked as missing only if no call has that identifier. That
-  a gap is marked as a loop only for a real loop is only tested, as is printing the tree.
-- A call's own time is exactly the time that none of its children's spans covers, so an overlap is
-  never subtracted twice. Working out those spans, and which children count, is only tested.
-- The shares on the chain add up to the request's time, and none is negative or more than its call
-  took. Choosing the calls on the chain is only tested.
-- Every gap, and every call that lacks a start or a finish, is counted among the missing pieces.
-  Printing them is only tested.
+The numbers are those of the rules in NOTES.md. The proofs start from the entries once they've been
+read, and are about runs that finish.
 
-Only tested: pairing entries, adjusting clocks (against a plain solver), showing each adjustment
-beside its reading, keeping other requests out, paging, asking again, failing services and exit
-codes. The built program is run on requests of 50,000 calls, and of 2,000 levels. It has only been
-tried against stand-in services.
+1. **Each call is shown once.** Proved: the story has exactly one call for each identifier, whose
+   parent, kind and readings come from its own entries. It's nested under that parent, or under a
+   gap with that parent's identifier. A gap is marked as missing only if that parent has no entries.
+   A call is under a gap that's marked as a loop only if it's its own parent, or its parent is shown
+   below it. Only tested: which entry is used when several disagree, and drawing the tree.
+2. **Overlaps count once.** Proved: the figure for `own` is exactly the time that's covered by none
+   of the children that the call waited for, and has `≤` just when one of those lacks a time. Each
+   logged end of a call is its reading plus its machine's adjustment. Only tested: estimating an end
+   that wasn't logged.
+3. **Adjustments are shown.** Proved: each adjusted reading gets a remark with that reading and the
+   adjustment that was used, and the timeline goes through every remark. No clock is adjusted if the
+   calls already fit, and the reference never is. Only tested: how far a clock is moved (against a
+   plain solver), and the list of clocks at the end.
+4. **The chain adds up.** Proved: the shares add up to the request's time, and each is time in which
+   its call was running. No call is on the chain twice, and each but the first was waited for by an
+   earlier one, so it's no background job. A child that ran in its parent's part of the wait is on
+   the chain, unless it finished in a part that went to a sibling. Only tested: which of two
+   overlapping children is chosen, and the order of the chain's lines.
+5. **Missing pieces are never hidden.** Proved: the closing lines name each gap, missing start,
+   missing finish and unrecorded parent as what it is, and each failure that's reported to them.
+   They say that nothing is missing, and a search ends with exit code 0, just when there's none of
+   those and no unreadable entry was reported. A round of searching only has no failure if every
+   page was read, and no identifier was still due. Only tested: recognizing and passing on an
+   unreadable entry, matching the starts and finishes of a call that ran twice, and that following
+   identifiers finds all of a request's calls (against a plain model).
+6. **Other requests are kept out.** Proved: every entry that's reported on is for one of the
+   request's calls or an ancestor of one. A call that's tagged with another request gets a remark
+   that says so. If it's tagged only with others, it doesn't stand in for this request while some
+   call is tagged with this one. Only tested: counting the calls that were left out.
+
+The proofs stop at those figures, remarks and lines. Writing a number as text, laying out the report
+and printing it are only tested. One test reads the printed report back, and works out its figures
+again from the entries. Also only tested: reading JSON, escaping text from logs, retries, time limits
+and when to ask again.
+
+Checked at run time, by a panic: that a span doesn't run backwards, that indexes and sums are in
+range, and that the rules kept for the clocks can all be met. Nothing proves that it never panics.
+
+The built program is run on requests of 50,000 calls, and of 2,000 levels. It has only been tried
+against stand-in services.
