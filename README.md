@@ -111,11 +111,12 @@ read, and are about runs that finish.
    overlapping children is chosen, and the order of the chain's lines.
 5. **Missing pieces are never hidden.** Proved: the closing lines name each gap, missing start,
    missing finish and unrecorded parent as what it is, and each failure that's reported to them.
-   They say that nothing is missing, and a search ends with exit code 0, just when there's none of
-   those and no unreadable entry was reported. A round of searching only has no failure if every
-   page was read, and no identifier was still due. Only tested: recognizing and passing on an
-   unreadable entry, matching the starts and finishes of a call that ran twice, and that following
-   identifiers finds all of a request's calls (against a plain model).
+   They say that nothing is missing just when there's none of those, and no unreadable entry was
+   reported. Only then can a search end with exit code 0. A round of searching only has no failure if
+   every page was read, and no identifier was still due. Only tested: the words for each kind of
+   piece, the other exit codes, recognizing and passing on an unreadable entry, matching the starts
+   and finishes of a call that ran twice, and that following identifiers finds all of a request's
+   calls (against a plain model).
 6. **Other requests are kept out.** Proved: every entry that's reported on is for one of the
    request's calls or an ancestor of one. A call that's tagged with another request gets a remark
    that says so. If it's tagged only with others, it doesn't stand in for this request while some

@@ -71,6 +71,22 @@ test "an adjustment that rests on an assumption says so" {
   )
 }
 
+test "each kind of missing piece is named as what it is" {
+  entries = ran("r", "", "web", 0, 1000)
+    + [logged("a", "r", :finish, "web", 10), logged("b", "r", :start, "web", 20)]
+    + ran("c", "", "web", 30, 40)
+    + ran("d", "x", "web", 50, 60)
+    + ran("e", "e", "web", 70, 80)
+  expect report_on(entries).cut_text("\nMissing\n").1?.lines() == [
+    "  a: start missing",
+    "  b: finish missing",
+    "  c: no parent recorded",
+    "  x: named as a parent, but has no entries",
+    "  e: named as a parent, but that makes a loop",
+    "  Time in calls that are cut off from the request may be counted as another call's own.",
+  ]
+}
+
 test "a doubt about the search is enough to say that pieces are missing" {
   expect report_on(ran("r", "", "web", 0, 9), ["it broke"]).ends_with("Missing\n  it broke")
 }

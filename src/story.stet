@@ -50,6 +50,10 @@ spec fn Line.last_reading(self) -> Reading? {
   call.received else call.finish
 }
 
+spec fn Line.has_all_its_times(self) -> Bool {
+  @first_reading() is not none and @last_reading() is not none and @span is not none
+}
+
 spec fn moved(reading: Reading, clocks: Clocks) -> Moment {
   reading.time + clocks.shift(reading.host)
 }
@@ -329,14 +333,14 @@ spec fn Story.own_microseconds(self, at: Int, span: Span) -> Int {
 
 // The time in which this line's call wasn't waiting for any child.
 pub fn Story.own_time(self, at: Size) -> OwnTime {
-  claim (result is :unknown) == not @lines[at].is_exact()
+  claim (result is :unknown) == not @lines[at].has_all_its_times()
   claim if result is :exactly(own) | :at_most(own) {
     @lines[at].span is some(span) and own.micros() == @own_microseconds(at, span)
   }
 
   claim if result is not :unknown {
     (result is :exactly(_)) == every child in @lines {
-      if child.holds_up(at) { child.is_exact() }
+      if child.holds_up(at) { child.has_all_its_times() }
     }
   }
 
