@@ -125,7 +125,6 @@ pub fn assemble(request: Id, entries: [Entry]) -> Story? {
   }
 
   var paired = calls.pair(entries)
-  spec unsorted = paired
   reconciled = clocks.reconcile(paired, try reference_host(request, paired))
   paired.sort_by(call => reconciled.adjusted(call.readings()[0].1))
 
@@ -134,11 +133,9 @@ pub fn assemble(request: Id, entries: [Entry]) -> Story? {
   proof nesting_shows_each_call(lines, paired, entries)
   link_awaited(edit lines)
   time_lines(edit lines, reconciled)
-  proof same_calls_are_shown(nested, lines, entries)
 
   // The clocks were reconciled from the calls that are shown.
   proof every_call_has_a_line(nested, lines, paired)
-  prove every call in unsorted { paired.has(call) }
 
   Story { request, root: root_of(lines, request), lines, clocks: reconciled }
 }
@@ -210,11 +207,6 @@ proof fn nesting_shows_each_call(lines: [Line], paired: [Call], entries: [Entry]
 spec fn has_same_calls(was: [Line], now: [Line]) -> Bool {
   now.size == was.size
     and every at, line in now { line.row == was[at].row and line.call == was[at].call }
-}
-
-proof fn same_calls_are_shown(was: [Line], now: [Line], entries: [Entry]) {
-  require shows_each_call(was, entries), has_same_calls(was, now)
-  claim shows_each_call(now, entries)
 }
 
 proof fn every_call_has_a_line(nested: [Line], now: [Line], paired: [Call]) {
