@@ -51,6 +51,11 @@ test "a call that doesn't fit moves only the clocks that have to move" {
   expect moved(entries, "db") == 30ms and moved(entries, "api") == 0s
 }
 
+test "a fast clock is set back far enough to leave the machines that it calls alone" {
+  entries = ran("a", "r", "api", 5100, 5300) + ran("b", "a", "db", 110, 290)
+  expect moved(entries, "db") == 0s and moved(entries, "api") == -4990ms
+}
+
 test "a parent that only its caller logged still bounds its children" {
   parent = asked("a", "r", "web", 100, 300)
   expect moved(parent + ran("b", "a", "db", 50, 150), "db") == 50ms
