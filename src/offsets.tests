@@ -65,3 +65,24 @@ test "offsets can't add up to more than clocks can differ by" {
   expect rules.try_add(0, 1, widest_difference)
   expect not rules.try_add(1, 2, 1us)
 }
+
+// `slack` is how much time really passed between the two events that a rule is about.
+data Sighting { low: Clock4, high: Clock4, slack: u8 }
+
+test "if the rules show which one clock is wrong, no other is moved" (
+  sightings: List<Sighting>,
+  wrong: Clock4,
+  error: i8,
+) {
+  errors = List.filled_by(4, clock => if clock == wrong and clock != 0 { 4ms * error } else { 0s })
+  var rules = Rules(4)
+  for seen in sightings {
+    margin = errors[seen.low] - errors[seen.high] - 1ms * seen.slack
+    expect rules.try_add(seen.low, seen.high, margin)
+  }
+
+  offsets = rules.solve()
+  if (offsets[wrong].least else 0s) > 0s or (offsets[wrong].most else 0s) < 0s {
+    for clock, offset in offsets { expect (offset.chosen != 0s) == (clock == wrong) }
+  }
+}
