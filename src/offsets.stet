@@ -50,8 +50,8 @@ pub fn Rules.try_add(edit self, low: Size, high: Size, margin: Duration) -> igno
   true
 }
 
-// Meets every rule. A clock is only set back as far as the reference forces it to be, and then
-// clocks are only set forward as far as they have to be.
+// Meets every rule. The clocks that the reference shows to be fast are set back as far as they have
+// to be, and never push another one forward. The rest are set forward as far as they have to be.
 pub fn Rules.solve(self) -> List<Offset> {
   claim if @need_no_offsets() {
     every offset in result { offset.chosen == 0s }
@@ -59,14 +59,21 @@ pub fn Rules.solve(self) -> List<Offset> {
 
   claim if result.first() is some(reference) { reference.chosen == 0s }
 
+  backwards = reversed(@edges)
   least = lowest_from(@edges, [(0, 0s)])
-  below_reference = lowest_from(reversed(@edges), [(0, 0s)])
+  below_reference = lowest_from(backwards, [(0, 0s)])
   most = List.filled_by(@edges.size, clock => below_reference.get(clock).map(margin => -margin))
 
-  set_back = List.filled_by(@edges.size, clock => (Size(clock), min(most[clock] else 0s, 0s)))
-  chosen = lowest_from(@edges, set_back)
+  not_fast =
+    List.filled_by(@edges.size, clock => Size(clock)).filter(clock => (most[clock] else 0s) >= 0s)
+  set_forward = lowest_from(@edges, not_fast.map(clock => (clock, 0s)))
+  set_back = lowest_from(
+    backwards,
+    not_fast.map(clock => (clock, -(set_forward.get(clock) else panic("it was given a start")))),
+  )
+
   List.filled_by(@edges.size, clock => Offset {
-    chosen: chosen.get(clock) else panic("every clock was given a starting offset"),
+    chosen: -(set_back.get(clock) else panic("the reference holds every fast clock back")),
     least: least.get(clock),
     most: most[clock],
   })
