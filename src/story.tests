@@ -1,4 +1,4 @@
-import ./samples { as_job, asked, logged, ran, span, tagged }
+import ./samples { as_job, asked, logged, on, ran, span, tagged }
 
 fn told(entries: [Entry]) -> Story { assemble("r", entries) else panic("there are entries") }
 
@@ -37,6 +37,21 @@ test "a call with no finish lasts at least as long as its children" {
   expect story.lines[1].span == span(100, 700) and not story.lines[1].is_exact()
   expect story.own_time(1) == :unknown
   expect story.own_time(0) == :at_most(400ms)
+}
+
+test "a call that was started again doesn't end with its first run" {
+  runs = ran("a", "r", "api", 10, 20) + [logged("a", "r", :start, "api", 100)]
+  story = request_with(runs + ran("b", "a", "db", 110, 900))
+  expect story.lines[1].span == span(10, 900) and not story.lines[1].is_exact()
+  expect story.own_time(0) == :at_most(110ms)
+}
+
+test "a call that was sent again doesn't end with its first answer" {
+  answered = asked("a", "r", "web", 10, 30) + ran("a", "r", "db1", 12, 28)
+  story =
+    request_with(answered + [logged("a", "r", :sent, "web", 40)] + ran("a", "r", "db2", 42, 950))
+  expect story.clocks.adjustment(on("db2", 950)) == 0s
+  expect story.lines[1].span == span(10, 950) and not story.lines[1].is_exact()
 }
 
 test "a call that runs backwards on one clock has no times" {
