@@ -82,3 +82,27 @@ test "a shared parent that's another request's doesn't stand for this one" {
   expect story.lines[story.root].row.id == "mine"
   expect told(tagged("q", batch) + tagged("r", batch) + mine).root == 0
 }
+
+// One run of a call that's retried, and which of its two entries were kept.
+data Run { pause: u8, length: u8, has_opening: Bool, has_closing: Bool }
+
+test "a retried call covers all of its runs, and an end is only exact if no run went past it" (
+  runs: List<Run>,
+) {
+  (opening, closing) = each((Event.start, Event.finish), (Event.sent, Event.received))
+  var entries = List<Entry>(), now = 0
+  for run in runs {
+    now += 1 + Int(run.pause)
+    if run.has_opening { entries.push(logged("r", "", opening, "web", now)) }
+    now += 1 + Int(run.length)
+    if run.has_closing { entries.push(logged("r", "", closing, "web", now)) }
+  }
+
+  // With fewer entries, nothing shows that it was retried.
+  if entries.size < 3 { return }
+
+  (first, last) = (entries[0], entries[entries.size - 1])
+  line = told(entries).lines[0]
+  expect line.span == Span { begin: first.reading.time, end: last.reading.time }
+  expect line.has_begin == (first.event == opening) and line.has_end == (last.event == closing)
+}
