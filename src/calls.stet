@@ -15,9 +15,11 @@ pub data Call {
   // What its entries said besides, where they disagreed.
   other_parents: List<Id> = [],
   other_readings: List<(Event, Reading)> = [],
+  // The events whose readings aren't really its first or last, since another run went past them.
+  outrun: List<Event> = [],
 }
 
-pub spec fn Call.reading_of(self, event: Event) -> Reading? {
+pub fn Call.reading_of(self, event: Event) -> Reading? {
   match event {
     :sent => @sent
     :start => @start
@@ -45,10 +47,29 @@ pub fn Call.readings(self) -> List<(Event, Reading)> {
   readings
 }
 
+// The reading, if all of the call's runs lie on the inner side of it.
+pub fn Call.bound(self, event: Event) -> Reading? {
+  if @outrun.has(event) { none } else { @reading_of(event) }
+}
+
+// Those of its readings that are bounds.
+pub fn Call.bounds(self) -> List<(Event, Reading)> {
+  claim every (event, reading) in result { @reading_of(event) == reading }
+  claim every later in 0..result.size {
+    every earlier in 0..later { Int(result[earlier].0) < Int(result[later].0) }
+  }
+
+  var bounds = List<(Event, Reading)>()
+  for event in Event.all { bounds.push((event, @bound(event) else continue)) }
+  bounds
+}
+
 // A parent doesn't wait for a job, unless it logged that it received the job's answer.
 pub fn Call.is_background(self) -> Bool { @is_job and @received is none }
 
-pub fn Call.is_unanswered(self) -> Bool { not @is_job and @sent is not none and @received is none }
+pub fn Call.is_unanswered(self) -> Bool {
+  not @is_job and @sent is not none and @bound(:received) is none
+}
 
 // The reading is one that was logged for this event, and it's only none if none was.
 spec fn is_logged(entries: [Entry], id: Id, event: Event, reading: Reading?) -> Bool {
@@ -181,5 +202,27 @@ fn call_of(own: [Entry]) -> Call {
   call.other_readings =
     own.map(entry => (entry.event, entry.reading)).filter(it => not used.has(it))
   call.other_readings.dedup()
+  call.outrun = outrun(own, :sent, :received) + outrun(own, :start, :finish)
   call
+}
+
+// Of a pair of events, the opening if an earlier run closed before it, and the closing if a later
+// run opened after it. Where the two times are the same, that run shows in the counts.
+fn outrun(own: [Entry], opening: Event, closing: Event) -> List<Event> {
+  (opened, closed) = (times_of(own, opening), times_of(own, closing))
+  if opened.is_empty() or closed.is_empty() or opened.size + closed.size == 2 { return [] }
+
+  var events = List<Event>()
+  if (closed[0], opened.size) < (opened[0], closed.size) { events.push(opening) }
+  if (closed[closed.size - 1], closed.size) < (opened[opened.size - 1], opened.size) {
+    events.push(closing)
+  }
+
+  events
+}
+
+fn times_of(own: [Entry], event: Event) -> List<Moment> {
+  var readings = own.filter(entry => entry.event == event).map(entry => entry.reading)
+  readings.dedup()
+  readings.map(reading => reading.time)
 }

@@ -31,6 +31,13 @@ test "a call that was retried goes from its first sending to its last answer" {
   expect call.sent == on("web", 10) and call.received == on("web", 60)
 }
 
+test "a run that opens in the same instant as another closes is told by the counts" {
+  run = ran("a", "r", "db", 10, 20)
+  expect pair(run + [logged("a", "r", :start, "db", 20)])[0].outrun == [:finish]
+  expect pair(run + [logged("a", "r", :finish, "db", 10)])[0].outrun == [:start]
+  expect pair(run + ran("a", "r", "db", 5, 5) + ran("a", "r", "db", 30, 30))[0].outrun.is_empty()
+}
+
 test "a job is in the background unless its answer was received" {
   job = as_job(ran("j", "r", "worker", 5, 9))
   expect pair(job)[0].is_background()

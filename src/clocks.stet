@@ -85,7 +85,7 @@ pub fn reconcile(calls: [Call], reference: Str) -> Clocks {
 }
 
 // How far this machine's readings are moved.
-pub spec fn Clocks.shift(self, host: Text) -> Duration {
+pub fn Clocks.shift(self, host: Text) -> Duration {
   if @by_host.get(host) is some(adjustment) { adjustment.offset.chosen } else { 0s }
 }
 
@@ -120,19 +120,20 @@ fn orders(calls: [Call]) -> (List<Order>, List<Order>) {
   positions = tree.positions_by_id(calls)
   var certain = List<Order>(), likely = List<Order>()
   for call in calls {
-    readings = call.readings().map(((_, reading)) => reading)
-    for at in 1..readings.size {
-      certain.push(Order { earlier: readings[at - 1], later: readings[at] })
+    bounds = call.bounds()
+    for at in 1..bounds.size {
+      certain.push(Order { earlier: bounds[at - 1].1, later: bounds[at].1 })
     }
 
+    readings = call.readings().map(((_, reading)) => reading)
     parent = calls[positions.get(call.parent else continue) else continue]
-    if (parent.start else parent.sent) is some(parent_began) {
+    if (parent.bound(:start) else parent.bound(:sent)) is some(parent_began) {
       certain.push(Order { earlier: parent_began, later: readings[0] })
     }
 
     // A call that was sent and never answered is what a timeout looks like.
     if call.is_background() or call.is_unanswered() { continue }
-    if (parent.finish else parent.received) is some(parent_ended) {
+    if (parent.bound(:finish) else parent.bound(:received)) is some(parent_ended) {
       likely.push(Order { earlier: readings[readings.size - 1], later: parent_ended })
     }
   }

@@ -49,9 +49,9 @@ spec fn is_lacking(line: Line, is_top: Bool, lack: Lack) -> Bool {
   }
 }
 
-// The event was never logged, or was logged less often than its partner.
+// The event wasn't logged for the outermost run, or was logged less often than its partner.
 spec fn lacks_one(call: Call, event: Event, partner: Event) -> Bool {
-  call.reading_of(event) is none or times_logged(call, event) < times_logged(call, partner)
+  call.bound(event) is none or times_logged(call, event) < times_logged(call, partner)
 }
 
 pub spec fn is_missing(told: Story, at: Int, lack: Lack) -> Bool {
@@ -129,8 +129,8 @@ fn lacks(line: Line, is_top: Bool) -> List<Lack> {
   finishes = Int(call.finish is not none) + repeats(call, :finish)
   var found = List<Lack>()
   if call.parent is none and not is_top { found.push(:parent) }
-  if call.start is none or starts < finishes { found.push(:start) }
-  if call.finish is none or finishes < starts { found.push(:finish) }
+  if call.bound(:start) is none or starts < finishes { found.push(:start) }
+  if call.bound(:finish) is none or finishes < starts { found.push(:finish) }
   found
 }
 

@@ -21,6 +21,11 @@ test "a start or a finish that has no partner" {
     == "a finish"
 }
 
+test "a lost start and a lost finish of different runs don't make up for each other" {
+  runs = [logged("a", "r", :finish, "db", 1), logged("a", "r", :start, "db", 9)]
+  expect lacking(request() + runs + ran("a", "r", "db", 3, 4)) == "a start, a finish"
+}
+
 test "a call that only its caller logged" {
   expect lacking(request() + asked("a", "r", "web", 1, 2)) == "a start, a finish"
 }

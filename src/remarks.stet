@@ -25,11 +25,18 @@ pub fn about(told: Story, at: Size) -> List<Text> {
     }
   }
 
+  // The readings of a call's other runs may be used too, so the same goes for them.
+  claim if told.lines[at].call is some(call) {
+    every (event, reading) in call.other_readings {
+      result.has(other_reading_remark(event, reading, told.clocks.shift(reading.host)))
+    }
+  }
+
   call = told.lines[at].call else return []
   adjustments(call, told.clocks)
     + delays(call, told.clocks)
     + misfits(told, at, call)
-    + disagreements(call)
+    + disagreements(call, told.clocks)
     + other_requests(call, told.request)
 }
 
@@ -78,6 +85,8 @@ fn delays(call: Call, clocks: Clocks) -> List<Text> {
     return if start > sent { ["it was queued for {milliseconds(start - sent)} ms"] } else { [] }
   }
 
+  if not call.outrun.is_empty() { return [] }
+
   finish = clocks.adjusted(call.finish else return [])
   received = clocks.adjusted(call.received else return [])
   transit = (received - sent) - (finish - start)
@@ -88,7 +97,7 @@ fn delays(call: Call, clocks: Clocks) -> List<Text> {
 // What's still out of order once the clocks have been adjusted.
 fn misfits(told: Story, at: Size, call: Call) -> List<Text> {
   var found = List<Text>()
-  readings = call.readings().map(((event, reading)) => (event, told.clocks.adjusted(reading)))
+  readings = call.bounds().map(((event, reading)) => (event, told.clocks.adjusted(reading)))
   for next in 1..readings.size {
     ((first, first_time), (second, second_time)) = (readings[next - 1], readings[next])
     if second_time < first_time {
@@ -113,7 +122,19 @@ fn misfits(told: Story, at: Size, call: Call) -> List<Text> {
   found
 }
 
-fn disagreements(call: Call) -> List<Text> {
+fn disagreements(call: Call, clocks: Clocks) -> List<Text> {
+  claim every (event, reading) in call.other_readings {
+    result.has(other_reading_remark(event, reading, clocks.shift(reading.host)))
+  }
+
   call.other_parents.map(parent => "also logged: its parent is {safe(parent)}")
-    + call.other_readings.map(((event, reading)) => "also logged: {original(event, reading)}")
+    + call.other_readings.map(((event, reading)) => {
+      other_reading_remark(event, reading, clocks.shift(reading.host))
+    })
+}
+
+fn other_reading_remark(event: Event, reading: Reading, adjustment: Duration) -> Text {
+  remark = "also logged: {original(event, reading)}"
+  if adjustment == 0s { return remark }
+  "{remark}, adjusted by {signed_milliseconds(adjustment)} ms"
 }

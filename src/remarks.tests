@@ -61,6 +61,11 @@ test "entries that disagree" {
     == ["also logged: its parent is q", "also logged: start read 2027-01-06T09:00:00.005Z on db"]
 }
 
+test "another run's reading is shown with its adjustment too" {
+  expect remarks(ran("a", "r", "db", -30, -20) + [logged("a", "r", :start, "db", 5)]).last()
+    == "also logged: start read 2027-01-06T09:00:00.005Z on db, adjusted by +30 ms"
+}
+
 test "a call that's tagged with another request says so, even if it's tagged with this one too" {
   expect remarks(tagged("r", ran("a", "r", "db", 1, 2))).is_empty()
   expect remarks(

@@ -42,12 +42,12 @@ pub spec fn awaits_its_children(lines: [Line]) -> Bool {
 
 spec fn Line.first_reading(self) -> Reading? {
   call = try @call
-  if @is_waited_for() { call.sent else call.start } else { call.start }
+  call.bound(if @is_waited_for() and call.sent is not none { :sent } else { :start })
 }
 
 spec fn Line.last_reading(self) -> Reading? {
   call = try @call
-  call.received else call.finish
+  call.bound(if call.received is none { :finish } else { :received })
 }
 
 spec fn Line.has_all_its_times(self) -> Bool {
@@ -273,26 +273,11 @@ fn Line.set_times(edit self, children: [Span], reconciled: Clocks) {
   var begin: Moment? = none, end: Moment? = none
   var known = children.flat_map(child => [child.begin, child.end])
   if @call is some(logged) {
-    readings = logged.readings()
-    for at, (event, reading) in readings {
-      // The events before this one are done, whether or not they were logged.
-      spec done = if at < readings.size { Int(readings[at].0) } else { 4 }
-      spec sent = if done > Int(Event.sent) and @is_waited_for() { logged.sent } else { none }
-      spec start = if done > Int(Event.start) { logged.start } else { none }
-      spec finish = if done > Int(Event.finish) { logged.finish } else { none }
-      spec received = if done > Int(Event.received) { logged.received } else { none }
-
-      invariant begin == (sent else start).map(first => moved(first, reconciled))
-      invariant end == (received else finish).map(last => moved(last, reconciled))
-
-      if event == :sent and logged.is_background() { continue }  // Its time in the queue is apart.
-      moment = reconciled.adjusted(reading)
-      known.push(moment)
-      match event {
-        :sent | :start => begin = begin else moment
-        :finish | :received => end = moment
-      }
-    }
+    opening: Event = if logged.sent is none or logged.is_background() { :start } else { :sent }
+    closing: Event = if logged.received is none { :finish } else { :received }
+    begin = logged.bound(opening).map(reading => reconciled.adjusted(reading))
+    end = logged.bound(closing).map(reading => reconciled.adjusted(reading))
+    known += times_running(logged, reconciled)
   }
 
   @has_begin = begin is not none
@@ -301,6 +286,19 @@ fn Line.set_times(edit self, children: [Span], reconciled: Clocks) {
     (some(first), some(last)) => spans.between(first, last)
     else => none
   }
+}
+
+// Moments at which the call was running. A job's time in its queue is apart. Its other runs only
+// count on the machines that its own readings came from, as nothing has checked the other clocks.
+fn times_running(call: Call, reconciled: Clocks) -> List<Moment> {
+  readings = call.readings()
+  others = call.other_readings.filter(((_, other)) => {
+    readings.any(((_, reading)) => reading.host == other.host)
+  })
+
+  (readings + others)
+    .filter(((event, _)) => event != :sent or not call.is_background())
+    .map(((_, reading)) => reconciled.adjusted(reading))
 }
 
 // `at_most` is for a call that also waited for a child whose times aren't all known.
