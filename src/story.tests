@@ -54,6 +54,14 @@ test "a call that was sent again doesn't end with its first answer" {
   expect story.lines[1].span == span(10, 950) and not story.lines[1].is_exact()
 }
 
+test "a call that was retried on another machine has its runs in their true order" {
+  shows_fast_clock = asked("p", "r", "web", 700, 800) + ran("p", "r", "w1", 5700, 5800)
+  story =
+    request_with(ran("a", "r", "w1", 5010, 5020) + ran("a", "r", "w2", 500, 600) + shows_fast_clock)
+  expect story.clocks.adjustment(on("w2", 500)) == 0s
+  expect story.lines[1].span == span(10, 600)
+}
+
 test "a call that runs backwards on one clock has no times" {
   story = request_with(ran("a", "r", "web", 300, 200))
   expect story.lines[1].span is none and story.own_time(0) == :at_most(1s)
