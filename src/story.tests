@@ -1,4 +1,4 @@
-import ./samples { as_job, asked, logged, on, ran, span, tagged }
+import ./samples { Host, as_job, asked, logged, on, ran, span, tagged }
 
 fn told(entries: [Entry]) -> Story { assemble("r", entries) else panic("there are entries") }
 
@@ -113,4 +113,37 @@ test "a retried call covers all of its runs, and an end is only exact if no run 
   line = told(entries).lines[0]
   expect line.span == Span { begin: first.reading.time, end: last.reading.time }
   expect line.has_begin == (first.event == opening) and line.has_end == (last.event == closing)
+}
+
+test "where other calls show each clock's error, it makes no difference to a retried call" (
+  runs: List<(Run, Host)>,
+  errors: [i16; 3],
+) {
+  var truth = ran("r", "", "front", 0, 1_000_000), now = 0
+  for host in Host.all {
+    truth += asked(host.name, "r", "front", 0, 0) + ran(host.name, "r", host.name, 0, 0)
+  }
+
+  for (run, host) in runs {
+    now += 1 + Int(run.pause)
+    if run.has_opening { truth.push(logged("a", "r", :start, host.name, now)) }
+    now += 1 + Int(run.length)
+    if run.has_closing { truth.push(logged("a", "r", :finish, host.name, now)) }
+  }
+
+  skewed = truth.map(entry => {
+    error = 1ms * errors[Int(Host.from_name(entry.reading.host) else return entry)]
+    Entry { ..entry, reading: Reading { ..entry.reading, time: entry.reading.time + error } }
+  })
+
+  // One finish and a later start can't be told from a single run on clocks that disagree.
+  if truth.filter(entry => entry.id == "a").map(entry => entry.event) == [:finish, :start] {
+    return
+  }
+
+  expect times_in(told(skewed)) == times_in(told(truth))
+}
+
+fn times_in(story: Story) -> List<(Id, Span?, Bool)> {
+  story.lines.map(line => (line.row.id, line.span, line.is_exact()))
 }
