@@ -46,7 +46,8 @@
 - A call's own time includes its time in transit, if its caller logged `sent` or `received`.
 - A call with no start or no finish is taken to last at least as long as the calls that it waited for.
 - If a retried call's last run has no finish or no answer, its time is only a lower bound. The same
-  goes for a first run with no start, or no `sent`.
+  goes for a first run with no start, or no `sent`. Runs on different machines are put in order by
+  what the calls that ran once show of those clocks.
 - Each machine has one adjustment for the whole story. Times that it can't put in order are noted.
 - A clock that can't be right, by the request's own, is moved far enough to leave the others alone.
 - Times are kept to the microsecond. Control characters from a log are shown as U+FFFD.

@@ -109,6 +109,13 @@ pub spec fn Call.is_made_from(self, entries: [Entry]) -> Bool {
     and is_logged(entries, @id, :received, @received)
 }
 
+// For each machine, how far its clock is taken to be behind.
+pub type Shifts = Map<Text, Duration>
+
+fn shifted(reading: Reading, shifts: Shifts) -> Moment {
+  reading.time + (shifts.get(reading.host) else 0s)
+}
+
 fn id_of(entry: Entry) -> Str { entry.id }
 
 // `run` is all of the entries that have one identifier.
@@ -148,8 +155,9 @@ proof fn runs_are_whole(sorted: [Entry]) {
 }
 
 // Returns the calls in order of their identifiers. The order of the entries makes no difference,
-// and nor does an entry that's repeated.
-pub fn pair(entries: [Entry]) -> List<Call> {
+// and nor does an entry that's repeated. A call's runs are put in order by their readings, each
+// moved by its machine's shift if it has one.
+pub fn pair(entries: [Entry], shifts: Shifts = Shifts()) -> List<Call> {
   claim every entry in entries {
     any call in result { call.id == entry.id }
   }
@@ -161,7 +169,7 @@ pub fn pair(entries: [Entry]) -> List<Call> {
     entry => (
       entry.id[..],
       Int(entry.event),
-      entry.reading.time,
+      shifted(entry.reading, shifts),
       entry.reading.host[..],
       entry.parent else "",
       entry.name else "",
@@ -169,7 +177,7 @@ pub fn pair(entries: [Entry]) -> List<Call> {
   )
   proof runs_are_whole(sorted)
   runs = sorted.chunks_by(id_of)
-  calls = runs.map(own => call_of(own))
+  calls = runs.map(own => call_of(own, shifts))
   prove every run in runs { is_one_calls(run, entries) }
   prove every at, run in runs { calls[at].id == run[0].id and calls[at].is_made_from(run) }
   prove every at, run in runs { calls[at].is_made_from(entries) } by {
@@ -180,7 +188,7 @@ pub fn pair(entries: [Entry]) -> List<Call> {
 }
 
 // `own` is one call's entries, in order of event and then of time.
-fn call_of(own: [Entry]) -> Call {
+fn call_of(own: [Entry], shifts: Shifts) -> Call {
   claim result.id == own[0].id
   claim if every entry in own { entry.id == own[0].id } { result.is_made_from(own) }
 
@@ -202,14 +210,14 @@ fn call_of(own: [Entry]) -> Call {
   call.other_readings =
     own.map(entry => (entry.event, entry.reading)).filter(it => not used.has(it))
   call.other_readings.dedup()
-  call.outrun = outrun(own, :sent, :received) + outrun(own, :start, :finish)
+  call.outrun = outrun(own, :sent, :received, shifts) + outrun(own, :start, :finish, shifts)
   call
 }
 
 // Of a pair of events, the opening if an earlier run closed before it, and the closing if a later
 // run opened after it. Where the two times are the same, that run shows in the counts.
-fn outrun(own: [Entry], opening: Event, closing: Event) -> List<Event> {
-  (opened, closed) = (times_of(own, opening), times_of(own, closing))
+fn outrun(own: [Entry], opening: Event, closing: Event, shifts: Shifts) -> List<Event> {
+  (opened, closed) = (times_of(own, opening, shifts), times_of(own, closing, shifts))
   if opened.is_empty() or closed.is_empty() or opened.size + closed.size == 2 { return [] }
 
   var events = List<Event>()
@@ -221,8 +229,8 @@ fn outrun(own: [Entry], opening: Event, closing: Event) -> List<Event> {
   events
 }
 
-fn times_of(own: [Entry], event: Event) -> List<Moment> {
+fn times_of(own: [Entry], event: Event, shifts: Shifts) -> List<Moment> {
   var readings = own.filter(entry => entry.event == event).map(entry => entry.reading)
   readings.dedup()
-  readings.map(reading => reading.time)
+  readings.map(reading => shifted(reading, shifts))
 }

@@ -124,7 +124,7 @@ pub fn assemble(request: Id, entries: [Entry]) -> Story? {
     every _, adjustment in told.clocks.by_host { adjustment.offset.chosen == 0s }
   }
 
-  var paired = calls.pair(entries)
+  var paired = pair_across_clocks(request, entries)
   reconciled = clocks.reconcile(paired, try reference_host(request, paired))
   paired.sort_by(call => reconciled.adjusted(call.readings()[0].1))
 
@@ -138,6 +138,24 @@ pub fn assemble(request: Id, entries: [Entry]) -> Story? {
   proof every_call_has_a_line(nested, lines, paired)
 
   Story { request, root: root_of(lines, request), lines, clocks: reconciled }
+}
+
+// A retried call may have run on machines whose clocks disagree. So its runs are put in order by
+// what the calls that ran just once show of those clocks.
+fn pair_across_clocks(request: Id, entries: [Entry]) -> List<Call> {
+  claim every entry in entries {
+    any call in result { call.id == entry.id }
+  }
+
+  claim result.all_distinct(call => call.id)
+  claim every call in result { call.is_made_from(entries) }
+
+  as_read = calls.pair(entries)
+  if as_read.all(call => call.other_readings.is_empty()) { return as_read }
+
+  ran_once = as_read.filter(call => call.other_readings.is_empty())
+  rough = clocks.reconcile(ran_once, reference_host(request, as_read) else return as_read)
+  calls.pair(entries, Map.of(rough.by_host.keys(), host => (host, rough.shift(host))))
 }
 
 spec fn Line.is_named(self, request: Id) -> Bool {

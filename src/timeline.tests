@@ -2,7 +2,6 @@ import ./chain
 import ./entries { Entry }
 import ./samples { Drawn, as_job, logged, ran }
 import ./story
-import ./calls
 
 fn drawn_for(entries: [Entry]) -> List<Text> {
   told = story.assemble("r", entries) else return []
@@ -64,9 +63,10 @@ test "each call is printed once, under its parent, with its adjusted readings" (
     path.push(id)
   }
 
-  expect parents
-    == Map.of(calls.pair(entries), call => ("{call.id}", call.parent.map(id => "{id}")))
-  for call in calls.pair(entries) {
+  shown = told.lines.filter_map(line => line.call)
+  expect Set.of(parents.keys()) == Set.of(entries.map(entry => "{entry.id}"))
+  expect parents == Map.of(shown, call => ("{call.id}", call.parent.map(id => "{id}")))
+  for call in shown {
     for (event, reading) in call.readings() {
       moved = told.clocks.adjusted(reading) - reading.time
       remark = "clock: {event.name} read {reading.time} on {reading.host}, "
