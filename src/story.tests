@@ -91,6 +91,13 @@ test "a shared parent that's another request's doesn't stand for this one" {
   expect told(tagged("q", batch) + tagged("r", batch) + mine).root == 0
 }
 
+test "nor does a call or a gap above another request's call" {
+  edge = if each(true, false) { ran("edge", "", "web", 0, 9001) } else { [] }
+  batch = tagged("q", ran("batch", "edge", "web", 1, 9000))
+  story = told(edge + batch + tagged("r", ran("mine", "batch", "web", 10, 20)))
+  expect story.lines[story.root].row.id == "mine"
+}
+
 // One run of a call that's retried, and which of its two entries were kept.
 data Run { pause: u8, length: u8, has_opening: Bool, has_closing: Bool }
 
