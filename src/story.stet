@@ -166,14 +166,19 @@ spec fn Line.is_tagged(self, request: Id) -> Bool {
   @call is some(call) and call.requests.has(request)
 }
 
-// The request's own line stands for it. If it has none, a call that's only tagged with other
-// requests doesn't stand in, while there's one that's tagged with this request.
+// The request's own line stands for it. If it has none, the first line does, or else a call that's
+// tagged with it. Going down from that line, a reader meets one of this request's calls before any
+// of another request's, so the wait that's reported isn't another request's.
 spec fn stands_for(lines: [Line], root: Int, request: Id) -> Bool {
   0 <= root < lines.size
     and if any line in lines { line.is_named(request) } {
       lines[root].is_named(request)
-    } else if lines[root].call is some(call) and not call.requests.is_empty() {
-      lines[root].is_tagged(request) or every line in lines { not line.is_tagged(request) }
+    } else if any line in lines { line.is_tagged(request) } {
+      (root == 0 or lines[root].is_tagged(request)) and every at in root..lines.size {
+        if lines[at].call is some(call) and not call.requests.is_empty() {
+          any mine in root..at + 1 { lines[mine].is_tagged(request) }
+        }
+      }
     } else {
       root == 0
     }
