@@ -31,8 +31,9 @@
   those. Their ancestors are shown too, but an ancestor's other children are only counted. They
   aren't subtracted from its time, and the report says so.
 - If no call has the request's identifier or names it as a parent, the earliest call with no parent
-  stands for the request. If that's only tagged with other requests, the first call that's tagged with
-  this one stands for it instead. Any other call with no parent is shown at the top level, and marked.
+  stands for the request, or else the first gap. If another request's call is shown before the first
+  that's tagged with this one, that first one stands for it instead. Any other call with no parent is
+  shown at the top level, and marked.
 - A story that looks whole is accepted once a further round adds nothing. So a call that's indexed
   later than that, and that nothing else mentions, isn't found. A longer `--interval` helps.
 - The last round begins once `--wait` has passed, so a run can take longer than that. A service that

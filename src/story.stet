@@ -185,14 +185,15 @@ spec fn stands_for(lines: [Line], root: Int, request: Id) -> Bool {
 }
 
 fn root_of(lines: [Line], request: Id) -> Size {
+  require lines.size > 0
   claim stands_for(lines, result, request)
 
   own = lines.find_where(line => line.row.id == request and line.row.subject is not :looping_parent)
   if own is some(at) { return at }
 
-  // The identifier only tags calls. The first line may be a parent that other requests share.
-  if lines[0].call?.requests.is_empty() != false { return 0 }
-  lines.find_where(line => line.call?.requests.has(request) == true) else 0
+  // The identifier only tags calls. The lines above those may be another request's.
+  first = lines.find_where(line => line.call?.requests.has(request) == true) else return 0
+  if lines[..first].any(line => line.call?.requests.is_empty() == false) { first } else { 0 }
 }
 
 // The lines are the rows that `tree.nest` promises, each with its call.
