@@ -98,6 +98,13 @@ test "nor does a call or a gap above another request's call" {
   expect story.lines[story.root].row.id == "mine"
 }
 
+test "a call that's cut off doesn't supply the reference clock, and so come to stand for the request" {
+  stray = tagged("r", ran("audit", "", "mail", 2000, 2100))
+  story =
+    told(tagged("r", ran("top", "", "web", 0, 1000)) + ran("a", "top", "db", 5100, 5900) + stray)
+  expect story.lines[story.root].row.id == "top" and story.clocks.reference == "web"
+}
+
 // One run of a call that's retried, and which of its two entries were kept.
 data Run { pause: u8, length: u8, has_opening: Bool, has_closing: Bool }
 
