@@ -1,4 +1,4 @@
-import ./samples { Host, as_job, asked, logged, on, ran, span, tagged }
+import ./samples { Host, Name, as_job, asked, logged, on, ran, span, tagged }
 
 fn told(entries: [Entry]) -> Story { assemble("r", entries) else panic("there are entries") }
 
@@ -160,4 +160,29 @@ test "where other calls show each clock's error, it makes no difference to a ret
 
 fn times_in(story: Story) -> List<(Id, Span?, Bool)> {
   story.lines.map(line => (line.row.id, line.span, line.is_exact()))
+}
+
+// A call above the request's, which may be another request's.
+data Ancestor { host: Host, is_anothers: Bool }
+
+test "times are by the clock of the call that stands for the request, whatever is around it" (
+  ancestors: List<Ancestor>,
+  strays: List<(Name, Host)>,
+  errors: [i16; 3],
+) {
+  var entries = List<Entry>(), parent = ""
+  for at, ancestor in ancestors {
+    error = Int(errors[Int(ancestor.host)])
+    call = ran("above {at}", parent, ancestor.host.name, error, 1000 + error)
+    entries += if ancestor.is_anothers { tagged("q", call) } else { call }
+    parent = "above {at}"
+  }
+
+  entries += tagged("r", ran("mine", parent, "front", 0, 1000))
+  for (name, host) in strays {
+    entries += tagged("r", ran("{name.name} stray", "", host.name, 100_000, 100_001))
+  }
+
+  story = told(entries)
+  expect story.lines[story.root].call?.start?.host == story.clocks.reference
 }
