@@ -270,9 +270,16 @@ fn time_lines(edit lines: List<Line>, reconciled: Clocks) {
   }
 }
 
-// The machine that handled the request, or else the nearest to that which is known.
+// The machine of the call that stands for the request, or of the first call below its gap. No clock
+// has been adjusted yet, so that goes by the times as they were read.
 fn reference_host(request: Id, paired: [Call]) -> Text? {
-  call = try paired.min_by(call => (call.id != request, call.parent is not none))
+  claim (result is none) == paired.is_empty()
+
+  if paired.is_empty() { return none }
+
+  lines = nested_lines(paired.sorted_by(call => call.readings()[0].1.time))
+  call = lines[root_of(lines, request)..].first_where(line => line.call is not none)?.call
+    else panic("a gap has a call below it")
   (call.start else call.finish else call.readings()[0].1).host
 }
 
