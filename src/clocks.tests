@@ -62,6 +62,11 @@ test "a parent that only its caller logged still bounds its children" {
   expect moved(parent + ran("b", "a", "db", 250, 350), "db") == -50ms
 }
 
+test "a call whose parent's start is lost still can't begin before the request" {
+  entries = [logged("a", "r", :finish, "web", 900)] + ran("b", "a", "db", -4890, -4110)
+  expect moved(entries, "db") == 4890ms
+}
+
 test "of two orders that contradict each other, the one that needs less adjustment wins" {
   entries = asked("a", "r", "web", 100, 200) + ran("a", "r", "db", 90, 500)
   expect moved(entries, "db") == 10ms
