@@ -101,3 +101,28 @@ test "however far off the clocks are, nested calls end up nested" (
     expect times[at - 2] <= times[at] <= times[at + 1] <= times[at - 1]
   }
 }
+
+test "whichever starts are lost, no call is left before one that it descends from" (
+  hops: List<(Hop, Bool)>,
+  errors: [i32; 3],
+) {
+  var entries = ran("0", "", "web", errors[0], 1_000_000 + Int(errors[0])), begin = 0
+  for at, (hop, has_start) in hops {
+    (id, parent, error) = ("{at + 1}", "{at}", Int(errors[Int(hop.host)]))
+    begin += hop.delay
+    if has_start {
+      entries.push(logged(id, parent, :start, hop.host.name, begin + error))
+    }
+
+    entries.push(logged(id, parent, :finish, hop.host.name, 1_000_000 - begin + error))
+  }
+
+  // The entries were written from the outside in.
+  clocks = reconcile(calls.pair(entries), "web")
+  for at, above in entries {
+    if above.event != :start { continue }
+    expect entries[at..].all(
+      below => clocks.adjusted(above.reading) <= clocks.adjusted(below.reading)
+    )
+  }
+}
