@@ -19,7 +19,8 @@
    parent is missing.
 2. Time in which child calls overlap is never subtracted twice from their parent's time.
 3. Any clock adjustment is shown beside the original reading, and no clock is adjusted if every call
-   already lies within its parent, with its own entries in order.
+   already lies within its parent, with its own entries in order. If the parent's start is missing,
+   that means that the call doesn't begin before any of its other ancestors.
 4. The chain of calls adds up to the total wait, and never blames a call for time when it wasn't
    running.
 5. I'm never told that a story is whole when a piece is known to be missing, or a search failed.

@@ -1,7 +1,7 @@
 // Allows for machines whose clocks disagree. Each machine gets one adjustment, which is worked out
 // from events that must have happened in a certain order. The readings themselves never change.
 import ./calls { Call }
-import ./entries { Event, Reading }
+import ./entries { Event, Id, Reading }
 import ./offsets { Offset, Rules }
 import ./tree
 
@@ -32,23 +32,66 @@ spec fn is_in_order(call: Call) -> Bool {
   }
 }
 
-// A background job may end after its parent, and so may a call that was never answered.
-spec fn lies_within(call: Call, parent: Call) -> Bool {
-  may_outlast = call.received is none and (call.is_job or call.sent is not none)
+spec fn begins_after(call: Call, above: Call) -> Bool {
   every event: Event {
-    if call.reading_of(event) is some(reading) {
-      (if (parent.start else parent.sent) is some(began) { began.time <= reading.time })
-        and if not may_outlast and (parent.finish else parent.received) is some(ended) {
-          reading.time <= ended.time
-        }
+    if call.reading_of(event) is some(reading) and (above.start else above.sent) is some(began) {
+      began.time <= reading.time
     }
   }
 }
 
+// A background job may end after its parent, and so may a call that was never answered.
+spec fn lies_within(call: Call, parent: Call) -> Bool {
+  may_outlast = call.received is none and (call.is_job or call.sent is not none)
+  begins_after(call, parent) and every event: Event {
+    if not may_outlast
+        and call.reading_of(event) is some(reading)
+        and (parent.finish else parent.received) is some(ended) {
+      reading.time <= ended.time
+    }
+  }
+}
+
+// `above` is `below` or one of its ancestors, as it's in every line of parents that `below` is in.
+spec fn descends(calls: [Call], below: Id, above: Id) -> Bool {
+  every lineage: List<Id> {
+    if lineage.has(below) and has_every_parent(lineage, calls) { lineage.has(above) }
+  }
+}
+
+spec fn has_every_parent(lineage: [Id], calls: [Call]) -> Bool {
+  every call in calls {
+    if lineage.has(call.id) and call.parent is some(parent) { lineage.has(parent) }
+  }
+}
+
+// Where a parent's beginning isn't known, the calls above it still come first.
 pub spec fn already_fit(calls: [Call]) -> Bool {
   every call in calls {
     is_in_order(call) and every parent in calls {
-      if call.parent == parent.id { lies_within(call, parent) }
+      if call.parent == parent.id {
+        lies_within(call, parent)
+          and if beginning_of(parent) is none {
+            every above in calls {
+              if descends(calls, parent.id, above.id) { begins_after(call, above) }
+            }
+          }
+      }
+    }
+  }
+}
+
+pub proof fn some_of_them_fit(all: [Call], part: [Call]) {
+  require every call in part { all.has(call) }
+  claim if already_fit(all) { already_fit(part) }
+
+  prove every lineage: List<Id> {
+    if has_every_parent(lineage, all) { has_every_parent(lineage, part) }
+  }
+
+  prove every below in part {
+    every above in part {
+      if descends(part, below.id, above.id) { descends(all, below.id, above.id) }
     }
   }
 }
@@ -127,7 +170,7 @@ fn orders(calls: [Call]) -> (List<Order>, List<Order>) {
 
     readings = call.readings().map(((_, reading)) => reading)
     parent = calls[positions.get(call.parent else continue) else continue]
-    if (parent.bound(:start) else parent.bound(:sent)) is some(parent_began) {
+    if (beginning_of(parent) else beginning_above(calls, positions, parent)) is some(parent_began) {
       certain.push(Order { earlier: parent_began, later: readings[0] })
     }
 
@@ -139,6 +182,28 @@ fn orders(calls: [Call]) -> (List<Order>, List<Order>) {
   }
 
   (certain, likely)
+}
+
+fn beginning_of(call: Call) -> Reading? { call.bound(:start) else call.bound(:sent) }
+
+// The beginning of the nearest of its ancestors that has one.
+fn beginning_above(calls: [Call], positions: Map<Id, Size>, from: Call) -> Reading? {
+  proved require tree.locates_calls(positions, calls) and calls.has(from)
+  claim if result is not none {
+    any above in calls {
+      descends(calls, from.id, above.id) and beginning_of(above) == result
+    }
+  }
+
+  var seen = Set<Size>(), at = try positions.get(try from.parent)
+  while seen.add(at) {
+    invariant at < calls.size and descends(calls, from.id, calls[at].id)
+
+    if beginning_of(calls[at]) is some(began) { return began }
+    at = try positions.get(try calls[at].parent)
+  }
+
+  none
 }
 
 // Where two orders contradict each other, the one that needs the smaller adjustment wins. The

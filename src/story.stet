@@ -125,6 +125,7 @@ pub fn assemble(request: Id, entries: [Entry]) -> Story? {
   }
 
   var paired = pair_across_clocks(request, entries)
+  spec as_paired = paired
   reconciled = clocks.reconcile(paired, try reference_host(request, paired))
   paired.sort_by(call => reconciled.adjusted(call.readings()[0].1))
 
@@ -136,6 +137,7 @@ pub fn assemble(request: Id, entries: [Entry]) -> Story? {
 
   // The clocks were reconciled from the calls that are shown.
   proof every_call_has_a_line(nested, lines, paired)
+  proof clocks.some_of_them_fit(lines.filter_map(line => line.call), as_paired)
 
   Story { request, root: root_of(lines, request), lines, clocks: reconciled }
 }

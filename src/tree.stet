@@ -135,7 +135,7 @@ fn children_by_parent(calls: [Call]) -> Children {
   children
 }
 
-spec fn locates_calls(positions: Map<Id, Size>, calls: [Call]) -> Bool {
+pub spec fn locates_calls(positions: Map<Id, Size>, calls: [Call]) -> Bool {
   every id, at in positions { at < calls.size and calls[at].id == id }
 }
 
