@@ -21,6 +21,11 @@ test "an empty or null field counts as left out" {
     == Entry { id: "r", event: :finish, reading: Reading { time: Moment.epoch(), host: "w" } }
 }
 
+test "an empty kind is an ordinary call" {
+  line = `{"id":"r","event":"finish","time":"1970-01-01T00:00:00Z","host":"w","kind":""}`
+  expect read_text(line)?.is_job == false
+}
+
 test "an ordinary log line isn't an entry" {
   expect read_text(each(`{"message":"r is slow"}`, `{"id":"r","event":"cache miss"}`, `"r"`))
     is none
