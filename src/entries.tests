@@ -21,6 +21,12 @@ test "an empty or null field counts as left out" {
     == Entry { id: "r", event: :finish, reading: Reading { time: Moment.epoch(), host: "w" } }
 }
 
+test "any optional field reads the same whether it's empty, null or left out" {
+  required = `{"id":"r","event":"finish","time":"1970-01-01T00:00:00Z","host":"w"`
+  (field, value) = (each("parent", "request", "name", "kind"), each(`""`, "null"))
+  expect read_text(required + ",\"{field}\":{value}" + `}`) == read_text(required + `}`)
+}
+
 test "an empty kind is an ordinary call" {
   line = `{"id":"r","event":"finish","time":"1970-01-01T00:00:00Z","host":"w","kind":""}`
   expect read_text(line)?.is_job == false
