@@ -83,8 +83,8 @@ sent back as `cursor` for another page. An entry looks like this:
 - `event` is `start` or `finish`. The caller's machine may also log `sent` and `received` with the
   same `id`, which makes clock adjustments much more exact. Other lines are ignored.
 - `host` is the machine whose clock gave the `time`.
-- The last four fields are optional, and need only be on one of a call's entries. `kind` is `call`
-  or `job`. `request` lets a call be found even if its parent's entries are lost.
+- The last four fields are optional, may be empty, and need only be on one of a call's entries.
+  `kind` is `call` or `job`. `request` lets a call be found even if its parent's entries are lost.
 
 ## What's proved and what's tested
 

@@ -21,7 +21,7 @@ pub data Entry {
   is_job: Bool = false,
 }
 
-type Kind = call | job
+type Kind = Text where it == "call" or it == "job" or it.is_empty(), "must be call or job"
 
 data Logged is Json {
   id: Id,
@@ -46,7 +46,7 @@ pub fn read(line: json.Node) -> Entry? {
     parent: unless_empty(logged.parent),
     request: unless_empty(logged.request),
     name: unless_empty(logged.name),
-    is_job: logged.kind == :job,
+    is_job: logged.kind == "job",
   }
 }
 
