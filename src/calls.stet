@@ -47,7 +47,7 @@ pub fn Call.readings(self) -> List<(Event, Reading)> {
   readings
 }
 
-// The reading, if all of the call's runs lie on the inner side of it.
+// The reading for this event, unless another run of the call went past it.
 pub fn Call.bound(self, event: Event) -> Reading? {
   if @outrun.has(event) { none } else { @reading_of(event) }
 }

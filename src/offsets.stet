@@ -67,6 +67,8 @@ pub fn Rules.solve(self) -> List<Offset> {
   not_fast =
     List.filled_by(@edges.size, clock => Size(clock)).filter(clock => (most[clock] else 0s) >= 0s)
   set_forward = lowest_from(@edges, not_fast.map(clock => (clock, 0s)))
+
+  // The lowest offsets under the reversed rules are the highest ones, negated.
   set_back = lowest_from(
     backwards,
     not_fast.map(clock => (clock, -(set_forward.get(clock) else panic("it was given a start")))),

@@ -134,6 +134,11 @@ fn disagreements(call: Call, clocks: Clocks) -> List<Text> {
 }
 
 fn other_reading_remark(event: Event, reading: Reading, adjustment: Duration) -> Text {
+  claim if adjustment != 0s {
+    result
+      == "also logged: {event.name} read {time.format(reading.time)} on {safe(reading.host)}, adjusted by {signed_milliseconds(adjustment)} ms"
+  }
+
   remark = "also logged: {original(event, reading)}"
   if adjustment == 0s { return remark }
   "{remark}, adjusted by {signed_milliseconds(adjustment)} ms"

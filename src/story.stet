@@ -12,7 +12,8 @@ pub data Line {
   // For a call that's waited for, this runs from `sent` to `received` where they were logged. It's
   // none if nothing shows when the call ran, or if it would run backwards.
   span: Span? = none,
-  // Whether each end was logged. If one wasn't, `span` is the least that the call ran for.
+  // Whether each end was logged, for the outermost run if it was retried. If one wasn't, `span` is
+  // the least that the call ran for.
   has_begin: Bool = false,
   has_end: Bool = false,
   // The children that it waited for, which leaves out background jobs.
