@@ -4,7 +4,8 @@
 - **Which log services?** SPEC.md names none, so both are taken to answer one small search API,
   which README.md gives. Another product needs a change to src/service.stet, or an adapter.
 - **Can an identifier be used twice,** as by a job that's retried? It's taken to name one call, which
-  runs from its first start to its last finish. The other entries are reported.
+  runs from its first start to its last finish. The other entries are reported. So the pauses between
+  runs count as its own time, and a first run that outlives the retry's answer is noted as out of order.
 - **What if recorded parents form a loop?** Those calls can't all be under their parents, so one of
   them is shown under a gap that's marked as a loop.
 - **Is a call mine if I started it, but it's tagged with another request?** SPEC.md asks for the calls
@@ -13,6 +14,23 @@
 - **A fast clock, or a timeout?** With only starts and finishes, a call that seems to end after its
   parent could be either. It's taken to be a fast clock if setting that back makes the call fit, and
   the report says that this was assumed. A call that was `sent` and never answered is left alone.
+  So are the calls below one that has no finish, as it may have hung. If their clock is really 5 s
+  fast, it's then said to have taken at least 5 s too long.
+- **Did a parent wait for a call that was never answered?** It's taken to have waited until one of
+  them ended, as for a timeout. That's wrong for a hedged call: the chain blames the abandoned one, and
+  leaves off the one that answered. And a request with no finish is said to have taken at least as
+  long as that call. Leaving such calls out would blame every real timeout on its caller instead.
+- **Which of two clocks is wrong,** if either could be? The one that's behind is set forward. So a
+  worker that's a little fast can shift a database's calls within the request. Trusting the machines
+  nearest to the request would move several right clocks whenever one of those is the wrong one.
+- **What stands for a request whose identifier only tags calls?** An untagged parent does, since the
+  identifier may have been made just inside it. If that's really a batch that many requests share, the
+  headline and chain are the batch's, and the exit code can be 0. The first tagged call could stand for
+  it instead, but would leave out its siblings.
+- **Should asking about a sub-call mark its enclosing request as another?** It does, on every call
+  that's tagged with that request. That's true but noisy, and one remark at the top might do.
+- **Is there a limit to what's followed?** There's none. A job that keeps queueing itself is followed to
+  its end, with one search for each level, whatever `--wait` says. 5,000 levels print 50 MB.
 
 ## Rules that must always hold
 1. Every call that was found is shown once: under its recorded parent, or under a marked gap if that
@@ -35,6 +53,8 @@
   stands for the request, or else the first gap. If another request's call is shown before the first
   that's tagged with this one, that first one stands for it instead. Any other call with no parent is
   shown at the top level, and marked.
+- The reference clock is that of the call that stands for the request, or of the first call below its
+  gap. It's chosen by the times as they were read, before any is adjusted.
 - A story that looks whole is accepted once a further round adds nothing. So a call that's indexed
   later than that, and that nothing else mentions, isn't found. A longer `--interval` helps.
 - The last round begins once `--wait` has passed, so a run can take longer than that. A service that

@@ -62,14 +62,18 @@ It exits with 0 if no piece is known to be missing, 1 if some are, 2 for a wrong
 ## Reading the report
 
 - `took` is how long the caller waited, and `own` is the part of that in which no child was running.
-  Background jobs (`░`) aren't subtracted, and are never blamed for another call's wait.
-- `≥` and `≤` mark figures that are only bounds, because an entry is missing.
+  Background jobs (`░`) aren't subtracted, and are never blamed for another call's wait. If a call
+  was never answered, `took` runs to its finish, though its caller may have given up sooner.
+- `≥` and `≤` mark figures that are only bounds, because an entry is missing. They rest on the calls
+  below, so one of those that timed out, or whose clock is wrong unnoticed, can make them false.
 - The bars cover the request. `<` or `>` means that a call went on outside it.
 - Times are by the clock of the machine that's named above the timeline, which is the request's own
   if that's known. Another machine's clock is adjusted only as far as is needed to put events in a
-  possible order, so the true error may be larger.
+  possible order, so the true error may be larger. If either of two clocks could be the wrong one,
+  the one that's behind is set forward.
 - The chain works back from the end of the request, each time taking the call that ended nearest to
-  the moment reached. Logs don't say what waited for what, so this is a judgement from the times.
+  the moment reached. A call that outlasted its parent counts as ending with it. Logs don't say what
+  waited for what, so this is a judgement from the times.
 
 ## What the log services must answer
 
@@ -99,11 +103,11 @@ read, and are about runs that finish.
 2. **Overlaps count once.** Proved: the figure for `own` is exactly the time that's covered by none
    of the children that the call waited for, and has `≤` just when one of those lacks a time. Each
    logged end of a call is its reading plus its machine's adjustment. Only tested: estimating an end
-   that wasn't logged.
+   that wasn't logged, and finding the first and last runs of a call that was retried.
 3. **Adjustments are shown.** Proved: each adjusted reading gets a remark with that reading and the
    adjustment that was used, and the timeline goes through every remark. No clock is adjusted if the
-   calls already fit, and the reference never is. Only tested: how far a clock is moved (against a
-   plain solver), and the list of clocks at the end.
+   calls already fit, and the reference never is. Only tested: which machine is the reference, which
+   clocks are moved and how far, and the list of clocks at the end.
 4. **The chain adds up.** Proved: the shares add up to the request's time, and each is time in which
    its call was running. No call is on the chain twice, and each but the first was waited for by an
    earlier one, so it's no background job. A child that ran in its parent's part of the wait is on
@@ -119,8 +123,9 @@ read, and are about runs that finish.
    calls (against a plain model).
 6. **Other requests are kept out.** Proved: every entry that's reported on is for one of the
    request's calls or an ancestor of one. A call that's tagged with another request gets a remark
-   that says so. If it's tagged only with others, it doesn't stand in for this request while some
-   call is tagged with this one. Only tested: counting the calls that were left out.
+   that says so. If the identifier only tags calls, then from the line that stands for the request
+   down, one of those comes before any call that's tagged only with others. Only tested: counting the
+   calls that were left out.
 
 The proofs stop at those figures, remarks and lines. Writing a number as text, laying out the report
 and printing it are only tested. One test reads the printed report back, and works out its figures
