@@ -85,10 +85,6 @@ pub proof fn some_of_them_fit(all: [Call], part: [Call]) {
   require every call in part { all.has(call) }
   claim if already_fit(all) { already_fit(part) }
 
-  prove every lineage: List<Id> {
-    if has_every_parent(lineage, all) { has_every_parent(lineage, part) }
-  }
-
   prove every below in part {
     every above in part {
       if descends(part, below.id, above.id) { descends(all, below.id, above.id) }
