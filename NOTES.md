@@ -8,27 +8,17 @@
   runs count as its own time, and a first run that outlives the retry's answer is noted as out of order.
 - **What if recorded parents form a loop?** Those calls can't all be under their parents, so one of
   them is shown under a gap that's marked as a loop.
-- **Is a call mine if I started it, but it's tagged with another request?** SPEC.md asks for the calls
-  and jobs that a request started, so it's taken to be mine, and is timed and blamed like any other.
-  A remark below it names the other request. Leaving it out would hide time that I waited for.
 - **A fast clock, or a timeout?** With only starts and finishes, a call that seems to end after its
   parent could be either. It's taken to be a fast clock if setting that back makes the call fit, and
   the report says that this was assumed. A call that was `sent` and never answered is left alone.
-  So are the calls below one that has no finish, as it may have hung. If their clock is really 5 s
-  fast, it's then said to have taken at least 5 s too long.
 - **Did a parent wait for a call that was never answered?** It's taken to have waited until one of
   them ended, as for a timeout. That's wrong for a hedged call: the chain blames the abandoned one, and
   leaves off the one that answered. And a request with no finish is said to have taken at least as
   long as that call. Leaving such calls out would blame every real timeout on its caller instead.
-- **Which of two clocks is wrong,** if either could be? The one that's behind is set forward. So a
-  worker that's a little fast can shift a database's calls within the request. Trusting the machines
-  nearest to the request would move several right clocks whenever one of those is the wrong one.
 - **What stands for a request whose identifier only tags calls?** An untagged parent does, since the
   identifier may have been made just inside it. If that's really a batch that many requests share, the
   headline and chain are the batch's, and the exit code can be 0. The first tagged call could stand for
   it instead, but would leave out its siblings.
-- **Should asking about a sub-call mark its enclosing request as another?** It does, on every call
-  that's tagged with that request. That's true but noisy, and one remark at the top might do.
 - **Is there a limit to what's followed?** There's none. A job that keeps queueing itself is followed to
   its end, with one search for each level, whatever `--wait` says. 5,000 levels print 50 MB.
 
@@ -49,6 +39,9 @@
 - A request's calls are the one with its identifier, those tagged with it, and all that descend from
   those. Their ancestors are shown too, but an ancestor's other children are only counted. They
   aren't subtracted from its time, and the report says so.
+- A call that I started is mine even if it's tagged with another request. It's timed and blamed like
+  any other, and a remark below it names the other request.
+- Asking about a sub-call marks its enclosing request as another, on every call that's tagged with it.
 - If no call has the request's identifier or names it as a parent, the earliest call with no parent
   stands for the request, or else the first gap. If another request's call is shown before the first
   that's tagged with this one, that first one stands for it instead. Any other call with no parent is
@@ -72,4 +65,7 @@
   what the calls that ran once show of those clocks.
 - Each machine has one adjustment for the whole story. Times that it can't put in order are noted.
 - A clock that can't be right, by the request's own, is moved far enough to leave the others alone.
+- If either of two clocks could be wrong, the one that's behind is set forward.
+- A fast clock below a call with no finish is left alone, as that call may have hung. If the clock is
+  really 5 s fast, the call is said to have taken at least 5 s too long.
 - Times are kept to the microsecond. Control characters from a log are shown as U+FFFD.
