@@ -266,6 +266,37 @@ test "more calls than fit in one search are all followed" {
   })
 }
 
+// ## Shared batches
+
+const chain_heading = "The chain that determined the wait (* above), and each call's share in ms"
+
+test "a batch that also ran another request's call is shown, but isn't reported as the wait" {
+  is_batch_logged = each(true, false)
+  with_services(() => {
+    if is_batch_logged { log("jobs", ran("batch", "", "worker", 0, 60_000)) }
+    log("app", tagged("r", ran("s", "batch", "api", 100, 600)))
+    log(each("app", "jobs"), tagged("other", ran("o", "batch", "api", 700, 59_000)))
+    run = run_command("r --wait 0s")
+    expect run.stdout.starts_with(
+      "s took 500 ms.\n\nTimeline, in ms from 2027-01-06T09:00:00.100Z on api\n"
+    )
+    expect run.stdout.contains("{chain_heading}\n  500  100%  s\n\n")
+    expect run.stdout.contains("\n  1 other call under batch\n")
+    expect run.stdout.contains(if is_batch_logged { "batch on worker" } else { "[gap] batch" })
+    expect run.exit_code == if is_batch_logged { 0 } else { 1 }
+  })
+}
+
+test "a parent whose other calls have no tag still stands for the request" {
+  with_services(() => {
+    log("jobs", ran("batch", "", "worker", 0, 60_000))
+    log("app", tagged("r", ran("s", "batch", "api", 100, 600)))
+    log("app", ran("o", "batch", "api", 700, 59_000))
+    run = run_command("r --wait 0s")
+    expect run.exit_code == 0 and run.stdout.starts_with("batch took 60000 ms.")
+  })
+}
+
 // ## Asking again
 
 fn timed(arguments: Str) -> (CommandResult, Duration) {
