@@ -15,10 +15,6 @@
   them ended, as for a timeout. That's wrong for a hedged call: the chain blames the abandoned one, and
   leaves off the one that answered. And a request with no finish is said to have taken at least as
   long as that call. Leaving such calls out would blame every real timeout on its caller instead.
-- **What stands for a request whose identifier only tags calls?** An untagged parent does, since the
-  identifier may have been made just inside it. If that's really a batch that many requests share, the
-  headline and chain are the batch's, and the exit code can be 0. The first tagged call could stand for
-  it instead, but would leave out its siblings.
 - **Is there a limit to what's followed?** There's none. A job that keeps queueing itself is followed to
   its end, with one search for each level, whatever `--wait` says. 5,000 levels print 50 MB.
 
@@ -34,6 +30,7 @@
 5. I'm never told that a story is whole when a piece is known to be missing, or a search failed.
 6. Another request's calls are never mixed into mine. A call is only shown if it's one of my request's
    calls, as defined below, or an ancestor of one. If it's tagged with another request, I'm told so.
+   A batch that's known to be shared is never reported as my wait.
 
 ## Other rules
 - A request's calls are the one with its identifier, those tagged with it, and all that descend from
@@ -43,9 +40,11 @@
   any other, and a remark below it names the other request.
 - Asking about a sub-call marks its enclosing request as another, on every call that's tagged with it.
 - If no call has the request's identifier or names it as a parent, the earliest call with no parent
-  stands for the request, or else the first gap. If another request's call is shown before the first
-  that's tagged with this one, that first one stands for it instead. Any other call with no parent is
-  shown at the top level, and marked.
+  stands for the request, or else the first gap. If that's shared, or another request's call is shown
+  before the first that's tagged with this one, that first one stands for it instead. If none is
+  tagged, the first line that isn't shared does. Any other call with no parent is shown at the top
+  level, and marked.
+- If a shared call's entries name several parents, all of them are shared.
 - The reference clock is that of the call that stands for the request, or of the first call below its
   gap. It's chosen by the times as they were read, before any is adjusted.
 - A story that looks whole is accepted once a further round adds nothing. So a call that's indexed

@@ -61,6 +61,12 @@ It exits with 0 if no piece is known to be missing, 1 if some are, 2 for a wrong
 
 ## Reading the report
 
+- If the identifier only tags calls, their untagged ancestor stands for the request, unless it's
+  shared. An ancestor is shared if one entry both names it as the parent of a call that's left out,
+  and tags that call with another request. All that's above it is shared too. The first call that's
+  tagged with yours then stands for the request and gives the reference clock, so the headline and the
+  chain cover only that first call. The batch is still shown. Left-out calls with no tag don't make a
+  parent shared.
 - `took` is how long the caller waited, and `own` is the part of that in which no child was running.
   Background jobs (`░`) aren't subtracted, and are never blamed for another call's wait. If a call
   was never answered, `took` runs to its finish, though its caller may have given up sooner.
@@ -124,8 +130,10 @@ read, and are about runs that finish.
 6. **Other requests are kept out.** Proved: every entry that's reported on is for one of the
    request's calls or an ancestor of one. A call that's tagged with another request gets a remark
    that says so. If the identifier only tags calls, then from the line that stands for the request
-   down, one of those comes before any call that's tagged only with others. Only tested: counting the
-   calls that were left out.
+   down, one of those comes before any call that's tagged only with others. That line is the first
+   of those calls, or else isn't listed as shared. The list has each ancestor under which another
+   request's call was seen and left out, and all above those. Only tested: that it has no others, and
+   is passed on by the search, and counting the calls that were left out.
 
 The proofs stop at those figures, remarks and lines. Writing a number as text, laying out the report
 and printing it are only tested. One test reads the printed report back, and works out its figures

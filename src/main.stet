@@ -52,12 +52,14 @@ fn tell(request: Id, findings: Findings) -> Outcome {
       and missing.is_complete(findings.entries)
   }
 
-  claim if story.assemble(request, findings.entries) returns assembled {
+  claim if story.assemble(request, findings.entries, findings.shared_ancestors) returns assembled {
     result == outcome_of(assembled, findings)
   }
 
+  claim before report.write(written, _, _) { written.shared_ancestors == findings.shared_ancestors }
+
   doubts = findings.doubts()
-  told = story.assemble(request, findings.entries) else {
+  told = story.assemble(request, findings.entries, findings.shared_ancestors) else {
     for doubt in doubts { warn(doubt) }
     warn("no entries were found for {request}")
     return if findings.failures.is_empty() { :not_found } else { :search_failed }

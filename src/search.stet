@@ -13,6 +13,7 @@ pub data Findings {
   failures: List<Text> = [],  // a message for each service that couldn't be searched to the end
   unreadable: List<Text> = [],  // a message for each line that couldn't be read
   left_out: List<(Id, Int)> = [],  // ancestors with children that may be another request's
+  shared_ancestors: Set<Id> = Set(),  // those that are known to be above another request's call
 }
 
 // The reasons why there may be more to the story than was found.
@@ -61,7 +62,8 @@ pub fn gather(
 fn reason_to_wait(request: Id, findings: Findings) -> Text? {
   if not findings.failures.is_empty() { return findings.failures.join(", and ") }
 
-  told = story.assemble(request, findings.entries) else return "nothing has been found yet"
+  told = story.assemble(request, findings.entries, findings.shared_ancestors)
+    else return "nothing has been found yet"
   count = missing.pieces(told).size
   if count == 0 { none } else { "{count.with_noun("piece is", "pieces are")} missing" }
 }
@@ -111,5 +113,6 @@ fn Search.run_round(edit self, services: [Service]) -> Findings {
     failures,
     unreadable: @unreadable.values(),
     left_out: @trail.left_out(),
+    shared_ancestors: @trail.shared_ancestors(),
   }
 }

@@ -73,9 +73,11 @@ pub spec fn Line.is_timed_by(self, clocks: Clocks) -> Bool {
     }
 }
 
-// `root` is the line that stands for the request itself.
+// `root` is the line that stands for the request itself. `shared_ancestors` are the calls and gaps
+// that are also above another request's call, which was left out.
 pub type Story {
   pub readonly request: Id,
+  pub readonly shared_ancestors: Set<Id>,
   pub readonly lines: List<Line>,
   pub readonly root: Size,
   pub readonly clocks: Clocks,
@@ -83,7 +85,7 @@ pub type Story {
   claim every at, line in @lines {
     if line.row.parent is some(parent) { parent < at }
   }
-  claim stands_for(@lines, @root, @request)
+  claim stands_for(@lines, @root, @request, @shared_ancestors)
   claim awaits_its_children(@lines)
   claim every line in @lines { line.is_timed_by(@clocks) }
 
@@ -115,19 +117,21 @@ pub spec fn shows_each_call(lines: [Line], entries: [Entry]) -> Bool {
 }
 
 // Returns none if there are no entries.
-pub fn assemble(request: Id, entries: [Entry]) -> Story? {
+pub fn assemble(request: Id, entries: [Entry], shared_ancestors: Set<Id> = Set()) -> Story? {
   claim (result is none) == entries.is_empty()
   claim if result is some(told) {
-    told.request == request and shows_each_call(told.lines, entries)
+    told.request == request
+      and told.shared_ancestors == shared_ancestors
+      and shows_each_call(told.lines, entries)
   }
 
   claim if result is some(told) and clocks.already_fit(told.lines.filter_map(line => line.call)) {
     every _, adjustment in told.clocks.by_host { adjustment.offset.chosen == 0s }
   }
 
-  var paired = pair_across_clocks(request, entries)
+  var paired = pair_across_clocks(request, entries, shared_ancestors)
   spec as_paired = paired
-  reconciled = clocks.reconcile(paired, try reference_host(request, paired))
+  reconciled = clocks.reconcile(paired, try reference_host(request, paired, shared_ancestors))
   paired.sort_by(call => reconciled.adjusted(call.readings()[0].1))
 
   var lines = nested_lines(paired)
@@ -140,12 +144,13 @@ pub fn assemble(request: Id, entries: [Entry]) -> Story? {
   proof every_call_has_a_line(nested, lines, paired)
   proof clocks.some_of_them_fit(lines.filter_map(line => line.call), as_paired)
 
-  Story { request, root: root_of(lines, request), lines, clocks: reconciled }
+  root = root_of(lines, request, shared_ancestors)
+  Story { request, shared_ancestors, root, lines, clocks: reconciled }
 }
 
 // A retried call may have run on machines whose clocks disagree. So its runs are put in order by
 // what the calls that ran just once show of those clocks.
-fn pair_across_clocks(request: Id, entries: [Entry]) -> List<Call> {
+fn pair_across_clocks(request: Id, entries: [Entry], shared_ancestors: Set<Id>) -> List<Call> {
   claim every entry in entries {
     any call in result { call.id == entry.id }
   }
@@ -157,7 +162,8 @@ fn pair_across_clocks(request: Id, entries: [Entry]) -> List<Call> {
   if as_read.all(call => call.other_readings.is_empty()) { return as_read }
 
   ran_once = as_read.filter(call => call.other_readings.is_empty())
-  rough = clocks.reconcile(ran_once, reference_host(request, as_read) else return as_read)
+  reference = reference_host(request, as_read, shared_ancestors) else return as_read
+  rough = clocks.reconcile(ran_once, reference)
   calls.pair(entries, Map.of(rough.by_host.keys(), host => (host, rough.shift(host))))
 }
 
@@ -169,33 +175,46 @@ spec fn Line.is_tagged(self, request: Id) -> Bool {
   @call is some(call) and call.requests.has(request)
 }
 
-// The request's own line stands for it. If it has none, the first line does, or else a call that's
-// tagged with it. Going down from that line, a reader meets one of this request's calls before any
-// of another request's, so the wait that's reported isn't another request's.
-spec fn stands_for(lines: [Line], root: Int, request: Id) -> Bool {
+spec fn is_first_tagged(lines: [Line], at: Int, request: Id) -> Bool {
+  0 <= at < lines.size
+    and lines[at].is_tagged(request)
+    and every earlier in 0..at { not lines[earlier].is_tagged(request) }
+}
+
+// The request's own line stands for it. If it has none, the first line does, unless it's shared, or
+// else the first call that's tagged with it. Going down from that line, a reader meets one of this
+// request's calls before any of another request's, so the wait that's reported isn't another's.
+spec fn stands_for(lines: [Line], root: Int, request: Id, shared_ancestors: Set<Id>) -> Bool {
   0 <= root < lines.size
     and if any line in lines { line.is_named(request) } {
       lines[root].is_named(request)
     } else if any line in lines { line.is_tagged(request) } {
-      (root == 0 or lines[root].is_tagged(request)) and every at in root..lines.size {
-        if lines[at].call is some(call) and not call.requests.is_empty() {
-          any mine in root..at + 1 { lines[mine].is_tagged(request) }
+      ((root == 0 and not shared_ancestors.has(lines[0].row.id))
+          or is_first_tagged(lines, root, request))
+        and every at in root..lines.size {
+          if lines[at].call is some(call) and not call.requests.is_empty() {
+            any mine in root..at + 1 { lines[mine].is_tagged(request) }
+          }
         }
-      }
     } else {
-      root == 0
+      root == (lines.find_where(line => not shared_ancestors.has(line.row.id)) else 0)
     }
 }
 
-fn root_of(lines: [Line], request: Id) -> Size {
+fn root_of(lines: [Line], request: Id, shared_ancestors: Set<Id>) -> Size {
   require lines.size > 0
-  claim stands_for(lines, result, request)
+  claim stands_for(lines, result, request, shared_ancestors)
 
   own = lines.find_where(line => line.row.id == request and line.row.subject is not :looping_parent)
   if own is some(at) { return at }
 
+  first = lines.find_where(line => line.call?.requests.has(request) == true) else {
+    // The identifier is only the second of two parents that some call names.
+    return lines.find_where(line => not shared_ancestors.has(line.row.id)) else 0
+  }
+
   // The identifier only tags calls. The lines above those may be another request's.
-  first = lines.find_where(line => line.call?.requests.has(request) == true) else return 0
+  if shared_ancestors.has(lines[0].row.id) { return first }
   if lines[..first].any(line => line.call?.requests.is_empty() == false) { first } else { 0 }
 }
 
@@ -275,13 +294,14 @@ fn time_lines(edit lines: List<Line>, reconciled: Clocks) {
 
 // The machine of the call that stands for the request, or of the first call below its gap. No clock
 // has been adjusted yet, so that goes by the times as they were read.
-fn reference_host(request: Id, paired: [Call]) -> Text? {
+fn reference_host(request: Id, paired: [Call], shared_ancestors: Set<Id>) -> Text? {
   claim (result is none) == paired.is_empty()
 
   if paired.is_empty() { return none }
 
   lines = nested_lines(paired.sorted_by(call => call.readings()[0].1.time))
-  call = lines[root_of(lines, request)..].first_where(line => line.call is not none)?.call
+  root = root_of(lines, request, shared_ancestors)
+  call = lines[root..].first_where(line => line.call is not none)?.call
     else panic("a gap has a call below it")
   (call.start else call.finish else call.readings()[0].1).host
 }

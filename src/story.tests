@@ -98,6 +98,20 @@ test "nor does a call or a gap above another request's call" {
   expect story.lines[story.root].row.id == "mine"
 }
 
+test "of several calls in a shared batch, the first stands for the request and gives the clock" {
+  mine = tagged("r", ran("a", "batch", "db", 700, 900) + ran("b", "batch", "api", 100, 600))
+  story = assemble("r", ran("batch", "", "web", 0, 9000) + mine, Set.of([Id("batch")]))
+    else panic("there are entries")
+  expect story.lines[story.root].row.id == "b" and story.clocks.reference == "api"
+}
+
+test "a shared batch doesn't stand for a request that's only named as a call's second parent" {
+  mine = [logged("a", "batch", :start, "api", 100), logged("a", "r", :finish, "api", 600)]
+  story = assemble("r", ran("batch", "", "web", 0, 9000) + mine, Set.of([Id("batch")]))
+    else panic("there are entries")
+  expect story.lines[story.root].row.id == "a"
+}
+
 test "a call that's cut off doesn't supply the reference clock, and so come to stand for the request" {
   stray = tagged("r", ran("audit", "", "mail", 2000, 2100))
   story =

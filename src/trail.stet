@@ -37,6 +37,8 @@ pub type Trail {
   kept: Set<Entry> = Set(),
   // The children that were seen under each ancestor, and didn't belong to the request at the time.
   passed_over: Map<Id, Set<Id>> = Map(),
+  // Each ancestor and child from such an entry that was tagged with another request.
+  anothers: Set<(Id, Id)> = Set(),
 }
   claim @standings.get(@request) == :inside
   claim every entry in @kept { @standings.has(entry.id) }
@@ -97,6 +99,15 @@ pub fn Trail.add(edit self, entry: Entry) {
     (old @standings).get(id) == standing or @due.items().has(id)
   }
 
+  // An entry that shows another request's call under an ancestor is never forgotten.
+  claim if entry.request is not none
+      and entry.parent is some(parent)
+      and (old @standings).has(parent) {
+    @standings.has(entry.id) or @anothers.has((parent, entry.id))
+  }
+
+  claim every earlier in old @anothers { @anothers.has(earlier) }
+
   parent_standing = if entry.parent is some(parent) { @standings.get(parent) } else { none }
   if entry.request == @request or parent_standing == :inside {
     follow(edit @standings, edit @due, entry.id, :inside)
@@ -107,6 +118,7 @@ pub fn Trail.add(edit self, entry: Entry) {
     if entry.parent is some(parent) { follow(edit @standings, edit @due, parent, :above) }
   } else if entry.parent is some(parent) and parent_standing == :above {
     @passed_over.get_or_insert(parent, Set()).add(entry.id)
+    if entry.request is not none { @anothers.add((parent, entry.id)) }
   }
 }
 
@@ -127,4 +139,38 @@ pub fn Trail.left_out(self) -> List<(Id, Int)> {
   @passed_over
     .map((parent, children) => (parent, children.count(child => not @standings.has(child))))
     .filter(((_, count)) => count > 0)
+}
+
+// The ancestors that also ran a call of another request's, which was left out, and all above them.
+pub fn Trail.shared_ancestors(self) -> Set<Id> {
+  claim every (parent, child) in @anothers { @standings.has(child) or result.has(parent) }
+  claim every entry in @kept {
+    if result.has(entry.id) and entry.parent is some(parent) { result.has(parent) }
+  }
+
+  var pending = @anothers.filter_map(((parent, child)) => {
+    if @standings.has(child) { none } else { parent }
+  })
+
+  if pending.is_empty() { return Set() }
+
+  by_call = @kept.keys().group_by(entry => entry.id)
+  var found = Set<Id>()
+  while pending.pop() is some(id) {
+    invariant every (parent, child) in @anothers {
+      @standings.has(child) or found.has(parent) or pending.has(parent)
+    }
+
+    invariant every entry in @kept {
+      if found.has(entry.id) and entry.parent is some(parent) {
+        found.has(parent) or pending.has(parent)
+      }
+    }
+
+    if found.add(id) and by_call.get(id) is some(own) {
+      pending += own.filter_map(entry => entry.parent)
+    }
+  }
+
+  found
 }

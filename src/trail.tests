@@ -39,6 +39,24 @@ test "a shared parent is shown, but not the other requests below it" {
   expect followed(log).left_out() == [("batch", 1)]
 }
 
+test "all that's above another request's call is shared, by any parent, and nothing below it is" {
+  log = [
+    start("mine", "wrapper", "r"),
+    start("untagged", "wrapper"),
+    start("wrapper", "batch"),
+    start("theirs", "batch", "other"),
+    start("batch", "cron"),
+    start("batch", "lost"),
+    start("cron", "cron"),
+  ]
+  expect followed(log).shared_ancestors().keys().sorted() == ["batch", "cron", "lost"]
+}
+
+test "a call that was passed over, but turns out to be an ancestor, doesn't make its parent shared" {
+  log = [start("a", "top", "r"), start("b", "x", "r"), start("x", "y"), start("y", "top", "other")]
+  expect followed(log, 1).shared_ancestors().is_empty()
+}
+
 test "a parent that turns out to be inside the request has all of its children followed" {
   log = [start("x", "b"), start("c", "b", "r"), start("b", "a"), start("a", "q"), start("q", "r")]
   expect ids_in(followed(log)) == "a b c q x" and followed(log).left_out().is_empty()
