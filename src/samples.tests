@@ -21,6 +21,11 @@ pub fn asked(id: Str, parent: Str, host: Str, sent: Int, received: Int) -> List<
   [logged(id, parent, :sent, host, sent), logged(id, parent, :received, host, received)]
 }
 
+// A call that's sent from web and never answered. It starts on api 2 ms later.
+pub fn unanswered(id: Str, parent: Str, sent: Int, finish: Int) -> List<Entry> {
+  [logged(id, parent, :sent, "web", sent)] + ran(id, parent, "api", sent + 2, finish)
+}
+
 pub fn as_job(entries: [Entry]) -> List<Entry> {
   entries.map(entry => Entry { ..entry, is_job: true })
 }
