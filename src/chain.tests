@@ -80,3 +80,71 @@ test "a call is on the chain at most once, and only after a parent that waited f
     expect seen.add(link.line)
   }
 }
+
+// ## Abandoned calls
+
+// The request runs from 2 to 12, so that calls often tie, touch, or lie outside it.
+type Tick = Int where 0 <= it <= 14
+type Sending = not_logged | answered | unanswered | resent | answered_and_resent
+
+// It's first sent at `begin`, and sent again `pause` + 1 ms later if it's resent.
+data Child { sending: Sending, is_job: Bool, begin: Tick, pause: Tick, length: Tick }
+
+fn Child.last_sent(self) -> Int {
+  if @sending is :resent | :answered_and_resent { @begin + @pause + 1 } else { @begin }
+}
+
+fn Child.end(self) -> Int { @last_sent() + @length }
+
+fn Child.is_waited_for(self) -> Bool { not @is_job or @sending is :answered | :answered_and_resent }
+
+fn Child.is_abandoned(self) -> Bool {
+  @is_waited_for() and @sending is not :not_logged | :answered and @begin <= 12 < @end()
+}
+
+fn Child.entries(self, id: Str) -> List<Entry> {
+  var entries = call(id, "r", @begin, @end())
+  if @sending != :not_logged {
+    for sent in [@begin, @last_sent()] { entries.push(logged(id, "r", :sent, "web", sent)) }
+  }
+
+  if @sending == :answered { entries.push(logged(id, "r", :received, "web", @end())) }
+  if @sending == :answered_and_resent { entries.push(logged(id, "r", :received, "web", @begin)) }
+  if @is_job { as_job(entries) } else { entries }
+}
+
+// README.md's rule, a millisecond at a time.
+fn Child.end_for_chain(self, all: [Child]) -> Int {
+  if not @is_abandoned() { return @end() }
+
+  others = all.filter(other => other.is_waited_for() and not other.is_abandoned())
+  var end = @last_sent(), longest = 1, stretch = 0
+  for ms in @last_sent()..12 {
+    stretch = if others.any(other => other.begin <= ms < other.end()) { 0 } else { stretch + 1 }
+    if stretch >= longest {
+      longest = stretch
+      end = ms + 1
+    }
+  }
+
+  end
+}
+
+fn turns_of(entries: [Entry]) -> List<(Text, Span, Duration)> {
+  told = story.assemble("r", call("r", "", 2, 12) + entries) else panic("there are entries")
+  find(told).map(link => ("{told.lines[link.line].row.id}", link.span, link.share))
+}
+
+test "the chain is as if each abandoned call had ended when its parent is taken to have given up" (
+  children: List<Child>,
+) {
+  var as_logged = List<Entry>(), as_if = List<Entry>()
+  for at, child in children {
+    as_logged += child.entries("c{at}")
+    if child.is_waited_for() {
+      as_if += call("c{at}", "r", child.begin, child.end_for_chain(children))
+    }
+  }
+
+  expect turns_of(as_logged) == turns_of(as_if)
+}
