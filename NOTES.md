@@ -11,10 +11,6 @@
 - **A fast clock, or a timeout?** With only starts and finishes, a call that seems to end after its
   parent could be either. It's taken to be a fast clock if setting that back makes the call fit, and
   the report says that this was assumed. A call that was `sent` and never answered is left alone.
-- **Did a parent wait for a call that was never answered?** It's taken to have waited until one of
-  them ended, as for a timeout. That's wrong for a hedged call: the chain blames the abandoned one, and
-  leaves off the one that answered. And a request with no finish is said to have taken at least as
-  long as that call. Leaving such calls out would blame every real timeout on its caller instead.
 - **Is there a limit to what's followed?** There's none. A job that keeps queueing itself is followed to
   its end, with one search for each level, whatever `--wait` says. 5,000 levels print 50 MB.
 
@@ -59,6 +55,11 @@
 - A job whose answer was `received` isn't in the background, and counts as any other call does.
 - A call's own time includes its time in transit, if its caller logged `sent` or `received`.
 - A call with no start or no finish is taken to last at least as long as the calls that it waited for.
+  That includes one that was never answered, so a call with no known end abandons none.
+- A call that was answered, sent again and then not answered can be abandoned. One that finishes just
+  as its parent does isn't. A call that took no time doesn't divide a stretch in which none was running.
+- An abandoned call that stands for the request keeps its whole time on the chain, by rule 4, and has
+  the note that its share is a guess.
 - If a retried call's last run has no finish or no answer, its time is only a lower bound. The same
   goes for a first run with no start, or no `sent`. Runs on different machines are put in order by
   what the calls that ran once show of those clocks.

@@ -80,6 +80,12 @@ It exits with 0 if no piece is known to be missing, 1 if some are, 2 for a wrong
 - The chain works back from the end of the request, each time taking the call that ended nearest to
   the moment reached. A call that outlasted its parent counts as ending with it. Logs don't say what
   waited for what, so this is a judgement from the times.
+- A call is abandoned if it isn't a background job, was `sent` and never answered, and was still
+  running when its parent ended, by the timeline. Between its last `sent` and its parent's end, take
+  the longest stretch in which none of the parent's other waited-for calls was running, abandoned ones
+  aside, or the latest on a tie. For the chain, the call counts as ending where that stretch ends, or
+  when it was last sent if there's none. Its line there says `never answered, so its share is a guess`,
+  and the timeline keeps its whole time. A parent's own long work after a hedge still looks like waiting.
 
 ## What the log services must answer
 
@@ -117,8 +123,9 @@ read, and are about runs that finish.
 4. **The chain adds up.** Proved: the shares add up to the request's time, and each is time in which
    its call was running. No call is on the chain twice, and each but the first was waited for by an
    earlier one, so it's no background job. A child that ran in its parent's part of the wait is on
-   the chain, unless it finished in a part that went to a sibling. Only tested: which of two
-   overlapping children is chosen, and the order of the chain's lines.
+   the chain, unless it finished in a part that went to a sibling. Just the abandoned calls count as
+   ending early for that. Only tested: when those end and the note on them, which of two overlapping
+   children is chosen, and the order of the chain's lines.
 5. **Missing pieces are never hidden.** Proved: the closing lines name each gap, missing start,
    missing finish and unrecorded parent as what it is, and each failure that's reported to them.
    They say that nothing is missing just when there's none of those, and no unreadable entry was

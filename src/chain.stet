@@ -1,4 +1,5 @@
 // Finds the chain of calls that determined the total wait, which is also called the critical path.
+// Here, a child that was abandoned counts as ending when its parent is guessed to have given up.
 import ./spans { Span }
 import ./story { Line, Story }
 
@@ -26,7 +27,7 @@ spec fn Turn.is_part_of(self, parent: Size, window: Span, lines: [Line]) -> Bool
   is_running(lines, @line, @span)
     and lines[@line].holds_up(parent)
     and @span.begin < @span.end <= window.end
-    and lines[@line].span is some(span)
+    and lines[@line].waited_span() is some(span)
     and @span.begin == max(span.begin, window.begin)
 }
 
@@ -44,7 +45,7 @@ spec fn are_apart(turns: [Turn]) -> Bool {
 spec fn run_on(turns: [Turn], window: Span, lines: [Line]) -> Bool {
   every at, turn in turns {
     turn.line < lines.size
-      and lines[turn.line].span is some(span)
+      and lines[turn.line].waited_span() is some(span)
       and turn.span.end
         == min(span.end, if at == 0 { window.end } else { turns[at - 1].span.begin })
   }
@@ -52,7 +53,8 @@ spec fn run_on(turns: [Turn], window: Span, lines: [Line]) -> Bool {
 
 // If the child ran in the window, the last moment for which it did is in one of these turns.
 spec fn is_allowed_for(child: Line, window: Span, turns: [Turn]) -> Bool {
-  if child.span is some(span) and max(span.begin, window.begin) < min(span.end, window.end) {
+  if child.waited_span() is some(span)
+      and max(span.begin, window.begin) < min(span.end, window.end) {
     any turn in turns { turn.span.begin < min(span.end, window.end) <= turn.span.end }
   }
 }
@@ -182,7 +184,7 @@ fn divide(lines: [Line], parent: Turn) -> (List<Turn>, Duration) {
 
 // The part of `window` in which this line was running, if there's any.
 fn overlap(line: Line, window: Span) -> Span? {
-  span = try line.span
+  span = try line.waited_span()
   begin = max(span.begin, window.begin)
   end = min(span.end, window.end)
   if begin < end { Span { begin, end } } else { none }

@@ -1,5 +1,5 @@
 import ./entries { Entry }
-import ./samples { Drawn, as_job, logged, ran }
+import ./samples { Drawn, as_job, logged, ran, unanswered }
 import ./story
 
 // The request runs from 0 to 1000, and everything is on one machine.
@@ -82,6 +82,27 @@ test "a call is on the chain at most once, and only after a parent that waited f
 }
 
 // ## Abandoned calls
+
+test "an abandoned call isn't blamed if other calls ran from when it was sent to the end" {
+  expect chain_of(unanswered("a", "r", 100, 5000) + call("b", "r", 100, 1000)) == "r 100, b 900"
+}
+
+test "the calls below an abandoned one are only blamed until it was given up" {
+  slow = unanswered("a", "r", 100, 5000) + call("b", "a", 150, 4000)
+  expect chain_of(slow + call("f", "r", 610, 990)) == "r 110, a 50, b 460, f 380"
+}
+
+test "an unanswered call that wasn't running when its parent ended isn't abandoned" {
+  fallback = call("f", "r", 610, 990)
+  expect chain_of(unanswered("a", "r", 100, 1000) + fallback) == "r 100, a 900"
+  expect chain_of([logged("a", "r", :sent, "web", 100)] + fallback) == "r 620, f 380"
+}
+
+test "a call isn't given up before its last sending, even from a machine that logged nothing else" {
+  resent = unanswered("a", "r", 100, 5000) + [logged("a", "r", :sent, "proxy", 700)]
+  expect chain_of(resent + call("b", "r", 600, 650) + call("f", "r", 800, 990))
+    == "r 110, a 700, f 190"
+}
 
 // The request runs from 2 to 12, so that calls often tie, touch, or lie outside it.
 type Tick = Int where 0 <= it <= 14

@@ -38,7 +38,8 @@ fn write_chain(told: Story, links: [Link], print: fn(Str)) {
       else panic("a share is part of the wait")
     figures = "{milliseconds(link.share).pad_start(width)}  {"{percent}%".pad_start(4)}"
     indent = "│ ".repeat(line.row.depth - told.lines[told.root].row.depth)
-    print("  {figures}  {indent}{title(line)}{caution(told, link.line)}")
+    guess = if line.given_up is none { "" } else { " [never answered, so its share is a guess]" }
+    print("  {figures}  {indent}{title(line)}{guess}{caution(told, link.line)}")
   }
 }
 

@@ -1,5 +1,5 @@
 import ./entries { Entry, Id, Reading }
-import ./samples { Drawn, Host, as_job, asked, at, logged, ran }
+import ./samples { Drawn, Host, as_job, asked, at, logged, ran, unanswered }
 import ./story
 
 fn report_on(entries: [Entry], failures: [Text] = []) -> Text {
@@ -58,6 +58,18 @@ test "the chain is indented from the request, and not from its ancestors" {
   entries =
     ran("edge", "", "web", 0, 20) + ran("r", "edge", "web", 0, 10) + ran("a", "r", "db", 0, 4)
   expect report_on(entries).contains("  6   60%  r\n  4   40%  │ a\n")
+}
+
+test "an abandoned call that's asked about by its own identifier keeps its whole time" {
+  report = report_on(ran("edge", "", "web", 0, 1000) + unanswered("r", "edge", 100, 5000))
+  expect report.starts_with("r took 4900 ms.")
+  expect report.contains("\n  4900  100%  r [never answered, so its share is a guess]\n")
+}
+
+test "an abandoned call with no finish has both notes on the chain" {
+  hung = [logged("a", "r", :sent, "web", 100)] + ran("b", "a", "web", 200, 5000)
+  expect report_on(ran("r", "", "web", 0, 1000) + hung)
+    .contains("│ a [never answered, so its share is a guess] [its times aren't all known]\n")
 }
 
 test "a clock that's set forward is listed too" {

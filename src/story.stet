@@ -2,6 +2,7 @@
 import ./calls { Call }
 import ./clocks { Clocks }
 import ./entries { Entry, Event, Id, Reading }
+import ./lulls { Lulls }
 import ./spans { Span }
 import ./tree { Row }
 
@@ -18,9 +19,22 @@ pub data Line {
   has_end: Bool = false,
   // The children that it waited for, which leaves out background jobs.
   awaited: List<Size> = [],
+  // For a call that was abandoned, when its parent is guessed to have stopped waiting for it.
+  given_up: Moment? = none,
 }
 
 pub fn Line.is_exact(self) -> Bool { @has_begin and @has_end and @span is not none }
+
+// The part of `span` in which its parent may have been waiting for it.
+pub fn Line.waited_span(self) -> Span? {
+  claim if @given_up is none { result == @span }
+  claim if @span is some(whole) and @given_up is some(end) and whole.begin <= end <= whole.end {
+    result == Span { begin: whole.begin, end }
+  }
+
+  span = try @span
+  spans.between(span.begin, min(span.end, @given_up else return span))
+}
 
 // The line is a call, and it's either not a job, or a job whose answer was received.
 pub spec fn Line.is_waited_for(self) -> Bool {
@@ -73,6 +87,19 @@ pub spec fn Line.is_timed_by(self, clocks: Clocks) -> Bool {
     }
 }
 
+// The call was waited for, its last `sent` had no answer, and it was running when its parent ended.
+spec fn Line.is_abandoned(self, lines: [Line]) -> Bool {
+  @is_waited_for()
+    and @call is some(call)
+    and call.sent is not none
+    and call.bound(:received) is none
+    and @row.parent is some(parent)
+    and parent < lines.size
+    and lines[parent].span is some(outer)
+    and @span is some(span)
+    and span.covers(outer.end.micros())
+}
+
 // `root` is the line that stands for the request itself. `shared_ancestors` are the calls and gaps
 // that are also above another request's call, which was left out.
 pub type Story {
@@ -88,6 +115,7 @@ pub type Story {
   claim stands_for(@lines, @root, @request, @shared_ancestors)
   claim awaits_its_children(@lines)
   claim every line in @lines { line.is_timed_by(@clocks) }
+  claim every line in @lines { (line.given_up is not none) == line.is_abandoned(@lines) }
 
 // There's one line for each identifier in the entries. It's under its recorded parent, or under a
 // gap for a parent that has no entries or that makes a loop.
@@ -139,6 +167,7 @@ pub fn assemble(request: Id, entries: [Entry], shared_ancestors: Set<Id> = Set()
   proof nesting_shows_each_call(lines, paired, entries)
   link_awaited(edit lines)
   time_lines(edit lines, reconciled)
+  mark_abandoned(edit lines, reconciled)
 
   // The clocks were reconciled from the calls that are shown.
   proof every_call_has_a_line(nested, lines, paired)
@@ -353,6 +382,51 @@ fn times_running(call: Call, reconciled: Clocks) -> List<Moment> {
   (readings + others)
     .filter(((event, _)) => event != :sent or not call.is_background())
     .map(((_, reading)) => reconciled.adjusted(reading))
+}
+
+// Logs don't say when a caller gave up. It's taken to be at the end of the longest lull in its
+// other calls since it last sent this one, as nothing else that was logged explains that time.
+fn mark_abandoned(edit lines: List<Line>, reconciled: Clocks) {
+  claim lines.size == (old lines).size
+    and every at, line in lines { line == Line { ..(old lines)[at], given_up: line.given_up } }
+
+  claim every line in lines { (line.given_up is not none) == line.is_abandoned(lines) }
+
+  var by_parent = Map<Size, Lulls>()
+  for at in 0..lines.size {
+    lines[at].given_up = abandoned_by(lines, at).map(parent => {
+      sent = last_sent(lines[at], reconciled) else panic("an abandoned call was sent")
+      edit found = by_parent.get_or_insert_by(parent, () => lulls_in(lines, parent))
+      found.longest_after(sent)?.end else sent
+    })
+  }
+}
+
+// The line's parent, if that abandoned it.
+fn abandoned_by(lines: [Line], at: Size) -> Size? {
+  call = try lines[at].call
+  if call.is_background() or call.sent is none or call.bound(:received) is not none { return none }
+
+  parent = try lines[at].row.parent
+  (span, outer) = (try lines[at].span, try lines[parent].span)
+  if span.begin <= outer.end < span.end { parent } else { none }
+}
+
+// A retry may have been sent from a machine that has no other readings, and so no adjustment.
+fn last_sent(line: Line, reconciled: Clocks) -> Moment? {
+  call = try line.call
+  (call.readings() + call.other_readings)
+    .filter(((event, _)) => event == :sent)
+    .map(((_, reading)) => reading.time + reconciled.shift(reading.host))
+    .max()
+}
+
+// The lulls in the calls that this line waited for and didn't abandon, from the first that began.
+fn lulls_in(lines: [Line], at: Size) -> Lulls {
+  begin = awaited_spans(lines, at).map(span => span.begin).min()
+  (some(first), some(outer)) = (begin, lines[at].span) else panic("it abandoned a call")
+  others = lines[at].awaited.filter(child => abandoned_by(lines, child) is none)
+  Lulls(Span { begin: first, end: outer.end }, others.filter_map(child => lines[child].span))
 }
 
 // `at_most` is for a call that also waited for a child whose times aren't all known.

@@ -6,13 +6,13 @@ import sys
 import time
 
 sys.path.insert(0, os.path.join(os.path.dirname(os.path.abspath(__file__)), "..", "demo"))
-from log_service import asked, ran, run
+from log_service import asked, entry, ran, run
 
 rng = random.Random(1)
 WAIT = 1_000_000
 
 
-def check(title, entries, call_count):
+def check(title, entries, call_count, abandoned_count=0):
     began = time.monotonic()
     command = [os.environ["PROGRAM"], "r", "--wait", "0s", "--timeout", "2m"]
     result = run(command, entries[0::2], entries[1::2], capture_output=True, text=True, check=True)
@@ -22,7 +22,7 @@ def check(title, entries, call_count):
     assert headline == f"r took {WAIT} ms.", headline
     assert sum("|" in line for line in timeline.splitlines()) == call_count
     assert sum(int(line.split()[0]) for line in chain.splitlines()[1:]) == WAIT
-    assert "out of order" not in timeline and "outlasted" not in timeline
+    assert "out of order" not in timeline and timeline.count("outlasted") == abandoned_count
 
 
 def skewed_hosts(count):
@@ -54,6 +54,17 @@ def wide(call_count, hosts):
     return entries
 
 
+def abandoned(count):
+    """Each of `count` calls is abandoned, and followed by a short one that's answered."""
+    entries = ran("r", "web", 0, WAIT)
+    for number in range(count):
+        sent = number * WAIT // count
+        entries += [entry(f"a{number}", "sent", "web", sent)]
+        entries += ran(f"a{number}", "api", sent + 1, 2 * WAIT, parent="r")
+        entries += ran(f"c{number}", "db", sent + rng.randint(1, 20), sent + 25, parent="r")
+    return entries
+
+
 def deep(call_count):
     entries, parent = ran("r", "web", 0, WAIT), "r"
     for number, (host, error) in enumerate(skewed_hosts(call_count - 1), 1):
@@ -65,4 +76,5 @@ def deep(call_count):
 check("50,000 calls on 1,000 machines", random_tree(50_000, skewed_hosts(1000), True), 50_000)
 check("the same with only starts and finishes", random_tree(50_000, skewed_hosts(1000), False), 50_000)
 check("50,000 overlapping children", wide(50_000, skewed_hosts(5000)), 50_000)
+check("25,000 abandoned calls among as many others", abandoned(25_000), 50_001, 25_000)
 check("2,000 levels, each on its own machine", deep(2000), 2000)
