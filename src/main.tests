@@ -532,3 +532,30 @@ test "whatever fails, it gives the whole story or says that a search failed" {
     }
   })
 }
+
+// ## The limit on a round
+
+// The request R queues a job, which queues the next. Each search finds one more.
+fn log_jobs(levels: Int, search_time: Duration) {
+  log("app", ran("R", "", "web", 0, 1000))
+  for level in 1..=levels {
+    parent = if level == 1 { "R" } else { "J{level - 1}." }
+    log(
+      if level % 2 == 0 { "app" } else { "jobs" },
+      as_job(ran("J{level}.", parent, "worker", 10 * level, 10 * level + 5)),
+    )
+  }
+
+  for peer in ["app", "jobs"] { set_peer_behavior(peer, Behavior { delay: search_time }) }
+}
+
+const one_to_follow = "  the search stopped at --limit, with 1 identifier still to follow\n"
+
+test "a job that keeps queueing itself is only followed for a minute" {
+  with_services(() => {
+    log_jobs(100, 1s)
+    (run, took) = timed("R --wait 1s --timeout 2s")
+    expect 60s <= took < 62s
+    expect run.exit_code == 1 and run.stdout.ends_with("Missing\n{one_to_follow}")
+  })
+}
