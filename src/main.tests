@@ -559,3 +559,25 @@ test "a job that keeps queueing itself is only followed for a minute" {
     expect run.exit_code == 1 and run.stdout.ends_with("Missing\n{one_to_follow}")
   })
 }
+
+type Levels = Int where 0 <= it <= 12
+type SearchSeconds = Int where 5 <= it <= 70
+
+test "a round makes the searches that begin within its limit, and says just when any were left" (
+  levels: Levels,
+  seconds: SearchSeconds,
+  is_patient: Bool,
+) {
+  with_services(() => {
+    log_jobs(levels, 1s * seconds)
+    (run, took) = timed("R --timeout 1h --wait {if is_patient { "1h" } else { "0s" }}")
+    allowed = 60.ceil_div(seconds)
+    expect run.stdout.count("job J") == min(levels, allowed)
+    if levels < allowed {
+      expect run.exit_code == 0 and run.stdout.ends_with("No piece is known to be missing.\n")
+    } else {
+      expect run.exit_code == 1 and run.stdout.ends_with("Missing\n{one_to_follow}")
+      expect took.seconds() == allowed * seconds
+    }
+  })
+}
