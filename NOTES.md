@@ -11,8 +11,6 @@
 - **A fast clock, or a timeout?** With only starts and finishes, a call that seems to end after its
   parent could be either. It's taken to be a fast clock if setting that back makes the call fit, and
   the report says that this was assumed. A call that was `sent` and never answered is left alone.
-- **Is there a limit to what's followed?** There's none. A job that keeps queueing itself is followed to
-  its end, with one search for each level, whatever `--wait` says. 5,000 levels print 50 MB.
 
 ## Rules that must always hold
 1. Every call that was found is shown once: under its recorded parent, or under a marked gap if that
@@ -23,7 +21,8 @@
    that means that the call doesn't begin before any of its other ancestors.
 4. The chain of calls adds up to the total wait, and never blames a call for time when it wasn't
    running.
-5. I'm never told that a story is whole when a piece is known to be missing, or a search failed.
+5. I'm never told that a story is whole when a piece is known to be missing, or a search failed or was
+   cut short.
 6. Another request's calls are never mixed into mine. A call is only shown if it's one of my request's
    calls, as defined below, or an ancestor of one. If it's tagged with another request, I'm told so.
    A batch that's known to be shared is never reported as my wait.
@@ -47,6 +46,8 @@
   later than that, and that nothing else mentions, isn't found. A longer `--interval` helps.
 - The last round begins once `--wait` has passed, so a run can take longer than that. A service that
   fails isn't asked again until the next round, and only the last round's failures are reported.
+- Each round has its own `--limit`, and asks about every identifier again. So if a later round is cut
+  short, the identifiers still to follow include those that only an earlier round searched for.
 - An entry that's in both services counts once. If a call's entries name several parents, the one on
   its earliest kind of event is used, and the others are noted. Only that one counts as a missing
   piece if it has no entries. A `sent` or a `received` that wasn't logged is never a missing piece.

@@ -55,9 +55,15 @@ bearer tokens, set `APP_LOGS_TOKEN` and `JOB_LOGS_TOKEN`. Both services are sear
 | `--wait` | 15s | How long to keep asking for missing pieces. `0s` searches once |
 | `--interval` | 2s | The pause before asking again |
 | `--timeout` | 20s | The limit on one search, with its pages and retries |
+| `--limit` | 60s | How long a round of searching may go on beginning new searches |
 
-It exits with 0 if no piece is known to be missing, 1 if some are, 2 for a wrong option or setting,
-3 if a service couldn't be searched (it still prints what it found), and 4 if nothing was found.
+A round always makes its first search, and finishes those under way. If identifiers are still due at
+`--limit`, that round is the last, whatever `--wait` says. All that was found is reported, and Missing
+says how many identifiers were still to follow.
+
+It exits with 0 if no piece is known to be missing, 1 if some are or the search stopped at `--limit`,
+2 for a wrong option or setting, 3 if a service couldn't be searched (it still prints what it found),
+and 4 if nothing was found.
 
 ## Reading the report
 
@@ -128,12 +134,13 @@ read, and are about runs that finish.
    children is chosen, and the order of the chain's lines.
 5. **Missing pieces are never hidden.** Proved: the closing lines name each gap, missing start,
    missing finish and unrecorded parent as what it is, and each failure that's reported to them.
-   They say that nothing is missing just when there's none of those, and no unreadable entry was
-   reported. Only then can a search end with exit code 0. A round of searching only has no failure if
-   every page was read, and no identifier was still due. Only tested: the words for each kind of
-   piece, the other exit codes, recognizing and passing on an unreadable entry, matching the starts
-   and finishes of a call that ran twice, and that following identifiers finds all of a request's
-   calls (against a plain model).
+   They say so if the search stopped at `--limit`. They say that nothing is missing just when there's
+   none of those, and no unreadable entry was reported. Only then can a search end with exit code 0. A
+   round of searching only has no failure if every page was read, and then it says that it stopped
+   just when an identifier was still due. Only tested: the words for each kind of piece and for
+   stopping, counting the identifiers left, the other exit codes, recognizing and passing on an
+   unreadable entry, matching the starts and finishes of a call that ran twice, and that following
+   identifiers finds all of a request's calls (against a plain model).
 6. **Other requests are kept out.** Proved: every entry that's reported on is for one of the
    request's calls or an ancestor of one. A call that's tagged with another request gets a remark
    that says so. If the identifier only tags calls, then from the line that stands for the request

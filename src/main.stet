@@ -19,6 +19,7 @@ data Options {
   wait: NotNegative = 15s,  // keep asking for missing pieces for this long
   interval: Positive = 2s,  // pause for this long before asking again
   timeout: Positive = 20s,  // give up on one search after this long
+  limit: Positive = 60s,    // stop a round of searches after this long
 }
 
 Options is cli.Cli { request as "REQUEST" }
@@ -37,7 +38,7 @@ table Outcome    | exit_code: u8 {
 spec fn outcome_of(assembled: Story?, findings: Findings) -> Outcome {
   if not findings.failures.is_empty() { return :search_failed }
   told = assembled else return :not_found
-  if missing.lacks_nothing(told) and findings.unreadable.is_empty() {
+  if missing.lacks_nothing(told) and findings.unreadable.is_empty() and findings.unfollowed == 0 {
     :whole
   } else {
     :pieces_missing
@@ -48,6 +49,7 @@ fn tell(request: Id, findings: Findings) -> Outcome {
   claim if result == :whole {
     findings.failures.is_empty()
       and findings.unreadable.is_empty()
+      and findings.unfollowed == 0
       and not findings.entries.is_empty()
       and missing.is_complete(findings.entries)
   }
@@ -96,7 +98,12 @@ fn main() -> u8 {
 
   // The report gives each failure once, so the client needn't log every attempt.
   with Http = client.new_pool(quiet: true) {
-    patience = search.Patience { wait: options.wait, interval: options.interval }
+    patience = search.Patience {
+      wait: options.wait,
+      interval: options.interval,
+      limit: options.limit,
+    }
+
     findings = search.gather(services, options.request, patience, reason => {
       warn("asking again: {reason}")
     })

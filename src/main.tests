@@ -581,3 +581,65 @@ test "a round makes the searches that begin within its limit, and says just when
     }
   })
 }
+
+test "--limit sets how long a round may go on" {
+  with_services(() => {
+    log_jobs(1000, 50ms)
+    (run, took) = timed("R --wait 1s --limit 2s")
+    expect 2s <= took < 2.1s and run.stdout.count("job J") == 40
+    expect run.exit_code == 1 and run.stdout.ends_with("Missing\n{one_to_follow}")
+  })
+}
+
+test "a few jobs are followed to their end within the limit" {
+  with_services(() => {
+    log_jobs(5, 50ms)
+    run = run_command("R --wait 1s --limit 2s")
+    expect run.exit_code == 0 and run.stdout.count("job J") == 5
+    expect not run.stdout.contains("--limit")
+  })
+}
+
+test "the limit is for each round, and not for the whole run" {
+  with_services(() => {
+    log_jobs(5, 50ms)
+    log("jobs", as_job(ran("Late", "J5.", "worker", 60, 70)), late_by: 0.9s)
+    run = run_command("R --limit 2s --interval 3s")
+    expect run.exit_code == 0 and run.stdout.contains("job Late")
+  })
+}
+
+test "a round that's cut short is the last even if a service failed, and both are reported" {
+  with_services(() => {
+    log_request()
+    set_peer("jobs", :stall)
+    (run, took) = timed("R --limit 1s --timeout 3s")
+    expect run.exit_code == 3 and 3s <= took < 4s
+    expect run.stdout.contains("Missing\n  couldn't search the job logs: ")
+    expect run.stdout.ends_with(one_to_follow)
+  })
+}
+
+test "the first search is always made, and each identifier that's left counts once" {
+  with_services(() => {
+    // A falls due as the parent of B, and again as a child of R.
+    log("app", tagged("R", ran("B", "A", "db", 2, 7)))
+    log("app", ran("A", "R", "db", 1, 8) + ran("R", "", "web", 0, 9))
+    run = run_command("R --limit 1us")
+    expect run.exit_code == 1 and run.stdout.contains("│ │ B on db")
+    expect run.stdout.ends_with("at --limit, with 2 identifiers still to follow\n")
+  })
+}
+
+test "--limit is read and refused as --timeout is" {
+  (arguments, message) = each(
+    ("--limit 0s", "more than 0s"),
+    ("--limit soon", "length of time"),
+    ("--limit", "needs a value"),
+    ("--wait 5m --limit 250ms", "APP_LOGS_URL"),
+  )
+  scenarios.run(main, autostart: false, () => {
+    run = run_command("r {arguments}")
+    expect run.exit_code == 2 and run.stdout == "" and run.stderr.contains(message)
+  })
+}

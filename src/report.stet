@@ -90,7 +90,8 @@ fn write_left_out(findings: Findings, print: fn(Str)) {
 fn closing_lines(told: Story, findings: Findings) -> List<Text> {
   claim if missing.lacks_nothing(told)
       and findings.failures.is_empty()
-      and findings.unreadable.is_empty() {
+      and findings.unreadable.is_empty()
+      and findings.unfollowed == 0 {
     result == ["No piece is known to be missing."]
   } else {
     result.first() == "Missing" and not result.has("No piece is known to be missing.")
@@ -105,6 +106,9 @@ fn closing_lines(told: Story, findings: Findings) -> List<Text> {
   }
 
   claim every doubt in findings.failures + findings.unreadable { result.has("  {safe(doubt)}") }
+  claim if findings.unfollowed > 0 {
+    result.has("  {safe(search.stopped_at_limit(findings.unfollowed))}")
+  }
 
   pieces = missing.pieces(told)
   doubts = findings.doubts()

@@ -64,6 +64,13 @@ pub fn Trail.new(request: Id) -> Trail {
 
 pub spec fn Trail.is_followed_to_its_end(self) -> Bool { @due.size == 0 }
 
+// An identifier counts once, though it may have fallen due twice.
+pub fn Trail.due_count(self) -> Size {
+  claim (result == 0) == @is_followed_to_its_end()
+
+  Set.of(@due.map(id => id)).size
+}
+
 // Takes up to `count` of the identifiers that are due to be searched for.
 pub fn Trail.next_batch(edit self, count: Size) -> List<Id> {
   claim if count > 0 and result.is_empty() { @is_followed_to_its_end() }

@@ -4,6 +4,7 @@ set -eu
 
 "$PROGRAM" --help > out
 grep -q 'REQUEST' out
+grep -q -- '--limit TIME' out
 
 code=0
 env -u APP_LOGS_URL "$PROGRAM" req-1 2> err || code=$?
