@@ -37,7 +37,7 @@ pub type Trail {
   kept: Set<Entry> = Set(),
   // The children that were seen under each ancestor, and didn't belong to the request at the time.
   passed_over: Map<Id, Set<Id>> = Map(),
-  // Each ancestor and child from such an entry that was tagged with another request.
+  // The parent and the call from each dropped entry that was tagged with another request.
   anothers: Set<(Id, Id)> = Set(),
 }
   claim @standings.get(@request) == :inside
@@ -106,10 +106,8 @@ pub fn Trail.add(edit self, entry: Entry) {
     (old @standings).get(id) == standing or @due.items().has(id)
   }
 
-  // An entry that shows another request's call under an ancestor is never forgotten.
-  claim if entry.request is not none
-      and entry.parent is some(parent)
-      and (old @standings).has(parent) {
+  // Where another request's call ran is never forgotten, as that may turn out to be an ancestor.
+  claim if entry.request is not none and entry.parent is some(parent) {
     @standings.has(entry.id) or @anothers.has((parent, entry.id))
   }
 
@@ -123,8 +121,8 @@ pub fn Trail.add(edit self, entry: Entry) {
   if @standings.has(entry.id) {
     @kept.add(entry)
     if entry.parent is some(parent) { follow(edit @standings, edit @due, parent, :above) }
-  } else if entry.parent is some(parent) and parent_standing == :above {
-    @passed_over.get_or_insert(parent, Set()).add(entry.id)
+  } else if entry.parent is some(parent) {
+    if parent_standing == :above { @passed_over.get_or_insert(parent, Set()).add(entry.id) }
     if entry.request is not none { @anothers.add((parent, entry.id)) }
   }
 }
@@ -150,13 +148,16 @@ pub fn Trail.left_out(self) -> List<(Id, Int)> {
 
 // The ancestors that also ran a call of another request's, which was left out, and all above them.
 pub fn Trail.shared_ancestors(self) -> Set<Id> {
-  claim every (parent, child) in @anothers { @standings.has(child) or result.has(parent) }
+  claim every (parent, child) in @anothers {
+    if @standings.has(parent) and not @standings.has(child) { result.has(parent) }
+  }
+
   claim every entry in @kept {
     if result.has(entry.id) and entry.parent is some(parent) { result.has(parent) }
   }
 
   var pending = @anothers.filter_map(((parent, child)) => {
-    if @standings.has(child) { none } else { parent }
+    if @standings.has(parent) and not @standings.has(child) { parent } else { none }
   })
 
   if pending.is_empty() { return Set() }
@@ -165,7 +166,9 @@ pub fn Trail.shared_ancestors(self) -> Set<Id> {
   var found = Set<Id>()
   while pending.pop() is some(id) {
     invariant every (parent, child) in @anothers {
-      @standings.has(child) or found.has(parent) or pending.has(parent)
+      if @standings.has(parent) and not @standings.has(child) {
+        found.has(parent) or pending.has(parent)
+      }
     }
 
     invariant every entry in @kept {

@@ -52,6 +52,13 @@ test "all that's above another request's call is shared, by any parent, and noth
   expect followed(log).shared_ancestors().keys().sorted() == ["batch", "cron", "lost"]
 }
 
+test "a batch is known to be shared whichever entry came first, even if the search goes no further" {
+  log = [start("mine", "batch", "r"), start("theirs", "batch", "r2"), start("far", "away", "r2")]
+  var trail = Trail("r")
+  for at in each([0, 1, 2], [2, 1, 0]) { trail.add(log[at]) }
+  expect trail.shared_ancestors().keys() == ["batch"]
+}
+
 test "a call that was passed over, but turns out to be an ancestor, doesn't make its parent shared" {
   log = [start("a", "top", "r"), start("b", "x", "r"), start("x", "y"), start("y", "top", "other")]
   expect followed(log, 1).shared_ancestors().is_empty()
