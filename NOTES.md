@@ -1,6 +1,10 @@
 # Notes
 
 ## Open questions about the spec
+- **What if no call in a shared batch is first by its own clock?** Which of my calls is first can
+  depend on the reference clock, which that call is meant to give. The first as read gives it. If the
+  adjustments then put another first, that one stands for the request and gives it instead. But if it
+  wouldn't be first by its own clock, it stands for the request and the reference isn't changed.
 - **Which log services?** SPEC.md names none, so both are taken to answer one small search API,
   which README.md gives. Another product needs a change to src/service.stet, or an adapter.
 - **Can an identifier be used twice,** as by a job that's retried? It's taken to name one call, which
@@ -41,7 +45,8 @@
   level, and marked.
 - If a shared call's entries name several parents, all of them are shared.
 - The reference clock is that of the call that stands for the request, or of the first call below its
-  gap. It's chosen by the times as they were read, before any is adjusted.
+  gap. It's chosen by the times as they were read, before any is adjusted. With a shared batch, it's
+  chosen again by the adjusted times, as the first question above says.
 - A story that looks whole is accepted once a further round adds nothing. So a call that's indexed
   later than that, and that nothing else mentions, isn't found. A longer `--interval` helps.
 - The last round begins once `--wait` has passed, so a run can take longer than that. A service that

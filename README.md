@@ -72,7 +72,7 @@ and 4 if nothing was found.
   and tags that call with another request. All that's above it is shared too. The first call that's
   tagged with yours then stands for the request and gives the reference clock, so the headline and the
   chain cover only that first call. The batch is still shown. Left-out calls with no tag don't make a
-  parent shared.
+  parent shared. NOTES.md has the one case where wrong clocks leave another machine as the reference.
 - `took` is how long the caller waited, and `own` is the part of that in which no child was running.
   Background jobs (`░`) aren't subtracted, and are never blamed for another call's wait. If a call
   was never answered, `took` runs to its finish, though its caller may have given up sooner.

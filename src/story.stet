@@ -159,7 +159,7 @@ pub fn assemble(request: Id, entries: [Entry], shared_ancestors: Set<Id> = Set()
 
   var paired = pair_across_clocks(request, entries, shared_ancestors)
   spec as_paired = paired
-  reconciled = clocks.reconcile(paired, try reference_host(request, paired, shared_ancestors))
+  reconciled = try reconcile_with_root(request, paired, shared_ancestors)
   paired.sort_by(call => reconciled.adjusted(call.readings()[0].1))
 
   var lines = nested_lines(paired)
@@ -321,14 +321,37 @@ fn time_lines(edit lines: List<Line>, reconciled: Clocks) {
   }
 }
 
-// The machine of the call that stands for the request, or of the first call below its gap. No clock
-// has been adjusted yet, so that goes by the times as they were read.
-fn reference_host(request: Id, paired: [Call], shared_ancestors: Set<Id>) -> Text? {
+// Adjusting clocks may change which call in a shared batch is the first. That one then gives the
+// reference, so long as it's still the first by its own clock.
+fn reconcile_with_root(request: Id, paired: [Call], shared_ancestors: Set<Id>) -> Clocks? {
+  rough = clocks.reconcile(paired, try reference_host(request, paired, shared_ancestors))
+  if shared_ancestors.is_empty() { return rough }
+
+  host = try reference_host(request, paired, shared_ancestors, rough)
+  if host == rough.reference { return rough }
+
+  again = clocks.reconcile(paired, host)
+  if reference_host(request, paired, shared_ancestors, again) == host { again } else { rough }
+}
+
+// The machine of the call that stands for the request, or of the first call below its gap. If no
+// clock has been adjusted yet, that goes by the times as they were read.
+fn reference_host(
+  request: Id,
+  paired: [Call],
+  shared_ancestors: Set<Id>,
+  reconciled: Clocks? = none,
+) -> Text? {
   claim (result is none) == paired.is_empty()
 
   if paired.is_empty() { return none }
 
-  lines = nested_lines(paired.sorted_by(call => call.readings()[0].1.time))
+  in_order = paired.sorted_by(call => {
+    (_, first) = call.readings()[0]
+    reconciled?.adjusted(first) else first.time
+  })
+
+  lines = nested_lines(in_order)
   root = root_of(lines, request, shared_ancestors)
   call = lines[root..].first_where(line => line.call is not none)?.call
     else panic("a gap has a call below it")

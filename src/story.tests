@@ -98,17 +98,33 @@ test "nor does a call or a gap above another request's call" {
   expect story.lines[story.root].row.id == "mine"
 }
 
+// The batch runs on web from 0 to 1000.
+fn shared_batch_with(entries: [Entry]) -> Story {
+  assemble("r", ran("batch", "", "web", 0, 1000) + entries, Set.of([Id("batch")]))
+    else panic("there are entries")
+}
+
 test "of several calls in a shared batch, the first stands for the request and gives the clock" {
   mine = tagged("r", ran("a", "batch", "db", 700, 900) + ran("b", "batch", "api", 100, 600))
-  story = assemble("r", ran("batch", "", "web", 0, 9000) + mine, Set.of([Id("batch")]))
-    else panic("there are entries")
+  story = shared_batch_with(mine)
   expect story.lines[story.root].row.id == "b" and story.clocks.reference == "api"
+}
+
+test "a call in a shared batch gives the clock even if it's only first once clocks are adjusted" {
+  mine = tagged("r", ran("a", "batch", "api", 5100, 5900) + ran("b", "batch", "web", 300, 400))
+  story = shared_batch_with(mine)
+  expect story.lines[story.root].row.id == "a" and story.clocks.reference == "api"
+}
+
+test "but not if going by its clock would put another call first" {
+  mine = tagged("r", ran("a", "batch", "api", 5100, 5900) + ran("b", "batch", "db", 300, 400))
+  story = shared_batch_with(mine)
+  expect story.lines[story.root].row.id == "a" and story.clocks.reference == "db"
 }
 
 test "a shared batch doesn't stand for a request that's only named as a call's second parent" {
   mine = [logged("a", "batch", :start, "api", 100), logged("a", "r", :finish, "api", 600)]
-  story = assemble("r", ran("batch", "", "web", 0, 9000) + mine, Set.of([Id("batch")]))
-    else panic("there are entries")
+  story = shared_batch_with(mine)
   expect story.lines[story.root].row.id == "a"
 }
 
