@@ -1,32 +1,34 @@
 # Notes
 
 ## Open questions about the spec
-- **What if no call in a shared batch is first by its own clock?** Which of my calls is first can
-  depend on the reference clock, which that call is meant to give. The first as read gives it. If the
-  adjustments then put another first, that one stands for the request and gives it instead. But if it
-  wouldn't be first by its own clock, it stands for the request and the reference isn't changed.
+- **Can a caller give up on a whole split call?** The ticket only says so of a try or an unsplit call.
+  So an error on a `received` with no number is shown, but a try that seems to end after it is still
+  taken to have a fast clock if that makes it fit, and the report says that this was assumed.
+- **Can a call that isn't split lack a try?** By rule 5 it can. Each run with no number may be one of
+  the tries that seem to be missing, so only those beyond that are counted. Its figures don't change.
 - **Which log services?** SPEC.md names none, so both are taken to answer one small search API,
   which README.md gives. Another product needs a change to src/service.stet, or an adapter.
-- **Can an identifier be used twice,** as by a job that's retried? It's taken to name one call, which
-  runs from its first start to its last finish. The other entries are reported. So the pauses between
-  runs count as its own time, and a first run that outlives the retry's answer is noted as out of order.
 - **What if recorded parents form a loop?** Those calls can't all be under their parents, so one of
   them is shown under a gap that's marked as a loop.
 - **A fast clock, or a timeout?** With only starts and finishes, a call that seems to end after its
   parent could be either. It's taken to be a fast clock if setting that back makes the call fit, and
-  the report says that this was assumed. A call that was `sent` and never answered is left alone.
+  the report says that this was assumed. A call that was `sent` and never answered is left alone,
+  and so is one whose caller gave up.
 
 ## Rules that must always hold
 1. Every call that was found is shown once: under its recorded parent, or under a marked gap if that
-   parent is missing.
+   parent is missing. If that parent is split, it's under one of its tries. Every try that's found is
+   shown once, under its call.
 2. Time in which child calls overlap is never subtracted twice from their parent's time.
 3. Any clock adjustment is shown beside the original reading, and no clock is adjusted if every call
    already lies within its parent, with its own entries in order. If the parent's start is missing,
-   that means that the call doesn't begin before any of its other ancestors.
+   that means that the call doesn't begin before any of its other ancestors. A split call's child need
+   only fit the whole call. If a caller gave up, the start and finish may come after `received`.
 4. The chain of calls adds up to the total wait, and never blames a call for time when it wasn't
-   running.
+   running. No try is blamed for a pause in which none was running, and the cost of retries never
+   counts a moment twice.
 5. I'm never told that a story is whole when a piece is known to be missing, or a search failed or was
-   cut short.
+   cut short. A try that's known to be missing is such a piece.
 6. Another request's calls are never mixed into mine. A call is only shown if it's one of my request's
    calls, as defined below, or an ancestor of one. If it's tagged with another request, I'm told so.
    A batch that's known to be shared is never reported as my wait.
@@ -46,7 +48,8 @@
 - If a shared call's entries name several parents, all of them are shared.
 - The reference clock is that of the call that stands for the request, or of the first call below its
   gap. It's chosen by the times as they were read, before any is adjusted. With a shared batch, it's
-  chosen again by the adjusted times, as the first question above says.
+  chosen again by the adjusted times. If those put another of my calls first, that one stands for the
+  request, and gives the reference too unless it wouldn't be first by its own clock.
 - A story that looks whole is accepted once a further round adds nothing. So a call that's indexed
   later than that, and that nothing else mentions, isn't found. A longer `--interval` helps.
 - The last round begins once `--wait` has passed, so a run can take longer than that. A service that
@@ -66,9 +69,28 @@
   as its parent does isn't. A call that took no time doesn't divide a stretch in which none was running.
 - An abandoned call that stands for the request keeps its whole time on the chain, by rule 4, and has
   the note that its share is a guess.
+- An identifier that's used twice names one call, from its first sending or start to its last answer or
+  finish. If it isn't split, the other entries are reported, the pauses between runs count as its own
+  time, and a first run that outlives the retry's answer is noted as out of order.
 - If a retried call's last run has no finish or no answer, its time is only a lower bound. The same
   goes for a first run with no start, or no `sent`. Runs on different machines are put in order by
-  what the calls that ran once show of those clocks.
+  what the calls and tries that ran once show of those clocks.
+- An `attempt` has to be in range once `--first-attempt` is allowed for. So with 0, 1000000 is ignored.
+- A name, a parent, a tag or a kind is the whole call's, whichever try logged it, and so are the remarks
+  on those. Remarks on a reading or an error are below its try, or below the call if it has no number.
+- A background job's tries are timed from their starts, and are never abandoned. If any answer to a job
+  was `received`, none of its tries is in the background.
+- For clocks, a split call's child has to lie between the first start and the last finish of any try.
+  Where a try that lacks those may have gone further, the call's `sent` or `received` stands in. A
+  child is only out of order if it began before the whole call, but it's said to outlast its try.
+- A child or a try with no start in the timeline is placed by its first reading.
+- A try with no known beginning or end isn't stretched over children that may be a neighbor's, because
+  that neighbor is missing or has no known beginning. By rule 4, the time goes to the call instead.
+- If the first try is missing, a `sent` with no number still gives a waited-for call its exact start.
+  A background job is then said to have been queued for `at most` so long.
+- Where an event was logged twice, the last `received` and the last `finish` say whether the caller
+  gave up. It didn't if it sent the call again. A call with no `sent` that only started after its
+  caller gave up has no times.
 - Each machine has one adjustment for the whole story. Times that it can't put in order are noted.
 - A clock that can't be right, by the request's own, is moved far enough to leave the others alone.
 - If either of two clocks could be wrong, the one that's behind is set forward.
