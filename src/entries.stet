@@ -8,6 +8,12 @@ pub type Id = Text where not it.is_empty(), "can't be empty"
 // the call or queued the job, and when it `received` the answer.
 pub type Event = sent | start | finish | received
 
+// Which try of a call an entry is from, counting from 1.
+pub type Attempt = Int where 1 <= it <= 1_000_000
+
+// The number that the logs give to a call's first try.
+pub type FirstAttempt = Int where 0 <= it <= 1, "must be 0 or 1"
+
 // A time, and the machine whose clock it was read from.
 pub data Reading { time: Moment, host: Text }
 
@@ -19,6 +25,8 @@ pub data Entry {
   request: Id? = none,
   name: Text? = none,
   is_job: Bool = false,
+  attempt: Attempt? = none,
+  error: Text? = none,
 }
 
 type Kind = Text where it == "call" or it == "job" or it.is_empty(), "must be call or job"
@@ -36,7 +44,7 @@ data Logged is Json {
 
 // Returns none for an ordinary log line, which a search finds if it mentions an identifier. Fails
 // for a line that has one of the four events, but can't be read.
-pub fn read(line: json.Node) -> Entry? {
+pub fn read(line: json.Node, first_attempt: FirstAttempt = 1) -> Entry? {
   _ = try Event.from_name(try line.at("event").as_text())
   logged = line.decode<Logged>()
   Entry {
@@ -47,7 +55,21 @@ pub fn read(line: json.Node) -> Entry? {
     request: unless_empty(logged.request),
     name: unless_empty(logged.name),
     is_job: logged.kind == "job",
+    attempt: attempt_in(line.at("attempt"), first_attempt),
+    error: error_in(line.at("error")),
   }
+}
+
+// Logs use these two names for other things too, so a value that doesn't fit is ignored.
+fn attempt_in(field: json.Node, first_attempt: FirstAttempt) -> Attempt? {
+  number = try field.as_float()  // Some loggers write 2 as 2.0.
+  if number != number.floor() { return none }
+  Attempt.of(try (number + F64(1 - first_attempt)).to_int())
+}
+
+fn error_in(field: json.Node) -> Text? {
+  text = try field.as_text()
+  if text.is_empty() { none } else { text }
 }
 
 // Many loggers write "" for a field that has no value.

@@ -46,3 +46,27 @@ test "a damaged entry is refused" {
   )
   expect read_text(line) fails json.Error { .. }
 }
+
+fn read_with(field: Str, value: Str, first_attempt: FirstAttempt = 1) -> Entry {
+  required = `{"id":"r","event":"finish","time":"1970-01-01T00:00:00Z","host":"w"`
+  read(json.parse(required + ",\"{field}\":{value}" + `}`).root(), first_attempt)
+    else panic("it has an event")
+}
+
+test "an attempt is a whole number up to a million, and is one higher if logs count from 0" {
+  number = each(1, 2, 1_000_000)
+  expect read_with("attempt", "{number}{each("", ".0")}").attempt == number
+  expect read_with("attempt", "{number - 1}", first_attempt: 0).attempt == number
+}
+
+test "any other attempt is ignored" {
+  value = each("-1", "1000001", "1.5", "9223372036854775807", "1e99", `"2"`, "true", "null", "[2]")
+  expect read_with("attempt", value, each(0, 1)).attempt is none
+  expect read_with("attempt", "0").attempt is none
+  expect read_with("attempt", "1000000", first_attempt: 0).attempt is none
+}
+
+test "an error is a text that isn't empty, and any other is ignored" {
+  expect read_with("error", `"deadlock"`).error == "deadlock"
+  expect read_with("error", each(`""`, "null", "false", "500", `{"code":1}`, `["a"]`)).error is none
+}

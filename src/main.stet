@@ -4,7 +4,7 @@
 import cli
 import client
 import io
-import ./entries { Id }
+import ./entries { FirstAttempt, Id }
 import ./missing
 import ./report
 import ./search { Findings }
@@ -15,11 +15,12 @@ import ./wording { safe }
 
 // Shows where one request's time went, and which pieces of its story are missing.
 data Options {
-  request: Id,              // the request's identifier
-  wait: NotNegative = 15s,  // keep asking for missing pieces for this long
-  interval: Positive = 2s,  // pause for this long before asking again
-  timeout: Positive = 20s,  // give up on one search after this long
-  limit: Positive = 60s,    // stop a round of searches after this long
+  request: Id,                      // the request's identifier
+  wait: NotNegative = 15s,          // keep asking for missing pieces for this long
+  interval: Positive = 2s,          // pause for this long before asking again
+  timeout: Positive = 20s,          // give up on one search after this long
+  limit: Positive = 60s,            // stop a round of searches after this long
+  first_attempt: FirstAttempt = 1,  // the number that the logs give a first try, 0 or 1
 }
 
 Options is cli.Cli { request as "REQUEST" }
@@ -76,8 +77,8 @@ fn tell(request: Id, findings: Findings) -> Outcome {
 
 fn warn(message: Str) { io.print_error("request-story: {safe(message)}") }
 
-fn connect(timeout: Duration) -> List<Service> {
-  [service.app_logs(timeout), service.job_logs(timeout)]
+fn connect(timeout: Duration, first_attempt: FirstAttempt) -> List<Service> {
+  [service.app_logs(timeout, first_attempt), service.job_logs(timeout, first_attempt)]
 }
 
 fn main() -> u8 {
@@ -92,7 +93,7 @@ fn main() -> u8 {
   }
 
   options = cli.read<Options>("request-story") catch e { return cli.report(e) }
-  services = connect(options.timeout) catch e {
+  services = connect(options.timeout, options.first_attempt) catch e {
     return io.report(Outcome.bad_setting.exit_code, "request-story: {e}")
   }
 

@@ -643,3 +643,19 @@ test "--limit is read and refused as --timeout is" {
     expect run.exit_code == 2 and run.stdout == "" and run.stderr.contains(message)
   })
 }
+
+// ## Tries and errors
+
+test "--first-attempt is 0 or 1" {
+  (arguments, message) = each(
+    ("r --first-attempt 2", "0 or 1"),
+    ("r --first-attempt=-1", "0 or 1"),
+    ("r --first-attempt", "needs a value"),
+    ("r --first-attempt 0", "APP_LOGS_URL"),
+    ("--first-attempt 1 r --wait 0s", "APP_LOGS_URL"),
+  )
+  scenarios.run(main, autostart: false, () => {
+    run = run_command(arguments)
+    expect run.exit_code == 2 and run.stdout == "" and run.stderr.contains(message)
+  })
+}

@@ -4,10 +4,15 @@ import json { Json }
 import settings
 import tasks
 import web
-import ./entries { Entry, Id }
+import ./entries { Entry, FirstAttempt, Id }
 
 // `timeout` limits one search, with all of its pages and retries.
-pub type Service { pub readonly name: Text, api: web.Client, timeout: Duration }
+pub type Service {
+  pub readonly name: Text,
+  api: web.Client,
+  timeout: Duration,
+  first_attempt: FirstAttempt,
+}
 
 // A line that has one of the four events, but can't be read.
 pub data Unreadable { line: Text, reason: Text }
@@ -19,7 +24,7 @@ pub data Answer {
   failure: Text? = none,
 }
 
-pub fn app_logs(timeout: Duration) -> Service {
+pub fn app_logs(timeout: Duration, first_attempt: FirstAttempt) -> Service {
   url = settings.url("APP_LOGS_URL") else fail error.bad_request("APP_LOGS_URL isn't set")
   auth = if settings.has("APP_LOGS_TOKEN") {
     web.bearer_from_env("APP_LOGS_TOKEN", url)
@@ -27,10 +32,10 @@ pub fn app_logs(timeout: Duration) -> Service {
     none
   }
 
-  Service("the app logs", web.site(url), auth, timeout)
+  Service("the app logs", web.site(url), auth, timeout, first_attempt)
 }
 
-pub fn job_logs(timeout: Duration) -> Service {
+pub fn job_logs(timeout: Duration, first_attempt: FirstAttempt) -> Service {
   url = settings.url("JOB_LOGS_URL") else fail error.bad_request("JOB_LOGS_URL isn't set")
   auth = if settings.has("JOB_LOGS_TOKEN") {
     web.bearer_from_env("JOB_LOGS_TOKEN", url)
@@ -38,12 +43,18 @@ pub fn job_logs(timeout: Duration) -> Service {
     none
   }
 
-  Service("the job logs", web.site(url), auth, timeout)
+  Service("the job logs", web.site(url), auth, timeout, first_attempt)
 }
 
-fn Service.new(name: Str, take site: web.Site, take auth: web.Auth?, timeout: Duration) -> Service {
+fn Service.new(
+  name: Str,
+  take site: web.Site,
+  take auth: web.Auth?,
+  timeout: Duration,
+  first_attempt: FirstAttempt,
+) -> Service {
   retry = web.Retry { max_attempts: 3, statuses: [408, 429, 500, 502, 503, 504] }
-  Service { name, api: web.Client { site, auth, timeout, retry }, timeout }
+  Service { name, api: web.Client { site, auth, timeout, retry }, timeout, first_attempt }
 }
 
 data Query is Json { ids: List<Id>, cursor: Text? }
@@ -79,7 +90,7 @@ fn Service.read_pages(self, ids: [Id], edit answer: Answer) {
   var query = Query { ids, cursor: none }, cursors = Set<Text>()
   loop {
     page = @fetch(query)
-    add_lines(page.root(), edit answer)
+    add_lines(page.root(), @first_attempt, edit answer)
 
     cursor = page.at("next").opt_text() else return
     if cursor.is_empty() { return }
@@ -105,7 +116,7 @@ fn Service.fetch(self, query: Query) -> json.Doc {
   json.parse_with(response.full_body().utf8_lossy(), options)
 }
 
-fn add_lines(page: json.Node, edit answer: Answer) {
+fn add_lines(page: json.Node, first_attempt: FirstAttempt, edit answer: Answer) {
   claim answer.failure == old answer.failure
 
   // A line that can't be read is never passed over in silence.
@@ -116,7 +127,7 @@ fn add_lines(page: json.Node, edit answer: Answer) {
   if page.get("entries") is some(lines) and not lines.has_value() { return }
 
   for line in page.at("entries").items() {
-    entry = entries.read(line) catch e {
+    entry = entries.read(line, first_attempt) catch e {
       answer.unreadable.push(Unreadable { line: line.json(), reason: "{e}" })
       continue
     }

@@ -5,6 +5,7 @@ set -eu
 "$PROGRAM" --help > out
 grep -q 'REQUEST' out
 grep -q -- '--limit TIME' out
+grep -q -- '--first-attempt N' out
 
 code=0
 env -u APP_LOGS_URL "$PROGRAM" req-1 2> err || code=$?
