@@ -8,6 +8,7 @@ pub data Call {
   parent: Id? = none,
   is_job: Bool = false,
   requests: List<Id> = [],  // those that its entries are tagged with
+  errors: List<Text> = [],  // each different one, in order of event and then of time
   sent: Reading? = none,
   start: Reading? = none,
   finish: Reading? = none,
@@ -173,6 +174,7 @@ pub fn pair(entries: [Entry], shifts: Shifts = Shifts()) -> List<Call> {
       entry.reading.host[..],
       entry.parent else "",
       entry.name else "",
+      entry.error else "",
     )
   )
   proof runs_are_whole(sorted)
@@ -199,6 +201,7 @@ fn call_of(own: [Entry], shifts: Shifts) -> Call {
     parent: parents.first(),
     is_job: own.any(entry => entry.is_job),
     requests: Set.of(own.filter_map(entry => entry.request)).keys().sorted(),
+    errors: errors_in(own),
     sent: own.first_where(entry => entry.event == :sent)?.reading,
     start: own.first_where(entry => entry.event == :start)?.reading,
     finish: own.last_where(entry => entry.event == :finish)?.reading,
@@ -213,6 +216,8 @@ fn call_of(own: [Entry], shifts: Shifts) -> Call {
   call.outrun = outrun(own, :sent, :received, shifts) + outrun(own, :start, :finish, shifts)
   call
 }
+
+fn errors_in(own: [Entry]) -> List<Text> { Set.of(own.filter_map(entry => entry.error)).keys() }
 
 // Of a pair of events, the opening if an earlier run closed before it, and the closing if a later
 // run opened after it. Where the two times are the same, that run shows in the counts.

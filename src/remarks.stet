@@ -32,12 +32,23 @@ pub fn about(told: Story, at: Size) -> List<Text> {
     }
   }
 
+  claim if told.lines[at].call is some(call) {
+    every error in call.errors { result.has("error: {safe(error)}") }
+  }
+
   call = told.lines[at].call else return []
-  adjustments(call, told.clocks)
+  errors(call)
+    + adjustments(call, told.clocks)
     + delays(call, told.clocks)
     + misfits(told, at, call)
     + disagreements(call, told.clocks)
     + other_requests(call, told.request)
+}
+
+pub fn errors(call: Call) -> List<Text> {
+  claim every error in call.errors { result.has("error: {safe(error)}") }
+
+  call.errors.map(error => "error: {safe(error)}")
 }
 
 fn other_requests(call: Call, mine: Id) -> List<Text> {

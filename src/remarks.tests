@@ -1,5 +1,5 @@
 import ./entries { Entry, Reading }
-import ./samples { as_job, asked, at, logged, ran, tagged }
+import ./samples { as_job, asked, at, failing, logged, ran, tagged }
 import ./story
 
 // The remarks on the call a, in a request that runs on web from 0 to 1000.
@@ -71,4 +71,11 @@ test "a call that's tagged with another request says so, even if it's tagged wit
   expect remarks(
     tagged("q", ran("a", "r", "db", 1, 2)) + tagged(each("q", "r"), ran("a", "r", "db", 1, 2))
   ) == ["logged as part of another request, q"]
+}
+
+test "each different error is one remark" {
+  call = asked("a", "r", "web", 1, 2) + ran("a", "r", "db", 1, 2)
+  expect remarks(
+    failing(:start, "slow", failing(:finish, "full", failing(:received, "full", call)))
+  ) == ["error: slow", "error: full"]
 }

@@ -2,8 +2,9 @@
 import ./chain { Link }
 import ./clocks { Adjustment, Clocks }
 import ./missing { Lack }
+import ./remarks
 import ./search { Findings }
-import ./story { Story }
+import ./story { Line, Story }
 import ./timeline
 import ./wording { milliseconds, safe, signed_milliseconds, title }
 
@@ -38,9 +39,20 @@ fn write_chain(told: Story, links: [Link], print: fn(Str)) {
       else panic("a share is part of the wait")
     figures = "{milliseconds(link.share).pad_start(width)}  {"{percent}%".pad_start(4)}"
     indent = "│ ".repeat(line.row.depth - told.lines[told.root].row.depth)
-    guess = if line.given_up is none { "" } else { " [never answered, so its share is a guess]" }
-    print("  {figures}  {indent}{title(line)}{guess}{caution(told, link.line)}")
+    notes = notes_on(line).map(note => " [{note}]").join("")
+    print("  {figures}  {indent}{title(line)}{notes}{caution(told, link.line)}")
   }
+}
+
+fn notes_on(line: Line) -> List<Text> {
+  call = line.call else return []
+  var notes = List<Text>()
+  if line.given_up is not none { notes.push("never answered, so its share is a guess") }
+  if not call.other_readings.is_empty() {
+    notes.push("logged more than once, so this may include pauses")
+  }
+
+  notes + remarks.errors(call)
 }
 
 fn caution(told: Story, at: Size) -> Str {

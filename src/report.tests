@@ -1,5 +1,5 @@
 import ./entries { Entry, Id, Reading }
-import ./samples { Drawn, Host, as_job, asked, at, logged, ran, unanswered }
+import ./samples { Drawn, Host, as_job, asked, at, failing, logged, ran, unanswered }
 import ./story
 
 fn report_on(entries: [Entry], failures: [Text] = []) -> Text {
@@ -72,6 +72,19 @@ test "an abandoned call with no finish has both notes on the chain" {
     .contains("│ a [never answered, so its share is a guess] [its times aren't all known]\n")
 }
 
+test "each error is a note on the chain" {
+  call = failing(:start, "cold", failing(:finish, "deadlock", ran("a", "r", "db", 100, 900)))
+  expect report_on(ran("r", "", "web", 0, 1000) + call)
+    .contains("  800   80%  │ a [error: cold] [error: deadlock]\n")
+}
+
+test "a call with two readings for an event may include pauses, but not one with a repeated entry" {
+  once = ran("r", "", "web", 0, 10)
+  expect report_on(once + ran("r", "", "web", 90, 100))
+    .contains("  100  100%  r [logged more than once, so this may include pauses]\n")
+  expect report_on(once + failing(:finish, "full", once)).contains("  10  100%  r [error: full]\n")
+}
+
 test "a clock that's set forward is listed too" {
   expect report_on(ran("r", "", "web", 0, 1000) + ran("a", "r", "db", -30, 100))
     .contains("Clocks adjusted to agree with web\n  db by +30 ms (+30 to +900 would fit)\n")
@@ -130,6 +143,7 @@ test "no text from a log or a service can add a line or an escape" (drawn: List<
     parent: entry.parent.map(id => hostile(id)),
     request: entry.request.map(id => hostile(id)),
     name: hostile("name"),
+    error: entry.error.map(error => "{hostile(error)}"),
     reading: Reading { ..entry.reading, host: hostile(entry.reading.host) },
   })
 

@@ -34,6 +34,11 @@ pub fn tagged(request: Id, entries: [Entry]) -> List<Entry> {
   entries.map(entry => Entry { ..entry, request })
 }
 
+// Puts the error on the entries for this event.
+pub fn failing(event: Event, error: Str, entries: [Entry]) -> List<Entry> {
+  entries.map(entry => if entry.event == event { Entry { ..entry, error } } else { entry })
+}
+
 // There are few identifiers and hosts, so that generated entries often name the same ones.
 pub type Name = r | a | b | c | d | e
 pub type Host = web | api | db
@@ -46,11 +51,12 @@ pub data Drawn {
   host: Host,
   ms: u8,
   is_job: Bool,
+  error: Name?,
 }
 
 pub fn Drawn.entry(self) -> Entry {
   entry = logged(@id.name, @parent?.name else "", @event, @host.name, @ms)
-  Entry { ..entry, request: Id.of(@request?.name else ""), is_job: @is_job }
+  Entry { ..entry, request: Id.of(@request?.name else ""), is_job: @is_job, error: @error?.name }
 }
 
 pub fn span(begin: Int, end: Int) -> Span { Span { begin: at(begin), end: at(end) } }
