@@ -18,6 +18,8 @@ pub data Call {
   other_readings: List<(Event, Reading)> = [],
   // The events whose readings aren't really its first or last, since another run went past them.
   outrun: List<Event> = [],
+  // Its `received` has an error and its `finish` has none, as after a timeout or a refusal.
+  caller_gave_up: Bool = false,
 }
 
 pub fn Call.reading_of(self, event: Event) -> Reading? {
@@ -65,11 +67,35 @@ pub fn Call.bounds(self) -> List<(Event, Reading)> {
   bounds
 }
 
+// The nearest of its bounds that can't come after this event. A call may go on once its caller has
+// given up.
+pub fn Call.bound_before(self, event: Event) -> (Event, Reading)? {
+  claim if result is some((earlier, reading)) {
+    @reading_of(earlier) == reading and @must_precede(earlier, event)
+  }
+
+  for earlier in reverse Event.all[..Int(event)] {
+    if @caller_gave_up and event == :received and earlier != :sent { continue }
+    if @bound(earlier) is some(reading) { return (earlier, reading) }
+  }
+
+  none
+}
+
+pub spec fn Call.must_precede(self, earlier: Event, later: Event) -> Bool {
+  Int(earlier) < Int(later)
+    and not (@caller_gave_up and earlier is :start | :finish and later == :received)
+}
+
 // A parent doesn't wait for a job, unless it logged that it received the job's answer.
 pub fn Call.is_background(self) -> Bool { @is_job and @received is none }
 
 pub fn Call.is_unanswered(self) -> Bool {
   not @is_job and @sent is not none and @bound(:received) is none
+}
+
+pub fn Call.may_not_have_arrived(self) -> Bool {
+  @caller_gave_up and @start is none and @finish is none
 }
 
 // The reading is one that was logged for this event, and it's only none if none was.
@@ -98,6 +124,12 @@ spec fn are_tags(entries: [Entry], id: Id, requests: [Id]) -> Bool {
     }
 }
 
+spec fn is_failed(entries: [Entry], id: Id, event: Event, reading: Reading?) -> Bool {
+  any entry in entries {
+    entry.id == id and entry.event == event and entry.reading == reading and entry.error is not none
+  }
+}
+
 // The call says what its own entries say, and nothing that another call's do.
 pub spec fn Call.is_made_from(self, entries: [Entry]) -> Bool {
   (any entry in entries { entry.id == @id })
@@ -108,6 +140,9 @@ pub spec fn Call.is_made_from(self, entries: [Entry]) -> Bool {
     and is_logged(entries, @id, :start, @start)
     and is_logged(entries, @id, :finish, @finish)
     and is_logged(entries, @id, :received, @received)
+    and @caller_gave_up
+      == (is_failed(entries, @id, :received, @bound(:received))
+        and not is_failed(entries, @id, :finish, @finish))
 }
 
 // For each machine, how far its clock is taken to be behind.
@@ -214,7 +249,13 @@ fn call_of(own: [Entry], shifts: Shifts) -> Call {
     own.map(entry => (entry.event, entry.reading)).filter(it => not used.has(it))
   call.other_readings.dedup()
   call.outrun = outrun(own, :sent, :received, shifts) + outrun(own, :start, :finish, shifts)
+  call.caller_gave_up =
+    has_error(own, :received, call.bound(:received)) and not has_error(own, :finish, call.finish)
   call
+}
+
+fn has_error(own: [Entry], event: Event, reading: Reading?) -> Bool {
+  own.any(entry => entry.error is not none and entry.event == event and entry.reading == reading)
 }
 
 fn errors_in(own: [Entry]) -> List<Text> { Set.of(own.filter_map(entry => entry.error)).keys() }

@@ -23,7 +23,7 @@ fn Order.margin(self) -> Duration { @earlier.time - @later.time }
 spec fn is_in_order(call: Call) -> Bool {
   every earlier: Event {
     every later: Event {
-      if Int(earlier) < Int(later)
+      if call.must_precede(earlier, later)
           and call.reading_of(earlier) is some(first)
           and call.reading_of(later) is some(second) {
         first.time <= second.time
@@ -40,13 +40,16 @@ spec fn begins_after(call: Call, above: Call) -> Bool {
   }
 }
 
-// A background job may end after its parent, and so may a call that was never answered.
+// A background job may end after its parent, and so may a call that was never answered. Once a
+// caller has given up, its `received` is no limit on the call or on that call's children.
 spec fn lies_within(call: Call, parent: Call) -> Bool {
   may_outlast = call.received is none and (call.is_job or call.sent is not none)
+  end = if parent.caller_gave_up { parent.finish } else { parent.finish else parent.received }
   begins_after(call, parent) and every event: Event {
     if not may_outlast
+        and (event == :received or not call.caller_gave_up)
         and call.reading_of(event) is some(reading)
-        and (parent.finish else parent.received) is some(ended) {
+        and end is some(ended) {
       reading.time <= ended.time
     }
   }
@@ -159,9 +162,8 @@ fn orders(calls: [Call]) -> (List<Order>, List<Order>) {
   positions = tree.positions_by_id(calls)
   var certain = List<Order>(), likely = List<Order>()
   for call in calls {
-    bounds = call.bounds()
-    for at in 1..bounds.size {
-      certain.push(Order { earlier: bounds[at - 1].1, later: bounds[at].1 })
+    for (event, later) in call.bounds() {
+      if call.bound_before(event) is some((_, earlier)) { certain.push(Order { earlier, later }) }
     }
 
     readings = call.readings().map(((_, reading)) => reading)
@@ -172,7 +174,7 @@ fn orders(calls: [Call]) -> (List<Order>, List<Order>) {
 
     // A call that was sent and never answered is what a timeout looks like.
     if call.is_background() or call.is_unanswered() { continue }
-    if (parent.bound(:finish) else parent.bound(:received)) is some(parent_ended) {
+    if ending_of(parent) is some(parent_ended) {
       likely.push(Order { earlier: readings[readings.size - 1], later: parent_ended })
     }
   }
@@ -181,6 +183,10 @@ fn orders(calls: [Call]) -> (List<Order>, List<Order>) {
 }
 
 fn beginning_of(call: Call) -> Reading? { call.bound(:start) else call.bound(:sent) }
+
+fn ending_of(call: Call) -> Reading? {
+  call.bound(:finish) else if call.caller_gave_up { none } else { call.bound(:received) }
+}
 
 // The beginning of the nearest of its ancestors that has one.
 fn beginning_above(calls: [Call], positions: Map<Id, Size>, from: Call) -> Reading? {

@@ -1,6 +1,6 @@
 import ./calls
 import ./entries { Entry }
-import ./samples { Host, as_job, asked, logged, on, ran }
+import ./samples { Host, as_job, asked, failing, logged, on, ran }
 
 // The request runs on web from 0 to 1000.
 fn clocks_with(entries: [Entry]) -> Clocks {
@@ -70,6 +70,14 @@ test "a call whose parent's start is lost still can't begin before the request" 
 test "of two orders that contradict each other, the one that needs less adjustment wins" {
   entries = asked("a", "r", "web", 100, 200) + ran("a", "r", "db", 90, 500)
   expect moved(entries, "db") == 10ms
+}
+
+test "once a caller has given up, its answer limits neither the call nor that call's children" {
+  timed_out = failing(:received, "timeout", asked("a", "r", "web", 100, 600))
+  hung = [logged("a", "r", :start, "api", 2000)] + ran("b", "a", "db", 2010, 2020)
+  expect moved(timed_out + hung, each("api", "db")) == 0s
+  expect moved(timed_out + ran("a", "r", "api", 2000, 2050), "api") == 0s
+  expect moved(timed_out + ran("a", "r", "api", 70, 2050), "api") == 30ms
 }
 
 data Hop { host: Host, delay: u8, logs_sending: Bool }

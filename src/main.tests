@@ -6,7 +6,7 @@ import server/scenarios {
   set_peer_behavior,
 }
 import ./entries { Entry }
-import ./samples { as_job, logged, ran, tagged, unanswered }
+import ./samples { as_job, asked, failing, logged, ran, tagged, unanswered }
 
 with scenarios
 
@@ -62,6 +62,7 @@ fn log(peer: Str, entries: [Entry], late_by: Duration = 0s) {
       .text("host", entry.reading.host)
       .put("parent", entry.parent)
       .put("request", entry.request)
+      .put("error", entry.error)
       .text("kind", if entry.is_job { "job" } else { "call" })
       .finish()
     Peers.store(peer, line, Clock.now() + late_by)
@@ -658,4 +659,66 @@ test "--first-attempt is 0 or 1" {
     run = run_command(arguments)
     expect run.exit_code == 2 and run.stdout == "" and run.stderr.contains(message)
   })
+}
+
+// The lines of a report, without their bars, their marks for the chain, or any padding.
+data Told {
+  exit_code: Int,
+  top: List<Text>,
+  timeline: List<Text>,
+  chain: List<Text>,
+  rest: List<Text>,
+}
+
+// The request r runs on web from 0 to `end`.
+fn told_of(end: Int, entries: [Entry]) -> Told {
+  var run = CommandResult {}
+  with_services(() => {
+    log("app", ran("r", "", "web", 0, end) + entries)
+    run = run_command("r --wait 0s")
+  })
+
+  sections = run.stdout.split_text("\n\n").map(section => section.lines().map(line => bare(line)))
+  Told {
+    exit_code: run.exit_code,
+    top: sections[0],
+    timeline: sections[1][2..],
+    chain: sections[2][1..],
+    rest: sections[3..].flat_map(section => section),
+  }
+}
+
+fn bare(line: Str) -> Text {
+  line.words()
+    .filter(word => not ["*", "|", "█", "░", ">", "%"].any(mark => word.contains(mark)))
+    .join(" ")
+}
+
+const nothing_missing = "No piece is known to be missing."
+
+fn timed_out() -> List<Entry> {
+  failing(:received, "timeout", asked("c", "r", "web", 100, 600))
+}
+
+test "a timeout in a queue moves no clock" {
+  told = told_of(1000, timed_out() + ran("c", "r", "a", 900, 950))
+  expect told == Told {
+    exit_code: 0,
+    top: ["r took 1000 ms."],
+    timeline: [
+      "0 1000 500 r on web",
+      "100 500 500 │ c on a",
+      "│ │ - error: timeout",
+      "│ │ - it finished 350 ms after its caller gave up",
+    ],
+    chain: ["500 r", "500 │ c [error: timeout]"],
+    rest: [nothing_missing],
+  }
+}
+
+test "if the finish has an error too, the caller didn't give up" {
+  told = told_of(1000, timed_out() + failing(:finish, "timeout", ran("c", "r", "a", 900, 950)))
+  expect told.exit_code == 0 and told.rest[1] == "a by -350 ms (-800 to -350 would fit)"
+  expect told.timeline.count(line => line.contains("error: timeout")) == 1
+  expect not told.timeline.any(line => line.contains("gave up"))
 }

@@ -1,6 +1,6 @@
 // Lists the pieces that a story is known to lack.
 import ./calls { Call }
-import ./entries { Entry, Event }
+import ./entries { Entry, Event, Id }
 import ./story { Line, Story }
 
 pub type Lack =
@@ -20,8 +20,11 @@ pub table describe(lack: Lack) -> Str {
 
 pub data Piece { line: Size, lack: Lack }
 
-spec fn has_both_ends(line: Line) -> Bool {
-  line.call is some(call) and call.start is not none and call.finish is not none
+// A call whose caller gave up may never have arrived, and then it has neither end.
+spec fn has_its_ends(line: Line) -> Bool {
+  line.call is some(call)
+    and (call.start is none) == (call.finish is none)
+    and (call.start is not none or call.caller_gave_up)
 }
 
 spec fn oldest_ancestor(lines: [Line], at: Int) -> Int {
@@ -51,6 +54,7 @@ spec fn is_lacking(line: Line, is_top: Bool, lack: Lack) -> Bool {
 
 // The event wasn't logged for the outermost run, or was logged less often than its partner.
 spec fn lacks_one(call: Call, event: Event, partner: Event) -> Bool {
+  if call.caller_gave_up and call.start is none and call.finish is none { return false }
   call.bound(event) is none or times_logged(call, event) < times_logged(call, partner)
 }
 
@@ -65,12 +69,18 @@ pub spec fn lacks_nothing(told: Story) -> Bool {
   }
 }
 
-// This goes by the entries alone. Each call has a start and a finish, and if it names any parent,
-// one that it names was found.
+spec fn has_event(entries: [Entry], id: Id, event: Event) -> Bool {
+  any entry in entries { entry.id == id and entry.event == event }
+}
+
+// This goes by the entries alone. Each call has a start and a finish, or else has neither and was
+// answered with an error. If it names any parent, one that it names was found.
 pub spec fn is_complete(entries: [Entry]) -> Bool {
   every entry in entries {
-    (any start in entries { start.id == entry.id and start.event == :start })
-      and (any finish in entries { finish.id == entry.id and finish.event == :finish })
+    has_event(entries, entry.id, :start) == has_event(entries, entry.id, :finish)
+      and (has_event(entries, entry.id, :start) or any answer in entries {
+        answer.id == entry.id and answer.event == :received and answer.error is not none
+      })
       and (entry.parent is none or any naming in entries {
         naming.id == entry.id and any parent in entries { naming.parent == parent.id }
       })
@@ -81,7 +91,7 @@ pub proof fn whole_story_is_complete(told: Story, entries: [Entry]) {
   require story.shows_each_call(told.lines, entries), lacks_nothing(told)
   claim is_complete(entries)
 
-  prove every at, line in told.lines { has_both_ends(line) } by {
+  prove every at, line in told.lines { has_its_ends(line) } by {
     prove not is_missing(told, at, :start) and not is_missing(told, at, :finish)
   }
 }
@@ -98,7 +108,7 @@ pub fn pieces(told: Story) -> List<Piece> {
 
   // A gap, or a call that lacks a start or a finish, never goes unmentioned.
   claim every at, line in told.lines {
-    has_both_ends(line) or any piece in result { piece.line == at }
+    has_its_ends(line) or any piece in result { piece.line == at }
   }
 
   // The request, or its oldest ancestor, is the one call that needs no parent.
@@ -118,7 +128,7 @@ pub fn pieces(told: Story) -> List<Piece> {
 }
 
 fn lacks(line: Line, is_top: Bool) -> List<Lack> {
-  claim has_both_ends(line) or result.size > 0
+  claim has_its_ends(line) or result.size > 0
   claim every lack: Lack { result.has(lack) == is_lacking(line, is_top, lack) }
 
   call = line.call
@@ -129,6 +139,8 @@ fn lacks(line: Line, is_top: Bool) -> List<Lack> {
   finishes = Int(call.finish is not none) + repeats(call, :finish)
   var found = List<Lack>()
   if call.parent is none and not is_top { found.push(:parent) }
+  if call.may_not_have_arrived() { return found }
+
   if call.bound(:start) is none or starts < finishes { found.push(:start) }
   if call.bound(:finish) is none or finishes < starts { found.push(:finish) }
   found

@@ -1,5 +1,5 @@
 import ./entries { Entry }
-import ./samples { asked, logged, ran }
+import ./samples { asked, failing, logged, ran }
 import ./story
 
 fn lacking(entries: [Entry]) -> Text {
@@ -34,4 +34,12 @@ test "a parent that's missing, not recorded or in a loop" {
   expect lacking(request() + ran("a", "x", "db", 1, 2)) == "x all_entries"
   expect lacking(request() + ran("a", "", "db", 1, 2)) == "a parent"
   expect lacking(request() + ran("a", "a", "db", 1, 2)) == "a true_parent"
+}
+
+test "a call whose caller gave up may never have arrived, unless it has a start or a finish" {
+  refused = request() + failing(:received, "refused", asked("a", "r", "web", 1, 2))
+  expect lacking(refused) == ""
+  expect lacking(refused + [logged("a", "r", :start, "db", 1)]) == "a finish"
+  expect lacking(refused + [logged("a", "r", :finish, "db", 9)]) == "a start"
+  expect lacking(refused + [logged("a", "r", :sent, "web", 9)]) == "a start, a finish"
 }

@@ -84,6 +84,10 @@ fn original(event: Event, reading: Reading) -> Text {
 
 // Time that the call spent away from its own machine.
 fn delays(call: Call, clocks: Clocks) -> List<Text> {
+  if overrun(call, clocks) is some(late) {
+    return ["it finished {milliseconds(late)} ms after its caller gave up"]
+  }
+
   sending = call.sent else return []
   if call.is_unanswered() { return ["its caller logged no answer"] }
   if call.is_background() and call.start is none {
@@ -105,12 +109,20 @@ fn delays(call: Call, clocks: Clocks) -> List<Text> {
   ["{milliseconds(transit)} ms of this was in transit or in a queue"]
 }
 
+// How long the call went on after its caller gave up, if it did.
+fn overrun(call: Call, clocks: Clocks) -> Duration? {
+  if not call.caller_gave_up { return none }
+
+  late = clocks.adjusted(try call.finish) - clocks.adjusted(try call.received)
+  if late > 0s { late } else { none }
+}
+
 // What's still out of order once the clocks have been adjusted.
 fn misfits(told: Story, at: Size, call: Call) -> List<Text> {
   var found = List<Text>()
-  readings = call.bounds().map(((event, reading)) => (event, told.clocks.adjusted(reading)))
-  for next in 1..readings.size {
-    ((first, first_time), (second, second_time)) = (readings[next - 1], readings[next])
+  for (second, later) in call.bounds() {
+    (first, earlier) = call.bound_before(second) else continue
+    (first_time, second_time) = (told.clocks.adjusted(earlier), told.clocks.adjusted(later))
     if second_time < first_time {
       difference = milliseconds(first_time - second_time)
       found.push("out of order: {second.name} is {difference} ms before {first.name}")

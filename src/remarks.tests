@@ -79,3 +79,17 @@ test "each different error is one remark" {
     failing(:start, "slow", failing(:finish, "full", failing(:received, "full", call)))
   ) == ["error: slow", "error: full"]
 }
+
+test "a call whose caller gave up has a remark on a later finish, or else on transit" {
+  timed_out = failing(:received, "timeout", asked("a", "r", "web", 100, 600))
+  expect remarks(timed_out[each(0, 1)..] + ran("a", "r", "web", 590, 601))
+    == ["error: timeout", "it finished 1 ms after its caller gave up"]
+  expect remarks(timed_out + ran("a", "r", "web", 590, 600))
+    == ["error: timeout", "490 ms of this was in transit or in a queue"]
+}
+
+test "a caller can't give up before it has sent the call" {
+  expect remarks(
+    failing(:received, "x", asked("a", "r", "web", 9, 5)) + ran("a", "r", "web", 10, 11)
+  ).last() == "out of order: received is 4 ms before sent"
+}
