@@ -1,5 +1,8 @@
 // Pairs the entries that share an identifier into one call.
-import ./entries { Entry, Event, Id, Reading }
+import ./entries { Attempt, Entry, Event, Id, Reading }
+
+// Names a call, or one try of it.
+pub data CallKey { id: Id, attempt: Attempt? = none }
 
 // A call or a background job. Each has at least one of the four readings.
 pub data Call {
@@ -21,6 +24,8 @@ pub data Call {
   // Its `received` has an error and its `finish` has none, as after a timeout or a refusal.
   caller_gave_up: Bool = false,
 }
+
+pub fn Call.key(self) -> CallKey { CallKey { id: @id } }
 
 pub fn Call.reading_of(self, event: Event) -> Reading? {
   match event {

@@ -3,7 +3,6 @@
 import ./calls { Call }
 import ./entries { Event, Id, Reading }
 import ./offsets { Offset, Rules }
-import ./tree
 
 pub data Adjustment {
   offset: Offset,
@@ -155,11 +154,23 @@ fn number_hosts(calls: [Call], reference: Str) -> Map<Text, Size> {
   hosts
 }
 
+spec fn locates_calls(positions: Map<Id, Size>, calls: [Call]) -> Bool {
+  every id, at in positions { at < calls.size and calls[at].id == id }
+}
+
+fn positions_by_id(calls: [Call]) -> Map<Id, Size> {
+  claim locates_calls(result, calls)
+
+  var positions = Map<Id, Size>()
+  for at, call in calls { positions[call.id] = at }
+  positions
+}
+
 // Returns the orders that are certain, and those that hold unless a parent gave up waiting.
 fn orders(calls: [Call]) -> (List<Order>, List<Order>) {
   claim if already_fit(calls) { already_hold(result.0) and already_hold(result.1) }
 
-  positions = tree.positions_by_id(calls)
+  positions = positions_by_id(calls)
   var certain = List<Order>(), likely = List<Order>()
   for call in calls {
     for (event, later) in call.bounds() {
@@ -190,7 +201,7 @@ fn ending_of(call: Call) -> Reading? {
 
 // The beginning of the nearest of its ancestors that has one.
 fn beginning_above(calls: [Call], positions: Map<Id, Size>, from: Call) -> Reading? {
-  proved require tree.locates_calls(positions, calls) and calls.has(from)
+  proved require locates_calls(positions, calls) and calls.has(from)
   claim if result is not none {
     any above in calls {
       descends(calls, from.id, above.id) and beginning_of(above) == result

@@ -1,10 +1,10 @@
 // Puts a request's entries together: the tree of calls, with each one's times by a single clock.
-import ./calls { Call }
+import ./calls { Call, CallKey }
 import ./clocks { Clocks }
 import ./entries { Entry, Event, Id, Reading }
 import ./lulls { Lulls }
 import ./spans { Span }
-import ./tree { Row }
+import ./tree { Node, Row }
 
 // A call or a gap. Lines refer to each other by their positions in the story.
 pub data Line {
@@ -136,7 +136,7 @@ pub spec fn shows_each_call(lines: [Line], entries: [Entry]) -> Bool {
         some(call) => line.row.subject is :call(_)
           and line.row.id == call.id
           and call.is_made_from(entries)
-          and tree.is_under(rows, line.row.parent, call.parent)
+          and tree.is_under(rows, line.row.parent, node_of(call).parent)
         none => line.row.subject is :looping_parent
           or (line.row.subject is :missing_parent
             and every entry in entries { entry.id != line.row.id })
@@ -247,12 +247,16 @@ fn root_of(lines: [Line], request: Id, shared_ancestors: Set<Id>) -> Size {
   if lines[..first].any(line => line.call?.requests.is_empty() == false) { first } else { 0 }
 }
 
+fn node_of(call: Call) -> Node {
+  Node { key: call.key(), parent: call.parent.map(id => CallKey { id }) }
+}
+
 // The lines are the rows that `tree.nest` promises, each with its call.
 spec fn is_nesting_of(lines: [Line], paired: [Call]) -> Bool {
   rows = lines.map(line => line.row)
   tree.is_nested(rows)
     and tree.cuts_only_loops(rows)
-    and tree.is_faithful(rows, paired)
+    and tree.is_faithful(rows, paired.map(node_of))
     and (every at in 0..paired.size { tree.times_shown(rows, at) == 1 })
     and every line in lines {
       line.call == if line.row.subject is :call(at) { paired.get(at) } else { none }
@@ -265,7 +269,7 @@ fn nested_lines(paired: [Call]) -> List<Line> {
     line.awaited.is_empty() and if line.row.parent is some(parent) { parent < at }
   }
 
-  rows = tree.nest(paired)
+  rows = tree.nest(paired.map(node_of))
   rows.map(row => Line { row, call: if row.subject is :call(at) { paired[at] } else { none } })
 }
 

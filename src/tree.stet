@@ -1,6 +1,9 @@
 // Nests calls under their parents, as rows in the order in which they're printed.
-import ./calls { Call }
-import ./entries { Id }
+import ./calls { CallKey }
+import ./entries { Attempt, Id }
+
+// A call or a try, and the one that it goes under.
+pub data Node { key: CallKey, parent: CallKey? }
 
 pub type Subject =
   | call(Size)      // a position in the list of calls
@@ -8,10 +11,12 @@ pub type Subject =
   | looping_parent  // a gap: the call with this identifier descends from its own child
 
 // `parent` is the position of the row that this one is shown under.
-pub data Row { id: Id, subject: Subject, depth: Size = 0, parent: Size? = none }
+pub data Row { id: Id, attempt: Attempt?, subject: Subject, depth: Size = 0, parent: Size? = none }
 
-// For each identifier, the calls that name it as their parent.
-type Children = Map<Id, List<Size>>
+pub fn Row.key(self) -> CallKey { CallKey { id: @id, attempt: @attempt } }
+
+// For each call or try, the ones that go under it.
+type Children = Map<CallKey, List<Size>>
 
 // Every row after this one, up to `end`, is indented further.
 spec fn encloses(rows: [Row], at: Int, end: Int) -> Bool {
@@ -28,37 +33,39 @@ pub spec fn is_nested(rows: [Row]) -> Bool {
   }
 }
 
-pub spec fn is_under(rows: [Row], parent_row: Size?, recorded_parent: Id?) -> Bool {
+pub spec fn is_under(rows: [Row], parent_row: Size?, recorded_parent: CallKey?) -> Bool {
   match parent_row {
-    some(at) => at < rows.size and recorded_parent == rows[at].id
+    some(at) => at < rows.size and recorded_parent == rows[at].key()
     none => recorded_parent is none
   }
 }
 
-pub spec fn is_faithful(rows: [Row], calls: [Call]) -> Bool {
+pub spec fn is_faithful(rows: [Row], calls: [Node]) -> Bool {
   every row in rows {
     match row.subject {
-      :call(at) =>
-        at < calls.size and row.id == calls[at].id and is_under(rows, row.parent, calls[at].parent)
-      :missing_parent => every call in calls { call.id != row.id }
+      :call(at) => at < calls.size
+        and row.key() == calls[at].key
+        and is_under(rows, row.parent, calls[at].parent)
+      :missing_parent => every call in calls { call.key != row.key() }
       :looping_parent => true
     }
   }
 }
 
-// A call with this identifier is shown at `top`, or nested below it.
-spec fn subtree_has(rows: [Row], top: Int, id: Id) -> Bool {
+// A call with this key is shown at `top`, or nested below it.
+spec fn subtree_has(rows: [Row], top: Int, key: CallKey) -> Bool {
   any at in top..rows.size {
-    encloses(rows, top, at + 1) and rows[at].subject is :call(_) and rows[at].id == id
+    encloses(rows, top, at + 1) and rows[at].subject is :call(_) and rows[at].key() == key
   }
 }
 
 // A call is only put under a gap that's marked as a loop if its parent is the call itself, or is
 // shown below it. So the loop is real, the call is part of it, and it's cut in just one place.
+// That's never between a call and its try.
 pub spec fn cuts_only_loops(rows: [Row]) -> Bool {
   every at, row in rows {
     if row.parent is some(gap) and gap < rows.size and rows[gap].subject is :looping_parent {
-      subtree_has(rows, at, rows[gap].id)
+      row.attempt is none and subtree_has(rows, at, rows[gap].key())
     }
   }
 }
@@ -67,35 +74,35 @@ pub spec fn times_shown(rows: [Row], call: Int) -> Int {
   rows.count(row => row.subject is :call(at) and at == call)
 }
 
-spec fn lists_children(children: Children, calls: [Call]) -> Bool {
+spec fn lists_children(children: Children, calls: [Node]) -> Bool {
   every parent, positions in children {
     every at in positions { at < calls.size and calls[at].parent == parent }
   }
 }
 
-spec fn lists_every_child(children: Children, calls: [Call]) -> Bool {
+spec fn lists_every_child(children: Children, calls: [Node]) -> Bool {
   every at, call in calls {
     if call.parent is some(parent) { children.get(parent) is some(listed) and listed.has(at) }
   }
 }
 
 // If a call is marked, so are its children.
-spec fn is_inherited(marks: [Bool], calls: [Call]) -> Bool {
+spec fn is_inherited(marks: [Bool], calls: [Node]) -> Bool {
   marks.size == calls.size and every parent in 0..calls.size {
     every child in 0..calls.size {
-      if marks[parent] and calls[child].parent == calls[parent].id { marks[child] }
+      if marks[parent] and calls[child].parent == calls[parent].key { marks[child] }
     }
   }
 }
 
 // Calls that have the same parent keep their order.
-pub fn nest(calls: [Call]) -> List<Row> {
+pub fn nest(calls: [Node]) -> List<Row> {
   claim every at in 0..calls.size { times_shown(result, at) == 1 }
   claim is_faithful(result, calls) and is_nested(result)
   claim cuts_only_loops(result)
 
   children = children_by_parent(calls)
-  positions = positions_by_id(calls)
+  positions = positions_by_key(calls)
   var outline = Outline { rows: [], is_shown: List.filled(calls.size, false) }
 
   for at, call in calls {
@@ -122,7 +129,7 @@ pub fn nest(calls: [Call]) -> List<Row> {
   outline.rows
 }
 
-fn children_by_parent(calls: [Call]) -> Children {
+fn children_by_parent(calls: [Node]) -> Children {
   claim lists_children(result, calls) and lists_every_child(result, calls)
 
   var children = Children()
@@ -135,37 +142,37 @@ fn children_by_parent(calls: [Call]) -> Children {
   children
 }
 
-pub spec fn locates_calls(positions: Map<Id, Size>, calls: [Call]) -> Bool {
-  every id, at in positions { at < calls.size and calls[at].id == id }
+spec fn locates_calls(positions: Map<CallKey, Size>, calls: [Node]) -> Bool {
+  every key, at in positions { at < calls.size and calls[at].key == key }
 }
 
-pub fn positions_by_id(calls: [Call]) -> Map<Id, Size> {
-  claim every call in calls { result.has(call.id) }
+fn positions_by_key(calls: [Node]) -> Map<CallKey, Size> {
+  claim every call in calls { result.has(call.key) }
   claim locates_calls(result, calls)
 
-  var positions = Map<Id, Size>()
-  for at, call in calls { positions[call.id] = at }
+  var positions = Map<CallKey, Size>()
+  for at, call in calls { positions[call.key] = at }
   positions
 }
 
 // `below` is `above` or one of its descendants, since it has every mark that `above` passes down.
-spec fn descends(calls: [Call], below: Int, above: Int) -> Bool {
+spec fn descends(calls: [Node], below: Int, above: Int) -> Bool {
   0 <= below < calls.size and 0 <= above < calls.size and every marks: List<Bool> {
     if is_inherited(marks, calls) and marks[above] { marks[below] }
   }
 }
 
-spec fn parent_of(calls: [Call], positions: Map<Id, Size>, at: Int) -> Size? {
-  if 0 <= at < calls.size and calls[at].parent is some(id) { positions.get(id) } else { none }
+spec fn parent_of(calls: [Node], positions: Map<CallKey, Size>, at: Int) -> Size? {
+  if 0 <= at < calls.size and calls[at].parent is some(key) { positions.get(key) } else { none }
 }
 
-fn ancestor_in_loop(calls: [Call], positions: Map<Id, Size>, from: Size) -> Size {
+fn ancestor_in_loop(calls: [Node], positions: Map<CallKey, Size>, from: Size) -> Size {
   proved require locates_calls(positions, calls) and from < calls.size
-  claim descends(calls, from, result)
+  claim descends(calls, from, result) and calls[result].key.attempt is none
   claim parent_of(calls, positions, result) is some(parent) and descends(calls, parent, result)
 
   var seen = Set<Size>(), at = from
-  while seen.add(at) {
+  while seen.add(at) or calls[at].key.attempt is not none {
     // The walk only goes up, so a call that it reaches twice is above its own parent.
     invariant descends(calls, from, at)
     invariant every visited in seen {
@@ -181,7 +188,7 @@ fn ancestor_in_loop(calls: [Call], positions: Map<Id, Size>, from: Size) -> Size
 
 type Outline { rows: List<Row>, is_shown: List<Bool> }
 
-spec fn Outline.is_sound(self, calls: [Call]) -> Bool {
+spec fn Outline.is_sound(self, calls: [Node]) -> Bool {
   @is_shown.size == calls.size
     and is_faithful(@rows, calls)
     and is_nested(@rows)
@@ -189,23 +196,24 @@ spec fn Outline.is_sound(self, calls: [Call]) -> Bool {
 }
 
 // Returns the position of the gap's row.
-fn Outline.add_gap(edit self, calls: [Call], id: Id, subject: Subject) -> Size {
+fn Outline.add_gap(edit self, calls: [Node], key: CallKey, subject: Subject) -> Size {
   proved require @is_sound(calls)
   proved require subject is :looping_parent
-    or (subject is :missing_parent and every call in calls { call.id != id })
+    or (subject is :missing_parent and every call in calls { call.key != key })
   claim @is_sound(calls) and @is_shown == old @is_shown
-  claim result == @rows.size - 1 and @rows == old @rows + [Row { id, subject }]
+  claim result == @rows.size - 1
+    and @rows == old @rows + [Row { id: key.id, attempt: key.attempt, subject }]
 
-  @rows.push(Row { id, subject })
+  @rows.push(Row { id: key.id, attempt: key.attempt, subject })
   @rows.size - 1
 }
 
 // Adds the loop that this call descends from, and all that's below it.
 fn Outline.add_loop(
   edit self,
-  calls: [Call],
+  calls: [Node],
   children: Children,
-  positions: Map<Id, Size>,
+  positions: Map<CallKey, Size>,
   from: Size,
 ) {
   proved require @is_sound(calls) and is_inherited(@is_shown, calls) and cuts_only_loops(@rows)
@@ -227,19 +235,20 @@ fn Outline.add_loop(
 }
 
 // Returns the position of the call's row.
-fn Outline.add_call(edit self, calls: [Call], at: Size, parent: Size?) -> Size {
+fn Outline.add_call(edit self, calls: [Node], at: Size, parent: Size?) -> Size {
   proved require @is_sound(calls) and at < calls.size and not @is_shown[at]
   proved require is_under(@rows, parent, calls[at].parent)
   proved require if parent is some(row) { encloses(@rows, row, @rows.size) }
   claim @is_sound(calls) and @is_shown == (old @is_shown).with_item_at(at, true)
   claim result == (old @rows).size and @rows.size == result + 1
   claim every before, row in old @rows { @rows[before] == row }
-  claim @rows[result].id == calls[at].id
+  claim @rows[result].key() == calls[at].key
   claim @rows[result].subject == :call(at) and @rows[result].parent == parent
   claim if parent is some(row) { @rows[result].depth == @rows[row].depth + 1 }
 
   depth = if parent is some(row) { @rows[row].depth + 1 } else { 0 }
-  @rows.push(Row { id: calls[at].id, subject: :call(at), depth, parent })
+  key = calls[at].key
+  @rows.push(Row { id: key.id, attempt: key.attempt, subject: :call(at), depth, parent })
   @is_shown[at] = true
   @rows.size - 1
 }
@@ -247,7 +256,7 @@ fn Outline.add_call(edit self, calls: [Call], at: Size, parent: Size?) -> Size {
 // A call that has yet to be added, and the row that it goes under.
 data Pending { call: Size, parent: Size? }
 
-spec fn Pending.fits(self, rows: [Row], calls: [Call]) -> Bool {
+spec fn Pending.fits(self, rows: [Row], calls: [Node]) -> Bool {
   @call < calls.size
     and is_under(rows, @parent, calls[@call].parent)
     and if @parent is some(row) { encloses(rows, row, rows.size) }
@@ -258,7 +267,7 @@ spec fn Pending.level(self) -> Int {
 }
 
 // The calls that come off the stack first go under the latest rows, and none goes above `floor`.
-spec fn is_ready(stack: [Pending], rows: [Row], calls: [Call], floor: Int) -> Bool {
+spec fn is_ready(stack: [Pending], rows: [Row], calls: [Node], floor: Int) -> Bool {
   every at, pending in stack {
     pending.fits(rows, calls)
       and pending.level() >= floor
@@ -278,10 +287,10 @@ spec fn adds_one_subtree(was: [Row], now: [Row]) -> Bool {
 }
 
 // Each child of a call that's shown, other than `busy`, is either shown or on the stack.
-spec fn forgets_none(stack: [Pending], is_shown: [Bool], calls: [Call], busy: Int) -> Bool {
+spec fn forgets_none(stack: [Pending], is_shown: [Bool], calls: [Node], busy: Int) -> Bool {
   is_shown.size == calls.size and every parent in 0..calls.size {
     every child in 0..calls.size {
-      if is_shown[parent] and parent != busy and calls[child].parent == calls[parent].id {
+      if is_shown[parent] and parent != busy and calls[child].parent == calls[parent].key {
         is_shown[child] or any pending in stack { pending.call == child }
       }
     }
@@ -289,7 +298,7 @@ spec fn forgets_none(stack: [Pending], is_shown: [Bool], calls: [Call], busy: In
 }
 
 // This keeps its own stack, since a job that queues itself again can make a tree of any depth.
-fn Outline.add_subtree(edit self, calls: [Call], children: Children, top: Size, parent: Size?) {
+fn Outline.add_subtree(edit self, calls: [Node], children: Children, top: Size, parent: Size?) {
   proved require @is_sound(calls) and is_inherited(@is_shown, calls)
   proved require lists_children(children, calls) and lists_every_child(children, calls)
   proved require top < calls.size and is_under(@rows, parent, calls[top].parent)
@@ -316,7 +325,7 @@ fn Outline.add_subtree(edit self, calls: [Call], children: Children, top: Size, 
     next = stack.remove(stack.size - 1)
     if @is_shown[next.call] { continue }
     row = @add_call(calls, next.call, next.parent)
-    below = children.get(calls[next.call].id) else continue
+    below = children.get(calls[next.call].key) else continue
     for at, child in reverse below {
       invariant is_ready(stack, @rows, calls, floor)
       invariant forgets_none(stack, @is_shown, calls, next.call)
