@@ -4,9 +4,10 @@ import ./entries { Attempt, Entry, Event, Id, Reading }
 // Names a call, or one try of it.
 pub data CallKey { id: Id, attempt: Attempt? = none }
 
-// A call or a background job. Each has at least one of the four readings.
+// A call, a background job, or one try of either. Each has at least one of the four readings.
 pub data Call {
   id: Id,
+  attempt: Attempt? = none,  // only for a try
   name: Text? = none,
   parent: Id? = none,
   is_job: Bool = false,
@@ -23,9 +24,19 @@ pub data Call {
   outrun: List<Event> = [],
   // Its `received` has an error and its `finish` has none, as after a timeout or a refusal.
   caller_gave_up: Bool = false,
+  // If it's split into tries, the readings above include theirs.
+  split: Split? = none,
 }
 
-pub fn Call.key(self) -> CallKey { CallKey { id: @id } }
+// The readings are those with no number, which belong to the whole call.
+pub data Split {
+  sent: Reading?,
+  received: Reading?,
+  other_readings: List<(Event, Reading)>,
+  may_have_hung: Bool,  // a try timed out, and has a start but no finish
+}
+
+pub fn Call.key(self) -> CallKey { CallKey { id: @id, attempt: @attempt } }
 
 pub fn Call.reading_of(self, event: Event) -> Reading? {
   match event {
@@ -153,7 +164,7 @@ pub spec fn Call.is_made_from(self, entries: [Entry]) -> Bool {
 // For each machine, how far its clock is taken to be behind.
 pub type Shifts = Map<Text, Duration>
 
-fn shifted(reading: Reading, shifts: Shifts) -> Moment {
+pub fn shifted(reading: Reading, shifts: Shifts) -> Moment {
   reading.time + (shifts.get(reading.host) else 0s)
 }
 

@@ -1,5 +1,5 @@
 // Short ways to write entries and calls in tests.
-import ./entries { Entry, Event, Id, Reading }
+import ./entries { Attempt, Entry, Event, Id, Reading }
 import ./spans { Span }
 
 // 2027-01-06 at 09:00 UTC, and then this many milliseconds.
@@ -32,6 +32,22 @@ pub fn as_job(entries: [Entry]) -> List<Entry> {
 
 pub fn tagged(request: Id, entries: [Entry]) -> List<Entry> {
   entries.map(entry => Entry { ..entry, request })
+}
+
+pub fn numbered(attempt: Attempt, entries: [Entry]) -> List<Entry> {
+  entries.map(entry => Entry { ..entry, attempt })
+}
+
+// A try of r's call c, which web sends. It spends 2 ms in transit each way.
+pub fn tried(attempt: Attempt, host: Str, sent: Int, received: Int) -> List<Entry> {
+  numbered(
+    attempt,
+    asked("c", "r", "web", sent, received) + ran("c", "r", host, sent + 2, received - 2),
+  )
+}
+
+pub fn without(events: [Event], entries: [Entry]) -> List<Entry> {
+  entries.filter(entry => not events.has(entry.event))
 }
 
 // Puts the error on the entries for this event.

@@ -1,0 +1,104 @@
+// Splits a retried call into its tries, if its entries are numbered.
+import ./calls { Call, Shifts, Split, shifted }
+import ./entries { Attempt, Entry, Event }
+
+// This is `calls.pair`, with each split call followed by its tries in order of number.
+pub fn pair(entries: [Entry], shifts: Shifts = Shifts()) -> List<Call> {
+  paired = calls.pair(entries, shifts)
+  if not entries.any(is_from_retry) { return paired }
+
+  by_id = entries.group_by(entry => entry.id)
+  var found = List<Call>()
+  for call in paired {
+    own = by_id.get(call.id) else panic("a call has entries")
+    found.append(with_tries(call, own, shifts))
+  }
+
+  found
+}
+
+fn is_from_retry(entry: Entry) -> Bool { entry.attempt is some(number) and number > 1 }
+
+fn should_split(own: [Entry]) -> Bool {
+  own.any(is_from_retry)
+    and own.all(entry => entry.attempt is not none or entry.event is :sent | :received)
+}
+
+// `own` is all of the call's entries.
+fn with_tries(call: Call, own: [Entry], shifts: Shifts) -> List<Call> {
+  if not should_split(own) { return [call] }
+
+  by_number = own.group_by(entry => entry.attempt)
+  tries = numbers_in(own).map(number => {
+    try_of(call, number, by_number.get(number) else panic("a try has entries"), shifts)
+  })
+
+  [whole_of(call, own.filter(entry => entry.attempt is none), tries, shifts)] + tries
+}
+
+fn numbers_in(own: [Entry]) -> List<Attempt> {
+  Set.of(own.filter_map(entry => entry.attempt)).keys().sorted()
+}
+
+// Tags and other parents are left to the whole call, so that they're only remarked on once.
+fn try_of(call: Call, attempt: Attempt, numbered: [Entry], shifts: Shifts) -> Call {
+  Call {
+    ..calls.pair(numbered, shifts)[0],
+    attempt,
+    name: call.name,
+    parent: call.parent,
+    is_job: call.is_background(),
+    requests: [],
+    other_parents: [],
+  }
+}
+
+fn whole_of(call: Call, unnumbered: [Entry], tries: [Call], shifts: Shifts) -> Call {
+  paired = calls.pair(unnumbered, shifts)
+  rest = paired.first()
+  bounds = rest?.bounds() else []
+  split = Split {
+    sent: rest?.bound(:sent),
+    received: rest?.bound(:received),
+    other_readings: (rest.map(it => it.readings() + it.other_readings) else []).filter(
+      it => not bounds.has(it)
+    ),
+    may_have_hung: tries.any(it => {
+      (it.caller_gave_up or it.is_unanswered()) and it.start is not none and it.finish is none
+    }),
+  }
+
+  Call {
+    ..call,
+    errors: rest?.errors else [],
+    outrun: Event.all.filter(event => is_outrun(call, split, tries, event, shifts)),
+    caller_gave_up: false,
+    split,
+  }
+}
+
+// Whether a try that lacks this event may have gone past the whole call's reading for it.
+fn is_outrun(call: Call, split: Split, tries: [Call], event: Event, shifts: Shifts) -> Bool {
+  time = shifted(call.reading_of(event) else return false, shifts)
+  (first, last) = (tries[0], tries[tries.size - 1])
+  lacking = tries.filter(it => it.bound(event) is none)
+  others = lacking
+    .flat_map(it => it.readings())
+    .map(((other, reading)) => (other, shifted(reading, shifts)))
+  first_lacks_it = first.attempt != 1 or first.bound(event) is none
+  match event {
+    :sent => call.outrun.has(:sent)
+      or (first_lacks_it and split.sent.map(it => shifted(it, shifts)) != time)
+    :start => first_lacks_it or others.any(((_, other)) => other < time)
+    :finish => (last.bound(:finish) is none and last.bound(:received) is none)
+      or others.any(((_, other)) => other > time)
+
+    // A try that was sent before the last answer may just have lost a race with the one that gave
+    // it.
+    :received => call.outrun.has(:received)
+      or others.any(((kind, other)) => kind == :sent and other > time)
+      or (last.sent is none
+        and last.received is none
+        and split.received.map(it => shifted(it, shifts)) != time)
+  }
+}
