@@ -71,15 +71,49 @@ pub fn Call.bound(self, event: Event) -> Reading? {
   if @outrun.has(event) { none } else { @reading_of(event) }
 }
 
-// Those of its readings that are bounds.
+pub fn Split.reading_of(self, event: Event) -> Reading? {
+  match event {
+    :sent => @sent
+    :start | :finish => none
+    :received => @received
+  }
+}
+
+// A split call's own readings leave out those of its tries.
+pub spec fn Call.own_reading(self, event: Event) -> Reading? {
+  if @split is some(split) { split.reading_of(event) } else { @reading_of(event) }
+}
+
+pub fn Call.own_readings(self) -> List<(Event, Reading)> {
+  claim every (event, reading) in result { @own_reading(event) == reading }
+  claim every event: Event {
+    if @own_reading(event) is some(reading) { result.has((event, reading)) }
+  }
+
+  claim every later in 0..result.size {
+    every earlier in 0..later { Int(result[earlier].0) < Int(result[later].0) }
+  }
+
+  if @split is none { @readings() } else { @bounds() }
+}
+
+fn Call.own_bound(self, event: Event) -> Reading? {
+  if @split is some(split) { split.reading_of(event) } else { @bound(event) }
+}
+
+// Those of its own readings that are bounds.
 pub fn Call.bounds(self) -> List<(Event, Reading)> {
-  claim every (event, reading) in result { @reading_of(event) == reading }
+  claim every (event, reading) in result { @own_reading(event) == reading }
+  claim every event: Event {
+    if @own_bound(event) is some(reading) { result.has((event, reading)) }
+  }
+
   claim every later in 0..result.size {
     every earlier in 0..later { Int(result[earlier].0) < Int(result[later].0) }
   }
 
   var bounds = List<(Event, Reading)>()
-  for event in Event.all { bounds.push((event, @bound(event) else continue)) }
+  for event in Event.all { bounds.push((event, @own_bound(event) else continue)) }
   bounds
 }
 
@@ -87,12 +121,12 @@ pub fn Call.bounds(self) -> List<(Event, Reading)> {
 // given up.
 pub fn Call.bound_before(self, event: Event) -> (Event, Reading)? {
   claim if result is some((earlier, reading)) {
-    @reading_of(earlier) == reading and @must_precede(earlier, event)
+    @own_reading(earlier) == reading and @must_precede(earlier, event)
   }
 
   for earlier in reverse Event.all[..Int(event)] {
     if @caller_gave_up and event == :received and earlier != :sent { continue }
-    if @bound(earlier) is some(reading) { return (earlier, reading) }
+    if @own_bound(earlier) is some(reading) { return (earlier, reading) }
   }
 
   none

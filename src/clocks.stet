@@ -23,35 +23,57 @@ spec fn is_in_order(call: Call) -> Bool {
   every earlier: Event {
     every later: Event {
       if call.must_precede(earlier, later)
-          and call.reading_of(earlier) is some(first)
-          and call.reading_of(later) is some(second) {
+          and call.own_reading(earlier) is some(first)
+          and call.own_reading(later) is some(second) {
         first.time <= second.time
       }
     }
   }
 }
 
-spec fn begins_after(call: Call, above: Call) -> Bool {
+spec fn begins_after(call: Call, beginning: Reading?) -> Bool {
   every event: Event {
-    if call.reading_of(event) is some(reading) and (above.start else above.sent) is some(began) {
+    if call.own_reading(event) is some(reading) and beginning is some(began) {
       began.time <= reading.time
     }
   }
 }
 
-// A background job may end after its parent, and so may a call that was never answered. Once a
-// caller has given up, its `received` is no limit on the call or on that call's children.
-spec fn lies_within(call: Call, parent: Call) -> Bool {
-  may_outlast = call.received is none and (call.is_job or call.sent is not none)
-  end = if parent.caller_gave_up { parent.finish } else { parent.finish else parent.received }
-  begins_after(call, parent) and every event: Event {
-    if not may_outlast
-        and (event == :received or not call.caller_gave_up)
-        and call.reading_of(event) is some(reading)
-        and end is some(ended) {
+// Once its caller has given up, a call's start and finish may come at any time.
+spec fn ends_before(call: Call, ending: Reading?) -> Bool {
+  every event: Event {
+    if (event == :received or not call.caller_gave_up)
+        and call.own_reading(event) is some(reading)
+        and ending is some(ended) {
       reading.time <= ended.time
     }
   }
+}
+
+// A background job may end after its parent, and so may a call that was never answered.
+spec fn may_outlast(call: Call) -> Bool {
+  call.received is none and (call.is_job or call.sent is not none)
+}
+
+spec fn is_try_of(call: Call, whole: Call) -> Bool {
+  call.attempt is not none and whole.id == call.id and whole.attempt is none
+}
+
+spec fn lies_within(call: Call, parent: Call, calls: [Call]) -> Bool {
+  end = if parent.caller_gave_up { none } else { parent.bound(:received) }
+  begins_after(call, parent.bound(:start) else parent.bound(:sent))
+    and (may_outlast(call)
+      or (call.attempt is not none and every whole in calls {
+        if is_try_of(call, whole) { may_outlast(whole) }
+      })
+      or parent.split?.may_have_hung == true
+      or ends_before(call, parent.bound(:finish) else end))
+}
+
+spec fn lies_within_whole(call: Call, whole: Call) -> Bool {
+  begin = if call.sent is none { whole.sent } else { whole.own_reading(:sent) }
+  end = if call.received is none { whole.received } else { whole.own_reading(:received) }
+  begins_after(call, begin) and (may_outlast(call) or ends_before(call, end))
 }
 
 // `above` is `below` or one of its ancestors, as it's in every line of parents that `below` is in.
@@ -71,14 +93,17 @@ spec fn has_every_parent(lineage: [Id], calls: [Call]) -> Bool {
 pub spec fn already_fit(calls: [Call]) -> Bool {
   every call in calls {
     is_in_order(call) and every parent in calls {
-      if call.parent == parent.id {
-        lies_within(call, parent)
-          and if beginning_of(parent) is none {
-            every above in calls {
-              if descends(calls, parent.id, above.id) { begins_after(call, above) }
+      (if is_try_of(call, parent) { lies_within_whole(call, parent) })
+        and if call.parent == parent.id and parent.attempt is none {
+          lies_within(call, parent, calls)
+            and if beginning_of(parent) is none {
+              every above in calls {
+                if above.attempt is none and descends(calls, parent.id, above.id) {
+                  begins_after(call, above.bound(:start) else above.bound(:sent))
+                }
+              }
             }
-          }
-      }
+        }
     }
   }
 }
@@ -155,14 +180,20 @@ fn number_hosts(calls: [Call], reference: Str) -> Map<Text, Size> {
 }
 
 spec fn locates_calls(positions: Map<Id, Size>, calls: [Call]) -> Bool {
-  every id, at in positions { at < calls.size and calls[at].id == id }
+  every id, at in positions {
+    at < calls.size and calls[at].id == id and calls[at].attempt is none
+  }
 }
 
+// This leaves out tries, as a child need only fit the whole call.
 fn positions_by_id(calls: [Call]) -> Map<Id, Size> {
   claim locates_calls(result, calls)
 
   var positions = Map<Id, Size>()
-  for at, call in calls { positions[call.id] = at }
+  for at, call in calls {
+    if call.attempt is none { positions[call.id] = at }
+  }
+
   positions
 }
 
@@ -177,25 +208,52 @@ fn orders(calls: [Call]) -> (List<Order>, List<Order>) {
       if call.bound_before(event) is some((_, earlier)) { certain.push(Order { earlier, later }) }
     }
 
-    readings = call.readings().map(((_, reading)) => reading)
-    parent = calls[positions.get(call.parent else continue) else continue]
-    if (beginning_of(parent) else beginning_above(calls, positions, parent)) is some(parent_began) {
-      certain.push(Order { earlier: parent_began, later: readings[0] })
+    readings = call.own_readings()
+    if readings.is_empty() { continue }
+
+    (first, last) = (readings[0].1, readings[readings.size - 1].1)
+    var ends_in_time = is_awaited_to_its_end(call)
+    if call.attempt is not none {
+      whole = calls[positions.get(call.id) else panic("a try comes with its call")]
+      ends_in_time = ends_in_time and is_awaited_to_its_end(whole)
+      if limit_on_try(whole, call, :sent) is some(sent) {
+        certain.push(Order { earlier: sent, later: first })
+      }
+
+      if ends_in_time and limit_on_try(whole, call, :received) is some(received) {
+        likely.push(Order { earlier: last, later: received })
+      }
     }
 
-    // A call that was sent and never answered is what a timeout looks like.
-    if call.is_background() or call.is_unanswered() { continue }
-    if ending_of(parent) is some(parent_ended) {
-      likely.push(Order { earlier: readings[readings.size - 1], later: parent_ended })
+    // A try has its call's parent, so a split call fits that just if each of its parts does.
+    parent = calls[positions.get(call.parent else continue) else continue]
+    if (beginning_of(parent) else beginning_above(calls, positions, parent)) is some(parent_began) {
+      certain.push(Order { earlier: parent_began, later: first })
+    }
+
+    if ends_in_time and ending_of(parent) is some(parent_ended) {
+      likely.push(Order { earlier: last, later: parent_ended })
     }
   }
 
   (certain, likely)
 }
 
+// A call that was sent and never answered is what a timeout looks like.
+fn is_awaited_to_its_end(call: Call) -> Bool {
+  not call.is_background() and not call.is_unanswered()
+}
+
+// A try's own `sent` or `received` may be the call's outermost, so only one with no number limits
+// it.
+fn limit_on_try(whole: Call, call: Call, event: Event) -> Reading? {
+  if call.reading_of(event) is none { whole.bound(event) } else { whole.split?.reading_of(event) }
+}
+
 fn beginning_of(call: Call) -> Reading? { call.bound(:start) else call.bound(:sent) }
 
 fn ending_of(call: Call) -> Reading? {
+  if call.split?.may_have_hung == true { return none }
   call.bound(:finish) else if call.caller_gave_up { none } else { call.bound(:received) }
 }
 
@@ -204,7 +262,7 @@ fn beginning_above(calls: [Call], positions: Map<Id, Size>, from: Call) -> Readi
   proved require locates_calls(positions, calls) and calls.has(from)
   claim if result is not none {
     any above in calls {
-      descends(calls, from.id, above.id) and beginning_of(above) == result
+      descends(calls, from.id, above.id) and above.attempt is none and beginning_of(above) == result
     }
   }
 

@@ -1,10 +1,11 @@
 import ./calls
 import ./entries { Entry }
-import ./samples { Host, as_job, asked, failing, logged, on, ran }
+import ./samples { Host, as_job, asked, failing, logged, numbered, on, ran, skewed, tried, without }
+import ./tries
 
 // The request runs on web from 0 to 1000.
 fn clocks_with(entries: [Entry]) -> Clocks {
-  reconcile(calls.pair(ran("r", "", "web", 0, 1000) + entries), "web")
+  reconcile(tries.pair(ran("r", "", "web", 0, 1000) + entries), "web")
 }
 
 fn moved(entries: [Entry], host: Str) -> Duration { clocks_with(entries).adjustment(on(host, 0)) }
@@ -78,6 +79,41 @@ test "once a caller has given up, its answer limits neither the call nor that ca
   expect moved(timed_out + hung, each("api", "db")) == 0s
   expect moved(timed_out + ran("a", "r", "api", 2000, 2050), "api") == 0s
   expect moved(timed_out + ran("a", "r", "api", 70, 2050), "api") == 30ms
+}
+
+test "each try pins down its own machine's clock" {
+  retried = skewed("a", 5000, tried(1, "a", 10, 210)) + skewed("b", -5000, tried(2, "b", 700, 900))
+  expect moved(retried, "a") == -4998ms and moved(retried, "b") == 4998ms
+}
+
+test "a split call's child need only fit the whole call" {
+  retried = tried(1, "a", 10, 210) + tried(2, "b", 700, 900)
+  expect moved(retried + ran("q", "c", "db", 300, 400), "db") == 0s
+  expect moved(retried + ran("q", "c", "db", 4, 100), "db") == 8ms
+}
+
+test "a try has to fit its call's sending and answer, and its call's parent" {
+  runs = numbered(1, ran("c", "r", "a", -50, 0)) + numbered(2, ran("c", "r", "b", 1100, 1200))
+  expect moved(runs, "a") == 50ms and moved(runs, "b") == -200ms
+
+  answered = runs + asked("c", "r", "web", 100, 900)
+  expect moved(answered, "a") == 150ms and moved(answered, "b") == -300ms
+  expect moved(without([:received], answered), "b") == 0s and moved(as_job(runs), "b") == 0s
+}
+
+test "a try that timed out, and its children, may go on after the retry was answered" {
+  slow =
+    failing(:received, "timeout", asked("c", "r", "web", 100, 600)) + ran("c", "r", "a", 800, 5000)
+  lost = each(Event.sent, Event.start, Event.finish, Event.received)
+  entries = numbered(1, without([lost], slow))
+    + tried(2, "b", 700, 900)
+    + ran("late", "c", "db", 4000, 4100)
+    + ran("early", "c", "api", 710, 720)
+  expect moved(entries, each("a", "b", "db", "api")) == 0s
+}
+
+test "the child of a try that was lost isn't moved into a later one" {
+  expect moved(tried(2, "b", 700, 900) + ran("q", "c", "db", 20, 200), "db") == 0s
 }
 
 data Hop { host: Host, delay: u8, logs_sending: Bool }

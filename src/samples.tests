@@ -46,6 +46,14 @@ pub fn tried(attempt: Attempt, host: Str, sent: Int, received: Int) -> List<Entr
   )
 }
 
+// The entries as they'd be logged if this machine's clock were fast by `ms`.
+pub fn skewed(host: Str, ms: Int, entries: [Entry]) -> List<Entry> {
+  entries.map(entry => {
+    if entry.reading.host != host { return entry }
+    Entry { ..entry, reading: Reading { time: entry.reading.time + 1ms * ms, host } }
+  })
+}
+
 pub fn without(events: [Event], entries: [Entry]) -> List<Entry> {
   entries.filter(entry => not events.has(entry.event))
 }
