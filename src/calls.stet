@@ -97,6 +97,10 @@ pub fn Call.own_readings(self) -> List<(Event, Reading)> {
   if @split is none { @readings() } else { @bounds() }
 }
 
+pub fn Call.own_other_readings(self) -> [(Event, Reading)] {
+  if @split is some(split) { split.other_readings } else { @other_readings }
+}
+
 fn Call.own_bound(self, event: Event) -> Reading? {
   if @split is some(split) { split.reading_of(event) } else { @bound(event) }
 }

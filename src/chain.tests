@@ -72,7 +72,8 @@ test "a call is on the chain at most once, and only after a parent that waited f
     line = told.lines[link.line]
     if link.line != told.root {
       expect line.row.parent is some(parent) and seen.has(parent)
-      expect line.call?.is_background() == false
+      is_try_of_root = line.row.attempt is not none and line.row.parent == told.root
+      expect line.call?.is_background() == false or is_try_of_root
     } else if told.own_time(link.line) is :exactly(own) {
       expect link.share >= own
     }

@@ -165,13 +165,61 @@ pub fn Clocks.adjustment(self, reading: Reading) -> Duration {
 // When the reading was taken, by the reference clock.
 pub fn Clocks.adjusted(self, reading: Reading) -> Moment { reading.time + @adjustment(reading) }
 
+spec fn Clocks.moved(self, reading: Reading) -> Moment { reading.time + @shift(reading.host) }
+
+// The moment is the call's reading plus its machine's adjustment. For a split call, it's the
+// earliest such sending or start, or the latest finish or answer.
+pub spec fn Clocks.is_time_of(self, call: Call, event: Event, moment: Moment) -> Bool {
+  chosen = call.reading_of(event) else return false
+  kept = @moved(chosen)
+  if call.split is none { return moment == kept }
+  (moment == kept or any (other, reading) in call.other_readings {
+    other == event and moment == @moved(reading)
+  })
+    and is_outside(event, moment, kept)
+    and every (other, reading) in call.other_readings {
+      other != event or is_outside(event, moment, @moved(reading))
+    }
+}
+
+spec fn is_outside(event: Event, outer: Moment, inner: Moment) -> Bool {
+  if event is :sent | :start { outer <= inner } else { outer >= inner }
+}
+
+// When the event happened, by the reference clock. A split call's readings were chosen before its
+// tries' clocks were settled, so this chooses again.
+pub fn Clocks.time_of(self, call: Call, event: Event) -> Moment? {
+  claim if result is some(moment) {
+    @is_time_of(call, event, moment)
+  } else {
+    call.reading_of(event) is none
+  }
+
+  var outermost = @adjusted(try call.reading_of(event))
+  if call.split is none { return outermost }
+
+  for (other, reading) in call.other_readings {
+    if other != event { continue }
+    moment = reading.time + @shift(reading.host)
+    outermost = if event is :sent | :start {
+      min(outermost, moment)
+    } else {
+      max(outermost, moment)
+    }
+  }
+
+  outermost
+}
+
 fn number_hosts(calls: [Call], reference: Str) -> Map<Text, Size> {
   claim result.get(reference) == 0
 
   var hosts = Map<Text, Size>()
   hosts[reference] = 0
   for call in calls {
-    for (_, reading) in call.readings() {
+    var readings = call.readings()
+    if call.split is not none { readings += call.own_readings() }
+    for (_, reading) in readings {
       if not hosts.has(reading.host) { hosts[reading.host] = hosts.size }
     }
   }

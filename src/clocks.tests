@@ -112,6 +112,11 @@ test "a try that timed out, and its children, may go on after the retry was answ
   expect moved(entries, each("a", "b", "db", "api")) == 0s
 }
 
+test "a split call's own answer is reconciled, even if a try's answer is later" {
+  expect moved(tried(2, "b", 700, 900) + [logged("c", "r", :received, "proxy", -5)], "proxy")
+    == 905ms
+}
+
 test "the child of a try that was lost isn't moved into a later one" {
   expect moved(tried(2, "b", 700, 900) + ran("q", "c", "db", 20, 200), "db") == 0s
 }

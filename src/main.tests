@@ -6,7 +6,9 @@ import server/scenarios {
   set_peer_behavior,
 }
 import ./entries { Entry }
-import ./samples { as_job, asked, failing, logged, ran, tagged, unanswered }
+import ./samples {
+  as_job, asked, failing, logged, numbered, ran, skewed, tagged, tried, unanswered, without,
+}
 
 with scenarios
 
@@ -49,11 +51,13 @@ fn Logs.store(edit self, peer: Str, line: Str, indexed: Moment = Moment.epoch())
   @stored.push(Stored { peer, line, indexed })
 }
 
+fn Logs.clear(edit self) { @stored.clear() }
+
 fn Logs.lose_cursors(edit self) { @has_lost_cursors = true }
 
 with Peers = Logs {}
 
-fn log(peer: Str, entries: [Entry], late_by: Duration = 0s) {
+fn log(peer: Str, entries: [Entry], late_by: Duration = 0s, first_attempt: Int = 1) {
   for entry in entries {
     line = json.object()
       .text("id", entry.id)
@@ -62,6 +66,7 @@ fn log(peer: Str, entries: [Entry], late_by: Duration = 0s) {
       .text("host", entry.reading.host)
       .put("parent", entry.parent)
       .put("request", entry.request)
+      .put("attempt", entry.attempt.map(number => number - 1 + first_attempt))
       .put("error", entry.error)
       .text("kind", if entry.is_job { "job" } else { "call" })
       .finish()
@@ -721,4 +726,185 @@ test "if the finish has an error too, the caller didn't give up" {
   expect told.exit_code == 0 and told.rest[1] == "a by -350 ms (-800 to -350 would fit)"
   expect told.timeline.count(line => line.contains("error: timeout")) == 1
   expect not told.timeline.any(line => line.contains("gave up"))
+}
+
+fn backoff() -> List<Entry> {
+  failing(:finish, "deadlock", tried(1, "a", 10, 210))
+    + tried(2, "b", 2700, 2900)
+    + ran("q1", "c", "db", 20, 200)
+    + ran("q2", "c", "db", 2710, 2800)
+}
+
+const backoff_timeline: List<Text> = [
+  "0 3000 110 r on web",
+  "10 2890 2490 │ c",
+  "10 200 20 │ │ try 1 of c on a",
+  "│ │ │ - error: deadlock",
+  "│ │ │ - 4 ms of this was in transit or in a queue",
+  "20 180 180 │ │ │ q1 on db",
+  "2700 200 110 │ │ try 2 of c on b",
+  "│ │ │ - 4 ms of this was in transit or in a queue",
+  "2710 90 90 │ │ │ q2 on db",
+]
+
+const backoff_chain: List<Text> = [
+  "110 r",
+  "2490 │ c [between tries]",
+  "20 │ │ try 1 of c [error: deadlock]",
+  "180 │ │ │ q1",
+  "110 │ │ try 2 of c",
+  "90 │ │ │ q2",
+]
+
+test "the pause between two tries is the call's own" {
+  expect told_of(3000, backoff()) == Told {
+    exit_code: 0,
+    top: ["r took 3000 ms."],
+    timeline: backoff_timeline,
+    chain: backoff_chain,
+    rest: [nothing_missing],
+  }
+}
+
+test "logs that count from 0 give the same report with --first-attempt 0" {
+  with_services(() => {
+    log("app", ran("r", "", "web", 0, 3000) + backoff())
+    from_one = run_command("r --wait 0s")
+    Peers.clear()
+    log(each("app", "jobs"), ran("r", "", "web", 0, 3000) + backoff(), first_attempt: 0)
+    expect run_command("r --wait 0s --first-attempt 0") == from_one
+  })
+}
+
+test "a call isn't split if its starts and finishes have no numbers" {
+  told = told_of(3000, backoff().map(entry => {
+    if entry.event is :start | :finish { Entry { ..entry, attempt: none } } else { entry }
+  }))
+
+  expect told.exit_code == 0 and told.top == ["r took 3000 ms."]
+  expect told.chain == [
+    "110 r",
+    "2620 │ c [logged more than once, so this may include pauses] [error: deadlock]",
+    "180 │ │ q1",
+    "90 │ │ q2",
+  ]
+}
+
+test "each try has the clock remarks for its own readings" {
+  told = told_of(3000, skewed("a", 5000, skewed("b", -5000, backoff())))
+  expect told.exit_code == 0 and told.chain == backoff_chain
+  expect told.timeline
+    == backoff_timeline[..4]
+      + [
+        "│ │ │ - clock: start read 2027-01-06T09:00:05.012Z on a, adjusted by -4998 ms",
+        "│ │ │ - clock: finish read 2027-01-06T09:00:05.208Z on a, adjusted by -4998 ms",
+      ]
+      + backoff_timeline[4..7]
+      + [
+        "│ │ │ - clock: start read 2027-01-06T08:59:57.702Z on b, adjusted by +4998 ms",
+        "│ │ │ - clock: finish read 2027-01-06T08:59:57.898Z on b, adjusted by +4998 ms",
+      ]
+      + backoff_timeline[7..]
+  expect told.rest == [
+    "Clocks adjusted to agree with web",
+    "a by -4998 ms (-5002 to -4998 would fit)",
+    "b by +4998 ms (+4998 to +5002 would fit)",
+    nothing_missing,
+  ]
+}
+
+fn slow_try() -> List<Entry> { numbered(1, timed_out() + ran("c", "r", "a", 102, 5000)) }
+
+fn refused_try() -> List<Entry> {
+  numbered(2, failing(:received, "refused", asked("c", "r", "web", 650, 655)))
+}
+
+test "a timeout and a refusal leave nothing missing or out of order" {
+  expect told_of(1000, slow_try() + refused_try() + tried(3, "b", 700, 900)) == Told {
+    exit_code: 0,
+    top: ["r took 1000 ms."],
+    timeline: [
+      "0 1000 200 r on web",
+      "100 800 95 │ c",
+      "100 500 500 │ │ try 1 of c on a",
+      "│ │ │ - error: timeout",
+      "│ │ │ - it finished 4400 ms after its caller gave up",
+      "650 5 5 │ │ try 2 of c",
+      "│ │ │ - error: refused",
+      "700 200 200 │ │ try 3 of c on b",
+      "│ │ │ - 4 ms of this was in transit or in a queue",
+    ],
+    chain: [
+      "200 r",
+      "95 │ c [between tries]",
+      "500 │ │ try 1 of c [error: timeout]",
+      "5 │ │ try 2 of c [error: refused]",
+      "200 │ │ try 3 of c",
+    ],
+    rest: [nothing_missing],
+  }
+}
+
+test "a try that was never answered is abandoned" {
+  told = told_of(1000, without([:received], slow_try()) + refused_try() + tried(3, "b", 700, 900))
+  expect told.exit_code == 0 and told.rest == [nothing_missing]
+  expect told.chain == [
+    "200 r",
+    "45 │ c [between tries]",
+    "550 │ │ try 1 of c [never answered, so its share is a guess]",
+    "5 │ │ try 2 of c [error: refused]",
+    "200 │ │ try 3 of c",
+  ]
+}
+
+fn retried_job() -> List<Entry> {
+  as_job([logged("j", "r", :sent, "web", 900)])
+    + numbered(1, ran("j", "r", "w1", 1000, 1100))
+    + numbered(2, ran("j", "r", "w2", 31_000, 31_200))
+}
+
+test "a background job waits for its tries, but the request doesn't" {
+  with_services(() => {
+    log("jobs", ran("r", "", "web", 0, 1000) + retried_job())
+    stdout = """
+      r took 1000 ms.
+
+      Timeline, in ms from 2027-01-06T09:00:00.000Z on web
+        start   took    own
+      *     0   1000   1000  |████████████████████|  r on web
+         1000  30200  29900  |                   ░>  │ job j
+                                                     │ │ - it was queued for 100 ms
+         1000    100    100  |                   ░>  │ │ try 1 of j on w1
+        31000    200    200  |                    >  │ │ try 2 of j on w2
+
+      {chain_heading}
+        1000  100%  r
+
+      No piece is known to be missing.
+
+      """
+    expect run_command("r --wait 0s") == CommandResult { stdout }
+  })
+}
+
+test "a try's lost finish is missing from that try alone" {
+  told = told_of(1000, retried_job().filter(entry => entry.attempt != 1 or entry.event != :finish))
+  expect told.exit_code == 1 and told.rest == ["Missing", "try 1 of j: finish missing"]
+}
+
+test "retries within a retry" {
+  (outer, inner) = each(("web", "web"), ("a", "b"))
+  entries = numbered(1, ran("c", "r", outer, 100, 500) + ran("d", "c", inner, 150, 200))
+    + numbered(2, ran("c", "r", outer, 600, 900) + ran("d", "c", inner, 300, 450))
+  told = told_of(1000, entries)
+  expect told.exit_code == 0
+    and told.chain == [
+      "200 r",
+      "100 │ c [between tries]",
+      "100 │ │ try 1 of c",
+      "100 │ │ │ d [between tries]",
+      "50 │ │ │ │ try 1 of d",
+      "150 │ │ │ │ try 2 of d",
+      "300 │ │ try 2 of c",
+    ]
 }

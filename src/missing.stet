@@ -20,11 +20,13 @@ pub table describe(lack: Lack) -> Str {
 
 pub data Piece { line: Size, lack: Lack }
 
-// A call whose caller gave up may never have arrived, and then it has neither end.
+// A call whose caller gave up may never have arrived, and then it has neither end. A split call's
+// ends are looked for on its tries.
 spec fn has_its_ends(line: Line) -> Bool {
   line.call is some(call)
-    and (call.start is none) == (call.finish is none)
-    and (call.start is not none or call.caller_gave_up)
+    and (call.split is not none
+      or ((call.start is none) == (call.finish is none)
+        and (call.start is not none or call.caller_gave_up)))
 }
 
 spec fn oldest_ancestor(lines: [Line], at: Int) -> Int {
@@ -54,6 +56,7 @@ spec fn is_lacking(line: Line, is_top: Bool, lack: Lack) -> Bool {
 
 // The event wasn't logged for the outermost run, or was logged less often than its partner.
 spec fn lacks_one(call: Call, event: Event, partner: Event) -> Bool {
+  if call.split is not none { return false }
   if call.caller_gave_up and call.start is none and call.finish is none { return false }
   call.bound(event) is none or times_logged(call, event) < times_logged(call, partner)
 }
@@ -139,7 +142,7 @@ fn lacks(line: Line, is_top: Bool) -> List<Lack> {
   finishes = Int(call.finish is not none) + repeats(call, :finish)
   var found = List<Lack>()
   if call.parent is none and not is_top { found.push(:parent) }
-  if call.may_not_have_arrived() { return found }
+  if call.split is not none or call.may_not_have_arrived() { return found }
 
   if call.bound(:start) is none or starts < finishes { found.push(:start) }
   if call.bound(:finish) is none or finishes < starts { found.push(:finish) }

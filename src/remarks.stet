@@ -9,7 +9,7 @@ import ./wording { milliseconds, safe, signed_milliseconds }
 // Each of the call's readings that's adjusted has a remark, with that reading and its adjustment.
 spec fn show_adjustments(found: [Text], call: Call, clocks: Clocks) -> Bool {
   every event: Event {
-    if call.reading_of(event) is some(reading) and clocks.shift(reading.host) != 0s {
+    if call.own_reading(event) is some(reading) and clocks.shift(reading.host) != 0s {
       found.has(clock_remark(event, reading, clocks.shift(reading.host)))
     }
   }
@@ -27,7 +27,7 @@ pub fn about(told: Story, at: Size) -> List<Text> {
 
   // The readings of a call's other runs may be used too, so the same goes for them.
   claim if told.lines[at].call is some(call) {
-    every (event, reading) in call.other_readings {
+    every (event, reading) in call.own_other_readings() {
       result.has(other_reading_remark(event, reading, told.clocks.shift(reading.host)))
     }
   }
@@ -64,7 +64,7 @@ fn other_requests(call: Call, mine: Id) -> List<Text> {
 fn adjustments(call: Call, clocks: Clocks) -> List<Text> {
   claim show_adjustments(result, call, clocks)
 
-  call.readings().filter_map(((event, reading)) => {
+  call.own_readings().filter_map(((event, reading)) => {
     adjustment = clocks.adjustment(reading)
     if adjustment == 0s { return none }
     clock_remark(event, reading, adjustment)
@@ -90,19 +90,26 @@ fn delays(call: Call, clocks: Clocks) -> List<Text> {
 
   sending = call.sent else return []
   if call.is_unanswered() { return ["its caller logged no answer"] }
+  if call.split is some(split) and split.sent != call.sent { return [] }  // Its tries have those.
   if call.is_background() and call.start is none {
     return ["it was queued: {original(:sent, sending)}"]
   }
 
   sent = clocks.adjusted(sending)
-  start = clocks.adjusted(call.start else return [])
+  start = clocks.time_of(call, :start) else return []
   if call.is_background() {
-    return if start > sent { ["it was queued for {milliseconds(start - sent)} ms"] } else { [] }
+    limit = if call.split is not none and call.outrun.has(:start) { "at most " } else { "" }
+    return if start > sent {
+      ["it was queued for {limit}{milliseconds(start - sent)} ms"]
+    } else {
+      []
+    }
   }
 
   if not call.outrun.is_empty() { return [] }
+  if call.split is some(split) and split.received != call.received { return [] }
 
-  finish = clocks.adjusted(call.finish else return [])
+  finish = clocks.time_of(call, :finish) else return []
   received = clocks.adjusted(call.received else return [])
   transit = (received - sent) - (finish - start)
   if transit <= 0s or finish < start { return [] }
@@ -131,14 +138,21 @@ fn misfits(told: Story, at: Size, call: Call) -> List<Text> {
 
   span = told.lines[at].span else return found
   parent = told.lines[told.lines[at].row.parent else return found]
-  outer = parent.span else return found
-  if parent.has_begin and span.begin < outer.begin {
+
+  // Which try a child is under is only a guess, so it's in order if it began within the whole call.
+  recorded = if parent.call?.attempt is none {
+    parent
+  } else {
+    told.lines[parent.row.parent else panic("a try is under its call")]
+  }
+
+  if recorded.has_begin and recorded.span is some(outer) and span.begin < outer.begin {
     found.push(
       "out of order: it began {milliseconds(outer.begin - span.begin)} ms before its parent"
     )
   }
 
-  if span.end > outer.end and not call.is_background() {
+  if parent.span is some(outer) and span.end > outer.end and not call.is_background() {
     found.push("it outlasted its parent by {milliseconds(span.end - outer.end)} ms")
   }
 
@@ -146,12 +160,12 @@ fn misfits(told: Story, at: Size, call: Call) -> List<Text> {
 }
 
 fn disagreements(call: Call, clocks: Clocks) -> List<Text> {
-  claim every (event, reading) in call.other_readings {
+  claim every (event, reading) in call.own_other_readings() {
     result.has(other_reading_remark(event, reading, clocks.shift(reading.host)))
   }
 
   call.other_parents.map(parent => "also logged: its parent is {safe(parent)}")
-    + call.other_readings.map(((event, reading)) => {
+    + call.own_other_readings().map(((event, reading)) => {
       other_reading_remark(event, reading, clocks.shift(reading.host))
     })
 }

@@ -66,6 +66,7 @@ pub fn failing(event: Event, error: Str, entries: [Entry]) -> List<Entry> {
 // There are few identifiers and hosts, so that generated entries often name the same ones.
 pub type Name = r | a | b | c | d | e
 pub type Host = web | api | db
+pub type SmallAttempt = Int where 1 <= it <= 3
 
 pub data Drawn {
   id: Name,
@@ -76,11 +77,18 @@ pub data Drawn {
   ms: u8,
   is_job: Bool,
   error: Name?,
+  attempt: SmallAttempt?,
 }
 
 pub fn Drawn.entry(self) -> Entry {
   entry = logged(@id.name, @parent?.name else "", @event, @host.name, @ms)
-  Entry { ..entry, request: Id.of(@request?.name else ""), is_job: @is_job, error: @error?.name }
+  Entry {
+    ..entry,
+    request: Id.of(@request?.name else ""),
+    is_job: @is_job,
+    error: @error?.name,
+    attempt: @attempt,
+  }
 }
 
 pub fn span(begin: Int, end: Int) -> Span { Span { begin: at(begin), end: at(end) } }

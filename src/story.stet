@@ -1,12 +1,14 @@
 // Puts a request's entries together: the tree of calls, with each one's times by a single clock.
-import ./calls { Call, CallKey }
+import ./calls { Call }
 import ./clocks { Clocks }
 import ./entries { Entry, Event, Id, Reading }
 import ./lulls { Lulls }
+import ./placing { Begins }
 import ./spans { Span }
-import ./tree { Node, Row }
+import ./tries
+import ./tree { Row }
 
-// A call or a gap. Lines refer to each other by their positions in the story.
+// A call, a try or a gap. Lines refer to each other by their positions in the story.
 pub data Line {
   row: Row,
   call: Call?,  // none for a gap
@@ -17,7 +19,7 @@ pub data Line {
   // the least that the call ran for.
   has_begin: Bool = false,
   has_end: Bool = false,
-  // The children that it waited for, which leaves out background jobs.
+  // The children that it waited for, which leaves out background jobs. A job waits for its tries.
   awaited: List<Size> = [],
   // For a call that was abandoned, when its parent is guessed to have stopped waiting for it.
   given_up: Moment? = none,
@@ -36,9 +38,9 @@ pub fn Line.waited_span(self) -> Span? {
   spans.between(span.begin, min(span.end, @given_up else return span))
 }
 
-// The line is a call, and it's either not a job, or a job whose answer was received.
+// The line is a try, a call that's not a job, or a job whose answer was received.
 pub spec fn Line.is_waited_for(self) -> Bool {
-  @call is some(call) and (not call.is_job or call.received is not none)
+  @call is some(call) and (call.attempt is not none or not call.is_job or call.received is not none)
 }
 
 // Each line's `awaited` has all of the children that it waited for, and no other line.
@@ -55,22 +57,30 @@ pub spec fn awaits_its_children(lines: [Line]) -> Bool {
     }
 }
 
+spec fn opening_of(call: Call) -> Event {
+  if call.sent is not none and (not call.is_job or call.received is not none) {
+    :sent
+  } else {
+    :start
+  }
+}
+
+spec fn closing_of(call: Call) -> Event {
+  if call.received is none { :finish } else { :received }
+}
+
 spec fn Line.first_reading(self) -> Reading? {
   call = try @call
-  call.bound(if @is_waited_for() and call.sent is not none { :sent } else { :start })
+  call.bound(opening_of(call))
 }
 
 spec fn Line.last_reading(self) -> Reading? {
   call = try @call
-  call.bound(if call.received is none { :finish } else { :received })
+  call.bound(closing_of(call))
 }
 
 spec fn Line.has_all_its_times(self) -> Bool {
   @first_reading() is not none and @last_reading() is not none and @span is not none
-}
-
-spec fn moved(reading: Reading, clocks: Clocks) -> Moment {
-  reading.time + clocks.shift(reading.host)
 }
 
 // Each end that was logged is its reading plus its machine's adjustment, and a call with both ends
@@ -78,19 +88,28 @@ spec fn moved(reading: Reading, clocks: Clocks) -> Moment {
 pub spec fn Line.is_timed_by(self, clocks: Clocks) -> Bool {
   @has_begin == (@first_reading() is not none)
     and @has_end == (@last_reading() is not none)
-    and match @span {
-      some(span) => (if @first_reading() is some(first) { span.begin == moved(first, clocks) })
-        and if @last_reading() is some(last) { span.end == moved(last, clocks) }
-      none => if @first_reading() is some(first) and @last_reading() is some(last) {
-        moved(last, clocks) < moved(first, clocks)
+    and if @call is some(call) {
+      match @span {
+        some(span) => (if @has_begin { clocks.is_time_of(call, opening_of(call), span.begin) })
+          and if @has_end { clocks.is_time_of(call, closing_of(call), span.end) }
+        none => if @has_begin and @has_end {
+          every begin: Moment {
+            every end: Moment {
+              if clocks.is_time_of(call, opening_of(call), begin)
+                  and clocks.is_time_of(call, closing_of(call), end) {
+                end < begin
+              }
+            }
+          }
+        }
       }
     }
 }
 
 // The call was waited for, its last `sent` had no answer, and it was running when its parent ended.
 spec fn Line.is_abandoned(self, lines: [Line]) -> Bool {
-  @is_waited_for()
-    and @call is some(call)
+  @call is some(call)
+    and (not call.is_job or call.received is not none)
     and call.sent is not none
     and call.bound(:received) is none
     and @row.parent is some(parent)
@@ -117,6 +136,17 @@ pub type Story {
   claim every line in @lines { line.is_timed_by(@clocks) }
   claim every line in @lines { (line.given_up is not none) == line.is_abandoned(@lines) }
 
+// A try is under its call, and a call is under its recorded parent or one of that parent's tries.
+spec fn is_under_its_parent(rows: [Row], row: Row, call: Call) -> Bool {
+  at = row.parent else return call.attempt is none and call.parent is none
+  at < rows.size
+    and if call.attempt is none {
+      call.parent == rows[at].id
+    } else {
+      rows[at].id == call.id and rows[at].attempt is none and rows[at].subject is :call(_)
+    }
+}
+
 // There's one line for each identifier in the entries. It's under its recorded parent, or under a
 // gap for a parent that has no entries or that makes a loop.
 pub spec fn shows_each_call(lines: [Line], entries: [Entry]) -> Bool {
@@ -136,7 +166,7 @@ pub spec fn shows_each_call(lines: [Line], entries: [Entry]) -> Bool {
         some(call) => line.row.subject is :call(_)
           and line.row.id == call.id
           and call.is_made_from(entries)
-          and tree.is_under(rows, line.row.parent, node_of(call).parent)
+          and is_under_its_parent(rows, line.row, call)
         none => line.row.subject is :looping_parent
           or (line.row.subject is :missing_parent
             and every entry in entries { entry.id != line.row.id })
@@ -160,9 +190,9 @@ pub fn assemble(request: Id, entries: [Entry], shared_ancestors: Set<Id> = Set()
   var paired = pair_across_clocks(request, entries, shared_ancestors)
   spec as_paired = paired
   reconciled = try reconcile_with_root(request, paired, shared_ancestors)
-  paired.sort_by(call => reconciled.adjusted(call.readings()[0].1))
+  paired.sort_by(call => (call.attempt else 1, reconciled.adjusted(call.readings()[0].1)))
 
-  var lines = nested_lines(paired)
+  var lines = nested_lines(paired, begins_of(paired, reconciled))
   spec nested = lines
   proof nesting_shows_each_call(lines, paired, entries)
   link_awaited(edit lines)
@@ -178,7 +208,7 @@ pub fn assemble(request: Id, entries: [Entry], shared_ancestors: Set<Id> = Set()
 }
 
 // A retried call may have run on machines whose clocks disagree. So its runs are put in order by
-// what the calls that ran just once show of those clocks.
+// what the calls and tries that ran just once show of those clocks.
 fn pair_across_clocks(request: Id, entries: [Entry], shared_ancestors: Set<Id>) -> List<Call> {
   claim every entry in entries {
     any call in result { call.id == entry.id }
@@ -187,13 +217,39 @@ fn pair_across_clocks(request: Id, entries: [Entry], shared_ancestors: Set<Id>) 
   claim result.all_distinct(call => call.id)
   claim every call in result { call.is_made_from(entries) }
 
-  as_read = calls.pair(entries)
-  if as_read.all(call => call.other_readings.is_empty()) { return as_read }
+  as_read = tries.pair(entries)
+  if as_read.all(call => call.other_readings.is_empty() and call.split is none) { return as_read }
 
-  ran_once = as_read.filter(call => call.other_readings.is_empty())
+  // Until then, a split call's own readings still limit its tries, but nothing limits its children.
+  split = Set.of(as_read.filter_map(call => call.split.map(_ => call.id)))
+  ran_once = as_read
+    .filter(call => call.other_readings.is_empty() or call.split is not none)
+    .map(call => if call.parent is some(id) and split.has(id) {
+      Call { ..call, parent: none }
+    } else {
+      call
+    })
+
   reference = reference_host(request, as_read, shared_ancestors) else return as_read
   rough = clocks.reconcile(ran_once, reference)
-  calls.pair(entries, Map.of(rough.by_host.keys(), host => (host, rough.shift(host))))
+  tries.pair(entries, Map.of(rough.by_host.keys(), host => (host, rough.shift(host))))
+}
+
+// Children are put under tries by the timeline, where a lost start depends on the calls below. So
+// this times them all under the lowest try first, which makes no difference to when any began.
+fn begins_of(paired: [Call], reconciled: Clocks) -> Begins {
+  var begins = Begins()
+  if paired.all(call => call.split is none) { return begins }
+
+  var lines = nested_lines(paired, begins)
+  link_awaited(edit lines)
+  time_lines(edit lines, reconciled)
+  for line in lines {
+    call = line.call else continue
+    begins[call.key()] = line.span?.begin else reconciled.adjusted(call.readings()[0].1)
+  }
+
+  begins
 }
 
 spec fn Line.is_named(self, request: Id) -> Bool {
@@ -247,29 +303,33 @@ fn root_of(lines: [Line], request: Id, shared_ancestors: Set<Id>) -> Size {
   if lines[..first].any(line => line.call?.requests.is_empty() == false) { first } else { 0 }
 }
 
-fn node_of(call: Call) -> Node {
-  Node { key: call.key(), parent: call.parent.map(id => CallKey { id }) }
-}
-
 // The lines are the rows that `tree.nest` promises, each with its call.
 spec fn is_nesting_of(lines: [Line], paired: [Call]) -> Bool {
   rows = lines.map(line => line.row)
   tree.is_nested(rows)
     and tree.cuts_only_loops(rows)
-    and tree.is_faithful(rows, paired.map(node_of))
+    and (every row in rows {
+      match row.subject {
+        :call(at) => at < paired.size
+          and row.key() == paired[at].key()
+          and is_under_its_parent(rows, row, paired[at])
+        :missing_parent => every call in paired { call.id != row.id }
+        :looping_parent => true
+      }
+    })
     and (every at in 0..paired.size { tree.times_shown(rows, at) == 1 })
     and every line in lines {
       line.call == if line.row.subject is :call(at) { paired.get(at) } else { none }
     }
 }
 
-fn nested_lines(paired: [Call]) -> List<Line> {
+fn nested_lines(paired: [Call], begins: Begins) -> List<Line> {
   claim is_nesting_of(result, paired)
   claim every at, line in result {
     line.awaited.is_empty() and if line.row.parent is some(parent) { parent < at }
   }
 
-  rows = tree.nest(paired.map(node_of))
+  rows = tree.nest(placing.place(paired, begins))
   rows.map(row => Line { row, call: if row.subject is :call(at) { paired[at] } else { none } })
 }
 
@@ -307,7 +367,8 @@ fn link_awaited(edit lines: List<Line>) {
       }
     }
 
-    if lines[at].row.parent is some(parent) and lines[at].call?.is_background() == false {
+    if lines[at].row.parent is some(parent)
+        and (lines[at].call?.attempt is not none or lines[at].call?.is_background() == false) {
       lines[parent].awaited.push(at)
     }
   }
@@ -355,7 +416,7 @@ fn reference_host(
     reconciled?.adjusted(first) else first.time
   })
 
-  lines = nested_lines(in_order)
+  lines = nested_lines(in_order, Begins())
   root = root_of(lines, request, shared_ancestors)
   call = lines[root..].first_where(line => line.call is not none)?.call
     else panic("a gap has a call below it")
@@ -385,8 +446,8 @@ fn Line.set_times(edit self, children: [Span], reconciled: Clocks) {
   if @call is some(logged) {
     opening: Event = if logged.sent is none or logged.is_background() { :start } else { :sent }
     closing: Event = if logged.received is none { :finish } else { :received }
-    begin = logged.bound(opening).map(reading => reconciled.adjusted(reading))
-    end = logged.bound(closing).map(reading => reconciled.adjusted(reading))
+    begin = if logged.outrun.has(opening) { none } else { reconciled.time_of(logged, opening) }
+    end = if logged.outrun.has(closing) { none } else { reconciled.time_of(logged, closing) }
     known += times_running(logged, reconciled)
   }
 

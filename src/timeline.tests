@@ -45,8 +45,9 @@ test "each call is printed once, under its parent, with its adjusted readings" (
   label_column = lines[1].size + bar_cells + 6
 
   var path = List<Text>(), parents = Map<Text, Text?>(), remarks_on = Map<Text, List<Text>>()
-  for line in lines[2..] {
-    chars = line.char_list()[label_column..].map(char => "{char}").join("")
+  var in_loops = Set<Text>()
+  for at in 2..lines.size {
+    chars = lines[at].char_list()[label_column..].map(char => "{char}").join("")
     text = chars.replace("│ ", "")
     if text.strip_prefix("- ") is some(remark) {
       remarks_on.get_or_insert(path[path.size - 1], []).push(remark)
@@ -54,24 +55,55 @@ test "each call is printed once, under its parent, with its adjusted readings" (
     }
 
     path.truncate(chars.count("│"))
-    id = text.trim_prefix("job ").trim_prefix("[gap] ").cut(' ').0
+    words = text.trim_prefix("job ").trim_prefix("[gap] ").words().list()
+    id = words.first_items(if words[0] == "try" { 4 } else { 1 }).join(" ")
     if not text.starts_with("[gap] ") {
       expect not parents.has(id)
       parents[id] = path.last()
+      if lines[at - 1].ends_with("makes a loop]") { in_loops.add(id) }
     }
 
     path.push(id)
   }
 
   shown = told.lines.filter_map(line => line.call)
-  expect Set.of(parents.keys()) == Set.of(entries.map(entry => "{entry.id}"))
-  expect parents == Map.of(shown, call => ("{call.id}", call.parent.map(id => "{id}")))
+  titles = entries.flat_map(entry => ["{entry.id}", title_for(entry, entries)])
+  expect Set.of(parents.keys()) == Set.of(titles) and shown.size == parents.size
   for call in shown {
-    for (event, reading) in call.readings() {
+    id = if call.attempt is some(number) { "try {number} of {call.id}" } else { "{call.id}" }
+    above = parents.get(id) else panic("it's printed")
+    tries = titles.filter(it => call.parent is some(parent) and it.ends_with(" of {parent}"))
+    if call.attempt is not none {
+      expect above == "{call.id}"
+    } else if tries.is_empty() or in_loops.has(id) {
+      expect above == call.parent.map(parent => "{parent}")
+    } else {
+      expect tries.any(it => it == above)
+    }
+
+    for (event, reading) in call.own_readings() {
       moved = told.clocks.adjusted(reading) - reading.time
       remark = "clock: {event.name} read {reading.time} on {reading.host}, "
         + "adjusted by {if moved > 0s { "+" } else { "" }}{moved.ms()} ms"
-      expect (remarks_on.get(call.id)?.has(remark) == true) == (moved != 0s)
+      expect (remarks_on.get(id)?.has(remark) == true) == (moved != 0s)
     }
+  }
+
+  for entry in entries {
+    if told.clocks.shift(entry.reading.host) == 0s { continue }
+    reading = "{entry.event.name} read {entry.reading.time} on {entry.reading.host}, adjusted by "
+    expect remarks_on.get(title_for(entry, entries))?.any(it => it.contains(reading)) == true
+  }
+}
+
+// The title of the call or the try that the entry belongs to.
+fn title_for(entry: Entry, all: [Entry]) -> Text {
+  own = all.filter(it => it.id == entry.id)
+  is_split = own.any(it => (it.attempt else 1) > 1)
+    and not own.any(it => it.attempt is none and it.event is :start | :finish)
+  if is_split and entry.attempt is some(number) {
+    "try {number} of {entry.id}"
+  } else {
+    "{entry.id}"
   }
 }
