@@ -26,6 +26,7 @@ pub data Call {
   caller_gave_up: Bool = false,
   // If it's split into tries, the readings above include theirs.
   split: Split? = none,
+  lost_tries: Size = 0,  // how many are known to have no entries
 }
 
 // The readings are those with no number, which belong to the whole call.

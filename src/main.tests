@@ -857,6 +857,33 @@ test "a try that was never answered is abandoned" {
   ]
 }
 
+test "a try that's missing between two others makes the call's own time a bound" {
+  told = told_of(1000, slow_try() + tried(3, "b", 700, 900))
+  expect told.timeline[..2] == ["0 1000 200 r on web", "100 800 ≤100 │ c [1 try missing]"]
+  expect told.exit_code == 1 and told.rest == ["Missing", "c: 1 try missing"]
+}
+
+test "if the first tries are missing, the call's start is a bound too" {
+  told = told_of(1000, tried(3, "b", 700, 900))
+  expect told.timeline[..2] == ["0 1000 ≤800 r on web", "≤700 ≥200 ? │ c [2 tries missing]"]
+  expect told.exit_code == 1 and told.rest == ["Missing", "c: 2 tries missing"]
+}
+
+test "a sending with no number shows when a call began, even if its first tries are missing" {
+  told = told_of(1000, tried(3, "b", 700, 900) + [logged("c", "r", :sent, "web", 100)])
+  expect told.timeline[1] == "100 800 ≤600 │ c [2 tries missing]"
+}
+
+test "it waits for a late try" {
+  with_services(() => {
+    log("app", ran("r", "", "web", 0, 1000) + tried(2, "b", 700, 900))
+    log("jobs", slow_try(), late_by: 7s)
+    run = run_command("r")
+    expect run.exit_code == 0 and run.stdout.contains("try 1 of c on a")
+    expect run.stderr == "request-story: asking again: 1 piece is missing\n"
+  })
+}
+
 fn retried_job() -> List<Entry> {
   as_job([logged("j", "r", :sent, "web", 900)])
     + numbered(1, ran("j", "r", "w1", 1000, 1100))

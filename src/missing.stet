@@ -9,13 +9,17 @@ pub type Lack =
   | parent       // it's part of the request, but doesn't say where
   | start
   | finish
+  | tries(Size)  // this many numbers below its highest have no entries
 
-pub table describe(lack: Lack) -> Str {
-  :all_entries => "named as a parent, but has no entries"
-  :true_parent => "named as a parent, but that makes a loop"
-  :parent      => "no parent recorded"
-  :start       => "start missing"
-  :finish      => "finish missing"
+pub fn describe(lack: Lack) -> Text {
+  match lack {
+    :all_entries => "named as a parent, but has no entries"
+    :true_parent => "named as a parent, but that makes a loop"
+    :parent => "no parent recorded"
+    :start => "start missing"
+    :finish => "finish missing"
+    :tries(count) => "{count.with_noun("try", "tries")} missing"
+  }
 }
 
 pub data Piece { line: Size, lack: Lack }
@@ -51,6 +55,7 @@ spec fn is_lacking(line: Line, is_top: Bool, lack: Lack) -> Bool {
     :parent => line.call is some(call) and call.parent is none and not is_top
     :start => line.call is some(call) and lacks_one(call, :start, :finish)
     :finish => line.call is some(call) and lacks_one(call, :finish, :start)
+    :tries(count) => count > 0 and line.call?.lost_tries == count
   }
 }
 
@@ -142,6 +147,7 @@ fn lacks(line: Line, is_top: Bool) -> List<Lack> {
   finishes = Int(call.finish is not none) + repeats(call, :finish)
   var found = List<Lack>()
   if call.parent is none and not is_top { found.push(:parent) }
+  if call.lost_tries > 0 { found.push(:tries(call.lost_tries)) }
   if call.split is not none or call.may_not_have_arrived() { return found }
 
   if call.bound(:start) is none or starts < finishes { found.push(:start) }

@@ -1,10 +1,10 @@
 import ./entries { Entry }
-import ./samples { asked, failing, logged, ran }
+import ./samples { asked, failing, logged, ran, tried }
 import ./story
 
 fn lacking(entries: [Entry]) -> Text {
   told = story.assemble("r", entries) else panic("there are entries")
-  pieces(told).map(piece => "{told.lines[piece.line].row.id} {piece.lack.name}").join(", ")
+  pieces(told).map(piece => "{told.lines[piece.line].row.id} {piece.lack}").join(", ")
 }
 
 fn request() -> List<Entry> { ran("r", "", "web", 0, 1000) }
@@ -42,4 +42,15 @@ test "a call whose caller gave up may never have arrived, unless it has a start 
   expect lacking(refused + [logged("a", "r", :start, "db", 1)]) == "a finish"
   expect lacking(refused + [logged("a", "r", :finish, "db", 9)]) == "a start"
   expect lacking(refused + [logged("a", "r", :sent, "web", 9)]) == "a start, a finish"
+}
+
+test "the numbers below the highest that have no entries are counted" {
+  expect lacking(request() + tried(2, "a", 10, 20) + tried(5, "a", 30, 40)) == "c tries(3)"
+  expect lacking(request() + tried(1_000_000, "a", 10, 20)) == "c tries(999999)"
+}
+
+test "a call that isn't split only lacks the tries that its runs with no number can't be" {
+  once = request() + ran("c", "r", "a", 10, 20)
+  expect lacking(once + tried(2, "a", 30, 40)) == ""
+  expect lacking(once + tried(3, "a", 30, 40)) == "c tries(1)"
 }

@@ -1,5 +1,5 @@
 import ./entries { Entry, Reading }
-import ./samples { as_job, asked, at, failing, logged, ran, tagged }
+import ./samples { as_job, asked, at, failing, logged, numbered, ran, tagged }
 import ./story
 
 // The remarks on the call a, in a request that runs on web from 0 to 1000.
@@ -92,4 +92,9 @@ test "a caller can't give up before it has sent the call" {
   expect remarks(
     failing(:received, "x", asked("a", "r", "web", 9, 5)) + ran("a", "r", "web", 10, 11)
   ).last() == "out of order: received is 4 ms before sent"
+}
+
+test "a job whose first try is missing may have left its queue sooner" {
+  job = [logged("a", "r", :sent, "web", 5)] + numbered(2, ran("a", "r", "w", 50, 60))
+  expect remarks(as_job(job)) == ["it was queued for at most 45 ms"]
 }

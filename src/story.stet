@@ -517,7 +517,8 @@ fn lulls_in(lines: [Line], at: Size) -> Lulls {
   Lulls(Span { begin: first, end: outer.end }, others.filter_map(child => lines[child].span))
 }
 
-// `at_most` is for a call that also waited for a child whose times aren't all known.
+// `at_most` is for a call that also waited for a child whose times aren't all known, or for a try
+// that's missing.
 pub type OwnTime = exactly(Duration) | at_most(Duration) | unknown
 
 // This goes by where the lines are shown, and not by `awaited`.
@@ -545,9 +546,11 @@ pub fn Story.own_time(self, at: Size) -> OwnTime {
   }
 
   claim if result is not :unknown {
-    (result is :exactly(_)) == every child in @lines {
-      if child.holds_up(at) { child.has_all_its_times() }
-    }
+    (result is :exactly(_))
+      == (not (@lines[at].call is some(call) and call.split is not none and call.lost_tries > 0)
+        and every child in @lines {
+          if child.holds_up(at) { child.has_all_its_times() }
+        })
   }
 
   line = @lines[at]
@@ -560,5 +563,9 @@ pub fn Story.own_time(self, at: Size) -> OwnTime {
   }
 
   own = spans.own_time(span, children)
+  if line.call is some(call) and call.split is not none and call.lost_tries > 0 {
+    return :at_most(own)
+  }
+
   if line.awaited.all(child => @lines[child].is_exact()) { :exactly(own) } else { :at_most(own) }
 }

@@ -19,25 +19,37 @@ pub fn pair(entries: [Entry], shifts: Shifts = Shifts()) -> List<Call> {
 
 fn is_from_retry(entry: Entry) -> Bool { entry.attempt is some(number) and number > 1 }
 
-fn should_split(own: [Entry]) -> Bool {
-  own.any(is_from_retry)
-    and own.all(entry => entry.attempt is not none or entry.event is :sent | :received)
-}
-
 // `own` is all of the call's entries.
 fn with_tries(call: Call, own: [Entry], shifts: Shifts) -> List<Call> {
-  if not should_split(own) { return [call] }
+  if not own.any(is_from_retry) { return [call] }
+
+  numbers = numbers_in(own)
+  skipped = count_skipped(numbers)
+  unnumbered = own.filter(entry => entry.attempt is none)
+  if unnumbered.any(entry => entry.event is :start | :finish) {
+    // It isn't split, and each run with no number may be one of the tries that seem to be missing.
+    return [Call { ..call, lost_tries: max(skipped - count_runs(unnumbered), 0) }]
+  }
 
   by_number = own.group_by(entry => entry.attempt)
-  tries = numbers_in(own).map(number => {
+  tries = numbers.map(number => {
     try_of(call, number, by_number.get(number) else panic("a try has entries"), shifts)
   })
 
-  [whole_of(call, own.filter(entry => entry.attempt is none), tries, shifts)] + tries
+  [Call { ..whole_of(call, unnumbered, tries, shifts), lost_tries: skipped }] + tries
 }
 
 fn numbers_in(own: [Entry]) -> List<Attempt> {
   Set.of(own.filter_map(entry => entry.attempt)).keys().sorted()
+}
+
+// How many numbers below the highest aren't among these, which are in rising order.
+fn count_skipped(numbers: [Attempt]) -> Size { Int(numbers.last() else return 0) - numbers.size }
+
+fn count_runs(entries: [Entry]) -> Size {
+  readings = Set.of(entries.map(entry => (entry.event, entry.reading)))
+  Event.all.map(event => readings.count(((logged, _)) => logged == event)).max()
+    else panic("there are four events")
 }
 
 // Tags and other parents are left to the whole call, so that they're only remarked on once.
