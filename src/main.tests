@@ -759,7 +759,7 @@ const backoff_chain: List<Text> = [
 test "the pause between two tries is the call's own" {
   expect told_of(3000, backoff()) == Told {
     exit_code: 0,
-    top: ["r took 3000 ms."],
+    top: ["r took 3000 ms.", "Retries cost 2690 ms of that."],
     timeline: backoff_timeline,
     chain: backoff_chain,
     rest: [nothing_missing],
@@ -822,7 +822,7 @@ fn refused_try() -> List<Entry> {
 test "a timeout and a refusal leave nothing missing or out of order" {
   expect told_of(1000, slow_try() + refused_try() + tried(3, "b", 700, 900)) == Told {
     exit_code: 0,
-    top: ["r took 1000 ms."],
+    top: ["r took 1000 ms.", "Retries cost 600 ms of that."],
     timeline: [
       "0 1000 200 r on web",
       "100 800 95 │ c",
@@ -848,6 +848,7 @@ test "a timeout and a refusal leave nothing missing or out of order" {
 test "a try that was never answered is abandoned" {
   told = told_of(1000, without([:received], slow_try()) + refused_try() + tried(3, "b", 700, 900))
   expect told.exit_code == 0 and told.rest == [nothing_missing]
+  expect told.top[1] == "Retries cost 600 ms of that."
   expect told.chain == [
     "200 r",
     "45 │ c [between tries]",
@@ -924,6 +925,7 @@ test "retries within a retry" {
   entries = numbered(1, ran("c", "r", outer, 100, 500) + ran("d", "c", inner, 150, 200))
     + numbered(2, ran("c", "r", outer, 600, 900) + ran("d", "c", inner, 300, 450))
   told = told_of(1000, entries)
+  expect told.top[1] == "Retries cost 500 ms of that."
   expect told.exit_code == 0
     and told.chain == [
       "200 r",

@@ -3,6 +3,7 @@ import ./chain { Link }
 import ./clocks { Adjustment, Clocks }
 import ./missing { Lack }
 import ./remarks
+import ./retries
 import ./search { Findings }
 import ./story { Line, Story }
 import ./timeline
@@ -11,6 +12,8 @@ import ./wording { milliseconds, safe, signed_milliseconds, title }
 pub fn write(told: Story, findings: Findings, print: fn(Str)) {
   links = chain.find(told)
   print(headline(told))
+  cost = retries.cost(told, links)
+  if cost > 0s { print("Retries cost {milliseconds(cost)} ms of that.") }
   print("")
   timeline.write(told, links, missing.pieces(told), print)
   write_chain(told, links, print)
