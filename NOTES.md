@@ -81,11 +81,13 @@
 - A background job's tries are timed from their starts, and are never abandoned. If any answer to a job
   was `received`, none of its tries is in the background.
 - For clocks, a split call's child has to lie between the first start and the last finish of any try.
-  Where a try that lacks those may have gone further, the call's `sent` or `received` stands in. A
-  child is only out of order if it began before the whole call, but it's said to outlast its try.
+  Where a try that lacks those may have gone further, the call's `sent` or `received` stands in. If a try
+  timed out and its finish is missing, there's no limit on the end.
+- A split call's child is only out of order if it began before the whole call, but it can be said to
+  outlast its try.
 - A child or a try with no start in the timeline is placed by its first reading.
-- A try with no known beginning or end isn't stretched over children that may be a neighbor's, because
-  that neighbor is missing or has no known beginning. By rule 4, the time goes to the call instead.
+- A try with no known beginning or end isn't stretched over children that may be another try's, because
+  that one is missing or has no known beginning. By rule 4, the time goes to the call instead.
 - If the first try is missing, a `sent` with no number still gives a waited-for call its exact start.
   A background job is then said to have been queued for `at most` so long.
 - Where an event was logged twice, the last `received` and the last `finish` say whether the caller

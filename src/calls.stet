@@ -26,6 +26,8 @@ pub data Call {
   caller_gave_up: Bool = false,
   // If it's split into tries, the readings above include theirs.
   split: Split? = none,
+  // For a try, that a later one's beginning isn't known, so its children may be under this one.
+  may_have_strays: Bool = false,
   lost_tries: Size = 0,  // how many are known to have no entries
 }
 
@@ -34,7 +36,7 @@ pub data Split {
   sent: Reading?,
   received: Reading?,
   other_readings: List<(Event, Reading)>,
-  may_have_hung: Bool,  // a try timed out, and has a start but no finish
+  may_have_hung: Bool,  // a try timed out, and its finish is missing
 }
 
 pub fn Call.key(self) -> CallKey { CallKey { id: @id, attempt: @attempt } }
@@ -144,6 +146,11 @@ pub spec fn Call.must_precede(self, earlier: Event, later: Event) -> Bool {
 
 // A parent doesn't wait for a job, unless it logged that it received the job's answer.
 pub fn Call.is_background(self) -> Bool { @is_job and @received is none }
+
+// The event that it's timed from. A background job's time in its queue is apart.
+pub fn Call.opening(self) -> Event {
+  if @sent is none or @is_background() { :start } else { :sent }
+}
 
 pub fn Call.is_unanswered(self) -> Bool {
   not @is_job and @sent is not none and @bound(:received) is none

@@ -117,6 +117,12 @@ test "a split call's own answer is reconciled, even if a try's answer is later" 
     == 905ms
 }
 
+test "a retry with no sending or start may have overtaken a try that timed out in a queue" {
+  queued = failing(:received, "timeout", asked("c", "r", "web", 0, 10)) + ran("c", "r", "a", 90, 95)
+  retry = each(without([:sent, :start], tried(2, "b", 10, 100)), tried(3, "b", 200, 300))
+  expect moved(numbered(1, queued) + retry + ran("q", "c", "db", 20, 30), "db") == 0s
+}
+
 test "the child of a try that was lost isn't moved into a later one" {
   expect moved(tried(2, "b", 700, 900) + ran("q", "c", "db", 20, 200), "db") == 0s
 }

@@ -152,7 +152,10 @@ fn misfits(told: Story, at: Size, call: Call) -> List<Text> {
     )
   }
 
-  if parent.span is some(outer) and span.end > outer.end and not call.is_background() {
+  if parent.has_end
+      and parent.span is some(outer)
+      and span.end > outer.end
+      and not call.is_background() {
     found.push("it outlasted its parent by {milliseconds(span.end - outer.end)} ms")
   }
 

@@ -1,5 +1,6 @@
-import ./entries { Entry }
-import ./samples { as_job, numbered, ran }
+import ./entries { Entry, Event }
+import ./remarks
+import ./samples { as_job, asked, at, failing, numbered, ran, without }
 
 fn cost_of(entries: [Entry]) -> Duration {
   told = story.assemble("r", entries) else panic("there are entries")
@@ -25,4 +26,83 @@ test "another call's tries make no difference" {
 test "a job that's asked about by its own identifier has the cost of its own retries" {
   job = numbered(1, ran("r", "", "w1", 0, 100)) + numbered(2, ran("r", "", "w2", 900, 950))
   expect cost_of(as_job(job)) == 900ms
+}
+
+test "a try with no finish covers its children, unless they may be a later try's" {
+  hung = without([:finish], run(2, 0, 50)) + ran("q", "c", "web", 500, 600)
+  (later, took) = each(
+    (List<Entry>(), 600ms),
+    (run(3, 800, 900), 600ms),
+    (run(4, 800, 900), 0s),
+    (run(3, 800, 900) + without([:start], run(4, 490, 700)), 0s),
+  )
+  told = story.assemble("c", hung + later) else panic("there are entries")
+  line = told.lines[told.root + 1]
+  expect line.span?.length() == took and not line.is_exact()
+}
+
+// ## Retries that really happened, by clocks that are right, with any of their entries lost
+
+type Tick = Int where 0 <= it <= 9
+type Ending = answered | timed_out | refused
+type Caller = logs_nothing | logs_the_call | logs_each_try
+
+// A try is sent after a `pause`, and starts once it has been `queued`. It then makes one call.
+data Happened { pause: Tick, queued: Tick, length: Tick, ending: Ending, lost: List<Event> }
+type History = List<Happened> where it.size <= 5
+
+// With nothing left from one side, a timeout is the same as a fast clock, as NOTES.md says.
+fn Happened.ending_for(self, caller: Caller) -> Ending {
+  if caller != :logs_each_try or (@lost.has(:sent) and @lost.has(:received)) { return :answered }
+  if @ending == :timed_out and @lost.has(:start) and @lost.has(:finish) {
+    :refused
+  } else {
+    @ending
+  }
+}
+
+// Returns the entries, and each millisecond in which some try was under way. If the last tries have
+// no entries, their children are left out too, as nothing could tell those from an earlier try's.
+fn log_of(history: [Happened], caller: Caller) -> (List<Entry>, Set<Int>) {
+  var entries = ran("r", "", "web", 0, 400), busy = Set<Int>(), now = 0
+  var children = List<Entry>()
+  for index, it in history {
+    ending = it.ending_for(caller)
+    sent = now + it.pause
+    (start, finish) = (sent + it.queued, sent + it.queued + it.length + 2)
+    now = if ending == :answered { finish + 1 } else { sent + 1 }
+
+    var own = if caller == :logs_each_try { asked("c", "r", "web", sent, now) } else { [] }
+    if ending != :answered { own = failing(:received, ending.name, own) }
+    if ending != :refused {
+      own += ran("c", "r", "api{index}", start, finish)
+      children += ran("q{index}", "c", "db{index}", start + 1, finish - 1)
+      for ms in sent..finish { busy.add(ms) }
+    }
+
+    for ms in sent..now { busy.add(ms) }
+    kept = numbered(index + 1, without(it.lost, own))
+    if not kept.is_empty() { entries += kept + replace(edit children, []) }
+  }
+
+  if caller == :logs_the_call { entries += asked("c", "r", "web", 0, now) }
+  (entries, busy)
+}
+
+test "no try is blamed for a pause, no clock is moved, and nothing is out of order" (
+  history: History,
+) {
+  (entries, busy) = log_of(history, each(Caller.all))
+  if not entries.any(entry => (entry.attempt else 1) > 1) { return }
+
+  told = story.assemble("r", entries) else panic("there are entries")
+  expect told.clocks.by_host.all((host, _) => told.clocks.shift(host) == 0s)
+  for line in 0..told.lines.size {
+    expect not remarks.about(told, line).any(remark => remark.starts_with("out of order"))
+  }
+
+  for link in chain.find(told) {
+    if told.lines[link.line].row.attempt is none { continue }
+    for ms in (link.span.begin - at(0)).ms()..(link.span.end - at(0)).ms() { expect busy.has(ms) }
+  }
 }

@@ -442,18 +442,24 @@ fn Line.set_times(edit self, children: [Span], reconciled: Clocks) {
   claim @is_timed_by(reconciled)
 
   var begin: Moment? = none, end: Moment? = none
-  var known = children.flat_map(child => [child.begin, child.end])
+  var begins = children.map(child => child.begin), ends = children.map(child => child.end)
   if @call is some(logged) {
-    opening: Event = if logged.sent is none or logged.is_background() { :start } else { :sent }
+    opening = logged.opening()
     closing: Event = if logged.received is none { :finish } else { :received }
     begin = if logged.outrun.has(opening) { none } else { reconciled.time_of(logged, opening) }
     end = if logged.outrun.has(closing) { none } else { reconciled.time_of(logged, closing) }
-    known += times_running(logged, reconciled)
+
+    // To cover a child that's really another try's would be to cover the pause between the two.
+    if logged.attempt is some(number) and number > 1 { begins.clear() }
+    if logged.may_have_strays { ends.clear() }
+    running = times_running(logged, reconciled)
+    begins += running
+    ends += running
   }
 
   @has_begin = begin is not none
   @has_end = end is not none
-  @span = match (begin else known.min(), end else known.max()) {
+  @span = match (begin else begins.min(), end else ends.max()) {
     (some(first), some(last)) => spans.between(first, last)
     else => none
   }

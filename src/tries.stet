@@ -32,12 +32,19 @@ fn with_tries(call: Call, own: [Entry], shifts: Shifts) -> List<Call> {
   }
 
   by_number = own.group_by(entry => entry.attempt)
-  tries = numbers.map(number => {
+  var tries = numbers.map(number => {
     try_of(call, number, by_number.get(number) else panic("a try has entries"), shifts)
   })
 
+  for at in reverse 1..tries.size {
+    tries[at - 1].may_have_strays =
+      tries[at].may_have_strays or numbers[at] > numbers[at - 1] + 1 or not has_beginning(tries[at])
+  }
+
   [Call { ..whole_of(call, unnumbered, tries, shifts), lost_tries: skipped }] + tries
 }
+
+fn has_beginning(call: Call) -> Bool { call.bound(call.opening()) is not none }
 
 fn numbers_in(own: [Entry]) -> List<Attempt> {
   Set.of(own.filter_map(entry => entry.attempt)).keys().sorted()
@@ -75,9 +82,9 @@ fn whole_of(call: Call, unnumbered: [Entry], tries: [Call], shifts: Shifts) -> C
     other_readings: (rest.map(it => it.readings() + it.other_readings) else []).filter(
       it => not bounds.has(it)
     ),
-    may_have_hung: tries.any(it => {
-      (it.caller_gave_up or it.is_unanswered()) and it.start is not none and it.finish is none
-    }),
+    may_have_hung: tries.any(
+      it => was_left(it) and it.finish is none and not it.may_not_have_arrived()
+    ),
   }
 
   Call {
@@ -88,6 +95,9 @@ fn whole_of(call: Call, unnumbered: [Entry], tries: [Call], shifts: Shifts) -> C
     split,
   }
 }
+
+// Its caller may have moved on without waiting for it to finish.
+fn was_left(call: Call) -> Bool { call.caller_gave_up or call.is_unanswered() }
 
 // Whether a try that lacks this event may have gone past the whole call's reading for it.
 fn is_outrun(call: Call, split: Split, tries: [Call], event: Event, shifts: Shifts) -> Bool {
@@ -101,14 +111,18 @@ fn is_outrun(call: Call, split: Split, tries: [Call], event: Event, shifts: Shif
   match event {
     :sent => call.outrun.has(:sent)
       or (first_lacks_it and split.sent.map(it => shifted(it, shifts)) != time)
-    :start => first_lacks_it or others.any(((_, other)) => other < time)
+
+    // A caller may move on while a try is still queued, so a later try can be the first to start.
+    :start => first_lacks_it
+      or others.any(((_, other)) => other < time)
+      or (was_left(first) and (last.attempt != tries.size or lacking.any(it => it.sent is none)))
     :finish => (last.bound(:finish) is none and last.bound(:received) is none)
       or others.any(((_, other)) => other > time)
 
     // A try that was sent before the last answer may just have lost a race with the one that gave
     // it.
     :received => call.outrun.has(:received)
-      or others.any(((kind, other)) => kind == :sent and other > time)
+      or others.any(((kind, other)) => kind == :sent and other >= time)
       or (last.sent is none
         and last.received is none
         and split.received.map(it => shifted(it, shifts)) != time)

@@ -41,6 +41,11 @@ test "a reading is no bound on the whole call if a try that lacks one may have g
   expect pair(without([closing], first) + without([opening], second))[0].outrun.is_empty()
 }
 
+test "a retry that's sent in the same instant as the last answer went past it" {
+  entries = without([:sent], tried(1, "a", 10, 20)) + without([:received], tried(2, "b", 20, 60))
+  expect pair(entries)[0].outrun == [:sent, :received]
+}
+
 test "a hedge that lost doesn't make the answer a mere bound" {
   hedged = tried(1, "a", 10, 40) + without([:received], tried(2, "b", 20, 900))
   expect pair(hedged)[0].bound(:received) == on("web", 40)
