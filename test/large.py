@@ -12,14 +12,15 @@ rng = random.Random(1)
 WAIT = 1_000_000
 
 
-def check(title, entries, call_count, abandoned_count=0):
+def check(title, entries, call_count, abandoned_count=0, retry_cost=0):
     began = time.monotonic()
     command = [os.environ["PROGRAM"], "r", "--wait", "0s", "--timeout", "2m"]
     result = run(command, entries[0::2], entries[1::2], capture_output=True, text=True, check=True)
     print(f"{title}: {time.monotonic() - began:.1f} s")
 
     headline, timeline, chain = result.stdout.split("\n\n")[:3]
-    assert headline == f"r took {WAIT} ms.", headline
+    retries = f"\nRetries cost {retry_cost} ms of that." if retry_cost else ""
+    assert headline == f"r took {WAIT} ms.{retries}", headline
     assert sum("|" in line for line in timeline.splitlines()) == call_count
     assert sum(int(line.split()[0]) for line in chain.splitlines()[1:]) == WAIT
     assert "out of order" not in timeline and timeline.count("outlasted") == abandoned_count
@@ -65,6 +66,21 @@ def abandoned(count):
     return entries
 
 
+def retried(count, hosts):
+    """One call has `count` tries of 50 ms, each with an error of its own and a child."""
+    entries = ran("r", "web", 0, WAIT)
+    for number in range(1, count + 1):
+        (host, error), end = rng.choice(hosts), number * WAIT // count
+        entries += [
+            entry("c", "sent", "web", end - 50, attempt=number, parent="r"),
+            entry("c", "start", host, end - 48 + error, attempt=number),
+            entry("c", "finish", host, end - 2 + error, attempt=number, error=f"busy {number}"),
+            entry("c", "received", "web", end, attempt=number),
+            *ran(f"q{number}", "db", end - 40, end - 10, parent="c"),
+        ]
+    return entries
+
+
 def deep(call_count):
     entries, parent = ran("r", "web", 0, WAIT), "r"
     for number, (host, error) in enumerate(skewed_hosts(call_count - 1), 1):
@@ -78,3 +94,6 @@ check("the same with only starts and finishes", random_tree(50_000, skewed_hosts
 check("50,000 overlapping children", wide(50_000, skewed_hosts(5000)), 50_000)
 check("25,000 abandoned calls among as many others", abandoned(25_000), 50_001, 25_000)
 check("2,000 levels, each on its own machine", deep(2000), 2000)
+
+# Only the 50 ms before the first try and the 50 ms of the last aren't a cost of retrying.
+check("10,000 tries of one call", retried(10_000, skewed_hosts(1000)), 20_002, retry_cost=WAIT - 100)
