@@ -160,13 +160,18 @@ pub fn Call.may_not_have_arrived(self) -> Bool {
   @caller_gave_up and @start is none and @finish is none
 }
 
+// A call has all of the entries with its identifier, and a try has those with its number too.
+pub spec fn CallKey.has(self, entry: Entry) -> Bool {
+  entry.id == @id and (@attempt is none or entry.attempt == @attempt)
+}
+
 // The reading is one that was logged for this event, and it's only none if none was.
-spec fn is_logged(entries: [Entry], id: Id, event: Event, reading: Reading?) -> Bool {
+spec fn is_logged(entries: [Entry], key: CallKey, event: Event, reading: Reading?) -> Bool {
   match reading {
     some(kept) => any entry in entries {
-      entry.id == id and entry.event == event and entry.reading == kept
+      key.has(entry) and entry.event == event and entry.reading == kept
     }
-    none => every entry in entries { entry.id != id or entry.event != event }
+    none => every entry in entries { not key.has(entry) or entry.event != event }
   }
 }
 
@@ -186,26 +191,35 @@ spec fn are_tags(entries: [Entry], id: Id, requests: [Id]) -> Bool {
     }
 }
 
-spec fn is_failed(entries: [Entry], id: Id, event: Event, reading: Reading?) -> Bool {
+spec fn is_failed(entries: [Entry], key: CallKey, event: Event, reading: Reading?) -> Bool {
   any entry in entries {
-    entry.id == id and entry.event == event and entry.reading == reading and entry.error is not none
+    key.has(entry) and entry.event == event and entry.reading == reading and entry.error is not none
   }
+}
+
+pub spec fn Call.is_read_from(self, key: CallKey, entries: [Entry]) -> Bool {
+  (any entry in entries { key.has(entry) })
+    and is_logged(entries, key, :sent, @sent)
+    and is_logged(entries, key, :start, @start)
+    and is_logged(entries, key, :finish, @finish)
+    and is_logged(entries, key, :received, @received)
+    and @caller_gave_up
+      == (@split is none
+        and is_failed(entries, key, :received, @bound(:received))
+        and not is_failed(entries, key, :finish, @finish))
 }
 
 // The call says what its own entries say, and nothing that another call's do.
 pub spec fn Call.is_made_from(self, entries: [Entry]) -> Bool {
-  (any entry in entries { entry.id == @id })
+  @is_read_from(@key(), entries)
     and is_recorded_parent(entries, @id, @parent)
-    and @is_job == (any entry in entries { entry.id == @id and entry.is_job })
-    and are_tags(entries, @id, @requests)
-    and is_logged(entries, @id, :sent, @sent)
-    and is_logged(entries, @id, :start, @start)
-    and is_logged(entries, @id, :finish, @finish)
-    and is_logged(entries, @id, :received, @received)
-    and @caller_gave_up
-      == (is_failed(entries, @id, :received, @bound(:received))
-        and not is_failed(entries, @id, :finish, @finish))
+    and if @attempt is none {
+      @is_job == (any entry in entries { entry.id == @id and entry.is_job })
+        and are_tags(entries, @id, @requests)
+    }
 }
+
+pub spec fn Call.is_plain(self) -> Bool { @attempt is none and @split is none }
 
 // For each machine, how far its clock is taken to be behind.
 pub type Shifts = Map<Text, Duration>
@@ -217,15 +231,15 @@ pub fn shifted(reading: Reading, shifts: Shifts) -> Moment {
 fn id_of(entry: Entry) -> Str { entry.id }
 
 // `run` is all of the entries that have one identifier.
-spec fn is_one_calls(run: [Entry], entries: [Entry]) -> Bool {
+pub spec fn is_one_calls(run: [Entry], entries: [Entry]) -> Bool {
   run.size > 0
     and (every entry in run { entry.id == run[0].id and entries.has(entry) })
     and every entry in entries { entry.id != run[0].id or run.has(entry) }
 }
 
-proof fn only_own_entries_matter(call: Call, run: [Entry], entries: [Entry]) {
-  require is_one_calls(run, entries), call.is_made_from(run)
-  claim call.is_made_from(entries)
+pub proof fn only_own_entries_matter(call: Call, run: [Entry], entries: [Entry]) {
+  require is_one_calls(run, entries), call.id == run[0].id
+  claim call.is_made_from(entries) == call.is_made_from(run)
 }
 
 proof fn runs_are_whole(sorted: [Entry]) {
@@ -261,7 +275,7 @@ pub fn pair(entries: [Entry], shifts: Shifts = Shifts()) -> List<Call> {
   }
 
   claim result.all_distinct(call => call.id)
-  claim every call in result { call.is_made_from(entries) }
+  claim every call in result { call.is_made_from(entries) and call.is_plain() }
 
   sorted = entries.sorted_by(
     entry => (
@@ -288,7 +302,7 @@ pub fn pair(entries: [Entry], shifts: Shifts = Shifts()) -> List<Call> {
 
 // `own` is one call's entries, in order of event and then of time.
 fn call_of(own: [Entry], shifts: Shifts) -> Call {
-  claim result.id == own[0].id
+  claim result.id == own[0].id and result.is_plain()
   claim if every entry in own { entry.id == own[0].id } { result.is_made_from(own) }
 
   parents = Set.of(own.filter_map(entry => entry.parent)).keys()

@@ -42,7 +42,7 @@ spec fn begins_after(call: Call, beginning: Reading?) -> Bool {
 // Once its caller has given up, a call's start and finish may come at any time.
 spec fn ends_before(call: Call, ending: Reading?) -> Bool {
   every event: Event {
-    if (event == :received or not call.caller_gave_up)
+    if (event == :received or not call.caller_gave_up or call.own_reading(:received) is none)
         and call.own_reading(event) is some(reading)
         and ending is some(ended) {
       reading.time <= ended.time
@@ -317,6 +317,7 @@ fn beginning_above(calls: [Call], positions: Map<Id, Size>, from: Call) -> Readi
   var seen = Set<Size>(), at = try positions.get(try from.parent)
   while seen.add(at) {
     invariant at < calls.size and descends(calls, from.id, calls[at].id)
+    invariant calls[at].attempt is none
 
     if beginning_of(calls[at]) is some(began) { return began }
     at = try positions.get(try calls[at].parent)

@@ -2,6 +2,7 @@
 import ./calls { Call }
 import ./entries { Entry, Event, Id }
 import ./story { Line, Story }
+import ./tries
 
 pub type Lack =
   | all_entries  // it's only known because another call names it as its parent
@@ -81,17 +82,45 @@ spec fn has_event(entries: [Entry], id: Id, event: Event) -> Bool {
   any entry in entries { entry.id == id and entry.event == event }
 }
 
+spec fn has_failed_answer(entries: [Entry], id: Id) -> Bool {
+  any entry in entries {
+    entry.id == id and entry.event == :received and entry.error is not none
+  }
+}
+
 // This goes by the entries alone. Each call has a start and a finish, or else has neither and was
-// answered with an error. If it names any parent, one that it names was found.
+// answered with an error. If it's split, it has every try. If it names any parent, one that it
+// names was found.
 pub spec fn is_complete(entries: [Entry]) -> Bool {
   every entry in entries {
     has_event(entries, entry.id, :start) == has_event(entries, entry.id, :finish)
-      and (has_event(entries, entry.id, :start) or any answer in entries {
-        answer.id == entry.id and answer.event == :received and answer.error is not none
-      })
+      and (has_event(entries, entry.id, :start) or has_failed_answer(entries, entry.id))
+      and (tries.skips_no_try(entries, entry.id) or not tries.is_split(entries, entry.id))
       and (entry.parent is none or any naming in entries {
         naming.id == entry.id and any parent in entries { naming.parent == parent.id }
       })
+  }
+}
+
+// The line is an unsplit call or a try, and the entry is one of its own.
+spec fn is_line_of(line: Line, entry: Entry) -> Bool {
+  line.call is some(call) and call.split is none and call.key().has(entry)
+}
+
+// Unless the entry belongs to a whole split call, a start and a finish or a failure go with it.
+spec fn is_accompanied(entry: Entry, entries: [Entry]) -> Bool {
+  (entry.attempt is none and tries.is_split(entries, entry.id))
+    or (has_event(entries, entry.id, :start) and has_event(entries, entry.id, :finish))
+    or (entry.event is :sent | :received and has_failed_answer(entries, entry.id))
+}
+
+proof fn ends_are_logged(lines: [Line], entries: [Entry], entry: Entry) {
+  require story.shows_each_call(lines, entries), every line in lines { has_its_ends(line) }
+  require entries.has(entry)
+  claim is_accompanied(entry, entries)
+
+  if entry.attempt is not none or not tries.is_split(entries, entry.id) {
+    prove any line in lines { is_line_of(line, entry) }
   }
 }
 
@@ -100,7 +129,16 @@ pub proof fn whole_story_is_complete(told: Story, entries: [Entry]) {
   claim is_complete(entries)
 
   prove every at, line in told.lines { has_its_ends(line) } by {
+    prove not is_missing(told, at, :all_entries) and not is_missing(told, at, :true_parent)
     prove not is_missing(told, at, :start) and not is_missing(told, at, :finish)
+  }
+
+  prove every at, line in told.lines { line.call?.lost_tries == 0 } by {
+    prove not is_missing(told, at, :tries(line.call?.lost_tries else 0))
+  }
+
+  prove every entry in entries { is_accompanied(entry, entries) } by {
+    ends_are_logged(told.lines, entries, entry)
   }
 }
 

@@ -1,7 +1,7 @@
 // Puts a request's entries together: the tree of calls, with each one's times by a single clock.
 import ./calls { Call }
 import ./clocks { Clocks }
-import ./entries { Entry, Event, Id, Reading }
+import ./entries { Attempt, Entry, Event, Id, Reading }
 import ./lulls { Lulls }
 import ./placing { Begins }
 import ./spans { Span }
@@ -147,25 +147,32 @@ spec fn is_under_its_parent(rows: [Row], row: Row, call: Call) -> Bool {
     }
 }
 
-// There's one line for each identifier in the entries. It's under its recorded parent, or under a
-// gap for a parent that has no entries or that makes a loop.
+spec fn has_line(lines: [Line], id: Id, attempt: Attempt?) -> Bool {
+  any line in lines {
+    line.call is some(call) and call.id == id and call.attempt == attempt
+  }
+}
+
+// There's one line for each identifier in the entries, and for each try of a split call. A call is
+// under its recorded parent, or under a gap for a parent that has no entries or that makes a loop.
 pub spec fn shows_each_call(lines: [Line], entries: [Entry]) -> Bool {
   rows = lines.map(line => line.row)
   tree.is_nested(rows)
     and tree.cuts_only_loops(rows)
     and (every entry in entries {
-      any line in lines { line.call?.id == entry.id }
+      has_line(lines, entry.id, none)
+        and if tries.is_split(entries, entry.id) { has_line(lines, entry.id, entry.attempt) }
     })
     and (every at, line in lines {
       every earlier in 0..at {
-        line.call is none or lines[earlier].call?.id != line.call?.id
+        line.call is none or lines[earlier].call?.key() != line.call?.key()
       }
     })
     and every line in lines {
       match line.call {
         some(call) => line.row.subject is :call(_)
-          and line.row.id == call.id
-          and call.is_made_from(entries)
+          and line.row.key() == call.key()
+          and tries.is_true_to(call, entries)
           and is_under_its_parent(rows, line.row, call)
         none => line.row.subject is :looping_parent
           or (line.row.subject is :missing_parent
@@ -194,6 +201,7 @@ pub fn assemble(request: Id, entries: [Entry], shared_ancestors: Set<Id> = Set()
 
   var lines = nested_lines(paired, begins_of(paired, reconciled))
   spec nested = lines
+  prove placing.has_whole_calls(paired)
   proof nesting_shows_each_call(lines, paired, entries)
   link_awaited(edit lines)
   time_lines(edit lines, reconciled)
@@ -210,17 +218,12 @@ pub fn assemble(request: Id, entries: [Entry], shared_ancestors: Set<Id> = Set()
 // A retried call may have run on machines whose clocks disagree. So its runs are put in order by
 // what the calls and tries that ran just once show of those clocks.
 fn pair_across_clocks(request: Id, entries: [Entry], shared_ancestors: Set<Id>) -> List<Call> {
-  claim every entry in entries {
-    any call in result { call.id == entry.id }
-  }
-
-  claim result.all_distinct(call => call.id)
-  claim every call in result { call.is_made_from(entries) }
+  claim tries.are_paired(result, entries)
 
   as_read = tries.pair(entries)
   if as_read.all(call => call.other_readings.is_empty() and call.split is none) { return as_read }
 
-  // Until then, a split call's own readings still limit its tries, but nothing limits its children.
+  // A split call's first start and last finish aren't known yet, so they can't limit its children.
   split = Set.of(as_read.filter_map(call => call.split.map(_ => call.id)))
   ran_once = as_read
     .filter(call => call.other_readings.is_empty() or call.split is not none)
@@ -253,7 +256,7 @@ fn begins_of(paired: [Call], reconciled: Clocks) -> Begins {
 }
 
 spec fn Line.is_named(self, request: Id) -> Bool {
-  @row.id == request and @row.subject is not :looping_parent
+  @row.id == request and @row.attempt is none and @row.subject is not :looping_parent
 }
 
 spec fn Line.is_tagged(self, request: Id) -> Bool {
@@ -290,7 +293,10 @@ fn root_of(lines: [Line], request: Id, shared_ancestors: Set<Id>) -> Size {
   require lines.size > 0
   claim stands_for(lines, result, request, shared_ancestors)
 
-  own = lines.find_where(line => line.row.id == request and line.row.subject is not :looping_parent)
+  own = lines.find_where(line => {
+    line.row.id == request and line.row.attempt is none and line.row.subject is not :looping_parent
+  })
+
   if own is some(at) { return at }
 
   first = lines.find_where(line => line.call?.requests.has(request) == true) else {
@@ -324,7 +330,7 @@ spec fn is_nesting_of(lines: [Line], paired: [Call]) -> Bool {
 }
 
 fn nested_lines(paired: [Call], begins: Begins) -> List<Line> {
-  claim is_nesting_of(result, paired)
+  claim if placing.has_whole_calls(paired) { is_nesting_of(result, paired) }
   claim every at, line in result {
     line.awaited.is_empty() and if line.row.parent is some(parent) { parent < at }
   }
@@ -333,14 +339,22 @@ fn nested_lines(paired: [Call], begins: Begins) -> List<Line> {
   rows.map(row => Line { row, call: if row.subject is :call(at) { paired[at] } else { none } })
 }
 
-proof fn nesting_shows_each_call(lines: [Line], paired: [Call], entries: [Entry]) {
-  require is_nesting_of(lines, paired), paired.all_distinct(call => call.id)
-  require every entry in entries {
-    any call in paired { call.id == entry.id }
+proof fn no_call_has_two_lines(lines: [Line], paired: [Call]) {
+  require is_nesting_of(lines, paired), paired.all_distinct(call => call.key())
+  claim every at, line in lines {
+    every earlier in 0..at {
+      line.call is none or lines[earlier].call?.key() != line.call?.key()
+    }
   }
 
-  require every call in paired { call.is_made_from(entries) }
+  tree.shown_once(lines.map(line => line.row), paired.size)
+}
+
+proof fn nesting_shows_each_call(lines: [Line], paired: [Call], entries: [Entry]) {
+  require is_nesting_of(lines, paired), tries.are_paired(paired, entries)
   claim shows_each_call(lines, entries)
+
+  no_call_has_two_lines(lines, paired)
 }
 
 spec fn has_same_calls(was: [Line], now: [Line]) -> Bool {

@@ -46,7 +46,8 @@ pub spec fn is_faithful(rows: [Row], calls: [Node]) -> Bool {
       :call(at) => at < calls.size
         and row.key() == calls[at].key
         and is_under(rows, row.parent, calls[at].parent)
-      :missing_parent => every call in calls { call.key != row.key() }
+      :missing_parent => (every call in calls { call.key != row.key() })
+        and any call in calls { call.parent == row.key() }
       :looping_parent => true
     }
   }
@@ -74,9 +75,36 @@ pub spec fn times_shown(rows: [Row], call: Int) -> Int {
   rows.count(row => row.subject is :call(at) and at == call)
 }
 
+pub proof fn shown_once(rows: [Row], call_count: Int) {
+  require every call in 0..call_count { times_shown(rows, call) == 1 }
+  claim every at, row in rows {
+    every earlier in 0..at {
+      if row.subject is :call(call) and call < call_count { rows[earlier].subject != row.subject }
+    }
+  }
+
+  prove every at, row in rows {
+    if row.subject is :call(call) and call < call_count {
+      every earlier in 0..at { rows[earlier].subject != row.subject }
+    }
+  } by {
+    if row.subject is :call(call) { not_shown_before(rows, at, call) }
+  }
+}
+
+proof fn not_shown_before(rows: [Row], at: Int, call: Int) {
+  require 0 <= at < rows.size, rows[at].subject is :call(shown) and shown == call
+  claim if times_shown(rows, call) == 1 {
+    every earlier in 0..at { rows[earlier].subject != rows[at].subject }
+  }
+
+  prove times_shown(rows, call) == times_shown(rows[..at], call) + times_shown(rows[at..], call)
+  prove times_shown(rows[at..], call) >= 1
+}
+
 spec fn lists_children(children: Children, calls: [Node]) -> Bool {
   every parent, positions in children {
-    every at in positions { at < calls.size and calls[at].parent == parent }
+    positions.size > 0 and every at in positions { at < calls.size and calls[at].parent == parent }
   }
 }
 
@@ -199,7 +227,9 @@ spec fn Outline.is_sound(self, calls: [Node]) -> Bool {
 fn Outline.add_gap(edit self, calls: [Node], key: CallKey, subject: Subject) -> Size {
   proved require @is_sound(calls)
   proved require subject is :looping_parent
-    or (subject is :missing_parent and every call in calls { call.key != key })
+    or (subject is :missing_parent
+      and (every call in calls { call.key != key })
+      and any call in calls { call.parent == key })
   claim @is_sound(calls) and @is_shown == old @is_shown
   claim result == @rows.size - 1
     and @rows == old @rows + [Row { id: key.id, attempt: key.attempt, subject }]
@@ -310,6 +340,7 @@ fn Outline.add_subtree(edit self, calls: [Node], children: Children, top: Size, 
 
   claim if parent is some(row) { encloses(@rows, row, @rows.size) }
   claim adds_one_subtree(old @rows, @rows)
+  claim if @rows.get((old @rows).size) is some(first) { first.key() == calls[top].key }
 
   var stack: List<Pending> = [Pending { call: top, parent }]
   spec floor = stack[0].level()

@@ -1,17 +1,88 @@
 // Splits a retried call into its tries, if its entries are numbered.
 import ./calls { Call, Shifts, Split, shifted }
-import ./entries { Attempt, Entry, Event }
+import ./entries { Attempt, Entry, Event, Id }
+
+pub spec fn is_split(entries: [Entry], id: Id) -> Bool {
+  (any entry in entries {
+    entry.id == id and entry.attempt is some(number) and number > 1
+  })
+    and every entry in entries {
+      if entry.id == id and entry.event is :start | :finish { entry.attempt is not none }
+    }
+}
+
+// Each number below the call's highest has an entry.
+pub spec fn skips_no_try(entries: [Entry], id: Id) -> Bool {
+  every entry in entries {
+    if entry.id == id and entry.attempt is some(number) and number > 1 {
+      any before in entries {
+        before.id == id and before.attempt is some(lower) and lower + 1 == number
+      }
+    }
+  }
+}
+
+// The call or try is as its entries say, and if it's split, it owns up to any try that's missing.
+pub spec fn is_true_to(call: Call, entries: [Entry]) -> Bool {
+  call.is_made_from(entries)
+    and call.is_plain() == not is_split(entries, call.id)
+    and if call.split is not none {
+      call.attempt is none and (call.lost_tries > 0 or skips_no_try(entries, call.id))
+    }
+}
+
+// The entry's call is among these, and so is its try if that call is split.
+pub spec fn account_for(found: [Call], entry: Entry, entries: [Entry]) -> Bool {
+  (any call in found { call.id == entry.id and call.attempt is none })
+    and if is_split(entries, entry.id) {
+      any call in found { call.id == entry.id and call.attempt == entry.attempt }
+    }
+}
+
+pub spec fn are_paired(found: [Call], entries: [Entry]) -> Bool {
+  (every entry in entries { account_for(found, entry, entries) })
+    and found.all_distinct(call => call.key())
+    and every call in found { is_true_to(call, entries) }
+}
+
+proof fn others_make_no_difference(parts: [Call], own: [Entry], entries: [Entry]) {
+  require calls.is_one_calls(own, entries), are_paired(parts, own)
+  claim every call in parts { call.id == own[0].id and is_true_to(call, entries) }
+  claim every entry in entries { entry.id != own[0].id or account_for(parts, entry, entries) }
+
+  prove is_split(entries, own[0].id) == is_split(own, own[0].id)
+  prove every call in parts { call.id == own[0].id and call.is_made_from(entries) } by {
+    calls.only_own_entries_matter(call, own, entries)
+  }
+}
 
 // This is `calls.pair`, with each split call followed by its tries in order of number.
 pub fn pair(entries: [Entry], shifts: Shifts = Shifts()) -> List<Call> {
+  claim are_paired(result, entries)
+
   paired = calls.pair(entries, shifts)
   if not entries.any(is_from_retry) { return paired }
 
   by_id = entries.group_by(entry => entry.id)
   var found = List<Call>()
-  for call in paired {
+  for at, call in paired {
+    invariant every part in found { is_true_to(part, entries) }
+    invariant found.all_distinct(part => part.key())
+    invariant every part in found {
+      every later in at..paired.size { part.id != paired[later].id }
+    }
+
+    invariant every entry in entries {
+      every done in 0..at {
+        entry.id != paired[done].id or account_for(found, entry, entries)
+      }
+    }
+
     own = by_id.get(call.id) else panic("a call has entries")
-    found.append(with_tries(call, own, shifts))
+    proof calls.only_own_entries_matter(call, own, entries)
+    parts = with_tries(call, own, shifts)
+    proof others_make_no_difference(parts, own, entries)
+    found.append(parts)
   }
 
   found
@@ -21,6 +92,10 @@ fn is_from_retry(entry: Entry) -> Bool { entry.attempt is some(number) and numbe
 
 // `own` is all of the call's entries.
 fn with_tries(call: Call, own: [Entry], shifts: Shifts) -> List<Call> {
+  proved require call.is_plain() and call.is_made_from(own)
+  proved require every entry in own { entry.id == call.id }
+  claim are_paired(result, own)
+
   if not own.any(is_from_retry) { return [call] }
 
   numbers = numbers_in(own)
@@ -31,27 +106,96 @@ fn with_tries(call: Call, own: [Entry], shifts: Shifts) -> List<Call> {
     return [Call { ..call, lost_tries: max(skipped - count_runs(unnumbered), 0) }]
   }
 
+  proof all_numbers_skip_none(numbers, own, call.id)
+  tries = tries_of(call, numbers, own, shifts)
+  [Call { ..whole_of(call, unnumbered, tries, shifts), lost_tries: skipped }] + tries
+}
+
+proof fn all_numbers_skip_none(numbers: [Attempt], own: [Entry], id: Id) {
+  require are_numbers_of(numbers, own), every entry in own { entry.id == id }
+  claim if every at, number in numbers { number == at + 1 } { skips_no_try(own, id) }
+
+  if every at, number in numbers { number == at + 1 } {
+    prove every entry in own {
+      if entry.attempt is some(number) and number > 1 {
+        number <= numbers.size
+          and numbers[number - 2] + 1 == number
+          and any before in own { before.attempt == numbers[number - 2] }
+      }
+    }
+  }
+}
+
+spec fn is_try(found: Call, id: Id, number: Attempt, own: [Entry]) -> Bool {
+  found.id == id and found.attempt == number and found.split is none and found.is_made_from(own)
+}
+
+fn tries_of(call: Call, numbers: [Attempt], own: [Entry], shifts: Shifts) -> List<Call> {
+  proved require call.is_made_from(own) and every entry in own { entry.id == call.id }
+  claim result.size == numbers.size
+  claim every at, number in numbers { is_try(result[at], call.id, number, own) }
+
   by_number = own.group_by(entry => entry.attempt)
-  var tries = numbers.map(number => {
-    try_of(call, number, by_number.get(number) else panic("a try has entries"), shifts)
-  })
+  var tries = List<Call>()
+  for at, number in numbers {
+    invariant tries.size == at
+      and every done in 0..at { is_try(tries[done], call.id, numbers[done], own) }
+
+    numbered = by_number.get(number) else panic("a try has entries")
+    tries.push(try_of(call, number, numbered, shifts))
+  }
 
   for at in reverse 1..tries.size {
     tries[at - 1].may_have_strays =
       tries[at].may_have_strays or numbers[at] > numbers[at - 1] + 1 or not has_beginning(tries[at])
   }
 
-  [Call { ..whole_of(call, unnumbered, tries, shifts), lost_tries: skipped }] + tries
+  tries
 }
 
 fn has_beginning(call: Call) -> Bool { call.bound(call.opening()) is not none }
 
+spec fn are_rising(numbers: [Attempt]) -> Bool {
+  every later in 0..numbers.size {
+    every earlier in 0..later { numbers[earlier] < numbers[later] }
+  }
+}
+
+spec fn are_numbers_of(numbers: [Attempt], own: [Entry]) -> Bool {
+  (every number in numbers {
+    any entry in own { entry.attempt == number }
+  })
+    and every entry in own {
+      if entry.attempt is some(number) { numbers.has(number) }
+    }
+}
+
 fn numbers_in(own: [Entry]) -> List<Attempt> {
+  claim are_rising(result) and are_numbers_of(result, own)
+
   Set.of(own.filter_map(entry => entry.attempt)).keys().sorted()
 }
 
-// How many numbers below the highest aren't among these, which are in rising order.
-fn count_skipped(numbers: [Attempt]) -> Size { Int(numbers.last() else return 0) - numbers.size }
+// How many numbers below the highest aren't among these.
+fn count_skipped(numbers: [Attempt]) -> Size {
+  proved require are_rising(numbers)
+  claim if result == 0 {
+    every at, number in numbers { number == at + 1 }
+  }
+
+  var skipped: Size = 0, previous = 0
+  for at, number in numbers {
+    invariant previous == if at == 0 { 0 } else { numbers[at - 1] }
+    invariant if skipped == 0 {
+      every done in 0..at { numbers[done] == done + 1 }
+    }
+
+    skipped += number - previous - 1
+    previous = number
+  }
+
+  skipped
+}
 
 fn count_runs(entries: [Entry]) -> Size {
   readings = Set.of(entries.map(entry => (entry.event, entry.reading)))
@@ -61,6 +205,10 @@ fn count_runs(entries: [Entry]) -> Size {
 
 // Tags and other parents are left to the whole call, so that they're only remarked on once.
 fn try_of(call: Call, attempt: Attempt, numbered: [Entry], shifts: Shifts) -> Call {
+  proved require every entry in numbered { entry.id == call.id and entry.attempt == attempt }
+  claim result.id == call.id and result.attempt == attempt and result.parent == call.parent
+  claim result.split is none and result.is_read_from(result.key(), numbered)
+
   Call {
     ..calls.pair(numbered, shifts)[0],
     attempt,
@@ -73,6 +221,15 @@ fn try_of(call: Call, attempt: Attempt, numbered: [Entry], shifts: Shifts) -> Ca
 }
 
 fn whole_of(call: Call, unnumbered: [Entry], tries: [Call], shifts: Shifts) -> Call {
+  claim result.split is not none
+  claim result == Call {
+    ..call,
+    errors: result.errors,
+    outrun: result.outrun,
+    caller_gave_up: false,
+    split: result.split,
+  }
+
   paired = calls.pair(unnumbered, shifts)
   rest = paired.first()
   bounds = rest?.bounds() else []
@@ -119,8 +276,7 @@ fn is_outrun(call: Call, split: Split, tries: [Call], event: Event, shifts: Shif
     :finish => (last.bound(:finish) is none and last.bound(:received) is none)
       or others.any(((_, other)) => other > time)
 
-    // A try that was sent before the last answer may just have lost a race with the one that gave
-    // it.
+    // A try that was sent before the last answer may just be a hedge that lost.
     :received => call.outrun.has(:received)
       or others.any(((kind, other)) => kind == :sent and other >= time)
       or (last.sent is none
