@@ -1,4 +1,6 @@
-import ./samples { Host, Name, as_job, asked, logged, on, ran, span, tagged }
+import ./samples {
+  Host, Name, as_job, asked, logged, numbered, on, ran, skewed, span, tagged, tried,
+}
 
 fn told(entries: [Entry]) -> Story { assemble("r", entries) else panic("there are entries") }
 
@@ -215,4 +217,53 @@ test "times are by the clock of the call that stands for the request, whatever i
 
   story = told(entries)
   expect story.lines[story.root].call?.start?.host == story.clocks.reference
+}
+
+// ## Tries
+
+fn try_above(id: Str, entries: [Entry]) -> Attempt? {
+  story = request_with(tried(1, "a", 100, 300) + tried(2, "b", 600, 900) + entries)
+  parent = story.lines.first_where(line => line.row.id == id)?.row.parent else panic("it's a child")
+  story.lines[parent].row.attempt
+}
+
+test "a child goes under a try by when it began in the timeline" {
+  no_start = [logged("q", "c", :finish, "db", 700)]
+  expect try_above("q", no_start) == 2
+  expect try_above("q", no_start + ran("below", "q", "db", 200, 250)) == 1
+
+  // The clock of db is 400 ms slow.
+  shows_slow_clock = asked("p", "r", "web", 950, 960) + ran("p", "r", "db", 550, 560)
+  expect try_above("q", ran("q", "c", "db", 250, 260) + shows_slow_clock) == 2
+}
+
+test "a background job goes under a try by its start, or by its sending if it hasn't started" {
+  queued = [logged("j", "c", :sent, "a", 200)]
+  expect try_above("j", as_job(queued + ran("j", "c", "w", 650, 660))) == 2
+  expect try_above("j", as_job(queued)) == 1
+  expect try_above("j", as_job([logged("j", "c", :sent, "b", 700)])) == 2
+}
+
+test "a split call covers its tries, even if adjusting their clocks changes which is first" {
+  inner = numbered(1, ran("d", "c", "x", 150, 200)) + numbered(2, ran("d", "c", "y", -4700, -4550))
+  story = request_with(tried(1, "web", 98, 500) + tried(2, "web", 600, 900) + inner)
+  expect story.lines[3].row.id == "d" and story.lines[3].span == span(100, 250)
+  expect story.clocks.shift("x") == 0s
+}
+
+test "where each try shows its clock's error, that makes no difference to the story" (
+  runs: List<(u8, u8, Host)>,
+  errors: [i16; 3],
+) {
+  var truth = ran("r", "", "front", 0, 1_000_000), now = 0
+  for at, (pause, length, host) in runs {
+    (begin, end) = (now + 1 + pause, now + 1 + pause + length)
+    run = asked("c", "r", "front", begin, end) + ran("c", "r", host.name, begin, end)
+    truth += numbered(at + 1, run) + ran("q{at}", "c", "store", begin, end)
+    now = end
+  }
+
+  var as_read = copy truth
+  for host in Host.all { as_read = skewed(host.name, errors[Int(host)], as_read) }
+  expect times_in(told(as_read)) == times_in(told(truth))
 }
