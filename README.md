@@ -56,6 +56,7 @@ bearer tokens, set `APP_LOGS_TOKEN` and `JOB_LOGS_TOKEN`. Both services are sear
 | `--interval` | 2s | The pause before asking again |
 | `--timeout` | 20s | The limit on one search, with its pages and retries |
 | `--limit` | 60s | How long a round of searching may go on beginning new searches |
+| `--first-attempt` | 1 | The `attempt` that your logs give a first try, 0 or 1. With 0, each is read as one higher |
 
 A round always makes its first search, and finishes those under way. If identifiers are still due at
 `--limit`, that round is the last, whatever `--wait` says. All that was found is reported, and Missing
@@ -63,7 +64,7 @@ says how many identifiers were still to follow.
 
 It exits with 0 if no piece is known to be missing, 1 if some are or the search stopped at `--limit`,
 2 for a wrong option or setting, 3 if a service couldn't be searched (it still prints what it found),
-and 4 if nothing was found.
+and 4 if nothing was found. An error in the logs makes no difference to that.
 
 ## Reading the report
 
@@ -93,6 +94,35 @@ and 4 if nothing was found.
   when it was last sent if there's none. Its line there says `never answered, so its share is a guess`,
   and the timeline keeps its whole time. A parent's own long work after a hedge still looks like waiting.
 
+## Retries and errors
+
+- A call or job is split into tries if one of its entries has an `attempt` above 1, and all its starts
+  and finishes have one. A `sent` or `received` with none belongs to the whole call. The call keeps its
+  line, with no machine, and its tries come below it, as `try 2 of c`. Each is treated as a call that it
+  waited for, so its `own` is the time outside them, and its chain line says `between tries`.
+- Numbers below the highest that have no entries are a missing piece, as in `2 tries missing`, and the
+  figures that they could change are bounds. Nothing shows a lost try above the highest that's found.
+- A call or try that has two readings for one event, and isn't split, runs from the first to the last.
+  Its chain line says `logged more than once, so this may include pauses`.
+- Each different error is a remark below its try or call, and a note on that one's chain line.
+- If a try or unsplit call has an error on its `received` and none on its `finish`, its caller gave up.
+  It may then start and finish after `received`, and if it has neither, neither is missing.
+- `Retries cost N ms of that.` follows the headline, unless N is 0. It adds up these shares of the
+  chain, each once: split calls, each try with a higher try of its call on the chain, and all that's
+  below those tries.
+
+Two things here are guesses:
+- **Which try a child belongs to.** Logs only name the call. A child goes under the highest-numbered
+  try that began no later than it did, by the timeline, or else under the lowest. That's wrong for what
+  a timed-out or hedged try does once the next has begun, for a job that only starts after that, and for
+  the children of a try that was lost. A child's clock need only fit the whole call, so an error that's
+  smaller than that goes unnoticed, and can also put it under the wrong try. A wrong guess changes the
+  tries' `own`, the chain and the cost. If the last try found has no finish, it's taken to last as long
+  as its children, even those of a later try that left no entries.
+- **That a call finished after its caller gave up.** Its `received` then puts no limit on its machine's
+  clock, so a fast clock can look like a late finish. `it finished N ms after its caller gave up` may be
+  partly or wholly that clock's error, unless another call pins the clock down.
+
 ## What the log services must answer
 
 `POST /search` with `{"ids": ["req-42", "c4"]}` returns at least the log lines whose `id`, `parent`
@@ -107,6 +137,8 @@ sent back as `cursor` for another page. An entry looks like this:
 - `host` is the machine whose clock gave the `time`.
 - The last four fields are optional, may be empty, and need only be on one of a call's entries.
   `kind` is `call` or `job`. `request` lets a call be found even if its parent's entries are lost.
+- Any entry may also have `attempt`, a whole number from 1 to 1,000,000, and `error`, a text that isn't
+  empty. Other values of those two are ignored.
 
 ## What's proved and what's tested
 
@@ -117,30 +149,38 @@ read, and are about runs that finish.
    parent, kind and readings come from its own entries. It's nested under that parent, or under a
    gap with that parent's identifier. A gap is marked as missing only if that parent has no entries.
    A call is under a gap that's marked as a loop only if it's its own parent, or its parent is shown
-   below it. Only tested: which entry is used when several disagree, and drawing the tree.
+   below it. A split call has exactly one try for each number, directly under it, with that number's
+   readings, and a child may be under one of its parent's tries. Only tested: which try that is, the
+   order of tries, which entry is used when several disagree, and drawing the tree.
 2. **Overlaps count once.** Proved: the figure for `own` is exactly the time that's covered by none
-   of the children that the call waited for, and has `≤` just when one of those lacks a time. Each
-   logged end of a call is its reading plus its machine's adjustment. Only tested: estimating an end
-   that wasn't logged, and finding the first and last runs of a call that was retried.
+   of the children that the call waited for, and has `≤` just when one of those lacks a time, or the
+   call is split and lacks a try. Each logged end of a call is its reading plus its machine's
+   adjustment. Only tested: estimating an end that wasn't logged, finding the first and last runs of a
+   call that was retried, and whether those are only bounds.
 3. **Adjustments are shown.** Proved: each adjusted reading gets a remark with that reading and the
    adjustment that was used, and the timeline goes through every remark. No clock is adjusted if the
    calls already fit, and the reference never is. Only tested: which machine is the reference, which
-   clocks are moved and how far, and the list of clocks at the end.
+   clocks are moved and how far, which of a split call's readings its children have to fit, that each
+   of its readings is remarked on by it or by a try, and the list of clocks at the end.
 4. **The chain adds up.** Proved: the shares add up to the request's time, and each is time in which
    its call was running. No call is on the chain twice, and each but the first was waited for by an
-   earlier one, so it's no background job. A child that ran in its parent's part of the wait is on
-   the chain, unless it finished in a part that went to a sibling. Just the abandoned calls count as
-   ending early for that. Only tested: when those end and the note on them, which of two overlapping
-   children is chosen, and the order of the chain's lines.
+   earlier one, so it's no background job, other than a try of one that you asked about. A child that
+   ran in its parent's part of the wait is on the chain, unless it finished in a part that went to a
+   sibling. Just the abandoned calls count as ending early for that. Only tested: when those end and
+   the note on them, which of two overlapping children is chosen, and the order of the chain's lines.
+   The cost of retries is proved to be the sum given above, and no more than the wait. A try is only
+   blamed for time between its ends. That an estimated end takes in no pause is only tested.
 5. **Missing pieces are never hidden.** Proved: the closing lines name each gap, missing start,
-   missing finish and unrecorded parent as what it is, and each failure that's reported to them.
-   They say so if the search stopped at `--limit`. They say that nothing is missing just when there's
-   none of those, and no unreadable entry was reported. Only then can a search end with exit code 0. A
-   round of searching only has no failure if every page was read, and then it says that it stopped
-   just when an identifier was still due. Only tested: the words for each kind of piece and for
-   stopping, counting the identifiers left, the other exit codes, recognizing and passing on an
-   unreadable entry, matching the starts and finishes of a call that ran twice, and that following
-   identifiers finds all of a request's calls (against a plain model).
+   missing finish, count of missing tries and unrecorded parent as what it is, and each failure
+   that's reported to them. They say so if the search stopped at `--limit`. They say that nothing is
+   missing just when there's none of those, and no unreadable entry was reported. Only then can a
+   search end with exit code 0, and no split call then skips a number. A round of searching only has
+   no failure if every page was read, and then it says that it stopped just when an identifier was
+   still due. Only tested: the words for each kind of piece and for stopping, counting the
+   identifiers left, how many tries are missing, whether any are from a call that isn't split, the
+   other exit codes, recognizing and passing on an unreadable entry, matching the starts and finishes
+   of a call that ran twice, and that following identifiers finds all of a request's calls (against a
+   plain model).
 6. **Other requests are kept out.** Proved: every entry that's reported on is for one of the
    request's calls or an ancestor of one. A call that's tagged with another request gets a remark
    that says so. If the identifier only tags calls, then from the line that stands for the request
@@ -151,8 +191,8 @@ read, and are about runs that finish.
 
 The proofs stop at those figures, remarks and lines. Writing a number as text, laying out the report
 and printing it are only tested. One test reads the printed report back, and works out its figures
-again from the entries. Also only tested: reading JSON, escaping text from logs, retries, time limits
-and when to ask again.
+again from the entries. Also only tested: reading JSON, collecting errors, the notes on the chain,
+escaping text from logs, retries, time limits and when to ask again.
 
 Checked at run time, by a panic: that a span doesn't run backwards, that indexes and sums are in
 range, and that the rules kept for the clocks can all be met. Nothing proves that it never panics.
