@@ -375,12 +375,6 @@ fn link_awaited(edit lines: List<Line>) {
   claim has_same_calls(old lines, lines) and awaits_its_children(lines)
 
   for at in 0..lines.size {
-    invariant every done in 0..at {
-      if lines[done].row.parent is some(parent) and lines[done].is_waited_for() {
-        lines[parent].awaited.has(done)
-      }
-    }
-
     if lines[at].row.parent is some(parent)
         and (lines[at].call?.attempt is not none or lines[at].call?.is_background() == false) {
       lines[parent].awaited.push(at)

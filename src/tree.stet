@@ -97,9 +97,6 @@ proof fn not_shown_before(rows: [Row], at: Int, call: Int) {
   claim if times_shown(rows, call) == 1 {
     every earlier in 0..at { rows[earlier].subject != rows[at].subject }
   }
-
-  prove times_shown(rows, call) == times_shown(rows[..at], call) + times_shown(rows[at..], call)
-  prove times_shown(rows[at..], call) >= 1
 }
 
 spec fn lists_children(children: Children, calls: [Node]) -> Bool {

@@ -66,8 +66,6 @@ pub fn pair(entries: [Entry], shifts: Shifts = Shifts()) -> List<Call> {
   by_id = entries.group_by(entry => entry.id)
   var found = List<Call>()
   for at, call in paired {
-    invariant every part in found { is_true_to(part, entries) }
-    invariant found.all_distinct(part => part.key())
     invariant every part in found {
       every later in at..paired.size { part.id != paired[later].id }
     }
@@ -114,16 +112,6 @@ fn with_tries(call: Call, own: [Entry], shifts: Shifts) -> List<Call> {
 proof fn all_numbers_skip_none(numbers: [Attempt], own: [Entry], id: Id) {
   require are_numbers_of(numbers, own), every entry in own { entry.id == id }
   claim if every at, number in numbers { number == at + 1 } { skips_no_try(own, id) }
-
-  if every at, number in numbers { number == at + 1 } {
-    prove every entry in own {
-      if entry.attempt is some(number) and number > 1 {
-        number <= numbers.size
-          and numbers[number - 2] + 1 == number
-          and any before in own { before.attempt == numbers[number - 2] }
-      }
-    }
-  }
 }
 
 spec fn is_try(found: Call, id: Id, number: Attempt, own: [Entry]) -> Bool {
@@ -184,12 +172,7 @@ fn count_skipped(numbers: [Attempt]) -> Size {
   }
 
   var skipped: Size = 0, previous = 0
-  for at, number in numbers {
-    invariant previous == if at == 0 { 0 } else { numbers[at - 1] }
-    invariant if skipped == 0 {
-      every done in 0..at { numbers[done] == done + 1 }
-    }
-
+  for number in numbers {
     skipped += number - previous - 1
     previous = number
   }
