@@ -192,10 +192,10 @@ read, and are about runs that finish.
 The proofs stop at those figures, remarks and lines. Writing a number as text, laying out the report
 and printing it are only tested. One test reads the printed report back, and works out its figures
 again from the entries. Also only tested: reading JSON, collecting errors, the notes on the chain,
-escaping text from logs, retries, time limits and when to ask again.
+escaping text from logs, retrying a search, time limits and when to ask again.
 
 Checked at run time, by a panic: that a span doesn't run backwards, that indexes and sums are in
 range, and that the rules kept for the clocks can all be met. Nothing proves that it never panics.
 
-The built program is run on requests of 50,000 calls, and of 2,000 levels. It has only been tried
-against stand-in services.
+The built program is run on requests of 50,000 calls, of 2,000 levels and of 10,000 tries. It has only
+been tried against stand-in services.
