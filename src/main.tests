@@ -214,6 +214,19 @@ test "a wrong command line or setting" {
   })
 }
 
+test "a refusal says which option or setting is at fault" {
+  (arguments, message) = each(
+    ("r --interval 0s", "more than 0s"),
+    ("r --timeout 0s", "more than 0s"),
+    ("--wait 0s", "REQUEST"),
+    ("r --first-attempt=0 --wait 15s", "APP_LOGS_URL"),
+  )
+  scenarios.run(main, autostart: false, () => {
+    run = run_command(arguments)
+    expect run.exit_code == 2 and run.stdout == "" and run.stderr.contains(message)
+  })
+}
+
 // ## Following identifiers
 
 test "it follows calls and jobs from one service to the other and back" {
@@ -676,10 +689,12 @@ data Told {
 }
 
 // The request r runs on web from 0 to `end`.
-fn told_of(end: Int, entries: [Entry]) -> Told {
+fn told_of(end: Int, entries: [Entry]) -> Told { told_from(ran("r", "", "web", 0, end) + entries) }
+
+fn told_from(entries: [Entry]) -> Told {
   var run = CommandResult {}
   with_services(() => {
-    log("app", ran("r", "", "web", 0, end) + entries)
+    log("app", entries)
     run = run_command("r --wait 0s")
   })
 
@@ -935,5 +950,64 @@ test "retries within a retry" {
       "50 │ │ │ │ try 1 of d",
       "150 │ │ │ │ try 2 of d",
       "300 │ │ try 2 of c",
+    ]
+}
+
+// ## A retried call with no parent
+
+fn retried(id: Str) -> List<Entry> {
+  numbered(1, failing(:finish, "boom", ran(id, "", "w1", 0, 500)))
+    + numbered(2, ran(id, "", "w2", 900, 1200))
+}
+
+fn retried_request() -> List<Entry> { retried("r") + ran("q", "r", "db", 950, 1100) }
+
+test "a request that was itself retried lacks nothing" {
+  expect told_from(retried_request()) == Told {
+    exit_code: 0,
+    top: ["r took 1200 ms.", "Retries cost 900 ms of that."],
+    timeline: [
+      "0 1200 400 r",
+      "0 500 500 │ try 1 of r on w1",
+      "│ │ - error: boom",
+      "900 300 150 │ try 2 of r on w2",
+      "950 150 150 │ │ q on db",
+    ],
+    chain: [
+      "400 r [between tries]",
+      "500 │ try 1 of r [error: boom]",
+      "150 │ try 2 of r",
+      "150 │ │ q",
+    ],
+    rest: [nothing_missing],
+  }
+}
+
+test "a retried request is confirmed by one more round, as any whole story is" {
+  with_services(() => {
+    log("app", retried_request())
+    (run, took) = timed("r")
+    expect run.exit_code == 0 and run.stderr == "" and 2s <= took < 3s
+  })
+}
+
+test "a retried request whose first try is lost lacks just that" {
+  told = told_from(retried_request().filter(entry => entry.attempt != 1))
+  expect told.exit_code == 1 and told.rest == ["Missing", "r: 1 try missing"]
+}
+
+test "a request's retried ancestor lacks nothing" {
+  told = told_from(retried("p") + ran("r", "p", "db", 950, 1100))
+  expect told.exit_code == 0 and told.chain == ["150 r"] and told.rest == [nothing_missing]
+}
+
+test "a split call's lost parent is one piece, of the call" {
+  told = told_of(1300, tagged("r", retried("s")))
+  expect told.timeline.filter(line => line.contains("[")) == ["0 1200 400 s [no parent recorded]"]
+  expect told.exit_code == 1
+    and told.rest == [
+      "Missing",
+      "s: no parent recorded",
+      "Time in calls that are cut off from the request may be counted as another call's own.",
     ]
 }
