@@ -142,6 +142,18 @@ pub proof fn whole_story_is_complete(told: Story, entries: [Entry]) {
   }
 }
 
+// A parent is missing just where the timeline has nothing above a call. The request, or its
+// oldest ancestor, needs none.
+pub proof fn only_loose_calls_lack_parents(told: Story, entries: [Entry]) {
+  require story.shows_each_call(told.lines, entries)
+  claim every at, line in told.lines {
+    is_missing(told, at, :parent)
+      == (line.call is not none
+        and line.row.parent is none
+        and at != oldest_ancestor(told.lines, told.root))
+  }
+}
+
 pub fn pieces(told: Story) -> List<Piece> {
   claim every piece in result { is_missing(told, piece.line, piece.lack) }
   claim every at in 0..told.lines.size {

@@ -1,6 +1,7 @@
 import ./entries { Entry }
-import ./samples { asked, failing, logged, ran, tried }
+import ./samples { Host, as_job, asked, failing, logged, numbered, ran, skewed, tried }
 import ./story
+import ./wording
 
 fn lacking(entries: [Entry]) -> Text {
   told = story.assemble("r", entries) else panic("there are entries")
@@ -53,4 +54,69 @@ test "a call that isn't split only lacks the tries that its runs with no number 
   once = request() + ran("c", "r", "a", 10, 20)
   expect lacking(once + tried(2, "a", 30, 40)) == ""
   expect lacking(once + tried(3, "a", 30, 40)) == "c tries(1)"
+}
+
+// ## Calls that logged all their entries
+
+type Caller = logs_nothing | logs_the_call | logs_each_try
+type Ending = answered | failed | timed_out | refused
+
+data Run { host: Host, pause: u8, length: u8, ending: Ending }
+type Runs = List<Run> where 1 <= it.size <= 3
+
+// `parent` picks one of the earlier calls, and is none if it wasn't recorded.
+data Planned { parent: u8?, runs: Runs, caller: Caller, is_numbered: Bool, is_job: Bool }
+type Plan = List<Planned> where 1 <= it.size <= 6
+
+fn Run.entries(self, id: Str, parent: Str, sent: Int, caller: Caller) -> List<Entry> {
+  own = ran(id, parent, @host.name, sent, sent + @length)
+  if caller != :logs_each_try {
+    return if @ending == :answered { own } else { failing(:finish, "full", own) }
+  }
+
+  callers = asked(id, parent, "web", sent, sent + if @ending == :timed_out { 0 } else { @length })
+  match @ending {
+    :answered => callers + own
+    :failed => failing(:received, "full", callers) + failing(:finish, "full", own)
+    :timed_out => failing(:received, "timeout", callers) + own
+    :refused => failing(:received, "refused", callers)
+  }
+}
+
+fn Planned.entries(self, id: Str, parent: Str) -> List<Entry> {
+  var entries = List<Entry>(), now = 0
+  for at, run in @runs {
+    now += 1 + Int(run.pause)
+    own = run.entries(id, parent, now, @caller)
+    entries += if @is_numbered { numbered(at + 1, own) } else { own }
+    now += run.length
+  }
+
+  if @caller == :logs_the_call {
+    whole = asked(id, parent, "web", 0, now)
+    entries += if @runs[0].ending == :answered { whole } else { failing(:received, "late", whole) }
+  }
+
+  if @is_job { as_job(entries) } else { entries }
+}
+
+test "if every call and try logged all its entries, only an unrecorded parent is missing" (
+  plan: Plan,
+  errors: [i16; 3],
+) {
+  // `tops` has each call's oldest ancestor.
+  var entries = List<Entry>(), tops = List<Int>()
+  for at, planned in plan {
+    parent = if at == 0 { none } else { planned.parent.map(pick => Int(pick) % at) }
+    entries += planned.entries("c{at}", parent.map(above => "c{above}") else "")
+    tops.push(parent.map(above => tops[above]) else at)
+  }
+
+  for host in Host.all { entries = skewed(host.name, errors[Int(host)], entries) }
+  for at, top in tops {
+    told = story.assemble("c{at}", entries) else panic("there are entries")
+    found = pieces(told).map(piece => "{wording.title(told.lines[piece.line])} {piece.lack}")
+    loose = Set.of(tops).keys().filter(other => other != top)
+    expect found.sorted() == loose.map(other => "c{other} parent")
+  }
 }
