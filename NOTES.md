@@ -4,8 +4,6 @@
 - **Can a caller give up on a whole split call?** The ticket only says so of a try or an unsplit call.
   So an error on a `received` with no number is shown, but a try that seems to end after it is still
   taken to have a fast clock if that makes it fit, and the report says that this was assumed.
-- **Can a call that isn't split lack a try?** By rule 5 it can. Each run with no number may be one of
-  the tries that seem to be missing, so only those beyond that are counted. Its figures don't change.
 - **Which log services?** SPEC.md names none, so both are taken to answer one small search API,
   which README.md gives. Another product needs a change to src/service.stet, or an adapter.
 - **What if recorded parents form a loop?** Those calls can't all be under their parents, so one of
@@ -28,7 +26,8 @@
    running. No try is blamed for a pause in which none was running, and the cost of retries never
    counts a moment twice.
 5. I'm never told that a story is whole when a piece is known to be missing, or a search failed or was
-   cut short. A try that's known to be missing is such a piece.
+   cut short. A try that's known to be missing is such a piece. If every call and try logged all its
+   entries, and they were all found, I'm never told that a piece is missing.
 6. Another request's calls are never mixed into mine. A call is only shown if it's one of my request's
    calls, as defined below, or an ancestor of one. If it's tagged with another request, I'm told so.
    A batch that's known to be shared is never reported as my wait.
@@ -76,6 +75,9 @@
   goes for a first run with no start, or no `sent`. Runs on different machines are put in order by
   what the calls and tries that ran once show of those clocks.
 - An `attempt` has to be in range once `--first-attempt` is allowed for. So with 0, 1000000 is ignored.
+- A call that isn't split can lack a try. Each run with no number may be one of the tries that seem to
+  be missing, so only those beyond that are counted. Its figures don't change.
+- A try never lacks a parent. If a split call does, that's one missing piece, of the call.
 - A name, a parent, a tag or a kind is the whole call's, whichever try logged it, and so are the remarks
   on those. Remarks on a reading or an error are below its try, or below the call if it has no number.
 - A background job's tries are timed from their starts, and are never abandoned. If any answer to a job

@@ -53,7 +53,8 @@ spec fn is_lacking(line: Line, is_top: Bool, lack: Lack) -> Bool {
   match lack {
     :all_entries => line.call is none and line.row.subject is not :looping_parent
     :true_parent => line.call is none and line.row.subject is :looping_parent
-    :parent => line.call is some(call) and call.parent is none and not is_top
+    :parent =>
+      line.call is some(call) and call.attempt is none and call.parent is none and not is_top
     :start => line.call is some(call) and lacks_one(call, :start, :finish)
     :finish => line.call is some(call) and lacks_one(call, :finish, :start)
     :tries(count) => count > 0 and line.call?.lost_tries == count
@@ -196,7 +197,7 @@ fn lacks(line: Line, is_top: Bool) -> List<Lack> {
   starts = Int(call.start is not none) + repeats(call, :start)
   finishes = Int(call.finish is not none) + repeats(call, :finish)
   var found = List<Lack>()
-  if call.parent is none and not is_top { found.push(:parent) }
+  if call.attempt is none and call.parent is none and not is_top { found.push(:parent) }
   if call.lost_tries > 0 { found.push(:tries(call.lost_tries)) }
   if call.split is not none or call.may_not_have_arrived() { return found }
 
