@@ -1011,3 +1011,67 @@ test "a split call's lost parent is one piece, of the call" {
       "Time in calls that are cut off from the request may be counted as another call's own.",
     ]
 }
+
+// ## One deadline around all the tries
+
+// The caller gives up on c at 600, after its first try has failed.
+fn deadline_with(second_try: [Entry]) -> List<Entry> {
+  failing(:received, "deadline", asked("c", "r", "web", 100, 600))
+    + numbered(1, failing(:finish, "busy", ran("c", "r", "a", 102, 200)))
+    + numbered(2, second_try)
+}
+
+test "a deadline during a try moves no clock" {
+  entries = deadline_with(ran("c", "r", "b", 500, 800)) + ran("q", "c", "db", 520, 780)
+  expect told_of(1000, entries) == Told {
+    exit_code: 0,
+    top: ["r took 1000 ms.", "Retries cost 400 ms of that."],
+    timeline: [
+      "0 1000 500 r on web",
+      "100 500 302 │ c",
+      "│ │ - error: deadline",
+      "102 98 98 │ │ try 1 of c on a",
+      "│ │ │ - error: busy",
+      "500 300 40 │ │ try 2 of c on b",
+      "│ │ │ - it outlasted its parent by 200 ms",
+      "520 260 260 │ │ │ q on db",
+    ],
+    chain: [
+      "500 r",
+      "302 │ c [between tries] [error: deadline]",
+      "98 │ │ try 1 of c [error: busy]",
+      "20 │ │ try 2 of c",
+      "80 │ │ │ q",
+    ],
+    rest: [nothing_missing],
+  }
+}
+
+test "a try may only start after the deadline" {
+  expect told_of(1000, deadline_with(ran("c", "r", "b", 700, 900))) == Told {
+    exit_code: 0,
+    top: ["r took 1000 ms.", "Retries cost 402 ms of that."],
+    timeline: [
+      "0 1000 500 r on web",
+      "100 500 402 │ c",
+      "│ │ - error: deadline",
+      "102 98 98 │ │ try 1 of c on a",
+      "│ │ │ - error: busy",
+      "700 200 200 │ │ try 2 of c on b",
+      "│ │ │ - it outlasted its parent by 300 ms",
+    ],
+    chain: [
+      "500 r",
+      "402 │ c [between tries] [error: deadline]",
+      "98 │ │ try 1 of c [error: busy]",
+    ],
+    rest: [nothing_missing],
+  }
+}
+
+test "if the last try's failure was the answer, the caller didn't give up" {
+  failed = failing(:finish, "busy", ran("c", "r", "b", 500, 800))
+  told = told_of(1000, deadline_with(failed) + ran("q", "c", "db", 520, 780))
+  expect told.exit_code == 0 and told.top[1] == "Retries cost 200 ms of that."
+  expect told.rest[1].starts_with("b by -200 ms") and told.rest[2].starts_with("db by -180 ms")
+}
