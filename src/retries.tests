@@ -1,6 +1,6 @@
 import ./entries { Entry, Event }
 import ./remarks
-import ./samples { as_job, asked, at, failing, numbered, ran, without }
+import ./samples { as_job, asked, at, failing, numbered, ran, span, without }
 
 fn cost_of(entries: [Entry]) -> Duration {
   told = story.assemble("r", entries) else panic("there are entries")
@@ -104,5 +104,62 @@ test "no try is blamed for a pause, no clock is moved, and nothing is out of ord
   for link in chain.find(told) {
     if told.lines[link.line].row.attempt is none { continue }
     for ms in (link.span.begin - at(0)).ms()..(link.span.end - at(0)).ms() { expect busy.has(ms) }
+  }
+}
+
+// ## One deadline around all the tries, by clocks that are right
+
+type Deadline = Int where 0 <= it <= 40
+type Tries = List<Happened> where 2 <= it.size <= 5
+
+// Tries start in order, but may overlap, and go on whatever the deadline. Each calls a call that's
+// retried too. Their caller may log each try, but logs no answer once it has given up.
+fn log_of_tries(history: [Happened], deadline: Int, caller: Caller) -> List<Entry> {
+  var entries = List<Entry>(), start = 0
+  for index, it in history {
+    ending = it.ending_for(caller)
+    sent = start + it.pause
+    start = sent + it.queued
+    finish = start + 3 * it.length + 2
+    received = if ending == :answered { finish } else { sent }
+
+    var own = if caller == :logs_each_try { asked("c", "r", "web", sent, received) } else { [] }
+    if ending != :answered { own = failing(:received, ending.name, own) }
+    if received > deadline { own = without([:received], own) }
+    if ending != :refused {
+      own += ran("c", "r", "api{index}", start, finish)
+      entries += numbered(1, ran("q{index}", "c", "db{index}", start, start + 1))
+      entries += numbered(2, ran("q{index}", "c", "spare{index}", start + 1, finish))
+    }
+
+    entries += numbered(index + 1, without(it.lost, own))
+  }
+
+  entries
+}
+
+test "whatever goes on after a caller gave up moves no clock, and isn't part of its wait" (
+  history: Tries,
+  deadline: Deadline,
+  is_job: Bool,
+) {
+  // Nothing shows a lost try above the highest that's found.
+  logged = log_of_tries(history, deadline, each(Caller.logs_the_call, Caller.logs_each_try))
+  if not logged.any(entry => entry.id == "c" and entry.attempt == history.size) { return }
+
+  whole = failing(:received, "deadline", asked("c", "r", "web", 0, deadline))
+  request = ran("r", "", "web", 0, deadline + each(0, 400))
+  told = story.assemble("r", request + logged + if is_job { as_job(whole) } else { whole })
+    else panic("there are entries")
+  expect told.clocks.by_host.all((host, _) => told.clocks.shift(host) == 0s)
+  expect told.lines[1].span == span(0, deadline) and told.lines[1].has_end
+  expect remarks.about(told, 1) == ["error: deadline"]
+
+  // An answer in the instant of the first sending may be an earlier run's, which makes that a
+  // bound.
+  expect told.lines[1].has_begin
+    or logged.any(it => it.event == :received and it.reading.time == at(0))
+  for line in 0..told.lines.size {
+    expect not remarks.about(told, line).any(remark => remark.starts_with("out of order"))
   }
 }
