@@ -1,9 +1,13 @@
 # Notes
 
 ## Open questions about the spec
-- **Can a caller give up on a whole split call?** The ticket only says so of a try or an unsplit call.
-  So an error on a `received` with no number is shown, but a try that seems to end after it is still
-  taken to have a fast clock if that makes it fit, and the report says that this was assumed.
+- **What if a proxy logs a try's answer after the client's deadline?** The call's last `received` then
+  has a number, so its caller isn't taken to have given up. The proxy's clock and the try's may be set
+  back though they're right, and the report says that this was assumed.
+- **What if a call is sent again after its deadline?** A `sent` with a number is taken to be a try that
+  went on, so the call still ends at the deadline. One with no number means that the caller didn't give up.
+- **Did a try arrive, if it was only `sent` before the deadline passed?** Unless it has an error on a
+  `received` of its own, its start and finish are reported as missing.
 - **Which log services?** SPEC.md names none, so both are taken to answer one small search API,
   which README.md gives. Another product needs a change to src/service.stet, or an adapter.
 - **What if recorded parents form a loop?** Those calls can't all be under their parents, so one of
@@ -21,7 +25,8 @@
 3. Any clock adjustment is shown beside the original reading, and no clock is adjusted if every call
    already lies within its parent, with its own entries in order. If the parent's start is missing,
    that means that the call doesn't begin before any of its other ancestors. A split call's child need
-   only fit the whole call. If a caller gave up, the start and finish may come after `received`.
+   only fit the whole call. If a caller gave up, the start and finish may come after `received`. No clock
+   is adjusted just because work went on after its caller gave up, on a call, a try or a whole split call.
 4. The chain of calls adds up to the total wait, and never blames a call for time when it wasn't
    running. No try is blamed for a pause in which none was running, and the cost of retries never
    counts a moment twice.
@@ -84,7 +89,8 @@
   was `received`, none of its tries is in the background.
 - For clocks, a split call's child has to lie between the first start and the last finish of any try.
   Where a try that lacks those may have gone further, the call's `sent` or `received` stands in. If a try
-  timed out and its finish is missing, there's no limit on the end.
+  timed out and its finish is missing, there's no limit on the end. Nor is there if the caller gave up on
+  the whole call, and a try is missing or has neither a finish nor an answer.
 - A split call's child is only out of order if it began before the whole call, but it can be said to
   outlast its try.
 - A child or a try with no start in the timeline is placed by its first reading.
@@ -95,6 +101,8 @@
 - Where an event was logged twice, the last `received` and the last `finish` say whether the caller
   gave up. It didn't if it sent the call again. A call with no `sent` that only started after its
   caller gave up has no times.
+- A split call's last `received` goes by the clocks as far as they're known. If a try's has the same
+  reading as the one with no number, that one counts as the last.
 - Each machine has one adjustment for the whole story. Times that it can't put in order are noted.
 - A clock that can't be right, by the request's own, is moved far enough to leave the others alone.
 - If either of two clocks could be wrong, the one that's behind is set forward.

@@ -107,6 +107,9 @@ and 4 if nothing was found. An error in the logs makes no difference to that.
 - Each different error is a remark below its try or call, and a note on that one's chain line.
 - If a try or unsplit call has an error on its `received` and none on its `finish`, its caller gave up.
   It may then start and finish after `received`, and if it has neither, neither is missing.
+- A caller gave up on a whole split call if its last `received` has an error and no number, and its
+  highest try has no error on a `finish`. The call ends there, with no remark on transit. Its tries may
+  start and finish later, and one that ends later has `it outlasted its parent by N ms`.
 - `Retries cost N ms of that.` follows the headline, unless N is 0. It adds up these shares of the
   chain, each once: split calls, each try with a higher try of its call on the chain, and all that's
   below those tries.
@@ -121,7 +124,8 @@ Two things here are guesses:
   as its children, even those of a later try that left no entries.
 - **That a call finished after its caller gave up.** Its `received` then puts no limit on its machine's
   clock, so a fast clock can look like a late finish. `it finished N ms after its caller gave up` may be
-  partly or wholly that clock's error, unless another call pins the clock down.
+  partly or wholly that clock's error, unless another call pins the clock down. So may the time by which
+  a try outlasted a call that was given up.
 
 ## What the log services must answer
 
@@ -159,9 +163,10 @@ read, and are about runs that finish.
    call that was retried, and whether those are only bounds.
 3. **Adjustments are shown.** Proved: each adjusted reading gets a remark with that reading and the
    adjustment that was used, and the timeline goes through every remark. No clock is adjusted if the
-   calls already fit, and the reference never is. Only tested: which machine is the reference, which
-   clocks are moved and how far, which of a split call's readings its children have to fit, that each
-   of its readings is remarked on by it or by a try, and the list of clocks at the end.
+   calls already fit, and the reference never is. A try with no answer of its own fits however late
+   it ends, if its caller gave up on the whole call. Only tested: which machine is the reference, which
+   clocks are moved and how far, which of a split call's answers is the last, which of its readings its
+   children have to fit, that each is remarked on by it or by a try, and the list of clocks at the end.
 4. **The chain adds up.** Proved: the shares add up to the request's time, and each is time in which
    its call was running. No call is on the chain twice, and each but the first was waited for by an
    earlier one, so it's no background job, other than a try of one that you asked about. A child that
@@ -171,16 +176,18 @@ read, and are about runs that finish.
    The cost of retries is proved to be the sum given above, and no more than the wait. A try is only
    blamed for time between its ends. That an estimated end takes in no pause is only tested.
 5. **Missing pieces are never hidden.** Proved: the closing lines name each gap, missing start,
-   missing finish, count of missing tries and unrecorded parent as what it is, and each failure
-   that's reported to them. They say so if the search stopped at `--limit`. They say that nothing is
-   missing just when there's none of those, and no unreadable entry was reported. Only then can a
-   search end with exit code 0, and no split call then skips a number. A round of searching only has
-   no failure if every page was read, and then it says that it stopped just when an identifier was
-   still due. Only tested: the words for each kind of piece and for stopping, counting the
-   identifiers left, how many tries are missing, whether any are from a call that isn't split, the
-   other exit codes, recognizing and passing on an unreadable entry, matching the starts and finishes
-   of a call that ran twice, and that following identifiers finds all of a request's calls (against a
-   plain model).
+   missing finish, count of missing tries and unrecorded parent as what it is, and each failure that's
+   reported to them. A parent counts as unrecorded just for a call at the top level, other than the
+   request or its oldest ancestor, and so never for a try. The closing lines say so if the search
+   stopped at `--limit`. They say that nothing is missing just when there's none of those, and no
+   unreadable entry was reported. Only then can a search end with exit code 0, and no split call then
+   skips a number. A round of searching only has no failure if every page was read, and then it says
+   that it stopped just when an identifier was still due. Only tested: the words for each kind of
+   piece and for stopping, counting the identifiers left, how many tries are missing, whether any are
+   from a call that isn't split, the other exit codes, recognizing and passing on an unreadable entry,
+   matching the starts and finishes of a call that ran twice, that nothing is missing if every call
+   and try logged all its entries, and that following identifiers finds all of a request's calls
+   (against a plain model).
 6. **Other requests are kept out.** Proved: every entry that's reported on is for one of the
    request's calls or an ancestor of one. A call that's tagged with another request gets a remark
    that says so. If the identifier only tags calls, then from the line that stands for the request

@@ -22,7 +22,8 @@ pub data Call {
   other_readings: List<(Event, Reading)> = [],
   // The events whose readings aren't really its first or last, since another run went past them.
   outrun: List<Event> = [],
-  // Its `received` has an error and its `finish` has none, as after a timeout or a refusal.
+  // Its `received` has an error and its `finish` has none, as after a timeout or a refusal. For a
+  // split call, that's a last `received` with no number, and any `finish` of its highest try.
   caller_gave_up: Bool = false,
   // If it's split into tries, the readings above include theirs.
   split: Split? = none,
@@ -36,7 +37,7 @@ pub data Split {
   sent: Reading?,
   received: Reading?,
   other_readings: List<(Event, Reading)>,
-  may_have_hung: Bool,  // a try timed out, and its finish is missing
+  may_have_hung: Bool,  // a try wasn't waited for to its end, and its finish is missing
 }
 
 pub fn Call.key(self) -> CallKey { CallKey { id: @id, attempt: @attempt } }
@@ -203,10 +204,11 @@ pub spec fn Call.is_read_from(self, key: CallKey, entries: [Entry]) -> Bool {
     and is_logged(entries, key, :start, @start)
     and is_logged(entries, key, :finish, @finish)
     and is_logged(entries, key, :received, @received)
-    and @caller_gave_up
-      == (@split is none
-        and is_failed(entries, key, :received, @bound(:received))
-        and not is_failed(entries, key, :finish, @finish))
+    and if @split is none {
+      @caller_gave_up
+        == (is_failed(entries, key, :received, @bound(:received))
+          and not is_failed(entries, key, :finish, @finish))
+    }
 }
 
 // The call says what its own entries say, and nothing that another call's do.

@@ -59,12 +59,17 @@ spec fn is_try_of(call: Call, whole: Call) -> Bool {
   call.attempt is not none and whole.id == call.id and whole.attempt is none
 }
 
+// A try with no answer of its own may go on once its caller has given up on the whole call.
+spec fn is_left_running(call: Call, whole: Call) -> Bool {
+  whole.caller_gave_up and call.received is none
+}
+
 spec fn lies_within(call: Call, parent: Call, calls: [Call]) -> Bool {
   end = if parent.caller_gave_up { none } else { parent.bound(:received) }
   begins_after(call, parent.bound(:start) else parent.bound(:sent))
     and (may_outlast(call)
       or (call.attempt is not none and every whole in calls {
-        if is_try_of(call, whole) { may_outlast(whole) }
+        if is_try_of(call, whole) { may_outlast(whole) or is_left_running(call, whole) }
       })
       or parent.split?.may_have_hung == true
       or ends_before(call, parent.bound(:finish) else end))
@@ -73,7 +78,8 @@ spec fn lies_within(call: Call, parent: Call, calls: [Call]) -> Bool {
 spec fn lies_within_whole(call: Call, whole: Call) -> Bool {
   begin = if call.sent is none { whole.sent } else { whole.own_reading(:sent) }
   end = if call.received is none { whole.received } else { whole.own_reading(:received) }
-  begins_after(call, begin) and (may_outlast(call) or ends_before(call, end))
+  begins_after(call, begin)
+    and (may_outlast(call) or is_left_running(call, whole) or ends_before(call, end))
 }
 
 // `above` is `below` or one of its ancestors, as it's in every line of parents that `below` is in.
@@ -263,7 +269,9 @@ fn orders(calls: [Call]) -> (List<Order>, List<Order>) {
     var ends_in_time = is_awaited_to_its_end(call)
     if call.attempt is not none {
       whole = calls[positions.get(call.id) else panic("a try comes with its call")]
-      ends_in_time = ends_in_time and is_awaited_to_its_end(whole)
+      ends_in_time = ends_in_time
+        and is_awaited_to_its_end(whole)
+        and (call.received is not none or not whole.caller_gave_up)
       if limit_on_try(whole, call, :sent) is some(sent) {
         certain.push(Order { earlier: sent, later: first })
       }

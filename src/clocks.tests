@@ -112,6 +112,15 @@ test "a try that timed out, and its children, may go on after the retry was answ
   expect moved(entries, each("a", "b", "db", "api")) == 0s
 }
 
+test "after a deadline, a wrong clock is still moved by all but the call's answer" {
+  deadline = failing(:received, "deadline", asked("c", "r", "web", 100, 600))
+  entries =
+    deadline + numbered(1, ran("c", "r", "a", 70, 200)) + numbered(2, ran("c", "r", "b", 500, 1800))
+  expect moved(entries, "a") == 30ms and moved(entries, "b") == 0s
+  expect moved(entries + ran("q", "c", "db", 1700, 1900), "b") == 100ms
+  expect moved(deadline + skewed("b", 5000, tried(2, "b", 300, 400)), "b") == -4998ms
+}
+
 test "a split call's own answer is reconciled, even if a try's answer is later" {
   expect moved(tried(2, "b", 700, 900) + [logged("c", "r", :received, "proxy", -5)], "proxy")
     == 905ms

@@ -84,6 +84,7 @@ fn original(event: Event, reading: Reading) -> Text {
 
 // Time that the call spent away from its own machine.
 fn delays(call: Call, clocks: Clocks) -> List<Text> {
+  if call.split is not none and call.caller_gave_up { return [] }  // A late try says so itself.
   if overrun(call, clocks) is some(late) {
     return ["it finished {milliseconds(late)} ms after its caller gave up"]
   }

@@ -88,6 +88,13 @@ test "a call whose caller gave up has a remark on a later finish, or else on tra
     == ["error: timeout", "490 ms of this was in transit or in a queue"]
 }
 
+test "a split call whose caller gave up has neither remark" {
+  timed_out = failing(:received, "timeout", asked("a", "r", "web", 100, 600))
+  tries = numbered(1, ran("a", "r", "web", 110, 200))
+    + numbered(2, ran("a", "r", "web", 300, each(400, 700)))
+  expect remarks(timed_out + tries) == ["error: timeout"]
+}
+
 test "a caller can't give up before it has sent the call" {
   expect remarks(
     failing(:received, "x", asked("a", "r", "web", 9, 5)) + ran("a", "r", "web", 10, 11)

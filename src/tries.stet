@@ -22,12 +22,34 @@ pub spec fn skips_no_try(entries: [Entry], id: Id) -> Bool {
   }
 }
 
+// The split call's last answer is an error with no number, and its highest try didn't finish with
+// one.
+spec fn is_given_up(call: Call, entries: [Entry]) -> Bool {
+  call.received == call.own_reading(:received)
+    and (any entry in entries {
+      entry.id == call.id
+        and entry.attempt is none
+        and entry.event == :received
+        and entry.reading == call.received
+        and entry.error is not none
+    })
+    and every entry in entries {
+      if entry.id == call.id and entry.event == :finish and entry.error is not none {
+        any later in entries {
+          later.id == call.id and (later.attempt else 0) > (entry.attempt else 0)
+        }
+      }
+    }
+}
+
 // The call or try is as its entries say, and if it's split, it owns up to any try that's missing.
 pub spec fn is_true_to(call: Call, entries: [Entry]) -> Bool {
   call.is_made_from(entries)
     and call.is_plain() == not is_split(entries, call.id)
     and if call.split is not none {
-      call.attempt is none and (call.lost_tries > 0 or skips_no_try(entries, call.id))
+      call.attempt is none
+        and (call.lost_tries > 0 or skips_no_try(entries, call.id))
+        and call.caller_gave_up == is_given_up(call, entries)
     }
 }
 
@@ -51,6 +73,11 @@ proof fn others_make_no_difference(parts: [Call], own: [Entry], entries: [Entry]
   claim every entry in entries { entry.id != own[0].id or account_for(parts, entry, entries) }
 
   prove is_split(entries, own[0].id) == is_split(own, own[0].id)
+  prove skips_no_try(entries, own[0].id) == skips_no_try(own, own[0].id)
+  prove every call in parts {
+    if call.id == own[0].id { is_given_up(call, entries) == is_given_up(call, own) }
+  }
+
   prove every call in parts { call.id == own[0].id and call.is_made_from(entries) } by {
     calls.only_own_entries_matter(call, own, entries)
   }
@@ -106,7 +133,7 @@ fn with_tries(call: Call, own: [Entry], shifts: Shifts) -> List<Call> {
 
   proof all_numbers_skip_none(numbers, own, call.id)
   tries = tries_of(call, numbers, own, shifts)
-  [Call { ..whole_of(call, unnumbered, tries, shifts), lost_tries: skipped }] + tries
+  [whole_of(Call { ..call, lost_tries: skipped }, own, tries, shifts)] + tries
 }
 
 proof fn all_numbers_skip_none(numbers: [Attempt], own: [Entry], id: Id) {
@@ -203,37 +230,51 @@ fn try_of(call: Call, attempt: Attempt, numbered: [Entry], shifts: Shifts) -> Ca
   }
 }
 
-fn whole_of(call: Call, unnumbered: [Entry], tries: [Call], shifts: Shifts) -> Call {
-  claim result.split is not none
+fn whole_of(call: Call, own: [Entry], tries: [Call], shifts: Shifts) -> Call {
+  proved require every entry in own { entry.id == call.id }
+  proved require every entry in own {
+    entry.attempt is not none or entry.event is :sent | :received
+  }
+
+  claim result.split is not none and result.caller_gave_up == is_given_up(result, own)
   claim result == Call {
     ..call,
     errors: result.errors,
     outrun: result.outrun,
-    caller_gave_up: false,
+    caller_gave_up: result.caller_gave_up,
     split: result.split,
   }
 
-  paired = calls.pair(unnumbered, shifts)
+  paired = calls.pair(own.filter(entry => entry.attempt is none), shifts)
   rest = paired.first()
   bounds = rest?.bounds() else []
+  gave_up = rest?.caller_gave_up == true
+    and rest?.received == call.received
+    and not has_last_try_failed(own)
   split = Split {
     sent: rest?.bound(:sent),
     received: rest?.bound(:received),
     other_readings: (rest.map(it => it.readings() + it.other_readings) else []).filter(
       it => not bounds.has(it)
     ),
-    may_have_hung: tries.any(
-      it => was_left(it) and it.finish is none and not it.may_not_have_arrived()
-    ),
+    may_have_hung: (gave_up and call.lost_tries > 0) or tries.any(it => may_have_hung(it, gave_up)),
   }
 
-  Call {
-    ..call,
-    errors: rest?.errors else [],
-    outrun: Event.all.filter(event => is_outrun(call, split, tries, event, shifts)),
-    caller_gave_up: false,
-    split,
-  }
+  // Once its caller has given up, the call is over, whatever its tries go on to do.
+  var outrun = Event.all.filter(event => is_outrun(call, split, tries, event, shifts))
+  if gave_up { outrun.retain(event => event != :received) }
+  Call { ..call, errors: rest?.errors else [], outrun, caller_gave_up: gave_up, split }
+}
+
+fn has_last_try_failed(own: [Entry]) -> Bool {
+  highest = own.filter_map(entry => entry.attempt).max()
+  own.any(entry => entry.attempt == highest and entry.event == :finish and entry.error is not none)
+}
+
+// The try wasn't waited for to its end, and nothing shows when that came.
+fn may_have_hung(call: Call, is_whole_given_up: Bool) -> Bool {
+  if call.finish is not none or call.may_not_have_arrived() { return false }
+  was_left(call) or (is_whole_given_up and call.received is none)
 }
 
 // Its caller may have moved on without waiting for it to finish.

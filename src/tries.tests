@@ -50,3 +50,34 @@ test "a hedge that lost doesn't make the answer a mere bound" {
   hedged = tried(1, "a", 10, 40) + without([:received], tried(2, "b", 20, 900))
   expect pair(hedged)[0].bound(:received) == on("web", 40)
 }
+
+fn gave_up_at(ms: Int) -> List<Entry> {
+  failing(:received, "deadline", asked("c", "r", "web", 5, ms))
+}
+
+test "a caller gave up on a whole call if its last answer is an error with no number" {
+  tries = tried(1, "a", 10, 20) + tried(2, "b", 50, 60)
+  expect pair(tries + gave_up_at(each(60, 70)))[0].caller_gave_up
+  expect not pair(tries + gave_up_at(59))[0].caller_gave_up
+  expect not pair(tries + gave_up_at(70) + asked("c", "r", "web", 75, 80))[0].caller_gave_up
+  expect not pair(
+    failing(:received, "timeout", tries) + asked("c", "r", "web", 5, 60)
+  )[0].caller_gave_up
+}
+
+test "but not if its highest try has an error on any finish" {
+  (first, second) = (tried(1, "a", 10, 20), tried(2, "b", 50, 60))
+  failed = failing(:finish, "busy", numbered(2, ran("c", "r", "b", 51, each(55, 58, 90))))
+  expect not pair(first + second + failed + gave_up_at(70))[0].caller_gave_up
+  expect pair(
+    failing(:finish, "busy", first) + failing(:start, "cold", second) + gave_up_at(70)
+  )[0].caller_gave_up
+}
+
+test "a try may be sent after its caller gave up, but the whole call may not" {
+  entries = tried(1, "a", 10, 20) + gave_up_at(40) + without([:received], tried(2, "b", 50, 60))
+  expect pair(entries)[0].caller_gave_up and pair(entries)[0].bound(:received) == on("web", 40)
+
+  resent = pair(entries + [logged("c", "r", :sent, "web", 45)])[0]
+  expect not resent.caller_gave_up and resent.bound(:received) is none
+}
