@@ -115,6 +115,7 @@ spec fn is_accompanied(entry: Entry, entries: [Entry]) -> Bool {
     or (entry.event is :sent | :received and has_failed_answer(entries, entry.id))
 }
 
+// The entry belongs to some line, whose ends were read from the entries.
 proof fn ends_are_logged(lines: [Line], entries: [Entry], entry: Entry) {
   require story.shows_each_call(lines, entries), every line in lines { has_its_ends(line) }
   require entries.has(entry)
