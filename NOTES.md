@@ -1,13 +1,13 @@
 # Notes
 
 ## Open questions about the spec
-- **What if a proxy logs a try's answer after the client's deadline?** The call's last `received` then
-  has a number, so its caller isn't taken to have given up. The proxy's clock and the try's may be set
-  back though they're right, and the report says that this was assumed.
-- **What if a call is sent again after its deadline?** A `sent` with a number is taken to be a try that
-  went on, so the call still ends at the deadline. One with no number means that the caller didn't give up.
-- **Did a try arrive, if it was only `sent` before the deadline passed?** Unless it has an error on a
-  `received` of its own, its start and finish are reported as missing.
+- **What if a short call has one below it that isn't short?** A quick call may start a long job, or have
+  a child that failed. Hiding it would show that one under the wrong parent, against rule 1 and SPEC.md.
+  So it stays, in the timeline and on the chain, and isn't counted as hidden.
+- **What if a hidden call's clock was adjusted?** Its remarks on that are hidden with it, as the ticket
+  says, or `--min` would hide nothing on a machine with a wrong clock. To keep rule 3, the list of clocks
+  then gives one hidden reading for a machine that has none in the timeline, and each hidden reading that
+  a shown call has from its tries. Should it give them all?
 - **Which log services?** SPEC.md names none, so both are taken to answer one small search API,
   which README.md gives. Another product needs a change to src/service.stet, or an adapter.
 - **What if recorded parents form a loop?** Those calls can't all be under their parents, so one of
@@ -20,13 +20,15 @@
 ## Rules that must always hold
 1. Every call that was found is shown once: under its recorded parent, or under a marked gap if that
    parent is missing. If that parent is split, it's under one of its tries. Every try that's found is
-   shown once, under its call.
+   shown once, under its call. `--min` may count one as hidden instead, by rule 7, but never the parent
+   of a line that's shown.
 2. Time in which child calls overlap is never subtracted twice from their parent's time.
 3. Any clock adjustment is shown beside the original reading, and no clock is adjusted if every call
    already lies within its parent, with its own entries in order. If the parent's start is missing,
    that means that the call doesn't begin before any of its other ancestors. A split call's child need
    only fit the whole call. If a caller gave up, the start and finish may come after `received`. No clock
    is adjusted just because work went on after its caller gave up, on a call, a try or a whole split call.
+   `--min` hides a call's readings with it, but never all of an adjusted clock's, or one of a shown call's.
 4. The chain of calls adds up to the total wait, and never blames a call for time when it wasn't
    running. No try is blamed for a pause in which none was running, and the cost of retries never
    counts a moment twice.
@@ -36,6 +38,9 @@
 6. Another request's calls are never mixed into mine. A call is only shown if it's one of my request's
    calls, as defined below, or an ancestor of one. If it's tagged with another request, I'm told so.
    A batch that's known to be shared is never reported as my wait.
+7. `--min` only changes what's printed. A call that isn't short is never hidden, and every call that's
+   shown has the same figures as without it. The calls that are shown, and those counted as hidden, add
+   up to all that would be shown without it.
 
 ## Other rules
 - A request's calls are the one with its identifier, those tagged with it, and all that descend from
@@ -103,9 +108,15 @@
   caller gave up has no times.
 - A split call's last `received` goes by the clocks as far as they're known. If a try's has the same
   reading as the one with no number, that one counts as the last.
+- A numbered `sent` after a split call's deadline is a try that went on, so the call still ends at the
+  deadline. One with no number means that the caller didn't give up.
+- A try that was only `sent` before the deadline passed lacks its start and finish, unless it has an
+  error on a `received` of its own.
 - Each machine has one adjustment for the whole story. Times that it can't put in order are noted.
 - A clock that can't be right, by the request's own, is moved far enough to leave the others alone.
 - If either of two clocks could be wrong, the one that's behind is set forward.
 - A fast clock below a call with no finish is left alone, as that call may have hung. If the clock is
   really 5 s fast, the call is said to have taken at least 5 s too long.
+- Short calls below a gap are counted on the gap. A hidden split call and each of its tries count as one each.
+- A short call that's tagged with another request is hidden like any other, with the remark that says so.
 - Times are kept to the microsecond. Control characters from a log are shown as U+FFFD.

@@ -127,6 +127,10 @@ Two things here are guesses:
   partly or wholly that clock's error, unless another call pins the clock down. So may the time by which
   a try outlasted a call that was given up.
 
+One limit: if a proxy logs a try's answer after the client's deadline, the call's last `received` has a
+number, so its caller isn't taken to have given up. The proxy's clock and the try's may then be set back
+though they're right, and the report says that this was assumed.
+
 ## What the log services must answer
 
 `POST /search` with `{"ids": ["req-42", "c4"]}` returns at least the log lines whose `id`, `parent`
