@@ -21,6 +21,7 @@ data Options {
   timeout: Positive = 20s,          // give up on one search after this long
   limit: Positive = 60s,            // stop a round of searches after this long
   first_attempt: FirstAttempt = 1,  // the number that the logs give a first try, 0 or 1
+  min: NotNegative = 0s,            // hide the calls that took less than this
 }
 
 Options is cli.Cli { request as "REQUEST" }
@@ -46,7 +47,7 @@ spec fn outcome_of(assembled: Story?, findings: Findings) -> Outcome {
   }
 }
 
-fn tell(request: Id, findings: Findings) -> Outcome {
+fn tell(request: Id, findings: Findings, least: Duration) -> Outcome {
   claim if result == :whole {
     findings.failures.is_empty()
       and findings.unreadable.is_empty()
@@ -59,7 +60,9 @@ fn tell(request: Id, findings: Findings) -> Outcome {
     result == outcome_of(assembled, findings)
   }
 
-  claim before report.write(written, _, _) { written.shared_ancestors == findings.shared_ancestors }
+  claim before report.write(written, _, _, _) {
+    written.shared_ancestors == findings.shared_ancestors
+  }
 
   doubts = findings.doubts()
   told = story.assemble(request, findings.entries, findings.shared_ancestors) else {
@@ -68,7 +71,7 @@ fn tell(request: Id, findings: Findings) -> Outcome {
     return if findings.failures.is_empty() { :not_found } else { :search_failed }
   }
 
-  report.write(told, findings, line => Console.print(line))
+  report.write(told, findings, least, line => Console.print(line))
   if not findings.failures.is_empty() { return :search_failed }
   if not doubts.is_empty() or not missing.pieces(told).is_empty() { return :pieces_missing }
   proof missing.whole_story_is_complete(told, findings.entries)
@@ -87,8 +90,8 @@ fn main() -> u8 {
     after search.gather(_, _, _, _) returned _ { last tell returned :whole }
   }
 
-  claim before tell(request, told_of) { trail.all_belong(told_of.entries, request) }
-  claim before tell(_, told_of) {
+  claim before tell(request, told_of, _) { trail.all_belong(told_of.entries, request) }
+  claim before tell(_, told_of, _) {
     last search.gather returned found and identical(found, told_of)
   }
 
@@ -109,6 +112,6 @@ fn main() -> u8 {
       warn("asking again: {reason}")
     })
 
-    tell(options.request, findings).exit_code
+    tell(options.request, findings, options.min).exit_code
   }
 }

@@ -1,6 +1,7 @@
 // Writes the whole report: the timeline, the chain, the clocks, and what's missing.
 import ./chain { Link }
 import ./clocks { Adjustment, Clocks }
+import ./hiding { Hidden }
 import ./missing { Lack }
 import ./remarks
 import ./retries
@@ -9,14 +10,16 @@ import ./story { Line, Story }
 import ./timeline
 import ./wording { milliseconds, safe, signed_milliseconds, title }
 
-pub fn write(told: Story, findings: Findings, print: fn(Str)) {
+// Calls that took less than `least` may be hidden, but all of the figures still allow for them.
+pub fn write(told: Story, findings: Findings, least: Duration, print: fn(Str)) {
   links = chain.find(told)
+  hidden = hiding.choose(told, least)
   print(headline(told))
   cost = retries.cost(told, links)
   if cost > 0s { print("Retries cost {milliseconds(cost)} ms of that.") }
   print("")
-  timeline.write(told, links, missing.pieces(told), print)
-  write_chain(told, links, print)
+  timeline.write(told, links, missing.pieces(told), hidden, print)
+  write_chain(told, links, hidden, print)
   write_clocks(told.clocks, print)
   write_left_out(findings, print)
   print("")
@@ -29,21 +32,54 @@ fn headline(told: Story) -> Text {
   "{title(root)} took {if root.is_exact() { "" } else { "at least " }}{milliseconds(span.length())} ms."
 }
 
-fn write_chain(told: Story, links: [Link], print: fn(Str)) {
+fn write_chain(told: Story, links: [Link], hidden: Hidden, print: fn(Str)) {
   wait = told.lines[told.root].span?.length() else return
   if wait == 0s { return }
 
-  width = links.map(link => milliseconds(link.share).size).max() else panic("the root is a link")
+  rows = chain_rows(links, hidden)
+  width = rows.map(row => milliseconds(row.share).size).max() else panic("the root is a link")
   print("")
   print("The chain that determined the wait (* above), and each call's share in ms")
-  for link in links {
-    line = told.lines[link.line]
-    percent = link.share.micros().mul_div(100, wait.micros(), :half_even)
+  for row in rows {
+    percent = row.share.micros().mul_div(100, wait.micros(), :half_even)
       else panic("a share is part of the wait")
-    figures = "{milliseconds(link.share).pad_start(width)}  {"{percent}%".pad_start(4)}"
-    indent = "│ ".repeat(line.row.depth - told.lines[told.root].row.depth)
-    notes = notes_on(line).map(note => " [{note}]").join("")
-    print("  {figures}  {indent}{title(line)}{notes}{caution(told, link.line)}")
+    figures = "{milliseconds(row.share).pad_start(width)}  {"{percent}%".pad_start(4)}"
+    print("  {figures}  {chain_label(told, row.blamed)}")
+  }
+}
+
+// A line of the story, or a count of those that are hidden.
+type Blamed = line(Size) | short_calls(Size)
+
+data ChainRow { share: Duration, blamed: Blamed }
+
+fn chain_rows(links: [Link], hidden: Hidden) -> List<ChainRow> {
+  var rows = List<ChainRow>(), short_calls: Size = 0, short_share = 0s
+  for link in links {
+    if hidden.has(link.line) {
+      short_calls += 1
+      short_share += link.share
+    } else {
+      rows.push(ChainRow { share: link.share, blamed: :line(link.line) })
+    }
+  }
+
+  if short_calls > 0 {
+    rows.push(ChainRow { share: short_share, blamed: :short_calls(short_calls) })
+  }
+
+  rows
+}
+
+fn chain_label(told: Story, blamed: Blamed) -> Text {
+  match blamed {
+    :short_calls(count) => count.with_noun("short call")
+    :line(at) => {
+      line = told.lines[at]
+      indent = "│ ".repeat(line.row.depth - told.lines[told.root].row.depth)
+      notes = notes_on(line).map(note => " [{note}]").join("")
+      "{indent}{title(line)}{notes}{caution(told, at)}"
+    }
   }
 }
 

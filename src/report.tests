@@ -2,10 +2,10 @@ import ./entries { Entry, Id, Reading }
 import ./samples { Drawn, Host, as_job, asked, at, failing, logged, ran, unanswered }
 import ./story
 
-fn report_on(entries: [Entry], failures: [Text] = []) -> Text {
+fn report_on(entries: [Entry], failures: [Text] = [], least: Duration = 0s) -> Text {
   told = story.assemble("r", entries) else return ""
   var lines = List<Text>()
-  write(told, Findings { failures }, line => lines.push(line))
+  write(told, Findings { failures }, least, line => lines.push(line))
   lines.join("\n")
 }
 
@@ -154,7 +154,7 @@ test "no text from a log or a service can add a line or an escape" (drawn: List<
     left_out: [(hostile("p"), 1)],
   }
 
-  write(told, findings, line => {
+  write(told, findings, each(0s, 1s), line => {
     expect not line.contains("\n") and not line.contains("\u{1b}")
   })
 }
@@ -257,4 +257,21 @@ test "a reader can work out every figure from the entries and the adjustments sh
 
   expect total == 400
   expect on_chain.sorted() == ids.filter(id => printed.get(id)?.is_on_chain == true).sorted()
+}
+
+// ## Hiding short calls
+
+test "the count is the last remark, and a hidden call's remarks go with it" {
+  entries = failing(:finish, "full", ran("r", "", "web", 0, 1000))
+    + asked("a", "r", "web", 10, 18)
+    + ran("a", "r", "db", 12, 16)
+  remarked = report_on(entries, least: 10ms).lines().filter_map(line => line.cut_text("│ - ").1)
+  expect remarked == ["error: full", "1 short call hidden"]
+}
+
+test "the chain's last line has the percentage of the sum, and may be the widest" {
+  var entries = ran("r", "", "web", 0, 1300)
+  for n in 0..400 { entries += ran("q{n}", "r", "db", 3 * n, 3 * n + 3) }
+  expect report_on(entries, least: 10ms)
+    .contains("in ms\n   100    8%  r\n  1200   92%  400 short calls\n\n")
 }

@@ -1,6 +1,7 @@
 // Draws the nested timeline: a line for each call or gap, with its figures and a bar.
 import time
 import ./chain { Link }
+import ./hiding { Hidden }
 import ./missing { Piece }
 import ./remarks
 import ./spans { Span }
@@ -10,9 +11,9 @@ import ./wording { milliseconds, safe, title }
 const bar_cells = 20
 const headings: List<Text> = ["start", "took", "own"]
 
-pub fn write(told: Story, links: [Link], pieces: [Piece], print: fn(Str)) {
+pub fn write(told: Story, links: [Link], pieces: [Piece], hidden: Hidden, print: fn(Str)) {
   claim every at in 0..told.lines.size {
-    if remarks.about(told, at) returns all {
+    if not hidden.has(at) and remarks.about(told, at) returns all {
       every remark in all {
         any write_remark(_, written, _) returned _ { written == remark }
       }
@@ -24,18 +25,20 @@ pub fn write(told: Story, links: [Link], pieces: [Piece], print: fn(Str)) {
   lacking = pieces.group_by(piece => piece.line)
   figures = List.filled_by(told.lines.size, at => figures_of(told, at, window.begin))
   var widths = headings.map(heading => heading.size)
-  for row in figures {
+  for at, row in figures {
+    if hidden.has(at) { continue }
     for column, figure in row { widths[column] = max(widths[column], figure.char_count()) }
   }
 
   print("Timeline, in ms from {time.format(window.begin)} on {safe(told.clocks.reference)}")
   print("  {aligned(headings, widths)}")
   for at, line in told.lines {
+    if hidden.has(at) { continue }
     mark = if on_chain.has(at) { "*" } else { " " }
     columns = "{mark} {aligned(figures[at], widths)}  {bar(line, window)}  "
     indent = "│ ".repeat(line.row.depth)
     print("{columns}{indent}{label(line)}{lacks(lacking.get(at) else [])}")
-    for remark in remarks.about(told, at) {
+    for remark in remarks.about(told, at) + remarks.on_hidden(hidden.counts[at]) {
       write_remark("{" ".repeat(columns.char_count())}{indent}", remark, print)
     }
   }

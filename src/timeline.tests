@@ -6,7 +6,13 @@ import ./story
 fn drawn_for(entries: [Entry]) -> List<Text> {
   told = story.assemble("r", entries) else return []
   var lines = List<Text>()
-  write(told, chain.find(told), missing.pieces(told), line => lines.push(line))
+  write(
+    told,
+    chain.find(told),
+    missing.pieces(told),
+    hiding.choose(told, 0s),
+    line => lines.push(line),
+  )
   lines
 }
 

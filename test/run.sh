@@ -6,6 +6,7 @@ set -eu
 grep -q 'REQUEST' out
 grep -q -- '--limit TIME' out
 grep -q -- '--first-attempt N' out
+grep -q -- '--min TIME' out
 
 code=0
 env -u APP_LOGS_URL "$PROGRAM" req-1 2> err || code=$?
