@@ -275,3 +275,106 @@ test "the chain's last line has the percentage of the sum, and may be the widest
   expect report_on(entries, least: 10ms)
     .contains("in ms\n   100    8%  r\n  1200   92%  400 short calls\n\n")
 }
+
+// A line of the timeline, and the remarks below it. `text` has no padding.
+data Shown { text: Text, depth: Int, took: Text, is_marked: Bool, remarks: List<Text> = [] }
+
+fn read_shown(report: Str) -> List<Shown> {
+  var shown = List<Shown>()
+  for line in (report.split_text("\n\n").get(1) else return []).lines()[2..] {
+    if line.cut_text("│ - ").1 is some(remark) {
+      shown[shown.size - 1].remarks.push(remark)
+      continue
+    }
+
+    shown.push(Shown {
+      text: line.words().list().join(" "),
+      depth: line.count("│"),
+      took: line[1..].words().list()[1],
+      is_marked: line.ends_with("]"),
+    })
+  }
+
+  shown
+}
+
+fn Shown.is_short(self, least_ms: Int) -> Bool {
+  @depth > 0
+    and @took.to_int() is some(ms)
+    and ms < least_ms
+    and not @is_marked
+    and not @remarks.any(remark => remark.starts_with("error: "))
+}
+
+// The timeline that the ticket asks for, worked out from the one that's printed without `--min`.
+fn without_short_calls(all: [Shown], root: Size, least_ms: Int) -> List<Shown> {
+  var kept = List<(Shown, Int)>(), path = List<Size>()
+  for at, line in all {
+    end = at + 1 + (all[at + 1..].find_where(it => it.depth <= line.depth) else all.size - at - 1)
+    path.truncate(line.depth)
+    if all[at..end].all(it => it.is_short(least_ms)) and not (at <= root < end) {
+      kept[path[path.size - 1]].1 += 1
+    } else {
+      path.push(kept.size)
+      kept.push((line, 0))
+    }
+  }
+
+  kept.map(((line, count)) => match count {
+    0 => line
+    1 => Shown { ..line, remarks: line.remarks + ["1 short call hidden"] }
+    else => Shown { ..line, remarks: line.remarks + ["{count} short calls hidden"] }
+  })
+}
+
+// Each share and label, without the percentage.
+fn read_chain(report: Str) -> List<(Int, Text)> {
+  section = report.split_text("\n\n").first_where(it => it.starts_with("The chain")) else return []
+  section.lines()[1..]
+    .map(line => (figure(line.words().list()[0]), "{line.cut_text("%  ").1 else ""}"))
+}
+
+// Calls below r, which lack nothing but may be on any clocks.
+fn planned_entries(plan: Plan) -> List<Entry> {
+  var entries = ran("r", "", "web", 0, 400), ids: List<Text> = ["r"]
+  for planned in plan {
+    (id, parent) = ("c{ids.size}", ids[Int(planned.parent) % ids.size])
+    (begin, end) = (Int(planned.begin), Int(planned.begin) + planned.length)
+    var own = ran(id, parent, planned.host.name, begin, end)
+    if planned.logs_sending { own += asked(id, parent, "web", begin - 1, end + 1) }
+    entries += if planned.is_job { as_job(own) } else { own }
+    ids.push(id)
+  }
+
+  entries
+}
+
+test "the report is the one without --min, less the short calls that have no other below them" (
+  plan: Plan,
+  drawn: List<Drawn>,
+  least_ms: u8,
+) {
+  entries = planned_entries(plan) + each([], drawn).map(it => it.entry())
+  told = story.assemble("r", entries) else panic("it has entries")
+  (whole, brief) = (report_on(entries), report_on(entries, least: 1ms * least_ms))
+  expect read_shown(brief) == without_short_calls(read_shown(whole), told.root, least_ms)
+  expect brief.split_text("\n\n").first() == whole.split_text("\n\n").first()
+  expect brief.split_text("\n\n").last() == whole.split_text("\n\n").last()
+
+  (all, rows) = (read_chain(whole), read_chain(brief))
+  if all.is_empty() {
+    expect rows.is_empty()
+    return
+  }
+
+  left_out = all.filter(row => not rows.has(row))
+  count = "{left_out.size} short call{if left_out.size == 1 { "" } else { "s" }}"
+  summary: List<(Int, Text)> = if left_out.is_empty() {
+    []
+  } else {
+    [(left_out.sum(row => row.0), count)]
+  }
+
+  expect rows == all.filter(row => rows.has(row)) + summary
+  expect all.size - left_out.size == read_shown(brief).count(line => line.text.starts_with("*"))
+}
