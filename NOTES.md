@@ -6,8 +6,8 @@
   So it stays, in the timeline and on the chain, and isn't counted as hidden.
 - **What if a hidden call's clock was adjusted?** Its remarks on that are hidden with it, as the ticket
   says, or `--min` would hide nothing on a machine with a wrong clock. To keep rule 3, the list of clocks
-  then gives one hidden reading for a machine that has none in the timeline, and each hidden reading that
-  a shown call has from its tries. Should it give them all?
+  then gives one hidden reading for a machine that has none in the timeline, and one for each end that a
+  shown line has from a hidden try or call. Should it give them all?
 - **Which log services?** SPEC.md names none, so both are taken to answer one small search API,
   which README.md gives. Another product needs a change to src/service.stet, or an adapter.
 - **What if recorded parents form a loop?** Those calls can't all be under their parents, so one of
@@ -28,7 +28,7 @@
    that means that the call doesn't begin before any of its other ancestors. A split call's child need
    only fit the whole call. If a caller gave up, the start and finish may come after `received`. No clock
    is adjusted just because work went on after its caller gave up, on a call, a try or a whole split call.
-   `--min` hides a call's readings with it, but never all of an adjusted clock's, or one of a shown call's.
+   `--min` hides a call's readings with it, but never all of an adjusted clock's, or a shown line's end.
 4. The chain of calls adds up to the total wait, and never blames a call for time when it wasn't
    running. No try is blamed for a pause in which none was running, and the cost of retries never
    counts a moment twice.

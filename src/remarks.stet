@@ -3,8 +3,9 @@ import time
 import ./calls { Call }
 import ./clocks { Clocks }
 import ./entries { Event, Id, Reading }
-import ./story { Story }
-import ./wording { milliseconds, safe, signed_milliseconds }
+import ./hiding { Hidden }
+import ./story { Line, Story }
+import ./wording { milliseconds, safe, signed_milliseconds, title }
 
 // Each of the call's readings that's adjusted has a remark, with that reading and its adjustment.
 spec fn show_adjustments(found: [Text], call: Call, clocks: Clocks) -> Bool {
@@ -75,11 +76,51 @@ fn adjustments(call: Call, clocks: Clocks) -> List<Text> {
   })
 }
 
+// The remarks on hidden calls' clocks that the report can't do without. There's one for each
+// adjusted machine with no reading in the timeline, and for each end that a shown line borrows.
+pub fn hidden_adjustments(told: Story, hidden: Hidden) -> List<Text> {
+  var hosts = Set<Text>()
+  for at, line in told.lines {
+    if hidden.has(at) { continue }
+    for (_, reading) in line.call?.own_readings() else [] { hosts.add(reading.host) }
+  }
+
+  var found = List<Text>(), ends = Set<(Size, Moment)>()
+  for at, line in told.lines {
+    if not hidden.has(at) { continue }
+    holder = hidden.holders[at]
+    for (event, reading) in line.call?.own_readings() else [] {
+      adjustment = told.clocks.adjustment(reading)
+      if adjustment == 0s { continue }
+      moment = told.clocks.adjusted(reading)
+      is_new_host = hosts.add(reading.host)
+      is_new_end = borrows_end(told.lines[holder], moment) and ends.add((holder, moment))
+      if is_new_host or is_new_end {
+        found.push("{title(line)} is hidden: {adjusted_reading(event, reading, adjustment)}")
+      }
+    }
+  }
+
+  found
+}
+
+// The line begins or ends at this moment, which it may have from a try or another call below it.
+fn borrows_end(line: Line, moment: Moment) -> Bool {
+  span = line.span else return false
+  is_split = line.call?.split is not none
+  (moment == span.begin and (not line.has_begin or is_split))
+    or (moment == span.end and (not line.has_end or is_split))
+}
+
 fn clock_remark(event: Event, reading: Reading, adjustment: Duration) -> Text {
   claim result
     == "clock: {event.name} read {time.format(reading.time)} on {safe(reading.host)}, adjusted by {signed_milliseconds(adjustment)} ms"
 
-  "clock: {original(event, reading)}, adjusted by {signed_milliseconds(adjustment)} ms"
+  "clock: {adjusted_reading(event, reading, adjustment)}"
+}
+
+fn adjusted_reading(event: Event, reading: Reading, adjustment: Duration) -> Text {
+  "{original(event, reading)}, adjusted by {signed_milliseconds(adjustment)} ms"
 }
 
 fn original(event: Event, reading: Reading) -> Text {

@@ -20,7 +20,7 @@ pub fn write(told: Story, findings: Findings, least: Duration, print: fn(Str)) {
   print("")
   timeline.write(told, links, missing.pieces(told), hidden, print)
   write_chain(told, links, hidden, print)
-  write_clocks(told.clocks, print)
+  write_clocks(told.clocks, remarks.hidden_adjustments(told, hidden), print)
   write_left_out(findings, print)
   print("")
   for line in closing_lines(told, findings) { print(line) }
@@ -104,7 +104,7 @@ fn caution(told: Story, at: Size) -> Str {
   }
 }
 
-fn write_clocks(clocks: Clocks, print: fn(Str)) {
+fn write_clocks(clocks: Clocks, hidden_readings: [Text], print: fn(Str)) {
   moved = clocks.by_host.filter_map((host, adjustment) => {
     if adjustment.offset.chosen == 0s { none } else { "  {safe(host)} {describe(adjustment)}" }
   })
@@ -114,6 +114,7 @@ fn write_clocks(clocks: Clocks, print: fn(Str)) {
   print("")
   print("Clocks adjusted to agree with {safe(clocks.reference)}")
   for line in moved.sorted() { print(line) }
+  for reading in hidden_readings { print("  {reading}") }
 }
 
 fn describe(adjustment: Adjustment) -> Text {

@@ -1,5 +1,5 @@
 import ./entries { Entry, Id, Reading }
-import ./samples { Drawn, Host, as_job, asked, at, failing, logged, ran, unanswered }
+import ./samples { Drawn, Host, as_job, asked, at, failing, logged, numbered, ran, unanswered }
 import ./story
 
 fn report_on(entries: [Entry], failures: [Text] = [], least: Duration = 0s) -> Text {
@@ -377,4 +377,46 @@ test "the report is the one without --min, less the short calls that have no oth
 
   expect rows == all.filter(row => rows.has(row)) + summary
   expect all.size - left_out.size == read_shown(brief).count(line => line.text.starts_with("*"))
+}
+
+fn clocks_with_min(entries: [Entry]) -> List<Text> {
+  report = report_on(ran("r", "", "web", 0, 1000) + entries, least: 10ms)
+  section = report.split_text("\n\n").first_where(it => it.starts_with("Clocks")) else return []
+  section.lines()[1..].map(line => "{line.trim()}")
+}
+
+test "a clock whose calls are all hidden is listed with one of its readings" {
+  quick = ran("a", "r", "db", -30, -28) + ran("b", "r", "db", 100, 102)
+  listed = "db by +30 ms (+30 to +898 would fit)"
+  expect clocks_with_min(quick)
+    == [listed, "a is hidden: start read 2027-01-06T08:59:59.970Z on db, adjusted by +30 ms"]
+  expect clocks_with_min(quick + ran("c", "r", "db", 0, 50)) == [listed]
+}
+
+test "a hidden reading is listed if a shown line begins or ends at it" {
+  finish = "finish read 2027-01-06T09:00:00.705Z on db, adjusted by +30 ms"
+  split = numbered(1, ran("c", "r", "db", -30, 500)) + numbered(2, ran("c", "r", "db", 700, 705))
+  expect clocks_with_min(split)[1..] == ["try 2 of c is hidden: {finish}"]
+
+  unfinished = [logged("c", "r", :start, "db", -30)] + ran("q", "c", "db", 700, 705)
+  expect clocks_with_min(unfinished)[1..] == ["q is hidden: {finish}"]
+}
+
+test "whatever is hidden, each adjusted clock is shown beside an original reading" (
+  plan: Plan,
+  drawn: List<Drawn>,
+  least_ms: u8,
+) {
+  entries = planned_entries(plan) + each([], drawn).map(it => it.entry())
+  told = story.assemble("r", entries) else panic("it has entries")
+  report = report_on(entries, least: 1ms * least_ms)
+  for host, _ in told.clocks.by_host {
+    shift = told.clocks.shift(host)
+    expect (shift != 0s) == entries.any(entry => {
+      entry.reading.host == host
+        and report.contains(
+          "read {entry.reading.time} on {host}, adjusted by {signed_milliseconds(shift)} ms"
+        )
+    })
+  }
 }
