@@ -52,10 +52,6 @@ pub fn errors(call: Call) -> List<Text> {
   call.errors.map(error => "error: {safe(error)}")
 }
 
-pub fn on_hidden(count: Size) -> List<Text> {
-  if count == 0 { [] } else { ["{count.with_noun("short call")} hidden"] }
-}
-
 fn other_requests(call: Call, mine: Id) -> List<Text> {
   claim every request in call.requests {
     request == mine or result.has("logged as part of another request, {safe(request)}")

@@ -32,7 +32,14 @@ fn headline(told: Story) -> Text {
   "{title(root)} took {if root.is_exact() { "" } else { "at least " }}{milliseconds(span.length())} ms."
 }
 
+spec fn add_up_to(links: [Link], wait: Duration) -> Bool {
+  (every link in links { link.share >= 0s })
+    and links.sum(link => link.share.micros()) == wait.micros()
+}
+
 fn write_chain(told: Story, links: [Link], hidden: Hidden, print: fn(Str)) {
+  proved require if told.lines[told.root].span is some(span) { add_up_to(links, span.length()) }
+
   wait = told.lines[told.root].span?.length() else return
   if wait == 0s { return }
 
@@ -54,8 +61,25 @@ type Blamed = line(Size) | short_calls(Size)
 data ChainRow { share: Duration, blamed: Blamed }
 
 fn chain_rows(links: [Link], hidden: Hidden) -> List<ChainRow> {
+  proved require any wait: Duration { add_up_to(links, wait) }
+
+  // The shares that are printed add up to the same wait, and a line that's shown keeps its own.
+  claim result.sum(row => row.share.micros()) == links.sum(link => link.share.micros())
+  claim every link in links {
+    hidden.has(link.line) or result.has(ChainRow { share: link.share, blamed: :line(link.line) })
+  }
+
+  claim every row in result {
+    if row.blamed is :line(at) { not hidden.has(at) }
+  }
+
   var rows = List<ChainRow>(), short_calls: Size = 0, short_share = 0s
-  for link in links {
+  for at, link in links {
+    invariant rows.sum(row => row.share.micros()) + short_share.micros()
+      == links[..at].sum(done => done.share.micros())
+    invariant short_calls > 0 or short_share == 0s
+    invariant short_share >= 0s and every row in rows { row.share >= 0s }
+
     if hidden.has(link.line) {
       short_calls += 1
       short_share += link.share

@@ -38,8 +38,10 @@ pub fn write(told: Story, links: [Link], pieces: [Piece], hidden: Hidden, print:
     columns = "{mark} {aligned(figures[at], widths)}  {bar(line, window)}  "
     indent = "│ ".repeat(line.row.depth)
     print("{columns}{indent}{label(line)}{lacks(lacking.get(at) else [])}")
-    for remark in remarks.about(told, at) + remarks.on_hidden(hidden.counts[at]) {
-      write_remark("{" ".repeat(columns.char_count())}{indent}", remark, print)
+    margin = "{" ".repeat(columns.char_count())}{indent}"
+    for remark in remarks.about(told, at) { write_remark(margin, remark, print) }
+    if hidden.counts[at] > 0 {
+      write_remark(margin, "{hidden.counts[at].with_noun("short call")} hidden", print)
     }
   }
 }
