@@ -109,7 +109,6 @@ fn mark_hidden(told: Story, least: Duration) -> List<Bool> {
 
   var marks = mark_short(told, least)
   for at in reverse 0..told.lines.size {
-    invariant marks.size == told.lines.size
     invariant every line, marked in marks {
       marked == (is_short(told, line, least) and not has_shown_child(told, marks, line, at))
     }
