@@ -2,6 +2,7 @@
 # Runs the built program, $PROGRAM, on requests that are very large, very wide and very deep.
 import os
 import random
+import re
 import sys
 import time
 
@@ -12,16 +13,20 @@ rng = random.Random(1)
 WAIT = 1_000_000
 
 
-def check(title, entries, call_count, abandoned_count=0, retry_cost=0):
+def check(title, entries, call_count, abandoned_count=0, retry_cost=0, least=None):
     began = time.monotonic()
     command = [os.environ["PROGRAM"], "r", "--wait", "0s", "--timeout", "2m"]
+    command += ["--min", least] if least else []
     result = run(command, entries[0::2], entries[1::2], capture_output=True, text=True, check=True)
     print(f"{title}: {time.monotonic() - began:.1f} s")
 
     headline, timeline, chain = result.stdout.split("\n\n")[:3]
     retries = f"\nRetries cost {retry_cost} ms of that." if retry_cost else ""
     assert headline == f"r took {WAIT} ms.{retries}", headline
-    assert sum("|" in line for line in timeline.splitlines()) == call_count
+    counts = re.findall(r"- ([\d,]+) short calls? hidden", timeline)
+    hidden_count = sum(int(count.replace(",", "")) for count in counts)
+    assert (hidden_count > 0) == (least is not None)
+    assert sum("|" in line for line in timeline.splitlines()) + hidden_count == call_count
     assert sum(int(line.split()[0]) for line in chain.splitlines()[1:]) == WAIT
     assert "out of order" not in timeline and timeline.count("outlasted") == abandoned_count
 
@@ -94,6 +99,8 @@ check("the same with only starts and finishes", random_tree(50_000, skewed_hosts
 check("50,000 overlapping children", wide(50_000, skewed_hosts(5000)), 50_000)
 check("25,000 abandoned calls among as many others", abandoned(25_000), 50_001, 25_000)
 check("2,000 levels, each on its own machine", deep(2000), 2000)
+check("50,000 calls, less the short ones", random_tree(50_000, skewed_hosts(1000), True), 50_000, least="1s")
+check("2,000 levels, all hidden", deep(2000), 2000, least="1h")
 
 # Only the 50 ms before the first try and the 50 ms of the last aren't a cost of retrying.
 check("10,000 tries of one call", retried(10_000, skewed_hosts(1000)), 20_002, retry_cost=WAIT - 100)
