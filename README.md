@@ -57,6 +57,7 @@ bearer tokens, set `APP_LOGS_TOKEN` and `JOB_LOGS_TOKEN`. Both services are sear
 | `--timeout` | 20s | The limit on one search, with its pages and retries |
 | `--limit` | 60s | How long a round of searching may go on beginning new searches |
 | `--first-attempt` | 1 | The `attempt` that your logs give a first try, 0 or 1. With 0, each is read as one higher |
+| `--min` | 0s | Hide the calls that took less than this |
 
 A round always makes its first search, and finishes those under way. If identifiers are still due at
 `--limit`, that round is the last, whatever `--wait` says. All that was found is reported, and Missing
@@ -93,6 +94,22 @@ and 4 if nothing was found. An error in the logs makes no difference to that.
   aside, or the latest on a tie. For the chain, the call counts as ending where that stretch ends, or
   when it was last sent if there's none. Its line there says `never answered, so its share is a guess`,
   and the timeline keeps its whole time. A parent's own long work after a hedge still looks like waiting.
+
+## Hiding short calls
+
+With `--min 10ms`, a call, job or try is short if its `took` is exact and less than 10 ms, it has no
+error, and its line isn't marked as missing anything. A line at the top level is never short, and nor is
+the one that stands for the request.
+
+- The timeline hides short calls, with their remarks. Each is counted on its nearest ancestor that's
+  shown, in a last remark such as `400 short calls hidden`.
+- A short call stays if a call below it is shown, so that each is still under its own parent.
+- The chain leaves out the same calls. Those that were on it share its last line, `400 short calls`.
+- The list of clocks still has every adjustment. It also gives a hidden reading, as in
+  `q1 is hidden: start read …`, if an adjusted machine has none in the timeline, or if a line that's
+  shown begins or ends at an adjusted one.
+- The search, the headline, the cost of retries, the figures of the calls that are shown, the list under
+  Missing and the exit code are as they'd be without the option.
 
 ## Retries and errors
 
@@ -159,18 +176,20 @@ read, and are about runs that finish.
    A call is under a gap that's marked as a loop only if it's its own parent, or its parent is shown
    below it. A split call has exactly one try for each number, directly under it, with that number's
    readings, and a child may be under one of its parent's tries. Only tested: which try that is, the
-   order of tries, which entry is used when several disagree, and drawing the tree.
+   order of tries, which entry is used when several disagree, and drawing the tree. With `--min`, a call
+   may be counted instead of shown, by rule 7.
 2. **Overlaps count once.** Proved: the figure for `own` is exactly the time that's covered by none
    of the children that the call waited for, and has `≤` just when one of those lacks a time, or the
    call is split and lacks a try. Each logged end of a call is its reading plus its machine's
    adjustment. Only tested: estimating an end that wasn't logged, finding the first and last runs of a
    call that was retried, and whether those are only bounds.
 3. **Adjustments are shown.** Proved: each adjusted reading gets a remark with that reading and the
-   adjustment that was used, and the timeline goes through every remark. No clock is adjusted if the
-   calls already fit, and the reference never is. A try with no answer of its own fits however late
-   it ends, if its caller gave up on the whole call. Only tested: which machine is the reference, which
-   clocks are moved and how far, which of a split call's answers is the last, which of its readings its
-   children have to fit, that each is remarked on by it or by a try, and the list of clocks at the end.
+   adjustment that was used, and the timeline goes through every remark on the calls that it shows. No
+   clock is adjusted if the calls already fit, and the reference never is. A try with no answer of its
+   own fits however late it ends, if its caller gave up on the whole call. Only tested: which machine is
+   the reference, which clocks are moved and how far, which of a split call's answers is the last, which
+   of its readings its children have to fit, that each is remarked on by it or by a try, and the list of
+   clocks at the end, with its hidden readings.
 4. **The chain adds up.** Proved: the shares add up to the request's time, and each is time in which
    its call was running. No call is on the chain twice, and each but the first was waited for by an
    earlier one, so it's no background job, other than a try of one that you asked about. A child that
@@ -199,6 +218,13 @@ read, and are about runs that finish.
    of those calls, or else isn't listed as shared. The list has each ancestor under which another
    request's call was seen and left out, and all above those. Only tested: that it has no others, and
    is passed on by the search, and counting the calls that were left out.
+7. **`--min` only hides short calls.** Proved: a call is chosen for hiding just if it's short and has no
+   child that's shown. Each is counted once, on its nearest ancestor that's shown, and the lines that are
+   shown and those counts add up to the whole story. On the chain, each call that's shown keeps its share,
+   no hidden one has a line, and the shares still add up to the wait. The exit code depends only on what
+   the search found. Only tested: that the timeline prints just the lines and counts that were chosen,
+   the count on the chain's last line and that it comes last, and that the headline, the cost of retries,
+   the timeline's figures and the list under Missing are as without the option.
 
 The proofs stop at those figures, remarks and lines. Writing a number as text, laying out the report
 and printing it are only tested. One test reads the printed report back, and works out its figures
