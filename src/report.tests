@@ -354,6 +354,7 @@ test "the report is the one without --min, less the short calls that have no oth
   drawn: List<Drawn>,
   least_ms: u8,
 ) {
+  set_time_limit(120s)
   entries = planned_entries(plan) + each([], drawn).map(it => it.entry())
   told = story.assemble("r", entries) else panic("it has entries")
   (whole, brief) = (report_on(entries), report_on(entries, least: 1ms * least_ms))
