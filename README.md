@@ -167,69 +167,73 @@ sent back as `cursor` for another page. An entry looks like this:
 
 ## What's proved and what's tested
 
-The numbers are those of the rules in NOTES.md. The proofs start from the entries once they've been
-read, and are about runs that finish.
+The numbers are those of the rules in NOTES.md. The proofs are about the calls that were found, and
+about runs that finish. These jobs are only tested, and a slip in one could affect several rules:
 
-1. **Each call is shown once.** Proved: the story has exactly one call for each identifier, whose
-   parent, kind and readings come from its own entries. It's nested under that parent, or under a
-   gap with that parent's identifier. A gap is marked as missing only if that parent has no entries.
-   A call is under a gap that's marked as a loop only if it's its own parent, or its parent is shown
-   below it. A split call has exactly one try for each number, directly under it, with that number's
-   readings, and a child may be under one of its parent's tries. Only tested: which try that is, the
-   order of tries, which entry is used when several disagree, and drawing the tree. With `--min`, a call
-   may be counted instead of shown, by rule 7.
-2. **Overlaps count once.** Proved: the figure for `own` is exactly the time that's covered by none
-   of the children that the call waited for, and has `≤` just when one of those lacks a time, or the
-   call is split and lacks a try. Each logged end of a call is its reading plus its machine's
-   adjustment. Only tested: estimating an end that wasn't logged, finding the first and last runs of a
-   call that was retried, and whether those are only bounds.
-3. **Adjustments are shown.** Proved: each adjusted reading gets a remark with that reading and the
-   adjustment that was used, and the timeline goes through every remark on the calls that it shows. No
-   clock is adjusted if the calls already fit, and the reference never is. A try with no answer of its
-   own fits however late it ends, if its caller gave up on the whole call. Only tested: which machine is
-   the reference, which clocks are moved and how far, which of a split call's answers is the last, which
-   of its readings its children have to fit, that each is remarked on by it or by a try, and the list of
-   clocks at the end, with its hidden readings.
-4. **The chain adds up.** Proved: the shares add up to the request's time, and each is time in which
-   its call was running. No call is on the chain twice, and each but the first was waited for by an
-   earlier one, so it's no background job, other than a try of one that you asked about. A child that
-   ran in its parent's part of the wait is on the chain, unless it finished in a part that went to a
-   sibling. Just the abandoned calls count as ending early for that. Only tested: when those end and
-   the note on them, which of two overlapping children is chosen, and the order of the chain's lines.
-   The cost of retries is proved to be the sum given above, and no more than the wait. A try is only
-   blamed for time between its ends. That an estimated end takes in no pause is only tested.
-5. **Missing pieces are never hidden.** Proved: the closing lines name each gap, missing start,
-   missing finish, count of missing tries and unrecorded parent as what it is, and each failure that's
-   reported to them. A parent counts as unrecorded just for a call at the top level, other than the
-   request or its oldest ancestor, and so never for a try. The closing lines say so if the search
-   stopped at `--limit`. They say that nothing is missing just when there's none of those, and no
-   unreadable entry was reported. Only then can a search end with exit code 0, and no split call then
-   skips a number. A round of searching only has no failure if every page was read, and then it says
-   that it stopped just when an identifier was still due. Only tested: the words for each kind of
-   piece and for stopping, counting the identifiers left, how many tries are missing, whether any are
-   from a call that isn't split, the other exit codes, recognizing and passing on an unreadable entry,
-   matching the starts and finishes of a call that ran twice, that nothing is missing if every call
-   and try logged all its entries, and that following identifiers finds all of a request's calls
-   (against a plain model).
-6. **Other requests are kept out.** Proved: every entry that's reported on is for one of the
-   request's calls or an ancestor of one. A call that's tagged with another request gets a remark
-   that says so. If the identifier only tags calls, then from the line that stands for the request
-   down, one of those comes before any call that's tagged only with others. That line is the first
-   of those calls, or else isn't listed as shared. The list has each ancestor under which another
-   request's call was seen and left out, and all above those. Only tested: that it has no others, and
-   is passed on by the search, and counting the calls that were left out.
-7. **`--min` only hides short calls.** Proved: a call is chosen for hiding just if it's short and has no
-   child that's shown. Each is counted once, on its nearest ancestor that's shown, and the lines that are
-   shown and those counts add up to the whole story. On the chain, each call that's shown keeps its share,
-   no hidden one has a line, and the shares still add up to the wait. The exit code depends only on what
-   the search found. Only tested: that the timeline prints just the lines and counts that were chosen,
-   the count on the chain's last line and that it comes last, and that the headline, the cost of retries,
-   the timeline's figures and the list under Missing are as without the option.
+- **Finding and reading entries:** that following identifiers finds all of a request's calls, reading
+  JSON, collecting errors, retrying a search, time limits and when to ask again.
+- **Choosing among entries:** which one is used when several disagree, and that the others are kept. For
+  a retried call, that includes which readings are its first and last, and whether those are only bounds.
+- **Getting the times right:** which clocks are moved and how far, and estimating an end that wasn't
+  logged. The rules go by the times in the timeline, which may not be the true ones.
+- **Printing:** the headline, the `start` and `took` columns, the wording, escaping text from logs, and
+  the layout. One test reads the printed report back, and works out its figures again from the entries.
 
-The proofs stop at those figures, remarks and lines. Writing a number as text, laying out the report
-and printing it are only tested. One test reads the printed report back, and works out its figures
-again from the entries. Also only tested: reading JSON, collecting errors, the notes on the chain,
-escaping text from logs, retrying a search, time limits and when to ask again.
+1. **Each call is shown once,** unless `--min` hides it.
+   - Proved: each identifier has exactly one call, whose parent, kind and readings come from its own
+     entries. It's under that parent, one of that parent's tries, or a gap with that parent's identifier.
+     A gap is only marked as missing if that parent has no entries, and as a loop if there really is one.
+     A split call has exactly one try for each number that was logged, directly under it.
+   - Only tested: which try a child goes under, and the order of the tries.
+2. **Overlaps count once.**
+   - Proved: `own` is exactly the time that's covered by none of the children that the call waited for.
+     It's `?` just when the call lacks a time. Otherwise it has `≤` just when one of those children does,
+     or the call is split and lacks a try. Each logged end of a call is its reading plus its machine's
+     adjustment.
+3. **Adjustments are shown.**
+   - Proved: each adjusted reading of a call or try that's shown gets a remark, with the original reading
+     and the adjustment that was used. The reference clock is never adjusted. No clock is adjusted if every
+     call in the story already fits its parent, with its own entries in order. A late end still fits for a
+     background job, a call that was never answered, and one whose caller gave up, as "Retries and errors"
+     defines that.
+   - Only tested: which machine is the reference, that a split call's readings all get a remark on it or
+     on a try, and the list of clocks at the end. If even one call doesn't fit, nothing proves that the
+     clocks which are right are left alone.
+4. **The chain adds up.**
+   - Proved: the shares add up to the request's time, and each lies between the ends of its call or try.
+     No call is on the chain twice. Each but the first was waited for by an earlier one, so a background
+     job and its tries are only on it if that job stands for the request. A child that ran in its parent's
+     part of the wait is on the chain, unless it ended in a part that went to a sibling. Only an abandoned
+     call counts as ending early. The cost of retries is the sum given above, and no more than the wait.
+   - Only tested: when an abandoned call counts as ending, which of two overlapping children is chosen,
+     that a try with an estimated end isn't blamed for a pause, and the chain's order and notes.
+5. **Missing pieces are never hidden.**
+   - Proved: the list under Missing has each gap, missing start or finish, count of missing tries and
+     unrecorded parent. Only a call at the top level can lack a parent, and never the request or its oldest
+     ancestor. The list also has each failure and unreadable entry that the search reports, and says if it
+     stopped at `--limit`. The report says that nothing is missing just when there's none of those.
+   - Proved: a search only ends with exit code 0 in that case. Its last round then read every page that it
+     asked for and left no identifier still to follow, and no split call skips a number.
+   - Only tested: the other exit codes, that the search reports each unreadable entry, the counts of tries
+     missing and identifiers left, noticing a lost try, start or finish of a retried call that isn't split,
+     and that nothing is said to be missing if every call and try logged all its entries.
+6. **Other requests are kept out.**
+   - Proved: every call in the story is one of the request's, or an ancestor of one. If it's tagged with
+     another request, it gets a remark that says so, though `--min` may hide it with that remark.
+   - Proved, for an identifier that only tags calls: the line that stands for the request is the first
+     tagged call, or else isn't known to be shared. From that line down, one of your tagged calls comes
+     before any that's tagged only with another request. The search knows that an ancestor is shared
+     whenever it has seen an entry that shows it, as under "Reading the report".
+   - Only tested: that the search takes no other ancestor to be shared, that it passes on what it knows,
+     and counting the calls that were left out.
+7. **`--min` only hides short calls.**
+   - Proved: a call is chosen for hiding just if it's short and has no child that's shown. Each is counted
+     once, on its nearest ancestor that's shown, so the lines and the counts add up to the whole story. On
+     the chain, each call that's shown keeps its share, no hidden one has a line, and the shares still add
+     up to the wait. Hiding makes no difference to whether the story is judged to be whole.
+   - Only tested: that the timeline prints just the lines and counts that were chosen, the count and place
+     of the chain's line for short calls, and that the headline, the cost of retries, the timeline's
+     figures, the list under Missing and the exit code are as without the option.
 
 Checked at run time, by a panic: that a span doesn't run backwards, that indexes and sums are in
 range, and that the rules kept for the clocks can all be met. Nothing proves that it never panics.
