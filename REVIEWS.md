@@ -82,3 +82,102 @@ Each of these follows README.md or NOTES.md, but could mislead an engineer on ca
 - Size: 20,000 gaps, lost finishes, unreadable calls or runs of one call take 2 s or less, and 2,000
   levels take 5 s. Time grows with the square of the number of wrong clocks, if each call logs `sent` and
   `received`: 4 s for 10,000 machines, and 74 s for 50,000. That seems too many to count as a bug.
+
+## 2027-01-07, a second review, of 825e205
+
+This looked where the first didn't: at runs that are lost whole, late indexing, the services and the
+options. Three more bugs were found, all in retried calls. The code hasn't changed, so bugs 1 and 2 stand.
+Times are in ms, the command is given `r --wait 0s`, `r` runs on web, and web logs every `sent` and
+`received`. All clocks are right unless a case says otherwise.
+
+### Bug 3: a story is called whole though the run that gave the answer is missing
+
+**Input.** `r` runs from 0 to 1000. `c` is its child, and has no `attempt`.
+- `c` is sent at 100, runs on a from 102 to 298, and is received at 300. Its finish and that answer have
+  the error `busy`.
+- It's sent again at 400, and received at 900 with no error. That run's start and finish aren't in the logs.
+
+**Right answer.** `c` lacks a start and a finish, and the exit code is 1. Its last sending was answered
+without an error, and the only run that was found had already been answered. Rule 5 says "I'm never told
+that a story is whole when a piece is known to be missing". The program does say so if every entry has a
+number, or if the first run is lost too.
+
+**What it did.** It prints `No piece is known to be missing.`, exits with 0, and says that `604 ms of this
+was in transit or in a queue`. It's the same if only the caller numbers its tries. It also goes wrong in these:
+- The second run, on b from 402 to 898, is indexed 5 s late, and the options are the defaults. It stops
+  after 2 s and exits with 0, without that run. If only the finish is late, it waits and finds it.
+- The lost run's child `q` runs on db from 410 to 560, and `d`, a child of `r`, on db from 920 to 980. a's
+  right clock is moved by +262, noted as assumed, and it still exits with 0.
+- The second sending has no answer either. The figures are bounds, yet nothing is said to be missing.
+- A background job fails, and is `sent` again but hasn't started. Nothing is said to be missing.
+
+### Bug 4: a timed-out try's late work moves a right clock, if that try's start and finish are lost
+
+**Input.** `r` runs from 0 to 3000, and `c` is its child.
+- Attempt 1 is sent at 100, and received at 600 with the error `timeout`. It ran on a, whose logs are lost.
+- Attempt 2 is sent at 650, runs on b from 652 to 898, and is received at 900.
+- `q`, a child of `c` that attempt 1 made, runs on db from 1500 to 1600.
+- `d`, a child of `r`, runs on db from 2700 to 2900.
+
+**Right answer.** No clock is adjusted, `q` starts at 1500 and is off the chain, and `d` starts at 2700.
+Rule 3 says that no clock is adjusted just because work went on after its caller gave up on a try. NOTES.md
+also says that "if a try timed out and its finish is missing, there's no limit on the end". The program
+leaves db alone if attempt 1's start is found, or if there was no retry.
+
+**What it did.** It exits with 0, and lists `db by -702 ms`, noted as assumed. `q` is shown at 798, and the
+chain blames it for 100 of try 2's time, though it hadn't begun. `d` is shown at 1998.
+
+### Bug 5: a caller's backoff is reported as time in transit or in a queue
+
+**Input.** `r` runs from 0 to 3000. `c` is its child, and has no `attempt`. It's sent at 10, and received at
+15 with the error `refused`. It's sent again at 2700, runs on b from 2702 to 2898, and is received at 2900.
+
+**Right answer.** At most 9 ms were in transit, or else there's no such remark. The entries show that nothing
+had been sent and not answered from 15 to 2700. If every entry has a number, the remark says 4 ms, of try 2.
+
+**What it did.** It says that `2694 ms of this was in transit or in a queue`, below `c on b`. That points
+at the network or at b, for a pause that the caller chose. It's the same if only the caller numbers its
+tries. If the first try runs and the second is refused, the pause is misreported too.
+
+### For the owner to decide
+
+Each of these follows README.md or NOTES.md, but could mislead. `r` runs from 0 to 1000.
+
+8. **An error that only the caller logs lets a fast clock move a right one.** `c` is sent at 100, and
+   received at 600 with the error `503`. It runs on a from 102 to 598, with no error on its finish, and a
+   is 5000 fast. a logs `c`'s child `q` as sent at 110 and received at 590, and `q` runs on db from 112 to
+   588. db is moved by +4998, with no assumption noted, and `q` drops off the chain. `c` is said to have
+   `finished 4998 ms after its caller gave up`, and it exits with 0.
+9. **So does a background job on a fast clock.** `j` is sent at 900, and runs from 1000 to 1200 on w, which
+   is 300 fast. Its child runs on db from 1012 to 1188. db is moved by +288, with no assumption noted, and
+   a query that `r` made on db at 100 is shown at 388. Should it say that either clock could be wrong?
+10. **A hedge that lost takes the blame if it finishes just before the request.** `h1` is sent at 100, runs
+    until 995 and is never answered. `h2` runs from 200 to 300, and `pay` from 310 to 990. `h1` isn't
+    abandoned, so it gets 90% of the chain, with no note there, and `pay` is left off.
+11. **A timed-out call that has children is still taken not to have arrived.** `c` is sent at 100, received
+    at 600 with `timeout`, and has no start or finish. Its child shows that it ran, but the report says that
+    no piece is known to be missing, and exits with 0.
+12. **Two requests that use the same call identifier are merged.** `c1` runs under `r` on db from 100 to
+    200, and under another request on db2 a minute later. db2 is set back by 59,200, `c1` took 900, and the
+    other request's query is on `r`'s chain. The timeline has remarks on that, and it exits with 1.
+13. **The chain can blame a call for far more than its `own`.** `r`'s children run from 0 to 10, from 0 to
+    900 and from 400 to 950. `r`'s own time is 50, but its share is 440, and the longest child is left off.
+14. **An entry that both services have, to different precisions, counts twice.** With a start at 100.4 in
+    one and at 100 in the other, and one finish, the call is marked `finish missing`, and it exits with 1.
+
+### What else was tried, without finding another bug
+
+- 12,000 generated requests with right clocks, of which three quarters could lose one entry, one run or
+  one machine's logs. Those that lost nothing had true times, no moved clock and nothing missing. The four
+  smallest of each kind that was flagged were read, which led to bug 3.
+- 1,500 of those with their entries shuffled, repeated, paged in threes and mixed with another request's.
+  The report never changed. With one entry indexed late it changed in 13, and in each of those another
+  entry of the same call was lost, so that the story looked whole without the late one.
+- Services: gzip, a byte order mark, a page of 150 MB, an answer after 12 s, a hang, a 503 and then an
+  answer, a long `Retry-After`, connections that close silently, an empty page with a `next`, a `next`
+  that isn't text, repeated fields and nine forms of time. One `NaN` in a line fails the search, with 3.
+- Tokens: two on one origin, an empty one, one with a line break, one that's echoed in an error, and a 307.
+  None was printed, or sent to the wrong service. SIGINT and SIGTERM end it with no report.
+- Each option that takes a time, from `1ns` to more than it accepts.
+- Size: 20,000 calls on 1,000 machines whose clocks drift, jitter or contradict each other, 10,000 tries
+  that each have a child, and 20,000 abandoned calls. Each took less than 5 s.
