@@ -5,7 +5,7 @@ import server/scenarios {
   Behavior, CommandResult, FakeResponse, PeerRequest, Peers, peer_address, run_command, set_peer,
   set_peer_behavior,
 }
-import ./entries { Entry }
+import ./entries { Attempt, Entry }
 import ./samples {
   as_job, asked, failing, logged, numbered, ran, skewed, tagged, tried, unanswered, without,
 }
@@ -217,6 +217,10 @@ test "a wrong command line or setting" {
 test "a refusal says which option or setting is at fault" {
   (arguments, message) = each(
     ("r --interval 0s", "more than 0s"),
+    ("r --interval", "needs a value"),
+    ("r --wait 15", "length of time"),
+    ("r --min -1s", "length of time"),
+    ("r --wait=0s --interval=250ms --timeout=1s", "APP_LOGS_URL"),
     ("r --timeout 0s", "more than 0s"),
     ("--wait 0s", "REQUEST"),
     ("r --first-attempt=0 --wait 15s", "APP_LOGS_URL"),
@@ -1208,4 +1212,95 @@ test "a quick try is hidden, and retries cost what they did" {
 test "a quick call that started a long job stays, so that the job is under its parent" {
   entries = ran("a", "r", "api", 100, 105) + as_job(ran("j", "a", "worker", 200, 900))
   expect told_of(1000, entries, "--min 10ms") == told_of(1000, entries)
+}
+
+// ## A retried call that isn't split
+
+fn run_with(error: Str, host: Str, start: Int, finish: Int) -> List<Entry> {
+  failing(:finish, error, ran("c", "r", host, start, finish))
+}
+
+// What web logs of one sending of c. An `error` of "" stands for none.
+fn sending(attempt: Attempt?, sent: Int, received: Int, error: Str = "") -> List<Entry> {
+  entries = asked("c", "r", "web", sent, received).map(entry => Entry { ..entry, attempt })
+  if error.is_empty() { entries } else { failing(:received, error, entries) }
+}
+
+fn first_and_second() -> (Attempt?, Attempt?) {
+  if each(false, true) { (1, 2) } else { (none, none) }
+}
+
+// The second run has no entries.
+fn busy_then_answered(numbers: (Attempt?, Attempt?)) -> List<Entry> {
+  sending(numbers.0, 100, 300, "busy")
+    + run_with("busy", "a", 102, 298)
+    + sending(numbers.1, 400, 900)
+}
+
+const lacks_a_run: List<Text> = ["Missing", "c: start missing", "c: finish missing"]
+
+// The chain's lines without their notes.
+fn Told.shares(self) -> List<Text> { @chain.map(line => "{line.cut_text(" [").0}") }
+
+test "a story isn't whole without the run that gave the answer" {
+  told = told_of(1000, busy_then_answered(first_and_second()))
+  expect told.exit_code == 1 and told.rest == lacks_a_run
+  expect told.timeline[1] == "100 800 800 │ c on a [start missing, finish missing]"
+  expect told.shares() == ["200 r", "800 │ c"]
+}
+
+test "nor without the run of a sending that wasn't answered" {
+  told = told_of(1000, busy_then_answered((none, none))[..5])
+  expect told.exit_code == 1 and told.rest == lacks_a_run
+}
+
+test "a lost run's child needn't fit the run that was found" {
+  others = ran("q", "c", "db", 410, 560) + ran("d", "r", "db", 920, 980)
+  told = told_of(1000, busy_then_answered((none, none)) + others)
+  expect told.exit_code == 1 and told.rest == lacks_a_run
+  expect told.shares() == ["140 r", "650 │ c", "150 │ │ q", "60 │ d"]
+}
+
+test "it waits for a late run" {
+  with_services(() => {
+    log("app", ran("r", "", "web", 0, 1000) + busy_then_answered((none, none)))
+    log("jobs", ran("c", "r", "b", 402, 898), late_by: 5s)
+    run = run_command("r")
+    expect run.exit_code == 0 and run.stdout.contains("finish read 2027-01-06T09:00:00.298Z on a")
+    expect run.stderr == "request-story: asking again: 2 pieces are missing\n"
+  })
+}
+
+test "a job that was queued again lacks a run, so its times are only bounds" {
+  job = [logged("j", "r", :sent, "web", 100), logged("j", "r", :sent, "web", 400)]
+    + failing(:finish, "boom", ran("j", "r", "w", 200, 300))
+  told = told_of(1000, as_job(job))
+  expect told.exit_code == 1 and told.rest == ["Missing", "j: start missing", "j: finish missing"]
+  expect told.timeline[1] == "≤200 ≥100 ? │ job j on w [start missing, finish missing]"
+}
+
+fn refused_then(run: [Entry]) -> List<Entry> {
+  sending(none, 10, 15, "refused") + sending(none, 2700, 2900) + run
+}
+
+test "a sending that was refused needs no run" {
+  run = each(ran("c", "r", "b", 2702, 2898), run_with("deadlock", "b", 2702, 2898))
+  told = told_of(3000, refused_then(run))
+  expect told.exit_code == 0 and told.rest == [nothing_missing]
+  expect told.timeline[1] == "10 2890 2890 │ c on b"
+}
+
+test "after a refusal, the run that gave the answer still shows a fast clock" {
+  told = told_of(3000, refused_then(ran("c", "r", "b", 7702, 7898)))
+  expect told.exit_code == 0 and told.rest[2..] == [nothing_missing]
+  expect told.rest[1].starts_with("b by -4998 ms")
+}
+
+test "a sending that's logged twice needs one run" {
+  entries = each(
+    sending(none, 100, 300) + asked("c", "r", "p", 101, 299) + ran("c", "r", "a", 102, 298),
+    busy_then_answered((1, 2)) + ran("c", "r", "b", 402, 898) + sending(none, 99, 901),
+  )
+  told = told_of(1000, entries)
+  expect told.exit_code == 0 and told.rest == [nothing_missing]
 }
