@@ -1,0 +1,88 @@
+// Draws calls that were really sent several times, and checks the story against what happened.
+import ./entries { Entry }
+import ./missing
+import ./samples { Host, as_job, asked, failing, numbered, ran, skewed, without }
+import ./story { Story }
+
+type Tick = Int where 0 <= it <= 9
+type Ending = answered | failed | refused | unanswered
+
+// It's sent after a `pause`, and starts once it has been `queued`. Its run makes one call.
+data Sending { pause: Tick, queued: Tick, length: Tick, ending: Ending, is_lost: Bool }
+type Sendings = List<Sending> where 1 <= it.size <= 4
+
+// The caller logs each sending. A proxy may log each too, and the caller may log the whole call.
+data Logging { is_numbered: Bool, has_proxy: Bool, logs_the_call: Bool, is_job: Bool }
+
+fn Sending.has_run(self) -> Bool { @ending != :refused }
+
+fn Sending.as_logged_by(self, host: Str, sent: Int, received: Int) -> List<Entry> {
+  entries = asked("c", "r", host, sent, received)
+  match @ending {
+    :answered => entries
+    :failed => failing(:received, "busy", entries)
+    :refused => failing(:received, "refused", entries)
+    :unanswered => without([:received], entries)
+  }
+}
+
+// All clocks are right. A run that's lost leaves neither its start nor its finish.
+fn log_of(sendings: [Sending], logging: Logging) -> List<Entry> {
+  var own = List<Entry>(), children = List<Entry>(), now = 0
+  for index, it in sendings {
+    sent = now + 1 + it.pause
+    start = sent + 1 + it.queued
+    finish = start + 2 + it.length
+    now = finish + 2
+
+    var callers = it.as_logged_by("web", sent, now)
+    if logging.has_proxy { callers += it.as_logged_by("proxy", sent + 1, now - 1) }
+    own += if logging.is_numbered { numbered(index + 1, callers) } else { callers }
+    if not it.has_run() { continue }
+
+    children += ran("q{index}", "c", "db", start + 1, finish - 1)
+    run = ran("c", "r", Host.all[index % 3].name, start, finish)
+    if not it.is_lost {
+      own += if it.ending == :failed { failing(:finish, "busy", run) } else { run }
+    }
+  }
+
+  if logging.logs_the_call and logging.is_numbered {
+    own += sendings[sendings.size - 1].as_logged_by("web", 0, now + 1)
+  }
+
+  ran("r", "", "web", 0, 200) + children + if logging.is_job { as_job(own) } else { own }
+}
+
+fn told_of(entries: [Entry]) -> Story { story.assemble("r", entries) else panic("it has entries") }
+
+// With no start or finish at all, numbered sendings make it a split call.
+fn is_split(told: Story) -> Bool { told.lines.any(line => line.row.attempt is not none) }
+
+fn moves_no_clock(told: Story) -> Bool {
+  told.clocks.by_host.all((host, _) => told.clocks.shift(host) == 0s)
+}
+
+test "a start and a finish are missing just if a run was lost, whatever the clocks say" (
+  sendings: Sendings,
+  logging: Logging,
+  error: i16,
+) {
+  told = told_of(skewed(each("api", "db"), error, log_of(sendings, logging)))
+  if is_split(told) { return }
+
+  // A failure whose run is lost can't be told from a refusal.
+  lost = sendings.filter(it => it.has_run() and it.is_lost)
+  lacks = missing.pieces(told).map(piece => piece.lack)
+  expect lacks == if lost.any(it => it.ending != :failed) { [:start, :finish] } else { [] }
+}
+
+test "the children of a run that's known to be lost move no clock" (
+  sendings: Sendings,
+  logging: Logging,
+) {
+  told = told_of(log_of(sendings, logging))
+  if sendings.any(it => it.is_lost and it.ending is :answered | :unanswered) {
+    expect moves_no_clock(told)
+  }
+}
