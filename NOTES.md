@@ -1,13 +1,9 @@
 # Notes
 
 ## Open questions about the spec
-- **What if a short call has one below it that isn't short?** A quick call may start a long job, or have
-  a child that failed. Hiding it would show that one under the wrong parent, against rule 1 and SPEC.md.
-  So it stays, in the timeline and on the chain, and isn't counted as hidden.
-- **What if a hidden call's clock was adjusted?** Its remarks on that are hidden with it, as the ticket
-  says, or `--min` would hide nothing on a machine with a wrong clock. To keep rule 3, the list of clocks
-  then gives one hidden reading for a machine that has none in the timeline, and one for each end that a
-  shown line has from a hidden try or call. Should it give them all?
+- **What if two machines log the same answer with an error?** Read to the letter, each would excuse a
+  sending, and a proxy's logs would hide a lost run, against rule 5. So answers with the same error are
+  counted as sendings are, on the machine that logged most. Errors that are worded differently add up.
 - **Which log services?** SPEC.md names none, so both are taken to answer one small search API,
   which README.md gives. Another product needs a change to src/service.stet, or an adapter.
 - **What if recorded parents form a loop?** Those calls can't all be under their parents, so one of
@@ -85,6 +81,8 @@
   goes for a first run with no start, or no `sent`. Runs on different machines are put in order by
   what the calls and tries that ran once show of those clocks.
 - An `attempt` has to be in range once `--first-attempt` is allowed for. So with 0, 1000000 is ignored.
+- If a call lacks a whole run, the starts and finishes that were found only give bounds on its times.
+  Its children still have to fit its `sent` and `received`. A try's runs aren't counted against its sendings.
 - A call that isn't split can lack a try. Each run with no number may be one of the tries that seem to
   be missing, so only those beyond that are counted. Its figures don't change.
 - A try never lacks a parent. If a split call does, that's one missing piece, of the call.
@@ -117,6 +115,7 @@
 - If either of two clocks could be wrong, the one that's behind is set forward.
 - A fast clock below a call with no finish is left alone, as that call may have hung. If the clock is
   really 5 s fast, the call is said to have taken at least 5 s too long.
+- A hidden call's remarks on its clock are hidden with it.
 - Short calls below a gap are counted on the gap. A hidden split call and each of its tries count as one each.
 - A short call that's tagged with another request is hidden like any other, with the remark that says so.
 - Times are kept to the microsecond. Control characters from a log are shown as U+FFFD.

@@ -121,9 +121,15 @@ the one that stands for the request.
   figures that they could change are bounds. Nothing shows a lost try above the highest that's found.
 - A call or try that has two readings for one event, and isn't split, runs from the first to the last.
   Its chain line says `logged more than once, so this may include pauses`.
+- A call or job that isn't split needs a start and a finish for each sending. The sendings are those of
+  the machine that logged most, with numbers or without, whichever are more. Each answer with an error
+  excuses one, unless it pairs off with a finish that has the same error. With too few, the call has
+  `start missing` or `finish missing`, and if it lacks both, its children needn't fit the runs that were
+  found. This only counts, so a run that timed out, or whose error the caller words differently, can pass
+  for the lost one.
 - Each different error is a remark below its try or call, and a note on that one's chain line.
 - If a try or unsplit call has an error on its `received` and none on its `finish`, its caller gave up.
-  It may then start and finish after `received`, and if it has neither, neither is missing.
+  It may then start and finish after `received`, and if it has neither, that sending lacks nothing.
 - A caller gave up on a whole split call if its last `received` has an error and no number, and its
   highest try has no error on a `finish`. The call ends there, with no remark on transit. Its tries may
   start and finish later, and one that ends later has `it outlasted its parent by N ms`.

@@ -1,5 +1,6 @@
 // Pairs the entries that share an identifier into one call.
 import ./entries { Attempt, Entry, Event, Id, Reading }
+import ./runs
 
 // Names a call, or one try of it.
 pub data CallKey { id: Id, attempt: Attempt? = none }
@@ -25,6 +26,8 @@ pub data Call {
   // Its `received` has an error and its `finish` has none, as after a timeout or a refusal. For a
   // split call, that's a last `received` with no number, and any `finish` of its highest try.
   caller_gave_up: Bool = false,
+  // For a call that isn't split, that it was sent more often than its runs and errors account for.
+  has_lost_run: Bool = false,
   // If it's split into tries, the readings above include theirs.
   split: Split? = none,
   // For a try, that a later one's beginning isn't known, so its children may be under this one.
@@ -73,6 +76,11 @@ pub fn Call.readings(self) -> List<(Event, Reading)> {
 // The reading for this event, unless another run of the call went past it.
 pub fn Call.bound(self, event: Event) -> Reading? {
   if @outrun.has(event) { none } else { @reading_of(event) }
+}
+
+// The same, allowing for a run that left no entries, and may have been the first or the last.
+pub fn Call.outermost(self, event: Event) -> Reading? {
+  if @has_lost_run and event is :start | :finish { none } else { @bound(event) }
 }
 
 pub fn Split.reading_of(self, event: Event) -> Reading? {
@@ -158,7 +166,7 @@ pub fn Call.is_unanswered(self) -> Bool {
 }
 
 pub fn Call.may_not_have_arrived(self) -> Bool {
-  @caller_gave_up and @start is none and @finish is none
+  @caller_gave_up and @start is none and @finish is none and not @has_lost_run
 }
 
 // A call has all of the entries with its identifier, and a try has those with its number too.
@@ -329,6 +337,7 @@ fn call_of(own: [Entry], shifts: Shifts) -> Call {
   call.outrun = outrun(own, :sent, :received, shifts) + outrun(own, :start, :finish, shifts)
   call.caller_gave_up =
     has_error(own, :received, call.bound(:received)) and not has_error(own, :finish, call.finish)
+  call.has_lost_run = runs.tally(own).has_lost_run()
   call
 }
 

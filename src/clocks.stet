@@ -66,13 +66,13 @@ spec fn is_left_running(call: Call, whole: Call) -> Bool {
 
 spec fn lies_within(call: Call, parent: Call, calls: [Call]) -> Bool {
   end = if parent.caller_gave_up { none } else { parent.bound(:received) }
-  begins_after(call, parent.bound(:start) else parent.bound(:sent))
+  begins_after(call, parent.outermost(:start) else parent.bound(:sent))
     and (may_outlast(call)
       or (call.attempt is not none and every whole in calls {
         if is_try_of(call, whole) { may_outlast(whole) or is_left_running(call, whole) }
       })
       or parent.split?.may_have_hung == true
-      or ends_before(call, parent.bound(:finish) else end))
+      or ends_before(call, parent.outermost(:finish) else end))
 }
 
 spec fn lies_within_whole(call: Call, whole: Call) -> Bool {
@@ -105,7 +105,7 @@ pub spec fn already_fit(calls: [Call]) -> Bool {
             and if beginning_of(parent) is none {
               every above in calls {
                 if above.attempt is none and descends(calls, parent.id, above.id) {
-                  begins_after(call, above.bound(:start) else above.bound(:sent))
+                  begins_after(call, above.outermost(:start) else above.bound(:sent))
                 }
               }
             }
@@ -306,11 +306,11 @@ fn limit_on_try(whole: Call, call: Call, event: Event) -> Reading? {
   if call.reading_of(event) is none { whole.bound(event) } else { whole.split?.reading_of(event) }
 }
 
-fn beginning_of(call: Call) -> Reading? { call.bound(:start) else call.bound(:sent) }
+fn beginning_of(call: Call) -> Reading? { call.outermost(:start) else call.bound(:sent) }
 
 fn ending_of(call: Call) -> Reading? {
   if call.split?.may_have_hung == true { return none }
-  call.bound(:finish) else if call.caller_gave_up { none } else { call.bound(:received) }
+  call.outermost(:finish) else if call.caller_gave_up { none } else { call.bound(:received) }
 }
 
 // The beginning of the nearest of its ancestors that has one.

@@ -61,9 +61,11 @@ spec fn is_lacking(line: Line, is_top: Bool, lack: Lack) -> Bool {
   }
 }
 
-// The event wasn't logged for the outermost run, or was logged less often than its partner.
+// A whole run was lost, or the event wasn't logged for the outermost run, or was logged less often
+// than its partner.
 spec fn lacks_one(call: Call, event: Event, partner: Event) -> Bool {
   if call.split is not none { return false }
+  if call.has_lost_run { return true }
   if call.caller_gave_up and call.start is none and call.finish is none { return false }
   call.bound(event) is none or times_logged(call, event) < times_logged(call, partner)
 }
@@ -202,8 +204,8 @@ fn lacks(line: Line, is_top: Bool) -> List<Lack> {
   if call.lost_tries > 0 { found.push(:tries(call.lost_tries)) }
   if call.split is not none or call.may_not_have_arrived() { return found }
 
-  if call.bound(:start) is none or starts < finishes { found.push(:start) }
-  if call.bound(:finish) is none or finishes < starts { found.push(:finish) }
+  if call.outermost(:start) is none or starts < finishes { found.push(:start) }
+  if call.outermost(:finish) is none or finishes < starts { found.push(:finish) }
   found
 }
 

@@ -71,12 +71,12 @@ spec fn closing_of(call: Call) -> Event {
 
 spec fn Line.first_reading(self) -> Reading? {
   call = try @call
-  call.bound(opening_of(call))
+  call.outermost(opening_of(call))
 }
 
 spec fn Line.last_reading(self) -> Reading? {
   call = try @call
-  call.bound(closing_of(call))
+  call.outermost(closing_of(call))
 }
 
 spec fn Line.has_all_its_times(self) -> Bool {
@@ -454,8 +454,13 @@ fn Line.set_times(edit self, children: [Span], reconciled: Clocks) {
   if @call is some(logged) {
     opening = logged.opening()
     closing: Event = if logged.received is none { :finish } else { :received }
-    begin = if logged.outrun.has(opening) { none } else { reconciled.time_of(logged, opening) }
-    end = if logged.outrun.has(closing) { none } else { reconciled.time_of(logged, closing) }
+    begin = if logged.outermost(opening) is none {
+      none
+    } else {
+      reconciled.time_of(logged, opening)
+    }
+
+    end = if logged.outermost(closing) is none { none } else { reconciled.time_of(logged, closing) }
 
     // To cover a child that's really another try's would be to cover the pause between the two.
     if logged.attempt is some(number) and number > 1 { begins.clear() }

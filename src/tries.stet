@@ -227,6 +227,7 @@ fn try_of(call: Call, attempt: Attempt, numbered: [Entry], shifts: Shifts) -> Ca
     is_job: call.is_background(),
     requests: [],
     other_parents: [],
+    has_lost_run: false,
   }
 }
 
@@ -242,6 +243,7 @@ fn whole_of(call: Call, own: [Entry], tries: [Call], shifts: Shifts) -> Call {
     errors: result.errors,
     outrun: result.outrun,
     caller_gave_up: result.caller_gave_up,
+    has_lost_run: false,
     split: result.split,
   }
 
@@ -263,7 +265,14 @@ fn whole_of(call: Call, own: [Entry], tries: [Call], shifts: Shifts) -> Call {
   // Once its caller has given up, the call is over, whatever its tries go on to do.
   var outrun = Event.all.filter(event => is_outrun(call, split, tries, event, shifts))
   if gave_up { outrun.retain(event => event != :received) }
-  Call { ..call, errors: rest?.errors else [], outrun, caller_gave_up: gave_up, split }
+  Call {
+    ..call,
+    errors: rest?.errors else [],
+    outrun,
+    caller_gave_up: gave_up,
+    has_lost_run: false,
+    split,
+  }
 }
 
 fn has_last_try_failed(own: [Entry]) -> Bool {

@@ -1,0 +1,50 @@
+// Counts a call's runs against its sendings, as nothing says which belongs to which.
+import ./entries { Entry, Event }
+
+// A sending is `excused` if it was answered with an error that no run accounts for, so it may never
+// have arrived.
+pub type Tally { sendings: Size, excused: Size, starts: Size, finishes: Size }
+
+// `own` is one call's entries.
+pub fn tally(own: [Entry]) -> Tally {
+  Tally {
+    sendings: most_logged(own.filter(entry => entry.event == :sent)),
+    excused: count_excuses(own),
+    starts: count_readings(own.filter(entry => entry.event == :start)),
+    finishes: count_readings(own.filter(entry => entry.event == :finish)),
+  }
+}
+
+fn Tally.found(self) -> Size { max(@starts, @finishes) }
+
+// A sending that isn't excused has neither a start nor a finish.
+pub fn Tally.has_lost_run(self) -> Bool { @found() + @excused < @sendings }
+
+fn count_readings(entries: [Entry]) -> Size {
+  if entries.size < 2 { return entries.size }
+  Set.of(entries.map(entry => entry.reading)).size
+}
+
+// A proxy may log a sending or an answer again, and so may a caller that logs the whole call as
+// well as its tries. So this only counts one machine's, with numbers or without.
+fn most_logged(entries: [Entry]) -> Size {
+  if entries.size < 2 { return entries.size }
+
+  Set.of(entries.map(entry => (entry.reading, entry.attempt)))
+      .keys()
+      .group_by(((reading, attempt)) => (reading.host, attempt is none))
+      .map((_, logged) => logged.size)
+      .max()
+    else panic("there are entries")
+}
+
+// How many answers have an error, and don't pair off with a finish that has the same one.
+fn count_excuses(own: [Entry]) -> Size {
+  var count: Size = 0
+  for _, failed in own.filter(entry => entry.error is not none).group_by(entry => entry.error) {
+    answers = most_logged(failed.filter(entry => entry.event == :received))
+    count += max(answers - count_readings(failed.filter(entry => entry.event == :finish)), 0)
+  }
+
+  count
+}
