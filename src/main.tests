@@ -1304,3 +1304,35 @@ test "a sending that's logged twice needs one run" {
   told = told_of(1000, entries)
   expect told.exit_code == 0 and told.rest == [nothing_missing]
 }
+
+// The first sending times out, and the second is answered from b.
+fn timed_out_in_a_queue(numbers: (Attempt?, Attempt?), late_run: [Entry]) -> List<Entry> {
+  sending(numbers.0, 100, 600, "timeout")
+    + late_run
+    + sending(numbers.1, 600, 700)
+    + ran("c", "r", "b", 605, 695)
+    + ran("d", "r", "a", 2700, 2900)
+}
+
+test "a run that timed out in a queue moves no clock, and nor does its child" {
+  late = ran("c", "r", "a", 2500, 2600) + each([], ran("q", "c", "db", 2520, 2580))
+  told = told_of(3000, timed_out_in_a_queue(first_and_second(), late))
+  expect told.exit_code == 0 and told.rest == [nothing_missing]
+  expect told.timeline[1] == "100 600 600 │ c on b"
+  expect told.timeline.has("│ │ - out of order: received is 1900 ms before finish")
+  expect told.timeline.last() == "2700 200 200 │ d on a"
+  expect told.shares() == ["2200 r", "600 │ c", "200 │ d"]
+}
+
+test "a run with an error on its finish wasn't given up on" {
+  late = run_with(each("timeout", "boom"), "a", 2500, 2600)
+  told = told_of(3000, timed_out_in_a_queue((1, 2), late))
+  expect told.exit_code == 0 and told.rest[2..] == [nothing_missing]
+  expect told.rest[1].starts_with("a by -1900 ms")
+}
+
+test "the run that gave the answer still has to finish before it" {
+  entries = timed_out_in_a_queue((1, 2), ran("c", "r", "a", 2500, 2600))
+  told = told_of(3000, skewed("b", 100, entries))
+  expect told.rest[1..] == ["b by -95 ms (-605 to -95 would fit)", nothing_missing]
+}
