@@ -5,9 +5,10 @@ import ./samples { Host, as_job, asked, failing, numbered, ran, skewed, without 
 import ./story { Story }
 
 type Tick = Int where 0 <= it <= 9
-type Ending = answered | failed | refused | unanswered
+type Ending = answered | failed | refused | unanswered | timed_out
 
-// It's sent after a `pause`, and starts once it has been `queued`. Its run makes one call.
+// It's sent after a `pause`, and starts once it has been `queued`. Its run makes one call. If it
+// times out, its caller moves on, and it stays in its queue for much longer.
 data Sending { pause: Tick, queued: Tick, length: Tick, ending: Ending, is_lost: Bool }
 type Sendings = List<Sending> where 1 <= it.size <= 4
 
@@ -22,6 +23,7 @@ fn Sending.as_logged_by(self, host: Str, sent: Int, received: Int) -> List<Entry
     :answered => entries
     :failed => failing(:received, "busy", entries)
     :refused => failing(:received, "refused", entries)
+    :timed_out => failing(:received, "timeout", entries)
     :unanswered => without([:received], entries)
   }
 }
@@ -31,9 +33,9 @@ fn log_of(sendings: [Sending], logging: Logging) -> List<Entry> {
   var own = List<Entry>(), children = List<Entry>(), now = 0
   for index, it in sendings {
     sent = now + 1 + it.pause
-    start = sent + 1 + it.queued
+    start = sent + 1 + it.queued * if it.ending == :timed_out { 20 } else { 1 }
     finish = start + 2 + it.length
-    now = finish + 2
+    now = if it.ending == :timed_out { sent + 3 } else { finish + 2 }
 
     var callers = it.as_logged_by("web", sent, now)
     if logging.has_proxy { callers += it.as_logged_by("proxy", sent + 1, now - 1) }
@@ -63,6 +65,13 @@ fn moves_no_clock(told: Story) -> Bool {
   told.clocks.by_host.all((host, _) => told.clocks.shift(host) == 0s)
 }
 
+// A lost run with an error can't be told from a refusal, and one that timed out can pass for
+// another.
+fn is_known_to_lack_a_run(sendings: [Sending]) -> Bool {
+  sendings.count(it => it.is_lost and it.ending is :answered | :unanswered)
+    > sendings.count(it => not it.is_lost and it.ending == :timed_out)
+}
+
 test "a start and a finish are missing just if a run was lost, whatever the clocks say" (
   sendings: Sendings,
   logging: Logging,
@@ -71,10 +80,8 @@ test "a start and a finish are missing just if a run was lost, whatever the cloc
   told = told_of(skewed(each("api", "db"), error, log_of(sendings, logging)))
   if is_split(told) { return }
 
-  // A failure whose run is lost can't be told from a refusal.
-  lost = sendings.filter(it => it.has_run() and it.is_lost)
   lacks = missing.pieces(told).map(piece => piece.lack)
-  expect lacks == if lost.any(it => it.ending != :failed) { [:start, :finish] } else { [] }
+  expect lacks == if is_known_to_lack_a_run(sendings) { [:start, :finish] } else { [] }
 }
 
 test "the children of a run that's known to be lost move no clock" (
@@ -82,7 +89,20 @@ test "the children of a run that's known to be lost move no clock" (
   logging: Logging,
 ) {
   told = told_of(log_of(sendings, logging))
-  if sendings.any(it => it.is_lost and it.ending is :answered | :unanswered) {
+  if is_known_to_lack_a_run(sendings) and not sendings.any(it => it.ending == :timed_out) {
     expect moves_no_clock(told)
+  }
+}
+
+test "if every run was found, none moves a clock however late it is, and nor does its child" (
+  sendings: Sendings,
+  logging: Logging,
+) {
+  entries = log_of(sendings.map(it => Sending { ..it, is_lost: false }), logging)
+  expect moves_no_clock(told_of(entries))
+
+  // The answers show as much, if each sending had one.
+  if sendings.all(it => it.ending != :unanswered) {
+    expect moves_no_clock(told_of(without([:sent], entries)))
   }
 }
