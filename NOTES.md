@@ -23,7 +23,8 @@
    already lies within its parent, with its own entries in order. If the parent's start is missing,
    that means that the call doesn't begin before any of its other ancestors. A split call's child need
    only fit the whole call. If a caller gave up, the start and finish may come after `received`. No clock
-   is adjusted just because work went on after its caller gave up, on a call, a try or a whole split call.
+   is adjusted just because work went on after its caller gave up, on a call, a try, a whole split call
+   or one run of an unsplit call.
    `--min` hides a call's readings with it, but never all of an adjusted clock's, or a shown line's end.
 4. The chain of calls adds up to the total wait, and never blames a call for time when it wasn't
    running. No try is blamed for a pause in which none was running, and the cost of retries never
@@ -76,13 +77,15 @@
   the note that its share is a guess.
 - An identifier that's used twice names one call, from its first sending or start to its last answer or
   finish. If it isn't split, the other entries are reported, the pauses between runs count as its own
-  time, and a first run that outlives the retry's answer is noted as out of order.
+  time, and a spare run that outlives the retry's answer is noted as out of order.
 - If a retried call's last run has no finish or no answer, its time is only a lower bound. The same
   goes for a first run with no start, or no `sent`. Runs on different machines are put in order by
   what the calls and tries that ran once show of those clocks.
 - An `attempt` has to be in range once `--first-attempt` is allowed for. So with 0, 1000000 is ignored.
 - If a call lacks a whole run, the starts and finishes that were found only give bounds on its times.
   Its children still have to fit its `sent` and `received`. A try's runs aren't counted against its sendings.
+- A try that was itself sent again can have spare runs, as an unsplit call can. If no `sent` was logged,
+  the answers stand in for the sendings when spare runs are counted, but never make a piece missing.
 - A call that isn't split can lack a try. Each run with no number may be one of the tries that seem to
   be missing, so only those beyond that are counted. Its figures don't change.
 - A try never lacks a parent. If a split call does, that's one missing piece, of the call.

@@ -137,7 +137,7 @@ the one that stands for the request.
   chain, each once: split calls, each try with a higher try of its call on the chain, and all that's
   below those tries.
 
-Two things here are guesses:
+Three things here are guesses:
 - **Which try a child belongs to.** Logs only name the call. A child goes under the highest-numbered
   try that began no later than it did, by the timeline, or else under the lowest. That's wrong for what
   a timed-out or hedged try does once the next has begun, for a job that only starts after that, and for
@@ -149,6 +149,11 @@ Two things here are guesses:
   clock, so a fast clock can look like a late finish. `it finished N ms after its caller gave up` may be
   partly or wholly that clock's error, unless another call pins the clock down. So may the time by which
   a try outlasted a call that was given up.
+- **Which runs are spare.** If an unsplit call has more runs than it needs, its caller may have given up
+  on the spare ones: one at most for each excused sending, and only runs with no error on their finish.
+  If several qualify, the last to finish are taken. Those runs and their children may start and finish
+  after the last answer, which moves no clock and is noted as `out of order`. A run on a fast clock looks
+  just the same, and if it's taken to be the spare one, the run that was really late moves its own clock.
 
 One limit: if a proxy logs a try's answer after the client's deadline, the call's last `received` has a
 number, so its caller isn't taken to have given up. The proxy's clock and the try's may then be set back
@@ -200,9 +205,9 @@ about runs that finish. These jobs are only tested, and a slip in one could affe
    - Proved: each adjusted reading of a call or try that's shown gets a remark, with the original reading
      and the adjustment that was used. The reference clock is never adjusted. No clock is adjusted if every
      call in the story already fits its parent, with its own entries in order. A late end still fits for a
-     background job, a call that was never answered, and one whose caller gave up, as "Retries and errors"
-     defines that.
-   - Only tested: which machine is the reference, that a split call's readings all get a remark on it or
+     background job, a call that was never answered, one whose caller gave up, as "Retries and errors"
+     defines that, and a spare run.
+   - Only tested: which runs are spare, which machine is the reference, that a split call's readings all get a remark on it or
      on a try, and the list of clocks at the end. If even one call doesn't fit, nothing proves that the
      clocks which are right are left alone.
 4. **The chain adds up.**

@@ -28,6 +28,8 @@ pub data Call {
   caller_gave_up: Bool = false,
   // For a call that isn't split, that it was sent more often than its runs and errors account for.
   has_lost_run: Bool = false,
+  // If it has spare runs, which its caller may have given up on, the other runs' finishes in order.
+  awaited_finishes: List<Reading>? = none,
   // If it's split into tries, the readings above include theirs.
   split: Split? = none,
   // For a try, that a later one's beginning isn't known, so its children may be under this one.
@@ -146,6 +148,15 @@ pub fn Call.bound_before(self, event: Event) -> (Event, Reading)? {
   }
 
   none
+}
+
+// The same, except that an answer needn't come after a spare run's finish.
+pub fn Call.awaited_before(self, event: Event) -> (Event, Reading)? {
+  before = try @bound_before(event)
+  if before.0 != :finish { return before }
+
+  awaited = @awaited_finishes else return before
+  if awaited.last() is some(finish) { (:finish, finish) } else { (:sent, try @own_bound(:sent)) }
 }
 
 pub spec fn Call.must_precede(self, earlier: Event, later: Event) -> Bool {
@@ -337,7 +348,9 @@ fn call_of(own: [Entry], shifts: Shifts) -> Call {
   call.outrun = outrun(own, :sent, :received, shifts) + outrun(own, :start, :finish, shifts)
   call.caller_gave_up =
     has_error(own, :received, call.bound(:received)) and not has_error(own, :finish, call.finish)
-  call.has_lost_run = runs.tally(own).has_lost_run()
+  tally = runs.tally(own)
+  call.has_lost_run = tally.has_lost_run()
+  call.awaited_finishes = tally.awaited_finishes(own)
   call
 }
 

@@ -18,17 +18,26 @@ data Order { earlier: Reading, later: Reading }
 
 fn Order.margin(self) -> Duration { @earlier.time - @later.time }
 
-// Its own readings are in the order sent, start, finish and received, as the clocks gave them.
+spec fn has_spare_runs(call: Call) -> Bool {
+  call.split is none and call.bound(:finish) is not none and call.awaited_finishes is not none
+}
+
+// Its own readings are in the order sent, start, finish and received, as the clocks gave them. Only
+// the runs that aren't spare have to finish before its answer.
 spec fn is_in_order(call: Call) -> Bool {
-  every earlier: Event {
+  (every earlier: Event {
     every later: Event {
       if call.must_precede(earlier, later)
+          and not (has_spare_runs(call) and earlier != :sent and later == :received)
           and call.own_reading(earlier) is some(first)
           and call.own_reading(later) is some(second) {
         first.time <= second.time
       }
     }
-  }
+  })
+    and if has_spare_runs(call) and not call.caller_gave_up and call.received is some(answer) {
+      every finish in call.awaited_finishes else [] { finish.time <= answer.time }
+    }
 }
 
 spec fn begins_after(call: Call, beginning: Reading?) -> Bool {
@@ -42,7 +51,9 @@ spec fn begins_after(call: Call, beginning: Reading?) -> Bool {
 // Once its caller has given up, a call's start and finish may come at any time.
 spec fn ends_before(call: Call, ending: Reading?) -> Bool {
   every event: Event {
-    if (event == :received or not call.caller_gave_up or call.own_reading(:received) is none)
+    if (event == :received
+          or not (call.caller_gave_up or has_spare_runs(call))
+          or call.own_reading(:received) is none)
         and call.own_reading(event) is some(reading)
         and ending is some(ended) {
       reading.time <= ended.time
@@ -223,9 +234,7 @@ fn number_hosts(calls: [Call], reference: Str) -> Map<Text, Size> {
   var hosts = Map<Text, Size>()
   hosts[reference] = 0
   for call in calls {
-    var readings = call.readings()
-    if call.split is not none { readings += call.own_readings() }
-    for (_, reading) in readings {
+    for (_, reading) in call.readings() + call.other_readings {
       if not hosts.has(reading.host) { hosts[reading.host] = hosts.size }
     }
   }
@@ -259,7 +268,7 @@ fn orders(calls: [Call]) -> (List<Order>, List<Order>) {
   var certain = List<Order>(), likely = List<Order>()
   for call in calls {
     for (event, later) in call.bounds() {
-      if call.bound_before(event) is some((_, earlier)) { certain.push(Order { earlier, later }) }
+      if call.awaited_before(event) is some((_, earlier)) { certain.push(Order { earlier, later }) }
     }
 
     readings = call.own_readings()

@@ -27,6 +27,10 @@ test "a lost start and a lost finish of different runs don't make up for each ot
   expect lacking(request() + runs + ran("a", "r", "db", 3, 4)) == "a start, a finish"
 }
 
+test "two runs that finish with the same reading can't be told from one that's in both services" {
+  expect lacking(request() + ran("a", "r", "db", 1, 9) + ran("a", "r", "db", 2, 9)) == "a finish"
+}
+
 test "a call that only its caller logged" {
   expect lacking(request() + asked("a", "r", "web", 1, 2)) == "a start, a finish"
 }

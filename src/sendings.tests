@@ -1,7 +1,7 @@
 // Draws calls that were really sent several times, and checks the story against what happened.
 import ./entries { Entry }
 import ./missing
-import ./samples { Host, as_job, asked, failing, numbered, ran, skewed, without }
+import ./samples { as_job, asked, failing, numbered, ran, skewed, without }
 import ./story { Story }
 
 type Tick = Int where 0 <= it <= 9
@@ -28,7 +28,8 @@ fn Sending.as_logged_by(self, host: Str, sent: Int, received: Int) -> List<Entry
   }
 }
 
-// All clocks are right. A run that's lost leaves neither its start nor its finish.
+// All clocks are right. A run that's lost leaves neither its start nor its finish. Each has its own
+// machine, as two finishes with the same reading are one entry.
 fn log_of(sendings: [Sending], logging: Logging) -> List<Entry> {
   var own = List<Entry>(), children = List<Entry>(), now = 0
   for index, it in sendings {
@@ -43,7 +44,7 @@ fn log_of(sendings: [Sending], logging: Logging) -> List<Entry> {
     if not it.has_run() { continue }
 
     children += ran("q{index}", "c", "db", start + 1, finish - 1)
-    run = ran("c", "r", Host.all[index % 3].name, start, finish)
+    run = ran("c", "r", "api{index}", start, finish)
     if not it.is_lost {
       own += if it.ending == :failed { failing(:finish, "busy", run) } else { run }
     }
@@ -77,7 +78,7 @@ test "a start and a finish are missing just if a run was lost, whatever the cloc
   logging: Logging,
   error: i16,
 ) {
-  told = told_of(skewed(each("api", "db"), error, log_of(sendings, logging)))
+  told = told_of(skewed(each("api0", "api1", "db"), error, log_of(sendings, logging)))
   if is_split(told) { return }
 
   lacks = missing.pieces(told).map(piece => piece.lack)

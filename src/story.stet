@@ -519,12 +519,11 @@ fn abandoned_by(lines: [Line], at: Size) -> Size? {
   if span.begin <= outer.end < span.end { parent } else { none }
 }
 
-// A retry may have been sent from a machine that has no other readings, and so no adjustment.
 fn last_sent(line: Line, reconciled: Clocks) -> Moment? {
   call = try line.call
   (call.readings() + call.other_readings)
     .filter(((event, _)) => event == :sent)
-    .map(((_, reading)) => reading.time + reconciled.shift(reading.host))
+    .map(((_, reading)) => reconciled.adjusted(reading))
     .max()
 }
 

@@ -244,6 +244,7 @@ fn whole_of(call: Call, own: [Entry], tries: [Call], shifts: Shifts) -> Call {
     outrun: result.outrun,
     caller_gave_up: result.caller_gave_up,
     has_lost_run: false,
+    awaited_finishes: none,
     split: result.split,
   }
 
@@ -271,6 +272,7 @@ fn whole_of(call: Call, own: [Entry], tries: [Call], shifts: Shifts) -> Call {
     outrun,
     caller_gave_up: gave_up,
     has_lost_run: false,
+    awaited_finishes: none,
     split,
   }
 }
