@@ -1336,3 +1336,42 @@ test "the run that gave the answer still has to finish before it" {
   told = told_of(3000, skewed("b", 100, entries))
   expect told.rest[1..] == ["b by -95 ms (-605 to -95 would fit)", nothing_missing]
 }
+
+// ## Late work of a try that left no logs
+
+// The first sending times out, and the second is answered from b.
+fn unlogged_try(numbers: (Attempt?, Attempt?)) -> List<Entry> {
+  sending(numbers.0, 100, 600, "timeout")
+    + sending(numbers.1, 650, 900)
+    + ran("c", "r", "b", 652, 898).map(entry => Entry { ..entry, attempt: numbers.1 })
+    + ran("q", "c", "db", 1500, 1600)
+    + ran("d", "r", "db", 2700, 2900)
+}
+
+test "the late child of a try with no start or finish moves no clock" {
+  told = told_of(3000, unlogged_try((1, 2)))
+  expect told.exit_code == 0 and told.rest == [nothing_missing]
+  expect told.top[1] == "Retries cost 550 ms of that."
+  expect told.timeline.last_items(5) == [
+    "650 250 250 │ │ try 2 of c on b",
+    "│ │ │ - 4 ms of this was in transit or in a queue",
+    "1500 100 100 │ │ │ q on db",
+    "│ │ │ │ - it outlasted its parent by 700 ms",
+    "2700 200 200 │ d on db",
+  ]
+  expect told.shares()
+    == ["2000 r", "50 │ c", "500 │ │ try 1 of c", "250 │ │ try 2 of c", "200 │ d"]
+}
+
+test "nor does the late child of a sending with no start or finish" {
+  told = told_of(3000, unlogged_try((none, none)))
+  expect told.exit_code == 0 and told.rest == [nothing_missing]
+  expect told.timeline.has("1500 100 100 │ │ q on db")
+  expect told.timeline.last() == "2700 200 200 │ d on db"
+  expect told.shares() == ["2000 r", "800 │ c", "200 │ d"]
+}
+
+test "a child that began before the call was sent still shows a slow clock" {
+  (numbers, moved) = each(((1, 2), "db by +3600 ms"), ((none, none), "db by +4152 ms"))
+  expect told_of(3000, skewed("db", -5000, unlogged_try(numbers))).rest[1].starts_with(moved)
+}
