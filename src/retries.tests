@@ -54,11 +54,7 @@ type History = List<Happened> where it.size <= 5
 // With nothing left from one side, a timeout is the same as a fast clock, as NOTES.md says.
 fn Happened.ending_for(self, caller: Caller) -> Ending {
   if caller != :logs_each_try or (@lost.has(:sent) and @lost.has(:received)) { return :answered }
-  if @ending == :timed_out and @lost.has(:start) and @lost.has(:finish) {
-    :refused
-  } else {
-    @ending
-  }
+  @ending
 }
 
 // Returns the entries, and each millisecond in which some try was under way. If the last tries have

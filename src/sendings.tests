@@ -85,14 +85,17 @@ test "a start and a finish are missing just if a run was lost, whatever the cloc
   expect lacks == if is_known_to_lack_a_run(sendings) { [:start, :finish] } else { [] }
 }
 
-test "the children of a run that's known to be lost move no clock" (
+test "the children of a run that's lost move no clock, however early or late they are" (
   sendings: Sendings,
   logging: Logging,
 ) {
-  told = told_of(log_of(sendings, logging))
-  if is_known_to_lack_a_run(sendings) and not sendings.any(it => it.ending == :timed_out) {
-    expect moves_no_clock(told)
+  // As README.md says, a run that timed out can pass for the one that gave the answer.
+  if sendings.any(it => it.is_lost and it.ending is :answered | :unanswered)
+      and sendings.any(it => not it.is_lost and it.ending == :timed_out) {
+    return
   }
+
+  expect moves_no_clock(told_of(log_of(sendings, logging)))
 }
 
 test "if every run was found, none moves a clock however late it is, and nor does its child" (
