@@ -4,6 +4,11 @@
 - **What if two machines log the same answer with an error?** Read to the letter, each would excuse a
   sending, and a proxy's logs would hide a lost run, against rule 5. So answers with the same error are
   counted as sendings are, on the machine that logged most. Errors that are worded differently add up.
+- **May the children of a sending that left no logs be early too?** The ticket only lets them be late.
+  But one that began between that sending and the next run's start moved a right clock as well, even if
+  the caller had given up by then, against rule 3. So if an error came before the first start that was
+  found, a child need only begin after the first `sent`. One that reads earlier still is moved as before,
+  to the first start.
 - **Which log services?** SPEC.md names none, so both are taken to answer one small search API,
   which README.md gives. Another product needs a change to src/service.stet, or an adapter.
 - **What if recorded parents form a loop?** Those calls can't all be under their parents, so one of
@@ -94,9 +99,9 @@
 - A background job's tries are timed from their starts, and are never abandoned. If any answer to a job
   was `received`, none of its tries is in the background.
 - For clocks, a split call's child has to lie between the first start and the last finish of any try.
-  Where a try that lacks those may have gone further, the call's `sent` or `received` stands in. If a try
-  timed out and its finish is missing, there's no limit on the end. Nor is there if the caller gave up on
-  the whole call, and a try is missing or has neither a finish nor an answer.
+  Where a try that lacks those may have gone further, the call's `sent` or `received` stands in. There's no
+  limit on the end if the caller gave up on the whole call, and a try is missing or has neither a finish
+  nor an answer. Nor is there, split or not, if a try or a sending timed out and may lack just its finish.
 - A split call's child is only out of order if it began before the whole call, but it can be said to
   outlast its try.
 - A child or a try with no start in the timeline is placed by its first reading.

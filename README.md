@@ -130,6 +130,8 @@ the one that stands for the request.
 - Each different error is a remark below its try or call, and a note on that one's chain line.
 - If a try or unsplit call has an error on its `received` and none on its `finish`, its caller gave up.
   It may then start and finish after `received`, and if it has neither, that sending lacks nothing.
+- A try or a sending that was answered with an error, and has no start or finish, may still have run.
+  The call's children may then be late by any amount, which moves no clock, and nothing is missing.
 - A caller gave up on a whole split call if its last `received` has an error and no number, and its
   highest try has no error on a `finish`. The call ends there, with no remark on transit. Its tries may
   start and finish later, and one that ends later has `it outlasted its parent by N ms`.
@@ -148,7 +150,8 @@ Three things here are guesses:
 - **That a call finished after its caller gave up.** Its `received` then puts no limit on its machine's
   clock, so a fast clock can look like a late finish. `it finished N ms after its caller gave up` may be
   partly or wholly that clock's error, unless another call pins the clock down. So may the time by which
-  a try outlasted a call that was given up.
+  a try outlasted a call that was given up, or a child outlasted a call with a try or a sending that
+  may have run without leaving a start or a finish.
 - **Which runs are spare.** If an unsplit call has more runs than it needs, its caller may have given up
   on the spare ones: one at most for each excused sending, and only runs with no error on their finish.
   If several qualify, the last to finish are taken. Those runs and their children may start and finish

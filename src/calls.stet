@@ -30,6 +30,10 @@ pub data Call {
   has_lost_run: Bool = false,
   // If it has spare runs, which its caller may have given up on, the other runs' finishes in order.
   awaited_finishes: List<Reading>? = none,
+  // A sending or a try may not have been waited for to its end, and there's no finish for it.
+  may_have_hung: Bool = false,
+  // A sending was answered with an error by the time of its first start, and may have run unseen.
+  may_have_begun_sooner: Bool = false,
   // If it's split into tries, the readings above include theirs.
   split: Split? = none,
   // For a try, that a later one's beginning isn't known, so its children may be under this one.
@@ -38,12 +42,7 @@ pub data Call {
 }
 
 // The readings are those with no number, which belong to the whole call.
-pub data Split {
-  sent: Reading?,
-  received: Reading?,
-  other_readings: List<(Event, Reading)>,
-  may_have_hung: Bool,  // a try wasn't waited for to its end, and its finish is missing
-}
+pub data Split { sent: Reading?, received: Reading?, other_readings: List<(Event, Reading)> }
 
 pub fn Call.key(self) -> CallKey { CallKey { id: @id, attempt: @attempt } }
 
@@ -351,7 +350,16 @@ fn call_of(own: [Entry], shifts: Shifts) -> Call {
   tally = runs.tally(own)
   call.has_lost_run = tally.has_lost_run()
   call.awaited_finishes = tally.awaited_finishes(own)
+  call.may_have_hung = tally.may_hide_a_finish()
+  call.may_have_begun_sooner = tally.may_hide_a_start() and had_failed_by(call.start, own, shifts)
   call
+}
+
+fn had_failed_by(reading: Reading?, own: [Entry], shifts: Shifts) -> Bool {
+  time = shifted(reading else return false, shifts)
+  own.any(entry => {
+    entry.event == :received and entry.error is not none and shifted(entry.reading, shifts) <= time
+  })
 }
 
 fn has_error(own: [Entry], event: Event, reading: Reading?) -> Bool {

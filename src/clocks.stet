@@ -75,14 +75,22 @@ spec fn is_left_running(call: Call, whole: Call) -> Bool {
   whole.caller_gave_up and call.received is none
 }
 
+// If the parent may have begun before the start that was found, its sending will do.
+spec fn begins_within(call: Call, parent: Call) -> Bool {
+  begins_after(call, parent.outermost(:start) else parent.bound(:sent))
+    or (parent.may_have_begun_sooner
+      and parent.bound(:sent) is not none
+      and begins_after(call, parent.bound(:sent)))
+}
+
 spec fn lies_within(call: Call, parent: Call, calls: [Call]) -> Bool {
   end = if parent.caller_gave_up { none } else { parent.bound(:received) }
-  begins_after(call, parent.outermost(:start) else parent.bound(:sent))
+  begins_within(call, parent)
     and (may_outlast(call)
       or (call.attempt is not none and every whole in calls {
         if is_try_of(call, whole) { may_outlast(whole) or is_left_running(call, whole) }
       })
-      or parent.split?.may_have_hung == true
+      or parent.may_have_hung
       or ends_before(call, parent.outermost(:finish) else end))
 }
 
@@ -292,9 +300,8 @@ fn orders(calls: [Call]) -> (List<Order>, List<Order>) {
 
     // A try has its call's parent, so a split call fits that just if each of its parts does.
     parent = calls[positions.get(call.parent else continue) else continue]
-    if (beginning_of(parent) else beginning_above(calls, positions, parent)) is some(parent_began) {
-      certain.push(Order { earlier: parent_began, later: first })
-    }
+    began = beginning_for(first, parent) else beginning_above(calls, positions, parent)
+    if began is some(parent_began) { certain.push(Order { earlier: parent_began, later: first }) }
 
     if ends_in_time and ending_of(parent) is some(parent_ended) {
       likely.push(Order { earlier: last, later: parent_ended })
@@ -317,8 +324,18 @@ fn limit_on_try(whole: Call, call: Call, event: Event) -> Reading? {
 
 fn beginning_of(call: Call) -> Reading? { call.outermost(:start) else call.bound(:sent) }
 
+// A child that began once the call was sent may be from a run that left no start. One that began
+// even sooner is on a wrong clock, and nothing suggests such a run.
+fn beginning_for(child: Reading, call: Call) -> Reading? {
+  if call.may_have_begun_sooner and call.bound(:sent) is some(sent) and sent.time <= child.time {
+    sent
+  } else {
+    beginning_of(call)
+  }
+}
+
 fn ending_of(call: Call) -> Reading? {
-  if call.split?.may_have_hung == true { return none }
+  if call.may_have_hung { return none }
   call.outermost(:finish) else if call.caller_gave_up { none } else { call.bound(:received) }
 }
 

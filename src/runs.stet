@@ -26,6 +26,12 @@ fn Tally.asked(self) -> Size {
   if @sendings > 0 { @sendings } else { @answers }
 }
 
+// A sending that was answered with an error may have run, and left no start.
+pub fn Tally.may_hide_a_start(self) -> Bool { @excused > 0 and @starts < @asked() }
+
+// Or no finish.
+pub fn Tally.may_hide_a_finish(self) -> Bool { @excused > 0 and @finishes < @asked() }
+
 // Its caller is guessed to have given up on the last runs with no error, as many as it has to
 // spare. Returns the others' finishes, or none if no run is spare. `own` is in order of time.
 pub fn Tally.awaited_finishes(self, own: [Entry]) -> List<Reading>? {

@@ -1,6 +1,7 @@
 // Splits a retried call into its tries, if its entries are numbered.
 import ./calls { Call, Shifts, Split, shifted }
 import ./entries { Attempt, Entry, Event, Id }
+import ./runs
 
 pub spec fn is_split(entries: [Entry], id: Id) -> Bool {
   (any entry in entries {
@@ -245,6 +246,7 @@ fn whole_of(call: Call, own: [Entry], tries: [Call], shifts: Shifts) -> Call {
     caller_gave_up: result.caller_gave_up,
     has_lost_run: false,
     awaited_finishes: none,
+    may_have_hung: result.may_have_hung,
     split: result.split,
   }
 
@@ -260,8 +262,13 @@ fn whole_of(call: Call, own: [Entry], tries: [Call], shifts: Shifts) -> Call {
     other_readings: (rest.map(it => it.readings() + it.other_readings) else []).filter(
       it => not bounds.has(it)
     ),
-    may_have_hung: (gave_up and call.lost_tries > 0) or tries.any(it => may_have_hung(it, gave_up)),
   }
+
+  // A sending with no number may have led to any of the runs, or to one that left no entries.
+  unclaimed = own.filter(entry => entry.attempt is none or entry.event == :finish)
+  has_hung = (gave_up and call.lost_tries > 0)
+    or tries.any(it => may_have_hung(it, gave_up))
+    or runs.tally(unclaimed).may_hide_a_finish()
 
   // Once its caller has given up, the call is over, whatever its tries go on to do.
   var outrun = Event.all.filter(event => is_outrun(call, split, tries, event, shifts))
@@ -273,6 +280,7 @@ fn whole_of(call: Call, own: [Entry], tries: [Call], shifts: Shifts) -> Call {
     caller_gave_up: gave_up,
     has_lost_run: false,
     awaited_finishes: none,
+    may_have_hung: has_hung,
     split,
   }
 }
@@ -282,9 +290,9 @@ fn has_last_try_failed(own: [Entry]) -> Bool {
   own.any(entry => entry.attempt == highest and entry.event == :finish and entry.error is not none)
 }
 
-// The try wasn't waited for to its end, and nothing shows when that came.
+// The try wasn't waited for to its end, and nothing shows when that came, or whether it ran at all.
 fn may_have_hung(call: Call, is_whole_given_up: Bool) -> Bool {
-  if call.finish is not none or call.may_not_have_arrived() { return false }
+  if call.finish is not none { return call.may_have_hung }
   was_left(call) or (is_whole_given_up and call.received is none)
 }
 
