@@ -1375,3 +1375,15 @@ test "a child that began before the call was sent still shows a slow clock" {
   (numbers, moved) = each(((1, 2), "db by +3600 ms"), ((none, none), "db by +4152 ms"))
   expect told_of(3000, skewed("db", -5000, unlogged_try(numbers))).rest[1].starts_with(moved)
 }
+
+// ## Time in transit
+
+test "a caller's backoff isn't blamed on the network" {
+  told = told_of(3000, refused_then(ran("c", "r", "b", 2702, 2898)))
+  expect told.timeline[1..] == [
+    "10 2890 2890 │ c on b",
+    "│ │ - error: refused",
+    "│ │ - also logged: sent read 2027-01-06T09:00:02.700Z on web",
+    "│ │ - also logged: received read 2027-01-06T09:00:00.015Z on web",
+  ]
+}
