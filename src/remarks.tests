@@ -105,3 +105,32 @@ test "a job whose first try is missing may have left its queue sooner" {
   job = [logged("a", "r", :sent, "web", 5)] + numbered(2, ran("a", "r", "w", 50, 60))
   expect remarks(as_job(job)) == ["it was queued for at most 45 ms"]
 }
+
+type Numbering = no_entry | every_entry | only_the_runs
+type Refusals = List<u8> where it.size <= 2
+
+test "time in transit is only given for one sending and one answer, and then it's exact" (
+  before: Refusals,
+  after: Refusals,
+  lost: List<Bool>,
+) {
+  // Each refusal is this far from the sending that ran, which spent 4 ms in transit.
+  var callers = asked("a", "r", "web", 400, 600)
+  for at, ms in before.map(pause => 300 - Int(pause)) + after.map(pause => 700 + Int(pause)) {
+    refusal = failing(:received, "refused", asked("a", "r", "web", ms, ms + 5))
+    callers += if lost.get(at) is some(is_answer) { [refusal[Int(is_answer)]] } else { refusal }
+  }
+
+  run = ran("a", "r", "db", 402, 598)
+  entries = match each(Numbering.all) {
+    :no_entry => callers + run
+    :every_entry => numbered(2, callers + run)
+    :only_the_runs => callers + numbered(1, run) + numbered(2, ran("a", "r", "db", 598, 598))
+  }
+
+  told = story.assemble("r", ran("r", "", "web", 0, 1000) + entries) else panic("there are entries")
+  all = List.filled_by(told.lines.size, line => about(told, line)).flat_map(found => found)
+  transit = all.filter(remark => remark.contains("in transit"))
+  expect transit
+    == if callers.size == 2 { ["4 ms of this was in transit or in a queue"] } else { [] }
+}
