@@ -127,6 +127,8 @@ the one that stands for the request.
   `start missing` or `finish missing`, and if it lacks both, its children needn't fit the runs that were
   found. This only counts, so a run that timed out, or whose error the caller words differently, can pass
   for the lost one.
+- A call or try with more than one `sent` of its own, or more than one `received`, has no remark on time
+  in transit, as that may be its caller's pause.
 - Each different error is a remark below its try or call, and a note on that one's chain line.
 - If a try or unsplit call has an error on its `received` and none on its `finish`, its caller gave up.
   It may then start and finish after `received`, and if it has neither, that sending lacks nothing.

@@ -151,6 +151,9 @@ fn delays(call: Call, clocks: Clocks) -> List<Text> {
   if not call.outrun.is_empty() { return [] }
   if call.split is some(split) and split.received != call.received { return [] }
 
+  // The time between two sendings may be the caller's own pause.
+  if call.own_other_readings().any(((event, _)) => event is :sent | :received) { return [] }
+
   finish = clocks.time_of(call, :finish) else return []
   received = clocks.adjusted(call.received else return [])
   transit = (received - sent) - (finish - start)
