@@ -1387,3 +1387,51 @@ test "a caller's backoff isn't blamed on the network" {
     "│ │ - also logged: received read 2027-01-06T09:00:00.015Z on web",
   ]
 }
+
+// ## One wrong clock under a retried call
+
+fn Told.moved(self) -> List<Text> {
+  @rest.filter(line => line.contains(" by ")).map(line => "{line.cut_text(" ms").0}")
+}
+
+// The clock of a is 5000 ms fast.
+fn fast_first_try(child_host: Str = "db", child_start: Int = 110) -> List<Entry> {
+  numbered(1, run_with("busy", "a", 5100, 5300))
+    + numbered(2, ran("c", "r", "b", 500, 900))
+    + ran("q", "c", child_host, child_start, child_start + 180)
+}
+
+test "a fast clock under the first try is the only one that's moved" {
+  told = told_of(1000, fast_first_try(each("db", "web")))
+  expect told.exit_code == 0 and told.moved() == ["a by -4990"]
+  expect told.top[1] == "Retries cost 390 ms of that."
+  expect told.shares()
+    == ["210 r", "190 │ c", "20 │ │ try 1 of c", "180 │ │ │ q", "400 │ │ try 2 of c"]
+}
+
+test "so it is if the whole call was sent and received" {
+  told = told_of(1000, fast_first_try() + sending(none, 95, 905))
+  expect told.exit_code == 0 and told.moved() == ["a by -4990"]
+  expect told.top[1] == "Retries cost 410 ms of that."
+}
+
+test "or if the call isn't split" {
+  told = told_of(1000, fast_first_try().map(entry => Entry { ..entry, attempt: none }))
+  expect told.exit_code == 0 and told.moved() == ["a by -4990"]
+  expect told.shares() == ["210 r", "610 │ c", "180 │ │ q"]
+}
+
+test "it's moved no further for a child that fits the other try" {
+  expect told_of(1000, fast_first_try(child_start: 510)).moved() == ["a by -4300"]
+}
+
+test "a slow clock under the last try is the only one that's moved" {
+  entries = numbered(1, run_with("busy", "a", 100, 600))
+    + numbered(2, ran("c", "r", "b", -4300, -4100))
+    + ran("q", "c", "db", 710, 890)
+  told = told_of(1000, entries)
+  expect told.exit_code == 0 and told.moved() == ["b by +4990"]
+  expect told.top[1] == "Retries cost 590 ms of that."
+  expect told.shares()
+    == ["210 r", "90 │ c", "500 │ │ try 1 of c", "20 │ │ try 2 of c", "180 │ │ │ q"]
+}
