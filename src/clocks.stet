@@ -1,6 +1,6 @@
 // Allows for machines whose clocks disagree. Each machine gets one adjustment, which is worked out
 // from events that must have happened in a certain order. The readings themselves never change.
-import ./calls { Call }
+import ./calls { Call, Shifts }
 import ./entries { Event, Id, Reading }
 import ./offsets { Offset, Rules }
 
@@ -13,10 +13,23 @@ pub data Adjustment {
 // `reference` is the machine whose clock the others are adjusted to.
 pub type Clocks { pub readonly reference: Text, pub readonly by_host: Map<Text, Adjustment> }
 
-// `earlier` happened no later than `later`, whatever their clocks said.
-data Order { earlier: Reading, later: Reading }
+// A reading of the call at this position.
+pub data Mark { call: Size, event: Event, reading: Reading }
 
-fn Order.margin(self) -> Duration { @earlier.time - @later.time }
+// Whatever their clocks said, `inner` came no sooner than `outer` if that's a sending or a start,
+// and otherwise no later.
+pub data Order { outer: Mark, inner: Mark }
+
+pub fn Order.is_opening(self) -> Bool { @outer.event is :sent | :start }
+
+// How far the readings are the wrong way round.
+pub fn Order.margin(self) -> Duration {
+  if @is_opening() {
+    @outer.reading.time - @inner.reading.time
+  } else {
+    @inner.reading.time - @outer.reading.time
+  }
+}
 
 spec fn has_spare_runs(call: Call) -> Bool {
   call.split is none and call.bound(:finish) is not none and call.awaited_finishes is not none
@@ -145,7 +158,7 @@ pub proof fn some_of_them_fit(all: [Call], part: [Call]) {
 }
 
 spec fn already_hold(orders: [Order]) -> Bool {
-  every order in orders { order.earlier.time <= order.later.time }
+  every order in orders { order.margin() <= 0s }
 }
 
 pub fn reconcile(calls: [Call], reference: Str) -> Clocks {
@@ -155,8 +168,18 @@ pub fn reconcile(calls: [Call], reference: Str) -> Clocks {
 
   claim result.reference == reference and result.shift(result.reference) == 0s
 
-  hosts = number_hosts(calls, reference)
   (certain, likely) = orders(calls)
+  solve(calls, reference, certain, likely)
+}
+
+pub fn solve(calls: [Call], reference: Str, certain: [Order], likely: [Order]) -> Clocks {
+  claim if already_hold(certain) and already_hold(likely) {
+    every _, adjustment in result.by_host { adjustment.offset.chosen == 0s }
+  }
+
+  claim result.reference == reference and result.shift(result.reference) == 0s
+
+  hosts = number_hosts(calls, reference)
   var rules = Rules(hosts.size)
   add_orders(edit rules, hosts, certain)
   without_assumptions = rules.solve()
@@ -178,6 +201,12 @@ pub fn reconcile(calls: [Call], reference: Str) -> Clocks {
 // How far this machine's readings are moved.
 pub fn Clocks.shift(self, host: Text) -> Duration {
   if @by_host.get(host) is some(adjustment) { adjustment.offset.chosen } else { 0s }
+}
+
+pub fn Clocks.shifts(self) -> Shifts {
+  Map.of_pairs(@by_host.filter_map((host, adjustment) => {
+    if adjustment.offset.chosen == 0s { none } else { (host, adjustment.offset.chosen) }
+  }))
 }
 
 pub fn Clocks.adjustment(self, reading: Reading) -> Duration {
@@ -269,46 +298,66 @@ fn positions_by_id(calls: [Call]) -> Map<Id, Size> {
 }
 
 // Returns the orders that are certain, and those that hold unless a parent gave up waiting.
-fn orders(calls: [Call]) -> (List<Order>, List<Order>) {
+pub fn orders(calls: [Call]) -> (List<Order>, List<Order>) {
   claim if already_fit(calls) { already_hold(result.0) and already_hold(result.1) }
 
   positions = positions_by_id(calls)
   var certain = List<Order>(), likely = List<Order>()
-  for call in calls {
-    for (event, later) in call.bounds() {
-      if call.awaited_before(event) is some((_, earlier)) { certain.push(Order { earlier, later }) }
-    }
-
+  for at, call in calls {
+    certain.append(own_orders(call, at))
     readings = call.own_readings()
     if readings.is_empty() { continue }
 
-    (first, last) = (readings[0].1, readings[readings.size - 1].1)
+    (first, last) = (mark(at, readings[0]), mark(at, readings[readings.size - 1]))
     var ends_in_time = is_awaited_to_its_end(call)
     if call.attempt is not none {
-      whole = calls[positions.get(call.id) else panic("a try comes with its call")]
+      whole_at = positions.get(call.id) else panic("a try comes with its call")
+      whole = calls[whole_at]
       ends_in_time = ends_in_time
         and is_awaited_to_its_end(whole)
         and (call.received is not none or not whole.caller_gave_up)
       if limit_on_try(whole, call, :sent) is some(sent) {
-        certain.push(Order { earlier: sent, later: first })
+        certain.push(Order { outer: mark(whole_at, (:sent, sent)), inner: first })
       }
 
       if ends_in_time and limit_on_try(whole, call, :received) is some(received) {
-        likely.push(Order { earlier: last, later: received })
+        likely.push(Order { outer: mark(whole_at, (:received, received)), inner: last })
       }
     }
 
     // A try has its call's parent, so a split call fits that just if each of its parts does.
-    parent = calls[positions.get(call.parent else continue) else continue]
-    began = beginning_for(first, parent) else beginning_above(calls, positions, parent)
-    if began is some(parent_began) { certain.push(Order { earlier: parent_began, later: first }) }
+    parent_at = positions.get(call.parent else continue) else continue
+    parent = calls[parent_at]
+    if beginning_for(first.reading, parent) is some(began) {
+      certain.push(Order { outer: mark(parent_at, began), inner: first })
+    } else if beginning_above(calls, positions, parent) is some(above) {
+      certain.push(Order { outer: above, inner: first })
+    }
 
-    if ends_in_time and ending_of(parent) is some(parent_ended) {
-      likely.push(Order { earlier: last, later: parent_ended })
+    if ends_in_time and ending_of(parent) is some(ended) {
+      likely.push(Order { outer: mark(parent_at, ended), inner: last })
     }
   }
 
   (certain, likely)
+}
+
+fn mark(call: Size, logged: (Event, Reading)) -> Mark {
+  Mark { call, event: logged.0, reading: logged.1 }
+}
+
+// The orders among the readings of this call, which is at this position.
+fn own_orders(call: Call, at: Size) -> List<Order> {
+  claim if is_in_order(call) { already_hold(result) }
+
+  call.bounds().filter_map(bound => {
+    (earlier, later) = (mark(at, try call.awaited_before(bound.0)), mark(at, bound))
+    if later.event == :received {
+      Order { outer: later, inner: earlier }
+    } else {
+      Order { outer: earlier, inner: later }
+    }
+  })
 }
 
 // A call that was sent and never answered is what a timeout looks like.
@@ -322,30 +371,38 @@ fn limit_on_try(whole: Call, call: Call, event: Event) -> Reading? {
   if call.reading_of(event) is none { whole.bound(event) } else { whole.split?.reading_of(event) }
 }
 
-fn beginning_of(call: Call) -> Reading? { call.outermost(:start) else call.bound(:sent) }
+fn beginning_of(call: Call) -> (Event, Reading)? {
+  if call.outermost(:start) is some(start) {
+    (:start, start)
+  } else {
+    (:sent, try call.bound(:sent))
+  }
+}
 
 // A child that began once the call was sent may be from a run that left no start. One that began
 // even sooner is on a wrong clock, and nothing suggests such a run.
-fn beginning_for(child: Reading, call: Call) -> Reading? {
+fn beginning_for(child: Reading, call: Call) -> (Event, Reading)? {
   if call.may_have_begun_sooner and call.bound(:sent) is some(sent) and sent.time <= child.time {
-    sent
+    (:sent, sent)
   } else {
     beginning_of(call)
   }
 }
 
-fn ending_of(call: Call) -> Reading? {
+fn ending_of(call: Call) -> (Event, Reading)? {
   if call.may_have_hung { return none }
-  call.outermost(:finish) else if call.caller_gave_up { none } else { call.bound(:received) }
+  if call.outermost(:finish) is some(finish) { return (:finish, finish) }
+  if call.caller_gave_up { none } else { (:received, try call.bound(:received)) }
 }
 
 // The beginning of the nearest of its ancestors that has one.
-fn beginning_above(calls: [Call], positions: Map<Id, Size>, from: Call) -> Reading? {
+fn beginning_above(calls: [Call], positions: Map<Id, Size>, from: Call) -> Mark? {
   proved require locates_calls(positions, calls) and calls.has(from)
-  claim if result is not none {
-    any above in calls {
-      descends(calls, from.id, above.id) and above.attempt is none and beginning_of(above) == result
-    }
+  claim if result is some(found) {
+    found.call < calls.size
+      and descends(calls, from.id, calls[found.call].id)
+      and calls[found.call].attempt is none
+      and beginning_of(calls[found.call]) == (found.event, found.reading)
   }
 
   var seen = Set<Size>(), at = try positions.get(try from.parent)
@@ -353,7 +410,7 @@ fn beginning_above(calls: [Call], positions: Map<Id, Size>, from: Call) -> Readi
     invariant at < calls.size and descends(calls, from.id, calls[at].id)
     invariant calls[at].attempt is none
 
-    if beginning_of(calls[at]) is some(began) { return began }
+    if beginning_of(calls[at]) is some(began) { return mark(at, began) }
     at = try positions.get(try calls[at].parent)
   }
 
@@ -366,8 +423,9 @@ fn add_orders(edit rules: Rules, hosts: Map<Text, Size>, orders: [Order]) {
   claim if (old rules).need_no_offsets() and already_hold(orders) { rules.need_no_offsets() }
 
   for order in orders.sorted_by(order => order.margin()) {
-    low = hosts.get(order.earlier.host) else panic("every host is numbered")
-    high = hosts.get(order.later.host) else panic("every host is numbered")
+    outer = hosts.get(order.outer.reading.host) else panic("every host is numbered")
+    inner = hosts.get(order.inner.reading.host) else panic("every host is numbered")
+    (low, high) = if order.is_opening() { (outer, inner) } else { (inner, outer) }
     rules.try_add(low, high, order.margin())
   }
 }

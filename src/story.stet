@@ -235,7 +235,7 @@ fn pair_across_clocks(request: Id, entries: [Entry], shared_ancestors: Set<Id>) 
 
   reference = reference_host(request, as_read, shared_ancestors) else return as_read
   rough = clocks.reconcile(ran_once, reference)
-  tries.pair(entries, Map.of(rough.by_host.keys(), host => (host, rough.shift(host))))
+  tries.pair(entries, rough.shifts())
 }
 
 // Children are put under tries by the timeline, where a lost start depends on the calls below. So
