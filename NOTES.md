@@ -85,7 +85,8 @@
   time, and a spare run that outlives the retry's answer is noted as out of order.
 - If a retried call's last run has no finish or no answer, its time is only a lower bound. The same
   goes for a first run with no start, or no `sent`. Runs on different machines are put in order by
-  what the calls and tries that ran once show of those clocks.
+  what the calls and tries that ran once show of those clocks, or by the one adjustment that makes
+  everything fit. That one isn't used if it would change which starts and finishes are missing.
 - An `attempt` has to be in range once `--first-attempt` is allowed for. So with 0, 1000000 is ignored.
 - If a call lacks a whole run, the starts and finishes that were found only give bounds on its times.
   Its children still have to fit its `sent` and `received`. A try's runs aren't counted against its sendings.

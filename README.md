@@ -84,7 +84,8 @@ and 4 if nothing was found. An error in the logs makes no difference to that.
 - Times are by the clock of the machine that's named above the timeline, which is the request's own
   if that's known. Another machine's clock is adjusted only as far as is needed to put events in a
   possible order, so the true error may be larger. If either of two clocks could be the wrong one,
-  the one that's behind is set forward.
+  the one that's behind is set forward. If a clock can't be right by the request's own, and adjusting it
+  alone makes everything fit, only it is adjusted, and as little as will do.
 - The chain works back from the end of the request, each time taking the call that ended nearest to
   the moment reached. A call that outlasted its parent counts as ending with it. Logs don't say what
   waited for what, so this is a judgement from the times.
@@ -160,9 +161,14 @@ Three things here are guesses:
   after the last answer, which moves no clock and is noted as `out of order`. A run on a fast clock looks
   just the same, and if it's taken to be the spare one, the run that was really late moves its own clock.
 
-One limit: if a proxy logs a try's answer after the client's deadline, the call's last `received` has a
-number, so its caller isn't taken to have given up. The proxy's clock and the try's may then be set back
-though they're right, and the report says that this was assumed.
+And there are two limits:
+- **Several wrong clocks.** If no one adjustment makes everything fit, a retried call's runs are put in
+  order by what the calls and tries that ran once show of their clocks. That order may be wrong. A right
+  clock may then be moved to make a child fit, and the child may go under the wrong try. Logging `sent`
+  and `received` for each numbered try avoids this.
+- **A proxy's late answer.** If a proxy logs a try's answer after the client's deadline, the call's last
+  `received` has a number, so its caller isn't taken to have given up. The proxy's clock and the try's may
+  then be set back though they're right, and the report says that this was assumed.
 
 ## What the log services must answer
 
@@ -214,7 +220,8 @@ about runs that finish. These jobs are only tested, and a slip in one could affe
      defines that, and a spare run.
    - Only tested: which runs are spare, which machine is the reference, that a split call's readings all get a remark on it or
      on a try, and the list of clocks at the end. If even one call doesn't fit, nothing proves that the
-     clocks which are right are left alone.
+     clocks which are right are left alone. A plain model checks that for one wrong clock, on trees of
+     retried calls that log no errors and lose no entries.
 4. **The chain adds up.**
    - Proved: the shares add up to the request's time, and each lies between the ends of its call or try.
      No call is on the chain twice. Each but the first was waited for by an earlier one, so a background

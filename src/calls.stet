@@ -179,6 +179,17 @@ pub fn Call.may_not_have_arrived(self) -> Bool {
   @caller_gave_up and @start is none and @finish is none and not @has_lost_run
 }
 
+// Whether a start or a finish is known to be missing. A call that ran more than once should have as
+// many of one as of its partner. A split call's are looked for on its tries.
+pub fn Call.lacks(self, event: Event, partner: Event) -> Bool {
+  if @split is not none or @may_not_have_arrived() { return false }
+  @outermost(event) is none or @count_logged(event) < @count_logged(partner)
+}
+
+fn Call.count_logged(self, event: Event) -> Int {
+  Int(@reading_of(event) is not none) + @other_readings.count(((other, _)) => other == event)
+}
+
 // A call has all of the entries with its identifier, and a try has those with its number too.
 pub spec fn CallKey.has(self, entry: Entry) -> Bool {
   entry.id == @id and (@attempt is none or entry.attempt == @attempt)

@@ -209,6 +209,16 @@ pub fn Clocks.shifts(self) -> Shifts {
   }))
 }
 
+// Some call doesn't fit as it was read, by a reading that's adjusted.
+pub fn Clocks.are_needed_by(self, calls: [Call]) -> Bool {
+  claim if already_fit(calls) { not result }
+
+  (certain, likely) = orders(calls)
+  (certain + likely).any(order => {
+    order.margin() > 0s and @shift(order.outer.reading.host) != @shift(order.inner.reading.host)
+  })
+}
+
 pub fn Clocks.adjustment(self, reading: Reading) -> Duration {
   claim result == @shift(reading.host)
 

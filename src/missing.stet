@@ -196,19 +196,10 @@ fn lacks(line: Line, is_top: Bool) -> List<Lack> {
   call = line.call
     else return [if line.row.subject is :looping_parent { :true_parent } else { :all_entries }]
 
-  // A call that ran more than once should have as many finishes as starts.
-  starts = Int(call.start is not none) + repeats(call, :start)
-  finishes = Int(call.finish is not none) + repeats(call, :finish)
   var found = List<Lack>()
   if call.attempt is none and call.parent is none and not is_top { found.push(:parent) }
   if call.lost_tries > 0 { found.push(:tries(call.lost_tries)) }
-  if call.split is not none or call.may_not_have_arrived() { return found }
-
-  if call.outermost(:start) is none or starts < finishes { found.push(:start) }
-  if call.outermost(:finish) is none or finishes < starts { found.push(:finish) }
+  if call.lacks(:start, :finish) { found.push(:start) }
+  if call.lacks(:finish, :start) { found.push(:finish) }
   found
-}
-
-fn repeats(call: Call, event: Event) -> Int {
-  call.other_readings.count(((other, _)) => other == event)
 }

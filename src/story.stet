@@ -1,6 +1,7 @@
 // Puts a request's entries together: the tree of calls, with each one's times by a single clock.
 import ./calls { Call }
 import ./clocks { Clocks }
+import ./culprits
 import ./entries { Attempt, Entry, Event, Id, Reading }
 import ./lulls { Lulls }
 import ./placing { Begins }
@@ -194,9 +195,9 @@ pub fn assemble(request: Id, entries: [Entry], shared_ancestors: Set<Id> = Set()
     every _, adjustment in told.clocks.by_host { adjustment.offset.chosen == 0s }
   }
 
-  var paired = pair_across_clocks(request, entries, shared_ancestors)
-  spec as_paired = paired
-  reconciled = try reconcile_with_root(request, paired, shared_ancestors)
+  rough = pair_across_clocks(request, entries, shared_ancestors)
+  (as_paired, reconciled) = try reconcile_with_root(request, entries, rough, shared_ancestors)
+  var paired = copy as_paired
   paired.sort_by(call => (call.attempt else 1, reconciled.adjusted(call.readings()[0].1)))
 
   var lines = nested_lines(paired, begins_of(paired, reconciled))
@@ -396,15 +397,55 @@ fn time_lines(edit lines: List<Line>, reconciled: Clocks) {
 
 // Adjusting clocks may change which call in a shared batch is the first. That one then gives the
 // reference, so long as it's still the first by its own clock.
-fn reconcile_with_root(request: Id, paired: [Call], shared_ancestors: Set<Id>) -> Clocks? {
-  rough = clocks.reconcile(paired, try reference_host(request, paired, shared_ancestors))
+fn reconcile_with_root(
+  request: Id,
+  entries: [Entry],
+  paired: [Call],
+  shared_ancestors: Set<Id>,
+) -> (List<Call>, Clocks)? {
+  proved require tries.are_paired(paired, entries)
+  claim (result is none) == paired.is_empty()
+  claim if result is some((found, reconciled)) { is_settled(found, reconciled, entries) }
+
+  rough = settle(entries, paired, try reference_host(request, paired, shared_ancestors))
   if shared_ancestors.is_empty() { return rough }
 
-  host = try reference_host(request, paired, shared_ancestors, rough)
-  if host == rough.reference { return rough }
+  host = try reference_host(request, rough.0, shared_ancestors, rough.1)
+  if host == rough.1.reference { return rough }
 
-  again = clocks.reconcile(paired, host)
-  if reference_host(request, paired, shared_ancestors, again) == host { again } else { rough }
+  again = settle(entries, paired, host)
+  if reference_host(request, again.0, shared_ancestors, again.1) == host { again } else { rough }
+}
+
+spec fn is_settled(paired: [Call], reconciled: Clocks, entries: [Entry]) -> Bool {
+  tries.are_paired(paired, entries)
+    and if clocks.already_fit(paired) {
+      every _, adjustment in reconciled.by_host { adjustment.offset.chosen == 0s }
+    }
+}
+
+// Reconciles the clocks. If one wrong clock explains all, the runs are put in order again by its
+// adjustment, unless that would hide what shows it to be wrong, or change what's missing.
+fn settle(entries: [Entry], paired: [Call], reference: Str) -> (List<Call>, Clocks) {
+  proved require tries.are_paired(paired, entries)
+  claim is_settled(result.0, result.1, entries)
+
+  reconciled = clocks.reconcile(paired, reference)
+  if culprits.adjust_alone(paired, reconciled) is some(alone) {
+    // The adjustment may bring two runs level. Stopping just short keeps the one that needed it
+    // outermost.
+    shifts = alone.shifts().map((host, shift) => (host, shift - 1us * shift.micros().sign()))
+    again = tries.pair(entries, Map.of_pairs(shifts))
+    if alone.are_needed_by(again) and lost_ends(again) == lost_ends(paired) {
+      return (again, alone)
+    }
+  }
+
+  (paired, reconciled)
+}
+
+fn lost_ends(paired: [Call]) -> List<(Bool, Bool)> {
+  paired.map(call => (call.lacks(:start, :finish), call.lacks(:finish, :start)))
 }
 
 // The machine of the call that stands for the request, or of the first call below its gap. If no

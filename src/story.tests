@@ -251,6 +251,49 @@ test "a split call covers its tries, even if adjusting their clocks changes whic
   expect story.clocks.shift("x") == 0s
 }
 
+test "a wrong clock is moved even if its own run seems to be the last, and its child ends later" {
+  runs = ran("c", "r", "web", 800, 900) + ran("c", "r", "a", 850, 950)
+  story = request_with(runs + ran("q", "c", "a", 960, 1050))
+  expect story.clocks.shifts() == Map.of_pairs([("a", -150ms)])
+}
+
+test "runs are put in order again if a wrong clock made a right one seem slow" {
+  retried = ran("c", "r", "db", 0, 450) + ran("c", "r", "web", 500, 1000)
+  child =
+    asked("q", "c", "db", 0, 450) + ran("q", "c", "web", 0, 200) + ran("q", "c", "a", 800, 1050)
+  below = asked("x", "q", "a", 800, 1050) + ran("x", "q", "db", 200, 450)
+  story = request_with(retried + child + below)
+  expect story.clocks.shifts() == Map.of_pairs([("a", -600ms)])
+  expect story.lines[1].span == span(0, 1000)
+}
+
+test "or if a child on the right clock would begin before its parent" {
+  retried = ran("c", "r", "a", 550, 750) + ran("c", "r", "web", 500, 600)
+  late = ran("d", "r", "a", 1300, 1450) + ran("d", "r", "web", 700, 800)
+  story = request_with(retried + late + ran("q", "c", "web", 110, 290))
+  expect story.clocks.shifts() == Map.of_pairs([("a", -450ms)])
+  expect story.lines[1].span == span(100, 600)
+}
+
+test "a wrong clock is moved even if that only brings its run level with another" {
+  retried = ran("c", "r", "a", 550, 800) + ran("c", "r", "web", 500, 1000)
+  below =
+    asked("q", "c", "a", 550, 800) + ran("q", "c", "a", 550, 750) + ran("q", "c", "web", 300, 400)
+  expect request_with(retried + below).clocks.shifts() == Map.of_pairs([("a", -250ms)])
+}
+
+test "putting runs in order by one wrong clock doesn't hide a lost finish" {
+  runs = [logged("c", "r", :start, "a", 5100), logged("c", "r", :finish, "api", 950)]
+  story = request_with(runs + ran("c", "r", "b", 500, 900) + ran("q", "c", "db", 110, 290))
+  expect story.lines[1].call?.lacks(:finish, :start) == true
+}
+
+test "if a child fits by moving either of two clocks, the one that's behind is set forward" {
+  runs = numbered(1, ran("c", "r", "a", 550, 750)) + numbered(2, ran("c", "r", "b", 500, 900))
+  story = request_with(runs + ran("q", "c", "db", 110, 290))
+  expect story.clocks.shifts() == Map.of_pairs([("db", 390ms)])
+}
+
 test "where each try shows its clock's error, that makes no difference to the story" (
   runs: List<(u8, u8, Host)>,
   errors: [i16; 3],

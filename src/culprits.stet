@@ -1,0 +1,184 @@
+// Looks for one wrong clock that explains all that's out of order. `clocks` holds a retried call to
+// the runs that seem to be its first and last, but a wrong clock can make the wrong ones seem so.
+// Here every run has to fit, and a child may fit by any of them.
+import ./calls { Call, Shifts, shifted }
+import ./clocks { Clocks, Mark, Order }
+import ./entries { Event, Reading }
+
+// For an event that a call logged several times, each machine's outermost reading, with the
+// outermost of all first. An order holds if it does with any of these as its `outer`.
+type Rivals = Map<(Size, Event), Map<Text, Reading>>
+
+// Returns clocks that adjust just one machine, as little as will do, if that one can't be right.
+// Returns none if there's no such machine, or if `reconciled` is already as good.
+pub fn adjust_alone(paired: [Call], reconciled: Clocks) -> Clocks? {
+  claim if result is some(alone) { alone.shift(alone.reference) == 0s }
+
+  if paired.all(call => call.other_readings.is_empty()) { return none }
+
+  (certain, likely) = clocks.orders(paired)
+  (all_certain, all_likely) = (for_every_run(certain, paired), for_every_run(likely, paired))
+  (all, rivals) = (all_certain + all_likely, rivals_in(paired))
+  (host, shift) = try only_cure(all, rivals, reconciled.reference)
+  (cure, had) = (Map.of_pairs([(host, shift)]), reconciled.shifts())
+  if had == cure and all_hold(certain + likely, rivals, had) { return none }
+
+  // It can be right, if everything fits once other clocks are moved.
+  if not had.has(host) and all_hold(with_outermost(all, rivals, had), rivals, had) { return none }
+
+  // This moves other clocks instead, unless the reference shows that this one is wrong.
+  alone = clocks.solve(
+    paired,
+    reconciled.reference,
+    with_outermost(all_certain, rivals, cure),
+    with_outermost(all_likely, rivals, cure),
+  )
+  if alone.shifts() == cure { alone } else { none }
+}
+
+fn is_of_a_run(event: Event) -> Bool { event is :start | :finish }
+
+// A split call's tries have orders of their own. This adds those of an unsplit call's other runs.
+fn for_every_run(orders: [Order], paired: [Call]) -> List<Order> {
+  var all = copy orders
+  for order in orders {
+    call = paired[order.inner.call]
+    if call.split is not none or call.other_readings.is_empty() { continue }
+    for (event, reading) in held_alike(order, call) {
+      all.push(Order { ..order, inner: Mark { ..order.inner, event, reading } })
+    }
+  }
+
+  all
+}
+
+// The call's readings that this order's `outer` limits just as it does its `inner`.
+fn held_alike(order: Order, call: Call) -> List<(Event, Reading)> {
+  alike = (call.readings() + call.other_readings).filter(
+    ((event, _)) => is_of_a_run(event) == is_of_a_run(order.inner.event)
+  )
+  if order.outer.call != order.inner.call { return alike }
+
+  // Nothing says which start goes with which finish, or which sending with which answer.
+  if is_of_a_run(order.outer.event) == is_of_a_run(order.inner.event) { return [] }
+  if order.is_opening() { return alike }
+  if call.awaited_finishes is some(awaited) { return awaited.map(finish => (:finish, finish)) }
+  alike.filter(((event, _)) => event == :finish or not call.may_have_hung)
+}
+
+fn rivals_in(paired: [Call]) -> Rivals {
+  var rivals = Rivals()
+  for at, call in paired {
+    if call.other_readings.is_empty() { continue }
+
+    for (event, reading) in (call.readings() + call.other_readings).sorted_by(outermost_first) {
+      // A split call's own sending and answer limit its tries', so those are no rivals.
+      if call.split is not none and not is_of_a_run(event) { continue }
+      edit by_host = rivals.get_or_insert((at, event), Map())
+      if not by_host.has(reading.host) { by_host[reading.host] = reading }
+    }
+  }
+
+  rivals
+}
+
+fn outermost_first(logged: (Event, Reading)) -> Int {
+  (event, reading) = logged
+  if event is :sent | :start { reading.time.micros() } else { -reading.time.micros() }
+}
+
+fn outer_key(order: Order) -> (Size, Event) { (order.outer.call, order.outer.event) }
+
+fn with_outer(order: Order, reading: Reading) -> Order {
+  Order { ..order, outer: Mark { ..order.outer, reading } }
+}
+
+// Gives each order the rival that's outermost once the clocks have been shifted.
+fn with_outermost(orders: [Order], rivals: Rivals, shifts: Shifts) -> List<Order> {
+  outermost = Map.of_pairs(rivals.map(((at, event), by_host) => {
+    chosen = by_host.values().min_by(reading => outermost_first((event, moved(reading, shifts))))
+      else panic("rivals have a reading")
+    ((at, event), chosen)
+  }))
+
+  orders.map(order => {
+    with_outer(order, outermost.get(outer_key(order)) else order.outer.reading)
+  })
+}
+
+fn moved(reading: Reading, shifts: Shifts) -> Reading {
+  Reading { ..reading, time: shifted(reading, shifts) }
+}
+
+// No adjustment can mend an order whose readings are all from one clock, so those are left out.
+fn all_hold(orders: [Order], rivals: Rivals, shifts: Shifts) -> Bool {
+  orders.all(order => {
+    (outer, inner) = (order.outer.reading, order.inner.reading)
+    is_on_one_clock = outer.host == inner.host and (rivals.get(outer_key(order))?.size else 1) == 1
+    is_on_one_clock or slack(order, moved(outer, shifts), moved(inner, shifts)) >= 0s
+  })
+}
+
+// By how much the order would hold with these readings.
+fn slack(order: Order, outer: Reading, inner: Reading) -> Duration {
+  if order.is_opening() { inner.time - outer.time } else { outer.time - inner.time }
+}
+
+// How far each clock could be set forward, and how far back, if no other were moved. Where that's
+// negative, it has to go so far the other way.
+type Room { by_way: Map<(Text, Bool), Duration> = Map() }
+
+fn Room.limit(edit self, host: Text, is_forward: Bool, most: Duration) {
+  edit room = @by_way.get_or_insert((host, is_forward), most)
+  room = min(room, most)
+}
+
+// The shift nearest to zero that's within this clock's room, if any is.
+fn Room.least_shift(self, host: Text) -> Duration? {
+  (forward, back) = (@by_way.get((host, true)), @by_way.get((host, false)))
+  if (forward, back) is (some(ahead), some(behind)) and ahead + behind < 0s { return none }
+  min(forward else 0s, 0s) - min(back else 0s, 0s)
+}
+
+// The clock whose shift would mend every broken order and break no other, if there's just one.
+fn only_cure(orders: [Order], rivals: Rivals, reference: Text) -> (Text, Duration)? {
+  var room = Room {}, suspects: List<Text>? = none
+  for order in orders {
+    (inner, is_opening) = (order.inner.reading, order.is_opening())
+    only = Map.of_pairs([(order.outer.reading.host, order.outer.reading)])
+    outer = rivals.get(outer_key(order)) else only
+    if outer.get(inner.host) is some(own) and slack(order, own, inner) >= 0s { continue }
+
+    others = first_two_besides(inner.host, outer)
+    nearest = others.first() else continue
+    room.limit(inner.host, not is_opening, slack(order, nearest, inner))
+    if slack(order, nearest, inner) < 0s {
+      left = (suspects else Set.of([inner.host] + outer.keys()).keys()).filter(
+        host => host != reference and (host == inner.host or outer.has(host))
+      )
+      if left.is_empty() { return none }
+      for host in left {
+        if host != inner.host and outer.get(host) is some(rival) {
+          room.limit(host, is_opening, slack(order, rival, inner))
+        }
+      }
+
+      suspects = left
+    } else if others[1..].all(next => slack(order, next, inner) < 0s) {
+      room.limit(nearest.host, is_opening, slack(order, nearest, inner))
+    }
+  }
+
+  cures = (try suspects).filter_map(host => (host, try room.least_shift(host)))
+  if cures.size == 1 { cures[0] } else { none }
+}
+
+fn first_two_besides(host: Text, by_host: Map<Text, Reading>) -> List<Reading> {
+  var found = List<Reading>()
+  for other, reading in by_host {
+    if found.size == 2 { break }
+    if other != host { found.push(reading) }
+  }
+
+  found
+}
