@@ -29,6 +29,7 @@ def check(title, entries, call_count, abandoned_count=0, retry_cost=0, least=Non
     assert sum("|" in line for line in timeline.splitlines()) + hidden_count == call_count
     assert sum(int(line.split()[0]) for line in chain.splitlines()[1:]) == WAIT
     assert "out of order" not in timeline and timeline.count("outlasted") == abandoned_count
+    return re.findall(r"^  (\S+) by (\S+) ms", result.stdout, re.MULTILINE)
 
 
 def skewed_hosts(count):
@@ -86,6 +87,29 @@ def retried(count, hosts):
     return entries
 
 
+def resent(count, hosts):
+    """One call is sent `count` times with no numbers. Each run but the last times out, and has a child."""
+    entries = ran("r", "web", 0, WAIT)
+    for number in range(1, count + 1):
+        host, end = rng.choice(hosts), number * WAIT // count
+        failure = {"error": f"timeout {number % 100}"} if number < count else {}
+        entries += [entry("c", "sent", "web", end - 50, parent="r"), entry("c", "received", "web", end, **failure)]
+        entries += ran("c", host, end - 48, end - 2) + ran(f"q{number}", "db", end - 40, end - 10, parent="c")
+    return entries
+
+
+def fast_first_try(count, hosts):
+    """One call has `count` tries. The first is on a fast clock, and has as many children."""
+    entries = ran("r", "web", 0, WAIT) + ran("c", "fast", 2 * WAIT, 2 * WAIT + 50, parent="r")
+    for number in range(2, count + 1):
+        entries += ran("c", rng.choice(hosts), number * WAIT // count - 50, number * WAIT // count)
+    for position, each in enumerate(entries[2:]):
+        each["attempt"] = position // 2 + 1
+    for number in range(count):
+        entries += ran(f"q{number}", "db", 0, 50, parent="c")
+    return entries
+
+
 def deep(call_count):
     entries, parent = ran("r", "web", 0, WAIT), "r"
     for number, (host, error) in enumerate(skewed_hosts(call_count - 1), 1):
@@ -104,3 +128,8 @@ check("2,000 levels, all hidden", deep(2000), 2000, least="1h")
 
 # Only the 50 ms before the first try and the 50 ms of the last aren't a cost of retrying.
 check("10,000 tries of one call", retried(10_000, skewed_hosts(1000)), 20_002, retry_cost=WAIT - 100)
+
+right_hosts = [f"h{number}" for number in range(1000)]
+assert check("10,000 sendings of one call", resent(10_000, right_hosts), 10_002) == []
+moved = check("10,000 tries, one on a fast clock", fast_first_try(10_000, right_hosts), 20_002, retry_cost=WAIT - 50)
+assert moved == [("fast", str(-2 * WAIT))], moved
