@@ -138,8 +138,10 @@ pub fn Call.bounds(self) -> List<(Event, Reading)> {
 // given up.
 pub fn Call.bound_before(self, event: Event) -> (Event, Reading)? {
   claim if result is some((earlier, reading)) {
-    @own_reading(earlier) == reading and @must_precede(earlier, event)
+    @own_bound(earlier) == reading and @must_precede(earlier, event)
   }
+
+  claim if event == :received and result?.0 == :start { @own_bound(:finish) is none }
 
   for earlier in reverse Event.all[..Int(event)] {
     if @caller_gave_up and event == :received and earlier != :sent { continue }
@@ -151,11 +153,24 @@ pub fn Call.bound_before(self, event: Event) -> (Event, Reading)? {
 
 // The same, except that an answer needn't come after a spare run's finish.
 pub fn Call.awaited_before(self, event: Event) -> (Event, Reading)? {
+  claim if result is some((earlier, reading)) {
+    @must_precede(earlier, event)
+      and if event == :received and earlier != :sent and @has_spare_runs() {
+        @awaited_finishes?.has(reading) == true
+      } else {
+        @own_reading(earlier) == reading
+      }
+  }
+
   before = try @bound_before(event)
   if before.0 != :finish { return before }
 
   awaited = @awaited_finishes else return before
   if awaited.last() is some(finish) { (:finish, finish) } else { (:sent, try @own_bound(:sent)) }
+}
+
+pub spec fn Call.has_spare_runs(self) -> Bool {
+  @split is none and @bound(:finish) is not none and @awaited_finishes is not none
 }
 
 pub spec fn Call.must_precede(self, earlier: Event, later: Event) -> Bool {
@@ -358,12 +373,16 @@ fn call_of(own: [Entry], shifts: Shifts) -> Call {
   call.outrun = outrun(own, :sent, :received, shifts) + outrun(own, :start, :finish, shifts)
   call.caller_gave_up =
     has_error(own, :received, call.bound(:received)) and not has_error(own, :finish, call.finish)
-  tally = runs.tally(own)
-  call.has_lost_run = tally.has_lost_run()
-  call.awaited_finishes = tally.awaited_finishes(own)
-  call.may_have_hung = tally.may_hide_a_finish()
-  call.may_have_begun_sooner = tally.may_hide_a_start() and had_failed_by(call.start, own, shifts)
+  call.count_runs(own, shifts)
   call
+}
+
+fn Call.count_runs(edit self, own: [Entry], shifts: Shifts) {
+  tally = runs.tally(own)
+  @has_lost_run = tally.has_lost_run()
+  @awaited_finishes = tally.awaited_finishes(own)
+  @may_have_hung = tally.may_hide_a_finish()
+  @may_have_begun_sooner = tally.may_hide_a_start() and had_failed_by(@start, own, shifts)
 }
 
 fn had_failed_by(reading: Reading?, own: [Entry], shifts: Shifts) -> Bool {

@@ -31,24 +31,20 @@ pub fn Order.margin(self) -> Duration {
   }
 }
 
-spec fn has_spare_runs(call: Call) -> Bool {
-  call.split is none and call.bound(:finish) is not none and call.awaited_finishes is not none
-}
-
 // Its own readings are in the order sent, start, finish and received, as the clocks gave them. Only
 // the runs that aren't spare have to finish before its answer.
 spec fn is_in_order(call: Call) -> Bool {
   (every earlier: Event {
     every later: Event {
       if call.must_precede(earlier, later)
-          and not (has_spare_runs(call) and earlier != :sent and later == :received)
+          and not (call.has_spare_runs() and earlier != :sent and later == :received)
           and call.own_reading(earlier) is some(first)
           and call.own_reading(later) is some(second) {
         first.time <= second.time
       }
     }
   })
-    and if has_spare_runs(call) and not call.caller_gave_up and call.received is some(answer) {
+    and if call.has_spare_runs() and not call.caller_gave_up and call.received is some(answer) {
       every finish in call.awaited_finishes else [] { finish.time <= answer.time }
     }
 }
@@ -65,7 +61,7 @@ spec fn begins_after(call: Call, beginning: Reading?) -> Bool {
 spec fn ends_before(call: Call, ending: Reading?) -> Bool {
   every event: Event {
     if (event == :received
-          or not (call.caller_gave_up or has_spare_runs(call))
+          or not (call.caller_gave_up or call.has_spare_runs())
           or call.own_reading(:received) is none)
         and call.own_reading(event) is some(reading)
         and ending is some(ended) {
