@@ -373,7 +373,12 @@ fn call_of(own: [Entry], shifts: Shifts) -> Call {
   call.outrun = outrun(own, :sent, :received, shifts) + outrun(own, :start, :finish, shifts)
   call.caller_gave_up =
     has_error(own, :received, call.bound(:received)) and not has_error(own, :finish, call.finish)
-  call.count_runs(own, shifts)
+
+  // Most calls were sent once and had no error, and then the counts show nothing more.
+  if not call.errors.is_empty() or own.count(entry => entry.event == :sent) > 1 {
+    call.count_runs(own, shifts)
+  }
+
   call
 }
 

@@ -12,8 +12,6 @@ type Rivals = Map<(Size, Event), Map<Text, Reading>>
 // Returns clocks that adjust just one machine, as little as will do, if that one can't be right.
 // Returns none if there's no such machine, or if `reconciled` is already as good.
 pub fn adjust_alone(paired: [Call], reconciled: Clocks) -> Clocks? {
-  claim if result is some(alone) { alone.shift(alone.reference) == 0s }
-
   if paired.all(call => call.other_readings.is_empty()) { return none }
 
   (certain, likely) = clocks.orders(paired)
@@ -89,10 +87,6 @@ fn outermost_first(logged: (Event, Reading)) -> Int {
 
 fn outer_key(order: Order) -> (Size, Event) { (order.outer.call, order.outer.event) }
 
-fn with_outer(order: Order, reading: Reading) -> Order {
-  Order { ..order, outer: Mark { ..order.outer, reading } }
-}
-
 // Gives each order the rival that's outermost once the clocks have been shifted.
 fn with_outermost(orders: [Order], rivals: Rivals, shifts: Shifts) -> List<Order> {
   outermost = Map.of_pairs(rivals.map(((at, event), by_host) => {
@@ -102,7 +96,8 @@ fn with_outermost(orders: [Order], rivals: Rivals, shifts: Shifts) -> List<Order
   }))
 
   orders.map(order => {
-    with_outer(order, outermost.get(outer_key(order)) else order.outer.reading)
+    reading = outermost.get(outer_key(order)) else return order
+    Order { ..order, outer: Mark { ..order.outer, reading } }
   })
 }
 

@@ -196,8 +196,9 @@ pub fn assemble(request: Id, entries: [Entry], shared_ancestors: Set<Id> = Set()
   }
 
   rough = pair_across_clocks(request, entries, shared_ancestors)
-  (as_paired, reconciled) = try reconcile_with_root(request, entries, rough, shared_ancestors)
-  var paired = copy as_paired
+  (settled, reconciled) = try reconcile_with_root(request, entries, rough, shared_ancestors)
+  spec as_paired = settled
+  var paired = settled
   paired.sort_by(call => (call.attempt else 1, reconciled.adjusted(call.readings()[0].1)))
 
   var lines = nested_lines(paired, begins_of(paired, reconciled))
@@ -400,16 +401,17 @@ fn time_lines(edit lines: List<Line>, reconciled: Clocks) {
 fn reconcile_with_root(
   request: Id,
   entries: [Entry],
-  paired: [Call],
+  take paired: List<Call>,
   shared_ancestors: Set<Id>,
 ) -> (List<Call>, Clocks)? {
   proved require tries.are_paired(paired, entries)
   claim (result is none) == paired.is_empty()
   claim if result is some((found, reconciled)) { is_settled(found, reconciled, entries) }
 
-  rough = settle(entries, paired, try reference_host(request, paired, shared_ancestors))
-  if shared_ancestors.is_empty() { return rough }
+  first_host = try reference_host(request, paired, shared_ancestors)
+  if shared_ancestors.is_empty() { return settle(entries, paired, first_host) }
 
+  rough = settle(entries, paired, first_host)
   host = try reference_host(request, rough.0, shared_ancestors, rough.1)
   if host == rough.1.reference { return rough }
 
@@ -426,7 +428,7 @@ spec fn is_settled(paired: [Call], reconciled: Clocks, entries: [Entry]) -> Bool
 
 // Reconciles the clocks. If one wrong clock explains all, the runs are put in order again by its
 // adjustment, unless that would hide what shows it to be wrong, or change what's missing.
-fn settle(entries: [Entry], paired: [Call], reference: Str) -> (List<Call>, Clocks) {
+fn settle(entries: [Entry], take paired: List<Call>, reference: Str) -> (List<Call>, Clocks) {
   proved require tries.are_paired(paired, entries)
   claim is_settled(result.0, result.1, entries)
 
