@@ -124,7 +124,6 @@
 - If either of two clocks could be wrong, the one that's behind is set forward.
 - A fast clock below a call with no finish is left alone, as that call may have hung. If the clock is
   really 5 s fast, the call is said to have taken at least 5 s too long.
-- A hidden call's remarks on its clock are hidden with it.
 - Short calls below a gap are counted on the gap. A hidden split call and each of its tries count as one each.
 - A short call that's tagged with another request is hidden like any other, with the remark that says so.
 - Times are kept to the microsecond. Control characters from a log are shown as U+FFFD.

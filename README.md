@@ -154,7 +154,8 @@ Three things here are guesses:
   clock, so a fast clock can look like a late finish. `it finished N ms after its caller gave up` may be
   partly or wholly that clock's error, unless another call pins the clock down. So may the time by which
   a try outlasted a call that was given up, or a child outlasted a call with a try or a sending that
-  may have run without leaving a start or a finish.
+  may have run without leaving a start or a finish. The machines that the fast one called may be set
+  forward to match it.
 - **Which runs are spare.** If an unsplit call has more runs than it needs, its caller may have given up
   on the spare ones: one at most for each excused sending, and only runs with no error on their finish.
   If several qualify, the last to finish are taken. Those runs and their children may start and finish
@@ -217,11 +218,12 @@ about runs that finish. These jobs are only tested, and a slip in one could affe
      and the adjustment that was used. The reference clock is never adjusted. No clock is adjusted if every
      call in the story already fits its parent, with its own entries in order. A late end still fits for a
      background job, a call that was never answered, one whose caller gave up, as "Retries and errors"
-     defines that, and a spare run.
-   - Only tested: which runs are spare, which machine is the reference, that a split call's readings all get a remark on it or
-     on a try, and the list of clocks at the end. If even one call doesn't fit, nothing proves that the
-     clocks which are right are left alone. A plain model checks that for one wrong clock, on trees of
-     retried calls that log no errors and lose no entries.
+     defines that, a spare run, and the child of a call that's taken to have a run with no finish.
+   - Only tested: which runs are spare, which calls may have run without leaving logs, which machine is the
+     reference, that a split call's readings all get a remark on it or on a try, and the list of clocks at
+     the end. If even one call doesn't fit, nothing proves that the clocks which are right are left alone.
+     That one wrong clock is adjusted alone is tested against a plain model, on trees of retried calls that
+     log no errors and lose no entries.
 4. **The chain adds up.**
    - Proved: the shares add up to the request's time, and each lies between the ends of its call or try.
      No call is on the chain twice. Each but the first was waited for by an earlier one, so a background
@@ -238,8 +240,8 @@ about runs that finish. These jobs are only tested, and a slip in one could affe
    - Proved: a search only ends with exit code 0 in that case. Its last round then read every page that it
      asked for and left no identifier still to follow, and no split call skips a number.
    - Only tested: the other exit codes, that the search reports each unreadable entry, the counts of tries
-     missing and identifiers left, noticing a lost try, start or finish of a retried call that isn't split,
-     and that nothing is said to be missing if every call and try logged all its entries.
+     missing and identifiers left, noticing a lost try, run, start or finish of a retried call that isn't
+     split, and that nothing is said to be missing if every call and try logged all its entries.
 6. **Other requests are kept out.**
    - Proved: every call in the story is one of the request's, or an ancestor of one. If it's tagged with
      another request, it gets a remark that says so, though `--min` may hide it with that remark.
@@ -261,5 +263,5 @@ about runs that finish. These jobs are only tested, and a slip in one could affe
 Checked at run time, by a panic: that a span doesn't run backwards, that indexes and sums are in
 range, and that the rules kept for the clocks can all be met. Nothing proves that it never panics.
 
-The built program is run on requests of 50,000 calls, of 2,000 levels and of 10,000 tries. It has only
-been tried against stand-in services.
+The built program is run on requests of 50,000 calls, of 2,000 levels and of 10,000 tries or sendings.
+It has only been tried against stand-in services.

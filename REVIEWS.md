@@ -1,5 +1,7 @@
 # Reviews
 
+Bugs 1 to 5 below have since been fixed, and the owner has settled questions 1 to 14 as built.
+
 ## 2027-01-07, of 9bc15b8
 
 Two bugs were found, and both move a clock that's right when a call was retried. Times are in ms,
