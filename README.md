@@ -165,8 +165,8 @@ Three things here are guesses:
 And there are two limits:
 - **Several wrong clocks.** If no one adjustment makes everything fit, a retried call's runs are put in
   order by what the calls and tries that ran once show of their clocks. That order may be wrong. A right
-  clock may then be moved to make a child fit, and the child may go under the wrong try. Logging `sent`
-  and `received` for each numbered try avoids this.
+  clock may then be moved to make a child fit, and the child may go under the wrong try. It helps to log
+  `sent` and `received` for each numbered try.
 - **A proxy's late answer.** If a proxy logs a try's answer after the client's deadline, the call's last
   `received` has a number, so its caller isn't taken to have given up. The proxy's clock and the try's may
   then be set back though they're right, and the report says that this was assumed.

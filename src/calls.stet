@@ -365,6 +365,7 @@ fn call_of(own: [Entry], shifts: Shifts) -> Call {
     received: own.last_where(entry => entry.event == :received)?.reading,
   }
 
+  prove are_tags(own, call.id, call.requests) or any entry in own { entry.id != own[0].id }
   used = call.readings()
   call.other_parents = parents.filter(parent => parent != call.parent)
   call.other_readings =
@@ -374,8 +375,9 @@ fn call_of(own: [Entry], shifts: Shifts) -> Call {
   call.caller_gave_up =
     has_error(own, :received, call.bound(:received)) and not has_error(own, :finish, call.finish)
 
-  // Most calls were sent once and had no error, and then the counts show nothing more.
-  if not call.errors.is_empty() or own.count(entry => entry.event == :sent) > 1 {
+  // Most calls were sent once, started and had no error, and then the counts show nothing.
+  sendings = own.count(entry => entry.event == :sent)
+  if sendings > 1 or call.start is none or not call.errors.is_empty() {
     call.count_runs(own, shifts)
   }
 

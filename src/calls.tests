@@ -44,6 +44,12 @@ test "a job is in the background unless its answer was received" {
   expect not pair(job + asked("j", "r", "web", 4, 10))[0].is_background()
 }
 
+test "a sending that's in both services counts once" {
+  sent: List<Entry> = [logged("a", "r", :sent, "web", 1)]
+  run = each([], ran("a", "r", "db", 2, 3))
+  expect pair(sent + sent + run) == pair(sent + run)
+}
+
 test "order and repeats make no difference" (drawn: List<Drawn>) {
   entries = drawn.map(it => it.entry())
   expect pair(entries.reversed() + entries) == pair(entries)
