@@ -224,6 +224,10 @@ test "a refusal says which option or setting is at fault" {
     ("r --timeout 0s", "more than 0s"),
     ("--wait 0s", "REQUEST"),
     ("r --first-attempt=0 --wait 15s", "APP_LOGS_URL"),
+    ("r --verbose", "unknown option"),
+    ("r s", "too many arguments"),
+    ("r --timeout soon", "length of time"),
+    ("", "too few arguments"),
   )
   scenarios.run(main, autostart: false, () => {
     run = run_command(arguments)
@@ -1254,6 +1258,15 @@ test "nor without the run of a sending that wasn't answered" {
   expect told.exit_code == 1 and told.rest == lacks_a_run
 }
 
+test "a proxy that logs the same error doesn't excuse a lost run" {
+  proxy =
+    failing(:received, "busy", asked("c", "r", "p", 101, 299)) + asked("c", "r", "p", 401, 899)
+  told = told_of(1000, busy_then_answered((none, none)) + proxy)
+  expect told.exit_code == 1 and told.rest == lacks_a_run
+  expect told.timeline[1] == "100 800 800 │ c on a [start missing, finish missing]"
+  expect told.shares() == ["200 r", "800 │ c"]
+}
+
 test "a lost run's child needn't fit the run that was found" {
   others = ran("q", "c", "db", 410, 560) + ran("d", "r", "db", 920, 980)
   told = told_of(1000, busy_then_answered((none, none)) + others)
@@ -1371,6 +1384,15 @@ test "nor does the late child of a sending with no start or finish" {
   expect told.shares() == ["2000 r", "800 │ c", "200 │ d"]
 }
 
+test "the early child of a sending with no start or finish moves no clock" {
+  sendings = sending(none, 100, 600, "timeout") + sending(none, 650, 900)
+  told = told_of(1000, sendings + ran("c", "r", "b", 652, 898) + ran("q", "c", "db", 200, 300))
+  expect told.exit_code == 0 and told.rest == [nothing_missing]
+  expect told.timeline[1] == "100 800 700 │ c on b"
+  expect told.timeline.last() == "200 100 100 │ │ q on db"
+  expect told.shares() == ["200 r", "700 │ c", "100 │ │ q"]
+}
+
 test "a child that began before the call was sent still shows a slow clock" {
   (numbers, moved) = each(((1, 2), "db by +3600 ms"), ((none, none), "db by +4152 ms"))
   expect told_of(3000, skewed("db", -5000, unlogged_try(numbers))).rest[1].starts_with(moved)
@@ -1434,4 +1456,25 @@ test "a slow clock under the last try is the only one that's moved" {
   expect told.top[1] == "Retries cost 590 ms of that."
   expect told.shares()
     == ["210 r", "90 │ c", "500 │ │ try 1 of c", "20 │ │ try 2 of c", "180 │ │ │ q"]
+}
+
+// ## Limits that README.md gives
+
+test "a call's share of the chain can be larger than its own time" {
+  children =
+    ran("x", "r", "db", 0, 10) + ran("y", "r", "db", 0, 900) + ran("z", "r", "db", 400, 950)
+  told = told_of(1000, children)
+  expect told.exit_code == 0 and told.rest == [nothing_missing]
+  expect told.timeline[0] == "0 1000 50 r on web"
+  expect told.chain == ["440 r", "10 │ x", "550 │ z"]
+}
+
+test "a fast clock under a background job sets its child's clock forward" {
+  job = as_job([logged("j", "r", :sent, "web", 900)] + ran("j", "r", "w", 1300, 1500))
+  told = told_of(1000, job + ran("q", "j", "db", 1012, 1188))
+  expect told.exit_code == 0 and told.rest.last() == nothing_missing
+  expect told.moved() == ["db by +288"]
+  expect told.timeline.has("1300 200 24 │ job j on w")
+  expect told.timeline.has("1300 176 176 │ │ q on db")
+  expect told.chain == ["1000 r"]
 }
