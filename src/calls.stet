@@ -46,7 +46,15 @@ pub data Split { sent: Reading?, received: Reading?, other_readings: List<(Event
 
 pub fn Call.key(self) -> CallKey { CallKey { id: @id, attempt: @attempt } }
 
-pub fn Call.reading_of(self, event: Event) -> Reading? {
+// ## Which reading to use
+//
+// These four only differ for a call that was retried.
+// - `found_reading` is the first sending or start, or the last finish or answer, in the logs.
+// - `exact_reading` is for timing the call, and for limiting the calls below it.
+// - `own_reading` is for what's shown on its own line, and has to fit its parent.
+// - `ordered_reading` is for checking its events against each other.
+
+pub fn Call.found_reading(self, event: Event) -> Reading? {
   match event {
     :sent => @sent
     :start => @start
@@ -56,10 +64,10 @@ pub fn Call.reading_of(self, event: Event) -> Reading? {
 }
 
 // The readings that it has, in the order in which they should have happened.
-pub fn Call.readings(self) -> List<(Event, Reading)> {
-  claim every (event, reading) in result { @reading_of(event) == reading }
+pub fn Call.found_readings(self) -> List<(Event, Reading)> {
+  claim every (event, reading) in result { @found_reading(event) == reading }
   claim every event: Event {
-    if @reading_of(event) is some(reading) { result.has((event, reading)) }
+    if @found_reading(event) is some(reading) { result.has((event, reading)) }
   }
 
   claim every later in 0..result.size {
@@ -74,14 +82,14 @@ pub fn Call.readings(self) -> List<(Event, Reading)> {
   readings
 }
 
-// The reading for this event, unless another run of the call went past it.
-pub fn Call.bound(self, event: Event) -> Reading? {
-  if @outrun.has(event) { none } else { @reading_of(event) }
-}
+// Every reading that was logged for it or its tries, for whichever run.
+pub fn Call.all_readings(self) -> List<(Event, Reading)> { @found_readings() + @other_readings }
 
-// The same, allowing for a run that left no entries, and may have been the first or the last.
-pub fn Call.outermost(self, event: Event) -> Reading? {
-  if @has_lost_run and event is :start | :finish { none } else { @bound(event) }
+// The one that was found, if it's really the first or the last. It isn't if another run went past
+// it, and may not be if a run left no entries.
+pub fn Call.exact_reading(self, event: Event) -> Reading? {
+  if @outrun.has(event) or (@has_lost_run and event is :start | :finish) { return none }
+  @found_reading(event)
 }
 
 pub fn Split.reading_of(self, event: Event) -> Reading? {
@@ -94,7 +102,7 @@ pub fn Split.reading_of(self, event: Event) -> Reading? {
 
 // A split call's own readings leave out those of its tries.
 pub spec fn Call.own_reading(self, event: Event) -> Reading? {
-  if @split is some(split) { split.reading_of(event) } else { @reading_of(event) }
+  if @split is some(split) { split.reading_of(event) } else { @found_reading(event) }
 }
 
 pub fn Call.own_readings(self) -> List<(Event, Reading)> {
@@ -107,45 +115,50 @@ pub fn Call.own_readings(self) -> List<(Event, Reading)> {
     every earlier in 0..later { Int(result[earlier].0) < Int(result[later].0) }
   }
 
-  if @split is none { @readings() } else { @bounds() }
+  if @split is none { @found_readings() } else { @ordered_readings() }
 }
 
 pub fn Call.own_other_readings(self) -> [(Event, Reading)] {
   if @split is some(split) { split.other_readings } else { @other_readings }
 }
 
-fn Call.own_bound(self, event: Event) -> Reading? {
-  if @split is some(split) { split.reading_of(event) } else { @bound(event) }
+// Its own reading, if that has to keep its place among the others. If another run went past it,
+// it needn't: an earlier run's finish may come before the only start that was found.
+fn Call.ordered_reading(self, event: Event) -> Reading? {
+  if @split is some(split) { return split.reading_of(event) }
+  if @outrun.has(event) { none } else { @found_reading(event) }
 }
 
-// Those of its own readings that are bounds.
-pub fn Call.bounds(self) -> List<(Event, Reading)> {
+pub fn Call.ordered_readings(self) -> List<(Event, Reading)> {
   claim every (event, reading) in result { @own_reading(event) == reading }
   claim every event: Event {
-    if @own_bound(event) is some(reading) { result.has((event, reading)) }
+    if @ordered_reading(event) is some(reading) { result.has((event, reading)) }
   }
 
   claim every later in 0..result.size {
     every earlier in 0..later { Int(result[earlier].0) < Int(result[later].0) }
   }
 
-  var bounds = List<(Event, Reading)>()
-  for event in Event.all { bounds.push((event, @own_bound(event) else continue)) }
-  bounds
-}
-
-// The nearest of its bounds that can't come after this event. A call may go on once its caller has
-// given up.
-pub fn Call.bound_before(self, event: Event) -> (Event, Reading)? {
-  claim if result is some((earlier, reading)) {
-    @own_bound(earlier) == reading and @must_precede(earlier, event)
+  var readings = List<(Event, Reading)>()
+  for event in Event.all {
+    readings.push((event, @ordered_reading(event) else continue))
   }
 
-  claim if event == :received and result?.0 == :start { @own_bound(:finish) is none }
+  readings
+}
+
+// The nearest of its ordered readings that can't come after this event. A call may go on once its
+// caller has given up.
+pub fn Call.ordered_before(self, event: Event) -> (Event, Reading)? {
+  claim if result is some((earlier, reading)) {
+    @ordered_reading(earlier) == reading and @must_precede(earlier, event)
+  }
+
+  claim if event == :received and result?.0 == :start { @ordered_reading(:finish) is none }
 
   for earlier in reverse Event.all[..Int(event)] {
     if @caller_gave_up and event == :received and earlier != :sent { continue }
-    if @own_bound(earlier) is some(reading) { return (earlier, reading) }
+    if @ordered_reading(earlier) is some(reading) { return (earlier, reading) }
   }
 
   none
@@ -162,21 +175,27 @@ pub fn Call.awaited_before(self, event: Event) -> (Event, Reading)? {
       }
   }
 
-  before = try @bound_before(event)
+  before = try @ordered_before(event)
   if before.0 != :finish { return before }
 
   awaited = @awaited_finishes else return before
-  if awaited.last() is some(finish) { (:finish, finish) } else { (:sent, try @own_bound(:sent)) }
+  if awaited.last() is some(finish) {
+    (:finish, finish)
+  } else {
+    (:sent, try @ordered_reading(:sent))
+  }
 }
 
 pub spec fn Call.has_spare_runs(self) -> Bool {
-  @split is none and @bound(:finish) is not none and @awaited_finishes is not none
+  @split is none and @ordered_reading(:finish) is not none and @awaited_finishes is not none
 }
 
 pub spec fn Call.must_precede(self, earlier: Event, later: Event) -> Bool {
   Int(earlier) < Int(later)
     and not (@caller_gave_up and earlier is :start | :finish and later == :received)
 }
+
+// ## What its readings show
 
 // A parent doesn't wait for a job, unless it logged that it received the job's answer.
 pub fn Call.is_background(self) -> Bool { @is_job and @received is none }
@@ -187,7 +206,7 @@ pub fn Call.opening(self) -> Event {
 }
 
 pub fn Call.is_unanswered(self) -> Bool {
-  not @is_job and @sent is not none and @bound(:received) is none
+  not @is_job and @sent is not none and @exact_reading(:received) is none
 }
 
 pub fn Call.may_not_have_arrived(self) -> Bool {
@@ -198,12 +217,14 @@ pub fn Call.may_not_have_arrived(self) -> Bool {
 // many of one as of its partner. A split call's are looked for on its tries.
 pub fn Call.lacks(self, event: Event, partner: Event) -> Bool {
   if @split is not none or @may_not_have_arrived() { return false }
-  @outermost(event) is none or @count_logged(event) < @count_logged(partner)
+  @exact_reading(event) is none or @count_logged(event) < @count_logged(partner)
 }
 
 fn Call.count_logged(self, event: Event) -> Int {
-  Int(@reading_of(event) is not none) + @other_readings.count(((other, _)) => other == event)
+  Int(@found_reading(event) is not none) + @other_readings.count(((other, _)) => other == event)
 }
+
+// ## Pairing
 
 // A call has all of the entries with its identifier, and a try has those with its number too.
 pub spec fn CallKey.has(self, entry: Entry) -> Bool {
@@ -250,7 +271,7 @@ pub spec fn Call.is_read_from(self, key: CallKey, entries: [Entry]) -> Bool {
     and is_logged(entries, key, :received, @received)
     and if @split is none {
       @caller_gave_up
-        == (is_failed(entries, key, :received, @bound(:received))
+        == (is_failed(entries, key, :received, @exact_reading(:received))
           and not is_failed(entries, key, :finish, @finish))
     }
 }
@@ -366,14 +387,14 @@ fn call_of(own: [Entry], shifts: Shifts) -> Call {
   }
 
   prove are_tags(own, call.id, call.requests) or any entry in own { entry.id != own[0].id }
-  used = call.readings()
+  used = call.found_readings()
   call.other_parents = parents.filter(parent => parent != call.parent)
   call.other_readings =
     own.map(entry => (entry.event, entry.reading)).filter(it => not used.has(it))
   call.other_readings.dedup()
   call.outrun = outrun(own, :sent, :received, shifts) + outrun(own, :start, :finish, shifts)
-  call.caller_gave_up =
-    has_error(own, :received, call.bound(:received)) and not has_error(own, :finish, call.finish)
+  call.caller_gave_up = has_error(own, :received, call.exact_reading(:received))
+    and not has_error(own, :finish, call.finish)
 
   // Most calls were sent once, started and had no error, and then the counts show nothing.
   sendings = own.count(entry => entry.event == :sent)

@@ -59,7 +59,7 @@ test "no reading or parent is lost" (drawn: List<Drawn>) {
   calls = pair(drawn.map(it => it.entry()))
   for entry in drawn.map(it => it.entry()) {
     [call] = calls.filter(call => call.id == entry.id) else panic("expected one call")
-    expect (call.readings() + call.other_readings).has((entry.event, entry.reading))
+    expect call.all_readings().has((entry.event, entry.reading))
     if entry.parent is some(parent) {
       expect call.parent == parent or call.other_parents.has(parent)
     }

@@ -86,21 +86,21 @@ spec fn is_left_running(call: Call, whole: Call) -> Bool {
 
 // If the parent may have begun before the start that was found, its sending will do.
 spec fn begins_within(call: Call, parent: Call) -> Bool {
-  begins_after(call, parent.outermost(:start) else parent.bound(:sent))
+  begins_after(call, parent.exact_reading(:start) else parent.exact_reading(:sent))
     or (parent.may_have_begun_sooner
-      and parent.bound(:sent) is not none
-      and begins_after(call, parent.bound(:sent)))
+      and parent.exact_reading(:sent) is not none
+      and begins_after(call, parent.exact_reading(:sent)))
 }
 
 spec fn lies_within(call: Call, parent: Call, calls: [Call]) -> Bool {
-  end = if parent.caller_gave_up { none } else { parent.bound(:received) }
+  end = if parent.caller_gave_up { none } else { parent.exact_reading(:received) }
   begins_within(call, parent)
     and (may_outlast(call)
       or (call.attempt is not none and every whole in calls {
         if is_try_of(call, whole) { may_outlast(whole) or is_left_running(call, whole) }
       })
       or parent.may_have_hung
-      or ends_before(call, parent.outermost(:finish) else end))
+      or ends_before(call, parent.exact_reading(:finish) else end))
 }
 
 spec fn lies_within_whole(call: Call, whole: Call) -> Bool {
@@ -133,7 +133,7 @@ pub spec fn already_fit(calls: [Call]) -> Bool {
             and if beginning_of(parent) is none {
               every above in calls {
                 if above.attempt is none and descends(calls, parent.id, above.id) {
-                  begins_after(call, above.outermost(:start) else above.bound(:sent))
+                  begins_after(call, above.exact_reading(:start) else above.exact_reading(:sent))
                 }
               }
             }
@@ -230,7 +230,7 @@ spec fn Clocks.moved(self, reading: Reading) -> Moment { reading.time + @shift(r
 // The moment is the call's reading plus its machine's adjustment. For a split call, it's the
 // earliest such sending or start, or the latest finish or answer.
 pub spec fn Clocks.is_time_of(self, call: Call, event: Event, moment: Moment) -> Bool {
-  chosen = call.reading_of(event) else return false
+  chosen = call.found_reading(event) else return false
   kept = @moved(chosen)
   if call.split is none { return moment == kept }
   (moment == kept or any (other, reading) in call.other_readings {
@@ -252,10 +252,10 @@ pub fn Clocks.time_of(self, call: Call, event: Event) -> Moment? {
   claim if result is some(moment) {
     @is_time_of(call, event, moment)
   } else {
-    call.reading_of(event) is none
+    call.found_reading(event) is none
   }
 
-  var outermost = @adjusted(try call.reading_of(event))
+  var outermost = @adjusted(try call.found_reading(event))
   if call.split is none { return outermost }
 
   for (other, reading) in call.other_readings {
@@ -277,7 +277,7 @@ fn number_hosts(calls: [Call], reference: Str) -> Map<Text, Size> {
   var hosts = Map<Text, Size>()
   hosts[reference] = 0
   for call in calls {
-    for (_, reading) in call.readings() + call.other_readings {
+    for (_, reading) in call.all_readings() {
       if not hosts.has(reading.host) { hosts[reading.host] = hosts.size }
     }
   }
@@ -356,8 +356,8 @@ fn mark(call: Size, logged: (Event, Reading)) -> Mark {
 fn own_orders(call: Call, at: Size) -> List<Order> {
   claim if is_in_order(call) { already_hold(result) }
 
-  call.bounds().filter_map(bound => {
-    (earlier, later) = (mark(at, try call.awaited_before(bound.0)), mark(at, bound))
+  call.ordered_readings().filter_map(logged => {
+    (earlier, later) = (mark(at, try call.awaited_before(logged.0)), mark(at, logged))
     if later.event == :received {
       Order { outer: later, inner: earlier }
     } else {
@@ -374,21 +374,27 @@ fn is_awaited_to_its_end(call: Call) -> Bool {
 // A try's own `sent` or `received` may be the call's outermost, so only one with no number limits
 // it.
 fn limit_on_try(whole: Call, call: Call, event: Event) -> Reading? {
-  if call.reading_of(event) is none { whole.bound(event) } else { whole.split?.reading_of(event) }
+  if call.found_reading(event) is none {
+    whole.exact_reading(event)
+  } else {
+    whole.split?.reading_of(event)
+  }
 }
 
 fn beginning_of(call: Call) -> (Event, Reading)? {
-  if call.outermost(:start) is some(start) {
+  if call.exact_reading(:start) is some(start) {
     (:start, start)
   } else {
-    (:sent, try call.bound(:sent))
+    (:sent, try call.exact_reading(:sent))
   }
 }
 
 // A child that began once the call was sent may be from a run that left no start. One that began
 // even sooner is on a wrong clock, and nothing suggests such a run.
 fn beginning_for(child: Reading, call: Call) -> (Event, Reading)? {
-  if call.may_have_begun_sooner and call.bound(:sent) is some(sent) and sent.time <= child.time {
+  if call.may_have_begun_sooner
+      and call.exact_reading(:sent) is some(sent)
+      and sent.time <= child.time {
     (:sent, sent)
   } else {
     beginning_of(call)
@@ -397,8 +403,8 @@ fn beginning_for(child: Reading, call: Call) -> (Event, Reading)? {
 
 fn ending_of(call: Call) -> (Event, Reading)? {
   if call.may_have_hung { return none }
-  if call.outermost(:finish) is some(finish) { return (:finish, finish) }
-  if call.caller_gave_up { none } else { (:received, try call.bound(:received)) }
+  if call.exact_reading(:finish) is some(finish) { return (:finish, finish) }
+  if call.caller_gave_up { none } else { (:received, try call.exact_reading(:received)) }
 }
 
 // The beginning of the nearest of its ancestors that has one.

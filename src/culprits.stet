@@ -52,9 +52,8 @@ fn for_every_run(orders: [Order], paired: [Call]) -> List<Order> {
 
 // The call's readings that this order's `outer` limits just as it does its `inner`.
 fn held_alike(order: Order, call: Call) -> List<(Event, Reading)> {
-  alike = (call.readings() + call.other_readings).filter(
-    ((event, _)) => is_of_a_run(event) == is_of_a_run(order.inner.event)
-  )
+  alike =
+    call.all_readings().filter(((event, _)) => is_of_a_run(event) == is_of_a_run(order.inner.event))
   if order.outer.call != order.inner.call { return alike }
 
   // Nothing says which start goes with which finish, or which sending with which answer.
@@ -69,7 +68,7 @@ fn rivals_in(paired: [Call]) -> Rivals {
   for at, call in paired {
     if call.other_readings.is_empty() { continue }
 
-    for (event, reading) in (call.readings() + call.other_readings).sorted_by(outermost_first) {
+    for (event, reading) in call.all_readings().sorted_by(outermost_first) {
       // A split call's own sending and answer limit its tries', so those are no rivals.
       if call.split is not none and not is_of_a_run(event) { continue }
       edit by_host = rivals.get_or_insert((at, event), Map())

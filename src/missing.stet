@@ -45,7 +45,7 @@ spec fn oldest_ancestor(lines: [Line], at: Int) -> Int {
 }
 
 spec fn times_logged(call: Call, event: Event) -> Int {
-  Int(call.reading_of(event) is not none)
+  Int(call.found_reading(event) is not none)
     + call.other_readings.count(((other, _)) => other == event)
 }
 
@@ -67,7 +67,9 @@ spec fn lacks_one(call: Call, event: Event, partner: Event) -> Bool {
   if call.split is not none { return false }
   if call.has_lost_run { return true }
   if call.caller_gave_up and call.start is none and call.finish is none { return false }
-  call.bound(event) is none or times_logged(call, event) < times_logged(call, partner)
+  call.found_reading(event) is none
+    or call.outrun.has(event)
+    or times_logged(call, event) < times_logged(call, partner)
 }
 
 pub spec fn is_missing(told: Story, at: Int, lack: Lack) -> Bool {

@@ -172,8 +172,8 @@ fn overrun(call: Call, clocks: Clocks) -> Duration? {
 // What's still out of order once the clocks have been adjusted.
 fn misfits(told: Story, at: Size, call: Call) -> List<Text> {
   var found = List<Text>()
-  for (second, later) in call.bounds() {
-    (first, earlier) = call.bound_before(second) else continue
+  for (second, later) in call.ordered_readings() {
+    (first, earlier) = call.ordered_before(second) else continue
     (first_time, second_time) = (told.clocks.adjusted(earlier), told.clocks.adjusted(later))
     if second_time < first_time {
       difference = milliseconds(first_time - second_time)

@@ -72,12 +72,12 @@ spec fn closing_of(call: Call) -> Event {
 
 spec fn Line.first_reading(self) -> Reading? {
   call = try @call
-  call.outermost(opening_of(call))
+  call.exact_reading(opening_of(call))
 }
 
 spec fn Line.last_reading(self) -> Reading? {
   call = try @call
-  call.outermost(closing_of(call))
+  call.exact_reading(closing_of(call))
 }
 
 spec fn Line.has_all_its_times(self) -> Bool {
@@ -112,7 +112,7 @@ spec fn Line.is_abandoned(self, lines: [Line]) -> Bool {
   @call is some(call)
     and (not call.is_job or call.received is not none)
     and call.sent is not none
-    and call.bound(:received) is none
+    and call.exact_reading(:received) is none
     and @row.parent is some(parent)
     and parent < lines.size
     and lines[parent].span is some(outer)
@@ -199,7 +199,7 @@ pub fn assemble(request: Id, entries: [Entry], shared_ancestors: Set<Id> = Set()
   (settled, reconciled) = try reconcile_with_root(request, entries, rough, shared_ancestors)
   spec as_paired = settled
   var paired = settled
-  paired.sort_by(call => (call.attempt else 1, reconciled.adjusted(call.readings()[0].1)))
+  paired.sort_by(call => (call.attempt else 1, reconciled.adjusted(call.found_readings()[0].1)))
 
   var lines = nested_lines(paired, begins_of(paired, reconciled))
   spec nested = lines
@@ -251,7 +251,7 @@ fn begins_of(paired: [Call], reconciled: Clocks) -> Begins {
   time_lines(edit lines, reconciled)
   for line in lines {
     call = line.call else continue
-    begins[call.key()] = line.span?.begin else reconciled.adjusted(call.readings()[0].1)
+    begins[call.key()] = line.span?.begin else reconciled.adjusted(call.found_readings()[0].1)
   }
 
   begins
@@ -463,7 +463,7 @@ fn reference_host(
   if paired.is_empty() { return none }
 
   in_order = paired.sorted_by(call => {
-    (_, first) = call.readings()[0]
+    (_, first) = call.found_readings()[0]
     reconciled?.adjusted(first) else first.time
   })
 
@@ -471,7 +471,7 @@ fn reference_host(
   root = root_of(lines, request, shared_ancestors)
   call = lines[root..].first_where(line => line.call is not none)?.call
     else panic("a gap has a call below it")
-  (call.start else call.finish else call.readings()[0].1).host
+  (call.start else call.finish else call.found_readings()[0].1).host
 }
 
 fn awaited_spans(lines: [Line], at: Size) -> List<Span> {
@@ -497,13 +497,17 @@ fn Line.set_times(edit self, children: [Span], reconciled: Clocks) {
   if @call is some(logged) {
     opening = logged.opening()
     closing: Event = if logged.received is none { :finish } else { :received }
-    begin = if logged.outermost(opening) is none {
+    begin = if logged.exact_reading(opening) is none {
       none
     } else {
       reconciled.time_of(logged, opening)
     }
 
-    end = if logged.outermost(closing) is none { none } else { reconciled.time_of(logged, closing) }
+    end = if logged.exact_reading(closing) is none {
+      none
+    } else {
+      reconciled.time_of(logged, closing)
+    }
 
     // To cover a child that's really another try's would be to cover the pause between the two.
     if logged.attempt is some(number) and number > 1 { begins.clear() }
@@ -524,7 +528,7 @@ fn Line.set_times(edit self, children: [Span], reconciled: Clocks) {
 // Moments at which the call was running. A job's time in its queue is apart. Its other runs only
 // count on the machines that its own readings came from, as nothing has checked the other clocks.
 fn times_running(call: Call, reconciled: Clocks) -> List<Moment> {
-  readings = call.readings()
+  readings = call.found_readings()
   others = call.other_readings.filter(((_, other)) => {
     readings.any(((_, reading)) => reading.host == other.host)
   })
@@ -555,7 +559,9 @@ fn mark_abandoned(edit lines: List<Line>, reconciled: Clocks) {
 // The line's parent, if that abandoned it.
 fn abandoned_by(lines: [Line], at: Size) -> Size? {
   call = try lines[at].call
-  if call.is_background() or call.sent is none or call.bound(:received) is not none { return none }
+  if call.is_background() or call.sent is none or call.exact_reading(:received) is not none {
+    return none
+  }
 
   parent = try lines[at].row.parent
   (span, outer) = (try lines[at].span, try lines[parent].span)
@@ -564,7 +570,7 @@ fn abandoned_by(lines: [Line], at: Size) -> Size? {
 
 fn last_sent(line: Line, reconciled: Clocks) -> Moment? {
   call = try line.call
-  (call.readings() + call.other_readings)
+  call.all_readings()
     .filter(((event, _)) => event == :sent)
     .map(((_, reading)) => reconciled.adjusted(reading))
     .max()

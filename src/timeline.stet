@@ -52,7 +52,7 @@ fn write_remark(margin: Str, remark: Str, print: fn(Str)) { print("{margin}│ -
 fn window_of(told: Story) -> Span {
   if told.lines[told.root].span is some(span) and span.length() > 0s { return span }
 
-  readings = told.lines.flat_map(line => line.call?.readings() else [])
+  readings = told.lines.flat_map(line => line.call?.found_readings() else [])
   moments = readings.map(((_, reading)) => told.clocks.adjusted(reading))
   (some(begin), some(end)) = (moments.min(), moments.max()) else panic("a story has a reading")
   Span { begin, end }

@@ -169,7 +169,7 @@ fn tries_of(call: Call, numbers: [Attempt], own: [Entry], shifts: Shifts) -> Lis
   tries
 }
 
-fn has_beginning(call: Call) -> Bool { call.bound(call.opening()) is not none }
+fn has_beginning(call: Call) -> Bool { call.exact_reading(call.opening()) is not none }
 
 spec fn are_rising(numbers: [Attempt]) -> Bool {
   every later in 0..numbers.size {
@@ -252,16 +252,14 @@ fn whole_of(call: Call, own: [Entry], tries: [Call], shifts: Shifts) -> Call {
 
   paired = calls.pair(own.filter(entry => entry.attempt is none), shifts)
   rest = paired.first()
-  bounds = rest?.bounds() else []
+  kept = rest?.ordered_readings() else []
   gave_up = rest?.caller_gave_up == true
     and rest?.received == call.received
     and not has_last_try_failed(own)
   split = Split {
-    sent: rest?.bound(:sent),
-    received: rest?.bound(:received),
-    other_readings: (rest.map(it => it.readings() + it.other_readings) else []).filter(
-      it => not bounds.has(it)
-    ),
+    sent: rest?.exact_reading(:sent),
+    received: rest?.exact_reading(:received),
+    other_readings: (rest.map(it => it.all_readings()) else []).filter(it => not kept.has(it)),
   }
 
   // A sending with no number may have led to any of the runs, or to one that left no entries.
@@ -301,13 +299,13 @@ fn was_left(call: Call) -> Bool { call.caller_gave_up or call.is_unanswered() }
 
 // Whether a try that lacks this event may have gone past the whole call's reading for it.
 fn is_outrun(call: Call, split: Split, tries: [Call], event: Event, shifts: Shifts) -> Bool {
-  time = shifted(call.reading_of(event) else return false, shifts)
+  time = shifted(call.found_reading(event) else return false, shifts)
   (first, last) = (tries[0], tries[tries.size - 1])
-  lacking = tries.filter(it => it.bound(event) is none)
+  lacking = tries.filter(it => it.exact_reading(event) is none)
   others = lacking
-    .flat_map(it => it.readings())
+    .flat_map(it => it.found_readings())
     .map(((other, reading)) => (other, shifted(reading, shifts)))
-  first_lacks_it = first.attempt != 1 or first.bound(event) is none
+  first_lacks_it = first.attempt != 1 or first.exact_reading(event) is none
   match event {
     :sent => call.outrun.has(:sent)
       or (first_lacks_it and split.sent.map(it => shifted(it, shifts)) != time)
@@ -316,7 +314,7 @@ fn is_outrun(call: Call, split: Split, tries: [Call], event: Event, shifts: Shif
     :start => first_lacks_it
       or others.any(((_, other)) => other < time)
       or (was_left(first) and (last.attempt != tries.size or lacking.any(it => it.sent is none)))
-    :finish => (last.bound(:finish) is none and last.bound(:received) is none)
+    :finish => (last.exact_reading(:finish) is none and last.exact_reading(:received) is none)
       or others.any(((_, other)) => other > time)
 
     // A try that was sent before the last answer may just be a hedge that lost.

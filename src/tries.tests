@@ -48,7 +48,7 @@ test "a retry that's sent in the same instant as the last answer went past it" {
 
 test "a hedge that lost doesn't make the answer a mere bound" {
   hedged = tried(1, "a", 10, 40) + without([:received], tried(2, "b", 20, 900))
-  expect pair(hedged)[0].bound(:received) == on("web", 40)
+  expect pair(hedged)[0].exact_reading(:received) == on("web", 40)
 }
 
 fn gave_up_at(ms: Int) -> List<Entry> {
@@ -76,8 +76,9 @@ test "but not if its highest try has an error on any finish" {
 
 test "a try may be sent after its caller gave up, but the whole call may not" {
   entries = tried(1, "a", 10, 20) + gave_up_at(40) + without([:received], tried(2, "b", 50, 60))
-  expect pair(entries)[0].caller_gave_up and pair(entries)[0].bound(:received) == on("web", 40)
+  expect pair(entries)[0].caller_gave_up
+    and pair(entries)[0].exact_reading(:received) == on("web", 40)
 
   resent = pair(entries + [logged("c", "r", :sent, "web", 45)])[0]
-  expect not resent.caller_gave_up and resent.bound(:received) is none
+  expect not resent.caller_gave_up and resent.exact_reading(:received) is none
 }
