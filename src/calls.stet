@@ -8,7 +8,7 @@ pub data CallKey { id: Id, attempt: Attempt? = none }
 // A call, a background job, or one try of either. Each has at least one of the four readings.
 pub data Call {
   id: Id,
-  attempt: Attempt? = none,  // only for a try
+  form: Form = :unsplit(Unsplit {}),
   name: Text? = none,
   parent: Id? = none,
   is_job: Bool = false,
@@ -26,25 +26,68 @@ pub data Call {
   // Its `received` has an error and its `finish` has none, as after a timeout or a refusal. For a
   // split call, that's a last `received` with no number, and any `finish` of its highest try.
   caller_gave_up: Bool = false,
-  // For a call that isn't split, that it was sent more often than its runs and errors account for.
+  unlogged_run: UnloggedRun = UnloggedRun {},
+}
+
+pub type Form =
+  | unsplit(Unsplit)  // a call with no tries below it, though it may have run several times
+  | split(Split)      // a call whose tries come below it, and whose readings include theirs
+  | one_try(Try)
+
+pub data Unsplit {
+  // It was sent more often than its runs and errors account for.
   has_lost_run: Bool = false,
   // If it has spare runs, which its caller may have given up on, the other runs' finishes in order.
   awaited_finishes: List<Reading>? = none,
-  // A sending or a try may not have been waited for to its end, and there's no finish for it.
-  may_have_hung: Bool = false,
-  // A sending was answered with an error by the time of its first start, and may have run unseen.
-  may_have_begun_sooner: Bool = false,
-  // If it's split into tries, the readings above include theirs.
-  split: Split? = none,
-  // For a try, that a later one's beginning isn't known, so its children may be under this one.
-  may_have_strays: Bool = false,
   lost_tries: Size = 0,  // how many are known to have no entries
 }
 
 // The readings are those with no number, which belong to the whole call.
-pub data Split { sent: Reading?, received: Reading?, other_readings: List<(Event, Reading)> }
+pub data Split {
+  sent: Reading?,
+  received: Reading?,
+  other_readings: List<(Event, Reading)>,
+  lost_tries: Size,
+}
 
-pub fn Call.key(self) -> CallKey { CallKey { id: @id, attempt: @attempt } }
+pub data Try {
+  attempt: Attempt,
+  awaited_finishes: List<Reading>? = none,  // as for an unsplit call, if the try was sent again
+  // A later try's beginning isn't known, so that one's children may be under this one.
+  may_have_strays: Bool = false,
+}
+
+// A sending or a try that wasn't waited for to its end may have run without logging all of that.
+// These say how such a run may have gone past the call's readings, and its children with it.
+pub data UnloggedRun { may_start_sooner: Bool = false, may_finish_later: Bool = false }
+
+pub fn Call.attempt(self) -> Attempt? {
+  if @form is :one_try(it) { it.attempt } else { none }
+}
+
+pub fn Call.key(self) -> CallKey { CallKey { id: @id, attempt: @attempt() } }
+
+pub fn Call.is_try(self) -> Bool { @form is :one_try(_) }
+
+pub fn Call.is_split(self) -> Bool { @form is :split(_) }
+
+pub fn Call.has_lost_run(self) -> Bool { @form is :unsplit(it) and it.has_lost_run }
+
+pub fn Call.lost_tries(self) -> Size {
+  match @form {
+    :unsplit(it) => it.lost_tries
+    :split(it) => it.lost_tries
+    :one_try(_) => 0
+  }
+}
+
+pub fn Call.awaited_finishes(self) -> read List<Reading>? {
+  match @form {
+    :unsplit(it) => it.awaited_finishes
+    :split(_) => none
+    :one_try(it) => it.awaited_finishes
+  }
+}
 
 // ## Which reading to use
 //
@@ -88,7 +131,7 @@ pub fn Call.all_readings(self) -> List<(Event, Reading)> { @found_readings() + @
 // The one that was found, if it's really the first or the last. It isn't if another run went past
 // it, and may not be if a run left no entries.
 pub fn Call.exact_reading(self, event: Event) -> Reading? {
-  if @outrun.has(event) or (@has_lost_run and event is :start | :finish) { return none }
+  if @outrun.has(event) or (@has_lost_run() and event is :start | :finish) { return none }
   @found_reading(event)
 }
 
@@ -102,7 +145,7 @@ pub fn Split.reading_of(self, event: Event) -> Reading? {
 
 // A split call's own readings leave out those of its tries.
 pub spec fn Call.own_reading(self, event: Event) -> Reading? {
-  if @split is some(split) { split.reading_of(event) } else { @found_reading(event) }
+  if @form is :split(split) { split.reading_of(event) } else { @found_reading(event) }
 }
 
 pub fn Call.own_readings(self) -> List<(Event, Reading)> {
@@ -115,17 +158,17 @@ pub fn Call.own_readings(self) -> List<(Event, Reading)> {
     every earlier in 0..later { Int(result[earlier].0) < Int(result[later].0) }
   }
 
-  if @split is none { @found_readings() } else { @ordered_readings() }
+  if not @is_split() { @found_readings() } else { @ordered_readings() }
 }
 
 pub fn Call.own_other_readings(self) -> [(Event, Reading)] {
-  if @split is some(split) { split.other_readings } else { @other_readings }
+  if @form is :split(split) { split.other_readings } else { @other_readings }
 }
 
 // Its own reading, if that has to keep its place among the others. If another run went past it,
 // it needn't: an earlier run's finish may come before the only start that was found.
 fn Call.ordered_reading(self, event: Event) -> Reading? {
-  if @split is some(split) { return split.reading_of(event) }
+  if @form is :split(split) { return split.reading_of(event) }
   if @outrun.has(event) { none } else { @found_reading(event) }
 }
 
@@ -169,7 +212,7 @@ pub fn Call.awaited_before(self, event: Event) -> (Event, Reading)? {
   claim if result is some((earlier, reading)) {
     @must_precede(earlier, event)
       and if event == :received and earlier != :sent and @has_spare_runs() {
-        @awaited_finishes?.has(reading) == true
+        @awaited_finishes()?.has(reading) == true
       } else {
         @own_reading(earlier) == reading
       }
@@ -178,7 +221,7 @@ pub fn Call.awaited_before(self, event: Event) -> (Event, Reading)? {
   before = try @ordered_before(event)
   if before.0 != :finish { return before }
 
-  awaited = @awaited_finishes else return before
+  awaited = @awaited_finishes() else return before
   if awaited.last() is some(finish) {
     (:finish, finish)
   } else {
@@ -187,7 +230,7 @@ pub fn Call.awaited_before(self, event: Event) -> (Event, Reading)? {
 }
 
 pub spec fn Call.has_spare_runs(self) -> Bool {
-  @split is none and @ordered_reading(:finish) is not none and @awaited_finishes is not none
+  not @is_split() and @ordered_reading(:finish) is not none and @awaited_finishes() is not none
 }
 
 pub spec fn Call.must_precede(self, earlier: Event, later: Event) -> Bool {
@@ -210,13 +253,13 @@ pub fn Call.is_unanswered(self) -> Bool {
 }
 
 pub fn Call.may_not_have_arrived(self) -> Bool {
-  @caller_gave_up and @start is none and @finish is none and not @has_lost_run
+  @caller_gave_up and @start is none and @finish is none and not @has_lost_run()
 }
 
 // Whether a start or a finish is known to be missing. A call that ran more than once should have as
 // many of one as of its partner. A split call's are looked for on its tries.
 pub fn Call.lacks(self, event: Event, partner: Event) -> Bool {
-  if @split is not none or @may_not_have_arrived() { return false }
+  if @is_split() or @may_not_have_arrived() { return false }
   @exact_reading(event) is none or @count_logged(event) < @count_logged(partner)
 }
 
@@ -269,7 +312,7 @@ pub spec fn Call.is_read_from(self, key: CallKey, entries: [Entry]) -> Bool {
     and is_logged(entries, key, :start, @start)
     and is_logged(entries, key, :finish, @finish)
     and is_logged(entries, key, :received, @received)
-    and if @split is none {
+    and if not @is_split() {
       @caller_gave_up
         == (is_failed(entries, key, :received, @exact_reading(:received))
           and not is_failed(entries, key, :finish, @finish))
@@ -280,13 +323,13 @@ pub spec fn Call.is_read_from(self, key: CallKey, entries: [Entry]) -> Bool {
 pub spec fn Call.is_made_from(self, entries: [Entry]) -> Bool {
   @is_read_from(@key(), entries)
     and is_recorded_parent(entries, @id, @parent)
-    and if @attempt is none {
+    and if not @is_try() {
       @is_job == (any entry in entries { entry.id == @id and entry.is_job })
         and are_tags(entries, @id, @requests)
     }
 }
 
-pub spec fn Call.is_plain(self) -> Bool { @attempt is none and @split is none }
+pub spec fn Call.is_unsplit(self) -> Bool { @form is :unsplit(_) }
 
 // For each machine, how far its clock is taken to be behind.
 pub type Shifts = Map<Text, Duration>
@@ -342,7 +385,7 @@ pub fn pair(entries: [Entry], shifts: Shifts = Shifts()) -> List<Call> {
   }
 
   claim result.all_distinct(call => call.id)
-  claim every call in result { call.is_made_from(entries) and call.is_plain() }
+  claim every call in result { call.is_made_from(entries) and call.is_unsplit() }
 
   sorted = entries.sorted_by(
     entry => (
@@ -369,7 +412,7 @@ pub fn pair(entries: [Entry], shifts: Shifts = Shifts()) -> List<Call> {
 
 // `own` is one call's entries, in order of event and then of time.
 fn call_of(own: [Entry], shifts: Shifts) -> Call {
-  claim result.id == own[0].id and result.is_plain()
+  claim result.id == own[0].id and result.is_unsplit()
   claim if every entry in own { entry.id == own[0].id } { result.is_made_from(own) }
 
   parents = Set.of(own.filter_map(entry => entry.parent)).keys()
@@ -399,18 +442,19 @@ fn call_of(own: [Entry], shifts: Shifts) -> Call {
   // Most calls were sent once, started and had no error, and then the counts show nothing.
   sendings = own.count(entry => entry.event == :sent)
   if sendings > 1 or call.start is none or not call.errors.is_empty() {
-    call.count_runs(own, shifts)
+    tally = runs.tally(own)
+    call.form = :unsplit(Unsplit {
+      has_lost_run: tally.has_lost_run(),
+      awaited_finishes: tally.awaited_finishes(own),
+    })
+
+    call.unlogged_run = UnloggedRun {
+      may_start_sooner: tally.may_hide_a_start() and had_failed_by(call.start, own, shifts),
+      may_finish_later: tally.may_hide_a_finish(),
+    }
   }
 
   call
-}
-
-fn Call.count_runs(edit self, own: [Entry], shifts: Shifts) {
-  tally = runs.tally(own)
-  @has_lost_run = tally.has_lost_run()
-  @awaited_finishes = tally.awaited_finishes(own)
-  @may_have_hung = tally.may_hide_a_finish()
-  @may_have_begun_sooner = tally.may_hide_a_start() and had_failed_by(@start, own, shifts)
 }
 
 fn had_failed_by(reading: Reading?, own: [Entry], shifts: Shifts) -> Bool {

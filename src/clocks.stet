@@ -45,7 +45,7 @@ spec fn is_in_order(call: Call) -> Bool {
     }
   })
     and if call.has_spare_runs() and not call.caller_gave_up and call.received is some(answer) {
-      every finish in call.awaited_finishes else [] { finish.time <= answer.time }
+      every finish in call.awaited_finishes() else [] { finish.time <= answer.time }
     }
 }
 
@@ -76,7 +76,7 @@ spec fn may_outlast(call: Call) -> Bool {
 }
 
 spec fn is_try_of(call: Call, whole: Call) -> Bool {
-  call.attempt is not none and whole.id == call.id and whole.attempt is none
+  call.is_try() and whole.id == call.id and not whole.is_try()
 }
 
 // A try with no answer of its own may go on once its caller has given up on the whole call.
@@ -87,7 +87,7 @@ spec fn is_left_running(call: Call, whole: Call) -> Bool {
 // If the parent may have begun before the start that was found, its sending will do.
 spec fn begins_within(call: Call, parent: Call) -> Bool {
   begins_after(call, parent.exact_reading(:start) else parent.exact_reading(:sent))
-    or (parent.may_have_begun_sooner
+    or (parent.unlogged_run.may_start_sooner
       and parent.exact_reading(:sent) is not none
       and begins_after(call, parent.exact_reading(:sent)))
 }
@@ -96,10 +96,10 @@ spec fn lies_within(call: Call, parent: Call, calls: [Call]) -> Bool {
   end = if parent.caller_gave_up { none } else { parent.exact_reading(:received) }
   begins_within(call, parent)
     and (may_outlast(call)
-      or (call.attempt is not none and every whole in calls {
+      or (call.is_try() and every whole in calls {
         if is_try_of(call, whole) { may_outlast(whole) or is_left_running(call, whole) }
       })
-      or parent.may_have_hung
+      or parent.unlogged_run.may_finish_later
       or ends_before(call, parent.exact_reading(:finish) else end))
 }
 
@@ -128,11 +128,11 @@ pub spec fn already_fit(calls: [Call]) -> Bool {
   every call in calls {
     is_in_order(call) and every parent in calls {
       (if is_try_of(call, parent) { lies_within_whole(call, parent) })
-        and if call.parent == parent.id and parent.attempt is none {
+        and if call.parent == parent.id and not parent.is_try() {
           lies_within(call, parent, calls)
             and if beginning_of(parent) is none {
               every above in calls {
-                if above.attempt is none and descends(calls, parent.id, above.id) {
+                if not above.is_try() and descends(calls, parent.id, above.id) {
                   begins_after(call, above.exact_reading(:start) else above.exact_reading(:sent))
                 }
               }
@@ -232,7 +232,7 @@ spec fn Clocks.moved(self, reading: Reading) -> Moment { reading.time + @shift(r
 pub spec fn Clocks.is_time_of(self, call: Call, event: Event, moment: Moment) -> Bool {
   chosen = call.found_reading(event) else return false
   kept = @moved(chosen)
-  if call.split is none { return moment == kept }
+  if not call.is_split() { return moment == kept }
   (moment == kept or any (other, reading) in call.other_readings {
     other == event and moment == @moved(reading)
   })
@@ -256,7 +256,7 @@ pub fn Clocks.time_of(self, call: Call, event: Event) -> Moment? {
   }
 
   var outermost = @adjusted(try call.found_reading(event))
-  if call.split is none { return outermost }
+  if not call.is_split() { return outermost }
 
   for (other, reading) in call.other_readings {
     if other != event { continue }
@@ -287,7 +287,7 @@ fn number_hosts(calls: [Call], reference: Str) -> Map<Text, Size> {
 
 spec fn locates_calls(positions: Map<Id, Size>, calls: [Call]) -> Bool {
   every id, at in positions {
-    at < calls.size and calls[at].id == id and calls[at].attempt is none
+    at < calls.size and calls[at].id == id and not calls[at].is_try()
   }
 }
 
@@ -297,7 +297,7 @@ fn positions_by_id(calls: [Call]) -> Map<Id, Size> {
 
   var positions = Map<Id, Size>()
   for at, call in calls {
-    if call.attempt is none { positions[call.id] = at }
+    if not call.is_try() { positions[call.id] = at }
   }
 
   positions
@@ -316,7 +316,7 @@ pub fn orders(calls: [Call]) -> (List<Order>, List<Order>) {
 
     (first, last) = (mark(at, readings[0]), mark(at, readings[readings.size - 1]))
     var ends_in_time = is_awaited_to_its_end(call)
-    if call.attempt is not none {
+    if call.is_try() {
       whole_at = positions.get(call.id) else panic("a try comes with its call")
       whole = calls[whole_at]
       ends_in_time = ends_in_time
@@ -374,11 +374,8 @@ fn is_awaited_to_its_end(call: Call) -> Bool {
 // A try's own `sent` or `received` may be the call's outermost, so only one with no number limits
 // it.
 fn limit_on_try(whole: Call, call: Call, event: Event) -> Reading? {
-  if call.found_reading(event) is none {
-    whole.exact_reading(event)
-  } else {
-    whole.split?.reading_of(event)
-  }
+  if call.found_reading(event) is none { return whole.exact_reading(event) }
+  if whole.form is :split(split) { split.reading_of(event) } else { none }
 }
 
 fn beginning_of(call: Call) -> (Event, Reading)? {
@@ -392,7 +389,7 @@ fn beginning_of(call: Call) -> (Event, Reading)? {
 // A child that began once the call was sent may be from a run that left no start. One that began
 // even sooner is on a wrong clock, and nothing suggests such a run.
 fn beginning_for(child: Reading, call: Call) -> (Event, Reading)? {
-  if call.may_have_begun_sooner
+  if call.unlogged_run.may_start_sooner
       and call.exact_reading(:sent) is some(sent)
       and sent.time <= child.time {
     (:sent, sent)
@@ -402,7 +399,7 @@ fn beginning_for(child: Reading, call: Call) -> (Event, Reading)? {
 }
 
 fn ending_of(call: Call) -> (Event, Reading)? {
-  if call.may_have_hung { return none }
+  if call.unlogged_run.may_finish_later { return none }
   if call.exact_reading(:finish) is some(finish) { return (:finish, finish) }
   if call.caller_gave_up { none } else { (:received, try call.exact_reading(:received)) }
 }
@@ -413,14 +410,14 @@ fn beginning_above(calls: [Call], positions: Map<Id, Size>, from: Call) -> Mark?
   claim if result is some(found) {
     found.call < calls.size
       and descends(calls, from.id, calls[found.call].id)
-      and calls[found.call].attempt is none
+      and not calls[found.call].is_try()
       and beginning_of(calls[found.call]) == (found.event, found.reading)
   }
 
   var seen = Set<Size>(), at = try positions.get(try from.parent)
   while seen.add(at) {
     invariant at < calls.size and descends(calls, from.id, calls[at].id)
-    invariant calls[at].attempt is none
+    invariant not calls[at].is_try()
 
     if beginning_of(calls[at]) is some(began) { return mark(at, began) }
     at = try positions.get(try calls[at].parent)

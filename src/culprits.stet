@@ -41,7 +41,7 @@ fn for_every_run(orders: [Order], paired: [Call]) -> List<Order> {
   var all = copy orders
   for order in orders {
     call = paired[order.inner.call]
-    if call.split is not none or call.other_readings.is_empty() { continue }
+    if call.is_split() or call.other_readings.is_empty() { continue }
     for (event, reading) in held_alike(order, call) {
       all.push(Order { ..order, inner: Mark { ..order.inner, event, reading } })
     }
@@ -59,8 +59,8 @@ fn held_alike(order: Order, call: Call) -> List<(Event, Reading)> {
   // Nothing says which start goes with which finish, or which sending with which answer.
   if is_of_a_run(order.outer.event) == is_of_a_run(order.inner.event) { return [] }
   if order.is_opening() { return alike }
-  if call.awaited_finishes is some(awaited) { return awaited.map(finish => (:finish, finish)) }
-  alike.filter(((event, _)) => event == :finish or not call.may_have_hung)
+  if call.awaited_finishes() is some(awaited) { return awaited.map(finish => (:finish, finish)) }
+  alike.filter(((event, _)) => event == :finish or not call.unlogged_run.may_finish_later)
 }
 
 fn rivals_in(paired: [Call]) -> Rivals {
@@ -70,7 +70,7 @@ fn rivals_in(paired: [Call]) -> Rivals {
 
     for (event, reading) in call.all_readings().sorted_by(outermost_first) {
       // A split call's own sending and answer limit its tries', so those are no rivals.
-      if call.split is not none and not is_of_a_run(event) { continue }
+      if call.is_split() and not is_of_a_run(event) { continue }
       edit by_host = rivals.get_or_insert((at, event), Map())
       if not by_host.has(reading.host) { by_host[reading.host] = reading }
     }

@@ -29,7 +29,7 @@ pub data Piece { line: Size, lack: Lack }
 // ends are looked for on its tries.
 spec fn has_its_ends(line: Line) -> Bool {
   line.call is some(call)
-    and (call.split is not none
+    and (call.is_split()
       or ((call.start is none) == (call.finish is none)
         and (call.start is not none or call.caller_gave_up)))
 }
@@ -53,19 +53,18 @@ spec fn is_lacking(line: Line, is_top: Bool, lack: Lack) -> Bool {
   match lack {
     :all_entries => line.call is none and line.row.subject is not :looping_parent
     :true_parent => line.call is none and line.row.subject is :looping_parent
-    :parent =>
-      line.call is some(call) and call.attempt is none and call.parent is none and not is_top
+    :parent => line.call is some(call) and not call.is_try() and call.parent is none and not is_top
     :start => line.call is some(call) and lacks_one(call, :start, :finish)
     :finish => line.call is some(call) and lacks_one(call, :finish, :start)
-    :tries(count) => count > 0 and line.call?.lost_tries == count
+    :tries(count) => count > 0 and line.call?.lost_tries() == count
   }
 }
 
 // A whole run was lost, or the event wasn't logged for the outermost run, or was logged less often
 // than its partner.
 spec fn lacks_one(call: Call, event: Event, partner: Event) -> Bool {
-  if call.split is not none { return false }
-  if call.has_lost_run { return true }
+  if call.is_split() { return false }
+  if call.has_lost_run() { return true }
   if call.caller_gave_up and call.start is none and call.finish is none { return false }
   call.found_reading(event) is none
     or call.outrun.has(event)
@@ -109,7 +108,7 @@ pub spec fn is_complete(entries: [Entry]) -> Bool {
 
 // The line is an unsplit call or a try, and the entry is one of its own.
 spec fn is_line_of(line: Line, entry: Entry) -> Bool {
-  line.call is some(call) and call.split is none and call.key().has(entry)
+  line.call is some(call) and not call.is_split() and call.key().has(entry)
 }
 
 // Unless the entry belongs to a whole split call, a start and a finish or a failure go with it.
@@ -139,8 +138,8 @@ pub proof fn whole_story_is_complete(told: Story, entries: [Entry]) {
     prove not is_missing(told, at, :start) and not is_missing(told, at, :finish)
   }
 
-  prove every at, line in told.lines { line.call?.lost_tries == 0 } by {
-    prove not is_missing(told, at, :tries(line.call?.lost_tries else 0))
+  prove every at, line in told.lines { line.call?.lost_tries() == 0 } by {
+    prove not is_missing(told, at, :tries(line.call?.lost_tries() else 0))
   }
 
   prove every entry in entries { is_accompanied(entry, entries) } by {
@@ -199,8 +198,8 @@ fn lacks(line: Line, is_top: Bool) -> List<Lack> {
     else return [if line.row.subject is :looping_parent { :true_parent } else { :all_entries }]
 
   var found = List<Lack>()
-  if call.attempt is none and call.parent is none and not is_top { found.push(:parent) }
-  if call.lost_tries > 0 { found.push(:tries(call.lost_tries)) }
+  if not call.is_try() and call.parent is none and not is_top { found.push(:parent) }
+  if call.lost_tries() > 0 { found.push(:tries(call.lost_tries())) }
   if call.lacks(:start, :finish) { found.push(:start) }
   if call.lacks(:finish, :start) { found.push(:finish) }
   found

@@ -12,11 +12,11 @@ pub spec fn has_whole_calls(calls: [Call]) -> Bool {
 }
 
 spec fn has_key(calls: [Call], id: Id, attempt: Attempt?) -> Bool {
-  any call in calls { call.id == id and call.attempt == attempt }
+  any call in calls { call.id == id and call.attempt() == attempt }
 }
 
 spec fn may_go_under(call: Call, parent: CallKey?, calls: [Call]) -> Bool {
-  if call.attempt is not none { return parent == CallKey { id: call.id } }
+  if call.is_try() { return parent == CallKey { id: call.id } }
   above = parent else return call.parent is none
   call.parent == above.id and (above.attempt is none or has_key(calls, above.id, above.attempt))
 }
@@ -34,7 +34,7 @@ pub fn place(calls: [Call], begins: Begins) -> List<Node> {
 }
 
 fn parent_of(call: Call, by_call: Map<Id, Choices>, begins: Begins) -> CallKey? {
-  if call.attempt is not none { return CallKey { id: call.id } }
+  if call.is_try() { return CallKey { id: call.id } }
 
   id = try call.parent
   CallKey { id, attempt: by_call.get(id)?.choose(begins.get(call.key())) }
@@ -51,7 +51,7 @@ spec fn Choices.are_tries_of(self, id: Id, calls: [Call]) -> Bool {
 fn choices_by_call(calls: [Call], begins: Begins) -> Map<Id, Choices> {
   claim every id, choices in result { choices.are_tries_of(id, calls) }
 
-  tries = calls.filter_map(call => call.attempt.map(attempt => (call.id, attempt)))
+  tries = calls.filter_map(call => call.attempt().map(attempt => (call.id, attempt)))
   var by_call = Map<Id, Choices>()
   for (id, attempt) in tries.sorted_by(((_, attempt)) => attempt) {
     invariant every other, choices in by_call { choices.are_tries_of(other, calls) }

@@ -1,3 +1,4 @@
+import ./calls { Try }
 import ./samples { at }
 
 type Number = Int where 1 <= it <= 8
@@ -11,7 +12,7 @@ test "a child goes under the highest try that began no later than it did, or els
   var calls: List<Call> = [Call { id: "q", parent: "c" }, Call { id: "c" }], begins = Begins()
   begins[CallKey { id: "q" }] = at(child_began)
   for attempt, began in tries {
-    calls.push(Call { id: "c", attempt })
+    calls.push(Call { id: "c", form: :one_try(Try { attempt }) })
     begins[CallKey { id: "c", attempt }] = at(began)
   }
 

@@ -103,7 +103,7 @@ pub fn hidden_adjustments(told: Story, hidden: Hidden) -> List<Text> {
 // The line begins or ends at this moment, which it may have from a try or another call below it.
 fn borrows_end(line: Line, moment: Moment) -> Bool {
   span = line.span else return false
-  is_split = line.call?.split is not none
+  is_split = line.call?.is_split() == true
   (moment == span.begin and (not line.has_begin or is_split))
     or (moment == span.end and (not line.has_end or is_split))
 }
@@ -125,14 +125,14 @@ fn original(event: Event, reading: Reading) -> Text {
 
 // Time that the call spent away from its own machine.
 fn delays(call: Call, clocks: Clocks) -> List<Text> {
-  if call.split is not none and call.caller_gave_up { return [] }  // A late try says so itself.
+  if call.is_split() and call.caller_gave_up { return [] }  // A late try says so itself.
   if overrun(call, clocks) is some(late) {
     return ["it finished {milliseconds(late)} ms after its caller gave up"]
   }
 
   sending = call.sent else return []
   if call.is_unanswered() { return ["its caller logged no answer"] }
-  if call.split is some(split) and split.sent != call.sent { return [] }  // Its tries have those.
+  if call.form is :split(split) and split.sent != call.sent { return [] }  // Its tries have those.
   if call.is_background() and call.start is none {
     return ["it was queued: {original(:sent, sending)}"]
   }
@@ -140,7 +140,7 @@ fn delays(call: Call, clocks: Clocks) -> List<Text> {
   sent = clocks.adjusted(sending)
   start = clocks.time_of(call, :start) else return []
   if call.is_background() {
-    limit = if call.split is not none and call.outrun.has(:start) { "at most " } else { "" }
+    limit = if call.is_split() and call.outrun.has(:start) { "at most " } else { "" }
     return if start > sent {
       ["it was queued for {limit}{milliseconds(start - sent)} ms"]
     } else {
@@ -149,7 +149,7 @@ fn delays(call: Call, clocks: Clocks) -> List<Text> {
   }
 
   if not call.outrun.is_empty() { return [] }
-  if call.split is some(split) and split.received != call.received { return [] }
+  if call.form is :split(split) and split.received != call.received { return [] }
 
   // The time between two sendings may be the caller's own pause.
   if call.own_other_readings().any(((event, _)) => event is :sent | :received) { return [] }
@@ -185,7 +185,7 @@ fn misfits(told: Story, at: Size, call: Call) -> List<Text> {
   parent = told.lines[told.lines[at].row.parent else return found]
 
   // Which try a child is under is only a guess, so it's in order if it began within the whole call.
-  recorded = if parent.call?.attempt is none {
+  recorded = if parent.call?.attempt() is none {
     parent
   } else {
     told.lines[parent.row.parent else panic("a try is under its call")]

@@ -111,7 +111,7 @@ fn notes_on(line: Line) -> List<Text> {
   call = line.call else return []
   var notes = List<Text>()
   if line.given_up is not none { notes.push("never answered, so its share is a guess") }
-  if call.split is not none {
+  if call.is_split() {
     notes.push("between tries")
   } else if not call.other_readings.is_empty() {
     notes.push("logged more than once, so this may include pauses")

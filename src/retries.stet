@@ -8,7 +8,7 @@ spec fn has_try_above(told: Story, links: [Link], id: Id, number: Int) -> Bool {
     link.line < told.lines.size
       and told.lines[link.line].call is some(call)
       and call.id == id
-      and call.attempt is some(higher)
+      and call.attempt() is some(higher)
       and higher > number
   }
 }
@@ -17,7 +17,7 @@ spec fn has_try_above(told: Story, links: [Link], id: Id, number: Int) -> Bool {
 spec fn is_superseded(told: Story, links: [Link], at: Int) -> Bool {
   0 <= at < told.lines.size
     and told.lines[at].call is some(call)
-    and call.attempt is some(number)
+    and call.attempt() is some(number)
     and has_try_above(told, links, call.id, number)
 }
 
@@ -33,7 +33,7 @@ spec fn is_wasted(told: Story, links: [Link], at: Int) -> Bool {
 }
 
 spec fn cost_of_link(told: Story, links: [Link], link: Link) -> Int {
-  is_split = told.lines.get(link.line)?.call?.split is not none
+  is_split = told.lines.get(link.line)?.call?.is_split() == true
   if is_split or is_wasted(told, links, link.line) { link.share.micros() } else { 0 }
 }
 
@@ -54,7 +54,7 @@ pub fn cost(told: Story, links: [Link]) -> Duration {
     invariant micros == links[..at].sum(done => cost_of_link(told, links, done))
     invariant 0 <= micros <= links[..at].sum(done => done.share.micros())
 
-    if wasted[link.line] or told.lines[link.line].call?.split is not none {
+    if wasted[link.line] or told.lines[link.line].call?.is_split() == true {
       micros += link.share.micros()
     }
   }
@@ -73,7 +73,7 @@ fn mark_wasted(told: Story, links: [Link]) -> List<Bool> {
       and every done in 0..at { wasted[done] == is_wasted(told, links, done) }
 
     superseded = line.call is some(call)
-      and call.attempt is some(number)
+      and call.attempt() is some(number)
       and highest.get(call.id) is some(last)
       and number < last
     wasted.push(superseded or (line.row.parent is some(parent) and wasted[parent]))
@@ -98,7 +98,7 @@ fn highest_tries(told: Story, links: [Link]) -> Map<Id, Attempt> {
   for at, link in links {
     invariant are_highest(highest, told, links[..at])
 
-    if told.lines[link.line].call is some(call) and call.attempt is some(number) {
+    if told.lines[link.line].call is some(call) and call.attempt() is some(number) {
       highest[call.id] = max(highest.get(call.id) else number, number)
     }
   }

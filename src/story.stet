@@ -41,7 +41,7 @@ pub fn Line.waited_span(self) -> Span? {
 
 // The line is a try, a call that's not a job, or a job whose answer was received.
 pub spec fn Line.is_waited_for(self) -> Bool {
-  @call is some(call) and (call.attempt is not none or not call.is_job or call.received is not none)
+  @call is some(call) and (call.is_try() or not call.is_job or call.received is not none)
 }
 
 // Each line's `awaited` has all of the children that it waited for, and no other line.
@@ -139,9 +139,9 @@ pub type Story {
 
 // A try is under its call, and a call is under its recorded parent or one of that parent's tries.
 spec fn is_under_its_parent(rows: [Row], row: Row, call: Call) -> Bool {
-  at = row.parent else return call.attempt is none and call.parent is none
+  at = row.parent else return not call.is_try() and call.parent is none
   at < rows.size
-    and if call.attempt is none {
+    and if not call.is_try() {
       call.parent == rows[at].id
     } else {
       rows[at].id == call.id and rows[at].attempt is none and rows[at].subject is :call(_)
@@ -150,7 +150,7 @@ spec fn is_under_its_parent(rows: [Row], row: Row, call: Call) -> Bool {
 
 spec fn has_line(lines: [Line], id: Id, attempt: Attempt?) -> Bool {
   any line in lines {
-    line.call is some(call) and call.id == id and call.attempt == attempt
+    line.call is some(call) and call.id == id and call.attempt() == attempt
   }
 }
 
@@ -199,7 +199,7 @@ pub fn assemble(request: Id, entries: [Entry], shared_ancestors: Set<Id> = Set()
   (settled, reconciled) = try reconcile_with_root(request, entries, rough, shared_ancestors)
   spec as_paired = settled
   var paired = settled
-  paired.sort_by(call => (call.attempt else 1, reconciled.adjusted(call.found_readings()[0].1)))
+  paired.sort_by(call => (call.attempt() else 1, reconciled.adjusted(call.found_readings()[0].1)))
 
   var lines = nested_lines(paired, begins_of(paired, reconciled))
   spec nested = lines
@@ -223,12 +223,12 @@ fn pair_across_clocks(request: Id, entries: [Entry], shared_ancestors: Set<Id>) 
   claim tries.are_paired(result, entries)
 
   as_read = tries.pair(entries)
-  if as_read.all(call => call.other_readings.is_empty() and call.split is none) { return as_read }
+  if as_read.all(call => call.other_readings.is_empty() and not call.is_split()) { return as_read }
 
   // A split call's first start and last finish aren't known yet, so they can't limit its children.
-  split = Set.of(as_read.filter_map(call => call.split.map(_ => call.id)))
+  split = Set.of(as_read.filter_map(call => if call.is_split() { call.id } else { none }))
   ran_once = as_read
-    .filter(call => call.other_readings.is_empty() or call.split is not none)
+    .filter(call => call.other_readings.is_empty() or call.is_split())
     .map(call => if call.parent is some(id) and split.has(id) {
       Call { ..call, parent: none }
     } else {
@@ -244,7 +244,7 @@ fn pair_across_clocks(request: Id, entries: [Entry], shared_ancestors: Set<Id>) 
 // this times them all under the lowest try first, which makes no difference to when any began.
 fn begins_of(paired: [Call], reconciled: Clocks) -> Begins {
   var begins = Begins()
-  if paired.all(call => call.split is none) { return begins }
+  if paired.all(call => not call.is_split()) { return begins }
 
   var lines = nested_lines(paired, begins)
   link_awaited(edit lines)
@@ -378,7 +378,7 @@ fn link_awaited(edit lines: List<Line>) {
 
   for at in 0..lines.size {
     if lines[at].row.parent is some(parent)
-        and (lines[at].call?.attempt is not none or lines[at].call?.is_background() == false) {
+        and (lines[at].call?.attempt() is not none or lines[at].call?.is_background() == false) {
       lines[parent].awaited.push(at)
     }
   }
@@ -510,8 +510,8 @@ fn Line.set_times(edit self, children: [Span], reconciled: Clocks) {
     }
 
     // To cover a child that's really another try's would be to cover the pause between the two.
-    if logged.attempt is some(number) and number > 1 { begins.clear() }
-    if logged.may_have_strays { ends.clear() }
+    if logged.attempt() is some(number) and number > 1 { begins.clear() }
+    if logged.form is :one_try(it) and it.may_have_strays { ends.clear() }
     running = times_running(logged, reconciled)
     begins += running
     ends += running
@@ -614,7 +614,7 @@ pub fn Story.own_time(self, at: Size) -> OwnTime {
 
   claim if result is not :unknown {
     (result is :exactly(_))
-      == (not (@lines[at].call is some(call) and call.split is not none and call.lost_tries > 0)
+      == (not (@lines[at].call is some(call) and call.is_split() and call.lost_tries() > 0)
         and every child in @lines {
           if child.holds_up(at) { child.has_all_its_times() }
         })
@@ -630,9 +630,7 @@ pub fn Story.own_time(self, at: Size) -> OwnTime {
   }
 
   own = spans.own_time(span, children)
-  if line.call is some(call) and call.split is not none and call.lost_tries > 0 {
-    return :at_most(own)
-  }
+  if line.call is some(call) and call.is_split() and call.lost_tries() > 0 { return :at_most(own) }
 
   if line.awaited.all(child => @lines[child].is_exact()) { :exactly(own) } else { :at_most(own) }
 }

@@ -108,8 +108,8 @@ fn cell_of(moment: Moment, window: Span) -> Int {
 
 fn label(line: Line) -> Text {
   call = line.call else return "[gap] {title(line)}"
-  kind = if call.is_job and call.attempt is none { "job " } else { "" }
-  if call.split is not none { return "{kind}{title(line)}" }
+  kind = if call.is_job and not call.is_try() { "job " } else { "" }
+  if call.is_split() { return "{kind}{title(line)}" }
 
   reading = call.start else call.finish else return "{kind}{title(line)}"
   "{kind}{title(line)} on {safe(reading.host)}"

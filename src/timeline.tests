@@ -76,10 +76,10 @@ test "each call is printed once, under its parent, with its adjusted readings" (
   titles = entries.flat_map(entry => ["{entry.id}", title_for(entry, entries)])
   expect Set.of(parents.keys()) == Set.of(titles) and shown.size == parents.size
   for call in shown {
-    id = if call.attempt is some(number) { "try {number} of {call.id}" } else { "{call.id}" }
+    id = if call.attempt() is some(number) { "try {number} of {call.id}" } else { "{call.id}" }
     above = parents.get(id) else panic("it's printed")
     tries = titles.filter(it => call.parent is some(parent) and it.ends_with(" of {parent}"))
-    if call.attempt is not none {
+    if call.is_try() {
       expect above == "{call.id}"
     } else if tries.is_empty() or in_loops.has(id) {
       expect above == call.parent.map(parent => "{parent}")

@@ -1,5 +1,5 @@
 // Splits a retried call into its tries, if its entries are numbered.
-import ./calls { Call, Shifts, Split, shifted }
+import ./calls { Call, Shifts, Split, Try, UnloggedRun, Unsplit, shifted }
 import ./entries { Attempt, Entry, Event, Id }
 import ./runs
 
@@ -46,19 +46,18 @@ spec fn is_given_up(call: Call, entries: [Entry]) -> Bool {
 // The call or try is as its entries say, and if it's split, it owns up to any try that's missing.
 pub spec fn is_true_to(call: Call, entries: [Entry]) -> Bool {
   call.is_made_from(entries)
-    and call.is_plain() == not is_split(entries, call.id)
-    and if call.split is not none {
-      call.attempt is none
-        and (call.lost_tries > 0 or skips_no_try(entries, call.id))
+    and call.is_unsplit() == not is_split(entries, call.id)
+    and if call.is_split() {
+      (call.lost_tries() > 0 or skips_no_try(entries, call.id))
         and call.caller_gave_up == is_given_up(call, entries)
     }
 }
 
 // The entry's call is among these, and so is its try if that call is split.
 pub spec fn account_for(found: [Call], entry: Entry, entries: [Entry]) -> Bool {
-  (any call in found { call.id == entry.id and call.attempt is none })
+  (any call in found { call.id == entry.id and not call.is_try() })
     and if is_split(entries, entry.id) {
-      any call in found { call.id == entry.id and call.attempt == entry.attempt }
+      any call in found { call.id == entry.id and call.attempt() == entry.attempt }
     }
 }
 
@@ -118,7 +117,7 @@ fn is_from_retry(entry: Entry) -> Bool { entry.attempt is some(number) and numbe
 
 // `own` is all of the call's entries.
 fn with_tries(call: Call, own: [Entry], shifts: Shifts) -> List<Call> {
-  proved require call.is_plain() and call.is_made_from(own)
+  proved require call.is_unsplit() and call.is_made_from(own)
   proved require every entry in own { entry.id == call.id }
   claim are_paired(result, own)
 
@@ -129,12 +128,14 @@ fn with_tries(call: Call, own: [Entry], shifts: Shifts) -> List<Call> {
   unnumbered = own.filter(entry => entry.attempt is none)
   if unnumbered.any(entry => entry.event is :start | :finish) {
     // It isn't split, and each run with no number may be one of the tries that seem to be missing.
-    return [Call { ..call, lost_tries: max(skipped - count_runs(unnumbered), 0) }]
+    :unsplit(unsplit) = call.form else panic("it was paired as one call")
+    lost_tries = max(skipped - fewest_runs_in(unnumbered), 0)
+    return [Call { ..call, form: :unsplit(Unsplit { ..unsplit, lost_tries }) }]
   }
 
   proof all_numbers_skip_none(numbers, own, call.id)
   tries = tries_of(call, numbers, own, shifts)
-  [whole_of(Call { ..call, lost_tries: skipped }, own, tries, shifts)] + tries
+  [whole_of(call, own, tries, skipped, shifts)] + tries
 }
 
 proof fn all_numbers_skip_none(numbers: [Attempt], own: [Entry], id: Id) {
@@ -143,7 +144,7 @@ proof fn all_numbers_skip_none(numbers: [Attempt], own: [Entry], id: Id) {
 }
 
 spec fn is_try(found: Call, id: Id, number: Attempt, own: [Entry]) -> Bool {
-  found.id == id and found.attempt == number and found.split is none and found.is_made_from(own)
+  found.id == id and found.attempt() == number and found.is_made_from(own)
 }
 
 fn tries_of(call: Call, numbers: [Attempt], own: [Entry], shifts: Shifts) -> List<Call> {
@@ -152,21 +153,25 @@ fn tries_of(call: Call, numbers: [Attempt], own: [Entry], shifts: Shifts) -> Lis
   claim every at, number in numbers { is_try(result[at], call.id, number, own) }
 
   by_number = own.group_by(entry => entry.attempt)
-  var tries = List<Call>()
-  for at, number in numbers {
-    invariant tries.size == at
-      and every done in 0..at { is_try(tries[done], call.id, numbers[done], own) }
+  var latest_first = List<Call>(), may_have_strays = false
+  for at, number in reverse numbers {
+    invariant latest_first.size == numbers.size - at and every done, found in latest_first {
+      is_try(found, call.id, numbers[numbers.size - 1 - done], own)
+    }
 
     numbered = by_number.get(number) else panic("a try has entries")
-    tries.push(try_of(call, number, numbered, shifts))
+    found = try_of(call, number, numbered, may_have_strays, shifts)
+
+    // The children of a try that's lost, or has no known beginning, may go under any earlier one.
+    if not has_beginning(found) or (at > 0 and number > numbers[at - 1] + 1) {
+      may_have_strays = true
+    }
+
+    latest_first.push(found)
   }
 
-  for at in reverse 1..tries.size {
-    tries[at - 1].may_have_strays =
-      tries[at].may_have_strays or numbers[at] > numbers[at - 1] + 1 or not has_beginning(tries[at])
-  }
-
-  tries
+  latest_first.reverse()
+  latest_first
 }
 
 fn has_beginning(call: Call) -> Bool { call.exact_reading(call.opening()) is not none }
@@ -208,46 +213,52 @@ fn count_skipped(numbers: [Attempt]) -> Size {
   skipped
 }
 
-fn count_runs(entries: [Entry]) -> Size {
+// How many runs it takes to log all of these.
+fn fewest_runs_in(entries: [Entry]) -> Size {
   readings = Set.of(entries.map(entry => (entry.event, entry.reading)))
   Event.all.map(event => readings.count(((logged, _)) => logged == event)).max()
     else panic("there are four events")
 }
 
 // Tags and other parents are left to the whole call, so that they're only remarked on once.
-fn try_of(call: Call, attempt: Attempt, numbered: [Entry], shifts: Shifts) -> Call {
+fn try_of(
+  call: Call,
+  attempt: Attempt,
+  numbered: [Entry],
+  may_have_strays: Bool,
+  shifts: Shifts,
+) -> Call {
   proved require every entry in numbered { entry.id == call.id and entry.attempt == attempt }
-  claim result.id == call.id and result.attempt == attempt and result.parent == call.parent
-  claim result.split is none and result.is_read_from(result.key(), numbered)
+  claim result.id == call.id and result.attempt() == attempt and result.parent == call.parent
+  claim not result.is_split() and result.is_read_from(result.key(), numbered)
 
+  alone = calls.pair(numbered, shifts)[0]
   Call {
-    ..calls.pair(numbered, shifts)[0],
-    attempt,
+    ..alone,
+    form: :one_try(Try { attempt, awaited_finishes: alone.awaited_finishes(), may_have_strays }),
     name: call.name,
     parent: call.parent,
     is_job: call.is_background(),
     requests: [],
     other_parents: [],
-    has_lost_run: false,
   }
 }
 
-fn whole_of(call: Call, own: [Entry], tries: [Call], shifts: Shifts) -> Call {
+fn whole_of(call: Call, own: [Entry], tries: [Call], lost_tries: Size, shifts: Shifts) -> Call {
   proved require every entry in own { entry.id == call.id }
   proved require every entry in own {
     entry.attempt is not none or entry.event is :sent | :received
   }
 
-  claim result.split is not none and result.caller_gave_up == is_given_up(result, own)
+  claim result.is_split() and result.lost_tries() == lost_tries
+  claim result.caller_gave_up == is_given_up(result, own)
   claim result == Call {
     ..call,
+    form: result.form,
     errors: result.errors,
     outrun: result.outrun,
     caller_gave_up: result.caller_gave_up,
-    has_lost_run: false,
-    awaited_finishes: none,
-    may_have_hung: result.may_have_hung,
-    split: result.split,
+    unlogged_run: result.unlogged_run,
   }
 
   paired = calls.pair(own.filter(entry => entry.attempt is none), shifts)
@@ -260,12 +271,13 @@ fn whole_of(call: Call, own: [Entry], tries: [Call], shifts: Shifts) -> Call {
     sent: rest?.exact_reading(:sent),
     received: rest?.exact_reading(:received),
     other_readings: (rest.map(it => it.all_readings()) else []).filter(it => not kept.has(it)),
+    lost_tries,
   }
 
   // A sending with no number may have led to any of the runs, or to one that left no entries.
   unclaimed = own.filter(entry => entry.attempt is none or entry.event == :finish)
-  has_hung = (gave_up and call.lost_tries > 0)
-    or tries.any(it => may_have_hung(it, gave_up))
+  may_finish_later = (gave_up and lost_tries > 0)
+    or tries.any(it => may_end_unlogged(it, gave_up))
     or runs.tally(unclaimed).may_hide_a_finish()
 
   // Once its caller has given up, the call is over, whatever its tries go on to do.
@@ -273,13 +285,11 @@ fn whole_of(call: Call, own: [Entry], tries: [Call], shifts: Shifts) -> Call {
   if gave_up { outrun.retain(event => event != :received) }
   Call {
     ..call,
+    form: :split(split),
     errors: rest?.errors else [],
     outrun,
     caller_gave_up: gave_up,
-    has_lost_run: false,
-    awaited_finishes: none,
-    may_have_hung: has_hung,
-    split,
+    unlogged_run: UnloggedRun { ..call.unlogged_run, may_finish_later },
   }
 }
 
@@ -289,8 +299,8 @@ fn has_last_try_failed(own: [Entry]) -> Bool {
 }
 
 // The try wasn't waited for to its end, and nothing shows when that came, or whether it ran at all.
-fn may_have_hung(call: Call, is_whole_given_up: Bool) -> Bool {
-  if call.finish is not none { return call.may_have_hung }
+fn may_end_unlogged(call: Call, is_whole_given_up: Bool) -> Bool {
+  if call.finish is not none { return call.unlogged_run.may_finish_later }
   was_left(call) or (is_whole_given_up and call.received is none)
 }
 
@@ -305,7 +315,7 @@ fn is_outrun(call: Call, split: Split, tries: [Call], event: Event, shifts: Shif
   others = lacking
     .flat_map(it => it.found_readings())
     .map(((other, reading)) => (other, shifted(reading, shifts)))
-  first_lacks_it = first.attempt != 1 or first.exact_reading(event) is none
+  first_lacks_it = first.attempt() != 1 or first.exact_reading(event) is none
   match event {
     :sent => call.outrun.has(:sent)
       or (first_lacks_it and split.sent.map(it => shifted(it, shifts)) != time)
@@ -313,7 +323,7 @@ fn is_outrun(call: Call, split: Split, tries: [Call], event: Event, shifts: Shif
     // A caller may move on while a try is still queued, so a later try can be the first to start.
     :start => first_lacks_it
       or others.any(((_, other)) => other < time)
-      or (was_left(first) and (last.attempt != tries.size or lacking.any(it => it.sent is none)))
+      or (was_left(first) and (last.attempt() != tries.size or lacking.any(it => it.sent is none)))
     :finish => (last.exact_reading(:finish) is none and last.exact_reading(:received) is none)
       or others.any(((_, other)) => other > time)
 

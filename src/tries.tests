@@ -1,6 +1,6 @@
 import ./samples { as_job, asked, failing, logged, numbered, on, ran, tried, without }
 
-fn numbers(entries: [Entry]) -> List<Attempt> { pair(entries).filter_map(call => call.attempt) }
+fn numbers(entries: [Entry]) -> List<Attempt> { pair(entries).filter_map(call => call.attempt()) }
 
 test "a call is split if it has a number above 1, and all its starts and finishes have numbers" {
   retry = tried(2, "b", 50, 60)
@@ -17,8 +17,9 @@ test "an entry with no number belongs to the whole call, and the others to their
     + tried(2, "b", 50, 60)
   [whole, first, second] = pair(entries) else panic("expected a call and two tries")
   expect whole.errors == ["gave up"] and first.errors == ["full"] and second.errors.is_empty()
-  expect whole.split?.sent == on("web", 5) and first.sent == on("web", 10)
-  expect whole.split?.received == on("web", 70) and second.received == on("web", 60)
+  :split(split) = whole.form else panic("expected a split call")
+  expect split.sent == on("web", 5) and first.sent == on("web", 10)
+  expect split.received == on("web", 70) and second.received == on("web", 60)
 }
 
 test "a try has its call's name and parent, and is in the background just if that is" {

@@ -19,7 +19,7 @@ pub fn safe(text: Str) -> Text { printf.replace_control_chars(text) }
 
 pub fn title(line: Line) -> Text {
   call = safe(if line.call?.name is some(name) { "{name} ({line.row.id})" } else { line.row.id })
-  if line.call?.attempt is some(number) { "try {number} of {call}" } else { call }
+  if line.call?.attempt() is some(number) { "try {number} of {call}" } else { call }
 }
 
 expect milliseconds(1.5s) == "1500" and milliseconds(-50us) == "-0.050"
