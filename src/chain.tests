@@ -1,10 +1,10 @@
 import ./entries { Entry }
-import ./samples { Drawn, as_job, logged, ran, unanswered }
+import ./samples { Drawn, as_job, logged, ran, request_with, story_of, unanswered }
 import ./story
 
 // The request runs from 0 to 1000, and everything is on one machine.
 fn chain_of(entries: [Entry]) -> Text {
-  told = story.assemble("r", call("r", "", 0, 1000) + entries) else panic("there are entries")
+  told = request_with(entries)
   find(told).map(link => "{told.lines[link.line].row.id} {link.share.ms()}").join(", ")
 }
 
@@ -41,7 +41,7 @@ test "a background job is never on the chain" {
 
 test "a job that's asked about by its own identifier heads its own chain" {
   entries = call("web", "", 0, 5) + as_job(call("r", "web", 10, 90)) + call("a", "r", 20, 70)
-  told = story.assemble("r", entries) else panic("there are entries")
+  told = story_of(entries)
   expect find(told).map(link => link.share) == [30ms, 50ms]
 }
 
@@ -153,7 +153,7 @@ fn Child.end_for_chain(self, all: [Child]) -> Int {
 }
 
 fn turns_of(entries: [Entry]) -> List<(Text, Span, Duration)> {
-  told = story.assemble("r", call("r", "", 2, 12) + entries) else panic("there are entries")
+  told = story_of(call("r", "", 2, 12) + entries)
   find(told).map(link => ("{told.lines[link.line].row.id}", link.span, link.share))
 }
 

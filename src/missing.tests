@@ -1,10 +1,11 @@
 import ./entries { Entry }
-import ./samples { Host, as_job, asked, failing, logged, numbered, ran, skewed, tried }
-import ./story
+import ./samples {
+  Caller, Host, as_job, asked, failing, logged, numbered, ran, skewed, story_of, tried,
+}
 import ./wording
 
 fn lacking(entries: [Entry]) -> Text {
-  told = story.assemble("r", entries) else panic("there are entries")
+  told = story_of(entries)
   pieces(told).map(piece => "{told.lines[piece.line].row.id} {piece.lack}").join(", ")
 }
 
@@ -62,7 +63,6 @@ test "a call that isn't split only lacks the tries that its runs with no number 
 
 // ## Calls that logged all their entries
 
-type Caller = logs_nothing | logs_the_call | logs_each_try
 type Ending = answered | failed | timed_out | refused
 
 data Run { host: Host, pause: u8, length: u8, ending: Ending }
@@ -118,7 +118,7 @@ test "if every call and try logged all its entries, only an unrecorded parent is
 
   for host in Host.all { entries = skewed(host.name, errors[Int(host)], entries) }
   for at, top in tops {
-    told = story.assemble("c{at}", entries) else panic("there are entries")
+    told = story_of(entries, request: "c{at}")
     found = pieces(told).map(piece => "{wording.title(told.lines[piece.line])} {piece.lack}")
     loose = Set.of(tops).keys().filter(other => other != top)
     expect found.sorted() == loose.map(other => "c{other} parent")

@@ -1,10 +1,9 @@
 import ./entries { Entry, Reading }
-import ./samples { as_job, asked, at, failing, logged, numbered, ran, tagged }
-import ./story
+import ./samples { as_job, asked, at, failing, logged, numbered, ran, request_with, tagged }
 
 // The remarks on the call a, in a request that runs on web from 0 to 1000.
 fn remarks(entries: [Entry]) -> List<Text> {
-  told = story.assemble("r", ran("r", "", "web", 0, 1000) + entries) else panic("there are entries")
+  told = request_with(entries)
   about(told, told.lines.find_where(line => line.row.id == "a") else panic("there's a call a"))
 }
 
@@ -128,7 +127,7 @@ test "time in transit is only given for one sending and one answer, and then it'
     :only_the_runs => callers + numbered(1, run) + numbered(2, ran("a", "r", "db", 598, 598))
   }
 
-  told = story.assemble("r", ran("r", "", "web", 0, 1000) + entries) else panic("there are entries")
+  told = request_with(entries)
   all = List.filled_by(told.lines.size, line => about(told, line)).flat_map(found => found)
   transit = all.filter(remark => remark.contains("in transit"))
   expect transit

@@ -1,5 +1,7 @@
 import ./entries { Entry, Id, Reading }
-import ./samples { Drawn, Host, as_job, asked, at, failing, logged, numbered, ran, unanswered }
+import ./samples {
+  Drawn, Host, as_job, asked, at, failing, logged, numbered, ran, story_of, unanswered,
+}
 import ./story
 
 fn report_on(entries: [Entry], failures: [Text] = [], least: Duration = 0s) -> Text {
@@ -306,7 +308,7 @@ fn Shown.is_short(self, least_ms: Int) -> Bool {
     and not @remarks.any(remark => remark.starts_with("error: "))
 }
 
-// The timeline that the ticket asks for, worked out from the one that's printed without `--min`.
+// The timeline that README.md describes, worked out from the one that's printed without `--min`.
 fn without_short_calls(all: [Shown], root: Size, least_ms: Int) -> List<Shown> {
   var kept = List<(Shown, Int)>(), path = List<Size>()
   for at, line in all {
@@ -356,7 +358,7 @@ test "the report is the one without --min, less the short calls that have no oth
 ) {
   set_time_limit(120s)
   entries = planned_entries(plan) + each([], drawn).map(it => it.entry())
-  told = story.assemble("r", entries) else panic("it has entries")
+  told = story_of(entries)
   (whole, brief) = (report_on(entries), report_on(entries, least: 1ms * least_ms))
   expect read_shown(brief) == without_short_calls(read_shown(whole), told.root, least_ms)
   expect brief.split_text("\n\n").first() == whole.split_text("\n\n").first()
@@ -409,7 +411,7 @@ test "whatever is hidden, each adjusted clock is shown beside an original readin
   least_ms: u8,
 ) {
   entries = planned_entries(plan) + each([], drawn).map(it => it.entry())
-  told = story.assemble("r", entries) else panic("it has entries")
+  told = story_of(entries)
   report = report_on(entries, least: 1ms * least_ms)
   for host, _ in told.clocks.by_host {
     shift = told.clocks.shift(host)

@@ -1,9 +1,9 @@
 import ./entries { Entry, Event }
 import ./remarks
-import ./samples { as_job, asked, at, failing, numbered, ran, span, without }
+import ./samples { Caller, as_job, asked, at, failing, numbered, ran, span, story_of, without }
 
 fn cost_of(entries: [Entry]) -> Duration {
-  told = story.assemble("r", entries) else panic("there are entries")
+  told = story_of(entries)
   cost(told, chain.find(told))
 }
 
@@ -36,7 +36,7 @@ test "a try with no finish covers its children, unless they may be a later try's
     (run(4, 800, 900), 0s),
     (run(3, 800, 900) + without([:start], run(4, 490, 700)), 0s),
   )
-  told = story.assemble("c", hung + later) else panic("there are entries")
+  told = story_of(hung + later, request: "c")
   line = told.lines[told.root + 1]
   expect line.span?.length() == took and not line.is_exact()
 }
@@ -45,7 +45,6 @@ test "a try with no finish covers its children, unless they may be a later try's
 
 type Tick = Int where 0 <= it <= 9
 type Ending = answered | timed_out | refused
-type Caller = logs_nothing | logs_the_call | logs_each_try
 
 // A try is sent after a `pause`, and starts once it has been `queued`. It then makes one call.
 data Happened { pause: Tick, queued: Tick, length: Tick, ending: Ending, lost: List<Event> }
@@ -91,7 +90,7 @@ test "no try is blamed for a pause, no clock is moved, and nothing is out of ord
   (entries, busy) = log_of(history, each(Caller.all))
   if not entries.any(entry => (entry.attempt else 1) > 1) { return }
 
-  told = story.assemble("r", entries) else panic("there are entries")
+  told = story_of(entries)
   expect told.clocks.by_host.all((host, _) => told.clocks.shift(host) == 0s)
   for line in 0..told.lines.size {
     expect not remarks.about(told, line).any(remark => remark.starts_with("out of order"))
@@ -145,8 +144,7 @@ test "whatever goes on after a caller gave up moves no clock, and isn't part of 
 
   whole = failing(:received, "deadline", asked("c", "r", "web", 0, deadline))
   request = ran("r", "", "web", 0, deadline + each(0, 400))
-  told = story.assemble("r", request + logged + if is_job { as_job(whole) } else { whole })
-    else panic("there are entries")
+  told = story_of(request + logged + if is_job { as_job(whole) } else { whole })
   expect told.clocks.by_host.all((host, _) => told.clocks.shift(host) == 0s)
   expect told.lines[1].span == span(0, deadline) and told.lines[1].has_end
   expect remarks.about(told, 1) == ["error: deadline"]

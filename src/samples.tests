@@ -1,6 +1,7 @@
-// Short ways to write entries and calls in tests.
+// Short ways to write entries and stories in tests.
 import ./entries { Attempt, Entry, Event, Id, Reading }
 import ./spans { Span }
+import ./story { Story }
 
 // 2027-01-06 at 09:00 UTC, and then this many milliseconds.
 pub fn at(ms: Int) -> Moment { Moment.from_seconds(1_799_226_000) + 1ms * ms }
@@ -62,6 +63,16 @@ pub fn without(events: [Event], entries: [Entry]) -> List<Entry> {
 pub fn failing(event: Event, error: Str, entries: [Entry]) -> List<Entry> {
   entries.map(entry => if entry.event == event { Entry { ..entry, error } } else { entry })
 }
+
+pub fn story_of(entries: [Entry], request: Id = "r", shared_ancestors: Set<Id> = Set()) -> Story {
+  story.assemble(request, entries, shared_ancestors) else panic("there are entries")
+}
+
+// The request r runs on web from 0 to 1000.
+pub fn request_with(entries: [Entry]) -> Story { story_of(ran("r", "", "web", 0, 1000) + entries) }
+
+// Which `sent` and `received` are logged for a call that's retried.
+pub type Caller = logs_nothing | logs_the_call | logs_each_try
 
 // There are few identifiers and hosts, so that generated entries often name the same ones.
 pub type Name = r | a | b | c | d | e

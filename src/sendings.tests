@@ -1,7 +1,7 @@
 // Draws calls that were really sent several times, and checks the story against what happened.
 import ./entries { Entry }
 import ./missing
-import ./samples { as_job, asked, failing, numbered, ran, skewed, without }
+import ./samples { as_job, asked, failing, numbered, ran, skewed, story_of, without }
 import ./story { Story }
 
 type Tick = Int where 0 <= it <= 9
@@ -57,8 +57,6 @@ fn log_of(sendings: [Sending], logging: Logging) -> List<Entry> {
   ran("r", "", "web", 0, 200) + children + if logging.is_job { as_job(own) } else { own }
 }
 
-fn told_of(entries: [Entry]) -> Story { story.assemble("r", entries) else panic("it has entries") }
-
 // With no start or finish at all, numbered sendings make it a split call.
 fn is_split(told: Story) -> Bool { told.lines.any(line => line.row.attempt is not none) }
 
@@ -78,7 +76,7 @@ test "a start and a finish are missing just if a run was lost, whatever the cloc
   logging: Logging,
   error: i16,
 ) {
-  told = told_of(skewed(each("api0", "api1", "db"), error, log_of(sendings, logging)))
+  told = story_of(skewed(each("api0", "api1", "db"), error, log_of(sendings, logging)))
   if is_split(told) { return }
 
   lacks = missing.pieces(told).map(piece => piece.lack)
@@ -95,7 +93,7 @@ test "the children of a run that's lost move no clock, however early or late the
     return
   }
 
-  expect moves_no_clock(told_of(log_of(sendings, logging)))
+  expect moves_no_clock(story_of(log_of(sendings, logging)))
 }
 
 test "if every run was found, none moves a clock however late it is, and nor does its child" (
@@ -103,10 +101,10 @@ test "if every run was found, none moves a clock however late it is, and nor doe
   logging: Logging,
 ) {
   entries = log_of(sendings.map(it => Sending { ..it, is_lost: false }), logging)
-  expect moves_no_clock(told_of(entries))
+  expect moves_no_clock(story_of(entries))
 
   // The answers show as much, if each sending had one.
   if sendings.all(it => it.ending != :unanswered) {
-    expect moves_no_clock(told_of(without([:sent], entries)))
+    expect moves_no_clock(story_of(without([:sent], entries)))
   }
 }

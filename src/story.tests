@@ -1,11 +1,7 @@
 import ./samples {
-  Host, Name, as_job, asked, logged, numbered, on, ran, skewed, span, tagged, tried,
+  Host, Name, as_job, asked, logged, numbered, on, ran, request_with, skewed, span, story_of,
+  tagged, tried,
 }
-
-fn told(entries: [Entry]) -> Story { assemble("r", entries) else panic("there are entries") }
-
-// The request runs on web from 0 to 1000.
-fn request_with(entries: [Entry]) -> Story { told(ran("r", "", "web", 0, 1000) + entries) }
 
 test "there's no story without entries" { expect assemble("r", []) is none }
 
@@ -70,40 +66,40 @@ test "a call that runs backwards on one clock has no times" {
 }
 
 test "a request with no entries of its own is a gap that covers its children" {
-  story = told(ran("x", "", "db", 0, 5) + ran("a", "r", "db", 10, 20) + ran("b", "r", "db", 30, 40))
+  story =
+    story_of(ran("x", "", "db", 0, 5) + ran("a", "r", "db", 10, 20) + ran("b", "r", "db", 30, 40))
   expect story.lines[story.root].row.subject == :missing_parent
   expect story.lines[story.root].span == span(10, 40)
 }
 
 test "the request's machine is the reference, even if it has a parent" {
-  story = told(ran("edge", "", "proxy", 500, 900) + ran("r", "edge", "web", 0, 100))
+  story = story_of(ran("edge", "", "proxy", 500, 900) + ran("r", "edge", "web", 0, 100))
   expect story.root == 1 and story.clocks.reference == "web"
 }
 
 test "if the identifier only tags calls, the root is the one with no parent" {
-  story = told(ran("a", "top", "db", 10, 20) + ran("top", "", "web", 0, 100))
+  story = story_of(ran("a", "top", "db", 10, 20) + ran("top", "", "web", 0, 100))
   expect story.lines[story.root].row.id == "top" and story.clocks.reference == "web"
 }
 
 test "a shared parent that's another request's doesn't stand for this one" {
   batch = ran("batch", "", "web", 0, 9000)
   mine = tagged("r", ran("mine", "batch", "web", 10, 20) + ran("a", "mine", "db", 12, 15))
-  story = told(tagged("q", batch) + mine)
+  story = story_of(tagged("q", batch) + mine)
   expect story.lines[story.root].row.id == "mine"
-  expect told(tagged("q", batch) + tagged("r", batch) + mine).root == 0
+  expect story_of(tagged("q", batch) + tagged("r", batch) + mine).root == 0
 }
 
 test "nor does a call or a gap above another request's call" {
   edge = if each(true, false) { ran("edge", "", "web", 0, 9001) } else { [] }
   batch = tagged("q", ran("batch", "edge", "web", 1, 9000))
-  story = told(edge + batch + tagged("r", ran("mine", "batch", "web", 10, 20)))
+  story = story_of(edge + batch + tagged("r", ran("mine", "batch", "web", 10, 20)))
   expect story.lines[story.root].row.id == "mine"
 }
 
 // The batch runs on web from 0 to 1000.
 fn shared_batch_with(entries: [Entry]) -> Story {
-  assemble("r", ran("batch", "", "web", 0, 1000) + entries, Set.of([Id("batch")]))
-    else panic("there are entries")
+  story_of(ran("batch", "", "web", 0, 1000) + entries, shared_ancestors: Set.of([Id("batch")]))
 }
 
 test "of several calls in a shared batch, the first stands for the request and gives the clock" {
@@ -132,8 +128,9 @@ test "a shared batch doesn't stand for a request that's only named as a call's s
 
 test "a call that's cut off doesn't supply the reference clock, and so come to stand for the request" {
   stray = tagged("r", ran("audit", "", "mail", 2000, 2100))
-  story =
-    told(tagged("r", ran("top", "", "web", 0, 1000)) + ran("a", "top", "db", 5100, 5900) + stray)
+  story = story_of(
+    tagged("r", ran("top", "", "web", 0, 1000)) + ran("a", "top", "db", 5100, 5900) + stray
+  )
   expect story.lines[story.root].row.id == "top" and story.clocks.reference == "web"
 }
 
@@ -156,7 +153,7 @@ test "a retried call covers all of its runs, and an end is only exact if no run 
   if entries.size < 3 { return }
 
   (first, last) = (entries[0], entries[entries.size - 1])
-  line = told(entries).lines[0]
+  line = story_of(entries).lines[0]
   expect line.span == Span { begin: first.reading.time, end: last.reading.time }
   expect line.has_begin == (first.event == opening) and line.has_end == (last.event == closing)
 }
@@ -187,7 +184,7 @@ test "where other calls show each clock's error, it makes no difference to a ret
     return
   }
 
-  expect times_in(told(skewed)) == times_in(told(truth))
+  expect times_in(story_of(skewed)) == times_in(story_of(truth))
 }
 
 fn times_in(story: Story) -> List<(Id, Span?, Bool)> {
@@ -215,7 +212,7 @@ test "times are by the clock of the call that stands for the request, whatever i
     entries += tagged("r", ran("{name.name} stray", "", host.name, 100_000, 100_001))
   }
 
-  story = told(entries)
+  story = story_of(entries)
   expect story.lines[story.root].call?.start?.host == story.clocks.reference
 }
 
@@ -308,5 +305,5 @@ test "where each try shows its clock's error, that makes no difference to the st
 
   var as_read = copy truth
   for host in Host.all { as_read = skewed(host.name, errors[Int(host)], as_read) }
-  expect times_in(told(as_read)) == times_in(told(truth))
+  expect times_in(story_of(as_read)) == times_in(story_of(truth))
 }

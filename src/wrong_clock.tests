@@ -2,14 +2,12 @@
 import ./entries { Entry, Event }
 import ./missing
 import ./remarks
-import ./samples { asked, at, numbered, ran, skewed }
-import ./story
+import ./samples { Caller, asked, at, numbered, ran, skewed, story_of }
 
 const request_ms = 10_000_000
 
 type Machine = web | a | b | db
 type Tenths = Int where 0 <= it <= 4
-type Caller = logs_nothing | logs_the_call | logs_each_try
 
 // Each run has an equal part of its parent's time, less some tenths of that at each end.
 data Run { host: Machine, before: Tenths, after: Tenths }
@@ -99,7 +97,7 @@ test "a clock that can't be right is the only one that's moved, and as little as
     return
   }
 
-  told = story.assemble("r", entries) else panic("it has entries")
+  told = story_of(entries)
   expect ["a", "b", "db"].map(host => told.clocks.shift(host))
     == [1ms * least_adjustment(entries, "a", error), 0s, 0s]
   expect missing.pieces(told).is_empty()
