@@ -1,7 +1,8 @@
 // Finds the chain of calls that determined the total wait, which is also called the critical path.
 // Here, a child that was abandoned counts as ending when its parent is guessed to have given up.
+import ./lines { Line, awaits_its_children }
 import ./spans { Span }
-import ./story { Line, Story }
+import ./story { Story }
 
 // A stretch of the wait that's put down to this line, or to calls below it.
 pub data Turn { line: Size, span: Span }
@@ -153,7 +154,7 @@ spec fn follows_its_parent(told: Story, line: Size, links: [Link]) -> Bool {
 
 // Returns the turns of the children on the chain, latest first, and the time that's left over.
 fn divide(lines: [Line], parent: Turn) -> (List<Turn>, Duration) {
-  proved require story.awaits_its_children(lines)
+  proved require awaits_its_children(lines)
   claim total_microseconds(result.0) + result.1.micros() == parent.span.length().micros()
   claim 0s <= result.1 <= parent.span.length()
   claim every turn in result.0 {
@@ -193,7 +194,7 @@ fn overlap(line: Line, window: Span) -> Span? {
 // The part of the parent's turn for which each child that it waited for ran, in order of their
 // ends.
 fn candidates(lines: [Line], parent: Turn) -> List<Turn> {
-  proved require story.awaits_its_children(lines)
+  proved require awaits_its_children(lines)
   claim every turn in result {
     turn.line > parent.line and turn.is_part_of(parent.line, parent.span, lines)
   }
@@ -221,7 +222,7 @@ fn candidates(lines: [Line], parent: Turn) -> List<Turn> {
 // the moment that has been reached, as that's the likeliest to have let the parent go on, and moves
 // to where that child began. So a long call that only ran alongside a series isn't blamed.
 fn blockers(lines: [Line], parent: Turn) -> List<Turn> {
-  proved require story.awaits_its_children(lines)
+  proved require awaits_its_children(lines)
   claim every turn in result {
     turn.line > parent.line and turn.is_part_of(parent.line, parent.span, lines)
   }

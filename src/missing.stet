@@ -1,7 +1,9 @@
 // Lists the pieces that a story is known to lack.
 import ./calls { Call }
 import ./entries { Entry, Event, Id }
-import ./story { Line, Story }
+import ./lines { Line }
+import ./nesting
+import ./story { Story }
 import ./tries
 
 pub type Lack =
@@ -120,7 +122,7 @@ spec fn is_accompanied(entry: Entry, entries: [Entry]) -> Bool {
 
 // The entry belongs to some line, whose ends were read from the entries.
 proof fn ends_are_logged(lines: [Line], entries: [Entry], entry: Entry) {
-  require story.shows_each_call(lines, entries), every line in lines { has_its_ends(line) }
+  require nesting.shows_each_call(lines, entries), every line in lines { has_its_ends(line) }
   require entries.has(entry)
   claim is_accompanied(entry, entries)
 
@@ -130,7 +132,7 @@ proof fn ends_are_logged(lines: [Line], entries: [Entry], entry: Entry) {
 }
 
 pub proof fn whole_story_is_complete(told: Story, entries: [Entry]) {
-  require story.shows_each_call(told.lines, entries), lacks_nothing(told)
+  require nesting.shows_each_call(told.lines, entries), lacks_nothing(told)
   claim is_complete(entries)
 
   prove every at, line in told.lines { has_its_ends(line) } by {
@@ -150,7 +152,7 @@ pub proof fn whole_story_is_complete(told: Story, entries: [Entry]) {
 // A parent is missing just where the timeline has nothing above a call. The request, or its
 // oldest ancestor, needs none.
 pub proof fn only_loose_calls_lack_parents(told: Story, entries: [Entry]) {
-  require story.shows_each_call(told.lines, entries)
+  require nesting.shows_each_call(told.lines, entries)
   claim every at, line in told.lines {
     is_missing(told, at, :parent)
       == (line.call is not none

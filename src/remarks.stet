@@ -4,7 +4,8 @@ import ./calls { Call }
 import ./clocks { Clocks }
 import ./entries { Event, Id, Reading }
 import ./hiding { Hidden }
-import ./story { Line, Story }
+import ./lines { Line }
+import ./story { Story }
 import ./wording { milliseconds, safe, signed_milliseconds, title }
 
 // Each of the call's readings that's adjusted has a remark, with that reading and its adjustment.

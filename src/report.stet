@@ -2,11 +2,12 @@
 import ./chain { Link }
 import ./clocks { Adjustment, Clocks }
 import ./hiding { Hidden }
+import ./lines { Line }
 import ./missing { Lack }
 import ./remarks
 import ./retries
 import ./search { Findings }
-import ./story { Line, Story }
+import ./story { Story }
 import ./timeline
 import ./wording { milliseconds, safe, signed_milliseconds, title }
 

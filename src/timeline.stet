@@ -2,10 +2,11 @@
 import time
 import ./chain { Link }
 import ./hiding { Hidden }
+import ./lines { Line }
 import ./missing { Piece }
 import ./remarks
 import ./spans { Span }
-import ./story { Line, Story }
+import ./story { Story }
 import ./wording { milliseconds, safe, title }
 
 const bar_cells = 20

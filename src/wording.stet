@@ -1,6 +1,6 @@
 // How numbers and names are written in the report.
 import printf
-import ./story { Line }
+import ./lines { Line }
 
 // Nothing is rounded, so the figures in a report add up.
 pub fn milliseconds(duration: Duration) -> Text {
