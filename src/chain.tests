@@ -1,4 +1,5 @@
 import ./entries { Entry }
+import ./own_time
 import ./samples { Drawn, as_job, logged, ran, request_with, story_of, unanswered }
 import ./story
 
@@ -74,7 +75,7 @@ test "a call is on the chain at most once, and only after a parent that waited f
       expect line.row.parent is some(parent) and seen.has(parent)
       is_try_of_root = line.row.attempt is not none and line.row.parent == told.root
       expect line.call?.is_background() == false or is_try_of_root
-    } else if told.own_time(link.line) is :exactly(own) {
+    } else if own_time.of(told, link.line) is :exactly(own) {
       expect link.share >= own
     }
 

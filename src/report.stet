@@ -4,6 +4,7 @@ import ./clocks { Adjustment, Clocks }
 import ./hiding { Hidden }
 import ./lines { Line }
 import ./missing { Lack }
+import ./own_time
 import ./remarks
 import ./retries
 import ./search { Findings }
@@ -122,7 +123,7 @@ fn notes_on(line: Line) -> List<Text> {
 }
 
 fn caution(told: Story, at: Size) -> Str {
-  match told.own_time(at) {
+  match own_time.of(told, at) {
     :exactly(_) => ""
     :at_most(_) => " [may include waiting for a call whose times aren't all known]"
     :unknown => " [its times aren't all known]"

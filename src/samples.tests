@@ -74,6 +74,9 @@ pub fn request_with(entries: [Entry]) -> Story { story_of(ran("r", "", "web", 0,
 // Which `sent` and `received` are logged for a call that's retried.
 pub type Caller = logs_nothing | logs_the_call | logs_each_try
 
+// One run of a call that's retried, and which of its two entries were kept.
+pub data PartlyLogged { pause: u8, length: u8, has_opening: Bool, has_closing: Bool }
+
 // There are few identifiers and hosts, so that generated entries often name the same ones.
 pub type Name = r | a | b | c | d | e
 pub type Host = web | api | db

@@ -1,77 +1,15 @@
 // Puts a request's entries together: the tree of calls, with each one's times by a single clock.
+import ./abandoning
 import ./calls { Call }
 import ./clocks { Clocks }
 import ./culprits
-import ./entries { Entry, Event, Id, Reading }
-import ./lines { Line, awaited_spans, awaits_its_children, has_same_calls, link_awaited }
-import ./lulls { Lulls }
+import ./entries { Entry, Id }
+import ./lines { Line, awaits_its_children, link_awaited }
 import ./nesting
 import ./placing { Begins }
 import ./roots
-import ./spans { Span }
+import ./timing
 import ./tries
-
-spec fn opening_of(call: Call) -> Event {
-  if call.sent is not none and (not call.is_job or call.received is not none) {
-    :sent
-  } else {
-    :start
-  }
-}
-
-spec fn closing_of(call: Call) -> Event {
-  if call.received is none { :finish } else { :received }
-}
-
-spec fn first_reading(line: Line) -> Reading? {
-  call = try line.call
-  call.exact_reading(opening_of(call))
-}
-
-spec fn last_reading(line: Line) -> Reading? {
-  call = try line.call
-  call.exact_reading(closing_of(call))
-}
-
-spec fn has_all_its_times(line: Line) -> Bool {
-  first_reading(line) is not none and last_reading(line) is not none and line.span is not none
-}
-
-// Each end that was logged is its reading plus its machine's adjustment, and a call with both ends
-// only lacks a span if it would run backwards.
-pub spec fn is_timed_by(line: Line, clocks: Clocks) -> Bool {
-  line.has_begin == (first_reading(line) is not none)
-    and line.has_end == (last_reading(line) is not none)
-    and if line.call is some(call) {
-      match line.span {
-        some(span) => (if line.has_begin { clocks.is_time_of(call, opening_of(call), span.begin) })
-          and if line.has_end { clocks.is_time_of(call, closing_of(call), span.end) }
-        none => if line.has_begin and line.has_end {
-          every begin: Moment {
-            every end: Moment {
-              if clocks.is_time_of(call, opening_of(call), begin)
-                  and clocks.is_time_of(call, closing_of(call), end) {
-                end < begin
-              }
-            }
-          }
-        }
-      }
-    }
-}
-
-// The call was waited for, its last `sent` had no answer, and it was running when its parent ended.
-spec fn is_abandoned(line: Line, lines: [Line]) -> Bool {
-  line.call is some(call)
-    and (not call.is_job or call.received is not none)
-    and call.sent is not none
-    and call.exact_reading(:received) is none
-    and line.row.parent is some(parent)
-    and parent < lines.size
-    and lines[parent].span is some(outer)
-    and line.span is some(span)
-    and span.covers(outer.end.micros())
-}
 
 // `root` is the line that stands for the request itself. `shared_ancestors` are the calls and gaps
 // that are also above another request's call, which was left out.
@@ -87,8 +25,10 @@ pub type Story {
   }
   claim roots.stands_for(@lines, @root, @request, @shared_ancestors)
   claim awaits_its_children(@lines)
-  claim every line in @lines { is_timed_by(line, @clocks) }
-  claim every line in @lines { (line.given_up is not none) == is_abandoned(line, @lines) }
+  claim every line in @lines { timing.is_timed_by(line, @clocks) }
+  claim every line in @lines {
+    (line.given_up is not none) == abandoning.is_abandoned(line, @lines)
+  }
 
 // Returns none if there are no entries.
 pub fn assemble(request: Id, entries: [Entry], shared_ancestors: Set<Id> = Set()) -> Story? {
@@ -114,8 +54,8 @@ pub fn assemble(request: Id, entries: [Entry], shared_ancestors: Set<Id> = Set()
   prove placing.has_whole_calls(paired)
   proof nesting.nesting_shows_each_call(lines, paired, entries)
   link_awaited(edit lines)
-  time_lines(edit lines, reconciled)
-  mark_abandoned(edit lines, reconciled)
+  timing.time_lines(edit lines, reconciled)
+  abandoning.mark_abandoned(edit lines, reconciled)
 
   // The clocks were reconciled from the calls that are shown.
   proof nesting.every_call_has_a_line(nested, lines, paired)
@@ -156,25 +96,13 @@ fn begins_of(paired: [Call], reconciled: Clocks) -> Begins {
 
   var lines = nesting.nested_lines(paired, begins)
   link_awaited(edit lines)
-  time_lines(edit lines, reconciled)
+  timing.time_lines(edit lines, reconciled)
   for line in lines {
     call = line.call else continue
     begins[call.key()] = line.span?.begin else reconciled.adjusted(call.found_readings()[0].1)
   }
 
   begins
-}
-
-// Children come after their parents, so this times them first.
-fn time_lines(edit lines: List<Line>, reconciled: Clocks) {
-  proved require awaits_its_children(lines)
-  claim has_same_calls(old lines, lines) and awaits_its_children(lines)
-  claim every line in lines { is_timed_by(line, reconciled) }
-
-  for at in reverse 0..lines.size {
-    children = awaited_spans(lines, at)
-    set_times(edit lines[at], children, reconciled)
-  }
 }
 
 // Adjusting clocks may change which call in a shared batch is the first. That one then gives the
@@ -253,148 +181,4 @@ fn reference_host(
   call = lines[root..].first_where(line => line.call is not none)?.call
     else panic("a gap has a call below it")
   (call.start else call.finish else call.found_readings()[0].1).host
-}
-
-// Where an end wasn't logged, the call is taken to cover its other readings and the children that
-// it waited for, so that one lost entry doesn't hide all that's below it.
-fn set_times(edit line: Line, children: [Span], reconciled: Clocks) {
-  claim line.row == old line.row and line.call == old line.call and line.awaited == old line.awaited
-  claim is_timed_by(line, reconciled)
-
-  var begin: Moment? = none, end: Moment? = none
-  var begins = children.map(child => child.begin), ends = children.map(child => child.end)
-  if line.call is some(logged) {
-    opening = logged.opening()
-    closing: Event = if logged.received is none { :finish } else { :received }
-    begin = if logged.exact_reading(opening) is none {
-      none
-    } else {
-      reconciled.time_of(logged, opening)
-    }
-
-    end = if logged.exact_reading(closing) is none {
-      none
-    } else {
-      reconciled.time_of(logged, closing)
-    }
-
-    // To cover a child that's really another try's would be to cover the pause between the two.
-    if logged.attempt() is some(number) and number > 1 { begins.clear() }
-    if logged.form is :one_try(it) and it.may_have_strays { ends.clear() }
-    running = times_running(logged, reconciled)
-    begins += running
-    ends += running
-  }
-
-  line.has_begin = begin is not none
-  line.has_end = end is not none
-  line.span = match (begin else begins.min(), end else ends.max()) {
-    (some(first), some(last)) => spans.between(first, last)
-    else => none
-  }
-}
-
-// Moments at which the call was running. A job's time in its queue is apart. Its other runs only
-// count on the machines that its own readings came from, as nothing has checked the other clocks.
-fn times_running(call: Call, reconciled: Clocks) -> List<Moment> {
-  readings = call.found_readings()
-  others = call.other_readings.filter(((_, other)) => {
-    readings.any(((_, reading)) => reading.host == other.host)
-  })
-
-  (readings + others)
-    .filter(((event, _)) => event != :sent or not call.is_background())
-    .map(((_, reading)) => reconciled.adjusted(reading))
-}
-
-// Logs don't say when a caller gave up. It's taken to be at the end of the longest lull in its
-// other calls since it last sent this one, as nothing else that was logged explains that time.
-fn mark_abandoned(edit lines: List<Line>, reconciled: Clocks) {
-  claim lines.size == (old lines).size
-    and every at, line in lines { line == Line { ..(old lines)[at], given_up: line.given_up } }
-
-  claim every line in lines { (line.given_up is not none) == is_abandoned(line, lines) }
-
-  var by_parent = Map<Size, Lulls>()
-  for at in 0..lines.size {
-    lines[at].given_up = abandoned_by(lines, at).map(parent => {
-      sent = last_sent(lines[at], reconciled) else panic("an abandoned call was sent")
-      edit found = by_parent.get_or_insert_by(parent, () => lulls_in(lines, parent))
-      found.longest_after(sent)?.end else sent
-    })
-  }
-}
-
-// The line's parent, if that abandoned it.
-fn abandoned_by(lines: [Line], at: Size) -> Size? {
-  call = try lines[at].call
-  if call.is_background() or call.sent is none or call.exact_reading(:received) is not none {
-    return none
-  }
-
-  parent = try lines[at].row.parent
-  (span, outer) = (try lines[at].span, try lines[parent].span)
-  if span.begin <= outer.end < span.end { parent } else { none }
-}
-
-fn last_sent(line: Line, reconciled: Clocks) -> Moment? {
-  call = try line.call
-  call.all_readings()
-    .filter(((event, _)) => event == :sent)
-    .map(((_, reading)) => reconciled.adjusted(reading))
-    .max()
-}
-
-// The lulls in the calls that this line waited for and didn't abandon, from the first that began.
-fn lulls_in(lines: [Line], at: Size) -> Lulls {
-  begin = awaited_spans(lines, at).map(span => span.begin).min()
-  (some(first), some(outer)) = (begin, lines[at].span) else panic("it abandoned a call")
-  others = lines[at].awaited.filter(child => abandoned_by(lines, child) is none)
-  Lulls(Span { begin: first, end: outer.end }, others.filter_map(child => lines[child].span))
-}
-
-// `at_most` is for a call that also waited for a child whose times aren't all known, or for a try
-// that's missing.
-pub type OwnTime = exactly(Duration) | at_most(Duration) | unknown
-
-spec fn Story.is_waiting(self, at: Int, microsecond: Int) -> Bool {
-  any child in @lines {
-    child.holds_up(at) and child.span is some(span) and span.covers(microsecond)
-  }
-}
-
-// Each microsecond counts once or not at all, however many children were running in it.
-spec fn Story.own_microseconds(self, at: Int, span: Span) -> Int {
-  range_list(span.begin.micros(), span.end.micros())
-    .count(microsecond => not @is_waiting(at, microsecond))
-}
-
-// The time in which this line's call wasn't waiting for any child.
-pub fn Story.own_time(self, at: Size) -> OwnTime {
-  claim (result is :unknown) == not has_all_its_times(@lines[at])
-  claim if result is :exactly(own) | :at_most(own) {
-    @lines[at].span is some(span) and own.micros() == @own_microseconds(at, span)
-  }
-
-  claim if result is not :unknown {
-    (result is :exactly(_))
-      == (not (@lines[at].call is some(call) and call.is_split() and call.lost_tries() > 0)
-        and every child in @lines {
-          if child.holds_up(at) { has_all_its_times(child) }
-        })
-  }
-
-  line = @lines[at]
-  span = line.span else return :unknown
-  if not line.is_exact() { return :unknown }
-
-  children = awaited_spans(@lines, at)
-  prove every microsecond in span.begin.micros()..span.end.micros() {
-    spans.is_free(children, microsecond) == not @is_waiting(at, microsecond)
-  }
-
-  own = spans.own_time(span, children)
-  if line.call is some(call) and call.is_split() and call.lost_tries() > 0 { return :at_most(own) }
-
-  if line.awaited.all(child => @lines[child].is_exact()) { :exactly(own) } else { :at_most(own) }
 }

@@ -4,6 +4,7 @@ import ./chain { Link }
 import ./hiding { Hidden }
 import ./lines { Line }
 import ./missing { Piece }
+import ./own_time
 import ./remarks
 import ./spans { Span }
 import ./story { Story }
@@ -60,7 +61,7 @@ fn window_of(told: Story) -> Span {
 }
 
 fn figures_of(told: Story, at: Size, origin: Moment) -> List<Text> {
-  claim result.size == 3 and match told.own_time(at) {
+  claim result.size == 3 and match own_time.of(told, at) {
     :exactly(own) => result[2] == milliseconds(own)
     :at_most(own) => result[2] == "≤{milliseconds(own)}"
     :unknown => result[2] == "?"
@@ -71,7 +72,7 @@ fn figures_of(told: Story, at: Size, origin: Moment) -> List<Text> {
   [
     "{if line.has_begin { "" } else { "≤" }}{milliseconds(span.begin - origin)}",
     "{if line.is_exact() { "" } else { "≥" }}{milliseconds(span.length())}",
-    match told.own_time(at) {
+    match own_time.of(told, at) {
       :exactly(own) => milliseconds(own)
       :at_most(own) => "≤{milliseconds(own)}"
       :unknown => "?"
