@@ -1,4 +1,5 @@
 // Pairs the entries that share an identifier into one call.
+import ./adjustments { Adjustments }
 import ./entries { Attempt, Entry, Event, Id, Reading }
 import ./runs
 
@@ -331,13 +332,6 @@ pub spec fn Call.is_made_from(self, entries: [Entry]) -> Bool {
 
 pub spec fn Call.is_unsplit(self) -> Bool { @form is :unsplit(_) }
 
-// For each machine, how far its clock is taken to be behind.
-pub type Shifts = Map<Text, Duration>
-
-pub fn shifted(reading: Reading, shifts: Shifts) -> Moment {
-  reading.time + (shifts.get(reading.host) else 0s)
-}
-
 fn id_of(entry: Entry) -> Str { entry.id }
 
 // `run` is all of the entries that have one identifier.
@@ -377,9 +371,9 @@ proof fn runs_are_whole(sorted: [Entry]) {
 }
 
 // Returns the calls in order of their identifiers. The order of the entries makes no difference,
-// and nor does an entry that's repeated. A call's runs are put in order by their readings, each
-// moved by its machine's shift if it has one.
-pub fn pair(entries: [Entry], shifts: Shifts = Shifts()) -> List<Call> {
+// and nor does an entry that's repeated. A call's runs are put in order by their readings, once
+// those are adjusted.
+pub fn pair(entries: [Entry], adjustments: Adjustments = Adjustments()) -> List<Call> {
   claim every entry in entries {
     any call in result { call.id == entry.id }
   }
@@ -391,7 +385,7 @@ pub fn pair(entries: [Entry], shifts: Shifts = Shifts()) -> List<Call> {
     entry => (
       entry.id[..],
       Int(entry.event),
-      shifted(entry.reading, shifts),
+      adjustments.apply(entry.reading),
       entry.reading.host[..],
       entry.parent else "",
       entry.name else "",
@@ -400,7 +394,7 @@ pub fn pair(entries: [Entry], shifts: Shifts = Shifts()) -> List<Call> {
   )
   proof runs_are_whole(sorted)
   runs = sorted.chunks_by(id_of)
-  calls = runs.map(own => call_of(own, shifts))
+  calls = runs.map(own => call_of(own, adjustments))
   prove every run in runs { is_one_calls(run, entries) }
   prove every at, run in runs { calls[at].id == run[0].id and calls[at].is_made_from(run) }
   prove every at, run in runs { calls[at].is_made_from(entries) } by {
@@ -411,7 +405,7 @@ pub fn pair(entries: [Entry], shifts: Shifts = Shifts()) -> List<Call> {
 }
 
 // `own` is one call's entries, in order of event and then of time.
-fn call_of(own: [Entry], shifts: Shifts) -> Call {
+fn call_of(own: [Entry], adjustments: Adjustments) -> Call {
   claim result.id == own[0].id and result.is_unsplit()
   claim if every entry in own { entry.id == own[0].id } { result.is_made_from(own) }
 
@@ -435,7 +429,8 @@ fn call_of(own: [Entry], shifts: Shifts) -> Call {
   call.other_readings =
     own.map(entry => (entry.event, entry.reading)).filter(it => not used.has(it))
   call.other_readings.dedup()
-  call.outrun = outrun(own, :sent, :received, shifts) + outrun(own, :start, :finish, shifts)
+  call.outrun =
+    outrun(own, :sent, :received, adjustments) + outrun(own, :start, :finish, adjustments)
   call.caller_gave_up = has_error(own, :received, call.exact_reading(:received))
     and not has_error(own, :finish, call.finish)
 
@@ -449,7 +444,7 @@ fn call_of(own: [Entry], shifts: Shifts) -> Call {
     })
 
     call.unlogged_run = UnloggedRun {
-      may_start_sooner: tally.may_hide_a_start() and had_failed_by(call.start, own, shifts),
+      may_start_sooner: tally.may_hide_a_start() and had_failed_by(call.start, own, adjustments),
       may_finish_later: tally.may_hide_a_finish(),
     }
   }
@@ -457,10 +452,12 @@ fn call_of(own: [Entry], shifts: Shifts) -> Call {
   call
 }
 
-fn had_failed_by(reading: Reading?, own: [Entry], shifts: Shifts) -> Bool {
-  time = shifted(reading else return false, shifts)
+fn had_failed_by(reading: Reading?, own: [Entry], adjustments: Adjustments) -> Bool {
+  time = adjustments.apply(reading else return false)
   own.any(entry => {
-    entry.event == :received and entry.error is not none and shifted(entry.reading, shifts) <= time
+    entry.event == :received
+      and entry.error is not none
+      and adjustments.apply(entry.reading) <= time
   })
 }
 
@@ -472,8 +469,8 @@ fn errors_in(own: [Entry]) -> List<Text> { Set.of(own.filter_map(entry => entry.
 
 // Of a pair of events, the opening if an earlier run closed before it, and the closing if a later
 // run opened after it. Where the two times are the same, that run shows in the counts.
-fn outrun(own: [Entry], opening: Event, closing: Event, shifts: Shifts) -> List<Event> {
-  (opened, closed) = (times_of(own, opening, shifts), times_of(own, closing, shifts))
+fn outrun(own: [Entry], opening: Event, closing: Event, adjustments: Adjustments) -> List<Event> {
+  (opened, closed) = (times_of(own, opening, adjustments), times_of(own, closing, adjustments))
   if opened.is_empty() or closed.is_empty() or opened.size + closed.size == 2 { return [] }
 
   var events = List<Event>()
@@ -485,8 +482,8 @@ fn outrun(own: [Entry], opening: Event, closing: Event, shifts: Shifts) -> List<
   events
 }
 
-fn times_of(own: [Entry], event: Event, shifts: Shifts) -> List<Moment> {
+fn times_of(own: [Entry], event: Event, adjustments: Adjustments) -> List<Moment> {
   var readings = own.filter(entry => entry.event == event).map(entry => entry.reading)
   readings.dedup()
-  readings.map(reading => shifted(reading, shifts))
+  readings.map(reading => adjustments.apply(reading))
 }

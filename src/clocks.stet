@@ -1,17 +1,23 @@
 // Allows for machines whose clocks disagree. Each machine gets one adjustment, which is worked out
 // from events that must have happened in a certain order. The readings themselves never change.
-import ./calls { Call, Shifts }
+import ./adjustments { Adjustments, Limits }
+import ./calls { Call }
 import ./entries { Event, Id, Reading }
-import ./offsets { Offset, Rules }
+import ./solver { Rules }
 
-pub data Adjustment {
-  offset: Offset,
+// What one machine's adjustment rests on.
+pub data Basis {
+  limits: Limits,
   // It would differ if calls were allowed to outlast their parents, as they do after a timeout.
   is_assumed: Bool,
 }
 
-// `reference` is the machine whose clock the others are adjusted to.
-pub type Clocks { pub readonly reference: Text, pub readonly by_host: Map<Text, Adjustment> }
+// `reference` is the machine whose clock the others are adjusted to. Every machine has a basis.
+pub type Clocks {
+  pub readonly reference: Text,
+  pub readonly adjustments: Adjustments,
+  pub readonly bases: Map<Text, Basis>,
+}
 
 // A reading of the call at this position.
 pub data Mark { call: Size, event: Event, reading: Reading }
@@ -158,22 +164,18 @@ spec fn already_hold(orders: [Order]) -> Bool {
 }
 
 pub fn reconcile(calls: [Call], reference: Str) -> Clocks {
-  claim if already_fit(calls) {
-    every _, adjustment in result.by_host { adjustment.offset.chosen == 0s }
-  }
+  claim if already_fit(calls) { result.adjustments.is_empty() }
 
-  claim result.reference == reference and result.shift(result.reference) == 0s
+  claim result.reference == reference and result.adjustment(result.reference) == 0s
 
   (certain, likely) = orders(calls)
   solve(calls, reference, certain, likely)
 }
 
 pub fn solve(calls: [Call], reference: Str, certain: [Order], likely: [Order]) -> Clocks {
-  claim if already_hold(certain) and already_hold(likely) {
-    every _, adjustment in result.by_host { adjustment.offset.chosen == 0s }
-  }
+  claim if already_hold(certain) and already_hold(likely) { result.adjustments.is_empty() }
 
-  claim result.reference == reference and result.shift(result.reference) == 0s
+  claim result.reference == reference and result.adjustment(result.reference) == 0s
 
   hosts = number_hosts(calls, reference)
   var rules = Rules(hosts.size)
@@ -182,28 +184,20 @@ pub fn solve(calls: [Call], reference: Str, certain: [Order], likely: [Order]) -
   add_orders(edit rules, hosts, likely)
   solved = rules.solve()
 
-  var by_host = Map<Text, Adjustment>()
+  var chosen = Adjustments(), bases = Map<Text, Basis>()
   for host, number in hosts {
-    offset = solved[number]
-    by_host[host] = Adjustment {
-      offset,
-      is_assumed: offset.chosen != without_assumptions[number].chosen,
+    choice = solved[number]
+    chosen.set(host, choice.adjustment)
+    bases[host] = Basis {
+      limits: choice.limits,
+      is_assumed: choice.adjustment != without_assumptions[number].adjustment,
     }
   }
 
-  Clocks { reference, by_host }
+  Clocks { reference, adjustments: chosen, bases }
 }
 
-// How far this machine's readings are moved.
-pub fn Clocks.shift(self, host: Text) -> Duration {
-  if @by_host.get(host) is some(adjustment) { adjustment.offset.chosen } else { 0s }
-}
-
-pub fn Clocks.shifts(self) -> Shifts {
-  Map.of_pairs(@by_host.filter_map((host, adjustment) => {
-    if adjustment.offset.chosen == 0s { none } else { (host, adjustment.offset.chosen) }
-  }))
-}
+pub fn Clocks.adjustment(self, host: Str) -> Duration { @adjustments.for_host(host) }
 
 // Some call doesn't fit as it was read, by a reading that's adjusted.
 pub fn Clocks.are_needed_by(self, calls: [Call]) -> Bool {
@@ -211,34 +205,35 @@ pub fn Clocks.are_needed_by(self, calls: [Call]) -> Bool {
 
   (certain, likely) = orders(calls)
   (certain + likely).any(order => {
-    order.margin() > 0s and @shift(order.outer.reading.host) != @shift(order.inner.reading.host)
+    order.margin() > 0s
+      and @adjustment(order.outer.reading.host) != @adjustment(order.inner.reading.host)
   })
 }
 
-pub fn Clocks.adjustment(self, reading: Reading) -> Duration {
-  claim result == @shift(reading.host)
+// When the reading was taken, by the reference clock.
+pub fn Clocks.adjusted(self, reading: Reading) -> Moment {
+  claim result == @plus_adjustment(reading)
 
-  adjustment = @by_host.get(reading.host) else panic("the reading is from a reconciled call")
-  adjustment.offset.chosen
+  if not @bases.has(reading.host) { panic("the reading is from a reconciled call") }
+  @adjustments.apply(reading)
 }
 
-// When the reading was taken, by the reference clock.
-pub fn Clocks.adjusted(self, reading: Reading) -> Moment { reading.time + @adjustment(reading) }
-
-spec fn Clocks.moved(self, reading: Reading) -> Moment { reading.time + @shift(reading.host) }
+spec fn Clocks.plus_adjustment(self, reading: Reading) -> Moment {
+  reading.time + @adjustment(reading.host)
+}
 
 // The moment is the call's reading plus its machine's adjustment. For a split call, it's the
 // earliest such sending or start, or the latest finish or answer.
 pub spec fn Clocks.is_time_of(self, call: Call, event: Event, moment: Moment) -> Bool {
   chosen = call.found_reading(event) else return false
-  kept = @moved(chosen)
+  kept = @plus_adjustment(chosen)
   if not call.is_split() { return moment == kept }
   (moment == kept or any (other, reading) in call.other_readings {
-    other == event and moment == @moved(reading)
+    other == event and moment == @plus_adjustment(reading)
   })
     and is_outside(event, moment, kept)
     and every (other, reading) in call.other_readings {
-      other != event or is_outside(event, moment, @moved(reading))
+      other != event or is_outside(event, moment, @plus_adjustment(reading))
     }
 }
 
@@ -260,7 +255,7 @@ pub fn Clocks.time_of(self, call: Call, event: Event) -> Moment? {
 
   for (other, reading) in call.other_readings {
     if other != event { continue }
-    moment = reading.time + @shift(reading.host)
+    moment = @adjusted(reading)
     outermost = if event is :sent | :start {
       min(outermost, moment)
     } else {
@@ -429,7 +424,9 @@ fn beginning_above(calls: [Call], positions: Map<Id, Size>, from: Call) -> Mark?
 // Where two orders contradict each other, the one that needs the smaller adjustment wins. The
 // other is left broken, and the timeline points that out.
 fn add_orders(edit rules: Rules, hosts: Map<Text, Size>, orders: [Order]) {
-  claim if (old rules).need_no_offsets() and already_hold(orders) { rules.need_no_offsets() }
+  claim if (old rules).need_no_adjustments() and already_hold(orders) {
+    rules.need_no_adjustments()
+  }
 
   for order in orders.sorted_by(order => order.margin()) {
     outer = hosts.get(order.outer.reading.host) else panic("every host is numbered")

@@ -1,6 +1,8 @@
 import ./calls
 import ./entries { Entry }
-import ./samples { Host, as_job, asked, failing, logged, numbered, on, ran, skewed, tried, without }
+import ./samples {
+  Host, as_job, asked, at, failing, logged, numbered, on, ran, skewed, tried, without,
+}
 import ./tries
 
 // The request runs on web from 0 to 1000.
@@ -8,7 +10,9 @@ fn clocks_with(entries: [Entry]) -> Clocks {
   reconcile(tries.pair(ran("r", "", "web", 0, 1000) + entries), "web")
 }
 
-fn moved(entries: [Entry], host: Str) -> Duration { clocks_with(entries).adjustment(on(host, 0)) }
+fn moved(entries: [Entry], host: Str) -> Duration {
+  clocks_with(entries).adjusted(on(host, 0)) - at(0)
+}
 
 test "a call that lies within its parent moves no clock" {
   expect moved(ran("a", "r", "db", 0, 1000), "db") == 0s
@@ -21,14 +25,13 @@ test "a slow clock is set forward, and a fast one back, no further than needed" 
 
 test "the caller's own entries pin the adjustment down" {
   clocks = clocks_with(asked("a", "r", "web", 100, 300) + ran("a", "r", "db", 5102, 5297))
-  expect clocks.by_host.get("db") == Adjustment {
-    offset: Offset { chosen: -4997ms, least: -5002ms, most: -4997ms },
-    is_assumed: false,
-  }
+  expect clocks.adjustment("db") == -4997ms
+  expect clocks.bases.get("db")
+    == Basis { limits: Limits { least: -5002ms, most: -4997ms }, is_assumed: false }
 }
 
 test "an adjustment that a timeout could also explain is marked as assumed" {
-  expect clocks_with(ran("a", "r", "db", 900, 1200)).by_host.get("db")?.is_assumed == true
+  expect clocks_with(ran("a", "r", "db", 900, 1200)).bases.get("db")?.is_assumed == true
 }
 
 test "a call that was never answered, or is longer than its parent, moves no clock" {

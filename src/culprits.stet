@@ -1,7 +1,8 @@
 // Looks for one wrong clock that explains all that's out of order. `clocks` holds a retried call to
 // the runs that seem to be its first and last, but a wrong clock can make the wrong ones seem so.
 // Here every run has to fit, and a child may fit by any of them.
-import ./calls { Call, Shifts, shifted }
+import ./adjustments { Adjustments }
+import ./calls { Call }
 import ./clocks { Clocks, Mark, Order }
 import ./entries { Event, Reading }
 
@@ -17,12 +18,14 @@ pub fn adjust_alone(paired: [Call], reconciled: Clocks) -> Clocks? {
   (certain, likely) = clocks.orders(paired)
   (all_certain, all_likely) = (for_every_run(certain, paired), for_every_run(likely, paired))
   (all, rivals) = (all_certain + all_likely, rivals_in(paired))
-  (host, shift) = try only_cure(all, rivals, reconciled.reference)
-  (cure, had) = (Map.of_pairs([(host, shift)]), reconciled.shifts())
+  (host, adjustment) = try only_cure(all, rivals, reconciled.reference)
+  (cure, had) = (Adjustments.just(host, adjustment), reconciled.adjustments)
   if had == cure and all_hold(certain + likely, rivals, had) { return none }
 
   // It can be right, if everything fits once other clocks are moved.
-  if not had.has(host) and all_hold(with_outermost(all, rivals, had), rivals, had) { return none }
+  if had.for_host(host) == 0s and all_hold(with_outermost(all, rivals, had), rivals, had) {
+    return none
+  }
 
   // This moves other clocks instead, unless the reference shows that this one is wrong.
   alone = clocks.solve(
@@ -31,7 +34,7 @@ pub fn adjust_alone(paired: [Call], reconciled: Clocks) -> Clocks? {
     with_outermost(all_certain, rivals, cure),
     with_outermost(all_likely, rivals, cure),
   )
-  if alone.shifts() == cure { alone } else { none }
+  if alone.adjustments == cure { alone } else { none }
 }
 
 fn is_of_a_run(event: Event) -> Bool { event is :start | :finish }
@@ -68,7 +71,8 @@ fn rivals_in(paired: [Call]) -> Rivals {
   for at, call in paired {
     if call.other_readings.is_empty() { continue }
 
-    for (event, reading) in call.all_readings().sorted_by(outermost_first) {
+    for (event, reading) in call.all_readings()
+        .sorted_by(((event, reading)) => outermost_first(event, reading.time)) {
       // A split call's own sending and answer limit its tries', so those are no rivals.
       if call.is_split() and not is_of_a_run(event) { continue }
       edit by_host = rivals.get_or_insert((at, event), Map())
@@ -79,17 +83,16 @@ fn rivals_in(paired: [Call]) -> Rivals {
   rivals
 }
 
-fn outermost_first(logged: (Event, Reading)) -> Int {
-  (event, reading) = logged
-  if event is :sent | :start { reading.time.micros() } else { -reading.time.micros() }
+fn outermost_first(event: Event, time: Moment) -> Int {
+  if event is :sent | :start { time.micros() } else { -time.micros() }
 }
 
 fn outer_key(order: Order) -> (Size, Event) { (order.outer.call, order.outer.event) }
 
-// Gives each order the rival that's outermost once the clocks have been shifted.
-fn with_outermost(orders: [Order], rivals: Rivals, shifts: Shifts) -> List<Order> {
+// Gives each order the rival that's outermost once the clocks have been adjusted.
+fn with_outermost(orders: [Order], rivals: Rivals, adjustments: Adjustments) -> List<Order> {
   outermost = Map.of_pairs(rivals.map(((at, event), by_host) => {
-    chosen = by_host.values().min_by(reading => outermost_first((event, moved(reading, shifts))))
+    chosen = by_host.values().min_by(reading => outermost_first(event, adjustments.apply(reading)))
       else panic("rivals have a reading")
     ((at, event), chosen)
   }))
@@ -100,22 +103,18 @@ fn with_outermost(orders: [Order], rivals: Rivals, shifts: Shifts) -> List<Order
   })
 }
 
-fn moved(reading: Reading, shifts: Shifts) -> Reading {
-  Reading { ..reading, time: shifted(reading, shifts) }
-}
-
 // No adjustment can mend an order whose readings are all from one clock, so those are left out.
-fn all_hold(orders: [Order], rivals: Rivals, shifts: Shifts) -> Bool {
+fn all_hold(orders: [Order], rivals: Rivals, adjustments: Adjustments) -> Bool {
   orders.all(order => {
     (outer, inner) = (order.outer.reading, order.inner.reading)
     is_on_one_clock = outer.host == inner.host and (rivals.get(outer_key(order))?.size else 1) == 1
-    is_on_one_clock or slack(order, moved(outer, shifts), moved(inner, shifts)) >= 0s
+    is_on_one_clock or slack(order, adjustments.apply(outer), adjustments.apply(inner)) >= 0s
   })
 }
 
 // By how much the order would hold with these readings.
-fn slack(order: Order, outer: Reading, inner: Reading) -> Duration {
-  if order.is_opening() { inner.time - outer.time } else { outer.time - inner.time }
+fn slack(order: Order, outer: Moment, inner: Moment) -> Duration {
+  if order.is_opening() { inner - outer } else { outer - inner }
 }
 
 // How far each clock could be set forward, and how far back, if no other were moved. Where that's
@@ -127,43 +126,43 @@ fn Room.limit(edit self, host: Text, is_forward: Bool, most: Duration) {
   room = min(room, most)
 }
 
-// The shift nearest to zero that's within this clock's room, if any is.
-fn Room.least_shift(self, host: Text) -> Duration? {
+// The adjustment nearest to zero that's within this clock's room, if any is.
+fn Room.least_adjustment(self, host: Text) -> Duration? {
   (forward, back) = (@by_way.get((host, true)), @by_way.get((host, false)))
   if (forward, back) is (some(ahead), some(behind)) and ahead + behind < 0s { return none }
   min(forward else 0s, 0s) - min(back else 0s, 0s)
 }
 
-// The clock whose shift would mend every broken order and break no other, if there's just one.
+// The clock whose adjustment would mend every broken order and break no other, if there's just one.
 fn only_cure(orders: [Order], rivals: Rivals, reference: Text) -> (Text, Duration)? {
   var room = Room {}, suspects: List<Text>? = none
   for order in orders {
     (inner, is_opening) = (order.inner.reading, order.is_opening())
     only = Map.of_pairs([(order.outer.reading.host, order.outer.reading)])
     outer = rivals.get(outer_key(order)) else only
-    if outer.get(inner.host) is some(own) and slack(order, own, inner) >= 0s { continue }
+    if outer.get(inner.host) is some(own) and slack(order, own.time, inner.time) >= 0s { continue }
 
     others = first_two_besides(inner.host, outer)
     nearest = others.first() else continue
-    room.limit(inner.host, not is_opening, slack(order, nearest, inner))
-    if slack(order, nearest, inner) < 0s {
+    room.limit(inner.host, not is_opening, slack(order, nearest.time, inner.time))
+    if slack(order, nearest.time, inner.time) < 0s {
       left = (suspects else Set.of([inner.host] + outer.keys()).keys()).filter(
         host => host != reference and (host == inner.host or outer.has(host))
       )
       if left.is_empty() { return none }
       for host in left {
         if host != inner.host and outer.get(host) is some(rival) {
-          room.limit(host, is_opening, slack(order, rival, inner))
+          room.limit(host, is_opening, slack(order, rival.time, inner.time))
         }
       }
 
       suspects = left
-    } else if others[1..].all(next => slack(order, next, inner) < 0s) {
-      room.limit(nearest.host, is_opening, slack(order, nearest, inner))
+    } else if others[1..].all(next => slack(order, next.time, inner.time) < 0s) {
+      room.limit(nearest.host, is_opening, slack(order, nearest.time, inner.time))
     }
   }
 
-  cures = (try suspects).filter_map(host => (host, try room.least_shift(host)))
+  cures = (try suspects).filter_map(host => (host, try room.least_adjustment(host)))
   if cures.size == 1 { cures[0] } else { none }
 }
 

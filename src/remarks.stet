@@ -11,8 +11,8 @@ import ./wording { milliseconds, safe, signed_milliseconds, title }
 // Each of the call's readings that's adjusted has a remark, with that reading and its adjustment.
 spec fn show_adjustments(found: [Text], call: Call, clocks: Clocks) -> Bool {
   every event: Event {
-    if call.own_reading(event) is some(reading) and clocks.shift(reading.host) != 0s {
-      found.has(clock_remark(event, reading, clocks.shift(reading.host)))
+    if call.own_reading(event) is some(reading) and clocks.adjustment(reading.host) != 0s {
+      found.has(clock_remark(event, reading, clocks.adjustment(reading.host)))
     }
   }
 }
@@ -30,7 +30,7 @@ pub fn about(told: Story, at: Size) -> List<Text> {
   // The readings of a call's other runs may be used too, so the same goes for them.
   claim if told.lines[at].call is some(call) {
     every (event, reading) in call.own_other_readings() {
-      result.has(other_reading_remark(event, reading, told.clocks.shift(reading.host)))
+      result.has(other_reading_remark(event, reading, told.clocks.adjustment(reading.host)))
     }
   }
 
@@ -67,7 +67,7 @@ fn adjustments(call: Call, clocks: Clocks) -> List<Text> {
   claim show_adjustments(result, call, clocks)
 
   call.own_readings().filter_map(((event, reading)) => {
-    adjustment = clocks.adjustment(reading)
+    adjustment = clocks.adjustment(reading.host)
     if adjustment == 0s { return none }
     clock_remark(event, reading, adjustment)
   })
@@ -87,7 +87,7 @@ pub fn hidden_adjustments(told: Story, hidden: Hidden) -> List<Text> {
     if not hidden.has(at) { continue }
     holder = hidden.holders[at]
     for (event, reading) in line.call?.own_readings() else [] {
-      adjustment = told.clocks.adjustment(reading)
+      adjustment = told.clocks.adjustment(reading.host)
       if adjustment == 0s { continue }
       moment = told.clocks.adjusted(reading)
       is_new_host = hosts.add(reading.host)
@@ -210,12 +210,12 @@ fn misfits(told: Story, at: Size, call: Call) -> List<Text> {
 
 fn disagreements(call: Call, clocks: Clocks) -> List<Text> {
   claim every (event, reading) in call.own_other_readings() {
-    result.has(other_reading_remark(event, reading, clocks.shift(reading.host)))
+    result.has(other_reading_remark(event, reading, clocks.adjustment(reading.host)))
   }
 
   call.other_parents.map(parent => "also logged: its parent is {safe(parent)}")
     + call.own_other_readings().map(((event, reading)) => {
-      other_reading_remark(event, reading, clocks.shift(reading.host))
+      other_reading_remark(event, reading, clocks.adjustment(reading.host))
     })
 }
 

@@ -1,6 +1,6 @@
 // Writes the whole report: the timeline, the chain, the clocks, and what's missing.
 import ./chain { Link }
-import ./clocks { Adjustment, Clocks }
+import ./clocks { Basis, Clocks }
 import ./hiding { Hidden }
 import ./lines { Line }
 import ./missing { Lack }
@@ -131,11 +131,12 @@ fn caution(told: Story, at: Size) -> Str {
 }
 
 fn write_clocks(clocks: Clocks, hidden_readings: [Text], print: fn(Str)) {
-  moved = clocks.by_host.filter_map((host, adjustment) => {
-    if adjustment.offset.chosen == 0s { none } else { "  {safe(host)} {describe(adjustment)}" }
-  })
+  if clocks.adjustments.is_empty() { return }
 
-  if moved.is_empty() { return }
+  moved = clocks.adjustments.by_host.map((host, adjustment) => {
+    basis = clocks.bases.get(host) else panic("every machine has a basis")
+    "  {safe(host)} {describe(adjustment, basis)}"
+  })
 
   print("")
   print("Clocks adjusted to agree with {safe(clocks.reference)}")
@@ -143,14 +144,13 @@ fn write_clocks(clocks: Clocks, hidden_readings: [Text], print: fn(Str)) {
   for reading in hidden_readings { print("  {reading}") }
 }
 
-fn describe(adjustment: Adjustment) -> Text {
-  offset = adjustment.offset
-  var text = "by {signed_milliseconds(offset.chosen)} ms"
-  if (offset.least, offset.most) is (some(least), some(most)) and least < most {
+fn describe(adjustment: Duration, basis: Basis) -> Text {
+  var text = "by {signed_milliseconds(adjustment)} ms"
+  if (basis.limits.least, basis.limits.most) is (some(least), some(most)) and least < most {
     text += " ({signed_milliseconds(least)} to {signed_milliseconds(most)} would fit)"
   }
 
-  if adjustment.is_assumed { text += ", assuming that calls ended before their parents" }
+  if basis.is_assumed { text += ", assuming that calls ended before their parents" }
   text
 }
 

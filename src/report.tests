@@ -413,12 +413,12 @@ test "whatever is hidden, each adjusted clock is shown beside an original readin
   entries = planned_entries(plan) + each([], drawn).map(it => it.entry())
   told = story_of(entries)
   report = report_on(entries, least: 1ms * least_ms)
-  for host, _ in told.clocks.by_host {
-    shift = told.clocks.shift(host)
-    expect (shift != 0s) == entries.any(entry => {
+  for host, _ in told.clocks.bases {
+    adjustment = told.clocks.adjustment(host)
+    expect (adjustment != 0s) == entries.any(entry => {
       entry.reading.host == host
         and report.contains(
-          "read {entry.reading.time} on {host}, adjusted by {signed_milliseconds(shift)} ms"
+          "read {entry.reading.time} on {host}, adjusted by {signed_milliseconds(adjustment)} ms"
         )
     })
   }

@@ -91,7 +91,7 @@ test "no try is blamed for a pause, no clock is moved, and nothing is out of ord
   if not entries.any(entry => (entry.attempt else 1) > 1) { return }
 
   told = story_of(entries)
-  expect told.clocks.by_host.all((host, _) => told.clocks.shift(host) == 0s)
+  expect told.clocks.adjustments.is_empty()
   for line in 0..told.lines.size {
     expect not remarks.about(told, line).any(remark => remark.starts_with("out of order"))
   }
@@ -145,7 +145,7 @@ test "whatever goes on after a caller gave up moves no clock, and isn't part of 
   whole = failing(:received, "deadline", asked("c", "r", "web", 0, deadline))
   request = ran("r", "", "web", 0, deadline + each(0, 400))
   told = story_of(request + logged + if is_job { as_job(whole) } else { whole })
-  expect told.clocks.by_host.all((host, _) => told.clocks.shift(host) == 0s)
+  expect told.clocks.adjustments.is_empty()
   expect told.lines[1].span == span(0, deadline) and told.lines[1].has_end
   expect remarks.about(told, 1) == ["error: deadline"]
 

@@ -60,9 +60,7 @@ fn log_of(sendings: [Sending], logging: Logging) -> List<Entry> {
 // With no start or finish at all, numbered sendings make it a split call.
 fn is_split(told: Story) -> Bool { told.lines.any(line => line.row.attempt is not none) }
 
-fn moves_no_clock(told: Story) -> Bool {
-  told.clocks.by_host.all((host, _) => told.clocks.shift(host) == 0s)
-}
+fn moves_no_clock(told: Story) -> Bool { told.clocks.adjustments.is_empty() }
 
 // A lost run with an error can't be told from a refusal, and one that timed out can pass for
 // another.

@@ -10,6 +10,7 @@
 //    that. Pass 2 can't see a clock that only retried calls ran on, and then 3 may move right ones.
 // 5. In a shared batch, the adjusted times may put another of the request's calls first. Repeat 3
 //    and 4 with that one's clock as the reference.
+import ./adjustments { Adjustments }
 import ./calls { Call }
 import ./clocks { Clocks }
 import ./culprits
@@ -24,9 +25,7 @@ pub data Settled { calls: List<Call>, clocks: Clocks }
 // The calls are as the entries say, and no clock is adjusted if they fit as they were read.
 pub spec fn Settled.is_true_to(self, entries: [Entry]) -> Bool {
   tries.are_paired(@calls, entries)
-    and if clocks.already_fit(@calls) {
-      every _, adjustment in @clocks.by_host { adjustment.offset.chosen == 0s }
-    }
+    and if clocks.already_fit(@calls) { @clocks.adjustments.is_empty() }
 }
 
 pub fn settle(request: Id, entries: [Entry], shared_ancestors: Set<Id>) -> Settled {
@@ -42,12 +41,13 @@ pub fn settle(request: Id, entries: [Entry], shared_ancestors: Set<Id>) -> Settl
   if shared_ancestors.is_empty() { return reconcile(entries, paired, reference) }
 
   first = reconcile(entries, paired, reference)
-  rival = reference_host(request, first.calls, shared_ancestors, first.clocks)
+  rival = reference_host(request, first.calls, shared_ancestors, first.clocks.adjustments)
   if rival == reference { return first }
 
   // The other call only gives the reference if it's still the first by its own clock.
   second = reconcile(entries, paired, rival)
-  is_still_first = reference_host(request, second.calls, shared_ancestors, second.clocks) == rival
+  is_still_first =
+    reference_host(request, second.calls, shared_ancestors, second.clocks.adjustments) == rival
   if is_still_first { second } else { first }
 }
 
@@ -65,7 +65,7 @@ fn put_runs_in_order(entries: [Entry], as_read: [Call], reference: Str) -> List<
       call
     })
 
-  tries.pair(entries, clocks.reconcile(ran_once, reference).shifts())
+  tries.pair(entries, clocks.reconcile(ran_once, reference).adjustments)
 }
 
 // This is passes 3 and 4.
@@ -75,10 +75,7 @@ fn reconcile(entries: [Entry], take paired: List<Call>, reference: Str) -> Settl
 
   reconciled = clocks.reconcile(paired, reference)
   if culprits.adjust_alone(paired, reconciled) is some(alone) {
-    // The adjustment may bring two runs level. Stopping just short keeps the one that needed it
-    // outermost.
-    shifts = alone.shifts().map((host, shift) => (host, shift - 1us * shift.micros().sign()))
-    again = tries.pair(entries, Map.of_pairs(shifts))
+    again = tries.pair(entries, just_short_of(alone.adjustments))
 
     // The new order mustn't hide what shows that clock to be wrong, or change what's missing.
     if alone.are_needed_by(again) and lost_ends(again) == lost_ends(paired) {
@@ -87,6 +84,17 @@ fn reconcile(entries: [Entry], take paired: List<Call>, reference: Str) -> Settl
   }
 
   Settled { calls: paired, clocks: reconciled }
+}
+
+// An adjustment may bring two runs level. Stopping just short keeps the one that needed it
+// outermost.
+fn just_short_of(adjustments: Adjustments) -> Adjustments {
+  var short = Adjustments()
+  for host, adjustment in adjustments.by_host {
+    short.set(host, adjustment - 1us * adjustment.micros().sign())
+  }
+
+  short
 }
 
 fn lost_ends(paired: [Call]) -> List<(Bool, Bool)> {
@@ -99,15 +107,11 @@ fn reference_host(
   request: Id,
   paired: [Call],
   shared_ancestors: Set<Id>,
-  reconciled: Clocks? = none,
+  adjustments: Adjustments = Adjustments(),
 ) -> Text {
   proved require not paired.is_empty()
 
-  in_order = paired.sorted_by(call => {
-    (_, first) = call.found_readings()[0]
-    reconciled?.adjusted(first) else first.time
-  })
-
+  in_order = paired.sorted_by(call => adjustments.apply(call.found_readings()[0].1))
   lines = nesting.nested_lines(in_order, Begins())
   root = roots.root_of(lines, request, shared_ancestors)
   call = lines[root..].first_where(line => line.call is not none)?.call

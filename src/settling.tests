@@ -1,7 +1,8 @@
+import ./adjustments { Adjustments }
 import ./entries { Reading }
 import ./samples {
-  Host, Name, PartlyLogged, asked, logged, numbered, on, ran, request_with, skewed, span, story_of,
-  tagged,
+  Host, Name, PartlyLogged, asked, at, logged, numbered, on, ran, request_with, skewed, span,
+  story_of, tagged,
 }
 import ./spans { Span }
 import ./story { Story }
@@ -81,7 +82,7 @@ test "a call that was retried on another machine has its runs in their true orde
   shows_fast_clock = asked("p", "r", "web", 700, 800) + ran("p", "r", "w1", 5700, 5800)
   story =
     request_with(ran("a", "r", "w1", 5010, 5020) + ran("a", "r", "w2", 500, 600) + shows_fast_clock)
-  expect story.clocks.adjustment(on("w2", 500)) == 0s
+  expect story.clocks.adjusted(on("w2", 500)) == at(500)
   expect story.lines[1].span == span(10, 600)
 }
 
@@ -140,7 +141,7 @@ test "where each try shows its clock's error, that makes no difference to the st
 test "a wrong clock is moved even if its own run seems to be the last, and its child ends later" {
   runs = ran("c", "r", "web", 800, 900) + ran("c", "r", "a", 850, 950)
   story = request_with(runs + ran("q", "c", "a", 960, 1050))
-  expect story.clocks.shifts() == Map.of_pairs([("a", -150ms)])
+  expect story.clocks.adjustments == Adjustments.just("a", -150ms)
 }
 
 test "runs are put in order again if a wrong clock made a right one seem slow" {
@@ -149,7 +150,7 @@ test "runs are put in order again if a wrong clock made a right one seem slow" {
     asked("q", "c", "db", 0, 450) + ran("q", "c", "web", 0, 200) + ran("q", "c", "a", 800, 1050)
   below = asked("x", "q", "a", 800, 1050) + ran("x", "q", "db", 200, 450)
   story = request_with(retried + child + below)
-  expect story.clocks.shifts() == Map.of_pairs([("a", -600ms)])
+  expect story.clocks.adjustments == Adjustments.just("a", -600ms)
   expect story.lines[1].span == span(0, 1000)
 }
 
@@ -157,7 +158,7 @@ test "runs are put in order again if a child on a right clock would begin before
   retried = ran("c", "r", "a", 550, 750) + ran("c", "r", "web", 500, 600)
   late = ran("d", "r", "a", 1300, 1450) + ran("d", "r", "web", 700, 800)
   story = request_with(retried + late + ran("q", "c", "web", 110, 290))
-  expect story.clocks.shifts() == Map.of_pairs([("a", -450ms)])
+  expect story.clocks.adjustments == Adjustments.just("a", -450ms)
   expect story.lines[1].span == span(100, 600)
 }
 
@@ -165,7 +166,7 @@ test "a wrong clock is moved even if that only brings its run level with another
   retried = ran("c", "r", "a", 550, 800) + ran("c", "r", "web", 500, 1000)
   below =
     asked("q", "c", "a", 550, 800) + ran("q", "c", "a", 550, 750) + ran("q", "c", "web", 300, 400)
-  expect request_with(retried + below).clocks.shifts() == Map.of_pairs([("a", -250ms)])
+  expect request_with(retried + below).clocks.adjustments == Adjustments.just("a", -250ms)
 }
 
 test "putting runs in order by one wrong clock doesn't hide a lost finish" {
@@ -177,5 +178,5 @@ test "putting runs in order by one wrong clock doesn't hide a lost finish" {
 test "if a child fits by moving either of two clocks, the one that's behind is set forward" {
   runs = numbered(1, ran("c", "r", "a", 550, 750)) + numbered(2, ran("c", "r", "b", 500, 900))
   story = request_with(runs + ran("q", "c", "db", 110, 290))
-  expect story.clocks.shifts() == Map.of_pairs([("db", 390ms)])
+  expect story.clocks.adjustments == Adjustments.just("db", 390ms)
 }

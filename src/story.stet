@@ -39,7 +39,7 @@ pub fn assemble(request: Id, entries: [Entry], shared_ancestors: Set<Id> = Set()
   }
 
   claim if result is some(told) and clocks.already_fit(told.lines.filter_map(line => line.call)) {
-    every _, adjustment in told.clocks.by_host { adjustment.offset.chosen == 0s }
+    told.clocks.adjustments.is_empty()
   }
 
   if entries.is_empty() { return none }

@@ -40,5 +40,5 @@ test "a split call covers its tries, even if adjusting their clocks changes whic
   inner = numbered(1, ran("d", "c", "x", 150, 200)) + numbered(2, ran("d", "c", "y", -4700, -4550))
   story = request_with(tried(1, "web", 98, 500) + tried(2, "web", 600, 900) + inner)
   expect story.lines[3].row.id == "d" and story.lines[3].span == span(100, 250)
-  expect story.clocks.shift("x") == 0s
+  expect story.clocks.adjustment("x") == 0s
 }

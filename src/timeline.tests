@@ -96,7 +96,7 @@ test "each call is printed once, under its parent, with its adjusted readings" (
   }
 
   for entry in entries {
-    if told.clocks.shift(entry.reading.host) == 0s { continue }
+    if told.clocks.adjustment(entry.reading.host) == 0s { continue }
     reading = "{entry.event.name} read {entry.reading.time} on {entry.reading.host}, adjusted by "
     expect remarks_on.get(title_for(entry, entries))?.any(it => it.contains(reading)) == true
   }

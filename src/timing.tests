@@ -1,6 +1,6 @@
 import ./entries { Entry }
 import ./own_time
-import ./samples { PartlyLogged, as_job, asked, logged, on, ran, request_with, span, story_of }
+import ./samples { PartlyLogged, as_job, asked, at, logged, on, ran, request_with, span, story_of }
 
 test "a call lasts as long as its caller waited" {
   story = request_with(asked("a", "r", "web", 100, 400) + ran("a", "r", "db", 150, 350))
@@ -37,7 +37,7 @@ test "a call that was sent again doesn't end with its first answer" {
   answered = asked("a", "r", "web", 10, 30) + ran("a", "r", "db1", 12, 28)
   story =
     request_with(answered + [logged("a", "r", :sent, "web", 40)] + ran("a", "r", "db2", 42, 950))
-  expect story.clocks.adjustment(on("db2", 950)) == 0s
+  expect story.clocks.adjusted(on("db2", 950)) == at(950)
   expect story.lines[1].span == span(10, 950) and not story.lines[1].is_exact()
 }
 

@@ -1,5 +1,6 @@
 // Splits a retried call into its tries, if its entries are numbered.
-import ./calls { Call, Shifts, Split, Try, UnloggedRun, Unsplit, shifted }
+import ./adjustments { Adjustments }
+import ./calls { Call, Split, Try, UnloggedRun, Unsplit }
 import ./entries { Attempt, Entry, Event, Id }
 import ./runs
 
@@ -84,10 +85,10 @@ proof fn others_make_no_difference(parts: [Call], own: [Entry], entries: [Entry]
 }
 
 // This is `calls.pair`, with each split call followed by its tries in order of number.
-pub fn pair(entries: [Entry], shifts: Shifts = Shifts()) -> List<Call> {
+pub fn pair(entries: [Entry], adjustments: Adjustments = Adjustments()) -> List<Call> {
   claim are_paired(result, entries)
 
-  paired = calls.pair(entries, shifts)
+  paired = calls.pair(entries, adjustments)
   if not entries.any(is_from_retry) { return paired }
 
   by_id = entries.group_by(entry => entry.id)
@@ -105,7 +106,7 @@ pub fn pair(entries: [Entry], shifts: Shifts = Shifts()) -> List<Call> {
 
     own = by_id.get(call.id) else panic("a call has entries")
     proof calls.only_own_entries_matter(call, own, entries)
-    parts = with_tries(call, own, shifts)
+    parts = with_tries(call, own, adjustments)
     proof others_make_no_difference(parts, own, entries)
     found.append(parts)
   }
@@ -116,7 +117,7 @@ pub fn pair(entries: [Entry], shifts: Shifts = Shifts()) -> List<Call> {
 fn is_from_retry(entry: Entry) -> Bool { entry.attempt is some(number) and number > 1 }
 
 // `own` is all of the call's entries.
-fn with_tries(call: Call, own: [Entry], shifts: Shifts) -> List<Call> {
+fn with_tries(call: Call, own: [Entry], adjustments: Adjustments) -> List<Call> {
   proved require call.is_unsplit() and call.is_made_from(own)
   proved require every entry in own { entry.id == call.id }
   claim are_paired(result, own)
@@ -134,8 +135,8 @@ fn with_tries(call: Call, own: [Entry], shifts: Shifts) -> List<Call> {
   }
 
   proof all_numbers_skip_none(numbers, own, call.id)
-  tries = tries_of(call, numbers, own, shifts)
-  [whole_of(call, own, tries, skipped, shifts)] + tries
+  tries = tries_of(call, numbers, own, adjustments)
+  [whole_of(call, own, tries, skipped, adjustments)] + tries
 }
 
 proof fn all_numbers_skip_none(numbers: [Attempt], own: [Entry], id: Id) {
@@ -147,7 +148,7 @@ spec fn is_try(found: Call, id: Id, number: Attempt, own: [Entry]) -> Bool {
   found.id == id and found.attempt() == number and found.is_made_from(own)
 }
 
-fn tries_of(call: Call, numbers: [Attempt], own: [Entry], shifts: Shifts) -> List<Call> {
+fn tries_of(call: Call, numbers: [Attempt], own: [Entry], adjustments: Adjustments) -> List<Call> {
   proved require call.is_made_from(own) and every entry in own { entry.id == call.id }
   claim result.size == numbers.size
   claim every at, number in numbers { is_try(result[at], call.id, number, own) }
@@ -160,7 +161,7 @@ fn tries_of(call: Call, numbers: [Attempt], own: [Entry], shifts: Shifts) -> Lis
     }
 
     numbered = by_number.get(number) else panic("a try has entries")
-    found = try_of(call, number, numbered, may_have_strays, shifts)
+    found = try_of(call, number, numbered, may_have_strays, adjustments)
 
     // The children of a try that's lost, or has no known beginning, may go under any earlier one.
     if not has_beginning(found) or (at > 0 and number > numbers[at - 1] + 1) {
@@ -226,13 +227,13 @@ fn try_of(
   attempt: Attempt,
   numbered: [Entry],
   may_have_strays: Bool,
-  shifts: Shifts,
+  adjustments: Adjustments,
 ) -> Call {
   proved require every entry in numbered { entry.id == call.id and entry.attempt == attempt }
   claim result.id == call.id and result.attempt() == attempt and result.parent == call.parent
   claim not result.is_split() and result.is_read_from(result.key(), numbered)
 
-  alone = calls.pair(numbered, shifts)[0]
+  alone = calls.pair(numbered, adjustments)[0]
   Call {
     ..alone,
     form: :one_try(Try { attempt, awaited_finishes: alone.awaited_finishes(), may_have_strays }),
@@ -244,7 +245,13 @@ fn try_of(
   }
 }
 
-fn whole_of(call: Call, own: [Entry], tries: [Call], lost_tries: Size, shifts: Shifts) -> Call {
+fn whole_of(
+  call: Call,
+  own: [Entry],
+  tries: [Call],
+  lost_tries: Size,
+  adjustments: Adjustments,
+) -> Call {
   proved require every entry in own { entry.id == call.id }
   proved require every entry in own {
     entry.attempt is not none or entry.event is :sent | :received
@@ -261,7 +268,7 @@ fn whole_of(call: Call, own: [Entry], tries: [Call], lost_tries: Size, shifts: S
     unlogged_run: result.unlogged_run,
   }
 
-  paired = calls.pair(own.filter(entry => entry.attempt is none), shifts)
+  paired = calls.pair(own.filter(entry => entry.attempt is none), adjustments)
   rest = paired.first()
   kept = rest?.ordered_readings() else []
   gave_up = rest?.caller_gave_up == true
@@ -281,7 +288,7 @@ fn whole_of(call: Call, own: [Entry], tries: [Call], lost_tries: Size, shifts: S
     or runs.tally(unclaimed).may_hide_a_finish()
 
   // Once its caller has given up, the call is over, whatever its tries go on to do.
-  var outrun = Event.all.filter(event => is_outrun(call, split, tries, event, shifts))
+  var outrun = Event.all.filter(event => is_outrun(call, split, tries, event, adjustments))
   if gave_up { outrun.retain(event => event != :received) }
   Call {
     ..call,
@@ -308,17 +315,23 @@ fn may_end_unlogged(call: Call, is_whole_given_up: Bool) -> Bool {
 fn was_left(call: Call) -> Bool { call.caller_gave_up or call.is_unanswered() }
 
 // Whether a try that lacks this event may have gone past the whole call's reading for it.
-fn is_outrun(call: Call, split: Split, tries: [Call], event: Event, shifts: Shifts) -> Bool {
-  time = shifted(call.found_reading(event) else return false, shifts)
+fn is_outrun(
+  call: Call,
+  split: Split,
+  tries: [Call],
+  event: Event,
+  adjustments: Adjustments,
+) -> Bool {
+  time = adjustments.apply(call.found_reading(event) else return false)
   (first, last) = (tries[0], tries[tries.size - 1])
   lacking = tries.filter(it => it.exact_reading(event) is none)
   others = lacking
     .flat_map(it => it.found_readings())
-    .map(((other, reading)) => (other, shifted(reading, shifts)))
+    .map(((other, reading)) => (other, adjustments.apply(reading)))
   first_lacks_it = first.attempt() != 1 or first.exact_reading(event) is none
   match event {
     :sent => call.outrun.has(:sent)
-      or (first_lacks_it and split.sent.map(it => shifted(it, shifts)) != time)
+      or (first_lacks_it and split.sent.map(it => adjustments.apply(it)) != time)
 
     // A caller may move on while a try is still queued, so a later try can be the first to start.
     :start => first_lacks_it
@@ -332,6 +345,6 @@ fn is_outrun(call: Call, split: Split, tries: [Call], event: Event, shifts: Shif
       or others.any(((kind, other)) => kind == :sent and other >= time)
       or (last.sent is none
         and last.received is none
-        and split.received.map(it => shifted(it, shifts)) != time)
+        and split.received.map(it => adjustments.apply(it)) != time)
   }
 }

@@ -98,7 +98,7 @@ test "a clock that can't be right is the only one that's moved, and as little as
   }
 
   told = story_of(entries)
-  expect ["a", "b", "db"].map(host => told.clocks.shift(host))
+  expect ["a", "b", "db"].map(host => told.clocks.adjustment(host))
     == [1ms * least_adjustment(entries, "a", error), 0s, 0s]
   expect missing.pieces(told).is_empty()
   for line in 0..told.lines.size {

@@ -30,24 +30,24 @@ test "a rule is refused only for a contradiction, and the rest are met" (drawn: 
     if is_possible { kept.push(rule) }
   }
 
-  offsets = rules.solve()
-  expect offsets[0].chosen == 0s
+  choices = rules.solve()
+  expect choices[0].adjustment == 0s
   for rule in kept {
-    expect offsets[rule.high].chosen - offsets[rule.low].chosen >= 1ms * rule.margin
+    expect choices[rule.high].adjustment - choices[rule.low].adjustment >= 1ms * rule.margin
   }
 
   paths = longest_paths(kept)
-  for clock, offset in offsets {
-    expect offset.least == paths[0][clock].map(ms => 1ms * ms)
-    expect offset.most == paths[clock][0].map(ms => -1ms * ms)
+  for clock, choice in choices {
+    expect choice.limits.least == paths[0][clock].map(ms => 1ms * ms)
+    expect choice.limits.most == paths[clock][0].map(ms => -1ms * ms)
 
-    // An offset could be no nearer to zero, unless another one moved too.
+    // An adjustment could be no nearer to zero, unless another one moved too.
     is_tight = (kept.filter(rule => rule.low != rule.high)).any(rule => {
-      holds_it = if offset.chosen > 0s { rule.high == clock } else { rule.low == clock }
-      holds_it and offsets[rule.high].chosen - offsets[rule.low].chosen == 1ms * rule.margin
+      holds_it = if choice.adjustment > 0s { rule.high == clock } else { rule.low == clock }
+      holds_it and choices[rule.high].adjustment - choices[rule.low].adjustment == 1ms * rule.margin
     })
 
-    expect offset.chosen == 0s or is_tight
+    expect choice.adjustment == 0s or is_tight
   }
 }
 
@@ -57,10 +57,10 @@ test "nothing moves if the rules already hold" (drawn: List<Rule>) {
     expect rules.try_add(rule.low, rule.high, -1ms * Int(rule.margin).abs())
   }
 
-  expect rules.solve().all(offset => offset.chosen == 0s)
+  expect rules.solve().all(choice => choice.adjustment == 0s)
 }
 
-test "offsets can't add up to more than clocks can differ by" {
+test "adjustments can't add up to more than clocks can differ by" {
   var rules = Rules(3)
   expect rules.try_add(0, 1, widest_difference)
   expect not rules.try_add(1, 2, 1us)
@@ -81,8 +81,8 @@ test "if the rules show which one clock is wrong, no other is moved" (
     expect rules.try_add(seen.low, seen.high, margin)
   }
 
-  offsets = rules.solve()
-  if (offsets[wrong].least else 0s) > 0s or (offsets[wrong].most else 0s) < 0s {
-    for clock, offset in offsets { expect (offset.chosen != 0s) == (clock == wrong) }
+  choices = rules.solve()
+  if (choices[wrong].limits.least else 0s) > 0s or (choices[wrong].limits.most else 0s) < 0s {
+    for clock, choice in choices { expect (choice.adjustment != 0s) == (clock == wrong) }
   }
 }
