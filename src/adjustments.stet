@@ -28,3 +28,13 @@ pub fn Adjustments.apply(self, reading: Reading) -> Moment {
 
 // The least and the most that an adjustment can be. Either is none if nothing limits it that way.
 pub data Limits { least: Duration? = none, most: Duration? = none }
+
+pub fn Limits.at_least(edit self, least: Duration) { @least = max(@least else least, least) }
+
+pub fn Limits.at_most(edit self, most: Duration) { @most = min(@most else most, most) }
+
+// Returns none if the limits contradict each other.
+pub fn Limits.nearest_to_zero(self) -> Duration? {
+  if (@least, @most) is (some(least), some(most)) and least > most { return none }
+  max(@least else 0s, 0s) + min(@most else 0s, 0s)
+}

@@ -28,13 +28,12 @@ pub data Order { outer: Mark, inner: Mark }
 
 pub fn Order.is_opening(self) -> Bool { @outer.event is :sent | :start }
 
-// How far the readings are the wrong way round.
-pub fn Order.margin(self) -> Duration {
-  if @is_opening() {
-    @outer.reading.time - @inner.reading.time
-  } else {
-    @inner.reading.time - @outer.reading.time
-  }
+// How far its readings are the wrong way round. An order holds unless this is above zero.
+pub fn Order.margin(self) -> Duration { @margin_between(@outer.reading.time, @inner.reading.time) }
+
+// The same, if its two events had these times.
+pub fn Order.margin_between(self, outer: Moment, inner: Moment) -> Duration {
+  if @is_opening() { outer - inner } else { inner - outer }
 }
 
 // Its own readings are in the order sent, start, finish and received, as the clocks gave them. Only

@@ -1,7 +1,7 @@
 // Looks for one wrong clock that explains all that's out of order. `clocks` holds a retried call to
 // the runs that seem to be its first and last, but a wrong clock can make the wrong ones seem so.
 // Here every run has to fit, and a child may fit by any of them.
-import ./adjustments { Adjustments }
+import ./adjustments { Adjustments, Limits }
 import ./calls { Call }
 import ./clocks { Clocks, Mark, Order }
 import ./entries { Event, Reading }
@@ -108,64 +108,81 @@ fn all_hold(orders: [Order], rivals: Rivals, adjustments: Adjustments) -> Bool {
   orders.all(order => {
     (outer, inner) = (order.outer.reading, order.inner.reading)
     is_on_one_clock = outer.host == inner.host and (rivals.get(outer_key(order))?.size else 1) == 1
-    is_on_one_clock or slack(order, adjustments.apply(outer), adjustments.apply(inner)) >= 0s
+    is_on_one_clock
+      or order.margin_between(adjustments.apply(outer), adjustments.apply(inner)) <= 0s
   })
 }
 
-// By how much the order would hold with these readings.
-fn slack(order: Order, outer: Moment, inner: Moment) -> Duration {
-  if order.is_opening() { inner - outer } else { outer - inner }
+// The order's margin, with this rival as its `outer`.
+fn margin_by(order: Order, rival: Reading) -> Duration {
+  order.margin_between(rival.time, order.inner.reading.time)
 }
 
-// How far each clock could be set forward, and how far back, if no other were moved. Where that's
-// negative, it has to go so far the other way.
-type Room { by_way: Map<(Text, Bool), Duration> = Map() }
+fn holds_by(order: Order, rival: Reading) -> Bool { margin_by(order, rival) <= 0s }
 
-fn Room.limit(edit self, host: Text, is_forward: Bool, most: Duration) {
-  edit room = @by_way.get_or_insert((host, is_forward), most)
-  room = min(room, most)
+// For each machine, the limits on its adjustment if no other clock were adjusted.
+type Room { by_host: Map<Text, Limits> = Map() }
+
+// Limits the clock of the order's `inner`, so that the order holds by this rival.
+fn Room.limit_inner(edit self, order: Order, rival: Reading) {
+  margin = margin_by(order, rival)
+  edit limits = @by_host.get_or_insert(order.inner.reading.host, Limits {})
+  if order.is_opening() { limits.at_least(margin) } else { limits.at_most(-margin) }
 }
 
-// The adjustment nearest to zero that's within this clock's room, if any is.
-fn Room.least_adjustment(self, host: Text) -> Duration? {
-  (forward, back) = (@by_way.get((host, true)), @by_way.get((host, false)))
-  if (forward, back) is (some(ahead), some(behind)) and ahead + behind < 0s { return none }
-  min(forward else 0s, 0s) - min(back else 0s, 0s)
+// Or limits the rival's clock instead.
+fn Room.limit_rival(edit self, order: Order, rival: Reading) {
+  margin = margin_by(order, rival)
+  edit limits = @by_host.get_or_insert(rival.host, Limits {})
+  if order.is_opening() { limits.at_most(-margin) } else { limits.at_least(margin) }
 }
 
-// The clock whose adjustment would mend every broken order and break no other, if there's just one.
+// The clock whose adjustment would mend every broken order and break no other, and the least such
+// adjustment. Returns none if no order is broken, or if there's no such clock, or more than one.
+//
+// There may be thousands of clocks, so this doesn't try each in turn. In one pass over the orders,
+// it narrows down the suspects, and notes the limits that each clock would have if it were the one.
 fn only_cure(orders: [Order], rivals: Rivals, reference: Text) -> (Text, Duration)? {
-  var room = Room {}, suspects: List<Text>? = none
+  var room = Room {}, suspects: List<Text>? = none  // There's no list until an order is broken.
   for order in orders {
-    (inner, is_opening) = (order.inner.reading, order.is_opening())
+    inner_host = order.inner.reading.host
     only = Map.of_pairs([(order.outer.reading.host, order.outer.reading)])
     outer = rivals.get(outer_key(order)) else only
-    if outer.get(inner.host) is some(own) and slack(order, own.time, inner.time) >= 0s { continue }
 
-    others = first_two_besides(inner.host, outer)
-    nearest = others.first() else continue
-    room.limit(inner.host, not is_opening, slack(order, nearest.time, inner.time))
-    if slack(order, nearest.time, inner.time) < 0s {
-      left = (suspects else Set.of([inner.host] + outer.keys()).keys()).filter(
-        host => host != reference and (host == inner.host or outer.has(host))
+    // No adjustment can break an order that holds on one clock, or mend one that has no other.
+    if outer.get(inner_host) is some(own) and holds_by(order, own) { continue }
+    others = first_two_besides(inner_host, outer)
+    outermost = others.first() else continue
+
+    // If the inner clock is the one that's adjusted, the outermost rival gives it the most room.
+    room.limit_inner(order, outermost)
+
+    if holds_by(order, outermost) {
+      // Adjusting one clock moves just one rival, so that can only break the order if it holds by
+      // no other. If it doesn't by the second it doesn't by any, which is why two are enough.
+      if not others[1..].any(second => holds_by(order, second)) {
+        room.limit_rival(order, outermost)
+      }
+    } else {
+      // It's broken, so the wrong clock is one of those that it was read from. If that's a rival's,
+      // it has to go far enough for the order to hold by that rival.
+      left = (suspects else Set.of([inner_host] + outer.keys()).keys()).filter(
+        host => host != reference and (host == inner_host or outer.has(host))
       )
       if left.is_empty() { return none }
       for host in left {
-        if host != inner.host and outer.get(host) is some(rival) {
-          room.limit(host, is_opening, slack(order, rival.time, inner.time))
-        }
+        if host != inner_host and outer.get(host) is some(rival) { room.limit_rival(order, rival) }
       }
 
       suspects = left
-    } else if others[1..].all(next => slack(order, next.time, inner.time) < 0s) {
-      room.limit(nearest.host, is_opening, slack(order, nearest.time, inner.time))
     }
   }
 
-  cures = (try suspects).filter_map(host => (host, try room.least_adjustment(host)))
+  cures = (try suspects).filter_map(host => (host, try room.by_host.get(host)?.nearest_to_zero()))
   if cures.size == 1 { cures[0] } else { none }
 }
 
+// The two outermost rivals that aren't on this machine.
 fn first_two_besides(host: Text, by_host: Map<Text, Reading>) -> List<Reading> {
   var found = List<Reading>()
   for other, reading in by_host {
