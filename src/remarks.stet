@@ -124,50 +124,68 @@ fn original(event: Event, reading: Reading) -> Text {
   "{event.name} read {time.format(reading.time)} on {safe(reading.host)}"
 }
 
-// Time that the call spent away from its own machine.
+// Time that the call spent away from its own machine. Each of these remarks has all of its
+// conditions in its own function, and no call meets those of two.
 fn delays(call: Call, clocks: Clocks) -> List<Text> {
-  if call.is_split() and call.caller_gave_up { return [] }  // A late try says so itself.
-  if overrun(call, clocks) is some(late) {
-    return ["it finished {milliseconds(late)} ms after its caller gave up"]
+  var found = List<Text>()
+  if time_after_giving_up(call, clocks) is some(late) {
+    found.push("it finished {milliseconds(late)} ms after its caller gave up")
   }
 
-  sending = call.sent else return []
-  if call.is_unanswered() { return ["its caller logged no answer"] }
-  if call.form is :split(split) and split.sent != call.sent { return [] }  // Its tries have those.
-  if call.is_background() and call.start is none {
-    return ["it was queued: {original(:sent, sending)}"]
+  if call.is_unanswered() { found.push("its caller logged no answer") }
+  if queue_remark(call, clocks) is some(remark) { found.push(remark) }
+  if time_in_transit(call, clocks) is some(transit) {
+    found.push("{milliseconds(transit)} ms of this was in transit or in a queue")
   }
 
-  sent = clocks.adjusted(sending)
-  start = clocks.time_of(call, :start) else return []
-  if call.is_background() {
-    limit = if call.is_split() and call.outrun.has(:start) { "at most " } else { "" }
-    return if start > sent {
-      ["it was queued for {limit}{milliseconds(start - sent)} ms"]
-    } else {
-      []
-    }
-  }
-
-  if not call.outrun.is_empty() { return [] }
-  if call.form is :split(split) and split.received != call.received { return [] }
-
-  // The time between two sendings may be the caller's own pause.
-  if call.own_other_readings().any(((event, _)) => event is :sent | :received) { return [] }
-
-  finish = clocks.time_of(call, :finish) else return []
-  received = clocks.adjusted(call.received else return [])
-  transit = (received - sent) - (finish - start)
-  if transit <= 0s or finish < start { return [] }
-  ["{milliseconds(transit)} ms of this was in transit or in a queue"]
+  found
 }
 
-// How long the call went on after its caller gave up, if it did.
-fn overrun(call: Call, clocks: Clocks) -> Duration? {
-  if not call.caller_gave_up { return none }
+// A split call has none, as a try that went on says so itself.
+fn time_after_giving_up(call: Call, clocks: Clocks) -> Duration? {
+  if not call.caller_gave_up or call.is_split() { return none }
 
   late = clocks.adjusted(try call.finish) - clocks.adjusted(try call.received)
   if late > 0s { late } else { none }
+}
+
+// How long a background job waited to start, or when it was queued if it has no start.
+fn queue_remark(call: Call, clocks: Clocks) -> Text? {
+  if not call.is_background() or is_from_a_try(call, :sent) { return none }
+
+  sent = try call.sent
+  start = clocks.time_of(call, :start) else return "it was queued: {original(:sent, sent)}"
+  queued = start - clocks.adjusted(sent)
+  limit = if call.is_split() and call.outrun.has(:start) { "at most " } else { "" }
+  if queued > 0s { "it was queued for {limit}{milliseconds(queued)} ms" } else { none }
+}
+
+// The part of one round trip in which the call wasn't running. It takes all four readings.
+fn time_in_transit(call: Call, clocks: Clocks) -> Duration? {
+  if not is_one_round_trip(call) or may_have_gone_on(call, clocks) { return none }
+
+  waited = clocks.adjusted(try call.received) - clocks.adjusted(try call.sent)
+  ran = (try clocks.time_of(call, :finish)) - (try clocks.time_of(call, :start))
+  if 0s <= ran < waited { waited - ran } else { none }
+}
+
+// No run went past its readings, and it's timed by a sending and an answer that are its own, and
+// its only ones. The time between two sendings may be the caller's own pause.
+fn is_one_round_trip(call: Call) -> Bool {
+  call.outrun.is_empty()
+    and not is_from_a_try(call, :sent)
+    and not is_from_a_try(call, :received)
+    and not call.own_other_readings().any(((event, _)) => event is :sent | :received)
+}
+
+// Its caller gave up, and it finished later, or has tries that may have.
+fn may_have_gone_on(call: Call, clocks: Clocks) -> Bool {
+  call.caller_gave_up and (call.is_split() or time_after_giving_up(call, clocks) is not none)
+}
+
+// The call is split and has this reading from one of its tries, so any remark is that try's.
+fn is_from_a_try(call: Call, event: Event) -> Bool {
+  call.form is :split(split) and split.reading_of(event) != call.found_reading(event)
 }
 
 // What's still out of order once the clocks have been adjusted.
@@ -225,7 +243,6 @@ fn other_reading_remark(event: Event, reading: Reading, adjustment: Duration) ->
       == "also logged: {event.name} read {time.format(reading.time)} on {safe(reading.host)}, adjusted by {signed_milliseconds(adjustment)} ms"
   }
 
-  remark = "also logged: {original(event, reading)}"
-  if adjustment == 0s { return remark }
-  "{remark}, adjusted by {signed_milliseconds(adjustment)} ms"
+  if adjustment == 0s { return "also logged: {original(event, reading)}" }
+  "also logged: {adjusted_reading(event, reading, adjustment)}"
 }

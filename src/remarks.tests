@@ -1,5 +1,5 @@
 import ./entries { Entry, Reading }
-import ./samples { as_job, asked, at, failing, logged, numbered, ran, request_with, tagged }
+import ./samples { Drawn, as_job, asked, at, failing, logged, numbered, ran, request_with, tagged }
 
 // The remarks on the call a, in a request that runs on web from 0 to 1000.
 fn remarks(entries: [Entry]) -> List<Text> {
@@ -103,6 +103,13 @@ test "a caller can't give up before it has sent the call" {
 test "a job whose first try is missing may have left its queue sooner" {
   job = [logged("a", "r", :sent, "web", 5)] + numbered(2, ran("a", "r", "w", 50, 60))
   expect remarks(as_job(job)) == ["it was queued for at most 45 ms"]
+}
+
+test "no call or try has two remarks on its delays" (drawn: List<Drawn>) {
+  told = request_with(drawn.map(it => it.entry()))
+  for call in told.lines.filter_map(line => line.call) {
+    expect delays(call, told.clocks).size <= 1
+  }
 }
 
 type Numbering = no_entry | every_entry | only_the_runs
