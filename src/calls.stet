@@ -126,6 +126,11 @@ pub fn Call.found_readings(self) -> List<(Event, Reading)> {
   readings
 }
 
+// The one that was found for its earliest event.
+pub fn Call.first_reading(self) -> Reading {
+  @sent else @start else @finish else @received else panic("a call has a reading")
+}
+
 // Every reading that was logged for it or its tries, for whichever run.
 pub fn Call.all_readings(self) -> List<(Event, Reading)> { @found_readings() + @other_readings }
 

@@ -166,9 +166,8 @@ fn only_cure(orders: [Order], rivals: Rivals, reference: Text) -> (Text, Duratio
     } else {
       // It's broken, so the wrong clock is one of those that it was read from. If that's a rival's,
       // it has to go far enough for the order to hold by that rival.
-      left = (suspects else Set.of([inner_host] + outer.keys()).keys()).filter(
-        host => host != reference and (host == inner_host or outer.has(host))
-      )
+      var left = suspects.take() else Set.of([inner_host] + outer.keys()).keys()
+      left.retain(host => host != reference and (host == inner_host or outer.has(host)))
       if left.is_empty() { return none }
       for host in left {
         if host != inner_host and outer.get(host) is some(rival) { room.limit_rival(order, rival) }

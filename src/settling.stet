@@ -111,10 +111,10 @@ fn reference_host(
 ) -> Text {
   proved require not paired.is_empty()
 
-  in_order = paired.sorted_by(call => adjustments.apply(call.found_readings()[0].1))
+  in_order = paired.sorted_by(call => adjustments.apply(call.first_reading()))
   lines = nesting.nested_lines(in_order, Begins())
   root = roots.root_of(lines, request, shared_ancestors)
   call = lines[root..].first_where(line => line.call is not none)?.call
     else panic("a gap has a call below it")
-  (call.start else call.finish else call.found_readings()[0].1).host
+  (call.start else call.finish else call.first_reading()).host
 }

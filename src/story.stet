@@ -48,7 +48,7 @@ pub fn assemble(request: Id, entries: [Entry], shared_ancestors: Set<Id> = Set()
   spec as_paired = settled.calls
   var paired = take settled.calls
   reconciled = take settled.clocks
-  paired.sort_by(call => (call.attempt() else 1, reconciled.adjusted(call.found_readings()[0].1)))
+  paired.sort_by(call => (call.attempt() else 1, reconciled.adjusted(call.first_reading())))
 
   var lines = nesting.nested_lines(paired, begins_of(paired, reconciled))
   spec nested = lines
@@ -77,7 +77,7 @@ fn begins_of(paired: [Call], reconciled: Clocks) -> Begins {
   timing.time_lines(edit lines, reconciled)
   for line in lines {
     call = line.call else continue
-    begins[call.key()] = line.span?.begin else reconciled.adjusted(call.found_readings()[0].1)
+    begins[call.key()] = line.span?.begin else reconciled.adjusted(call.first_reading())
   }
 
   begins

@@ -17,25 +17,25 @@ spec fn closing_of(call: Call) -> Event {
   if call.received is none { :finish } else { :received }
 }
 
-spec fn first_reading(line: Line) -> Reading? {
+spec fn opening_reading(line: Line) -> Reading? {
   call = try line.call
   call.exact_reading(opening_of(call))
 }
 
-spec fn last_reading(line: Line) -> Reading? {
+spec fn closing_reading(line: Line) -> Reading? {
   call = try line.call
   call.exact_reading(closing_of(call))
 }
 
 pub spec fn has_all_its_times(line: Line) -> Bool {
-  first_reading(line) is not none and last_reading(line) is not none and line.span is not none
+  opening_reading(line) is not none and closing_reading(line) is not none and line.span is not none
 }
 
 // Each end that was logged is its reading plus its machine's adjustment, and a call with both ends
 // only lacks a span if it would run backwards.
 pub spec fn is_timed_by(line: Line, clocks: Clocks) -> Bool {
-  line.has_begin == (first_reading(line) is not none)
-    and line.has_end == (last_reading(line) is not none)
+  line.has_begin == (opening_reading(line) is not none)
+    and line.has_end == (closing_reading(line) is not none)
     and if line.call is some(call) {
       match line.span {
         some(span) => (if line.has_begin { clocks.is_time_of(call, opening_of(call), span.begin) })
@@ -92,9 +92,11 @@ fn set_times(edit line: Line, children: [Span], reconciled: Clocks) {
     // To cover a child that's really another try's would be to cover the pause between the two.
     if logged.attempt() is some(number) and number > 1 { begins.clear() }
     if logged.form is :one_try(it) and it.may_have_strays { ends.clear() }
-    running = times_running(logged, reconciled)
-    begins += running
-    ends += running
+    if begin is none or end is none {
+      running = times_running(logged, reconciled)
+      begins += running
+      ends += running
+    }
   }
 
   line.has_begin = begin is not none
