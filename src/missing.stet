@@ -102,9 +102,13 @@ pub spec fn is_complete(entries: [Entry]) -> Bool {
     has_event(entries, entry.id, :start) == has_event(entries, entry.id, :finish)
       and (has_event(entries, entry.id, :start) or has_failed_answer(entries, entry.id))
       and (tries.skips_no_try(entries, entry.id) or not tries.is_split(entries, entry.id))
-      and (entry.parent is none or any naming in entries {
-        naming.id == entry.id and any parent in entries { naming.parent == parent.id }
-      })
+      and (entry.parent is none or has_found_parent(entries, entry.id))
+  }
+}
+
+spec fn has_found_parent(entries: [Entry], id: Id) -> Bool {
+  any naming in entries {
+    naming.id == id and any parent in entries { naming.parent == parent.id }
   }
 }
 
@@ -131,6 +135,21 @@ proof fn ends_are_logged(lines: [Line], entries: [Entry], entry: Entry) {
   }
 }
 
+// The entry's call is shown under some line, and with no gaps, that one has entries.
+proof fn parent_is_logged(lines: [Line], entries: [Entry], entry: Entry) {
+  require nesting.shows_each_call(lines, entries), every line in lines { line.call is not none }
+  require entries.has(entry)
+  claim entry.parent is none or has_found_parent(entries, entry.id)
+
+  prove every line in lines {
+    any logged in entries { logged.id == line.row.id }
+  }
+
+  prove any line in lines {
+    line.call is some(call) and call.id == entry.id and not call.is_try()
+  }
+}
+
 pub proof fn whole_story_is_complete(told: Story, entries: [Entry]) {
   require nesting.shows_each_call(told.lines, entries), lacks_nothing(told)
   claim is_complete(entries)
@@ -146,6 +165,10 @@ pub proof fn whole_story_is_complete(told: Story, entries: [Entry]) {
 
   prove every entry in entries { is_accompanied(entry, entries) } by {
     ends_are_logged(told.lines, entries, entry)
+  }
+
+  prove every entry in entries { entry.parent is none or has_found_parent(entries, entry.id) } by {
+    parent_is_logged(told.lines, entries, entry)
   }
 }
 
