@@ -84,7 +84,7 @@ fn connect(timeout: Duration, first_attempt: FirstAttempt) -> List<Service> {
   [service.app_logs(timeout, first_attempt), service.job_logs(timeout, first_attempt)]
 }
 
-fn main() -> u8 {
+pub fn main() -> u8 {
   // Once it has searched, it only exits with 0 if all that the search found makes a whole story.
   claim if result == 0 {
     after search.gather(_, _, _, _) returned _ { last tell returned :whole }

@@ -1,9 +1,8 @@
-// These tests run the real main against two fake log services, on a simulated network and clock.
-import json
 import tasks
-import server/scenarios {
-  Behavior, CommandResult, FakeResponse, PeerRequest, Peers, peer_address, run_command, set_peer,
-  set_peer_behavior,
+import server/scenarios { Behavior, CommandResult, Peers, run_command, set_peer, set_peer_behavior }
+import ./command/services {
+  Logs, Report, chain_heading, log, log_request, nothing_missing, timed, report_from, report_of,
+  whole_report, with_services,
 }
 import ./entries { Attempt, Entry }
 import ./samples {
@@ -11,100 +10,7 @@ import ./samples {
 }
 
 with scenarios
-
-// ## The fake services
-
-data Stored { peer: Text, line: Text, indexed: Moment }
-
-shared type Logs { stored: List<Stored> = [], has_lost_cursors: Bool = false }
-
-const page_size = 3
-
-Logs is Peers {
-  fn respond(edit self, request: PeerRequest) -> FakeResponse {
-    expect request.route == ["POST", "search"]
-
-    // Only the app logs have a token, and it goes nowhere else.
-    expect request.header("authorization")
-      == if request.peer == "app" { "Bearer placeholder-token" } else { none }
-
-    query = json.try_decode<Asked>(request.body) else panic("the query is valid")
-
-    // Like a search of the full text, this also finds an identifier inside a longer one.
-    found = @stored.filter(it => {
-      it.peer == request.peer
-        and it.indexed <= request.at
-        and query.ids.any(id => it.line.contains("\"{id}"))
-    })
-
-    from = query.cursor.to_int() else panic("the cursor is one that was given")
-    if from > 0 and @has_lost_cursors { return FakeResponse { status: 410, body: "" } }
-    page = found[from..].first_items(page_size).map(it => it.line)
-    next: Text? = if from + page_size < found.size { "{from + page_size}" } else { none }
-    FakeResponse { body: json.object().raw_list("entries", page).opt_text("next", next).finish() }
-  }
-}
-
-data Asked is json.Json { ids: List<Text>, cursor: Text = "0" }
-
-fn Logs.store(edit self, peer: Str, line: Str, indexed: Moment = Moment.epoch()) {
-  @stored.push(Stored { peer, line, indexed })
-}
-
-fn Logs.clear(edit self) { @stored.clear() }
-
-fn Logs.lose_cursors(edit self) { @has_lost_cursors = true }
-
 with Peers = Logs {}
-
-fn log(peer: Str, entries: [Entry], late_by: Duration = 0s, first_attempt: Int = 1) {
-  for entry in entries {
-    line = json.object()
-      .text("id", entry.id)
-      .text("event", entry.event.name)
-      .moment("time", entry.reading.time)
-      .text("host", entry.reading.host)
-      .put("parent", entry.parent)
-      .put("request", entry.request)
-      .put("attempt", entry.attempt.map(number => number - 1 + first_attempt))
-      .put("error", entry.error)
-      .text("kind", if entry.is_job { "job" } else { "call" })
-      .finish()
-    Peers.store(peer, line, Clock.now() + late_by)
-  }
-}
-
-fn with_services(scene: fn()) {
-  variables: [Str] = [
-    "APP_LOGS_URL={peer_address("app")}",
-    "APP_LOGS_TOKEN=placeholder-token",
-    "JOB_LOGS_URL={peer_address("jobs")}",
-  ]
-  scenarios.run(main, autostart: false, settings: variables, scene)
-}
-
-// The request R, with a call in one service and a job in the other.
-fn log_request() {
-  log("app", ran("R", "", "web", 0, 1000) + ran("A", "R", "db", 100, 900))
-  log("jobs", as_job(ran("J", "R", "worker", 950, 2000)))
-}
-
-const whole_report = """
-  R took 1000 ms.
-
-  Timeline, in ms from 2027-01-06T09:00:00.000Z on web
-    start  took   own
-  *     0  1000   200  |████████████████████|  R on web
-  *   100   800   800  |  ████████████████  |  │ A on db
-      950  1050  1050  |                   ░>  │ job J on worker
-
-  The chain that determined the wait (* above), and each call's share in ms
-    200   20%  R
-    800   80%  │ A
-
-  No piece is known to be missing.
-
-  """
 
 // ## One search
 
@@ -295,8 +201,6 @@ test "more calls than fit in one search are all followed" {
 
 // ## Shared batches
 
-const chain_heading = "The chain that determined the wait (* above), and each call's share in ms"
-
 test "a batch that also ran another request's call is shown, but isn't reported as the wait" {
   is_batch_logged = each(true, false)
   with_services(() => {
@@ -443,12 +347,6 @@ test "a call that timed out is blamed to the end, if the only other call was ear
 }
 
 // ## Asking again
-
-fn timed(arguments: Str) -> (CommandResult, Duration) {
-  began = Clock.now()
-  run = run_command(arguments)
-  (run, Clock.now() - began)
-}
 
 test "a whole story is confirmed by one more round" {
   with_services(() => {
@@ -687,52 +585,13 @@ test "--first-attempt is 0 or 1" {
   })
 }
 
-// The lines of a report, without their bars, their marks for the chain, or any padding.
-data Told {
-  exit_code: Int,
-  top: List<Text>,
-  timeline: List<Text>,
-  chain: List<Text>,
-  rest: List<Text>,
-}
-
-// The request r runs on web from 0 to `end`.
-fn told_of(end: Int, entries: [Entry], options: Str = "") -> Told {
-  told_from(ran("r", "", "web", 0, end) + entries, options)
-}
-
-fn told_from(entries: [Entry], options: Str = "") -> Told {
-  var run = CommandResult {}
-  with_services(() => {
-    log("app", entries)
-    run = run_command("r --wait 0s {options}")
-  })
-
-  sections = run.stdout.split_text("\n\n").map(section => section.lines().map(line => bare(line)))
-  Told {
-    exit_code: run.exit_code,
-    top: sections[0],
-    timeline: sections[1][2..],
-    chain: sections[2][1..],
-    rest: sections[3..].flat_map(section => section),
-  }
-}
-
-fn bare(line: Str) -> Text {
-  line.words()
-    .filter(word => not ["*", "|", "█", "░", ">", "%"].any(mark => word.contains(mark)))
-    .join(" ")
-}
-
-const nothing_missing = "No piece is known to be missing."
-
 fn timed_out() -> List<Entry> {
   failing(:received, "timeout", asked("c", "r", "web", 100, 600))
 }
 
 test "a timeout in a queue moves no clock" {
-  told = told_of(1000, timed_out() + ran("c", "r", "a", 900, 950))
-  expect told == Told {
+  report = report_of(1000, timed_out() + ran("c", "r", "a", 900, 950))
+  expect report == Report {
     exit_code: 0,
     top: ["r took 1000 ms."],
     timeline: [
@@ -747,10 +606,10 @@ test "a timeout in a queue moves no clock" {
 }
 
 test "if the finish has an error too, the caller didn't give up" {
-  told = told_of(1000, timed_out() + failing(:finish, "timeout", ran("c", "r", "a", 900, 950)))
-  expect told.exit_code == 0 and told.rest[1] == "a by -350 ms (-800 to -350 would fit)"
-  expect told.timeline.count(line => line.contains("error: timeout")) == 1
-  expect not told.timeline.any(line => line.contains("gave up"))
+  report = report_of(1000, timed_out() + failing(:finish, "timeout", ran("c", "r", "a", 900, 950)))
+  expect report.exit_code == 0 and report.rest[1] == "a by -350 ms (-800 to -350 would fit)"
+  expect report.timeline.count(line => line.contains("error: timeout")) == 1
+  expect not report.timeline.any(line => line.contains("gave up"))
 }
 
 fn backoff() -> List<Entry> {
@@ -782,7 +641,7 @@ const backoff_chain: List<Text> = [
 ]
 
 test "the pause between two tries is the call's own" {
-  expect told_of(3000, backoff()) == Told {
+  expect report_of(3000, backoff()) == Report {
     exit_code: 0,
     top: ["r took 3000 ms.", "Retries cost 2690 ms of that."],
     timeline: backoff_timeline,
@@ -802,12 +661,12 @@ test "logs that count from 0 give the same report with --first-attempt 0" {
 }
 
 test "a call isn't split if its starts and finishes have no numbers" {
-  told = told_of(3000, backoff().map(entry => {
+  report = report_of(3000, backoff().map(entry => {
     if entry.event is :start | :finish { Entry { ..entry, attempt: none } } else { entry }
   }))
 
-  expect told.exit_code == 0 and told.top == ["r took 3000 ms."]
-  expect told.chain == [
+  expect report.exit_code == 0 and report.top == ["r took 3000 ms."]
+  expect report.chain == [
     "110 r",
     "2620 │ c [logged more than once, so this may include pauses] [error: deadlock]",
     "180 │ │ q1",
@@ -816,9 +675,9 @@ test "a call isn't split if its starts and finishes have no numbers" {
 }
 
 test "each try has the clock remarks for its own readings" {
-  told = told_of(3000, skewed("a", 5000, skewed("b", -5000, backoff())))
-  expect told.exit_code == 0 and told.chain == backoff_chain
-  expect told.timeline
+  report = report_of(3000, skewed("a", 5000, skewed("b", -5000, backoff())))
+  expect report.exit_code == 0 and report.chain == backoff_chain
+  expect report.timeline
     == backoff_timeline[..4]
       + [
         "│ │ │ - clock: start read 2027-01-06T09:00:05.012Z on a, adjusted by -4998 ms",
@@ -830,7 +689,7 @@ test "each try has the clock remarks for its own readings" {
         "│ │ │ - clock: finish read 2027-01-06T08:59:57.898Z on b, adjusted by +4998 ms",
       ]
       + backoff_timeline[7..]
-  expect told.rest == [
+  expect report.rest == [
     "Clocks adjusted to agree with web",
     "a by -4998 ms (-5002 to -4998 would fit)",
     "b by +4998 ms (+4998 to +5002 would fit)",
@@ -845,7 +704,7 @@ fn refused_try() -> List<Entry> {
 }
 
 test "a timeout and a refusal leave nothing missing or out of order" {
-  expect told_of(1000, slow_try() + refused_try() + tried(3, "b", 700, 900)) == Told {
+  expect report_of(1000, slow_try() + refused_try() + tried(3, "b", 700, 900)) == Report {
     exit_code: 0,
     top: ["r took 1000 ms.", "Retries cost 600 ms of that."],
     timeline: [
@@ -871,10 +730,11 @@ test "a timeout and a refusal leave nothing missing or out of order" {
 }
 
 test "a try that was never answered is abandoned" {
-  told = told_of(1000, without([:received], slow_try()) + refused_try() + tried(3, "b", 700, 900))
-  expect told.exit_code == 0 and told.rest == [nothing_missing]
-  expect told.top[1] == "Retries cost 600 ms of that."
-  expect told.chain == [
+  report =
+    report_of(1000, without([:received], slow_try()) + refused_try() + tried(3, "b", 700, 900))
+  expect report.exit_code == 0 and report.rest == [nothing_missing]
+  expect report.top[1] == "Retries cost 600 ms of that."
+  expect report.chain == [
     "200 r",
     "45 │ c [between tries]",
     "550 │ │ try 1 of c [never answered, so its share is a guess]",
@@ -884,20 +744,20 @@ test "a try that was never answered is abandoned" {
 }
 
 test "a try that's missing between two others makes the call's own time a bound" {
-  told = told_of(1000, slow_try() + tried(3, "b", 700, 900))
-  expect told.timeline[..2] == ["0 1000 200 r on web", "100 800 ≤100 │ c [1 try missing]"]
-  expect told.exit_code == 1 and told.rest == ["Missing", "c: 1 try missing"]
+  report = report_of(1000, slow_try() + tried(3, "b", 700, 900))
+  expect report.timeline[..2] == ["0 1000 200 r on web", "100 800 ≤100 │ c [1 try missing]"]
+  expect report.exit_code == 1 and report.rest == ["Missing", "c: 1 try missing"]
 }
 
 test "if the first tries are missing, the call's start is a bound too" {
-  told = told_of(1000, tried(3, "b", 700, 900))
-  expect told.timeline[..2] == ["0 1000 ≤800 r on web", "≤700 ≥200 ? │ c [2 tries missing]"]
-  expect told.exit_code == 1 and told.rest == ["Missing", "c: 2 tries missing"]
+  report = report_of(1000, tried(3, "b", 700, 900))
+  expect report.timeline[..2] == ["0 1000 ≤800 r on web", "≤700 ≥200 ? │ c [2 tries missing]"]
+  expect report.exit_code == 1 and report.rest == ["Missing", "c: 2 tries missing"]
 }
 
 test "a sending with no number shows when a call began, even if its first tries are missing" {
-  told = told_of(1000, tried(3, "b", 700, 900) + [logged("c", "r", :sent, "web", 100)])
-  expect told.timeline[1] == "100 800 ≤600 │ c [2 tries missing]"
+  report = report_of(1000, tried(3, "b", 700, 900) + [logged("c", "r", :sent, "web", 100)])
+  expect report.timeline[1] == "100 800 ≤600 │ c [2 tries missing]"
 }
 
 test "it waits for a late try" {
@@ -941,18 +801,19 @@ test "a background job waits for its tries, but the request doesn't" {
 }
 
 test "a try's lost finish is missing from that try alone" {
-  told = told_of(1000, retried_job().filter(entry => entry.attempt != 1 or entry.event != :finish))
-  expect told.exit_code == 1 and told.rest == ["Missing", "try 1 of j: finish missing"]
+  report =
+    report_of(1000, retried_job().filter(entry => entry.attempt != 1 or entry.event != :finish))
+  expect report.exit_code == 1 and report.rest == ["Missing", "try 1 of j: finish missing"]
 }
 
 test "retries within a retry" {
   (outer, inner) = each(("web", "web"), ("a", "b"))
   entries = numbered(1, ran("c", "r", outer, 100, 500) + ran("d", "c", inner, 150, 200))
     + numbered(2, ran("c", "r", outer, 600, 900) + ran("d", "c", inner, 300, 450))
-  told = told_of(1000, entries)
-  expect told.top[1] == "Retries cost 500 ms of that."
-  expect told.exit_code == 0
-    and told.chain == [
+  report = report_of(1000, entries)
+  expect report.top[1] == "Retries cost 500 ms of that."
+  expect report.exit_code == 0
+    and report.chain == [
       "200 r",
       "100 │ c [between tries]",
       "100 │ │ try 1 of c",
@@ -973,7 +834,7 @@ fn retried(id: Str) -> List<Entry> {
 fn retried_request() -> List<Entry> { retried("r") + ran("q", "r", "db", 950, 1100) }
 
 test "a request that was itself retried lacks nothing" {
-  expect told_from(retried_request()) == Told {
+  expect report_from(retried_request()) == Report {
     exit_code: 0,
     top: ["r took 1200 ms.", "Retries cost 900 ms of that."],
     timeline: [
@@ -1002,20 +863,20 @@ test "a retried request is confirmed by one more round, as any whole story is" {
 }
 
 test "a retried request whose first try is lost lacks just that" {
-  told = told_from(retried_request().filter(entry => entry.attempt != 1))
-  expect told.exit_code == 1 and told.rest == ["Missing", "r: 1 try missing"]
+  report = report_from(retried_request().filter(entry => entry.attempt != 1))
+  expect report.exit_code == 1 and report.rest == ["Missing", "r: 1 try missing"]
 }
 
 test "a request's retried ancestor lacks nothing" {
-  told = told_from(retried("p") + ran("r", "p", "db", 950, 1100))
-  expect told.exit_code == 0 and told.chain == ["150 r"] and told.rest == [nothing_missing]
+  report = report_from(retried("p") + ran("r", "p", "db", 950, 1100))
+  expect report.exit_code == 0 and report.chain == ["150 r"] and report.rest == [nothing_missing]
 }
 
 test "a split call's lost parent is one piece, of the call" {
-  told = told_of(1300, tagged("r", retried("s")))
-  expect told.timeline.filter(line => line.contains("[")) == ["0 1200 400 s [no parent recorded]"]
-  expect told.exit_code == 1
-    and told.rest == [
+  report = report_of(1300, tagged("r", retried("s")))
+  expect report.timeline.filter(line => line.contains("[")) == ["0 1200 400 s [no parent recorded]"]
+  expect report.exit_code == 1
+    and report.rest == [
       "Missing",
       "s: no parent recorded",
       "Time in calls that are cut off from the request may be counted as another call's own.",
@@ -1033,7 +894,7 @@ fn deadline_with(second_try: [Entry]) -> List<Entry> {
 
 test "a deadline during a try moves no clock" {
   entries = deadline_with(ran("c", "r", "b", 500, 800)) + ran("q", "c", "db", 520, 780)
-  expect told_of(1000, entries) == Told {
+  expect report_of(1000, entries) == Report {
     exit_code: 0,
     top: ["r took 1000 ms.", "Retries cost 400 ms of that."],
     timeline: [
@@ -1058,7 +919,7 @@ test "a deadline during a try moves no clock" {
 }
 
 test "a try may only start after the deadline" {
-  expect told_of(1000, deadline_with(ran("c", "r", "b", 700, 900))) == Told {
+  expect report_of(1000, deadline_with(ran("c", "r", "b", 700, 900))) == Report {
     exit_code: 0,
     top: ["r took 1000 ms.", "Retries cost 402 ms of that."],
     timeline: [
@@ -1081,9 +942,9 @@ test "a try may only start after the deadline" {
 
 test "if the last try's failure was the answer, the caller didn't give up" {
   failed = failing(:finish, "busy", ran("c", "r", "b", 500, 800))
-  told = told_of(1000, deadline_with(failed) + ran("q", "c", "db", 520, 780))
-  expect told.exit_code == 0 and told.top[1] == "Retries cost 200 ms of that."
-  expect told.rest[1].starts_with("b by -200 ms") and told.rest[2].starts_with("db by -180 ms")
+  report = report_of(1000, deadline_with(failed) + ran("q", "c", "db", 520, 780))
+  expect report.exit_code == 0 and report.top[1] == "Retries cost 200 ms of that."
+  expect report.rest[1].starts_with("b by -200 ms") and report.rest[2].starts_with("db by -180 ms")
 }
 
 // ## Hiding short calls
@@ -1144,7 +1005,7 @@ test "if all calls are short, the request is still shown" {
     expect run.stdout.contains("{chain_heading}\n  177   18%  r\n  823   82%  4 short calls\n\n")
   })
 
-  expect told_of(1000, quick_queries(), "--min 5s").timeline
+  expect report_of(1000, quick_queries(), "--min 5s").timeline
     == ["0 1000 177 r on web", "│ - 4 short calls hidden"]
 }
 
@@ -1153,7 +1014,7 @@ test "short calls are counted on the nearest ancestor that's shown" {
     + ran("b", "a", "db", 102, 106)
     + ran("c", "r", "y", 200, 800)
     + ran("d", "c", "db", 300, 305)
-  expect told_of(1000, entries, "--min 10ms") == Told {
+  expect report_of(1000, entries, "--min 10ms") == Report {
     exit_code: 0,
     top: ["r took 1000 ms."],
     timeline: [
@@ -1169,7 +1030,7 @@ test "short calls are counted on the nearest ancestor that's shown" {
 
 test "a short call that's off the chain adds no line to it" {
   entries = ran("slow", "r", "x", 100, 900) + ran("s", "r", "db", 200, 205)
-  expect told_of(1000, entries, "--min 10ms") == Told {
+  expect report_of(1000, entries, "--min 10ms") == Report {
     exit_code: 0,
     top: ["r took 1000 ms."],
     timeline: ["0 1000 200 r on web", "│ - 1 short call hidden", "100 800 800 │ slow on x"],
@@ -1193,7 +1054,7 @@ test "trouble stays in view" {
 test "a quick try is hidden, and retries cost what they did" {
   entries = numbered(1, failing(:finish, "busy", ran("c", "r", "a", 100, 600)))
     + numbered(2, ran("c", "r", "b", 700, 705))
-  expect told_of(1000, entries, "--min 10ms") == Told {
+  expect report_of(1000, entries, "--min 10ms") == Report {
     exit_code: 0,
     top: ["r took 1000 ms.", "Retries cost 600 ms of that."],
     timeline: [
@@ -1215,7 +1076,7 @@ test "a quick try is hidden, and retries cost what they did" {
 
 test "a quick call that started a long job stays, so that the job is under its parent" {
   entries = ran("a", "r", "api", 100, 105) + as_job(ran("j", "a", "worker", 200, 900))
-  expect told_of(1000, entries, "--min 10ms") == told_of(1000, entries)
+  expect report_of(1000, entries, "--min 10ms") == report_of(1000, entries)
 }
 
 // ## A retried call that isn't split
@@ -1243,35 +1104,32 @@ fn busy_then_answered(numbers: (Attempt?, Attempt?)) -> List<Entry> {
 
 const lacks_a_run: List<Text> = ["Missing", "c: start missing", "c: finish missing"]
 
-// The chain's lines without their notes.
-fn Told.shares(self) -> List<Text> { @chain.map(line => "{line.cut_text(" [").0}") }
-
 test "a story isn't whole without the run that gave the answer" {
-  told = told_of(1000, busy_then_answered(first_and_second()))
-  expect told.exit_code == 1 and told.rest == lacks_a_run
-  expect told.timeline[1] == "100 800 800 │ c on a [start missing, finish missing]"
-  expect told.shares() == ["200 r", "800 │ c"]
+  report = report_of(1000, busy_then_answered(first_and_second()))
+  expect report.exit_code == 1 and report.rest == lacks_a_run
+  expect report.timeline[1] == "100 800 800 │ c on a [start missing, finish missing]"
+  expect report.shares() == ["200 r", "800 │ c"]
 }
 
 test "nor without the run of a sending that wasn't answered" {
-  told = told_of(1000, busy_then_answered((none, none))[..5])
-  expect told.exit_code == 1 and told.rest == lacks_a_run
+  report = report_of(1000, busy_then_answered((none, none))[..5])
+  expect report.exit_code == 1 and report.rest == lacks_a_run
 }
 
 test "a proxy that logs the same error doesn't excuse a lost run" {
   proxy =
     failing(:received, "busy", asked("c", "r", "p", 101, 299)) + asked("c", "r", "p", 401, 899)
-  told = told_of(1000, busy_then_answered((none, none)) + proxy)
-  expect told.exit_code == 1 and told.rest == lacks_a_run
-  expect told.timeline[1] == "100 800 800 │ c on a [start missing, finish missing]"
-  expect told.shares() == ["200 r", "800 │ c"]
+  report = report_of(1000, busy_then_answered((none, none)) + proxy)
+  expect report.exit_code == 1 and report.rest == lacks_a_run
+  expect report.timeline[1] == "100 800 800 │ c on a [start missing, finish missing]"
+  expect report.shares() == ["200 r", "800 │ c"]
 }
 
 test "a lost run's child needn't fit the run that was found" {
   others = ran("q", "c", "db", 410, 560) + ran("d", "r", "db", 920, 980)
-  told = told_of(1000, busy_then_answered((none, none)) + others)
-  expect told.exit_code == 1 and told.rest == lacks_a_run
-  expect told.shares() == ["140 r", "650 │ c", "150 │ │ q", "60 │ d"]
+  report = report_of(1000, busy_then_answered((none, none)) + others)
+  expect report.exit_code == 1 and report.rest == lacks_a_run
+  expect report.shares() == ["140 r", "650 │ c", "150 │ │ q", "60 │ d"]
 }
 
 test "it waits for a late run" {
@@ -1287,9 +1145,10 @@ test "it waits for a late run" {
 test "a job that was queued again lacks a run, so its times are only bounds" {
   job = [logged("j", "r", :sent, "web", 100), logged("j", "r", :sent, "web", 400)]
     + failing(:finish, "boom", ran("j", "r", "w", 200, 300))
-  told = told_of(1000, as_job(job))
-  expect told.exit_code == 1 and told.rest == ["Missing", "j: start missing", "j: finish missing"]
-  expect told.timeline[1] == "≤200 ≥100 ? │ job j on w [start missing, finish missing]"
+  report = report_of(1000, as_job(job))
+  expect report.exit_code == 1
+    and report.rest == ["Missing", "j: start missing", "j: finish missing"]
+  expect report.timeline[1] == "≤200 ≥100 ? │ job j on w [start missing, finish missing]"
 }
 
 fn refused_then(run: [Entry]) -> List<Entry> {
@@ -1298,15 +1157,15 @@ fn refused_then(run: [Entry]) -> List<Entry> {
 
 test "a sending that was refused needs no run" {
   run = each(ran("c", "r", "b", 2702, 2898), run_with("deadlock", "b", 2702, 2898))
-  told = told_of(3000, refused_then(run))
-  expect told.exit_code == 0 and told.rest == [nothing_missing]
-  expect told.timeline[1] == "10 2890 2890 │ c on b"
+  report = report_of(3000, refused_then(run))
+  expect report.exit_code == 0 and report.rest == [nothing_missing]
+  expect report.timeline[1] == "10 2890 2890 │ c on b"
 }
 
 test "after a refusal, the run that gave the answer still shows a fast clock" {
-  told = told_of(3000, refused_then(ran("c", "r", "b", 7702, 7898)))
-  expect told.exit_code == 0 and told.rest[2..] == [nothing_missing]
-  expect told.rest[1].starts_with("b by -4998 ms")
+  report = report_of(3000, refused_then(ran("c", "r", "b", 7702, 7898)))
+  expect report.exit_code == 0 and report.rest[2..] == [nothing_missing]
+  expect report.rest[1].starts_with("b by -4998 ms")
 }
 
 test "a sending that's logged twice needs one run" {
@@ -1314,8 +1173,8 @@ test "a sending that's logged twice needs one run" {
     sending(none, 100, 300) + asked("c", "r", "p", 101, 299) + ran("c", "r", "a", 102, 298),
     busy_then_answered((1, 2)) + ran("c", "r", "b", 402, 898) + sending(none, 99, 901),
   )
-  told = told_of(1000, entries)
-  expect told.exit_code == 0 and told.rest == [nothing_missing]
+  report = report_of(1000, entries)
+  expect report.exit_code == 0 and report.rest == [nothing_missing]
 }
 
 // The first sending times out, and the second is answered from b.
@@ -1329,25 +1188,25 @@ fn timed_out_in_a_queue(numbers: (Attempt?, Attempt?), late_run: [Entry]) -> Lis
 
 test "a run that timed out in a queue moves no clock, and nor does its child" {
   late = ran("c", "r", "a", 2500, 2600) + each([], ran("q", "c", "db", 2520, 2580))
-  told = told_of(3000, timed_out_in_a_queue(first_and_second(), late))
-  expect told.exit_code == 0 and told.rest == [nothing_missing]
-  expect told.timeline[1] == "100 600 600 │ c on b"
-  expect told.timeline.has("│ │ - out of order: received is 1900 ms before finish")
-  expect told.timeline.last() == "2700 200 200 │ d on a"
-  expect told.shares() == ["2200 r", "600 │ c", "200 │ d"]
+  report = report_of(3000, timed_out_in_a_queue(first_and_second(), late))
+  expect report.exit_code == 0 and report.rest == [nothing_missing]
+  expect report.timeline[1] == "100 600 600 │ c on b"
+  expect report.timeline.has("│ │ - out of order: received is 1900 ms before finish")
+  expect report.timeline.last() == "2700 200 200 │ d on a"
+  expect report.shares() == ["2200 r", "600 │ c", "200 │ d"]
 }
 
 test "a run with an error on its finish wasn't given up on" {
   late = run_with(each("timeout", "boom"), "a", 2500, 2600)
-  told = told_of(3000, timed_out_in_a_queue((1, 2), late))
-  expect told.exit_code == 0 and told.rest[2..] == [nothing_missing]
-  expect told.rest[1].starts_with("a by -1900 ms")
+  report = report_of(3000, timed_out_in_a_queue((1, 2), late))
+  expect report.exit_code == 0 and report.rest[2..] == [nothing_missing]
+  expect report.rest[1].starts_with("a by -1900 ms")
 }
 
 test "the run that gave the answer still has to finish before it" {
   entries = timed_out_in_a_queue((1, 2), ran("c", "r", "a", 2500, 2600))
-  told = told_of(3000, skewed("b", 100, entries))
-  expect told.rest[1..] == ["b by -95 ms (-605 to -95 would fit)", nothing_missing]
+  report = report_of(3000, skewed("b", 100, entries))
+  expect report.rest[1..] == ["b by -95 ms (-605 to -95 would fit)", nothing_missing]
 }
 
 // ## Late work of a try that left no logs
@@ -1362,47 +1221,47 @@ fn unlogged_try(numbers: (Attempt?, Attempt?)) -> List<Entry> {
 }
 
 test "the late child of a try with no start or finish moves no clock" {
-  told = told_of(3000, unlogged_try((1, 2)))
-  expect told.exit_code == 0 and told.rest == [nothing_missing]
-  expect told.top[1] == "Retries cost 550 ms of that."
-  expect told.timeline.last_items(5) == [
+  report = report_of(3000, unlogged_try((1, 2)))
+  expect report.exit_code == 0 and report.rest == [nothing_missing]
+  expect report.top[1] == "Retries cost 550 ms of that."
+  expect report.timeline.last_items(5) == [
     "650 250 250 │ │ try 2 of c on b",
     "│ │ │ - 4 ms of this was in transit or in a queue",
     "1500 100 100 │ │ │ q on db",
     "│ │ │ │ - it outlasted its parent by 700 ms",
     "2700 200 200 │ d on db",
   ]
-  expect told.shares()
+  expect report.shares()
     == ["2000 r", "50 │ c", "500 │ │ try 1 of c", "250 │ │ try 2 of c", "200 │ d"]
 }
 
 test "nor does the late child of a sending with no start or finish" {
-  told = told_of(3000, unlogged_try((none, none)))
-  expect told.exit_code == 0 and told.rest == [nothing_missing]
-  expect told.timeline.has("1500 100 100 │ │ q on db")
-  expect told.timeline.last() == "2700 200 200 │ d on db"
-  expect told.shares() == ["2000 r", "800 │ c", "200 │ d"]
+  report = report_of(3000, unlogged_try((none, none)))
+  expect report.exit_code == 0 and report.rest == [nothing_missing]
+  expect report.timeline.has("1500 100 100 │ │ q on db")
+  expect report.timeline.last() == "2700 200 200 │ d on db"
+  expect report.shares() == ["2000 r", "800 │ c", "200 │ d"]
 }
 
 test "the early child of a sending with no start or finish moves no clock" {
   sendings = sending(none, 100, 600, "timeout") + sending(none, 650, 900)
-  told = told_of(1000, sendings + ran("c", "r", "b", 652, 898) + ran("q", "c", "db", 200, 300))
-  expect told.exit_code == 0 and told.rest == [nothing_missing]
-  expect told.timeline[1] == "100 800 700 │ c on b"
-  expect told.timeline.last() == "200 100 100 │ │ q on db"
-  expect told.shares() == ["200 r", "700 │ c", "100 │ │ q"]
+  report = report_of(1000, sendings + ran("c", "r", "b", 652, 898) + ran("q", "c", "db", 200, 300))
+  expect report.exit_code == 0 and report.rest == [nothing_missing]
+  expect report.timeline[1] == "100 800 700 │ c on b"
+  expect report.timeline.last() == "200 100 100 │ │ q on db"
+  expect report.shares() == ["200 r", "700 │ c", "100 │ │ q"]
 }
 
 test "a child that began before the call was sent still shows a slow clock" {
   (numbers, moved) = each(((1, 2), "db by +3600 ms"), ((none, none), "db by +4152 ms"))
-  expect told_of(3000, skewed("db", -5000, unlogged_try(numbers))).rest[1].starts_with(moved)
+  expect report_of(3000, skewed("db", -5000, unlogged_try(numbers))).rest[1].starts_with(moved)
 }
 
 // ## Time in transit
 
 test "a caller's backoff isn't blamed on the network" {
-  told = told_of(3000, refused_then(ran("c", "r", "b", 2702, 2898)))
-  expect told.timeline[1..] == [
+  report = report_of(3000, refused_then(ran("c", "r", "b", 2702, 2898)))
+  expect report.timeline[1..] == [
     "10 2890 2890 │ c on b",
     "│ │ - error: refused",
     "│ │ - also logged: sent read 2027-01-06T09:00:02.700Z on web",
@@ -1412,10 +1271,6 @@ test "a caller's backoff isn't blamed on the network" {
 
 // ## One wrong clock under a retried call
 
-fn Told.moved(self) -> List<Text> {
-  @rest.filter(line => line.contains(" by ")).map(line => "{line.cut_text(" ms").0}")
-}
-
 // The clock of a is 5000 ms fast.
 fn fast_first_try(child_host: Str = "db", child_start: Int = 110) -> List<Entry> {
   numbered(1, run_with("busy", "a", 5100, 5300))
@@ -1424,37 +1279,37 @@ fn fast_first_try(child_host: Str = "db", child_start: Int = 110) -> List<Entry>
 }
 
 test "a fast clock under the first try is the only one that's moved" {
-  told = told_of(1000, fast_first_try(each("db", "web")))
-  expect told.exit_code == 0 and told.moved() == ["a by -4990"]
-  expect told.top[1] == "Retries cost 390 ms of that."
-  expect told.shares()
+  report = report_of(1000, fast_first_try(each("db", "web")))
+  expect report.exit_code == 0 and report.moved() == ["a by -4990"]
+  expect report.top[1] == "Retries cost 390 ms of that."
+  expect report.shares()
     == ["210 r", "190 │ c", "20 │ │ try 1 of c", "180 │ │ │ q", "400 │ │ try 2 of c"]
 }
 
 test "so it is if the whole call was sent and received" {
-  told = told_of(1000, fast_first_try() + sending(none, 95, 905))
-  expect told.exit_code == 0 and told.moved() == ["a by -4990"]
-  expect told.top[1] == "Retries cost 410 ms of that."
+  report = report_of(1000, fast_first_try() + sending(none, 95, 905))
+  expect report.exit_code == 0 and report.moved() == ["a by -4990"]
+  expect report.top[1] == "Retries cost 410 ms of that."
 }
 
 test "or if the call isn't split" {
-  told = told_of(1000, fast_first_try().map(entry => Entry { ..entry, attempt: none }))
-  expect told.exit_code == 0 and told.moved() == ["a by -4990"]
-  expect told.shares() == ["210 r", "610 │ c", "180 │ │ q"]
+  report = report_of(1000, fast_first_try().map(entry => Entry { ..entry, attempt: none }))
+  expect report.exit_code == 0 and report.moved() == ["a by -4990"]
+  expect report.shares() == ["210 r", "610 │ c", "180 │ │ q"]
 }
 
 test "it's moved no further for a child that fits the other try" {
-  expect told_of(1000, fast_first_try(child_start: 510)).moved() == ["a by -4300"]
+  expect report_of(1000, fast_first_try(child_start: 510)).moved() == ["a by -4300"]
 }
 
 test "a slow clock under the last try is the only one that's moved" {
   entries = numbered(1, run_with("busy", "a", 100, 600))
     + numbered(2, ran("c", "r", "b", -4300, -4100))
     + ran("q", "c", "db", 710, 890)
-  told = told_of(1000, entries)
-  expect told.exit_code == 0 and told.moved() == ["b by +4990"]
-  expect told.top[1] == "Retries cost 590 ms of that."
-  expect told.shares()
+  report = report_of(1000, entries)
+  expect report.exit_code == 0 and report.moved() == ["b by +4990"]
+  expect report.top[1] == "Retries cost 590 ms of that."
+  expect report.shares()
     == ["210 r", "90 │ c", "500 │ │ try 1 of c", "20 │ │ try 2 of c", "180 │ │ │ q"]
 }
 
@@ -1463,18 +1318,18 @@ test "a slow clock under the last try is the only one that's moved" {
 test "a call's share of the chain can be larger than its own time" {
   children =
     ran("x", "r", "db", 0, 10) + ran("y", "r", "db", 0, 900) + ran("z", "r", "db", 400, 950)
-  told = told_of(1000, children)
-  expect told.exit_code == 0 and told.rest == [nothing_missing]
-  expect told.timeline[0] == "0 1000 50 r on web"
-  expect told.chain == ["440 r", "10 │ x", "550 │ z"]
+  report = report_of(1000, children)
+  expect report.exit_code == 0 and report.rest == [nothing_missing]
+  expect report.timeline[0] == "0 1000 50 r on web"
+  expect report.chain == ["440 r", "10 │ x", "550 │ z"]
 }
 
 test "a fast clock under a background job sets its child's clock forward" {
   job = as_job([logged("j", "r", :sent, "web", 900)] + ran("j", "r", "w", 1300, 1500))
-  told = told_of(1000, job + ran("q", "j", "db", 1012, 1188))
-  expect told.exit_code == 0 and told.rest.last() == nothing_missing
-  expect told.moved() == ["db by +288"]
-  expect told.timeline.has("1300 200 24 │ job j on w")
-  expect told.timeline.has("1300 176 176 │ │ q on db")
-  expect told.chain == ["1000 r"]
+  report = report_of(1000, job + ran("q", "j", "db", 1012, 1188))
+  expect report.exit_code == 0 and report.rest.last() == nothing_missing
+  expect report.moved() == ["db by +288"]
+  expect report.timeline.has("1300 200 24 │ job j on w")
+  expect report.timeline.has("1300 176 176 │ │ q on db")
+  expect report.chain == ["1000 r"]
 }
