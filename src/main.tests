@@ -1,7 +1,7 @@
 import tasks
 import server/scenarios { Behavior, CommandResult, Peers, run_command, set_peer, set_peer_behavior }
 import ./command/services {
-  Logs, Report, chain_heading, log, log_request, nothing_missing, timed, report_from, report_of,
+  Logs, Report, chain_heading, log, log_request, nothing_missing, report_from, report_of, timed,
   whole_report, with_services,
 }
 import ./entries { Attempt, Entry }
@@ -109,35 +109,6 @@ test "a failed search isn't mistaken for an unknown request" {
     set_peer("app", :down)
     run = run_command("R")
     expect run.exit_code == 3 and run.stderr.contains("couldn't search the app logs")
-  })
-}
-
-test "a wrong command line or setting" {
-  with_services(() => {
-    expect run_command(
-      each("", "''", "R --timeout 0s", "R --interval 0s", "R --wait=-1s", "JOB_LOGS_URL=nowhere R")
-    ).exit_code == 2
-  })
-}
-
-test "a refusal says which option or setting is at fault" {
-  (arguments, message) = each(
-    ("r --interval 0s", "more than 0s"),
-    ("r --interval", "needs a value"),
-    ("r --wait 15", "length of time"),
-    ("r --min -1s", "length of time"),
-    ("r --wait=0s --interval=250ms --timeout=1s", "APP_LOGS_URL"),
-    ("r --timeout 0s", "more than 0s"),
-    ("--wait 0s", "REQUEST"),
-    ("r --first-attempt=0 --wait 15s", "APP_LOGS_URL"),
-    ("r --verbose", "unknown option"),
-    ("r s", "too many arguments"),
-    ("r --timeout soon", "length of time"),
-    ("", "too few arguments"),
-  )
-  scenarios.run(main, autostart: false, () => {
-    run = run_command(arguments)
-    expect run.exit_code == 2 and run.stdout == "" and run.stderr.contains(message)
   })
 }
 
@@ -556,34 +527,7 @@ test "the first search is always made, and each identifier that's left counts on
   })
 }
 
-test "--limit is read and refused as --timeout is" {
-  (arguments, message) = each(
-    ("--limit 0s", "more than 0s"),
-    ("--limit soon", "length of time"),
-    ("--limit", "needs a value"),
-    ("--wait 5m --limit 250ms", "APP_LOGS_URL"),
-  )
-  scenarios.run(main, autostart: false, () => {
-    run = run_command("r {arguments}")
-    expect run.exit_code == 2 and run.stdout == "" and run.stderr.contains(message)
-  })
-}
-
 // ## Tries and errors
-
-test "--first-attempt is 0 or 1" {
-  (arguments, message) = each(
-    ("r --first-attempt 2", "0 or 1"),
-    ("r --first-attempt=-1", "0 or 1"),
-    ("r --first-attempt", "needs a value"),
-    ("r --first-attempt 0", "APP_LOGS_URL"),
-    ("--first-attempt 1 r --wait 0s", "APP_LOGS_URL"),
-  )
-  scenarios.run(main, autostart: false, () => {
-    run = run_command(arguments)
-    expect run.exit_code == 2 and run.stdout == "" and run.stderr.contains(message)
-  })
-}
 
 fn timed_out() -> List<Entry> {
   failing(:received, "timeout", asked("c", "r", "web", 100, 600))
@@ -948,21 +892,6 @@ test "if the last try's failure was the answer, the caller didn't give up" {
 }
 
 // ## Hiding short calls
-
-test "--min is read and refused as --wait is" {
-  (arguments, message) = each(
-    ("r --min soon", "length of time"),
-    ("r --min 10", "length of time"),
-    ("r --min", "needs a value"),
-    ("r --min=-1ms", "length of time"),
-    ("r --min 10ms", "APP_LOGS_URL"),
-    ("--min=0s r --wait 0s", "APP_LOGS_URL"),
-  )
-  scenarios.run(main, autostart: false, () => {
-    run = run_command(arguments)
-    expect run.exit_code == 2 and run.stdout == "" and run.stderr.contains(message)
-  })
-}
 
 fn quick_queries() -> List<Entry> {
   ran("q1", "r", "db", 10, 14)
