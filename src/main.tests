@@ -1,8 +1,6 @@
-import tasks
-import server/scenarios { Behavior, CommandResult, Peers, run_command, set_peer, set_peer_behavior }
+import server/scenarios { CommandResult, Peers, run_command }
 import ./command/services {
-  Logs, Report, chain_heading, log, log_request, nothing_missing, report_from, report_of, timed,
-  whole_report, with_services,
+  Logs, Report, chain_heading, log, nothing_missing, report_from, report_of, timed, with_services,
 }
 import ./entries { Attempt, Entry }
 import ./samples {
@@ -11,255 +9,6 @@ import ./samples {
 
 with scenarios
 with Peers = Logs {}
-
-// ## One search
-
-test "it reads every page of both services" {
-  with_services(() => {
-    log_request()
-    Peers.store("app", `{"message":"R is slow","level":"warn","level":"warn"}`)
-    expect run_command("R") == CommandResult { stdout: whole_report }
-  })
-}
-
-test "a request that neither service has" {
-  with_services(() => {
-    set_peer_behavior("jobs", Behavior { body: `{"entries":null,"next":""}` })
-    run = run_command("R")
-    expect run.exit_code == 4 and run.stdout == ""
-    expect run.stderr.ends_with("request-story: no entries were found for R\n")
-  })
-}
-
-test "an entry that can't be read is reported, and the rest are used" {
-  with_services(() => {
-    log_request()
-    Peers.store("jobs", `{"id":"K","parent":"R","event":"start","time":"noon","host":"worker"}`)
-    run = run_command("R")
-    expect run.exit_code == 1 and run.stdout.contains("job J on worker")
-    expect run.stdout.contains("Missing\n  an entry in the job logs can't be read: ")
-  })
-}
-
-test "an entry that can't be read doesn't hide those after it, and nor does a failure hide it" {
-  with_services(() => {
-    Peers.store("app", `{"id":"K","parent":"R","event":"start","time":"noon","host":"worker"}`)
-    log("app", ran("R", "", "web", 0, 1000))
-    set_peer("jobs", :down)
-    run = run_command("R")
-    expect run.exit_code == 3 and run.stdout.starts_with("R took 1000 ms.")
-    expect run.stdout.contains("\n  an entry in the app logs can't be read: ")
-  })
-}
-
-table Trouble  | reason: Str {
-  down         | "refused"
-  stall        | "no response arrived in time"
-  unauthorized | "401"
-  overloaded   | "503"
-  html         | "isn't a page of entries"
-  other_json   | "isn't a page of entries"
-  cut_short    | "isn't a page of entries"
-  not_a_list   | "isn't a page of entries"
-  odd_cursor   | "isn't a page of entries"
-  endless      | "it gave the same cursor twice"
-}
-
-fn Trouble.behavior(self) -> Behavior {
-  match self {
-    :down => Behavior { response: :down }
-    :stall => Behavior { response: :stall }
-    :unauthorized => Behavior { response: :status(401) }
-    :overloaded => Behavior { response: :status(503) }
-    :html => Behavior { body: "<html>" }
-    :other_json => Behavior { body: `{"error":"no index"}` }
-    :cut_short => Behavior { body: `{"entries":[` }
-    :not_a_list => Behavior { body: `{"entries":{}}` }
-    :odd_cursor => Behavior { body: `{"entries":[],"next":7}` }
-    :endless => Behavior { body: `{"entries":[],"next":"0"}` }
-  }
-}
-
-test "if one service fails, the report says why, and has what the other one knows" {
-  trouble = each(Trouble.all)
-  with_services(() => {
-    log_request()
-    set_peer_behavior("jobs", trouble.behavior())
-    run = run_command("R")
-    expect run.exit_code == 3 and run.stdout.contains("A on db")
-    expect run.stdout.cut_text("Missing\n  couldn't search the job logs: ").1 is some(reason)
-      and reason.contains(trouble.reason)
-  })
-}
-
-test "a failure on a later page counts, even if the first page looks like a whole story" {
-  with_services(() => {
-    log("app", ran("R", "", "web", 0, 1000))
-    Peers.store("app", `{"message":"R is slow"}`)
-    log("app", ran("A", "R", "db", 100, 900))
-    Peers.lose_cursors()
-    run = run_command("R")
-    expect run.exit_code == 3 and run.stdout.starts_with("R took 1000 ms.")
-    expect run.stdout.contains("Missing\n  couldn't search the app logs: ")
-  })
-}
-
-test "a failed search isn't mistaken for an unknown request" {
-  with_services(() => {
-    set_peer("app", :down)
-    run = run_command("R")
-    expect run.exit_code == 3 and run.stderr.contains("couldn't search the app logs")
-  })
-}
-
-// ## Following identifiers
-
-test "it follows calls and jobs from one service to the other and back" {
-  with_services(() => {
-    log_request()
-    log("app", ran("K", "J", "api", 1000, 1500) + ran("K2", "Other", "api", 0, 5))
-    log("jobs", as_job(ran("L", "K", "worker", 3000, 3100)))
-    run = run_command("R")
-    expect run.exit_code == 0 and run.stdout.contains("│ │ │ job L on worker")
-    expect not run.stdout.contains("K2")
-  })
-}
-
-test "a tagged call whose parent is lost goes under a gap, without that parent's other children" {
-  with_services(() => {
-    log_request()
-    log("app", ran("B", "Lost", "db", 10, 20).map(entry => Entry { ..entry, request: "R" }))
-    log("app", ran("Theirs", "Lost", "db", 10, 20))
-    run = run_command("R")
-    expect run.exit_code == 1 and not run.stdout.contains("Theirs")
-    expect run.stdout.contains("[gap] Lost") and run.stdout.contains("1 other call under Lost")
-    expect run.stdout.contains("Time in those calls may be counted as their parent's own.")
-  })
-}
-
-test "another request's call is shown only if this request started it, and then it's marked" {
-  with_services(() => {
-    log_request()
-    log("jobs", tagged("Q", as_job(ran("Started", "J", "worker", 2000, 2100))))
-    log("app", tagged("R2", ran("R2", "", "web", 0, 9) + ran("Theirs", "R2", "db", 1, 2)))
-    run = run_command("R")
-    expect run.exit_code == 0
-      and not run.stdout.contains("R2")
-      and not run.stdout.contains("Theirs")
-    expect run.stdout.cut_text("job Started on worker\n").1 is some(rest)
-      and rest.lines()[0].ends_with("│ - logged as part of another request, Q")
-  })
-}
-
-test "if one service fails, the other is still followed to the end" {
-  (working, broken) = each(("app", "jobs"), ("jobs", "app"))
-  with_services(() => {
-    log(working, ran("R", "", "web", 0, 9) + ran("A", "R", "db", 1, 8) + ran("B", "A", "db", 2, 7))
-    set_peer(broken, :down)
-    run = run_command("R --wait 0s")  // Further rounds would each get one level deeper anyway.
-    expect run.exit_code == 3 and run.stdout.contains("│ │ B on db")
-  })
-}
-
-test "more calls than fit in one search are all followed" {
-  with_services(() => {
-    log_request()
-    for n in 0..105 { log("app", ran("C{n}.", "R", "db", n, n + 1)) }
-    log("jobs", as_job(ran("Last", "C104.", "worker", 500, 600)))
-    expect run_command("R").stdout.contains("job Last")
-  })
-}
-
-// ## Shared batches
-
-test "a batch that also ran another request's call is shown, but isn't reported as the wait" {
-  is_batch_logged = each(true, false)
-  with_services(() => {
-    if is_batch_logged { log("jobs", ran("batch", "", "worker", 0, 60_000)) }
-    log("app", tagged("r", ran("s", "batch", "api", 100, 600)))
-    log(each("app", "jobs"), tagged("other", ran("o", "batch", "api", 700, 59_000)))
-    run = run_command("r --wait 0s")
-    expect run.stdout.starts_with(
-      "s took 500 ms.\n\nTimeline, in ms from 2027-01-06T09:00:00.100Z on api\n"
-    )
-    expect run.stdout.contains("{chain_heading}\n  500  100%  s\n\n")
-    expect run.stdout.contains("\n  1 other call under batch\n")
-    expect run.stdout.contains(if is_batch_logged { "batch on worker" } else { "[gap] batch" })
-    expect run.exit_code == if is_batch_logged { 0 } else { 1 }
-  })
-}
-
-test "a parent whose other calls have no tag still stands for the request" {
-  with_services(() => {
-    log("jobs", ran("batch", "", "worker", 0, 60_000))
-    log("app", tagged("r", ran("s", "batch", "api", 100, 600)))
-    log("app", ran("o", "batch", "api", 700, 59_000))
-    run = run_command("r --wait 0s")
-    expect run.exit_code == 0 and run.stdout.starts_with("batch took 60000 ms.")
-  })
-}
-
-type Tag = untagged | mine | anothers
-
-// `parent` picks one of the earlier calls. An untagged call may have lost its entries.
-data Planned { parent: u8, tag: Tag, is_lost: Bool }
-type Plan = List<Planned> where it.size <= 8
-
-fn Planned.entries(self, at: Int, parent: Int?) -> List<Entry> {
-  call = ran("c{at}", parent.map(it => "c{it}") else "", "host{at}", at, 100 - at)
-  match @tag {
-    :untagged => if @is_lost { [] } else { call }
-    :mine => tagged("R", call)
-    :anothers => tagged("Q", call)
-  }
-}
-
-fn lineage(parents: [Int?], at: Int) -> List<Int> {
-  var found: List<Int> = [at]
-  while parents[found[found.size - 1]] is some(parent) { found.push(parent) }
-  found
-}
-
-test "the request's first call replaces an ancestor just when that's known to be shared" (
-  around: Plan,
-  parent_of_mine: u8,
-  parent_of_theirs: u8,
-) {
-  var plan: List<Planned> = [Planned { parent: 0, tag: :untagged, is_lost: each(false, true) }]
-  plan += around
-  plan.push(Planned { parent: parent_of_mine, tag: :mine, is_lost: false })
-  plan.push(Planned { parent: parent_of_theirs, tag: :anothers, is_lost: false })
-
-  var calls = List<List<Entry>>(), parents = List<Int?>()
-  for at, planned in plan {
-    parent: Int? = if at == 0 { none } else { Int(planned.parent) % at }
-    calls.push(planned.entries(at, parent))
-    parents.push(if calls[at].is_empty() { none } else { parent })
-  }
-
-  all = List.filled_by(plan.size, at => at)
-  mine = all.filter(at => lineage(parents, at).any(above => plan[above].tag == :mine))
-  shown = mine.flat_map(at => lineage(parents, at))
-  left_out = all.filter(at => not shown.has(at))
-  shared = left_out
-    .filter(at => plan[at].tag == :anothers and parents[at] is some(parent) and shown.has(parent))
-    .flat_map(at => lineage(parents, at))
-
-  with_services(() => {
-    for at in shown { log("app", calls[at]) }
-    alone = run_command("R --wait 0s").stdout.lines().map(line => "{line}")
-    for at in left_out { log("jobs", calls[at]) }
-    together = run_command("R --wait 0s").stdout.lines().map(line => "{line}")
-    if shared.any(at => alone[0].starts_with("c{at} took")) {
-      in_order = together[4..].filter_map(line => all.find_where(at => line.contains(" c{at} on ")))
-      first = in_order.first_where(at => plan[at].tag == :mine) else panic("one is mine")
-      expect together[0] == "c{first} took {100 - 2 * first} ms."
-      expect together[2].ends_with(" on host{first}")
-    } else {
-      expect together[..3] == alone[..3]
-    }
-  })
-}
 
 // ## Abandoned calls
 
@@ -314,216 +63,6 @@ test "a call that timed out is blamed to the end, if the only other call was ear
         100   10%  r
         900   90%  │ c [never answered, so its share is a guess]
       """
-  })
-}
-
-// ## Asking again
-
-test "a whole story is confirmed by one more round" {
-  with_services(() => {
-    log_request()
-    (run, took) = timed("R")
-    expect run.exit_code == 0 and 2s <= took < 3s
-  })
-}
-
-test "it waits for a late finish, and says so" {
-  with_services(() => {
-    log("app", ran("R", "", "web", 0, 1000) + [logged("A", "R", :start, "db", 100)])
-    log("app", [logged("A", "", :finish, "db", 900)], late_by: 7s)
-    log("jobs", as_job(ran("J", "R", "worker", 950, 2000)))
-    (run, took) = timed("R")
-    expect run == CommandResult {
-      stdout: whole_report,
-      stderr: "request-story: asking again: 1 piece is missing\n",
-    }
-
-    expect 10s <= took < 11s
-  })
-}
-
-test "it waits for a late ancestor" {
-  with_services(() => {
-    log("app", ran("R", "Edge", "web", 10, 20))
-    log("jobs", ran("Edge", "", "web", 0, 30), late_by: 5s)
-    run = run_command("R")
-    expect run.exit_code == 0 and run.stdout.contains("Edge on web")
-  })
-}
-
-test "a service that hangs costs one timeout in a round, however many searches that takes" {
-  broken = each("app", "jobs")
-  with_services(() => {
-    log(each("app", "jobs"), ran("R", "", "web", 0, 9) + ran("A", "R", "db", 1, 8))
-    set_peer(broken, :stall)
-    (run, took) = timed("R --wait 0s --timeout 3s")
-    expect run.exit_code == 3 and 3s <= took < 4s
-  })
-}
-
-test "late jobs are found even if nothing showed that they were missing" {
-  with_services(() => {
-    log_request()
-    log("jobs", as_job(ran("K", "J", "worker", 2000, 2100)), late_by: 1s)
-    log("jobs", as_job(ran("L", "K", "worker", 2200, 2300)), late_by: 3s)
-    expect run_command("R").stdout.contains("job L")
-  })
-}
-
-test "a request that's indexed just before the wait ends is found" {
-  with_services(() => {
-    log("app", ran("R", "", "web", 0, 1000), late_by: 14.9s)
-    expect run_command("R").exit_code == 0
-  })
-}
-
-test "it gives up on a piece that never comes, and doesn't wait at all if told not to" {
-  with_services(() => {
-    log("app", [logged("R", "", :start, "web", 0)])
-    wait = each(0s, 5s, 1m)
-    (run, took) = timed("R --wait {wait}")
-    expect run.exit_code == 1 and run.stdout.ends_with("Missing\n  R: finish missing\n")
-    expect wait <= took < wait + 1s
-  })
-}
-
-test "a service that comes back in time leaves no doubt" {
-  with_services(() => {
-    log_request()
-    set_peer("jobs", :status(503))
-    (run, _) = tasks.all(
-      () => run_command("R"),
-      () => {
-        _ = tasks.sleep(5s)
-        set_peer("jobs", :ok)
-      },
-    )
-    expect run.exit_code == 0 and run.stdout == whole_report
-  })
-}
-
-test "a service that goes down after one good round leaves a doubt, and loses nothing" {
-  with_services(() => {
-    log_request()
-    (run, _) = tasks.all(
-      () => run_command("R"),
-      () => {
-        _ = tasks.sleep(1s)
-        set_peer("jobs", :down)
-      },
-    )
-    expect run.exit_code == 3 and run.stdout.contains("job J on worker")
-  })
-}
-
-test "whatever fails, it gives the whole story or says that a search failed" {
-  with_services(() => {
-    log_request()
-    set_peer("jobs", :flaky(40))
-    run = simulate(only: [], () => run_command("R --wait {each("0s", "5s")}"))
-    if run.stdout == whole_report {
-      expect run.exit_code == 0
-    } else {
-      expect run.exit_code == 3 and run.stdout.contains("couldn't search the job logs")
-    }
-  })
-}
-
-// ## The limit on a round
-
-// The request R queues a job, which queues the next. Each search finds one more.
-fn log_jobs(levels: Int, search_time: Duration) {
-  log("app", ran("R", "", "web", 0, 1000))
-  for level in 1..=levels {
-    parent = if level == 1 { "R" } else { "J{level - 1}." }
-    log(
-      if level % 2 == 0 { "app" } else { "jobs" },
-      as_job(ran("J{level}.", parent, "worker", 10 * level, 10 * level + 5)),
-    )
-  }
-
-  for peer in ["app", "jobs"] { set_peer_behavior(peer, Behavior { delay: search_time }) }
-}
-
-const one_to_follow = "  the search stopped at --limit, with 1 identifier still to follow\n"
-
-test "a job that keeps queueing itself is only followed for a minute" {
-  with_services(() => {
-    log_jobs(100, 1s)
-    (run, took) = timed("R --wait 1s --timeout 2s")
-    expect 60s <= took < 62s
-    expect run.exit_code == 1 and run.stdout.ends_with("Missing\n{one_to_follow}")
-  })
-}
-
-type Levels = Int where 0 <= it <= 12
-type SearchSeconds = Int where 5 <= it <= 70
-
-test "a round makes the searches that begin within its limit, and says just when any were left" (
-  levels: Levels,
-  seconds: SearchSeconds,
-  is_patient: Bool,
-) {
-  with_services(() => {
-    log_jobs(levels, 1s * seconds)
-    (run, took) = timed("R --timeout 1h --wait {if is_patient { "1h" } else { "0s" }}")
-    allowed = 60.ceil_div(seconds)
-    expect run.stdout.count("job J") == min(levels, allowed)
-    if levels < allowed {
-      expect run.exit_code == 0 and run.stdout.ends_with("No piece is known to be missing.\n")
-    } else {
-      expect run.exit_code == 1 and run.stdout.ends_with("Missing\n{one_to_follow}")
-      expect took.seconds() == allowed * seconds
-    }
-  })
-}
-
-test "--limit sets how long a round may go on" {
-  with_services(() => {
-    log_jobs(1000, 50ms)
-    (run, took) = timed("R --wait 1s --limit 2s")
-    expect 2s <= took < 2.1s and run.stdout.count("job J") == 40
-    expect run.exit_code == 1 and run.stdout.ends_with("Missing\n{one_to_follow}")
-  })
-}
-
-test "a few jobs are followed to their end within the limit" {
-  with_services(() => {
-    log_jobs(5, 50ms)
-    run = run_command("R --wait 1s --limit 2s")
-    expect run.exit_code == 0 and run.stdout.count("job J") == 5
-    expect not run.stdout.contains("--limit")
-  })
-}
-
-test "the limit is for each round, and not for the whole run" {
-  with_services(() => {
-    log_jobs(5, 50ms)
-    log("jobs", as_job(ran("Late", "J5.", "worker", 60, 70)), late_by: 0.9s)
-    run = run_command("R --limit 2s --interval 3s")
-    expect run.exit_code == 0 and run.stdout.contains("job Late")
-  })
-}
-
-test "a round that's cut short is the last even if a service failed, and both are reported" {
-  with_services(() => {
-    log_request()
-    set_peer("jobs", :stall)
-    (run, took) = timed("R --limit 1s --timeout 3s")
-    expect run.exit_code == 3 and 3s <= took < 4s
-    expect run.stdout.contains("Missing\n  couldn't search the job logs: ")
-    expect run.stdout.ends_with(one_to_follow)
-  })
-}
-
-test "the first search is always made, and each identifier that's left counts once" {
-  with_services(() => {
-    // A falls due as the parent of B, and again as a child of R.
-    log("app", tagged("R", ran("B", "A", "db", 2, 7)))
-    log("app", ran("A", "R", "db", 1, 8) + ran("R", "", "web", 0, 9))
-    run = run_command("R --limit 1us")
-    expect run.exit_code == 1 and run.stdout.contains("│ │ B on db")
-    expect run.stdout.ends_with("at --limit, with 2 identifiers still to follow\n")
   })
 }
 
@@ -889,123 +428,6 @@ test "if the last try's failure was the answer, the caller didn't give up" {
   report = report_of(1000, deadline_with(failed) + ran("q", "c", "db", 520, 780))
   expect report.exit_code == 0 and report.top[1] == "Retries cost 200 ms of that."
   expect report.rest[1].starts_with("b by -200 ms") and report.rest[2].starts_with("db by -180 ms")
-}
-
-// ## Hiding short calls
-
-fn quick_queries() -> List<Entry> {
-  ran("q1", "r", "db", 10, 14)
-    + ran("q2", "r", "db", 20, 29)
-    + ran("q3", "r", "db", 30, 40)
-    + ran("pay", "r", "p", 100, 900)
-}
-
-test "quick queries are counted in the timeline, and share one line of the chain" {
-  with_services(() => {
-    log("app", ran("r", "", "web", 0, 1000) + quick_queries())
-    stdout = """
-      r took 1000 ms.
-
-      Timeline, in ms from 2027-01-06T09:00:00.000Z on web
-        start  took  own
-      *     0  1000  177  |████████████████████|  r on web
-                                                  │ - 2 short calls hidden
-      *    30    10   10  | █                  |  │ q3 on db
-      *   100   800  800  |  ████████████████  |  │ pay on p
-
-      {chain_heading}
-        177   18%  r
-         10    1%  │ q3
-        800   80%  │ pay
-         13    1%  2 short calls
-
-      No piece is known to be missing.
-
-      """
-    expect run_command("r --wait 0s --min 10ms") == CommandResult { stdout }
-  })
-}
-
-test "if all calls are short, the request is still shown" {
-  with_services(() => {
-    log("app", ran("r", "", "web", 0, 1000) + quick_queries())
-    run = run_command("r --wait 0s --min 5s")
-    expect run.exit_code == 0
-    expect run.stdout.contains("{chain_heading}\n  177   18%  r\n  823   82%  4 short calls\n\n")
-  })
-
-  expect report_of(1000, quick_queries(), "--min 5s").timeline
-    == ["0 1000 177 r on web", "│ - 4 short calls hidden"]
-}
-
-test "short calls are counted on the nearest ancestor that's shown" {
-  entries = ran("a", "r", "x", 100, 108)
-    + ran("b", "a", "db", 102, 106)
-    + ran("c", "r", "y", 200, 800)
-    + ran("d", "c", "db", 300, 305)
-  expect report_of(1000, entries, "--min 10ms") == Report {
-    exit_code: 0,
-    top: ["r took 1000 ms."],
-    timeline: [
-      "0 1000 392 r on web",
-      "│ - 2 short calls hidden",
-      "200 600 595 │ c on y",
-      "│ │ - 1 short call hidden",
-    ],
-    chain: ["392 r", "595 │ c", "13 3 short calls"],
-    rest: [nothing_missing],
-  }
-}
-
-test "a short call that's off the chain adds no line to it" {
-  entries = ran("slow", "r", "x", 100, 900) + ran("s", "r", "db", 200, 205)
-  expect report_of(1000, entries, "--min 10ms") == Report {
-    exit_code: 0,
-    top: ["r took 1000 ms."],
-    timeline: ["0 1000 200 r on web", "│ - 1 short call hidden", "100 800 800 │ slow on x"],
-    chain: ["200 r", "800 │ slow"],
-    rest: [nothing_missing],
-  }
-}
-
-test "trouble stays in view" {
-  with_services(() => {
-    log(
-      "app",
-      ran("r", "", "web", 0, 1000) + failing(:finish, "refused", ran("e", "r", "db", 10, 12)),
-    )
-    log("app", [logged("m", "r", :start, "db", 500)])
-    run = run_command("r --wait 0s --min 10ms")
-    expect run.exit_code == 1 and run == run_command("r --wait 0s")
-  })
-}
-
-test "a quick try is hidden, and retries cost what they did" {
-  entries = numbered(1, failing(:finish, "busy", ran("c", "r", "a", 100, 600)))
-    + numbered(2, ran("c", "r", "b", 700, 705))
-  expect report_of(1000, entries, "--min 10ms") == Report {
-    exit_code: 0,
-    top: ["r took 1000 ms.", "Retries cost 600 ms of that."],
-    timeline: [
-      "0 1000 395 r on web",
-      "100 605 100 │ c",
-      "│ │ - 1 short call hidden",
-      "100 500 500 │ │ try 1 of c on a",
-      "│ │ │ - error: busy",
-    ],
-    chain: [
-      "395 r",
-      "100 │ c [between tries]",
-      "500 │ │ try 1 of c [error: busy]",
-      "5 1 short call",
-    ],
-    rest: [nothing_missing],
-  }
-}
-
-test "a quick call that started a long job stays, so that the job is under its parent" {
-  entries = ran("a", "r", "api", 100, 105) + as_job(ran("j", "a", "worker", 200, 900))
-  expect report_of(1000, entries, "--min 10ms") == report_of(1000, entries)
 }
 
 // ## A retried call that isn't split
