@@ -50,7 +50,9 @@ test "a sending that's in both services counts once" {
   expect pair(sent + sent + run) == pair(sent + run)
 }
 
-test "order and repeats make no difference" (drawn: List<Drawn>) {
+test "the order of the entries, and any repeats, make no difference to the calls" (
+  drawn: List<Drawn>,
+) {
   entries = drawn.map(it => it.entry())
   expect pair(entries.reversed() + entries) == pair(entries)
 }

@@ -59,7 +59,7 @@ test "an attempt is a whole number up to a million, and is one higher if logs co
   expect read_with("attempt", "{number - 1}", first_attempt: 0).attempt == number
 }
 
-test "any other attempt is ignored" {
+test "an attempt that isn't a whole number in range is ignored" {
   value = each("-1", "1000001", "1.5", "9223372036854775807", "1e99", `"2"`, "true", "null", "[2]")
   expect read_with("attempt", value, each(0, 1)).attempt is none
   expect read_with("attempt", "0").attempt is none

@@ -27,7 +27,7 @@ test "a call or a job is short if it took less than the least, and not if it too
   expect shown_with_request(as_job(entries)) == ["r +1", "b"]
 }
 
-test "it goes by how long the caller waited" {
+test "a quick call isn't short if its caller waited long for it" {
   expect shown_with_request(asked("a", "r", "web", 10, 90) + ran("a", "r", "db", 50, 51))
     == ["r", "a"]
 }

@@ -5,7 +5,7 @@ test "spans may overlap, or lie outside the window, and one that takes no time e
   expect Lulls(span(0, 100), running).longest_after(at(0)) == span(40, 100)
 }
 
-test "it finds the last of the longest lulls, in every pattern of 10 ms, from every moment" {
+test "the last of the longest lulls is found, in every pattern of 10 ms, from every moment" {
   for pattern in 0..1024 {
     busy = List.filled_by(10, ms => ms).filter(ms => ((pattern >> ms) & 1) == 1)
     lulls = Lulls(span(0, 10), busy.map(ms => span(ms, ms + 1)))

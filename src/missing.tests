@@ -16,7 +16,7 @@ test "a whole story lacks nothing" {
   expect lacking(ran("edge", "", "web", 0, 9) + ran("r", "edge", "web", 1, 2)) == ""
 }
 
-test "a start or a finish that has no partner" {
+test "a start or a finish that has no partner shows that its partner is missing" {
   expect lacking(request() + [logged("a", "r", :start, "db", 1)]) == "a finish"
   expect lacking(request() + [logged("a", "r", :finish, "db", 1)]) == "a start"
   expect lacking(request() + ran("a", "r", "db", 1, 2) + [logged("a", "r", :start, "db", 3)])
@@ -32,11 +32,11 @@ test "two runs that finish with the same reading can't be told from one that's i
   expect lacking(request() + ran("a", "r", "db", 1, 9) + ran("a", "r", "db", 2, 9)) == "a finish"
 }
 
-test "a call that only its caller logged" {
+test "a call that only its caller logged lacks a start and a finish" {
   expect lacking(request() + asked("a", "r", "web", 1, 2)) == "a start, a finish"
 }
 
-test "a parent that's missing, not recorded or in a loop" {
+test "a parent that has no entries, isn't recorded or is in a loop is a missing piece" {
   expect lacking(request() + ran("a", "x", "db", 1, 2)) == "x all_entries"
   expect lacking(request() + ran("a", "", "db", 1, 2)) == "a parent"
   expect lacking(request() + ran("a", "a", "db", 1, 2)) == "a true_parent"

@@ -34,7 +34,7 @@ test "the caller's readings are shown too, if it's the caller's clock that's adj
   ]
 }
 
-test "a job's time in its queue" {
+test "a job has a remark on its time in its queue" {
   expect remarks(as_job([logged("a", "r", :sent, "web", 5)] + ran("a", "r", "w", 50, 3000)))
     == ["it was queued for 45 ms"]
 }
@@ -44,23 +44,23 @@ test "a job that hasn't started shows when it was queued" {
     == ["it was queued: sent read 2027-01-06T09:00:00.005Z on web"]
 }
 
-test "a call that timed out" {
+test "a call that was never answered has a remark on that, and on outlasting its parent" {
   expect remarks([logged("a", "r", :sent, "web", 5)] + ran("a", "r", "db", 6, 1500))
     == ["its caller logged no answer", "it outlasted its parent by 500 ms"]
 }
 
-test "times that no adjustment can put in order" {
+test "times that no adjustment can put in order are noted" {
   expect remarks(ran("a", "r", "db", 30, 10)) == ["out of order: finish is 20 ms before start"]
   expect remarks(ran("a", "r", "web", -30, 10))
     == ["out of order: it began 30 ms before its parent"]
 }
 
-test "entries that disagree" {
+test "where entries disagree, the parent or reading that wasn't used is noted" {
   expect remarks(ran("a", "r", "db", 1, 9) + [logged("a", "q", :start, "db", 5)])
     == ["also logged: its parent is q", "also logged: start read 2027-01-06T09:00:00.005Z on db"]
 }
 
-test "another run's reading is shown with its adjustment too" {
+test "another run's reading is shown with its adjustment" {
   expect remarks(ran("a", "r", "db", -30, -20) + [logged("a", "r", :start, "db", 5)]).last()
     == "also logged: start read 2027-01-06T09:00:00.005Z on db, adjusted by +30 ms"
 }
@@ -87,7 +87,7 @@ test "a call whose caller gave up has a remark on a later finish, or else on tra
     == ["error: timeout", "490 ms of this was in transit or in a queue"]
 }
 
-test "a split call whose caller gave up has neither remark" {
+test "a split call whose caller gave up has no remark on a later finish or on transit" {
   timed_out = failing(:received, "timeout", asked("a", "r", "web", 100, 600))
   tries = numbered(1, ran("a", "r", "web", 110, 200))
     + numbered(2, ran("a", "r", "web", 300, each(400, 700)))

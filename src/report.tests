@@ -11,7 +11,7 @@ fn report_on(entries: [Entry], failures: [Text] = [], least: Duration = 0s) -> T
   lines.join("\n")
 }
 
-test "a whole story, with a fast clock" {
+test "the report on a whole story with a fast clock has every section" {
   entries = ran("r", "", "web", 0, 1000)
     + asked("a", "r", "web", 100, 900)
     + ran("a", "r", "db", 5102, 5897)
@@ -87,7 +87,7 @@ test "a call with two readings for an event may include pauses, but not one with
   expect report_on(once + failing(:finish, "full", once)).contains("  10  100%  r [error: full]\n")
 }
 
-test "a clock that's set forward is listed too" {
+test "a clock that's set forward is in the list of clocks" {
   expect report_on(ran("r", "", "web", 0, 1000) + ran("a", "r", "db", -30, 100))
     .contains("Clocks adjusted to agree with web\n  db by +30 ms (+30 to +900 would fit)\n")
 }

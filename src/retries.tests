@@ -11,14 +11,14 @@ fn run(attempt: Attempt, start: Int, finish: Int) -> List<Entry> {
   numbered(attempt, ran("c", "r", "web", start, finish))
 }
 
-test "a try only counts if a higher one is on the chain" {
+test "a try is only a cost of retrying if a higher one is on the chain" {
   request = ran("r", "", "web", 0, 1000)
   expect cost_of(request + run(1, 100, 900) + run(2, 200, 300)) == 0s
   expect cost_of(request + run(1, 0, 50) + run(2, 100, 900) + run(3, 200, 300)) == 100ms
   expect cost_of(request + run(2, 0, 50) + run(1, 100, 900)) == 850ms
 }
 
-test "another call's tries make no difference" {
+test "another call's tries don't make this one's last try a cost of retrying" {
   other = numbered(7, ran("d", "r", "web", 950, 960))
   expect cost_of(ran("r", "", "web", 0, 1000) + run(1, 0, 50) + run(2, 60, 900) + other) == 60ms
 }

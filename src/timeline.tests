@@ -16,7 +16,7 @@ fn drawn_for(entries: [Entry]) -> List<Text> {
   lines
 }
 
-test "calls, a job and a gap" {
+test "the timeline has figures and a bar for calls, a job and a gap" {
   entries = ran("r", "", "web", 0, 1000)
     + ran("a", "r", "api", 100, 600)
     + ran("b", "r", "api", 100, 900)

@@ -69,7 +69,7 @@ test "a parent that turns out to be inside the request has all of its children f
   expect ids_in(followed(log)) == "a b c q x" and followed(log).left_out().is_empty()
 }
 
-test "it keeps exactly the request's calls, their descendants and their ancestors" (
+test "a trail keeps exactly the request's calls, their descendants and their ancestors" (
   drawn: List<Drawn>,
   is_one_at_a_time: Bool,
 ) {

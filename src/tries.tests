@@ -66,7 +66,7 @@ test "a caller gave up on a whole call if its last answer is an error with no nu
   )[0].caller_gave_up
 }
 
-test "but not if its highest try has an error on any finish" {
+test "a caller didn't give up on a whole call if its highest try has an error on any finish" {
   (first, second) = (tried(1, "a", 10, 20), tried(2, "b", 50, 60))
   failed = failing(:finish, "busy", numbered(2, ran("c", "r", "b", 51, each(55, 58, 90))))
   expect not pair(first + second + failed + gave_up_at(70))[0].caller_gave_up

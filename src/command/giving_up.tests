@@ -26,7 +26,7 @@ test "a timeout in a queue moves no clock" {
   }
 }
 
-test "if the finish has an error too, the caller didn't give up" {
+test "a caller didn't give up on a call if both its answer and its finish have an error" {
   report = report_of(1000, timed_out() + failing(:finish, "timeout", ran("c", "r", "a", 900, 950)))
   expect report.exit_code == 0 and report.rest[1] == "a by -350 ms (-800 to -350 would fit)"
   expect report.timeline.count(line => line.contains("error: timeout")) == 1
@@ -151,7 +151,7 @@ test "a run with an error on its finish wasn't given up on" {
   expect report.rest[1].starts_with("a by -1900 ms")
 }
 
-test "the run that gave the answer still has to finish before it" {
+test "when one run is spare, the run that gave the answer still has to finish before it" {
   entries = timed_out_in_a_queue((1, 2), ran("c", "r", "a", 2500, 2600))
   report = report_of(3000, skewed("b", 100, entries))
   expect report.rest[1..] == ["b by -95 ms (-605 to -95 would fit)", nothing_missing]
@@ -183,7 +183,7 @@ test "the late child of a try with no start or finish moves no clock" {
     == ["2000 r", "50 │ c", "500 │ │ try 1 of c", "250 │ │ try 2 of c", "200 │ d"]
 }
 
-test "nor does the late child of a sending with no start or finish" {
+test "the late child of a sending with no start or finish moves no clock" {
   report = report_of(3000, unlogged_try((none, none)))
   expect report.exit_code == 0 and report.rest == [nothing_missing]
   expect report.timeline.has("1500 100 100 │ │ q on db")

@@ -19,7 +19,7 @@ test "a try that's missing between two others makes the call's own time a bound"
   expect report.exit_code == 1 and report.rest == ["Missing", "c: 1 try missing"]
 }
 
-test "if the first tries are missing, the call's start is a bound too" {
+test "if the first tries are missing, the call's start is only a bound" {
   report = report_of(1000, tried(3, "b", 700, 900))
   expect report.timeline[..2] == ["0 1000 ≤800 r on web", "≤700 ≥200 ? │ c [2 tries missing]"]
   expect report.exit_code == 1 and report.rest == ["Missing", "c: 2 tries missing"]
@@ -41,7 +41,7 @@ test "a retried request whose first try is lost lacks just that" {
   expect report.exit_code == 1 and report.rest == ["Missing", "r: 1 try missing"]
 }
 
-test "it waits for a late try" {
+test "the search waits for a late try" {
   with_services(() => {
     log("app", ran("r", "", "web", 0, 1000) + tried(2, "b", 700, 900))
     log("jobs", slow_try(), late_by: 7s)
@@ -69,7 +69,7 @@ test "a story isn't whole without the run that gave the answer" {
   expect report.shares() == ["200 r", "800 │ c"]
 }
 
-test "nor without the run of a sending that wasn't answered" {
+test "a story isn't whole without the run of a sending that wasn't answered" {
   report = report_of(1000, busy_then_answered((none, none))[..5])
   expect report.exit_code == 1 and report.rest == lacks_a_run
 }
@@ -115,7 +115,7 @@ test "a sending that's logged twice needs one run" {
   expect report.exit_code == 0 and report.rest == [nothing_missing]
 }
 
-test "it waits for a late run" {
+test "the search waits for a late run" {
   with_services(() => {
     log("app", ran("r", "", "web", 0, 1000) + busy_then_answered((none, none)))
     log("jobs", ran("c", "r", "b", 402, 898), late_by: 5s)

@@ -95,7 +95,7 @@ test "a background job waits for its tries, but the request doesn't" {
   })
 }
 
-test "retries within a retry" {
+test "retries within a retry are each on the chain, and their cost counts once" {
   (outer, inner) = each(("web", "web"), ("a", "b"))
   entries = numbered(1, ran("c", "r", outer, 100, 500) + ran("d", "c", inner, 150, 200))
     + numbered(2, ran("c", "r", outer, 600, 900) + ran("d", "c", inner, 300, 450))

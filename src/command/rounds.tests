@@ -17,7 +17,7 @@ test "a whole story is confirmed by one more round" {
   })
 }
 
-test "it waits for a late finish, and says so" {
+test "the search waits for a late finish, and says so" {
   with_services(() => {
     log("app", ran("R", "", "web", 0, 1000) + [logged("A", "R", :start, "db", 100)])
     log("app", [logged("A", "", :finish, "db", 900)], late_by: 7s)
@@ -32,7 +32,7 @@ test "it waits for a late finish, and says so" {
   })
 }
 
-test "it waits for a late ancestor" {
+test "the search waits for a late ancestor" {
   with_services(() => {
     log("app", ran("R", "Edge", "web", 10, 20))
     log("jobs", ran("Edge", "", "web", 0, 30), late_by: 5s)
@@ -67,7 +67,7 @@ test "a request that's indexed just before the wait ends is found" {
   })
 }
 
-test "it gives up on a piece that never comes, and doesn't wait at all if told not to" {
+test "the search gives up on a piece that never comes, and doesn't wait at all if told not to" {
   with_services(() => {
     log("app", [logged("R", "", :start, "web", 0)])
     wait = each(0s, 5s, 1m)
@@ -106,7 +106,7 @@ test "a service that goes down after one good round leaves a doubt, and loses no
   })
 }
 
-test "whatever fails, it gives the whole story or says that a search failed" {
+test "whatever fails, the command gives the whole story or says that a search failed" {
   with_services(() => {
     log_request()
     set_peer("jobs", :flaky(40))

@@ -9,7 +9,7 @@ with Peers = Logs {}
 
 // ## One search
 
-test "it reads every page of both services" {
+test "the search reads every page of both services" {
   with_services(() => {
     log_request()
     Peers.store("app", `{"message":"R is slow","level":"warn","level":"warn"}`)
@@ -17,7 +17,7 @@ test "it reads every page of both services" {
   })
 }
 
-test "a request that neither service has" {
+test "a request that neither service has gives no report, and exits with 4" {
   with_services(() => {
     set_peer_behavior("jobs", Behavior { body: `{"entries":null,"next":""}` })
     run = run_command("R")
@@ -109,7 +109,7 @@ test "a failed search isn't mistaken for an unknown request" {
 
 // ## Following identifiers
 
-test "it follows calls and jobs from one service to the other and back" {
+test "the search follows calls and jobs from one service to the other and back" {
   with_services(() => {
     log_request()
     log("app", ran("K", "J", "api", 1000, 1500) + ran("K2", "Other", "api", 0, 5))

@@ -82,7 +82,7 @@ test "a short call that's off the chain adds no line to it" {
   }
 }
 
-test "trouble stays in view" {
+test "--min hides no call that has an error or lacks an entry" {
   with_services(() => {
     log(
       "app",

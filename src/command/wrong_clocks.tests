@@ -52,19 +52,19 @@ test "a fast clock under the first try is the only one that's moved" {
     == ["210 r", "190 │ c", "20 │ │ try 1 of c", "180 │ │ │ q", "400 │ │ try 2 of c"]
 }
 
-test "so it is if the whole call was sent and received" {
+test "a fast clock under the first try is moved alone if the whole call was sent and received" {
   report = report_of(1000, fast_first_try() + sending(none, 95, 905))
   expect report.exit_code == 0 and report.moved() == ["a by -4990"]
   expect report.top[1] == "Retries cost 410 ms of that."
 }
 
-test "or if the call isn't split" {
+test "a fast clock under the first run of a call that isn't split is moved alone" {
   report = report_of(1000, fast_first_try().map(entry => Entry { ..entry, attempt: none }))
   expect report.exit_code == 0 and report.moved() == ["a by -4990"]
   expect report.shares() == ["210 r", "610 │ c", "180 │ │ q"]
 }
 
-test "it's moved no further for a child that fits the other try" {
+test "a fast clock under the first try is moved no further for a child that fits the other try" {
   expect report_of(1000, fast_first_try(child_start: 510)).moved() == ["a by -4300"]
 }
 
