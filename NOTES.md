@@ -75,10 +75,10 @@
   was itself sent again can have spare runs, but never lacks a whole run.
 - A call that isn't split can lack tries, beyond those that its runs with no number could be. If a
   split call's first try is missing, a `sent` with no number still gives its exact start. A background
-  job is then said to have been queued for `at most` so long.
+  job is instead said to have been queued for `at most` so long.
 - A name, a parent, a tag or a kind is the whole call's, whichever try logged it, and so are the remarks
-  on those, and a parent that's missing. Remarks on a reading or an error are below its try, or below the
-  call if it has no number.
+  on those, and a parent that's missing. Remarks on a reading, and on each different error, are below
+  its try, or below the call if it has no number.
 - The last `received` and the last `finish` say whether a caller gave up, by the clocks as far as they're
   known. If a try's `received` ties with one that has no number, the latter is the last. The caller
   didn't give up if it sent the call again, but a numbered `sent` after a split call's deadline is just a
@@ -106,9 +106,3 @@
   `sent`, but one that reads earlier still is moved to that start. There's no limit on the end if a try or
   a sending timed out and may lack its finish. Nor is there if the caller gave up on the whole call, and a
   try is missing or has neither a finish nor an answer.
-
-### The report
-- A story that looks whole is accepted once a further round adds nothing. So a call that's indexed
-  later than that, and that nothing else mentions, isn't found. A longer `--interval` helps.
-- A call's own time includes its time in transit, if its caller logged `sent` or `received`.
-- Short calls below a gap are counted on the gap. A hidden split call and each of its tries count as one each.

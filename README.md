@@ -1,15 +1,22 @@
 # request-story
 
-Give it the identifier of one slow request. It searches two log services, follows the calls and
-background jobs that the request started, and asks again for entries that are indexed late. Then it
-prints a nested timeline, the chain of calls that determined the wait, and what's missing.
+request-story shows an engineer on call where one slow request's time went. Give it the request's
+identifier. It searches two log services, follows the calls and background jobs that the request
+started, and asks again for entries that are indexed late. It allows for machines whose clocks disagree.
+Then it prints a nested timeline, the chain of calls that determined the wait, and what's missing.
+
+If you're on call, read [Reading the report](#reading-the-report), and look through
+[Guesses and limits](#guesses-and-limits) before you act on a figure that surprises you.
 
 ## Running it
+
+These commands build it, and run it against two stand-in services. They need Stet and Python 3.
 
     stet build
     python3 demo/checkout.py tmp/main req-42 --wait 3s
 
-That runs it against two stand-in services, and prints:
+For about three seconds, it says on standard error that it's asking again. Then it prints this report,
+and exits with 1 because two pieces never turned up.
 
 ```text
 POST /checkout (req-42) took 1250 ms.
@@ -47,63 +54,193 @@ Missing
   Time in calls that are cut off from the request may be counted as another call's own.
 ```
 
-For your own logs, set `APP_LOGS_URL` and `JOB_LOGS_URL`, and run `tmp/main REQUEST`. If they need
-bearer tokens, set `APP_LOGS_TOKEN` and `JOB_LOGS_TOKEN`. Both services are searched for everything.
+For your own logs, set `APP_LOGS_URL` and `JOB_LOGS_URL`, and run `tmp/main REQUEST`. If the services
+need bearer tokens, set `APP_LOGS_TOKEN` and `JOB_LOGS_TOKEN`. Both are searched for everything, by the
+API under [What the log services must answer](#what-the-log-services-must-answer).
 
-| Option | Default | |
+| Option | Default | What it sets |
 |-|-|-|
-| `--wait` | 15s | How long to keep asking for missing pieces. `0s` searches once |
-| `--interval` | 2s | The pause before asking again |
-| `--timeout` | 20s | The limit on one search, with its pages and retries |
-| `--limit` | 60s | How long a round of searching may go on beginning new searches |
-| `--first-attempt` | 1 | The `attempt` that your logs give a first try, 0 or 1. With 0, each is read as one higher |
-| `--min` | 0s | Hide the calls that took less than this |
+| `--wait` | 15s | How long to keep asking for missing pieces. With `0s`, it searches once. |
+| `--interval` | 2s | The pause before asking again. |
+| `--timeout` | 20s | The limit on one search, with its pages and retries. |
+| `--limit` | 60s | How long a round of searching may go on beginning new searches. |
+| `--first-attempt` | 1 | The `attempt` that your logs give a first try, 0 or 1. With 0, each is read as one higher. |
+| `--min` | 0s | Calls that took less than this are hidden. |
 
 A round always makes its first search, and finishes those under way. If identifiers are still due at
 `--limit`, that round is the last, whatever `--wait` says. All that was found is reported, and Missing
 says how many identifiers were still to follow.
 
-It exits with 0 if no piece is known to be missing, 1 if some are or the search stopped at `--limit`,
-2 for a wrong option or setting, 3 if a service couldn't be searched (it still prints what it found),
-and 4 if nothing was found. An error in the logs makes no difference to that.
+| Exit code | What it means |
+|-|-|
+| 0 | No piece is known to be missing. The request itself may still have failed. |
+| 1 | Some pieces are missing, or the search stopped at `--limit`. |
+| 2 | An option or a setting is wrong. |
+| 3 | A service couldn't be searched. What was found is still printed. |
+| 4 | Nothing was found. |
 
 ## Reading the report
 
-- If the identifier only tags calls, their untagged ancestor stands for the request, unless it's
-  shared. An ancestor is shared if one entry both names it as the parent of a call that's left out,
-  and tags that call with another request. All that's above it is shared too. The first call that's
-  tagged with yours then stands for the request and gives the reference clock, so the headline and the
-  chain cover only that first call. The batch is still shown. Left-out calls with no tag don't make a
-  parent shared. NOTES.md has the one case where wrong clocks leave another machine as the reference.
-- `took` is how long the caller waited, and `own` is the part of that in which no child was running.
-  Background jobs (`░`) aren't subtracted, and are never blamed for another call's wait. If a call
-  was never answered, `took` runs to its finish, though its caller may have given up sooner.
-- `≥` and `≤` mark figures that are only bounds, because an entry is missing. They rest on the calls
-  below, so one of those that timed out, or whose clock is wrong unnoticed, can make them false.
+**The headline** says how long the request took. If retries were part of that wait, a second line says
+how much they cost.
+
+**The timeline** has a line for each call, under its parent, or under a `[gap]` if that parent is missing.
+Remarks below a line give its errors, its adjusted clock readings and anything that's odd.
+- `took` is how long the caller waited. If a call was never answered, it runs to the call's finish,
+  though its caller may have given up sooner.
+- `own` is the part of that in which no child was running. It includes the call's time in transit, if
+  its caller logged `sent` or `received`.
+- `≥` and `≤` mark figures that are only bounds, because an entry is missing, and `?` one that's unknown.
 - The bars cover the request. `<` or `>` means that a call went on outside it.
-- Times are by the clock of the machine that's named above the timeline, which is the request's own
-  if that's known. Another machine's clock is adjusted only as far as is needed to put events in a
-  possible order, so the true error may be larger. If either of two clocks could be the wrong one,
-  the one that's behind is set forward. If a clock can't be right by the request's own, and adjusting it
-  alone makes everything fit, only it is adjusted, and as little as will do.
-- The chain works back from the end of the request, each time taking the call that ended nearest to
-  the moment reached. A call that outlasted its parent counts as ending with it. Logs don't say what
-  waited for what, so this is a judgement from the times.
-- A call is abandoned if it isn't a background job, was `sent` and never answered, and was still
-  running when its parent ended, by the timeline. Between its last `sent` and its parent's end, take
-  the longest stretch in which none of the parent's other waited-for calls was running, abandoned ones
-  aside, or the latest on a tie. For the chain, the call counts as ending where that stretch ends, or
-  when it was last sent if there's none. Its line there says `never answered, so its share is a guess`,
-  and the timeline keeps its whole time. A parent's own long work after a hedge still looks like waiting.
+- A background job is drawn with `░`. It isn't subtracted from its parent, and is never blamed for
+  another call's wait.
+- A retried call whose entries are numbered has its tries below it, as in `try 2 of c`. The call's own
+  time is then the time between them. Any other retried call has one line, which includes the pauses.
 
-## Hiding short calls
+**The chain** divides the whole wait among the calls that determined it, so look there first. It works
+back from the end of the request, each time taking the call that ended nearest to the moment reached. A
+call that outlasted its parent counts as ending with it. Each error is a note on its call's line.
 
+**The clocks** that were adjusted come next. Times are by the machine that's named above the timeline,
+which is the request's own if that's known. Another machine's clock is adjusted only as far as is needed
+to put events in a possible order, and the original reading is shown below its call.
+
+**Missing** lists each start, finish, try or parent that's known to be lost, and each search that failed.
+
+## Guesses and limits
+
+Logs don't say what waited for what, or whose clock is right. These are the ways in which a report can
+mislead you as a result. Unless one says otherwise, nothing in the report warns of it.
+
+### The headline and the calls
+- **The wrong call can stand for the request,** if the identifier only tags calls. A small job with no
+  parent is chosen over a long call whose parent is lost, and the headline and the chain are then only
+  that job's. In a shared batch, they cover only the first of your calls.
+- **A shared ancestor can be reported as your wait,** such as a long session. It's only known to be shared
+  if another request's call has its parent and its tag on the same entry. Be wary of the headline if the
+  report lists calls that were left out.
+- **A call with two parents is shown under one,** and a remark names the other. If another request sent
+  it first, it's off your chain, and the call of yours that waited for it is blamed instead.
+- **Two requests that use the same call identifier are merged,** as if the call had been retried. The
+  other request's calls may then be on your chain, and a right clock may be moved to make them fit.
+
+### The chain
+- **A call's share can be far larger than its `own`.** Time in which only a child that's off the chain
+  was running goes to the parent. If children run from 0 to 10, 0 to 900 and 400 to 950 of a request of
+  1000 ms, its `own` is 50 but its share is 440, and the longest child is left off.
+- **When a caller abandoned a call is a guess,** and that call's line on the chain says so. A parent's own
+  long work after a hedge looks like waiting for it.
+- **A hedge that lost can take the blame.** If it finishes before its parent does, or just as it does, it
+  isn't abandoned. It may then get most of the chain, and the calls that were really waited for none.
+- **Which try a child belongs to is a guess,** as logs only name the call. A child goes under the
+  highest-numbered try that began no later than it did, by the timeline, or else under the lowest. That's
+  wrong for what a timed-out or hedged try does once the next has begun, for a job that only starts after
+  that, and for the children of a try that was lost. A wrong guess changes the tries' `own`, the chain
+  and the cost of retries. If the last try found has no finish, it's taken to last as long as its
+  children, even those of a later try that left no entries.
+
+### Clocks that are wrong
+- **A clock's true error may be larger than its adjustment.** One that leaves everything in a possible
+  order goes unnoticed. A child need only fit the whole of a retried call, so a small error can also put
+  it under the wrong try.
+- **If either of two clocks could be the wrong one, the one that's behind is set forward.** But if a
+  clock can't be right by the request's own, and adjusting it alone makes everything fit, only it is
+  adjusted, and as little as will do.
+- **A fast clock under a background job goes unnoticed,** as a job may start late. The machines that the
+  job called are set forward to match it, which moves all of their other calls too.
+- **A fast clock can look like work that went on after its caller gave up.** That's so for any error
+  that only the caller logs, even a 503. `it finished N ms after its caller gave up` may be partly or
+  wholly the clock's error, unless another call pins that clock down. So may the time by which a try
+  outlasted a call that was given up, or a child outlasted a call with a try or a sending that may have
+  run without leaving a start or a finish. The machines that the fast one called may be set forward.
+- **A bound can be false.** It rests on the calls below, and one of those may have timed out, or be on a
+  wrong clock. If a request's finish is lost and its child's clock is 5 s fast, the request is said to
+  have taken at least 5 s more than it did.
+- **With several wrong clocks, a retried call's runs may be put in the wrong order.** A right clock may
+  then be moved to make a child fit, and the child may go under the wrong try. It helps to log `sent` and
+  `received` for each numbered try.
+
+### Clocks that are right, but are moved
+- **A server that logs its own timeout** puts an error on its finish, so its caller isn't taken to have
+  given up. If it finished after the caller's deadline, its clock is set back.
+- **If only the servers number their tries,** nothing shows which one timed out. A try that outlasts the
+  last answer has its clock set back, which the report says was assumed. It may then push the try that
+  gave the answer off the chain, and make the cost of retries too low.
+- **If a proxy logs a try's answer after the client's deadline,** the client isn't taken to have given
+  up. The proxy's clock and the try's may be set back, which the report says was assumed.
+- **Which run of an unnumbered call was given up on is a guess.** A run on a fast clock looks just like a
+  late one. If it's taken for that, the run that was really late moves its own clock.
+
+### What's missing or hidden
+- **A late call that nothing else mentions can be missed.** A story that looks whole is accepted once a
+  further round adds nothing. A longer `--interval` helps.
+- **A call that timed out and has no start or finish is taken never to have arrived,** even if it has
+  children. Nothing is then said to be missing.
+- **A lost try or run may not show.** Nothing shows a try above the highest that's found. A run that timed
+  out, or whose error the caller words differently, can pass for one that was lost.
+- **Entries are told apart by their readings.** One that both services have, to different precisions,
+  counts twice. Two runs that finish on one machine with the same reading count once. Either can get a
+  call marked `finish missing` when nothing is.
+- **`--min` can hide trouble.** It hides a quick job that spent a long time in its queue, and a quick call
+  whose `error` isn't text, such as `{"message": "refused"}`.
+
+## The rules in detail
+
+NOTES.md has the rules that must always hold, and the finer points of these.
+
+### Shared batches
+If the identifier only tags calls, their untagged ancestor stands for the request, unless it's shared. An
+ancestor is shared if one entry both names it as the parent of a call that's left out, and tags that call
+with another request. All that's above it is shared too. The first call that's tagged with yours then
+stands for the request and gives the reference clock. The batch is still shown.
+
+### Abandoned calls
+A call is abandoned if it isn't a background job, was `sent` and never answered, and was still running
+when its parent ended, by the timeline. Between its last `sent` and its parent's end, take the longest
+stretch in which none of the parent's other waited-for calls was running, abandoned ones aside, or the
+latest on a tie. For the chain, the call counts as ending where that stretch ends, or when it was last
+sent if there's none. Its line there says `never answered, so its share is a guess`, and the timeline
+keeps its whole time.
+
+### Retried calls
+- A call or job is split into tries if one of its entries has an `attempt` above 1, and all its starts
+  and finishes have one. A `sent` or `received` with none belongs to the whole call. The call keeps its
+  line, with no machine. Each try is treated as a call that it waited for, so the call's chain line says
+  `between tries`.
+- Numbers below the highest that have no entries are a missing piece, as in `2 tries missing`. For a split
+  call, the figures that they could change are bounds.
+- A call or try that has two readings for one event, and isn't split, runs from the first to the last.
+  Its chain line says `logged more than once, so this may include pauses`.
+- A call or job that isn't split needs a start and a finish for each sending. The sendings are those of
+  the machine that logged most, with numbers or without, whichever are more. Each answer with an error
+  excuses one, unless it pairs off with a finish that has the same error. With too few, the call has
+  `start missing` or `finish missing`, and if it lacks both, its children needn't fit the runs that were
+  found.
+- If such a call has more runs than it needs, its caller may have given up on the spare ones. There's at
+  most one for each excused sending, and only a run with no error on its finish can be spare. If several
+  qualify, the last to finish are taken. Those runs and their children may start and finish after the
+  last answer, which moves no clock and is noted as `out of order`.
+- If a try or unsplit call has an error on its `received` and none on its `finish`, its caller gave up.
+  It may then start and finish after `received`, and if it has neither, that sending lacks nothing.
+- A try or a sending that was answered with an error, and has no start or finish, may still have run.
+  The call's children may then be late by any amount, which moves no clock.
+- A caller gave up on a whole split call if its last `received` has an error and no number, and its
+  highest try has no error on a `finish`. The call ends there, with no remark on transit. Its tries may
+  start and finish later, and one that ends later has `it outlasted its parent by N ms`.
+- A call or try with more than one `sent` of its own, or more than one `received`, has no remark on time
+  in transit, as that may be its caller's pause.
+- `Retries cost N ms of that.` follows the headline, unless N is 0. It adds up the chain's shares for
+  split calls, for each try with a higher try of its call on the chain, and for all that's below those
+  tries. No share counts twice.
+
+### Hiding short calls
 With `--min 10ms`, a call, job or try is short if its `took` is exact and less than 10 ms, it has no
 error, and its line isn't marked as missing anything. A line at the top level is never short, and nor is
 the one that stands for the request.
 
 - The timeline hides short calls, with their remarks. Each is counted on its nearest ancestor that's
-  shown, in a last remark such as `400 short calls hidden`.
+  shown, which may be a gap, in a last remark such as `400 short calls hidden`. A split call and its
+  tries count as one each.
 - A short call stays if a call below it is shown, so that each is still under its own parent.
 - The chain leaves out the same calls. Those that were on it share its last line, `400 short calls`.
 - The list of clocks still has every adjustment. It also gives a hidden reading, as in
@@ -112,66 +249,10 @@ the one that stands for the request.
 - The search, the headline, the cost of retries, the figures of the calls that are shown, the list under
   Missing and the exit code are as they'd be without the option.
 
-## Retries and errors
-
-- A call or job is split into tries if one of its entries has an `attempt` above 1, and all its starts
-  and finishes have one. A `sent` or `received` with none belongs to the whole call. The call keeps its
-  line, with no machine, and its tries come below it, as `try 2 of c`. Each is treated as a call that it
-  waited for, so its `own` is the time outside them, and its chain line says `between tries`.
-- Numbers below the highest that have no entries are a missing piece, as in `2 tries missing`, and the
-  figures that they could change are bounds. Nothing shows a lost try above the highest that's found.
-- A call or try that has two readings for one event, and isn't split, runs from the first to the last.
-  Its chain line says `logged more than once, so this may include pauses`.
-- A call or job that isn't split needs a start and a finish for each sending. The sendings are those of
-  the machine that logged most, with numbers or without, whichever are more. Each answer with an error
-  excuses one, unless it pairs off with a finish that has the same error. With too few, the call has
-  `start missing` or `finish missing`, and if it lacks both, its children needn't fit the runs that were
-  found. This only counts, so a run that timed out, or whose error the caller words differently, can pass
-  for the lost one.
-- A call or try with more than one `sent` of its own, or more than one `received`, has no remark on time
-  in transit, as that may be its caller's pause.
-- Each different error is a remark below its try or call, and a note on that one's chain line.
-- If a try or unsplit call has an error on its `received` and none on its `finish`, its caller gave up.
-  It may then start and finish after `received`, and if it has neither, that sending lacks nothing.
-- A try or a sending that was answered with an error, and has no start or finish, may still have run.
-  The call's children may then be late by any amount, which moves no clock, and nothing is missing.
-- A caller gave up on a whole split call if its last `received` has an error and no number, and its
-  highest try has no error on a `finish`. The call ends there, with no remark on transit. Its tries may
-  start and finish later, and one that ends later has `it outlasted its parent by N ms`.
-- `Retries cost N ms of that.` follows the headline, unless N is 0. It adds up these shares of the
-  chain, each once: split calls, each try with a higher try of its call on the chain, and all that's
-  below those tries.
-
-Three things here are guesses:
-- **Which try a child belongs to.** Logs only name the call. A child goes under the highest-numbered
-  try that began no later than it did, by the timeline, or else under the lowest. That's wrong for what
-  a timed-out or hedged try does once the next has begun, for a job that only starts after that, and for
-  the children of a try that was lost. A child's clock need only fit the whole call, so an error that's
-  smaller than that goes unnoticed, and can also put it under the wrong try. A wrong guess changes the
-  tries' `own`, the chain and the cost. If the last try found has no finish, it's taken to last as long
-  as its children, even those of a later try that left no entries.
-- **That a call finished after its caller gave up.** Its `received` then puts no limit on its machine's
-  clock, so a fast clock can look like a late finish. `it finished N ms after its caller gave up` may be
-  partly or wholly that clock's error, unless another call pins the clock down. So may the time by which
-  a try outlasted a call that was given up, or a child outlasted a call with a try or a sending that
-  may have run without leaving a start or a finish. The machines that the fast one called may be set
-  forward to match it.
-- **Which runs are spare.** If an unsplit call has more runs than it needs, its caller may have given up
-  on the spare ones: one at most for each excused sending, and only runs with no error on their finish.
-  If several qualify, the last to finish are taken. Those runs and their children may start and finish
-  after the last answer, which moves no clock and is noted as `out of order`. A run on a fast clock looks
-  just the same, and if it's taken to be the spare one, the run that was really late moves its own clock.
-
-And there are two limits:
-- **Several wrong clocks.** If no one adjustment makes everything fit, a retried call's runs are put in
-  order by what the calls and tries that ran once show of their clocks. That order may be wrong. A right
-  clock may then be moved to make a child fit, and the child may go under the wrong try. It helps to log
-  `sent` and `received` for each numbered try.
-- **A proxy's late answer.** If a proxy logs a try's answer after the client's deadline, the call's last
-  `received` has a number, so its caller isn't taken to have given up. The proxy's clock and the try's may
-  then be set back though they're right, and the report says that this was assumed.
-
 ## What the log services must answer
+
+Both services have to answer one small search API. Another product needs an adapter, or a change to
+src/service.stet.
 
 `POST /search` with `{"ids": ["req-42", "c4"]}` returns at least the log lines whose `id`, `parent`
 or `request` is one of those, as `{"entries": [...], "next": "CURSOR"}`. While there's a `next`, it's
@@ -189,6 +270,8 @@ sent back as `cursor` for another page. An entry looks like this:
   empty. Other values of those two are ignored.
 
 ## What's proved and what's tested
+
+`stet prove --thorough` checks the proofs, and `stet test --thorough --scripts` runs the tests.
 
 The numbers are those of the rules in NOTES.md. The proofs are about the calls that were found, and
 about runs that finish. These jobs are only tested, and a slip in one could affect several rules:
@@ -217,7 +300,7 @@ about runs that finish. These jobs are only tested, and a slip in one could affe
    - Proved: each adjusted reading of a call or try that's shown gets a remark, with the original reading
      and the adjustment that was used. The reference clock is never adjusted. No clock is adjusted if every
      call in the story already fits its parent, with its own entries in order. A late end still fits for a
-     background job, a call that was never answered, one whose caller gave up, as "Retries and errors"
+     background job, a call that was never answered, one whose caller gave up, as "Retried calls"
      defines that, a spare run, and the child of a call that's taken to have a run with no finish.
    - Only tested: which runs are spare, which calls may have run without leaving logs, which machine is the
      reference, that a split call's readings all get a remark on it or on a try, and the list of clocks at
@@ -229,7 +312,7 @@ about runs that finish. These jobs are only tested, and a slip in one could affe
      No call is on the chain twice. Each but the first was waited for by an earlier one, so a background
      job and its tries are only on it if that job stands for the request. A child that ran in its parent's
      part of the wait is on the chain, unless it ended in a part that went to a sibling. Only an abandoned
-     call counts as ending early. The cost of retries is the sum given above, and no more than the wait.
+     call counts as ending early. The cost of retries is the sum that's given above, and no more than the wait.
    - Only tested: when an abandoned call counts as ending, which of two overlapping children is chosen,
      that a try with an estimated end isn't blamed for a pause, and the chain's order and notes.
 5. **Missing pieces are never hidden.**
@@ -248,7 +331,7 @@ about runs that finish. These jobs are only tested, and a slip in one could affe
    - Proved, for an identifier that only tags calls: the line that stands for the request is the first
      tagged call, or else isn't known to be shared. From that line down, one of your tagged calls comes
      before any that's tagged only with another request. The search knows that an ancestor is shared
-     whenever it has seen an entry that shows it, as under "Reading the report".
+     whenever it has seen an entry that shows it, as under "Shared batches".
    - Only tested: that the search takes no other ancestor to be shared, that it passes on what it knows,
      and counting the calls that were left out.
 7. **`--min` only hides short calls.**
@@ -264,4 +347,5 @@ Checked at run time, by a panic: that a span doesn't run backwards, that indexes
 range, and that the rules kept for the clocks can all be met. Nothing proves that it never panics.
 
 The built program is run on requests of 50,000 calls, of 2,000 levels and of 10,000 tries or sendings.
-It has only been tried against stand-in services.
+It has only been tried against stand-in services. Its time grows with the square of the number of
+wrong clocks, so it takes seconds for 10,000 of them, and can take over a minute for 50,000.
