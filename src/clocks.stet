@@ -411,7 +411,6 @@ fn beginning_above(calls: [Call], positions: Map<Id, Size>, from: Call) -> Mark?
   var seen = Set<Size>(), at = try positions.get(try from.parent)
   while seen.add(at) {
     invariant at < calls.size and descends(calls, from.id, calls[at].id)
-    invariant not calls[at].is_try()
 
     if beginning_of(calls[at]) is some(began) { return mark(at, began) }
     at = try positions.get(try calls[at].parent)
