@@ -32,8 +32,8 @@
 - A request's calls are the one with its identifier, those tagged with it, and all that descend from
   those. One that's tagged with another request is treated like the rest, and has a remark that names
   that request. So asking about a sub-call puts that remark on each call that's tagged with its
-  enclosing request. Ancestors are shown too. Their other children are only counted, and aren't
-  subtracted from their time.
+  enclosing request. Ancestors are shown too. Their other children are only counted, and the report
+  says that they aren't subtracted from their time.
 - If no call has the request's identifier or names it as a parent, the earliest call with no parent
   stands for the request, or else the first gap. If that's shared, or another request's call is shown
   before the first that's tagged with this one, that first one stands for it instead. If none is

@@ -110,7 +110,7 @@ to put events in a possible order, and the original reading is shown below its c
 ## Guesses and limits
 
 Logs don't say what waited for what, or whose clock is right. These are the ways in which a report can
-mislead you as a result. Unless one says otherwise, nothing in the report warns of it.
+mislead you as a result, often with no warning in the report itself.
 
 ### The headline and the calls
 - **The wrong call can stand for the request,** if the identifier only tags calls. A small job with no
@@ -347,5 +347,5 @@ Checked at run time, by a panic: that a span doesn't run backwards, that indexes
 range, and that the rules kept for the clocks can all be met. Nothing proves that it never panics.
 
 The built program is run on requests of 50,000 calls, of 2,000 levels and of 10,000 tries or sendings.
-It has only been tried against stand-in services. Its time grows with the square of the number of
-wrong clocks, so it takes seconds for 10,000 of them, and can take over a minute for 50,000.
+It has only been tried against stand-in services. If each call logs `sent` and `received`, its time
+grows with the square of the number of wrong clocks, to seconds for 10,000 and over a minute for 50,000.
